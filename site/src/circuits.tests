@@ -1,0 +1,25 @@
+import ./pattern { Throw, club_count, juggler_count, scrambled }
+
+test "in a cascade, each juggler is a circuit of three clubs" {
+  pattern = Pattern.cascade()
+  circuits = Circuits.of(pattern)
+  expect circuits.loops.size == juggler_count
+  expect circuits.through(7) == [6, 7]
+  expect clubs_on(pattern, circuits.through(7)) == 3
+}
+
+test "a swap between two circuits joins them, and a swap within one splits it" {
+  var pattern = Pattern.cascade()
+  pattern.swap(Throw { thrower: 0, catcher: 3, beats: 3 })
+  expect Circuits.of(pattern).through(2) == [0, 3, 2, 1]
+  expect clubs_on(pattern, [0, 3, 2, 1]) == 6
+
+  pattern.swap(Throw { thrower: 3, catcher: 0, beats: 5 })
+  expect Circuits.of(pattern).loops[..2] == [[0, 3], [1, 2]]
+  expect (clubs_on(pattern, [0, 3]), clubs_on(pattern, [1, 2])) == (4, 2)
+}
+
+test "the circuits' clubs add up to all the clubs" (swaps: List<(u8, u8, u8)>) {
+  pattern = scrambled(swaps)
+  expect Circuits.of(pattern).loops.sum(hands => clubs_on(pattern, hands)) == club_count
+}
