@@ -1,0 +1,62 @@
+// The path of a club through the picture, from one throw to the next.
+import math { pi }
+import shading { Vec2, cos, mix, sin, vec2 }
+import ./field
+import ./pattern { Hand, Throw }
+
+// For this many beats before it throws, a hand is carrying the club.
+pub const carry_beats: F32 = 0.6
+
+const hand_height: F32 = 0.3
+const gravity: F32 = 0.075
+
+// A hand goes round a small ellipse. `side` is -1 on the left of the picture and 1 on the right.
+pub data Grip { center: Vec2, side: F32, scale: F32 }
+pub Grip is vector
+
+pub fn Grip.of(hand: Hand) -> Grip {
+  spot = field.spot_of(hand)
+  side: F32 = if hand % 2 == 0 { -1.0 } else { 1.0 }
+  scale = field.scale_at(spot)
+  Grip { center: field.project(spot) + vec2(side * 0.135, -hand_height) * scale, side, scale }
+}
+
+// Where the hand is, from 0 to 2 beats after it threw. It throws from the inside, reaches over to
+// catch on the outside, and scoops the club back under.
+pub fn Grip.at(self, beats: F32) -> Vec2 {
+  empty_beats = 2.0 - carry_beats
+  angle = pi * (min(beats / empty_beats, 1.0) + max(beats - empty_beats, 0.0) / carry_beats)
+  @center - vec2(@side * cos(angle), sin(angle) * 0.9) * (0.06 * @scale)
+}
+
+pub data Arc { from: Grip, to: Grip, beats: F32 }
+pub Arc is vector
+
+pub fn Arc.of(throw: Throw) -> Arc {
+  Arc { from: Grip.of(throw.thrower), to: Grip.of(throw.catcher), beats: F32(throw.beats) }
+}
+
+pub fn Arc.air_beats(self) -> F32 { @beats - carry_beats }
+
+// How large a club looks, `age` beats after it's thrown.
+pub fn Arc.scale_at(self, age: F32) -> F32 { mix(@from.scale, @to.scale, age / @beats) }
+
+// Where a club is, `age` beats after it's thrown.
+pub fn Arc.at(self, age: F32) -> Vec2 {
+  air = @air_beats()
+  if age > air { return @to.at(2.0 - (@beats - age)) }
+
+  // A long pass gets a little more height than gravity would give it, so that none looks ruled.
+  (release, catch_point) = (@from.at(0.0), @to.at(2.0 - carry_beats))
+  height = gravity * air * air * @scale_at(age) + (catch_point - release).length() * 0.07
+  progress = age / air
+  release.mix(catch_point, progress) - vec2(0.0, 4.0 * height * progress * (1.0 - progress))
+}
+
+test "a club's path is unbroken from one throw to the next" {
+  beats = each(1, 3, 9)
+  arc = Arc.of(Throw { thrower: 4, catcher: 301, beats })
+  expect (arc.at(0.0) - Grip.of(4).at(0.0)).length() < 0.001
+  expect (arc.at(arc.air_beats() - 0.00001) - arc.at(arc.air_beats() + 0.00001)).length() < 0.001
+  expect (arc.at(arc.beats) - Grip.of(301).at(0.0)).length() < 0.001
+}

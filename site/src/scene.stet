@@ -1,0 +1,31 @@
+// Draws one frame.
+import browser
+import gpu
+import graphics { Frame }
+import shading { black, transparent }
+import ./arc { Arc }
+import ./film
+import ./lens { Lens }
+import ./palette
+import ./stage { Stage }
+import ./trails { Trail }
+import ./world { World }
+
+pub fn draw(canvas: HTMLCanvasElement, world: World, lens: Lens) {
+  var frame = Frame.new(canvas)
+  camera = lens.camera()
+  stage = Stage { camera, pixel: camera.size.y / F32(frame.height), beat: F32(world.beat % 2.0) }
+  colors = world.circuits.loops.map(hands => palette.color_of(hands))
+  all_trails = gpu.Buffer.of(world.pattern.throws.map(throw => Trail {
+    arc: Arc.of(throw),
+    color: colors[world.circuits.numbers[throw.thrower]],
+    turn: F32(throw.thrower % 2),
+  }))
+
+  lights = frame.render_to_texture(frame.width, frame.height, transparent, (edit pass) => {
+    trails.draw(edit pass, stage, all_trails)
+  })
+
+  exposure = film.expose(edit frame, lights)
+  frame.render_to_screen(black, (edit pass) => pass.fill(pixel => exposure.developed(pixel)))
+}

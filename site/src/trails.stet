@@ -1,0 +1,45 @@
+// The light that the clubs leave behind them. Each throw is a ribbon, which is brightest where a
+// club has just passed.
+import gpu
+import graphics { RenderPass }
+import shading { Rgb, Rgba, Vec4, exp, smoothstep }
+import ./arc { Arc, carry_beats }
+import ./stage { Stage }
+
+// `turn` is 0 if the thrower is an even hand, and 1 if it's an odd one.
+pub data Trail { arc: Arc, color: Rgb, turn: F32 }
+
+// A point of a ribbon. `across` runs from -1 at one edge to 1 at the other.
+data Thread { age: F32, across: F32 }
+
+const air_segments = 32
+const carry_segments = 8
+const corner_count = 2 * (air_segments + carry_segments + 1)
+
+pub fn draw(edit pass: RenderPass, stage: Stage, trails: gpu.Buffer<Trail>) {
+  pass.draw(
+    :triangle_strip,
+    corner_count,
+    trails.size,
+    :add,
+    (corner, index) => trails.items()[index].corner(stage, corner),
+    (_, thread, index) => trails.items()[index].light_at(stage, thread),
+  )
+}
+
+fn Trail.corner(self, stage: Stage, corner: Size) -> (Vec4, Thread) {
+  joint = F32(corner / 2)
+  age = min(joint / F32(air_segments), 1.0) * @arc.air_beats()
+    + max(joint - F32(air_segments), 0.0) / F32(carry_segments) * carry_beats
+  heading = (@arc.at(age + 0.01) - @arc.at(age - 0.01)).normalize_or_zero()
+  across = F32(corner % 2) * 2.0 - 1.0
+  half_width = 0.009 * @arc.scale_at(age) + stage.pixel * 1.1
+  place = @arc.at(age) + heading.perpendicular() * (across * half_width)
+  (stage.camera.project(place), Thread { age, across })
+}
+
+fn Trail.light_at(self, stage: Stage, thread: Thread) -> Rgba {
+  since_club = stage.since_throw(@turn + thread.age)
+  strength = 0.4 + 1.3 * exp(since_club * -2.2)
+  (@color * strength).with_alpha(smoothstep(1.0, 0.0, thread.across.abs()))
+}
