@@ -9,7 +9,7 @@ import ./world { World }
 
 var screen: HTMLCanvasElement? = none
 var has_gpu: Bool? = none
-var world = World.new()
+var world = World.new(:pavilions)
 var lens = Lens.new()
 
 // A browser may take its GPU away, as after a long sleep, and then have none for a while.

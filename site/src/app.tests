@@ -7,6 +7,9 @@ with test_tabs
 
 const window_size = vec2(800.0, 500.0)
 
+// A hand of the juggler who's nearest the viewer, in the middle of the outer ring.
+const front_hand = 210
+
 fn open_field() -> BrowserTab {
   tab = open_blank_tab()
   tab.add_gpu()
@@ -31,11 +34,12 @@ fn color_at(tab: BrowserTab, place: Vec2) -> TestColor {
 test "a throw leaves a trail in its circuit's color" {
   set_time_limit(2m)
   tab = open_field()
-  path = Arc.of(World.new().pattern.throws[0])
+  opening = World.new(:pavilions)
+  path = Arc.of(opening.pattern.throws[front_hand])
   seen = color_at(tab, path.at(path.air_beats() / 2.0))
-  ink = palette.color_of([0, 1])
-  expect ink.r > 2.0 * ink.b and seen.r > 120 and seen.r > seen.b + 30
-  expect color_at(tab, vec2(0.0, 0.0)).r < 50
+  ink = palette.color_of(opening.circuits.through(front_hand))
+  expect ink.b > 2.0 * ink.r and seen.b > 120 and seen.b > seen.r + 30
+  expect color_at(tab, vec2(-10.0, 7.0)).b < 50
 }
 
 test "a browser with no GPU is told so" {

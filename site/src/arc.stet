@@ -8,7 +8,7 @@ import ./pattern { Hand, Throw }
 pub const carry_beats: F32 = 0.6
 
 const hand_height: F32 = 0.3
-const gravity: F32 = 0.075
+const gravity: F32 = 0.095
 
 // A hand goes round a small ellipse. `side` is -1 on the left of the picture and 1 on the right.
 pub data Grip { center: Vec2, side: F32, scale: F32 }

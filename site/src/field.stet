@@ -9,7 +9,9 @@ import ./pattern { Hand, hand_count, juggler_count }
 
 pub const sector_count = 6
 pub const hands_per_sector = hand_count / sector_count
-const ring_count = 10
+pub const ring_count = 10
+
+pub fn radius_of(ring: Int) -> F32 { F32(ring) + 0.5 }
 
 // Each sector has one juggler in the first ring, two in the second, and so on.
 fn lay_out() -> List<Vec2> {
@@ -18,7 +20,7 @@ fn lay_out() -> List<Vec2> {
     for ring in 1..=ring_count {
       for place in 0..ring {
         turns = (F32(sector) + F32(place) / F32(ring)) / F32(sector_count)
-        laid_out.push(direction(turns * tau) * (F32(ring) + 0.5))
+        laid_out.push(direction(turns * tau) * radius_of(ring))
       }
     }
   }
@@ -30,6 +32,8 @@ const spots: List<Vec2> = lay_out()
 
 // Where the juggler who has this hand stands.
 pub fn spot_of(hand: Hand) -> Vec2 { spots[hand / 2] }
+
+pub fn distance_between(a: Hand, b: Hand) -> F32 { (spot_of(a) - spot_of(b)).length() }
 
 // The same hand of the juggler who stands so many sectors further round.
 pub fn turned(hand: Hand, sectors: Int) -> Hand {

@@ -26,5 +26,8 @@ fn ink_at(hue: F32) -> Rgb {
 pub fn color_of(hands: [Hand]) -> Rgb {
   reach = hands.sum(hand => field.spot_of(hand).length()) / F32(hands.size)
   shape = hands.sum(hand => hand % field.hands_per_sector) + 1000 * hands.size
-  ink_at(reach * 0.075 + random(shape) * 0.3 + random(hands.sum()) * 0.07 - 0.2)
+  sideways = hands.sum(hand => field.spot_of(hand).x) / F32(hands.size)
+  hue = reach * 0.078 + sideways * 0.016 + random(shape) * 0.2 + random(hands.sum()) * 0.1 - 0.28
+  is_alone = hands.all(hand => hand / 2 == hands[0] / 2)
+  ink_at(hue) * (if is_alone { 0.3 } else { 1.0 })
 }

@@ -1,5 +1,7 @@
 // The field as time passes.
 import ./circuits { Circuits }
+import ./figures { Figure }
+import ./loom
 import ./pattern { Pattern }
 
 const beats_per_second = 2.0
@@ -10,8 +12,9 @@ pub type World {
   pub readonly beat: F64 = 0.0,
 }
 
-pub fn World.new() -> World {
-  pattern = Pattern.cascade()
+pub fn World.new(figure: Figure) -> World {
+  var pattern = Pattern.cascade(), opening = loom.weave(figure.routes())
+  opening.finish(edit pattern)
   World { pattern, circuits: Circuits.of(pattern) }
 }
 

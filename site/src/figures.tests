@@ -1,0 +1,36 @@
+import ./circuits { Circuits }
+import ./field
+import ./loom
+import ./pattern { Pattern, hand_count }
+
+fn learn(edit pattern: Pattern, routes: [Route]) {
+  var lesson = loom.weave(routes)
+  lesson.finish(edit pattern)
+  expect pattern.throws == lesson.goal
+}
+
+test "each figure can be learned from each other" {
+  var pattern = Pattern.cascade()
+  learn(edit pattern, each(Figure.all).routes())
+  learn(edit pattern, each(Figure.all).routes())
+}
+
+test "a figure is the same in every sector" {
+  var pattern = Pattern.cascade()
+  learn(edit pattern, each(Figure.all).routes())
+  for hand in 0..hand_count {
+    (throw, next) = (pattern.throws[hand], pattern.throws[field.turned(hand, 1)])
+    expect next.catcher == field.turned(throw.catcher, 1) and next.beats == throw.beats
+  }
+}
+
+test "with no routes, everyone juggles a cascade" {
+  expect loom.weave(Figure.solo.routes()).goal == Pattern.cascade().throws
+}
+
+// Its three baskets have 8, 12 and 10 circuits among 108 jugglers, and the other 222 are alone.
+test "the crown has the circuits that its baskets should" {
+  var pattern = Pattern.cascade()
+  learn(edit pattern, Figure.crown.routes())
+  expect Circuits.of(pattern).loops.size == 8 + 12 + 10 + 222
+}
