@@ -1,6 +1,7 @@
 import shading { Vec2 }
 import test_tabs { BrowserTab, TestColor, css, open_blank_tab, open_tab, wait }
 import ./arc { Arc }
+import ./field
 import ./palette
 
 with test_tabs
@@ -15,8 +16,9 @@ fn open_field() -> BrowserTab {
   tab.add_gpu()
   tab.resize(800, 500)
   tab.set_frame_rate(10)
+  tab.set_gpu_drawing(false)
   tab.visit("/")
-  wait(300ms)
+  let_pass(tab, 300ms)
   tab
 }
 
@@ -40,6 +42,40 @@ test "a throw leaves a trail in its circuit's color" {
   ink = palette.color_of(opening.circuits.through(front_hand))
   expect ink.b > 2.0 * ink.r and seen.b > 120 and seen.b > seen.r + 30
   expect color_at(tab, vec2(-10.0, 7.0)).b < 50
+}
+
+fn brightness_at(tab: BrowserTab, place: Vec2) -> Int {
+  seen = color_at(tab, place)
+  seen.r + seen.g + seen.b
+}
+
+// Drawing is slow without a real GPU, so only the last frame of a wait is drawn.
+fn let_pass(tab: BrowserTab, time: Duration) {
+  tab.set_gpu_drawing(false)
+  wait(time - 100ms)
+  tab.set_gpu_drawing(true)
+  wait(100ms)
+}
+
+// The field has been juggling for 0.6 of a beat when it's opened, and there are two beats a second.
+test "a club moves along its trail in time with the beat" {
+  set_time_limit(2m)
+  tab = open_field()
+  path = Arc.of(World.new(:pavilions).pattern.throws[front_hand])
+  (early, late) = (path.at(0.6), path.at(1.2))
+  expect brightness_at(tab, early) > brightness_at(tab, late) + 100
+  let_pass(tab, 300ms)
+  expect brightness_at(tab, late) > brightness_at(tab, early) + 100
+}
+
+test "a juggler stands at the front" {
+  set_time_limit(2m)
+  tab = open_field()
+  feet = field.project(field.spot_of(front_hand))
+  expect brightness_at(tab, feet - vec2(0.0, 0.62))
+    > brightness_at(tab, feet - vec2(0.3, 0.95)) + 60
+  expect brightness_at(tab, feet - vec2(0.04, 0.16))
+    > brightness_at(tab, feet - vec2(0.3, 0.16)) + 25
 }
 
 test "a browser with no GPU is told so" {

@@ -4,7 +4,9 @@ import gpu
 import graphics { Frame }
 import shading { black, transparent }
 import ./arc { Arc }
+import ./clubs
 import ./film
+import ./jugglers
 import ./lens { Lens }
 import ./palette
 import ./stage { Stage }
@@ -16,16 +18,22 @@ pub fn draw(canvas: HTMLCanvasElement, world: World, lens: Lens) {
   camera = lens.camera()
   stage = Stage { camera, pixel: camera.size.y / F32(frame.height), beat: F32(world.beat % 2.0) }
   colors = world.circuits.loops.map(hands => palette.color_of(hands))
-  all_trails = gpu.Buffer.of(world.pattern.throws.map(throw => Trail {
+  all_trails = world.pattern.throws.map(throw => Trail {
     arc: Arc.of(throw),
     color: colors[world.circuits.numbers[throw.thrower]],
     turn: F32(throw.thrower % 2),
-  }))
+  })
 
   lights = frame.render_to_texture(frame.width, frame.height, transparent, (edit pass) => {
-    trails.draw(edit pass, stage, all_trails)
+    pass.camera = camera
+    trails.draw(edit pass, stage, gpu.Buffer.of(all_trails))
+    clubs.draw(edit pass, stage, gpu.Buffer.of(clubs.all(world.pattern, all_trails, stage)))
   })
 
   exposure = film.expose(edit frame, lights)
-  frame.render_to_screen(black, (edit pass) => pass.fill(pixel => exposure.developed(pixel)))
+  frame.render_to_screen(black, (edit pass) => {
+    pass.camera = camera
+    jugglers.draw(edit pass, stage, gpu.Buffer.of(jugglers.all(all_trails, stage)))
+    pass.fill_with_alpha(:screen, pixel => exposure.developed(pixel).opaque())
+  })
 }
