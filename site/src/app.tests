@@ -78,6 +78,18 @@ test "a juggler stands at the front" {
     > brightness_at(tab, feet - vec2(0.3, 0.16)) + 25
 }
 
+test "there's green grass below, dark trees behind, and a violet sky with stars above" {
+  set_time_limit(2m)
+  tab = open_field()
+  (grass, sky) = (color_at(tab, vec2(-9.0, 6.0)), color_at(tab, vec2(11.0, -6.0)))
+  expect grass.g > grass.r + 4 and grass.g < 50
+  expect sky.r > sky.g + 10 and sky.b > sky.g + 10
+  expect brightness_at(tab, vec2(-7.0, -5.4)) < brightness_at(tab, vec2(-5.5, -5.4)) - 25
+
+  across_the_stars = List.filled_by(40, k => brightness_at(tab, vec2(9.0 + F32(k) * 0.06, -6.9)))
+  expect (across_the_stars.max() else 0) > (across_the_stars.min() else 0) + 80
+}
+
 test "a browser with no GPU is told so" {
   tab = open_tab("/")
   expect tab.is_visible("This page needs WebGPU.")

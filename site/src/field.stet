@@ -41,10 +41,20 @@ pub fn turned(hand: Hand, sectors: Int) -> Hand {
 }
 
 // The field is seen from a hill, so it's flattened, and those at the front look larger.
-pub fn scale_at(spot: Vec2) -> F32 { 1.0 / (1.0 - spot.y * 0.02) }
+const flattening: F32 = 0.52
+const perspective: F32 = 0.02
 
-pub fn project(spot: Vec2) -> Vec2 { vec2(spot.x, spot.y * 0.52) * scale_at(spot) }
+pub fn scale_at(spot: Vec2) -> F32 { 1.0 / (1.0 - spot.y * perspective) }
 
+pub fn project(spot: Vec2) -> Vec2 { vec2(spot.x, spot.y * flattening) * scale_at(spot) }
+
+// The ground that's seen at a place in the picture.
+pub fn spot_under(place: Vec2) -> Vec2 {
+  unflattened = vec2(place.x, place.y / flattening)
+  unflattened / (1.0 + unflattened.y * perspective)
+}
+
+expect (spot_under(project(vec2(-4.0, 9.0))) - vec2(-4.0, 9.0)).length() < 0.001
 expect spots.size == juggler_count
 
 test "a turned hand stands a sixth of the way further round" {

@@ -77,7 +77,7 @@ fn Juggler.color_at(self, place: Vec2, stage: Stage) -> Rgba {
   glow = @lights[0] * exp((place - @hands[0]).length() * -6.0)
     + @lights[1] * exp((place - @hands[1]).length() * -6.0)
   rim = mix(0.7, 1.5, smoothstep(-0.025, 0.0, distance))
-  (surface * (glow * 0.8 + rgb(0.05, 0.06, 0.1)) * rim).with_alpha(
+  (surface * (glow * 0.8 + rgb(0.11, 0.12, 0.17)) * rim).with_alpha(
     coverage(distance * @scale, stage.pixel)
   )
 }

@@ -8,7 +8,9 @@ import ./clubs
 import ./film
 import ./jugglers
 import ./lens { Lens }
+import ./meadow
 import ./palette
+import ./sky
 import ./stage { Stage }
 import ./trails { Trail }
 import ./world { World }
@@ -16,7 +18,13 @@ import ./world { World }
 pub fn draw(canvas: HTMLCanvasElement, world: World, lens: Lens) {
   var frame = Frame.new(canvas)
   camera = lens.camera()
-  stage = Stage { camera, pixel: camera.size.y / F32(frame.height), beat: F32(world.beat % 2.0) }
+  stage = Stage {
+    camera,
+    pixel: camera.size.y / F32(frame.height),
+    beat: F32(world.beat % 2.0),
+    sky_turn: F32(world.beat / sky.beats_per_turn % 1.0),
+  }
+
   colors = world.circuits.loops.map(hands => palette.color_of(hands))
   all_trails = world.pattern.throws.map(throw => Trail {
     arc: Arc.of(throw),
@@ -33,6 +41,10 @@ pub fn draw(canvas: HTMLCanvasElement, world: World, lens: Lens) {
   exposure = film.expose(edit frame, lights)
   frame.render_to_screen(black, (edit pass) => {
     pass.camera = camera
+    pass.fill(pixel => {
+      meadow.color_at(pixel.position_2d(), pixel.sample(exposure.haze, pixel.uv).rgb(), stage)
+    })
+
     jugglers.draw(edit pass, stage, gpu.Buffer.of(jugglers.all(all_trails, stage)))
     pass.fill_with_alpha(:screen, pixel => exposure.developed(pixel).opaque())
   })
