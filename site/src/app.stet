@@ -2,15 +2,13 @@
 import browser
 import gpu
 import graphics
-import shading { vec2 }
-import ./lens { Lens }
+import ./pointer
 import ./scene
 import ./world { World }
 
 var screen: HTMLCanvasElement? = none
 var has_gpu: Bool? = none
 var world = World.new(:pavilions)
-var lens = Lens.new()
 
 // A browser may take its GPU away, as after a long sleep, and then have none for a while.
 task find_gpu {
@@ -36,17 +34,22 @@ task animate {
     @world.step(min((now - last_frame) / 1000.0, 0.25))
     last_frame = now
     graphics.resize_to_display(canvas)
-    @lens.resize(vec2(F32(canvas.client_width), F32(canvas.client_height)))
-    scene.draw(canvas, @world, @lens)
+    pointer.resize(F64(canvas.client_width), F64(canvas.client_height))
+    scene.draw(canvas, @world, pointer.lens)
   }
 }
 
 view Page() {
-  <main>
+  <main on.keydown={pointer.press_key(event)}>
     <canvas
       role="img"
       aria-label="Rings of jugglers in a field at night, whose clubs leave loops of colored light."
       on.mount={@screen = element}
+      on.pointerdown={pointer.press(event)}
+      on.pointermove={pointer.move(event)}
+      on.pointerup={pointer.lift(event)}
+      on.pointercancel={pointer.cancel(event)}
+      on.wheel.prevent={pointer.turn_wheel(event)}
     ></canvas>
     if @has_gpu == false { <p>"This page needs WebGPU."</p> }
   </main>

@@ -1,12 +1,10 @@
-import shading { Vec2 }
+import shading { Vec2, vec2 }
 import test_tabs { BrowserTab, TestColor, css, open_blank_tab, open_tab, wait }
 import ./arc { Arc }
 import ./field
 import ./palette
 
 with test_tabs
-
-const window_size = vec2(800.0, 500.0)
 
 // A hand of the juggler who's nearest the viewer, in the middle of the outer ring.
 const front_hand = 210
@@ -22,10 +20,12 @@ fn open_field() -> BrowserTab {
   tab
 }
 
-fn pixel_of(place: Vec2) -> Vec2 {
-  var whole_field = Lens.new()
-  whole_field.resize(window_size)
-  whole_field.pixel_of(place)
+// Where a place in the picture is in that window, before any zoom.
+fn pixel_of(place: Vec2) -> Vec2 { vec2(400.0, 250.0) + (place - vec2(0.0, 0.5)) * 31.25 }
+
+fn point_at(tab: BrowserTab, place: Vec2) {
+  pixel = pixel_of(place)
+  tab.point_at(css("canvas"), F64(pixel.x), F64(pixel.y))
 }
 
 fn color_at(tab: BrowserTab, place: Vec2) -> TestColor {
@@ -88,6 +88,22 @@ test "there's green grass below, dark trees behind, and a violet sky with stars 
 
   across_the_stars = List.filled_by(40, k => brightness_at(tab, vec2(9.0 + F32(k) * 0.06, -6.9)))
   expect (across_the_stars.max() else 0) > (across_the_stars.min() else 0) + 80
+}
+
+test "zooming in takes the sky out of view, and 0 brings it back" {
+  set_time_limit(2m)
+  tab = open_field()
+  corner = vec2(12.5, -7.3)
+  sky = color_at(tab, corner)
+  expect sky.b > sky.g + 10
+  tab.set_gpu_drawing(false)
+  for _ in 0..2 { tab.press("+") }
+  let_pass(tab, 100ms)
+  expect color_at(tab, corner) != sky
+
+  tab.press("0")
+  let_pass(tab, 100ms)
+  expect (color_at(tab, corner).b - sky.b).abs() < 3
 }
 
 test "a browser with no GPU is told so" {

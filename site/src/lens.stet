@@ -1,19 +1,29 @@
 // Which part of the picture the window shows.
-import shading { Camera2d, Vec2, vec2 }
+import shading { Camera2d, Vec2, clamp, vec2 }
 
-// At a zoom of 1, the window shows all of this.
-const field_center = vec2(0.0, 0.55)
-const field_size = vec2(23.6, 15.6)
+// At a zoom of 1, a wide window shows all of this.
+const field_center = vec2(0.0, 0.5)
+const field_size = vec2(23.2, 16.0)
+const most_zoom: F32 = 7.0
 
 // `window` is in CSS pixels, and `center` is a place in the picture.
-pub type Lens { window: Vec2 = vec2(1280.0, 800.0), center: Vec2 = field_center, zoom: F32 = 1.0 }
+pub type Lens {
+  pub readonly window: Vec2 = vec2(1280.0, 800.0),
+  center: Vec2 = field_center,
+  zoom: F32 = 1.0,
+}
 
 pub fn Lens.new() -> Lens { Lens {} }
 
-pub fn Lens.resize(edit self, window: Vec2) { @window = window.max(vec2(1.0, 1.0)) }
+pub fn Lens.resize(edit self, window: Vec2) {
+  @window = window.max(vec2(1.0, 1.0))
+  @keep_field_in_view()
+}
 
+// A tall window loses the sides of the field, since the whole of it would be too small to touch.
 pub fn Lens.paces_per_pixel(self) -> F32 {
-  max(field_size.x / @window.x, field_size.y / @window.y) / @zoom
+  to_fit = field_size / @window
+  clamp(to_fit.x, to_fit.y, to_fit.y * 1.7) / @zoom
 }
 
 pub fn Lens.camera(self) -> Camera2d {
@@ -21,6 +31,36 @@ pub fn Lens.camera(self) -> Camera2d {
   Camera2d { top_left: @center - size / 2.0, size }
 }
 
-pub fn Lens.pixel_of(self, place: Vec2) -> Vec2 {
-  (place - @center) / @paces_per_pixel() + @window / 2.0
+pub fn Lens.place_at(self, pixel: Vec2) -> Vec2 {
+  @center + (pixel - @window / 2.0) * @paces_per_pixel()
+}
+
+// Zooms by `scale`, and moves what was under the pixel `from` to the pixel `to`.
+pub fn Lens.move(edit self, from: Vec2, to: Vec2, scale: F32) {
+  held = @place_at(from)
+  @zoom = clamp(@zoom * scale, 1.0, most_zoom)
+  @center += held - @place_at(to)
+  @keep_field_in_view()
+}
+
+fn Lens.keep_field_in_view(edit self) {
+  slack = (field_size - @camera().size).max(Vec2.zero()) / 2.0
+  @center = @center.max(field_center - slack).min(field_center + slack)
+}
+
+test "a zoom keeps the same place under the pointer" {
+  var lens = Lens.new()
+  pointer = vec2(800.0, 300.0)
+  before = lens.place_at(pointer)
+  lens.move(pointer, pointer, 3.0)
+  expect (lens.place_at(pointer) - before).length() < 0.001
+  expect (lens.paces_per_pixel() - 16.0 / 800.0 / 3.0).abs() < 0.00001
+}
+
+test "the field can't be dragged out of sight, and zooming out centers it again" {
+  var lens = Lens.new()
+  lens.move(Vec2.zero(), vec2(90_000.0, 90_000.0), 4.0)
+  expect (lens.camera().top_left - vec2(-11.6, -7.5)).length() < 0.001
+  lens.move(Vec2.zero(), Vec2.zero(), 0.0)
+  expect lens == Lens.new()
 }
