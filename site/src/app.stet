@@ -2,13 +2,13 @@
 import browser
 import gpu
 import graphics
+import ./controls { Heading, Toolbar }
 import ./pointer
 import ./scene
-import ./world { World }
+import ./show
 
 var screen: HTMLCanvasElement? = none
 var has_gpu: Bool? = none
-var world = World.new(:pavilions)
 
 // A browser may take its GPU away, as after a long sleep, and then have none for a while.
 task find_gpu {
@@ -31,16 +31,16 @@ task animate {
     now = await Window.next_frame()
 
     // A hidden tab gets no frames, so the gap is limited.
-    @world.step(min((now - last_frame) / 1000.0, 0.25))
+    show.step(min((now - last_frame) / 1000.0, 0.25))
     last_frame = now
     graphics.resize_to_display(canvas)
     pointer.resize(F64(canvas.client_width), F64(canvas.client_height))
-    scene.draw(canvas, @world, pointer.lens)
+    scene.draw(canvas, show.world, pointer.lens)
   }
 }
 
 view Page() {
-  <main on.keydown={pointer.press_key(event)}>
+  <main class="dark" on.keydown={pointer.press_key(event)}>
     <canvas
       role="img"
       aria-label="Rings of jugglers in a field at night, whose clubs leave loops of colored light."
@@ -51,6 +51,11 @@ view Page() {
       on.pointercancel={pointer.cancel(event)}
       on.wheel.prevent={pointer.turn_wheel(event)}
     ></canvas>
-    if @has_gpu == false { <p>"This page needs WebGPU."</p> }
+    <Heading/>
+    if @has_gpu == false {
+      <p class="no-gpu">"This page needs WebGPU."</p>
+    } else {
+      <footer><Toolbar/></footer>
+    }
   </main>
 }

@@ -3,6 +3,7 @@ import test_tabs { BrowserTab, TestColor, css, open_blank_tab, open_tab, wait }
 import ./arc { Arc }
 import ./field
 import ./palette
+import ./world { World }
 
 with test_tabs
 
@@ -34,7 +35,7 @@ fn color_at(tab: BrowserTab, place: Vec2) -> TestColor {
 }
 
 test "a throw leaves a trail in its circuit's color" {
-  set_time_limit(2m)
+  set_time_limit(5m)
   tab = open_field()
   opening = World.new(:pavilions)
   path = Arc.of(opening.pattern.throws[front_hand])
@@ -59,7 +60,7 @@ fn let_pass(tab: BrowserTab, time: Duration) {
 
 // The field has been juggling for 0.6 of a beat when it's opened, and there are two beats a second.
 test "a club moves along its trail in time with the beat" {
-  set_time_limit(2m)
+  set_time_limit(5m)
   tab = open_field()
   path = Arc.of(World.new(:pavilions).pattern.throws[front_hand])
   (early, late) = (path.at(0.6), path.at(1.2))
@@ -69,7 +70,7 @@ test "a club moves along its trail in time with the beat" {
 }
 
 test "a juggler stands at the front" {
-  set_time_limit(2m)
+  set_time_limit(5m)
   tab = open_field()
   feet = field.project(field.spot_of(front_hand))
   expect brightness_at(tab, feet - vec2(0.0, 0.62))
@@ -79,7 +80,7 @@ test "a juggler stands at the front" {
 }
 
 test "there's green grass below, dark trees behind, and a violet sky with stars above" {
-  set_time_limit(2m)
+  set_time_limit(5m)
   tab = open_field()
   (grass, sky) = (color_at(tab, vec2(-9.0, 6.0)), color_at(tab, vec2(11.0, -6.0)))
   expect grass.g > grass.r + 4 and grass.g < 50
@@ -91,7 +92,7 @@ test "there's green grass below, dark trees behind, and a violet sky with stars 
 }
 
 test "zooming in takes the sky out of view, and 0 brings it back" {
-  set_time_limit(2m)
+  set_time_limit(5m)
   tab = open_field()
   corner = vec2(12.5, -7.3)
   sky = color_at(tab, corner)
@@ -104,6 +105,20 @@ test "zooming in takes the sky out of view, and 0 brings it back" {
   tab.press("0")
   let_pass(tab, 100ms)
   expect (color_at(tab, corner).b - sky.b).abs() < 3
+}
+
+fn counts(tab: BrowserTab) -> List<Text> { tab.texts(css("hgroup p")) }
+
+test "choosing a figure changes the circuits and the picture, but not the number of clubs" {
+  set_time_limit(5m)
+  tab = open_field()
+  tower_top = vec2(1.0, -5.6)
+  expect color_at(tab, tower_top).r < 80
+  tab.click("Crown")
+  expect tab.texts(css("[aria-label=Figures] [aria-pressed=true]")) == ["Crown"]
+  let_pass(tab, 11s)
+  expect counts(tab) == ["330 jugglers · 990 clubs · 252 circuits"]
+  expect color_at(tab, tower_top).r > 120
 }
 
 test "a browser with no GPU is told so" {

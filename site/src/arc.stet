@@ -29,11 +29,23 @@ pub fn Grip.at(self, beats: F32) -> Vec2 {
   @center - vec2(@side * cos(angle), sin(angle) * 0.9) * (0.06 * @scale)
 }
 
-pub data Arc { from: Grip, to: Grip, beats: F32 }
-pub Arc is vector
+pub data Arc { from: Grip, to: Grip, beats: F32, height: F32 }
+
+// A long pass gets a little more height than gravity would give it, so that none looks ruled.
+pub fn Arc.between(from: Grip, to: Grip, beats: Int) -> Arc {
+  fall = gravity * (F32(beats) - carry_beats).powi(2) * mix(from.scale, to.scale, 0.5)
+  Arc { from, to, beats: F32(beats), height: fall + (to.center - from.center).length() * 0.07 }
+}
 
 pub fn Arc.of(throw: Throw) -> Arc {
-  Arc { from: Grip.of(throw.thrower), to: Grip.of(throw.catcher), beats: F32(throw.beats) }
+  Arc.between(Grip.of(throw.thrower), Grip.of(throw.catcher), throw.beats)
+}
+
+// The shape moves only part of the way, but the timing changes at once, as the pattern's does.
+pub fn Arc.swing_toward(edit self, goal: Arc, part: F32) {
+  @to += (goal.to - @to) * part
+  @height = mix(@height, goal.height, part)
+  @beats = goal.beats
 }
 
 pub fn Arc.air_beats(self) -> F32 { @beats - carry_beats }
@@ -46,11 +58,9 @@ pub fn Arc.at(self, age: F32) -> Vec2 {
   air = @air_beats()
   if age > air { return @to.at(2.0 - (@beats - age)) }
 
-  // A long pass gets a little more height than gravity would give it, so that none looks ruled.
   (release, catch_point) = (@from.at(0.0), @to.at(2.0 - carry_beats))
-  height = gravity * air * air * @scale_at(age) + (catch_point - release).length() * 0.07
   progress = age / air
-  release.mix(catch_point, progress) - vec2(0.0, 4.0 * height * progress * (1.0 - progress))
+  release.mix(catch_point, progress) - vec2(0.0, 4.0 * @height * progress * (1.0 - progress))
 }
 
 test "a club's path is unbroken from one throw to the next" {

@@ -3,16 +3,14 @@ import browser
 import gpu
 import graphics { Frame }
 import shading { black, transparent }
-import ./arc { Arc }
 import ./clubs
 import ./film
 import ./jugglers
 import ./lens { Lens }
 import ./meadow
-import ./palette
 import ./sky
 import ./stage { Stage }
-import ./trails { Trail }
+import ./trails
 import ./world { World }
 
 pub fn draw(canvas: HTMLCanvasElement, world: World, lens: Lens) {
@@ -25,13 +23,7 @@ pub fn draw(canvas: HTMLCanvasElement, world: World, lens: Lens) {
     sky_turn: F32(world.beat / sky.beats_per_turn % 1.0),
   }
 
-  colors = world.circuits.loops.map(hands => palette.color_of(hands))
-  all_trails = world.pattern.throws.map(throw => Trail {
-    arc: Arc.of(throw),
-    color: colors[world.circuits.numbers[throw.thrower]],
-    turn: F32(throw.thrower % 2),
-  })
-
+  all_trails = world.glow.trails()
   lights = frame.render_to_texture(frame.width, frame.height, transparent, (edit pass) => {
     pass.camera = camera
     trails.draw(edit pass, stage, gpu.Buffer.of(all_trails))

@@ -4,10 +4,15 @@ import gpu
 import graphics { RenderPass }
 import shading { Rgb, Rgba, Vec4, exp, smoothstep }
 import ./arc { Arc, carry_beats }
+import ./pattern { Throw }
 import ./stage { Stage }
 
 // `turn` is 0 if the thrower is an even hand, and 1 if it's an odd one.
 pub data Trail { arc: Arc, color: Rgb, turn: F32 }
+
+pub fn Trail.of(throw: Throw, color: Rgb) -> Trail {
+  Trail { arc: Arc.of(throw), color, turn: F32(throw.thrower % 2) }
+}
 
 // A point of a ribbon. `across` runs from -1 at one edge to 1 at the other.
 data Thread { age: F32, across: F32 }

@@ -1,21 +1,58 @@
-// The field as time passes.
+// The field as time passes: what it's juggling, and what it's learning.
 import ./circuits { Circuits }
 import ./figures { Figure }
+import ./glow { Glow }
+import ./lesson { Lesson }
 import ./loom
 import ./pattern { Pattern }
 
 const beats_per_second = 2.0
+const seconds_per_lesson_step = 0.07
 
+// `figure` is the one that the field is juggling or learning, if it has a name.
 pub type World {
   pub readonly pattern: Pattern,
   pub readonly circuits: Circuits,
+  pub readonly glow: Glow,
+  pub readonly figure: Figure?,
   pub readonly beat: F64 = 0.0,
+  lesson: Lesson? = none,
+  lesson_seconds: F64 = 0.0,
 }
 
 pub fn World.new(figure: Figure) -> World {
   var pattern = Pattern.cascade(), opening = loom.weave(figure.routes())
   opening.finish(edit pattern)
-  World { pattern, circuits: Circuits.of(pattern) }
+  circuits = Circuits.of(pattern)
+  World { pattern, circuits, glow: Glow.new(pattern, circuits), figure }
 }
 
-pub fn World.step(edit self, seconds: F64) { @beat += seconds * beats_per_second }
+pub fn World.learn(edit self, figure: Figure) {
+  (@figure, @lesson) = (figure, loom.weave(figure.routes()))
+}
+
+pub fn World.step(edit self, seconds: F64) {
+  @beat += seconds * beats_per_second
+  @practice(seconds)
+  @glow.step(F32(seconds))
+}
+
+fn World.practice(edit self, seconds: F64) {
+  if edit @lesson is some(lesson) {
+    @lesson_seconds += seconds
+    if @lesson_seconds < seconds_per_lesson_step { return }
+    while @lesson_seconds >= seconds_per_lesson_step {
+      lesson.step(edit @pattern)
+      @lesson_seconds -= seconds_per_lesson_step
+    }
+
+    if lesson.is_over() { @lesson = none }
+    @retrace()
+  }
+}
+
+// This has to follow every change to the pattern.
+fn World.retrace(edit self) {
+  @circuits = Circuits.of(@pattern)
+  @glow.follow(@pattern, @circuits)
+}

@@ -1,0 +1,30 @@
+// The words and the buttons that lie over the picture.
+import ./figures { Figure }
+import ./pattern { juggler_count }
+import ./show
+
+pub view Heading() {
+  live circuit_count = show.world.circuits.loops.size
+  live club_count = show.world.pattern.throws.sum(throw => throw.beats) / 2
+
+  <hgroup>
+    <h1>"A Field of Jugglers"</h1>
+    <p>
+      "{juggler_count} jugglers · {@club_count} clubs · {@circuit_count.with_noun("circuit", "circuits")}"
+    </p>
+  </hgroup>
+}
+
+pub view Toolbar() {
+  live chosen = show.world.figure
+
+  <div class="toolbar">
+    <div class="segmented" role="group" aria-label="Figures">
+      for figure in Figure.all {
+        <button aria-pressed={@chosen == figure} on.click={show.learn(figure)}>
+          {figure.title}
+        </button>
+      }
+    </div>
+  </div>
+}

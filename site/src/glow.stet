@@ -1,0 +1,86 @@
+// How the trails catch up with a pattern that has changed. A redirected throw swings over to its
+// new hand and leaves an afterimage, and a new color runs along a circuit from where it was
+// changed.
+import shading { Rgb, exp, gray }
+import ./arc { Arc }
+import ./circuits { Circuits }
+import ./palette
+import ./pattern { Hand, Pattern, Throw }
+import ./trails { Trail }
+
+const afterimage_seconds: F32 = 1.6
+
+// One hand's trail, and what it's easing toward. It keeps its old color for `wait` more seconds.
+type Strand { throw: Throw, arc: Arc, color: Rgb, shown: Trail, wait: F32 = 0.0, flash: F32 = 0.0 }
+
+type Afterimage { trail: Trail, seconds_left: F32 = afterimage_seconds }
+
+pub type Glow { strands: List<Strand>, afterimages: List<Afterimage> = [] }
+
+pub fn Glow.new(pattern: Pattern, circuits: Circuits) -> Glow {
+  colors = circuits.loops.map(hands => palette.color_of(hands))
+  Glow {
+    strands: pattern.throws.map(throw => {
+      color = colors[circuits.numbers[throw.thrower]]
+      Strand { throw, arc: Arc.of(throw), color, shown: Trail.of(throw, color) }
+    }),
+  }
+}
+
+pub fn Glow.follow(edit self, pattern: Pattern, circuits: Circuits) {
+  for hands in circuits.loops { @recolor(pattern, hands) }
+
+  for hand, edit strand in @strands {
+    throw = pattern.throws[hand]
+    if throw == strand.throw { continue }
+    @afterimages.push(Afterimage { trail: strand.shown })
+    (strand.throw, strand.arc, strand.flash) = (throw, Arc.of(throw), 1.0)
+  }
+}
+
+// However long a circuit is, its new color gets round it in two seconds.
+fn Glow.recolor(edit self, pattern: Pattern, hands: [Hand]) {
+  first = hands.find_where(hand => pattern.throws[hand] != @strands[hand].throw) else return
+  color = palette.color_of(hands)
+  seconds_per_hand = min(0.1, 2.0 / F32(hands.size))
+  for k in 0..hands.size {
+    edit strand = @strands[hands[(first + k) % hands.size]]
+    strand.color = color
+    if strand.wait <= 0.0 { strand.wait = F32(k) * seconds_per_hand }
+  }
+}
+
+pub fn Glow.step(edit self, seconds: F32) {
+  (swing, tint, fade) = (eased(seconds, 7.0), eased(seconds, 5.0), eased(seconds, 2.5))
+  for edit strand in @strands {
+    strand.shown.arc.swing_toward(strand.arc, swing)
+    strand.wait = max(strand.wait - seconds, 0.0)
+    strand.flash -= strand.flash * fade
+    if strand.wait == 0.0 {
+      strand.shown.color = strand.shown.color.mix(strand.color, tint)
+    }
+  }
+
+  for edit image in @afterimages { image.seconds_left -= seconds }
+  @afterimages.retain(image => image.seconds_left > 0.0)
+}
+
+// How much of a gap closes in this time.
+fn eased(seconds: F32, rate: F32) -> F32 { 1.0 - exp(-seconds * rate) }
+
+// Each hand's trail, in order, and then the afterimages.
+pub fn Glow.trails(self) -> List<Trail> {
+  current = @strands.map(strand => {
+    Trail {
+      ..strand.shown,
+      color: strand.shown.color * (1.0 + strand.flash) + gray(strand.flash * 0.3),
+    }
+  })
+
+  current + @afterimages.map(image => {
+    Trail {
+      ..image.trail,
+      color: image.trail.color * (0.5 * (image.seconds_left / afterimage_seconds).powi(2)),
+    }
+  })
+}
