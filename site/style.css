@@ -4,6 +4,7 @@
 :root { color-scheme: dark; --font-size: 14px; }
 html, body { margin: 0; height: 100%; overflow: hidden; background: #03050b; }
 canvas { position: fixed; inset: 0; width: 100%; height: 100%; touch-action: none; }
+canvas.on-trail { cursor: grab; }
 
 hgroup, footer {
   position: fixed;
@@ -17,6 +18,7 @@ h1 { font: italic 400 1.6rem/1.2 Georgia, "Times New Roman", serif; color: #f6ea
 hgroup p { margin: 0; color: #b9bdd6; font-variant-numeric: tabular-nums; }
 
 footer { inset: auto 0.75rem 0.75rem; display: grid; gap: 0.5rem; justify-items: center; }
+.caption { margin: 0; text-align: center; text-wrap: balance; font-size: 1.02rem; color: #e8e4f0; }
 .toolbar { display: flex; flex-wrap: wrap; gap: 0.4rem 0.75rem; justify-content: center; max-width: 100%; text-shadow: none; }
 .toolbar > * { pointer-events: auto; }
 .segmented { max-width: 100%; overflow-x: auto; scrollbar-width: none; background: #0c111fcc; }

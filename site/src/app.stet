@@ -2,7 +2,7 @@
 import browser
 import gpu
 import graphics
-import ./controls { Heading, Toolbar }
+import ./controls { Caption, Heading, Toolbar }
 import ./pointer
 import ./scene
 import ./show
@@ -45,17 +45,19 @@ view Page() {
       role="img"
       aria-label="Rings of jugglers in a field at night, whose clubs leave loops of colored light."
       on.mount={@screen = element}
+      class.on-trail={show.world.followed() is not none}
       on.pointerdown={pointer.press(event)}
       on.pointermove={pointer.move(event)}
       on.pointerup={pointer.lift(event)}
       on.pointercancel={pointer.cancel(event)}
+      on.pointerleave={pointer.leave(event)}
       on.wheel.prevent={pointer.turn_wheel(event)}
     ></canvas>
     <Heading/>
     if @has_gpu == false {
       <p class="no-gpu">"This page needs WebGPU."</p>
     } else {
-      <footer><Toolbar/></footer>
+      <footer><Caption/><Toolbar/></footer>
     }
   </main>
 }

@@ -121,6 +121,25 @@ test "choosing a figure changes the circuits and the picture, but not the number
   expect color_at(tab, tower_top).r > 120
 }
 
+fn caption(tab: BrowserTab) -> List<Text> { tab.texts(css(".caption")) }
+
+// The 60 jugglers of the outer ring each throw to the next but one, so a circuit has 30 of them.
+test "pointing at a throw describes its circuit and dims the others, for a while" {
+  set_time_limit(5m)
+  tab = open_field()
+  path = Arc.of(World.new(:pavilions).pattern.throws[front_hand])
+  dome_top = vec2(-4.45, 0.95)
+  undimmed = brightness_at(tab, dome_top)
+  point_at(tab, path.at(0.4))
+  let_pass(tab, 1s)
+  expect caption(tab) == ["A throw of 2 beats, on a circuit of 30 throws and 30 clubs."]
+  expect brightness_at(tab, dome_top) < undimmed - 80
+
+  let_pass(tab, 7s)
+  expect caption(tab) == ["Drag any trail to another hand."]
+  expect brightness_at(tab, dome_top) > undimmed - 10
+}
+
 test "a browser with no GPU is told so" {
   tab = open_tab("/")
   expect tab.is_visible("This page needs WebGPU.")

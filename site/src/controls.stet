@@ -1,4 +1,5 @@
 // The words and the buttons that lie over the picture.
+import ./captions
 import ./figures { Figure }
 import ./pattern { juggler_count }
 import ./show
@@ -13,6 +14,12 @@ pub view Heading() {
       "{juggler_count} jugglers · {@club_count} clubs · {@circuit_count.with_noun("circuit", "circuits")}"
     </p>
   </hgroup>
+}
+
+pub view Caption() {
+  live words = captions.of(show.world)
+
+  <p class="caption">{@words}</p>
 }
 
 pub view Toolbar() {

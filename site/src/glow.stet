@@ -11,7 +11,15 @@ import ./trails { Trail }
 const afterimage_seconds: F32 = 1.6
 
 // One hand's trail, and what it's easing toward. It keeps its old color for `wait` more seconds.
-type Strand { throw: Throw, arc: Arc, color: Rgb, shown: Trail, wait: F32 = 0.0, flash: F32 = 0.0 }
+type Strand {
+  throw: Throw,
+  arc: Arc,
+  color: Rgb,
+  shown: Trail,
+  wait: F32 = 0.0,
+  flash: F32 = 0.0,
+  emphasis: F32 = 1.0,
+}
 
 type Afterimage { trail: Trail, seconds_left: F32 = afterimage_seconds }
 
@@ -65,22 +73,35 @@ pub fn Glow.step(edit self, seconds: F32) {
   @afterimages.retain(image => image.seconds_left > 0.0)
 }
 
+// Brings out the throw that the viewer is following and the rest of its circuit, and dims the
+// others.
+pub fn Glow.emphasize(edit self, circuits: Circuits, followed: Hand?, seconds: F32) {
+  part = eased(seconds, if followed is none { 2.5 } else { 9.0 })
+  for hand, edit strand in @strands {
+    goal: F32 = match followed {
+      none => 1.0
+      some(other) if other == hand => 3.0
+      some(other) if circuits.numbers[other] == circuits.numbers[hand] => 1.7
+      else => 0.3
+    }
+
+    strand.emphasis += (goal - strand.emphasis) * part
+  }
+}
+
 // How much of a gap closes in this time.
 fn eased(seconds: F32, rate: F32) -> F32 { 1.0 - exp(-seconds * rate) }
 
 // Each hand's trail, in order, and then the afterimages.
 pub fn Glow.trails(self) -> List<Trail> {
-  current = @strands.map(strand => {
-    Trail {
-      ..strand.shown,
-      color: strand.shown.color * (1.0 + strand.flash) + gray(strand.flash * 0.3),
-    }
-  })
+  @strands.map(strand => strand.trail()) + @afterimages.map(image => image.faded())
+}
 
-  current + @afterimages.map(image => {
-    Trail {
-      ..image.trail,
-      color: image.trail.color * (0.5 * (image.seconds_left / afterimage_seconds).powi(2)),
-    }
-  })
+fn Strand.trail(self) -> Trail {
+  color = @shown.color * (@emphasis + @flash) + gray(@flash * 0.3 + max(@emphasis - 2.0, 0.0) * 0.3)
+  Trail { ..@shown, color, width: max(@emphasis * 0.6, 1.0) }
+}
+
+fn Afterimage.faded(self) -> Trail {
+  Trail { ..@trail, color: @trail.color * (0.5 * (@seconds_left / afterimage_seconds).powi(2)) }
 }

@@ -8,7 +8,7 @@ import ./pattern { Throw }
 import ./stage { Stage }
 
 // `turn` is 0 if the thrower is an even hand, and 1 if it's an odd one.
-pub data Trail { arc: Arc, color: Rgb, turn: F32 }
+pub data Trail { arc: Arc, color: Rgb, turn: F32, width: F32 = 1.0 }
 
 pub fn Trail.of(throw: Throw, color: Rgb) -> Trail {
   Trail { arc: Arc.of(throw), color, turn: F32(throw.thrower % 2) }
@@ -38,7 +38,7 @@ fn Trail.corner(self, stage: Stage, corner: Size) -> (Vec4, Thread) {
     + max(joint - F32(air_segments), 0.0) / F32(carry_segments) * carry_beats
   heading = (@arc.at(age + 0.01) - @arc.at(age - 0.01)).normalize_or_zero()
   across = F32(corner % 2) * 2.0 - 1.0
-  half_width = 0.009 * @arc.scale_at(age) + stage.pixel * 1.1
+  half_width = 0.009 * @arc.scale_at(age) * @width + stage.pixel * (0.5 + 0.6 * @width)
   place = @arc.at(age) + heading.perpendicular() * (across * half_width)
   (stage.camera.project(place), Thread { age, across })
 }

@@ -4,10 +4,15 @@ import ./figures { Figure }
 import ./glow { Glow }
 import ./lesson { Lesson }
 import ./loom
-import ./pattern { Pattern }
+import ./pattern { Hand, Pattern }
 
 const beats_per_second = 2.0
 const seconds_per_lesson_step = 0.07
+
+// A pointer that's been left lying on the field stops dimming it after this long.
+const following_seconds = 5.0
+
+data Following { hand: Hand, seconds_left: F64 = following_seconds }
 
 // `figure` is the one that the field is juggling or learning, if it has a name.
 pub type World {
@@ -18,6 +23,7 @@ pub type World {
   pub readonly beat: F64 = 0.0,
   lesson: Lesson? = none,
   lesson_seconds: F64 = 0.0,
+  following: Following? = none,
 }
 
 pub fn World.new(figure: Figure) -> World {
@@ -31,10 +37,26 @@ pub fn World.learn(edit self, figure: Figure) {
   (@figure, @lesson) = (figure, loom.weave(figure.routes()))
 }
 
+// Follows the circuit that this hand's throw is on, or stops following one.
+pub fn World.follow(edit self, thrower: Hand?) {
+  @following = thrower.map(hand => Following { hand })
+}
+
+pub fn World.followed(self) -> Hand? { @following?.hand }
+
 pub fn World.step(edit self, seconds: F64) {
   @beat += seconds * beats_per_second
   @practice(seconds)
+  @lose_interest(seconds)
   @glow.step(F32(seconds))
+  @glow.emphasize(@circuits, @followed(), F32(seconds))
+}
+
+fn World.lose_interest(edit self, seconds: F64) {
+  if edit @following is some(following) {
+    following.seconds_left -= seconds
+    if following.seconds_left <= 0.0 { @following = none }
+  }
 }
 
 fn World.practice(edit self, seconds: F64) {

@@ -1,0 +1,40 @@
+// Finds what the pointer is on.
+import shading { Vec2 }
+import ./arc { Arc }
+import ./pattern { Hand, Pattern }
+import ./shapes { to_limb }
+
+const pieces_per_arc = 12
+
+// The hand whose throw passes nearest to a place, unless that's further than `within`.
+pub fn throw_near(pattern: Pattern, place: Vec2, within: F32) -> Hand? {
+  var nearest: Hand? = none, least = within
+  for throw in pattern.throws {
+    arc = Arc.of(throw)
+    if not could_reach(arc, place, within) { continue }
+    distance = distance_to(arc, place)
+    if distance < least { (nearest, least) = (throw.thrower, distance) }
+  }
+
+  nearest
+}
+
+// A quick test that rules out most arcs: whether the place is near the box around this one.
+fn could_reach(arc: Arc, place: Vec2, within: F32) -> Bool {
+  (low, high) = (arc.from.center.min(arc.to.center), arc.from.center.max(arc.to.center))
+  margin = within + 0.1
+  low.x - margin < place.x < high.x + margin
+    and low.y - arc.height - margin < place.y < high.y + margin
+}
+
+fn distance_to(arc: Arc, place: Vec2) -> F32 {
+  var from = arc.at(0.0)
+  var least = (place - from).length()
+  for piece in 1..=pieces_per_arc {
+    to = arc.at(arc.air_beats() * F32(piece) / F32(pieces_per_arc))
+    least = min(least, to_limb(place, from, to, 0.0, 0.0))
+    from = to
+  }
+
+  least
+}

@@ -1,0 +1,11 @@
+import shading { vec2 }
+import ./pattern { Throw }
+
+test "a throw can be picked anywhere along its arc, and not from far away" {
+  var pattern = Pattern.cascade()
+  throw = Throw { thrower: 210, catcher: 219, beats: 5 }
+  pattern.swap(throw)
+  arc = Arc.of(throw)
+  expect throw_near(pattern, arc.at(each(0.4, 2.2, 4.0)), 0.1) == 210
+  expect throw_near(pattern, vec2(-11.0, 7.0), 0.3) is none
+}
