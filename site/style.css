@@ -5,6 +5,7 @@
 html, body { margin: 0; height: 100%; overflow: hidden; background: #03050b; }
 canvas { position: fixed; inset: 0; width: 100%; height: 100%; touch-action: none; }
 canvas.on-trail { cursor: grab; }
+canvas.dragging { cursor: crosshair; }
 
 hgroup, footer {
   position: fixed;
@@ -24,4 +25,5 @@ footer { inset: auto 0.75rem 0.75rem; display: grid; gap: 0.5rem; justify-items:
 .segmented { max-width: 100%; overflow-x: auto; scrollbar-width: none; background: #0c111fcc; }
 .segmented button[aria-pressed=true] { color: #ffd596; }
 
+.toasts { --toasts-inset: 1rem 1rem auto auto; }
 .no-gpu { position: fixed; inset: 45% 1rem auto; text-align: center; }

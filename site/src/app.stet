@@ -2,6 +2,7 @@
 import browser
 import gpu
 import graphics
+import widgets/toasts
 import ./controls { Caption, Heading, Toolbar }
 import ./pointer
 import ./scene
@@ -45,6 +46,7 @@ view Page() {
       role="img"
       aria-label="Rings of jugglers in a field at night, whose clubs leave loops of colored light."
       on.mount={@screen = element}
+      class.dragging={show.world.drag is not none}
       class.on-trail={show.world.followed() is not none}
       on.pointerdown={pointer.press(event)}
       on.pointermove={pointer.move(event)}
@@ -59,5 +61,6 @@ view Page() {
     } else {
       <footer><Caption/><Toolbar/></footer>
     }
+    <toasts.ToastList/>
   </main>
 }

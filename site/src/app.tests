@@ -1,8 +1,9 @@
 import shading { Vec2, vec2 }
 import test_tabs { BrowserTab, TestColor, css, open_blank_tab, open_tab, wait }
-import ./arc { Arc }
+import ./arc { Arc, Grip }
 import ./field
 import ./palette
+import ./pattern { Throw }
 import ./world { World }
 
 with test_tabs
@@ -22,7 +23,7 @@ fn open_field() -> BrowserTab {
 }
 
 // Where a place in the picture is in that window, before any zoom.
-fn pixel_of(place: Vec2) -> Vec2 { vec2(400.0, 250.0) + (place - vec2(0.0, 0.5)) * 31.25 }
+fn pixel_of(place: Vec2) -> Vec2 { vec2(400.0, 210.0) + place * 28.0 }
 
 fn point_at(tab: BrowserTab, place: Vec2) {
   pixel = pixel_of(place)
@@ -138,6 +139,68 @@ test "pointing at a throw describes its circuit and dims the others, for a while
   let_pass(tab, 7s)
   expect caption(tab) == ["Drag any trail to another hand."]
   expect brightness_at(tab, dome_top) > undimmed - 10
+}
+
+fn open_solo() -> BrowserTab {
+  tab = open_field()
+  tab.click("Solo")
+  let_pass(tab, 11s)
+  tab
+}
+
+// Picks up the front juggler's throw, and holds it over a hand.
+fn hold_over(tab: BrowserTab, catcher: Int) {
+  path = Arc.of(Throw { thrower: front_hand, catcher: front_hand + 1, beats: 3 })
+  point_at(tab, path.at(1.7))
+  tab.pointer_down()
+  point_at(tab, vec2(0.0, 4.0))
+  point_at(tab, Grip.of(catcher).center)
+  let_pass(tab, 500ms)
+}
+
+// An arc crosses other trails, so it's only there if it's bright all the way along.
+fn dimmest_along(tab: BrowserTab, path: Arc) -> Int {
+  List.filled_by(7, k => brightness_at(tab, path.at(path.air_beats() * F32(k + 1) / 8.0))).min()
+    else 0
+}
+
+test "dragging a throw to another hand swaps two landings, and joins their circuits" {
+  set_time_limit(5m)
+  tab = open_solo()
+  new_path = Arc.of(Throw { thrower: front_hand, catcher: 110, beats: 4 })
+  traded_path = Arc.of(Throw { thrower: 111, catcher: front_hand + 1, beats: 2 })
+  expect dimmest_along(tab, new_path) < 200 and dimmest_along(tab, traded_path) < 200
+
+  hold_over(tab, 110)
+  expect caption(tab) == [
+    "Join two circuits with a throw of 4 beats. The club that was due here goes from 3 beats to 2.",
+  ]
+  expect brightness_at(tab, Grip.of(110).center + vec2(0.0, 0.2)) > 450
+  dot = color_at(tab, Grip.of(front_hand + 6).center)
+  expect dot.g > 180 and dot.g > dot.r + 60
+  expect counts(tab) == ["330 jugglers · 990 clubs · 330 circuits"]
+
+  tab.pointer_up()
+  let_pass(tab, 3s)
+  expect counts(tab) == ["330 jugglers · 990 clubs · 329 circuits"]
+  expect caption(tab) == ["A throw of 4 beats, on a circuit of 4 throws and 6 clubs."]
+  expect dimmest_along(tab, new_path) > 270 and dimmest_along(tab, traded_path) > 270
+}
+
+test "a swap that would land a club before it's thrown is shown in red, and refused" {
+  set_time_limit(5m)
+  tab = open_solo()
+  hold_over(tab, 110)
+  tab.press("up")
+  let_pass(tab, 200ms)
+  reason = "At 6 beats, the other club would have to land before it was thrown."
+  expect caption(tab) == [reason]
+  ring = color_at(tab, Grip.of(110).center + vec2(0.0, 0.2))
+  expect ring.r > 200 and ring.g < 140
+
+  tab.pointer_up()
+  expect tab.is_visible("That swap was refused. {reason}")
+  expect counts(tab) == ["330 jugglers · 990 clubs · 330 circuits"]
 }
 
 test "a browser with no GPU is told so" {

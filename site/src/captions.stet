@@ -1,9 +1,11 @@
-// The line of text that says what the viewer is pointing at.
+// The line of text that says what the viewer is pointing at, or about to do.
 import ./circuits
-import ./pattern { Hand }
+import ./drag { Drag }
+import ./pattern { Hand, Refusal, Throw }
 import ./world { World }
 
 pub fn of(world: World) -> Text {
+  if world.drag is some(drag) { return of_drag(world, drag) }
   if world.followed() is some(hand) { return of_circuit(world, hand) }
   "Drag any trail to another hand."
 }
@@ -13,6 +15,37 @@ fn of_circuit(world: World, hand: Hand) -> Text {
   (throws, clubs) = (hands.size, circuits.clubs_on(world.pattern, hands))
   "A throw of {beats(world.pattern.throws[hand].beats)}, on a circuit of "
     + "{throws.with_noun("throw", "throws")} and {clubs.with_noun("club", "clubs")}."
+}
+
+fn of_drag(world: World, drag: Drag) -> Text {
+  match drag.prospect {
+    :nothing => "Any hand with a green dot can take it. Scroll to throw higher or lower."
+    :refused(wanted, refusal) => reason(wanted, refusal)
+    :allowed(wanted, _) => of_swap(world, wanted)
+  }
+}
+
+fn of_swap(world: World, wanted: Throw) -> Text {
+  (due, traded) = (world.pattern.due_at(wanted.catcher), world.pattern.displaced_by(wanted))
+  is_one_circuit = world.circuits.numbers[wanted.thrower] == world.circuits.numbers[due.thrower]
+  effect = if is_one_circuit { "Split this circuit" } else { "Join two circuits" }
+  timing = if traded.beats == due.beats {
+    "keeps its {beats(due.beats)}"
+  } else {
+    "goes from {beats(due.beats)} to {traded.beats}"
+  }
+
+  "{effect} with a throw of {beats(wanted.beats)}. The club that was due here {timing}."
+}
+
+pub fn reason(wanted: Throw, refusal: Refusal) -> Text {
+  match refusal {
+    :too_early if wanted.beats < 1 => "This club would have to land before it was thrown."
+    :too_early =>
+      "At {beats(wanted.beats)}, the other club would have to land before it was thrown."
+    :same_hand => "A throw can't trade landings with itself."
+    :off_beat => "That hand doesn't throw on that beat."
+  }
 }
 
 fn beats(count: Int) -> Text { count.with_noun("beat", "beats") }

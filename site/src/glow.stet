@@ -1,7 +1,7 @@
 // How the trails catch up with a pattern that has changed. A redirected throw swings over to its
 // new hand and leaves an afterimage, and a new color runs along a circuit from where it was
 // changed.
-import shading { Rgb, exp, gray }
+import shading { Rgb, exp, gray, mix, saturate }
 import ./arc { Arc }
 import ./circuits { Circuits }
 import ./palette
@@ -41,7 +41,7 @@ pub fn Glow.follow(edit self, pattern: Pattern, circuits: Circuits) {
   for hand, edit strand in @strands {
     throw = pattern.throws[hand]
     if throw == strand.throw { continue }
-    @afterimages.push(Afterimage { trail: strand.shown })
+    @afterimages.push(Afterimage { trail: strand.trail() })
     (strand.throw, strand.arc, strand.flash) = (throw, Arc.of(throw), 1.0)
   }
 }
@@ -74,15 +74,18 @@ pub fn Glow.step(edit self, seconds: F32) {
 }
 
 // Brings out the throw that the viewer is following and the rest of its circuit, and dims the
-// others.
+// others. Throws to oneself also step back as more of the field starts passing.
 pub fn Glow.emphasize(edit self, circuits: Circuits, followed: Hand?, seconds: F32) {
   part = eased(seconds, if followed is none { 2.5 } else { 9.0 })
+  passes = @strands.count(strand => strand.throw.is_pass())
+  background = mix(0.8, 0.27, saturate(F32(passes) / 150.0))
   for hand, edit strand in @strands {
+    usual = if strand.throw.is_pass() { 1.0 } else { background }
     goal: F32 = match followed {
-      none => 1.0
+      none => usual
       some(other) if other == hand => 3.0
       some(other) if circuits.numbers[other] == circuits.numbers[hand] => 1.7
-      else => 0.3
+      else => usual * 0.17
     }
 
     strand.emphasis += (goal - strand.emphasis) * part

@@ -1,15 +1,17 @@
 // Which part of the picture the window shows.
 import shading { Camera2d, Vec2, clamp, vec2 }
 
-// At a zoom of 1, a wide window shows all of this.
-const field_center = vec2(0.0, 0.5)
-const field_size = vec2(23.2, 16.0)
+// At a zoom of 1, a wide window shows this much round the middle of the picture.
+const field_size = vec2(23.2, 15.0)
 const most_zoom: F32 = 7.0
+
+// The controls lie over this many pixels at the bottom of the window.
+const footer_height: F32 = 80.0
 
 // `window` is in CSS pixels, and `center` is a place in the picture.
 pub type Lens {
   pub readonly window: Vec2 = vec2(1280.0, 800.0),
-  center: Vec2 = field_center,
+  center: Vec2 = Vec2.zero(),
   zoom: F32 = 1.0,
 }
 
@@ -20,19 +22,22 @@ pub fn Lens.resize(edit self, window: Vec2) {
   @keep_field_in_view()
 }
 
+fn Lens.clear_size(self) -> Vec2 {
+  vec2(@window.x, max(@window.y - footer_height, @window.y / 2.0))
+}
+
 // A tall window loses the sides of the field, since the whole of it would be too small to touch.
 pub fn Lens.paces_per_pixel(self) -> F32 {
-  to_fit = field_size / @window
+  to_fit = field_size / @clear_size()
   clamp(to_fit.x, to_fit.y, to_fit.y * 1.7) / @zoom
 }
 
 pub fn Lens.camera(self) -> Camera2d {
-  size = @window * @paces_per_pixel()
-  Camera2d { top_left: @center - size / 2.0, size }
+  Camera2d { top_left: @place_at(Vec2.zero()), size: @window * @paces_per_pixel() }
 }
 
 pub fn Lens.place_at(self, pixel: Vec2) -> Vec2 {
-  @center + (pixel - @window / 2.0) * @paces_per_pixel()
+  @center + (pixel - @clear_size() / 2.0) * @paces_per_pixel()
 }
 
 // Zooms by `scale`, and moves what was under the pixel `from` to the pixel `to`.
@@ -44,8 +49,8 @@ pub fn Lens.move(edit self, from: Vec2, to: Vec2, scale: F32) {
 }
 
 fn Lens.keep_field_in_view(edit self) {
-  slack = (field_size - @camera().size).max(Vec2.zero()) / 2.0
-  @center = @center.max(field_center - slack).min(field_center + slack)
+  slack = (field_size - @clear_size() * @paces_per_pixel()).max(Vec2.zero()) / 2.0
+  @center = @center.max(-slack).min(slack)
 }
 
 test "a zoom keeps the same place under the pointer" {
@@ -54,7 +59,7 @@ test "a zoom keeps the same place under the pointer" {
   before = lens.place_at(pointer)
   lens.move(pointer, pointer, 3.0)
   expect (lens.place_at(pointer) - before).length() < 0.001
-  expect (lens.paces_per_pixel() - 16.0 / 800.0 / 3.0).abs() < 0.00001
+  expect (lens.paces_per_pixel() - 15.0 / 720.0 / 3.0).abs() < 0.00001
 }
 
 test "the field can't be dragged out of sight, and zooming out centers it again" {

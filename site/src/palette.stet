@@ -28,6 +28,5 @@ pub fn color_of(hands: [Hand]) -> Rgb {
   shape = hands.sum(hand => hand % field.hands_per_sector) + 1000 * hands.size
   sideways = hands.sum(hand => field.spot_of(hand).x) / F32(hands.size)
   hue = reach * 0.078 + sideways * 0.016 + random(shape) * 0.2 + random(hands.sum()) * 0.1 - 0.28
-  is_alone = hands.all(hand => hand / 2 == hands[0] / 2)
-  ink_at(hue) * (if is_alone { 0.3 } else { 1.0 })
+  ink_at(hue)
 }

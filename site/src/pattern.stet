@@ -13,6 +13,8 @@ pub type Hand = Int where 0 <= it < hand_count
 // `beats` is how long it takes until the catcher has the club and throws it again.
 pub data Throw { thrower: Hand, catcher: Hand, beats: Int }
 
+pub fn Throw.is_pass(self) -> Bool { @thrower / 2 != @catcher / 2 }
+
 pub type Refusal =
   // The catcher doesn't throw on the beat when the club would come.
   | off_beat

@@ -1,10 +1,25 @@
 // Finds what the pointer is on.
 import shading { Vec2 }
-import ./arc { Arc }
-import ./pattern { Hand, Pattern }
+import ./arc { Arc, Grip }
+import ./pattern { Hand, Pattern, hand_count }
 import ./shapes { to_limb }
 
 const pieces_per_arc = 12
+
+// This is far enough to leave no gaps between the jugglers.
+const hand_reach: F32 = 0.7
+
+const hand_places = List.filled_by(hand_count, hand => Grip.of(hand).center)
+
+pub fn hand_near(place: Vec2) -> Hand? {
+  var nearest: Hand? = none, least = hand_reach
+  for hand, center in hand_places {
+    distance = (center - place).length()
+    if distance < least { (nearest, least) = (hand, distance) }
+  }
+
+  nearest
+}
 
 // The hand whose throw passes nearest to a place, unless that's further than `within`.
 pub fn throw_near(pattern: Pattern, place: Vec2, within: F32) -> Hand? {
@@ -12,7 +27,10 @@ pub fn throw_near(pattern: Pattern, place: Vec2, within: F32) -> Hand? {
   for throw in pattern.throws {
     arc = Arc.of(throw)
     if not could_reach(arc, place, within) { continue }
-    distance = distance_to(arc, place)
+
+    // Throws to oneself are drawn faintly, so a pass that's nearly as close is the one that's
+    // meant.
+    distance = distance_to(arc, place) + (if throw.is_pass() { 0.0 } else { within * 0.4 })
     if distance < least { (nearest, least) = (throw.thrower, distance) }
   }
 

@@ -1,4 +1,5 @@
-// What the pointer, the wheel and the keys do.
+// What the pointer, the wheel and the keys do. A drag that starts on a trail moves that throw, and
+// any other drag, or one with two fingers, moves the view.
 import shading { Vec2, vec2 }
 import extra/gestures { Motion, Pointers }
 import ./lens { Lens }
@@ -6,44 +7,86 @@ import ./pattern { Hand }
 import ./picking
 import ./show
 
+// One notch of a mouse's wheel is about this many pixels. A trackpad sends them a few at a time.
+const wheel_notch = 50.0
+
 pub var lens = Lens.new()
 var pointers = Pointers.new()
+var unspent_wheel = 0.0
+
+// The throw that was pressed on. It's only picked up once the pointer moves, so a tap can't edit.
+var pressed: Hand? = none
 
 fn pixel(x: F64, y: F64) -> Vec2 { vec2(F32(x), F32(y)) }
+
+fn place_of(event: PointerEvent) -> Vec2 { @lens.place_at(pixel(event.x, event.y)) }
 
 pub fn resize(width: F64, height: F64) { @lens.resize(pixel(width, height)) }
 
 // A finger is less exact than a mouse, so it picks up trails from further away.
 fn throw_under(event: PointerEvent) -> Hand? {
   pixels: F32 = if event.touch { 18.0 } else { 10.0 }
-  place = @lens.place_at(pixel(event.x, event.y))
-  picking.throw_near(show.world.pattern, place, pixels * @lens.paces_per_pixel())
+  picking.throw_near(show.world.pattern, place_of(event), pixels * @lens.paces_per_pixel())
 }
 
 pub fn press(event: PointerEvent) {
   @pointers.press(event)
-  show.follow(throw_under(event))
+  show.cancel_drag()
+  @pressed = if @pointers.count() == 1 and event.button == 0 { throw_under(event) } else { none }
+  show.follow(@pressed)
 }
 
 pub fn move(event: PointerEvent) {
   if @pointers.count() == 0 { show.follow(throw_under(event)) }
-  if @pointers.move(event) is some(motion) { move_view(motion) }
+  motion = @pointers.move(event) else return
+  if @pressed.take() is some(thrower) {
+    show.grab(thrower, place_of(event))
+  } else if show.world.drag is not none {
+    show.drag_to(place_of(event))
+  } else {
+    move_view(motion)
+  }
 }
 
-pub fn lift(event: PointerEvent) { @pointers.lift(event) }
+pub fn lift(event: PointerEvent) {
+  @pointers.lift(event)
+  show.drop()
+}
 
-pub fn cancel(event: PointerEvent) { @pointers.cancel(event) }
+pub fn cancel(event: PointerEvent) {
+  @pointers.cancel(event)
+  show.cancel_drag()
+}
 
 // A finger leaves whenever it's lifted, but the circuit that it tapped should stay lit.
 pub fn leave(event: PointerEvent) {
   if not event.touch { show.follow(none) }
 }
 
-pub fn turn_wheel(event: PointerEvent) { move_view(gestures.wheel(event, always_zooms: true)) }
+pub fn turn_wheel(event: PointerEvent) {
+  if show.world.drag is none {
+    move_view(gestures.wheel(event, always_zooms: true))
+    return
+  }
+
+  @unspent_wheel += event.dy
+  if @unspent_wheel.abs() >= wheel_notch {
+    show.raise(if @unspent_wheel < 0.0 { 1 } else { -1 })
+    @unspent_wheel = 0.0
+  }
+}
 
 pub fn press_key(event: KeyEvent) {
-  if gestures.key(event, F64(@lens.window.x), F64(@lens.window.y)) is some(motion) {
-    move_view(motion)
+  if show.world.drag is none {
+    move_view(gestures.key(event, F64(@lens.window.x), F64(@lens.window.y)) else return)
+    return
+  }
+
+  match event.key {
+    "ArrowUp" => show.raise(1)
+    "ArrowDown" => show.raise(-1)
+    "Escape" => show.cancel_drag()
+    else => {}
   }
 }
 

@@ -5,6 +5,7 @@ import graphics { Frame }
 import shading { black, transparent }
 import ./clubs
 import ./film
+import ./guides
 import ./jugglers
 import ./lens { Lens }
 import ./meadow
@@ -28,6 +29,7 @@ pub fn draw(canvas: HTMLCanvasElement, world: World, lens: Lens) {
     pass.camera = camera
     trails.draw(edit pass, stage, gpu.Buffer.of(all_trails))
     clubs.draw(edit pass, stage, gpu.Buffer.of(clubs.all(world.pattern, all_trails, stage)))
+    if world.drag is some(drag) { guides.draw(edit pass, stage, drag) }
   })
 
   exposure = film.expose(edit frame, lights)

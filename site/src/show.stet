@@ -1,4 +1,7 @@
 // The page's one world, and the changes that can be made to it.
+import shading { Vec2 }
+import widgets/toasts
+import ./captions
 import ./figures { Figure }
 import ./pattern { Hand }
 import ./world { World }
@@ -10,3 +13,17 @@ pub fn step(seconds: F64) { @world.step(seconds) }
 pub fn learn(figure: Figure) { @world.learn(figure) }
 
 pub fn follow(thrower: Hand?) { @world.follow(thrower) }
+
+pub fn grab(thrower: Hand, place: Vec2) { @world.grab(thrower, place) }
+
+pub fn drag_to(place: Vec2) { @world.drag_to(place) }
+
+pub fn raise(steps: Int) { @world.raise(steps) }
+
+pub fn cancel_drag() { @world.cancel_drag() }
+
+pub fn drop() {
+  if @world.drop() is :refused(wanted, refusal) {
+    toasts.show("That swap was refused. {captions.reason(wanted, refusal)}", kind: :warning)
+  }
+}

@@ -2,13 +2,14 @@
 // club has just passed.
 import gpu
 import graphics { RenderPass }
-import shading { Rgb, Rgba, Vec4, exp, smoothstep }
+import math { tau }
+import shading { Rgb, Rgba, Vec4, exp, sin, smoothstep }
 import ./arc { Arc, carry_beats }
 import ./pattern { Throw }
 import ./stage { Stage }
 
 // `turn` is 0 if the thrower is an even hand, and 1 if it's an odd one.
-pub data Trail { arc: Arc, color: Rgb, turn: F32, width: F32 = 1.0 }
+pub data Trail { arc: Arc, color: Rgb, turn: F32, width: F32 = 1.0, is_dashed: Bool = false }
 
 pub fn Trail.of(throw: Throw, color: Rgb) -> Trail {
   Trail { arc: Arc.of(throw), color, turn: F32(throw.thrower % 2) }
@@ -44,7 +45,17 @@ fn Trail.corner(self, stage: Stage, corner: Size) -> (Vec4, Thread) {
 }
 
 fn Trail.light_at(self, stage: Stage, thread: Thread) -> Rgba {
-  since_club = stage.since_throw(@turn + thread.age)
-  strength = 0.4 + 1.3 * exp(since_club * -2.2)
+  strength = if @is_dashed { @dashes_at(stage, thread.age) } else { @wake_at(stage, thread.age) }
   (@color * strength).with_alpha(smoothstep(1.0, 0.0, thread.across.abs()))
+}
+
+// In a small window a trail is drawn wider than it is, so it's made fainter to shed the same light.
+fn Trail.wake_at(self, stage: Stage, age: F32) -> F32 {
+  (0.4 + 1.3 * exp(stage.since_throw(@turn + age) * -2.2)) * min(0.02 / stage.pixel, 1.0)
+}
+
+// The dashes march toward the catcher, and are about the same length on any arc.
+fn Trail.dashes_at(self, stage: Stage, age: F32) -> F32 {
+  length = (@arc.to.center - @arc.from.center).length() + @arc.height * 1.5
+  smoothstep(-0.6, -0.2, sin((age / @arc.air_beats() * length * 3.0 - stage.beat) * tau))
 }

@@ -1,5 +1,7 @@
 // The field as time passes: what it's juggling, and what it's learning.
+import shading { Vec2 }
 import ./circuits { Circuits }
+import ./drag { Drag, Prospect }
 import ./figures { Figure }
 import ./glow { Glow }
 import ./lesson { Lesson }
@@ -21,6 +23,7 @@ pub type World {
   pub readonly glow: Glow,
   pub readonly figure: Figure?,
   pub readonly beat: F64 = 0.0,
+  pub readonly drag: Drag? = none,
   lesson: Lesson? = none,
   lesson_seconds: F64 = 0.0,
   following: Following? = none,
@@ -30,7 +33,9 @@ pub fn World.new(figure: Figure) -> World {
   var pattern = Pattern.cascade(), opening = loom.weave(figure.routes())
   opening.finish(edit pattern)
   circuits = Circuits.of(pattern)
-  World { pattern, circuits, glow: Glow.new(pattern, circuits), figure }
+  var glow = Glow.new(pattern, circuits)
+  glow.emphasize(circuits, none, 60.0)
+  World { pattern, circuits, glow, figure }
 }
 
 pub fn World.learn(edit self, figure: Figure) {
@@ -42,11 +47,43 @@ pub fn World.follow(edit self, thrower: Hand?) {
   @following = thrower.map(hand => Following { hand })
 }
 
-pub fn World.followed(self) -> Hand? { @following?.hand }
+pub fn World.followed(self) -> Hand? {
+  if @drag is some(drag) { drag.thrower } else { @following?.hand }
+}
+
+pub fn World.grab(edit self, thrower: Hand, place: Vec2) {
+  @drag = Drag.new(@pattern, thrower, place)
+}
+
+pub fn World.drag_to(edit self, place: Vec2) {
+  if edit @drag is some(drag) { drag.move_to(@pattern, place) }
+}
+
+pub fn World.raise(edit self, steps: Int) {
+  if edit @drag is some(drag) { drag.raise(@pattern, steps) }
+}
+
+pub fn World.cancel_drag(edit self) { @drag = none }
+
+// Lets go of the throw that's held, and returns what came of it. A swap ends any lesson, which
+// would otherwise undo it.
+pub fn World.drop(edit self) -> Prospect {
+  drag = @drag.take() else return :nothing
+  if drag.prospect is :allowed(wanted, _) {
+    @pattern.swap(wanted) catch refusal { return :refused(wanted, refusal) }
+    (@figure, @lesson) = (none, none)
+    @follow(wanted.thrower)
+    @retrace()
+  }
+
+  drag.prospect
+}
 
 pub fn World.step(edit self, seconds: F64) {
   @beat += seconds * beats_per_second
-  @practice(seconds)
+
+  // The pattern holds still under a drag, so that the swap that's shown is the one that's made.
+  if @drag is none { @practice(seconds) }
   @lose_interest(seconds)
   @glow.step(F32(seconds))
   @glow.emphasize(@circuits, @followed(), F32(seconds))

@@ -1,3 +1,5 @@
+import ./arc { Grip }
+
 fn run_for(edit world: World, seconds: Int) {
   for _ in 0..seconds * 4 { world.step(0.25) }
 }
@@ -11,4 +13,27 @@ test "a figure is learned a little at a time" {
 
   run_for(edit world, 8)
   expect world.pattern == World.new(:crown).pattern and world.lesson is none
+}
+
+fn hold(edit world: World, thrower: Hand, catcher: Hand) {
+  world.grab(thrower, Grip.of(thrower).center)
+  world.drag_to(Grip.of(catcher).center)
+}
+
+test "a lesson waits while a throw is held, goes on if it's put back, and ends if it's swapped" {
+  var world = World.new(:solo)
+  world.learn(:crown)
+  hold(edit world, 210, 213)
+  run_for(edit world, 1)
+  expect world.pattern == Pattern.cascade()
+
+  world.cancel_drag()
+  run_for(edit world, 1)
+  expect world.pattern != Pattern.cascade()
+
+  hold(edit world, 210, 213)
+  expect world.drop() is :allowed(_, _)
+  edited = copy world.pattern
+  run_for(edit world, 2)
+  expect world.pattern == edited and edited.throws[210].catcher == 213 and world.figure is none
 }

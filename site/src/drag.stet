@@ -1,0 +1,66 @@
+// A throw that the viewer is holding, and what would happen if they let it go.
+import shading { Vec2, sqrt }
+import ./field
+import ./pattern { Hand, Pattern, Refusal, Throw, hand_count, has_turn }
+import ./picking
+
+const most_paces_per_beat: F32 = 5.0
+
+// `changes` has the new throws of every hand that the swap would affect.
+pub type Prospect =
+  | nothing
+  | allowed(wanted: Throw, changes: List<Throw>)
+  | refused(wanted: Throw, refusal: Refusal)
+
+// `place` is where the pointer is in the picture. `loft` is how many times the viewer has asked for
+// a higher throw, less the times for a lower one. `open_hands` are those that could take the throw.
+pub type Drag {
+  pub readonly thrower: Hand,
+  pub readonly place: Vec2,
+  pub readonly prospect: Prospect = :nothing,
+  pub readonly open_hands: List<Hand> = [],
+  loft: Int = 0,
+}
+
+pub fn Drag.new(pattern: Pattern, thrower: Hand, place: Vec2) -> Drag {
+  var drag = Drag { thrower, place }
+  drag.raise(pattern, 0)
+  drag
+}
+
+pub fn Drag.move_to(edit self, pattern: Pattern, place: Vec2) {
+  @place = place
+  @prospect = match picking.hand_near(place) {
+    some(catcher) => @prospect_at(pattern, catcher)
+    none => :nothing
+  }
+}
+
+// A hand's turn comes every other beat, so each step is two beats.
+pub fn Drag.raise(edit self, pattern: Pattern, steps: Int) {
+  @loft = (@loft + steps).clamp(-4, 4)
+  every_hand = List.filled_by(hand_count, hand => Hand(hand))
+  @open_hands = every_hand.filter(hand => @prospect_at(pattern, hand) is :allowed(_, _))
+  @move_to(pattern, @place)
+}
+
+fn Drag.prospect_at(self, pattern: Pattern, catcher: Hand) -> Prospect {
+  current = pattern.throws[@thrower]
+  if catcher == current.catcher { return :nothing }
+
+  wanted = Throw { ..current, catcher, beats: natural_beats(pattern, current, catcher) + 2 * @loft }
+  if pattern.refusal_of(wanted) is some(refusal) { return :refused(wanted, refusal) }
+  :allowed(wanted, [wanted, pattern.displaced_by(wanted)])
+}
+
+// A throw keeps its height as nearly as the catcher's turn allows, and a long one goes higher. If
+// the club that's due there can't spare that much time, it's thrown as flat as an arm can throw it.
+fn natural_beats(pattern: Pattern, current: Throw, catcher: Hand) -> Int {
+  distance = field.distance_between(current.thrower, catcher)
+  easy = max((sqrt(distance) * 1.45).ceil().to_int_clamped(1, 99), current.beats - 1)
+  flattest = (distance / most_paces_per_beat).ceil().to_int_clamped(1, 99)
+  beats = if has_turn(catcher, current.thrower + easy) { easy } else { easy + 1 }
+  var throw = Throw { ..current, catcher, beats }
+  while throw.beats - 2 >= flattest and pattern.refusal_of(throw) is not none { throw.beats -= 2 }
+  throw.beats
+}
