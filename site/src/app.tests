@@ -203,6 +203,21 @@ test "a swap that would land a club before it's thrown is shown in red, and refu
   expect counts(tab) == ["330 jugglers · 990 clubs · 330 circuits"]
 }
 
+test "with the mirror on, a drag joins circuits in six sectors, and Undo parts them again" {
+  set_time_limit(5m)
+  tab = open_solo()
+  tab.click("Mirror")
+  hold_over(tab, 110)
+  expect caption(tab) == ["Six throws of 4 beats, one in each sector."]
+  tab.pointer_up()
+  expect counts(tab) == ["330 jugglers · 990 clubs · 324 circuits"]
+  expect tab.is_disabled("Redo")
+  tab.click("Undo")
+  expect counts(tab) == ["330 jugglers · 990 clubs · 330 circuits"]
+  tab.click("Redo")
+  expect counts(tab) == ["330 jugglers · 990 clubs · 324 circuits"]
+}
+
 test "a browser with no GPU is told so" {
   tab = open_tab("/")
   expect tab.is_visible("This page needs WebGPU.")

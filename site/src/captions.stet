@@ -21,6 +21,8 @@ fn of_drag(world: World, drag: Drag) -> Text {
   match drag.prospect {
     :nothing => "Any hand with a green dot can take it. Scroll to throw higher or lower."
     :refused(wanted, refusal) => reason(wanted, refusal)
+    :allowed(wanted, _) if drag.is_mirrored =>
+      "Six throws of {beats(wanted.beats)}, one in each sector."
     :allowed(wanted, _) => of_swap(world, wanted)
   }
 }

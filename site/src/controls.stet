@@ -1,4 +1,5 @@
 // The words and the buttons that lie over the picture.
+import icons { Icon }
 import ./captions
 import ./figures { Figure }
 import ./pattern { juggler_count }
@@ -32,6 +33,17 @@ pub view Toolbar() {
           {figure.title}
         </button>
       }
+    </div>
+    <div class="segmented" role="group" aria-label="Tools">
+      <button aria-pressed={show.is_mirrored} on.click={show.toggle_mirror()}>
+        <Icon name={icons.snowflake}/>"Mirror"
+      </button>
+      <button aria-label="Undo" disabled={not show.world.history.can_undo()} on.click={show.undo()}>
+        <Icon name={icons.undo_2}/>
+      </button>
+      <button aria-label="Redo" disabled={not show.world.history.can_redo()} on.click={show.redo()}>
+        <Icon name={icons.redo_2}/>
+      </button>
     </div>
   </div>
 }

@@ -1,15 +1,16 @@
 // A throw that the viewer is holding, and what would happen if they let it go.
 import shading { Vec2, sqrt }
 import ./field
+import ./kaleidoscope
 import ./pattern { Hand, Pattern, Refusal, Throw, hand_count, has_turn }
 import ./picking
 
 const most_paces_per_beat: F32 = 5.0
 
-// `changes` has the new throws of every hand that the swap would affect.
+// `outcome` is the pattern that the field would then be juggling.
 pub type Prospect =
   | nothing
-  | allowed(wanted: Throw, changes: List<Throw>)
+  | allowed(wanted: Throw, outcome: Pattern)
   | refused(wanted: Throw, refusal: Refusal)
 
 // `place` is where the pointer is in the picture. `loft` is how many times the viewer has asked for
@@ -17,13 +18,14 @@ pub type Prospect =
 pub type Drag {
   pub readonly thrower: Hand,
   pub readonly place: Vec2,
+  pub readonly is_mirrored: Bool,
   pub readonly prospect: Prospect = :nothing,
   pub readonly open_hands: List<Hand> = [],
   loft: Int = 0,
 }
 
-pub fn Drag.new(pattern: Pattern, thrower: Hand, place: Vec2) -> Drag {
-  var drag = Drag { thrower, place }
+pub fn Drag.new(pattern: Pattern, thrower: Hand, place: Vec2, is_mirrored: Bool) -> Drag {
+  var drag = Drag { thrower, place, is_mirrored }
   drag.raise(pattern, 0)
   drag
 }
@@ -49,8 +51,12 @@ fn Drag.prospect_at(self, pattern: Pattern, catcher: Hand) -> Prospect {
   if catcher == current.catcher { return :nothing }
 
   wanted = Throw { ..current, catcher, beats: natural_beats(pattern, current, catcher) + 2 * @loft }
-  if pattern.refusal_of(wanted) is some(refusal) { return :refused(wanted, refusal) }
-  :allowed(wanted, [wanted, pattern.displaced_by(wanted)])
+  throws = kaleidoscope.copies_of(wanted, @is_mirrored)
+  outcome = kaleidoscope.after_swaps(pattern, throws) catch refusal {
+    return :refused(wanted, refusal)
+  }
+
+  :allowed(wanted, outcome)
 }
 
 // A throw keeps its height as nearly as the catcher's turn allows, and a long one goes higher. If

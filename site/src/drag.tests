@@ -1,27 +1,29 @@
 import shading { vec2 }
 import ./arc { Grip }
 
-fn dragged(pattern: Pattern, thrower: Hand, catcher: Hand) -> Drag {
-  var drag = Drag.new(pattern, thrower, Grip.of(thrower).center)
+fn dragged(pattern: Pattern, thrower: Hand, catcher: Hand, is_mirrored: Bool = false) -> Drag {
+  var drag = Drag.new(pattern, thrower, Grip.of(thrower).center, is_mirrored)
   drag.move_to(pattern, Grip.of(catcher).center)
   drag
 }
 
-test "a throw to a neighbor keeps its beats if the hand's turn allows, and otherwise trades one" {
-  (crossing, straight) =
-    (Throw { thrower: 210, catcher: 213, beats: 3 }, Throw { thrower: 210, catcher: 212, beats: 2 })
+// The throws that would change if a hand's throw in a cascade were dropped on a catcher.
+fn changes(thrower: Hand, catcher: Hand, is_mirrored: Bool = false) -> List<(Int, Int, Int)> {
+  cascade = Pattern.cascade()
+  :allowed(_, outcome) = dragged(cascade, thrower, catcher, is_mirrored).prospect else return []
+  outcome.throws
+    .filter(throw => throw != cascade.throws[throw.thrower])
+    .map(throw => (Int(throw.thrower), Int(throw.catcher), throw.beats))
+}
 
-  expect dragged(Pattern.cascade(), 210, 213).prospect
-    == :allowed(crossing, [crossing, Throw { thrower: 212, catcher: 211, beats: 3 }])
-  expect dragged(Pattern.cascade(), 210, 212).prospect
-    == :allowed(straight, [straight, Throw { thrower: 213, catcher: 211, beats: 4 }])
+test "a throw to a neighbor keeps its beats if the hand's turn allows, and otherwise trades one" {
+  expect changes(210, 213) == [(210, 213, 3), (212, 211, 3)]
+  expect changes(210, 212) == [(210, 212, 2), (213, 211, 4)]
 }
 
 // These two are 21 paces apart, which is comfortable in 7 beats and just possible in 5.
 test "a throw right across the field is flattened to leave the other club a beat" {
-  wanted = Throw { thrower: 210, catcher: 541, beats: 5 }
-  expect dragged(Pattern.cascade(), 210, 541).prospect
-    == :allowed(wanted, [wanted, Throw { thrower: 540, catcher: 211, beats: 1 }])
+  expect changes(210, 541) == [(210, 541, 5), (540, 211, 1)]
 }
 
 test "it's refused if even its flattest takes too long for the club that's due there" {
@@ -48,4 +50,21 @@ test "nothing would happen at the throw's own catcher, or on the empty grass" {
   expect drag.prospect == :nothing
   drag.move_to(pattern, vec2(-11.0, 7.0))
   expect drag.prospect == :nothing
+}
+
+test "a mirrored drag makes the same swap in all six sectors" {
+  expect changes(100, 103, is_mirrored: true) == [100, 210, 320, 430, 540, 650].flat_map(hand => [
+    (hand, hand + 3, 3),
+    (hand + 2, hand + 1, 3),
+  ])
+}
+
+// Three sectors round, both hand 430 and the one that feeds 433 have throws of only one beat.
+test "a mirrored drag is refused if the swap in any other sector would be" {
+  var pattern = Pattern.cascade()
+  pattern.swap(Throw { thrower: 0, catcher: 431, beats: 5 })
+  pattern.swap(Throw { thrower: 2, catcher: 433, beats: 1 })
+  expect dragged(pattern, 100, 103).prospect is :allowed(_, _)
+  mirrored = dragged(pattern, 100, 103, is_mirrored: true)
+  expect mirrored.prospect is :refused(_, :too_early) and not mirrored.open_hands.has(103)
 }

@@ -5,7 +5,8 @@ import graphics { RenderPass }
 import shading { Quad, Rgb, Vec2, rgb }
 import ./arc { Arc, Grip }
 import ./drag { Drag }
-import ./pattern { Throw }
+import ./kaleidoscope
+import ./pattern { Pattern, Throw }
 import ./shapes { coverage }
 import ./stage { Stage }
 import ./trails { Trail }
@@ -18,8 +19,8 @@ const open_color = rgb(0.05, 1.3, 0.25)
 // A ring, or a dot if its radius is 0.
 data Mark { center: Vec2, radius: F32, thickness: F32, color: Rgb }
 
-pub fn draw(edit pass: RenderPass, stage: Stage, drag: Drag) {
-  trails.draw(edit pass, stage, gpu.Buffer.of(dashes(drag)))
+pub fn draw(edit pass: RenderPass, stage: Stage, pattern: Pattern, drag: Drag) {
+  trails.draw(edit pass, stage, gpu.Buffer.of(dashes(pattern, drag)))
   pass.draw_quads(
     gpu.Buffer.of(marks(drag, stage)),
     :alpha,
@@ -31,11 +32,16 @@ pub fn draw(edit pass: RenderPass, stage: Stage, drag: Drag) {
   )
 }
 
-fn dashes(drag: Drag) -> List<Trail> {
+fn dashes(pattern: Pattern, drag: Drag) -> List<Trail> {
   match drag.prospect {
-    :allowed(wanted, changes) => changes.map(throw => {
-      dashed(Arc.of(throw), if throw == wanted { held_color } else { traded_color })
-    })
+    :allowed(wanted, outcome) => {
+      held = kaleidoscope.copies_of(wanted, drag.is_mirrored)
+      outcome.throws
+        .filter(throw => throw != pattern.throws[throw.thrower])
+        .map(
+          throw => dashed(Arc.of(throw), if held.has(throw) { held_color } else { traded_color })
+        )
+    }
     :refused(wanted, _) => [
       dashed(Arc.of(Throw { ..wanted, beats: max(wanted.beats, 1) }), refused_color),
     ]

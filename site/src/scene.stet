@@ -29,7 +29,7 @@ pub fn draw(canvas: HTMLCanvasElement, world: World, lens: Lens) {
     pass.camera = camera
     trails.draw(edit pass, stage, gpu.Buffer.of(all_trails))
     clubs.draw(edit pass, stage, gpu.Buffer.of(clubs.all(world.pattern, all_trails, stage)))
-    if world.drag is some(drag) { guides.draw(edit pass, stage, drag) }
+    if world.drag is some(drag) { guides.draw(edit pass, stage, world.pattern, drag) }
   })
 
   exposure = film.expose(edit frame, lights)

@@ -7,6 +7,7 @@ import ./pattern { Hand }
 import ./world { World }
 
 pub var world = World.new(:pavilions)
+pub var is_mirrored = false
 
 pub fn step(seconds: F64) { @world.step(seconds) }
 
@@ -14,7 +15,7 @@ pub fn learn(figure: Figure) { @world.learn(figure) }
 
 pub fn follow(thrower: Hand?) { @world.follow(thrower) }
 
-pub fn grab(thrower: Hand, place: Vec2) { @world.grab(thrower, place) }
+pub fn grab(thrower: Hand, place: Vec2) { @world.grab(thrower, place, @is_mirrored) }
 
 pub fn drag_to(place: Vec2) { @world.drag_to(place) }
 
@@ -27,3 +28,9 @@ pub fn drop() {
     toasts.show("That swap was refused. {captions.reason(wanted, refusal)}", kind: :warning)
   }
 }
+
+pub fn undo() { @world.undo() }
+
+pub fn redo() { @world.redo() }
+
+pub fn toggle_mirror() { @is_mirrored = not @is_mirrored }

@@ -1,5 +1,6 @@
 // The field as time passes: what it's juggling, and what it's learning.
 import shading { Vec2 }
+import extra/undo { History }
 import ./circuits { Circuits }
 import ./drag { Drag, Prospect }
 import ./figures { Figure }
@@ -24,6 +25,7 @@ pub type World {
   pub readonly figure: Figure?,
   pub readonly beat: F64 = 0.0,
   pub readonly drag: Drag? = none,
+  pub readonly history: History<Pattern> = History.new(max_steps: 200),
   lesson: Lesson? = none,
   lesson_seconds: F64 = 0.0,
   following: Following? = none,
@@ -39,6 +41,7 @@ pub fn World.new(figure: Figure) -> World {
 }
 
 pub fn World.learn(edit self, figure: Figure) {
+  @history.record(@pattern)
   (@figure, @lesson) = (figure, loom.weave(figure.routes()))
 }
 
@@ -51,8 +54,8 @@ pub fn World.followed(self) -> Hand? {
   if @drag is some(drag) { drag.thrower } else { @following?.hand }
 }
 
-pub fn World.grab(edit self, thrower: Hand, place: Vec2) {
-  @drag = Drag.new(@pattern, thrower, place)
+pub fn World.grab(edit self, thrower: Hand, place: Vec2, is_mirrored: Bool) {
+  @drag = Drag.new(@pattern, thrower, place, is_mirrored)
 }
 
 pub fn World.drag_to(edit self, place: Vec2) {
@@ -65,18 +68,31 @@ pub fn World.raise(edit self, steps: Int) {
 
 pub fn World.cancel_drag(edit self) { @drag = none }
 
-// Lets go of the throw that's held, and returns what came of it. A swap ends any lesson, which
-// would otherwise undo it.
+// Lets go of the throw that's held, and returns what came of it.
 pub fn World.drop(edit self) -> Prospect {
   drag = @drag.take() else return :nothing
-  if drag.prospect is :allowed(wanted, _) {
-    @pattern.swap(wanted) catch refusal { return :refused(wanted, refusal) }
-    (@figure, @lesson) = (none, none)
+  if drag.prospect is :allowed(wanted, outcome) {
+    @history.record(replace(edit @pattern, outcome))
     @follow(wanted.thrower)
-    @retrace()
+    @hand_over()
   }
 
   drag.prospect
+}
+
+pub fn World.undo(edit self) {
+  if @history.undo(edit @pattern) { @hand_over() }
+}
+
+pub fn World.redo(edit self) {
+  if @history.redo(edit @pattern) { @hand_over() }
+}
+
+// The viewer has changed the pattern, so it's theirs now. A lesson would undo their change, and a
+// drag would be out of date.
+fn World.hand_over(edit self) {
+  (@figure, @lesson, @drag) = (none, none, none)
+  @retrace()
 }
 
 pub fn World.step(edit self, seconds: F64) {

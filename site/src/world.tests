@@ -16,7 +16,7 @@ test "a figure is learned a little at a time" {
 }
 
 fn hold(edit world: World, thrower: Hand, catcher: Hand) {
-  world.grab(thrower, Grip.of(thrower).center)
+  world.grab(thrower, Grip.of(thrower).center, false)
   world.drag_to(Grip.of(catcher).center)
 }
 
@@ -36,4 +36,30 @@ test "a lesson waits while a throw is held, goes on if it's put back, and ends i
   edited = copy world.pattern
   run_for(edit world, 2)
   expect world.pattern == edited and edited.throws[210].catcher == 213 and world.figure is none
+}
+
+test "undo takes back a swap or a figure, and redo brings it back" {
+  var world = World.new(:solo)
+  hold(edit world, 210, 213)
+  _ = world.drop()
+  edited = copy world.pattern
+  world.learn(:crown)
+  run_for(edit world, 1)
+
+  world.undo()
+  run_for(edit world, 1)
+  expect world.pattern == edited
+  world.undo()
+  expect world.pattern == Pattern.cascade() and not world.history.can_undo()
+  world.redo()
+  expect world.pattern == edited and world.circuits == Circuits.of(edited)
+}
+
+test "undo puts down a throw that's held, so that its swap can't bring the old pattern back" {
+  var world = World.new(:solo)
+  hold(edit world, 210, 213)
+  _ = world.drop()
+  hold(edit world, 4, 7)
+  world.undo()
+  expect world.drop() == :nothing and world.pattern == Pattern.cascade()
 }
