@@ -29,12 +29,16 @@ pub view Toolbar() {
   <div class="toolbar">
     <div class="segmented" role="group" aria-label="Figures">
       for figure in Figure.all {
-        <button aria-pressed={@chosen == figure} on.click={show.learn(figure)}>
+        <button aria-pressed={@chosen == figure} on.click={show.learn(:named(figure))}>
           {figure.title}
         </button>
       }
     </div>
     <div class="segmented" role="group" aria-label="Tools">
+      <button on.click={show.learn(:invented)}><Icon name={icons.sparkles}/>"Invent"</button>
+      <button aria-pressed={show.world.tour is not none} on.click={show.toggle_tour()}>
+        <Icon name={icons.repeat}/>"Tour"
+      </button>
       <button aria-pressed={show.is_mirrored} on.click={show.toggle_mirror()}>
         <Icon name={icons.snowflake}/>"Mirror"
       </button>

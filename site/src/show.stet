@@ -2,16 +2,18 @@
 import shading { Vec2 }
 import widgets/toasts
 import ./captions
-import ./figures { Figure }
 import ./pattern { Hand }
+import ./tour { Act }
 import ./world { World }
 
-pub var world = World.new(:pavilions)
+pub var world = World.new(:pavilions, seed: Random.below(1_000_000))
 pub var is_mirrored = false
 
 pub fn step(seconds: F64) { @world.step(seconds) }
 
-pub fn learn(figure: Figure) { @world.learn(figure) }
+pub fn learn(act: Act) { @world.learn(act) }
+
+pub fn toggle_tour() { @world.toggle_tour() }
 
 pub fn follow(thrower: Hand?) { @world.follow(thrower) }
 

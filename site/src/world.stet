@@ -1,13 +1,17 @@
 // The field as time passes: what it's juggling, and what it's learning.
+import random { Rng }
 import shading { Vec2 }
 import extra/undo { History }
 import ./circuits { Circuits }
 import ./drag { Drag, Prospect }
 import ./figures { Figure }
 import ./glow { Glow }
+import ./invention
 import ./lesson { Lesson }
 import ./loom
 import ./pattern { Hand, Pattern }
+import ./route { Route }
+import ./tour { Act, Tour }
 
 const beats_per_second = 2.0
 const seconds_per_lesson_step = 0.07
@@ -26,23 +30,44 @@ pub type World {
   pub readonly beat: F64 = 0.0,
   pub readonly drag: Drag? = none,
   pub readonly history: History<Pattern> = History.new(max_steps: 200),
+  pub readonly tour: Tour? = Tour.new(),
+  rng: Rng,
   lesson: Lesson? = none,
   lesson_seconds: F64 = 0.0,
   following: Following? = none,
 }
 
-pub fn World.new(figure: Figure) -> World {
+pub fn World.new(figure: Figure, seed: Int = 0) -> World {
   var pattern = Pattern.cascade(), opening = loom.weave(figure.routes())
   opening.finish(edit pattern)
   circuits = Circuits.of(pattern)
   var glow = Glow.new(pattern, circuits)
   glow.emphasize(circuits, none, 60.0)
-  World { pattern, circuits, glow, figure }
+  World { pattern, circuits, glow, figure, rng: random.new(seed) }
 }
 
-pub fn World.learn(edit self, figure: Figure) {
+// The viewer has asked for this, so it stays until they ask for something else.
+pub fn World.learn(edit self, act: Act) {
   @history.record(@pattern)
-  (@figure, @lesson) = (figure, loom.weave(figure.routes()))
+  @tour = none
+  @begin(act)
+}
+
+fn World.begin(edit self, act: Act) {
+  (figure, routes): (Figure?, List<Route>) = match act {
+    :named(named) => (some(named), named.routes())
+    :invented => (none, invention.routes(edit @rng))
+  }
+
+  (@figure, @lesson) = (figure, loom.weave(routes))
+}
+
+// A tour that the viewer starts begins at once, and Undo brings back what they had.
+pub fn World.toggle_tour(edit self) {
+  if @tour.take() is none {
+    @history.record(@pattern)
+    @tour = Tour.new(delay: 0.0)
+  }
 }
 
 // Follows the circuit that this hand's throw is on, or stops following one.
@@ -88,10 +113,10 @@ pub fn World.redo(edit self) {
   if @history.redo(edit @pattern) { @hand_over() }
 }
 
-// The viewer has changed the pattern, so it's theirs now. A lesson would undo their change, and a
-// drag would be out of date.
+// The viewer has changed the pattern, so it's theirs now. A lesson or a tour would undo their
+// change, and a drag would be out of date.
 fn World.hand_over(edit self) {
-  (@figure, @lesson, @drag) = (none, none, none)
+  (@figure, @lesson, @tour, @drag) = (none, none, none, none)
   @retrace()
 }
 
@@ -100,9 +125,15 @@ pub fn World.step(edit self, seconds: F64) {
 
   // The pattern holds still under a drag, so that the swap that's shown is the one that's made.
   if @drag is none { @practice(seconds) }
+  if @lesson is none and @followed() is none { @rest(seconds) }
   @lose_interest(seconds)
   @glow.step(F32(seconds))
   @glow.emphasize(@circuits, @followed(), F32(seconds))
+}
+
+fn World.rest(edit self, seconds: F64) {
+  next = if edit @tour is some(tour) { tour.rest(seconds) } else { none }
+  if next is some(act) { @begin(act) }
 }
 
 fn World.lose_interest(edit self, seconds: F64) {

@@ -6,7 +6,7 @@ fn run_for(edit world: World, seconds: Int) {
 
 test "a figure is learned a little at a time" {
   var world = World.new(:solo)
-  world.learn(:crown)
+  world.learn(:named(:crown))
   run_for(edit world, 1)
   expect world.pattern != Pattern.cascade() and world.pattern != World.new(:crown).pattern
   expect world.circuits == Circuits.of(world.pattern)
@@ -22,7 +22,7 @@ fn hold(edit world: World, thrower: Hand, catcher: Hand) {
 
 test "a lesson waits while a throw is held, goes on if it's put back, and ends if it's swapped" {
   var world = World.new(:solo)
-  world.learn(:crown)
+  world.learn(:named(:crown))
   hold(edit world, 210, 213)
   run_for(edit world, 1)
   expect world.pattern == Pattern.cascade()
@@ -43,7 +43,7 @@ test "undo takes back a swap or a figure, and redo brings it back" {
   hold(edit world, 210, 213)
   _ = world.drop()
   edited = copy world.pattern
-  world.learn(:crown)
+  world.learn(:named(:crown))
   run_for(edit world, 1)
 
   world.undo()
@@ -62,4 +62,21 @@ test "undo puts down a throw that's held, so that its swap can't bring the old p
   hold(edit world, 4, 7)
   world.undo()
   expect world.drop() == :nothing and world.pattern == Pattern.cascade()
+}
+
+test "left alone the field moves on, but it never changes what the viewer has made" {
+  var alone = World.new(:pavilions), edited = World.new(:pavilions)
+  hold(edit edited, 210, 213)
+  _ = edited.drop()
+  made = copy edited.pattern
+  run_for(edit alone, 25)
+  run_for(edit edited, 25)
+  expect alone.pattern == World.new(:crown).pattern
+  expect edited.pattern == made
+
+  edited.toggle_tour()
+  run_for(edit edited, 1)
+  expect edited.pattern != made
+  edited.undo()
+  expect edited.pattern == made and edited.tour is none
 }
