@@ -2,6 +2,7 @@ import shading { Vec2, vec2 }
 import test_tabs { BrowserTab, TestColor, css, open_blank_tab, open_tab, wait }
 import ./arc { Arc, Grip }
 import ./field
+import ./figures { Figure }
 import ./palette
 import ./pattern { Throw }
 import ./world { World }
@@ -41,7 +42,7 @@ test "a throw leaves a trail in its circuit's color" {
   opening = World.new(:pavilions)
   path = Arc.of(opening.pattern.throws[front_hand])
   seen = color_at(tab, path.at(path.air_beats() / 2.0))
-  ink = palette.color_of(opening.circuits.through(front_hand))
+  ink = palette.color_of(opening.circuits.through(front_hand), Figure.pavilions.mood)
   expect ink.b > 2.0 * ink.r and seen.b > 120 and seen.b > seen.r + 30
   expect color_at(tab, vec2(-10.0, 7.0)).b < 50
 }
@@ -114,12 +115,12 @@ test "choosing a figure changes the circuits and the picture, but not the number
   set_time_limit(5m)
   tab = open_field()
   tower_top = vec2(1.0, -5.6)
-  expect color_at(tab, tower_top).r < 80
+  expect color_at(tab, tower_top).b < 80
   tab.click("Crown")
   expect tab.texts(css("[aria-label=Figures] [aria-pressed=true]")) == ["Crown"]
   let_pass(tab, 11s)
   expect counts(tab) == ["330 jugglers · 990 clubs · 252 circuits"]
-  expect color_at(tab, tower_top).r > 120
+  expect color_at(tab, tower_top).b > 120
 }
 
 fn caption(tab: BrowserTab) -> List<Text> { tab.texts(css(".caption")) }

@@ -4,6 +4,7 @@
 import shading { Rgb, exp, gray, mix, saturate }
 import ./arc { Arc }
 import ./circuits { Circuits }
+import ./field
 import ./palette
 import ./pattern { Hand, Pattern, Throw }
 import ./trails { Trail }
@@ -23,15 +24,26 @@ type Strand {
 
 type Afterimage { trail: Trail, seconds_left: F32 = afterimage_seconds }
 
-pub type Glow { strands: List<Strand>, afterimages: List<Afterimage> = [] }
+pub type Glow { strands: List<Strand>, mood: F32, afterimages: List<Afterimage> = [] }
 
-pub fn Glow.new(pattern: Pattern, circuits: Circuits) -> Glow {
-  colors = circuits.loops.map(hands => palette.color_of(hands))
+pub fn Glow.new(pattern: Pattern, circuits: Circuits, mood: F32 = 0.0) -> Glow {
+  colors = circuits.loops.map(hands => palette.color_of(hands, mood))
   Glow {
     strands: pattern.throws.map(throw => {
       color = colors[circuits.numbers[throw.thrower]]
       Strand { throw, arc: Arc.of(throw), color, shown: Trail.of(throw, color) }
     }),
+    mood,
+  }
+}
+
+// The new colors spread from the middle of the field to its rim.
+pub fn Glow.set_mood(edit self, circuits: Circuits, mood: F32) {
+  @mood = mood
+  colors = circuits.loops.map(hands => palette.color_of(hands, mood))
+  for hand, edit strand in @strands {
+    strand.color = colors[circuits.numbers[hand]]
+    strand.wait = field.spot_of(hand).length() * 0.3
   }
 }
 
@@ -49,7 +61,7 @@ pub fn Glow.follow(edit self, pattern: Pattern, circuits: Circuits) {
 // However long a circuit is, its new color gets round it in two seconds.
 fn Glow.recolor(edit self, pattern: Pattern, hands: [Hand]) {
   first = hands.find_where(hand => pattern.throws[hand] != @strands[hand].throw) else return
-  color = palette.color_of(hands)
+  color = palette.color_of(hands, @mood)
   seconds_per_hand = min(0.1, 2.0 / F32(hands.size))
   for k in 0..hands.size {
     edit strand = @strands[hands[(first + k) % hands.size]]

@@ -25,3 +25,12 @@ test "the hands of a circuit share a color, which those of other circuits don't 
   expect List.filled_by(hand_count, hand => hand).filter(hand => colors[hand] == colors[0])
     == [0, 1, 40, 41]
 }
+
+test "a new mood reaches the middle of the field before its rim" {
+  pattern = Pattern.cascade()
+  var glow = Glow.new(pattern, Circuits.of(pattern))
+  before = glow.trails()
+  glow.set_mood(Circuits.of(pattern), 0.5)
+  for _ in 0..10 { glow.step(0.1) }
+  expect glow.trails()[0].color != before[0].color and glow.trails()[210].color == before[210].color
+}

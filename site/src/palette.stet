@@ -21,12 +21,12 @@ fn ink_at(hue: F32) -> Rgb {
   inks[index].mix(inks[(index + 1) % 8], position - floor(position))
 }
 
-// A color depends on the circuit alone, so an edit never recolors one that it didn't touch. A
-// circuit's copies in the other sectors get shades of the same color.
-pub fn color_of(hands: [Hand]) -> Rgb {
+// The hue changes from the middle of the field to its rim, and a little from side to side, so that
+// a figure looks whole. Each circuit then strays from that by an amount of its own. `mood` turns
+// the whole wheel, so that one figure needn't look like the last.
+pub fn color_of(hands: [Hand], mood: F32) -> Rgb {
   reach = hands.sum(hand => field.spot_of(hand).length()) / F32(hands.size)
-  shape = hands.sum(hand => hand % field.hands_per_sector) + 1000 * hands.size
   sideways = hands.sum(hand => field.spot_of(hand).x) / F32(hands.size)
-  hue = reach * 0.078 + sideways * 0.016 + random(shape) * 0.2 + random(hands.sum()) * 0.1 - 0.28
-  ink_at(hue)
+  stray = random(hands.size) * 0.14 + fract(F32(hands[0]) * 0.381966) * 0.19
+  ink_at(mood + reach * 0.072 + sideways * 0.016 + stray - 0.26)
 }

@@ -41,7 +41,7 @@ pub fn World.new(figure: Figure, seed: Int = 0) -> World {
   var pattern = Pattern.cascade(), opening = loom.weave(figure.routes())
   opening.finish(edit pattern)
   circuits = Circuits.of(pattern)
-  var glow = Glow.new(pattern, circuits)
+  var glow = Glow.new(pattern, circuits, mood: figure.mood)
   glow.emphasize(circuits, none, 60.0)
   World { pattern, circuits, glow, figure, rng: random.new(seed) }
 }
@@ -60,6 +60,7 @@ fn World.begin(edit self, act: Act) {
   }
 
   (@figure, @lesson) = (figure, loom.weave(routes))
+  @glow.set_mood(@circuits, figure?.mood else F32(@rng.float()))
 }
 
 // A tour that the viewer starts begins at once, and Undo brings back what they had.
