@@ -7,7 +7,7 @@ canvas { position: fixed; inset: 0; width: 100%; height: 100%; touch-action: non
 canvas.on-trail { cursor: grab; }
 canvas.dragging { cursor: crosshair; }
 
-hgroup, footer {
+hgroup, main > footer {
   position: fixed;
   pointer-events: none;
   user-select: none;
@@ -18,12 +18,15 @@ hgroup { top: 1rem; left: 1.4rem; }
 h1 { font: italic 400 1.6rem/1.2 Georgia, "Times New Roman", serif; color: #f6ead6; }
 hgroup p { margin: 0; color: #b9bdd6; font-variant-numeric: tabular-nums; }
 
-footer { inset: auto 0.75rem 0.75rem; display: grid; gap: 0.5rem; justify-items: center; }
+main > footer { inset: auto 0.75rem 0.75rem; display: grid; grid-template-columns: minmax(0, 1fr); gap: 0.5rem; justify-items: center; }
 .caption { margin: 0; text-align: center; text-wrap: balance; font-size: 1.02rem; color: #e8e4f0; }
 .toolbar { display: flex; flex-wrap: wrap; gap: 0.4rem 0.75rem; justify-content: center; max-width: 100%; text-shadow: none; }
 .toolbar > * { pointer-events: auto; }
-.segmented { max-width: 100%; overflow-x: auto; scrollbar-width: none; background: #0c111fcc; }
+.segmented { flex-wrap: wrap; justify-content: center; background: #0c111fcc; }
 .segmented button[aria-pressed=true] { color: #ffd596; }
 
+dialog { background: #10162a; }
+dialog p { color: inherit; }
+.shortcuts { columns: 2; }
 .toasts { --toasts-inset: 1rem 1rem auto auto; }
 .no-gpu { position: fixed; inset: 45% 1rem auto; text-align: center; }

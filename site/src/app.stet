@@ -3,10 +3,13 @@ import browser
 import gpu
 import graphics
 import widgets/toasts
+import widgets/tooltips
 import ./controls { Caption, Heading, Toolbar }
+import ./help { Help }
 import ./pointer
 import ./scene
 import ./show
+import ./tools
 
 var screen: HTMLCanvasElement? = none
 var has_gpu: Bool? = none
@@ -22,6 +25,10 @@ task find_gpu {
 
     await sleep(2s)
   }
+}
+
+task respect_reduced_motion {
+  if window.match_media("(prefers-reduced-motion: reduce)").matches { show.toggle_pause() }
 }
 
 task animate {
@@ -41,7 +48,13 @@ task animate {
 }
 
 view Page() {
-  <main class="dark" on.keydown={pointer.press_key(event)}>
+  <main
+    class="dark"
+    on.keydown={
+      tools.press_key(event)
+      pointer.press_key(event)
+    }
+  >
     <canvas
       role="img"
       aria-label="Rings of jugglers in a field at night, whose clubs leave loops of colored light."
@@ -61,6 +74,8 @@ view Page() {
     } else {
       <footer><Caption/><Toolbar/></footer>
     }
+    if tools.shows_help { <Help on.close={tools.use(:help)}/> }
+    <tooltips.Tooltips/>
     <toasts.ToastList/>
   </main>
 }

@@ -12,9 +12,10 @@ with test_tabs
 // A hand of the juggler who's nearest the viewer, in the middle of the outer ring.
 const front_hand = 210
 
-fn open_field() -> BrowserTab {
+fn open_field(reduces_motion: Bool = false) -> BrowserTab {
   tab = open_blank_tab()
   tab.add_gpu()
+  tab.set_reduced_motion(reduces_motion)
   tab.resize(800, 500)
   tab.set_frame_rate(10)
   tab.set_gpu_drawing(false)
@@ -217,6 +218,27 @@ test "with the mirror on, a drag joins circuits in six sectors, and Undo parts t
   expect counts(tab) == ["330 jugglers · 990 clubs · 330 circuits"]
   tab.click("Redo")
   expect counts(tab) == ["330 jugglers · 990 clubs · 324 circuits"]
+}
+
+test "the field opens paused for someone who wants less motion, and P starts it" {
+  set_time_limit(5m)
+  tab = open_field(reduces_motion: true)
+  place = Arc.of(World.new(:pavilions).pattern.throws[front_hand]).at(0.6)
+  still = brightness_at(tab, place)
+  let_pass(tab, 300ms)
+  expect brightness_at(tab, place) == still
+
+  tab.press("p")
+  let_pass(tab, 300ms)
+  expect brightness_at(tab, place) > still + 100
+}
+
+test "the help opens and closes" {
+  tab = open_tab("/")
+  tab.press("?")
+  expect tab.is_visible("Drag a trail to another hand.")
+  tab.click("Close")
+  expect not tab.is_visible("Drag a trail to another hand.")
 }
 
 test "a browser with no GPU is told so" {

@@ -4,6 +4,7 @@ import ./captions
 import ./figures { Figure }
 import ./pattern { juggler_count }
 import ./show
+import ./tools { Tool }
 
 pub view Heading() {
   live circuit_count = show.world.circuits.loops.size
@@ -35,19 +36,31 @@ pub view Toolbar() {
       }
     </div>
     <div class="segmented" role="group" aria-label="Tools">
-      <button on.click={show.learn(:invented)}><Icon name={icons.sparkles}/>"Invent"</button>
-      <button aria-pressed={show.world.tour is not none} on.click={show.toggle_tour()}>
-        <Icon name={icons.repeat}/>"Tour"
-      </button>
-      <button aria-pressed={show.is_mirrored} on.click={show.toggle_mirror()}>
-        <Icon name={icons.snowflake}/>"Mirror"
-      </button>
-      <button aria-label="Undo" disabled={not show.world.history.can_undo()} on.click={show.undo()}>
+      <ToolButton tool={:invent}>
+        <Icon name={icons.sparkles}/><span class="wide-only">"Invent"</span>
+      </ToolButton>
+      <ToolButton tool={:tour} aria-pressed={show.world.tour is not none}>
+        <Icon name={icons.repeat}/><span class="wide-only">"Tour"</span>
+      </ToolButton>
+      <ToolButton tool={:mirror} aria-pressed={show.is_mirrored}>
+        <Icon name={icons.snowflake}/><span class="wide-only">"Mirror"</span>
+      </ToolButton>
+      <ToolButton tool={:undo} disabled={not show.world.history.can_undo()}>
         <Icon name={icons.undo_2}/>
-      </button>
-      <button aria-label="Redo" disabled={not show.world.history.can_redo()} on.click={show.redo()}>
+      </ToolButton>
+      <ToolButton tool={:redo} disabled={not show.world.history.can_redo()}>
         <Icon name={icons.redo_2}/>
-      </button>
+      </ToolButton>
+      <ToolButton tool={:pause} aria-pressed={show.world.is_paused}>
+        <Icon name={icons.pause}/>
+      </ToolButton>
+      <ToolButton tool={:help}><Icon name={icons.info}/></ToolButton>
     </div>
   </div>
+}
+
+view ToolButton(tool: Tool, children: view(), ...button) {
+  <button aria-label={tool.label} data-tip={tool.tip} on.click={tools.use(tool)} ...>
+    children()
+  </button>
 }

@@ -6,10 +6,10 @@ import ./route { Route }
 pub table Figure | title: Str  | mood: F32 {
   pavilions      | "Pavilions" | 0.94
   crown          | "Crown"     | 0.5
-  whirlpool      | "Whirlpool" | 0.85
+  whirlpool      | "Whirlpool" | 0.18
   pinwheel       | "Pinwheel"  | 0.35
   fountain       | "Fountain"  | 0.65
-  carousel       | "Carousel"  | 0.15
+  carousel       | "Carousel"  | 0.82
   solo           | "Solo"      | 0.0
 }
 

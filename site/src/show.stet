@@ -36,3 +36,5 @@ pub fn undo() { @world.undo() }
 pub fn redo() { @world.redo() }
 
 pub fn toggle_mirror() { @is_mirrored = not @is_mirrored }
+
+pub fn toggle_pause() { @world.is_paused = not @world.is_paused }

@@ -21,13 +21,15 @@ const following_seconds = 5.0
 
 data Following { hand: Hand, seconds_left: F64 = following_seconds }
 
-// `figure` is the one that the field is juggling or learning, if it has a name.
+// `figure` is the one that the field is juggling or learning, if it has a name. A pause stops the
+// clubs and the tour, but the pattern can still be changed.
 pub type World {
   pub readonly pattern: Pattern,
   pub readonly circuits: Circuits,
   pub readonly glow: Glow,
   pub readonly figure: Figure?,
   pub readonly beat: F64 = 0.0,
+  pub is_paused: Bool = false,
   pub readonly drag: Drag? = none,
   pub readonly history: History<Pattern> = History.new(max_steps: 200),
   pub readonly tour: Tour? = Tour.new(),
@@ -122,11 +124,11 @@ fn World.hand_over(edit self) {
 }
 
 pub fn World.step(edit self, seconds: F64) {
-  @beat += seconds * beats_per_second
+  if not @is_paused { @beat += seconds * beats_per_second }
 
   // The pattern holds still under a drag, so that the swap that's shown is the one that's made.
   if @drag is none { @practice(seconds) }
-  if @lesson is none and @followed() is none { @rest(seconds) }
+  if @lesson is none and @followed() is none and not @is_paused { @rest(seconds) }
   @lose_interest(seconds)
   @glow.step(F32(seconds))
   @glow.emphasize(@circuits, @followed(), F32(seconds))

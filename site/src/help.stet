@@ -1,0 +1,26 @@
+// The dialog that explains the field.
+import widgets/dialog { Dialog }
+import widgets/shortcuts
+import ./tools
+
+pub view Help(on.close) {
+  <Dialog aria-label="How it works" on.close={on.close()}>
+    <h2>"How it works"</h2>
+    <p>
+      "Every hand throws on every other beat, always to the same catcher. Follow a club from hand to "
+      "hand and it comes back to where it began. That loop is its circuit, and each has a color."
+    </p>
+    <p>
+      <b>"Drag a trail to another hand. "</b>
+      "The club that was due there takes the landing that yours gives up, so every club still has a "
+      "hand to meet it. A swap is refused if either club would have to land before it was thrown."
+    </p>
+    <p>
+      "While you hold a throw, scroll or press ↑ and ↓ to change its height. At other times, scroll "
+      "or pinch to zoom, and drag the grass to look around."
+    </p>
+    <p>"To weave a figure of your own, choose Solo and turn on Mirror."</p>
+    <shortcuts.Sheet commands={tools.commands}/>
+    <footer><button class="primary" on.click={on.close()}>"Close"</button></footer>
+  </Dialog>
+}
