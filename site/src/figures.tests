@@ -5,11 +5,15 @@ import ./pattern { Pattern, hand_count }
 
 fn learn(edit pattern: Pattern, routes: [Route]) {
   var lesson = loom.weave(routes)
-  lesson.finish(edit pattern)
+  while not lesson.is_over() {
+    lesson.step(edit pattern)
+    expect pattern.throws.all(throw => throw.beats <= 10)
+  }
+
   expect pattern.throws == lesson.goal
 }
 
-test "each figure can be learned from each other" {
+test "each figure can be learned from each other, with no throw going out of sight on the way" {
   var pattern = Pattern.cascade()
   learn(edit pattern, each(Figure.all).routes())
   learn(edit pattern, each(Figure.all).routes())

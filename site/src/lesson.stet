@@ -18,6 +18,7 @@ pub fn Lesson.step(edit self, edit pattern: Pattern) {
   hand = @order.get(@learned) else return
   for sector in 0..sector_count { redirect(edit pattern, @goal[field.turned(hand, sector)]) }
 
+  bring_down_strays(edit pattern, @goal)
   @learned += 1
   if @is_over() { settle_timing(edit pattern, @goal) }
 }
@@ -40,6 +41,17 @@ fn redirect(edit pattern: Pattern, wanted: Throw) {
   }
 
   trade(edit pattern, throw)
+}
+
+// A throw that's displaced again and again gathers spare beats, and would soon climb out of sight.
+fn bring_down_strays(edit pattern: Pattern, goal: [Throw]) {
+  ceiling = max(goal.map(throw => throw.beats).max() else 0, 6) + 1
+  for hand in 0..hand_count {
+    while pattern.throws[hand].beats > ceiling {
+      neediest = goal.max_by(throw => throw.beats - pattern.throws[throw.thrower].beats) else return
+      lend_two_beats(edit pattern, hand, neediest.thrower)
+    }
+  }
 }
 
 // Once every catcher is right, the throws that are too high have just what the low ones lack.
