@@ -22,7 +22,7 @@ main > footer { inset: auto 0.75rem 0.75rem; display: grid; grid-template-column
 .caption { margin: 0; text-align: center; text-wrap: balance; font-size: 1.02rem; color: #e8e4f0; }
 .toolbar { display: flex; flex-wrap: wrap; gap: 0.4rem 0.75rem; justify-content: center; max-width: 100%; text-shadow: none; }
 .toolbar > * { pointer-events: auto; }
-.segmented { flex-wrap: wrap; justify-content: center; background: #0c111fcc; }
+.segmented { display: flex; max-width: 100%; height: auto; flex-wrap: wrap; justify-content: center; background: #0c111fcc; }
 .segmented button[aria-pressed=true] { color: #ffd596; }
 
 dialog { background: #10162a; }

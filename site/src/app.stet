@@ -66,6 +66,7 @@ view Page() {
       on.pointerup={pointer.lift(event)}
       on.pointercancel={pointer.cancel(event)}
       on.pointerleave={pointer.leave(event)}
+      on.contextmenu={event.prevent_default()}
       on.wheel.prevent={pointer.turn_wheel(event)}
     ></canvas>
     <Heading/>

@@ -233,6 +233,63 @@ test "the field opens paused for someone who wants less motion, and P starts it"
   expect brightness_at(tab, place) > still + 100
 }
 
+fn touch(tab: BrowserTab, from: Vec2, to: Vec2, finger: Int = 1) {
+  (start, end) = (pixel_of(from), pixel_of(to))
+  tab.finger_down(css("canvas"), F64(start.x), F64(start.y), finger: finger)
+  if to != from {
+    tab.finger_move(css("canvas"), F64(end.x), F64(end.y), finger: finger)
+  }
+}
+
+test "a finger can make a swap, but not by a tap, nor if it's interrupted or joined by another" {
+  set_time_limit(5m)
+  tab = open_solo()
+  tab.set_gpu_drawing(false)
+  (trail, hand) = (Grip.of(front_hand).center - vec2(0.0, 0.3), Grip.of(111).center)
+  touch(tab, trail, trail)
+  tab.finger_up()
+  expect caption(tab) == ["A throw of 3 beats, on a circuit of 2 throws and 3 clubs."]
+
+  touch(tab, trail, hand)
+  tab.cancel_touch()
+  touch(tab, trail, hand)
+  touch(tab, vec2(-5.0, 0.0), vec2(-5.0, 0.0), finger: 2)
+  tab.finger_up()
+  tab.finger_up(finger: 2)
+  expect counts(tab) == ["330 jugglers · 990 clubs · 330 circuits"]
+
+  touch(tab, trail, hand)
+  tab.finger_up()
+  expect counts(tab) == ["330 jugglers · 990 clubs · 329 circuits"]
+}
+
+test "Escape puts a held throw back" {
+  set_time_limit(5m)
+  tab = open_solo()
+  hold_over(tab, 110)
+  tab.press("escape")
+  tab.pointer_up()
+  expect counts(tab) == ["330 jugglers · 990 clubs · 330 circuits"]
+}
+
+test "the pattern is kept, and drawn again, after the browser takes the GPU away" {
+  set_time_limit(5m)
+  tab = open_solo()
+  tab.lose_gpu(missing_for: 1s)
+  let_pass(tab, 3s)
+  expect counts(tab) == ["330 jugglers · 990 clubs · 330 circuits"]
+  expect dimmest_along(tab, Arc.of(World.new(:solo).pattern.throws[front_hand])) > 150
+}
+
+test "the controls fit on a phone" {
+  set_time_limit(5m)
+  tab = open_field()
+  tab.set_gpu_drawing(false)
+  tab.resize(360, 740)
+  expect tab.bounding_boxes(css("footer button"))
+    .all(box => box.x >= 0.0 and box.x + box.width <= 360.0)
+}
+
 test "the help opens and closes" {
   tab = open_tab("/")
   tab.press("?")

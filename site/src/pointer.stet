@@ -1,5 +1,5 @@
 // What the pointer, the wheel and the keys do. A drag that starts on a trail moves that throw, and
-// any other drag, or one with two fingers, moves the view.
+// any other drag moves the view, as does one with two fingers or with another button.
 import shading { Vec2, vec2 }
 import extra/gestures { Motion, Pointers }
 import ./lens { Lens }
