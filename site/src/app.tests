@@ -116,12 +116,12 @@ test "choosing a figure changes the circuits and the picture, but not the number
   set_time_limit(5m)
   tab = open_field()
   tower_top = vec2(1.0, -5.6)
-  expect color_at(tab, tower_top).b < 80
+  expect color_at(tab, tower_top).r < 80
   tab.click("Crown")
   expect tab.texts(css("[aria-label=Figures] [aria-pressed=true]")) == ["Crown"]
   let_pass(tab, 11s)
   expect counts(tab) == ["330 jugglers · 990 clubs · 252 circuits"]
-  expect color_at(tab, tower_top).b > 120
+  expect color_at(tab, tower_top).r > 120
 }
 
 fn caption(tab: BrowserTab) -> List<Text> { tab.texts(css(".caption")) }

@@ -4,12 +4,12 @@ import ./route { Route }
 
 // `mood` is how far round the wheel of colors a figure is turned.
 pub table Figure | title: Str  | mood: F32 {
-  pavilions      | "Pavilions" | 0.94
-  crown          | "Crown"     | 0.5
-  whirlpool      | "Whirlpool" | 0.18
+  pavilions      | "Pavilions" | 0.04
+  crown          | "Crown"     | 0.32
+  whirlpool      | "Whirlpool" | 0.08
   pinwheel       | "Pinwheel"  | 0.35
   fountain       | "Fountain"  | 0.65
-  carousel       | "Carousel"  | 0.82
+  carousel       | "Carousel"  | 0.97
   solo           | "Solo"      | 0.0
 }
 

@@ -86,17 +86,19 @@ pub fn Glow.step(edit self, seconds: F32) {
 }
 
 // Brings out the throw that the viewer is following and the rest of its circuit, and dims the
-// others. Throws to oneself also step back as more of the field starts passing.
+// others. Throws to oneself step back once anyone is passing, and a few passes get more light each
+// than a field full of them.
 pub fn Glow.emphasize(edit self, circuits: Circuits, followed: Hand?, seconds: F32) {
   part = eased(seconds, if followed is none { 2.5 } else { 9.0 })
-  passes = @strands.count(strand => strand.throw.is_pass())
-  background = mix(0.8, 0.27, saturate(F32(passes) / 150.0))
+  passes = F32(@strands.count(strand => strand.throw.is_pass()))
+  foreground = mix(2.0, 1.0, saturate(passes / 220.0))
+  background = mix(0.7, 0.22, saturate(passes / 12.0))
   for hand, edit strand in @strands {
-    usual = if strand.throw.is_pass() { 1.0 } else { background }
+    usual = if strand.throw.is_pass() { foreground } else { background }
     goal: F32 = match followed {
       none => usual
       some(other) if other == hand => 3.0
-      some(other) if circuits.numbers[other] == circuits.numbers[hand] => 1.7
+      some(other) if circuits.numbers[other] == circuits.numbers[hand] => 2.0
       else => usual * 0.17
     }
 

@@ -1,5 +1,5 @@
 // The color of each circuit.
-import shading { Rgb, floor, fract, random, rgb }
+import shading { Rgb, floor, fract, rgb }
 import ./field
 import ./pattern { Hand }
 
@@ -22,11 +22,15 @@ fn ink_at(hue: F32) -> Rgb {
 }
 
 // The hue changes from the middle of the field to its rim, and a little from side to side, so that
-// a figure looks whole. Each circuit then strays from that by an amount of its own. `mood` turns
-// the whole wheel, so that one figure needn't look like the last.
+// a figure looks whole. Each circuit then strays from that, mostly by its length, so that a join or
+// a split shows at once. `mood` turns the whole wheel, so that one figure needn't look like the
+// last.
 pub fn color_of(hands: [Hand], mood: F32) -> Rgb {
   reach = hands.sum(hand => field.spot_of(hand).length()) / F32(hands.size)
   sideways = hands.sum(hand => field.spot_of(hand).x) / F32(hands.size)
-  stray = random(hands.size) * 0.14 + fract(F32(hands[0]) * 0.381966) * 0.19
-  ink_at(mood + reach * 0.072 + sideways * 0.016 + stray - 0.26)
+  stray = (scatter(hands.size) - 0.5) * 0.42 + scatter(hands[0]) * 0.19
+  ink_at(mood + reach * 0.072 + sideways * 0.016 + stray - 0.19)
 }
+
+// Steps of the golden ratio, which put numbers that are close together far apart between 0 and 1.
+fn scatter(number: Int) -> F32 { fract(F32(number) * 0.381966) }
