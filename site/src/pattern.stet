@@ -171,20 +171,33 @@ spec fn Pattern.is_under_way(self, flight: Flight, beat: Int) -> Bool {
   0 <= flight.age < @throws[flight.thrower].beats and throws_on(flight.thrower, beat - flight.age)
 }
 
+// Flights that are in this order can't have one twice.
+spec fn is_in_order(flights: [Flight]) -> Bool {
+  every at in 1..flights.size {
+    (before, after) = (flights[at - 1], flights[at])
+    before.thrower < after.thrower or (before.thrower == after.thrower and before.age < after.age)
+  }
+}
+
 // Where every club is, just after a beat.
 pub fn Pattern.flights(self, beat: Int) -> List<Flight> {
-  claim result.size == club_count
+  claim result.size == club_count and is_in_order(result)
   claim every flight in result { @is_under_way(flight, beat) }
 
   parity = beat.floor_mod(2)
   var flights = List<Flight>()
   for hand, throw in @throws {
     invariant flights.size == @throws[..hand].sum(other => other.clubs_after(parity))
+    invariant is_in_order(flights) and every flight in flights { flight.thrower < hand }
     invariant every flight in flights { @is_under_way(flight, beat) }
 
     spec listed = flights.size
     for earlier in 0..throw.clubs_after(parity) {
-      invariant flights.size == listed + earlier
+      invariant flights.size == listed + earlier and is_in_order(flights)
+      invariant every flight in flights {
+        flight.thrower < hand or (flight.thrower == hand and flight.age < 2 * earlier)
+      }
+
       invariant every flight in flights { @is_under_way(flight, beat) }
 
       flights.push(Flight { thrower: hand, age: since_turn(hand, parity) + 2 * earlier })
