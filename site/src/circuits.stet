@@ -51,8 +51,8 @@ pub fn Circuits.of(pattern: Pattern) -> Circuits {
   }
 
   for start in 0..hand_count {
+    // Only whole circuits have been traced, so an untraced hand can't lead into one of them.
     invariant circuits.is_sound(pattern)
-    invariant every hand in 0..start { circuits.numbers[hand] != untraced }
 
     if circuits.numbers[start] == untraced { circuits.trace_from(pattern, start) }
   }
@@ -72,7 +72,6 @@ fn Circuits.trace_from(edit self, pattern: Pattern, start: Hand) {
   spec before = self
   var hands = List<Hand>(), next = start
   while @numbers[next] == untraced {
-    invariant @loops == before.loops and before.numbers[next] == untraced
     invariant if hands.is_empty() {
       next == start
     } else {
@@ -107,7 +106,6 @@ fn Circuits.trace_from(edit self, pattern: Pattern, start: Hand) {
   prove @places[next] == 0 or hands[@places[next] - 1] == pattern.feeders[next]
   prove next == start
   prove every hand in hands { @numbers[pattern.throws[hand].catcher] == @loops.size }
-  prove every place in 1..hands.size { pattern.feeders[hands[place]] == hands[place - 1] }
   prove every hand in hands { @numbers[pattern.feeders[hand]] == @loops.size }
   @loops.push(hands)
 }

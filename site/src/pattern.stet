@@ -188,7 +188,6 @@ pub fn Pattern.flights(self, beat: Int) -> List<Flight> {
   var flights = List<Flight>()
   for hand, throw in @throws {
     invariant flights.size == @throws[..hand].sum(other => other.clubs_after(parity))
-    invariant is_in_order(flights) and every flight in flights { flight.thrower < hand }
     invariant every flight in flights { @is_under_way(flight, beat) }
 
     spec listed = flights.size
