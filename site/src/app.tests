@@ -110,6 +110,25 @@ test "zooming in takes the sky out of view, and 0 brings it back" {
   expect (color_at(tab, corner).b - sky.b).abs() < 3
 }
 
+test "dragging where there's no trail carries the picture along with the pointer" {
+  set_time_limit(5m)
+  tab = open_field(reduces_motion: true)
+  canvas = css("canvas")
+  for _ in 0..4 { tab.scroll_by(canvas, 0.0, -100.0) }
+  let_pass(tab, 200ms)
+  before = List.filled_by(12, k => tab.color_at(canvas, 100.5 + F64(k) * 7.0, 300.5).g)
+
+  // This is a gap between the trails of the middle pavilion.
+  tab.point_at(canvas, 600.0, 20.0)
+  tab.pointer_down()
+  tab.point_at(canvas, 696.0, 20.0)
+  tab.pointer_up()
+  let_pass(tab, 100ms)
+  after = List.filled_by(12, k => tab.color_at(canvas, 196.5 + F64(k) * 7.0, 300.5).g)
+  expect (before.max() else 0) > (before.min() else 0) + 40
+  for k in 0..12 { expect (after[k] - before[k]).abs() < 12 }
+}
+
 fn counts(tab: BrowserTab) -> List<Text> { tab.texts(css("hgroup p")) }
 
 test "choosing a figure changes the circuits and the picture, but not the number of clubs" {
@@ -166,6 +185,12 @@ fn dimmest_along(tab: BrowserTab, path: Arc) -> Int {
     else 0
 }
 
+// How many of 24 places along an arc are lit by a dash. The rest of the field is dim during a drag.
+fn dashes_along(tab: BrowserTab, path: Arc) -> Int {
+  places = List.filled_by(24, k => path.at(path.air_beats() * F32(k + 3) / 30.0))
+  places.count(place => color_at(tab, place).r > 160)
+}
+
 test "dragging a throw to another hand swaps two landings, and joins their circuits" {
   set_time_limit(5m)
   tab = open_solo()
@@ -178,6 +203,7 @@ test "dragging a throw to another hand swaps two landings, and joins their circu
     "Join two circuits with a throw of 4 beats. The club that was due here goes from 3 beats to 2.",
   ]
   expect brightness_at(tab, Grip.of(110).center + vec2(0.0, 0.2)) > 450
+  expect dashes_along(tab, new_path) >= 8 and dashes_along(tab, traded_path) >= 8
   dot = color_at(tab, Grip.of(front_hand + 6).center)
   expect dot.g > 180 and dot.g > dot.r + 60
   expect counts(tab) == ["330 jugglers · 990 clubs · 330 circuits"]
@@ -263,10 +289,12 @@ test "a finger can make a swap, but not by a tap, nor if it's interrupted or joi
   expect counts(tab) == ["330 jugglers · 990 clubs · 329 circuits"]
 }
 
-test "Escape puts a held throw back" {
+test "the wheel lowers a held throw, and Escape puts it back" {
   set_time_limit(5m)
   tab = open_solo()
   hold_over(tab, 110)
+  tab.scroll_by(css("canvas"), 0.0, 100.0)
+  expect tab.has_text(css(".caption"), "with a throw of 2 beats")
   tab.press("escape")
   tab.pointer_up()
   expect counts(tab) == ["330 jugglers · 990 clubs · 330 circuits"]

@@ -1,0 +1,14 @@
+import shading { Camera2d }
+import ./clubs
+import ./world { World }
+
+test "a hand is under a club whenever it should be carrying one" {
+  world = World.new(:fountain)
+  (side, beat): (Int, F32) = each((0, 1.5), (0, 1.9), (1, 0.5), (1, 0.9))
+  camera = Camera2d { top_left: Vec2.zero(), size: vec2(1.0, 1.0) }
+  stage = Stage { camera, pixel: 0.02, beat, sky_turn: 0.0 }
+  every_club = clubs.all(world.pattern, world.glow.trails(), stage)
+  for juggler in all(world.glow.trails(), stage) {
+    expect every_club.any(club => (club.center - juggler.hands[side]).length() < 0.0001)
+  }
+}
