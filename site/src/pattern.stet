@@ -35,7 +35,14 @@ fn since_turn(hand: Hand, beat: Int) -> Int {
 }
 
 // How many clubs are on their way along this throw, just after a beat.
-fn Throw.clubs_after(self, beat: Int) -> Int { (@beats + 1 - since_turn(@thrower, beat)) / 2 }
+fn Throw.clubs_after(self, beat: Int) -> Int {
+  // The clubs were thrown two beats apart, and just those that haven't yet arrived are counted.
+  claim every age: Size {
+    if throws_on(@thrower, beat - age) { (age < @beats) == (age / 2 < result) }
+  }
+
+  (@beats + 1 - since_turn(@thrower, beat)) / 2
+}
 
 // `throws[hand]` is what a hand throws, and `feeders[hand]` is the hand that throws to it.
 pub type Pattern { pub readonly throws: List<Throw>, pub readonly feeders: List<Hand> }
