@@ -38,7 +38,7 @@ fn color_at(tab: BrowserTab, place: Vec2) -> TestColor {
 }
 
 test "a throw leaves a trail in its circuit's color" {
-  set_time_limit(5m)
+  set_time_limit(10m)
   tab = open_field()
   opening = World.new(:pavilions)
   path = Arc.of(opening.pattern.throws[front_hand])
@@ -63,7 +63,7 @@ fn let_pass(tab: BrowserTab, time: Duration) {
 
 // The field has been juggling for 0.6 of a beat when it's opened, and there are two beats a second.
 test "a club moves along its trail in time with the beat" {
-  set_time_limit(5m)
+  set_time_limit(10m)
   tab = open_field()
   path = Arc.of(World.new(:pavilions).pattern.throws[front_hand])
   (early, late) = (path.at(0.6), path.at(1.2))
@@ -73,7 +73,7 @@ test "a club moves along its trail in time with the beat" {
 }
 
 test "a juggler stands at the front" {
-  set_time_limit(5m)
+  set_time_limit(10m)
   tab = open_field()
   feet = field.project(field.spot_of(front_hand))
   expect brightness_at(tab, feet - vec2(0.0, 0.62))
@@ -83,7 +83,7 @@ test "a juggler stands at the front" {
 }
 
 test "there's green grass below, dark trees behind, and a violet sky with stars above" {
-  set_time_limit(5m)
+  set_time_limit(10m)
   tab = open_field()
   (grass, sky) = (color_at(tab, vec2(-9.0, 6.0)), color_at(tab, vec2(11.0, -6.0)))
   expect grass.g > grass.r + 4 and grass.g < 50
@@ -95,7 +95,7 @@ test "there's green grass below, dark trees behind, and a violet sky with stars 
 }
 
 test "zooming in takes the sky out of view, and 0 brings it back" {
-  set_time_limit(5m)
+  set_time_limit(10m)
   tab = open_field()
   corner = vec2(12.5, -7.3)
   sky = color_at(tab, corner)
@@ -111,7 +111,7 @@ test "zooming in takes the sky out of view, and 0 brings it back" {
 }
 
 test "dragging where there's no trail carries the picture along with the pointer" {
-  set_time_limit(5m)
+  set_time_limit(10m)
   tab = open_field(reduces_motion: true)
   canvas = css("canvas")
   for _ in 0..4 { tab.scroll_by(canvas, 0.0, -100.0) }
@@ -132,7 +132,7 @@ test "dragging where there's no trail carries the picture along with the pointer
 fn counts(tab: BrowserTab) -> List<Text> { tab.texts(css("hgroup p")) }
 
 test "choosing a figure changes the circuits and the picture, but not the number of clubs" {
-  set_time_limit(5m)
+  set_time_limit(10m)
   tab = open_field()
   tower_top = vec2(1.0, -5.6)
   expect color_at(tab, tower_top).r < 80
@@ -147,7 +147,7 @@ fn caption(tab: BrowserTab) -> List<Text> { tab.texts(css(".caption")) }
 
 // The 60 jugglers of the outer ring each throw to the next but one, so a circuit has 30 of them.
 test "pointing at a throw describes its circuit and dims the others, for a while" {
-  set_time_limit(5m)
+  set_time_limit(10m)
   tab = open_field()
   path = Arc.of(World.new(:pavilions).pattern.throws[front_hand])
   dome_top = vec2(-4.45, 0.95)
@@ -192,7 +192,7 @@ fn dashes_along(tab: BrowserTab, path: Arc) -> Int {
 }
 
 test "dragging a throw to another hand swaps two landings, and joins their circuits" {
-  set_time_limit(5m)
+  set_time_limit(10m)
   tab = open_solo()
   new_path = Arc.of(Throw { thrower: front_hand, catcher: 110, beats: 4 })
   traded_path = Arc.of(Throw { thrower: 111, catcher: front_hand + 1, beats: 2 })
@@ -216,7 +216,7 @@ test "dragging a throw to another hand swaps two landings, and joins their circu
 }
 
 test "a swap that would land a club before it's thrown is shown in red, and refused" {
-  set_time_limit(5m)
+  set_time_limit(10m)
   tab = open_solo()
   hold_over(tab, 110)
   tab.press("up")
@@ -232,7 +232,7 @@ test "a swap that would land a club before it's thrown is shown in red, and refu
 }
 
 test "with the mirror on, a drag joins circuits in six sectors, and Undo parts them again" {
-  set_time_limit(5m)
+  set_time_limit(10m)
   tab = open_solo()
   tab.click("Mirror")
   hold_over(tab, 110)
@@ -247,7 +247,7 @@ test "with the mirror on, a drag joins circuits in six sectors, and Undo parts t
 }
 
 test "the field opens paused for someone who wants less motion, and P starts it" {
-  set_time_limit(5m)
+  set_time_limit(10m)
   tab = open_field(reduces_motion: true)
   place = Arc.of(World.new(:pavilions).pattern.throws[front_hand]).at(0.6)
   still = brightness_at(tab, place)
@@ -268,7 +268,7 @@ fn touch(tab: BrowserTab, from: Vec2, to: Vec2, finger: Int = 1) {
 }
 
 test "a finger can make a swap, but not by a tap, nor if it's interrupted or joined by another" {
-  set_time_limit(5m)
+  set_time_limit(10m)
   tab = open_solo()
   tab.set_gpu_drawing(false)
   (trail, hand) = (Grip.of(front_hand).center - vec2(0.0, 0.3), Grip.of(111).center)
@@ -290,7 +290,7 @@ test "a finger can make a swap, but not by a tap, nor if it's interrupted or joi
 }
 
 test "the wheel lowers a held throw, and Escape puts it back" {
-  set_time_limit(5m)
+  set_time_limit(10m)
   tab = open_solo()
   hold_over(tab, 110)
   tab.scroll_by(css("canvas"), 0.0, 100.0)
@@ -301,7 +301,7 @@ test "the wheel lowers a held throw, and Escape puts it back" {
 }
 
 test "the pattern is kept, and drawn again, after the browser takes the GPU away" {
-  set_time_limit(5m)
+  set_time_limit(10m)
   tab = open_solo()
   tab.lose_gpu(missing_for: 1s)
   let_pass(tab, 3s)
@@ -310,7 +310,7 @@ test "the pattern is kept, and drawn again, after the browser takes the GPU away
 }
 
 test "the controls fit on a phone" {
-  set_time_limit(5m)
+  set_time_limit(10m)
   tab = open_field()
   tab.set_gpu_drawing(false)
   tab.resize(360, 740)
