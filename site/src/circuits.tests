@@ -1,4 +1,4 @@
-import ./pattern { Throw, club_count, juggler_count, scrambled }
+import ./pattern { Throw, club_count, juggler_count, one_circuit, scrambled, shuffled }
 
 test "in a cascade, each juggler is a circuit of three clubs" {
   pattern = Pattern.cascade()
@@ -22,4 +22,17 @@ test "a swap between two circuits joins them, and a swap within one splits it" {
 test "the circuits' clubs add up to all the clubs" (swaps: List<(u8, u8, u8)>) {
   pattern = scrambled(swaps)
   expect Circuits.of(pattern).loops.sum(hands => clubs_on(pattern, hands)) == club_count
+}
+
+test "a circuit has as many clubs as are under way from its hands" (seed: u32) {
+  pattern = shuffled(seed)
+  (circuits, flights) = (Circuits.of(pattern), pattern.flights(seed))
+  for number, hands in circuits.loops {
+    under_way = flights.count(flight => circuits.numbers[flight.thrower] == number)
+    expect clubs_on(pattern, hands) == under_way
+  }
+}
+
+test "a circuit can go through every hand" {
+  expect Circuits.of(one_circuit()).loops.map(hands => hands.size) == [hand_count]
 }

@@ -1,4 +1,5 @@
-import ./pattern { scrambled }
+import random
+import ./pattern { lopsided, one_circuit, scrambled, shuffled }
 
 fn lesson_for(goal: Pattern) -> Lesson {
   Lesson.new(goal.throws, List.filled_by(field.hands_per_sector, hand => hand))
@@ -11,6 +12,25 @@ test "any pattern can be learned from any other" (
   var pattern = scrambled(from), lesson = lesson_for(scrambled(to))
   lesson.finish(edit pattern)
   expect pattern == scrambled(to)
+}
+
+test "patterns that differ all over the field are learned too, in any order of hands" (
+  from: u32,
+  to: u32,
+) {
+  var order = List.filled_by(field.hands_per_sector, hand => Hand(hand)), rng = random.new(from)
+  rng.shuffle(edit order)
+  var pattern = shuffled(from), lesson = Lesson.new(shuffled(to).throws, order)
+  lesson.finish(edit pattern)
+  expect pattern == shuffled(to)
+}
+
+test "the most extreme patterns can be learned from each other" {
+  extremes = [Pattern.cascade(), one_circuit(), lopsided(0), lopsided(659), shuffled(1)]
+  goal = each(extremes)
+  var pattern = each(extremes), lesson = lesson_for(goal)
+  lesson.finish(edit pattern)
+  expect pattern == goal
 }
 
 test "two throws of one beat borrow the time that they need to trade" {

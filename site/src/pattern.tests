@@ -1,3 +1,5 @@
+import random
+
 // A pattern that's reached by whichever of these swaps are allowed. They're among a few jugglers,
 // so that they run into each other.
 pub fn scrambled(swaps: [(u8, u8, u8)]) -> Pattern {
@@ -8,6 +10,50 @@ pub fn scrambled(swaps: [(u8, u8, u8)]) -> Pattern {
   }
 
   pattern
+}
+
+// A pattern in which nearly every hand has been redirected, to anywhere on the field. Each swap
+// shares out its two throws' beats at random, so there are long circuits, and high and low throws.
+pub fn shuffled(seed: u32) -> Pattern {
+  var pattern = Pattern.cascade(), rng = random.new(seed)
+  for _ in 0..6 * hand_count {
+    (thrower, catcher) = (Hand(rng.below(hand_count)), Hand(rng.below(hand_count)))
+    shared_beats = pattern.throws[thrower].beats + pattern.due_at(catcher).beats
+    wanted = Throw { thrower, catcher, beats: rng.between(1, shared_beats - 1) }
+    if pattern.refusal_of(wanted) is none { pattern.swap(wanted) }
+  }
+
+  pattern
+}
+
+// One circuit that goes through every hand.
+pub fn one_circuit() -> Pattern {
+  var pattern = Pattern.cascade()
+  for juggler in 1..juggler_count {
+    pattern.swap(Throw { thrower: 0, catcher: 2 * juggler + 1, beats: 3 })
+  }
+
+  pattern
+}
+
+// Every throw takes one beat, apart from this hand's, which has all that the others could spare.
+pub fn lopsided(highest: Hand) -> Pattern {
+  var pattern = Pattern.cascade()
+  for hand in 0..hand_count {
+    if hand == highest { continue }
+    detour = if hand % 2 == highest % 2 { 1 } else { 2 }
+    pattern.swap(Throw { thrower: hand, catcher: other_hand(highest), beats: detour })
+    pattern.swap(Throw { thrower: hand, catcher: other_hand(hand), beats: 1 })
+  }
+
+  pattern
+}
+
+test "the patterns that other tests draw on are far from a cascade" (seed: u32) {
+  throws = shuffled(seed).throws
+  expect throws.count(throw => throw.is_pass()) > 600
+  expect throws.any(throw => throw.beats == 1) and throws.any(throw => throw.beats >= 9)
+  expect lopsided(7).throws[7].beats == 3 + 2 * 659
 }
 
 test "a swap trades both the hands and the landing times" {
@@ -39,8 +85,7 @@ test "neither club may land on the very beat that it's thrown" {
 }
 
 // This passes real clubs from hand to hand, and knows nothing of feeders or of sums.
-test "juggled club by club, each hand gets one club for each throw" (swaps: List<(u8, u8, u8)>) {
-  pattern = scrambled(swaps)
+fn expect_one_club_for_each_throw(pattern: Pattern) {
   var clubs = pattern.flights(0).map(flight => {
     throw = pattern.throws[flight.thrower]
     (throw.catcher, throw.beats - flight.age)
@@ -57,4 +102,12 @@ test "juggled club by club, each hand gets one club for each throw" (swaps: List
 
     expect caught == List.filled_by(hand_count, hand => if hand % 2 == beat % 2 { 1 } else { 0 })
   }
+}
+
+test "juggled club by club, each hand gets one club for each throw" (
+  swaps: List<(u8, u8, u8)>,
+  seed: u32,
+) {
+  expect_one_club_for_each_throw(scrambled(swaps))
+  expect_one_club_for_each_throw(shuffled(seed))
 }
