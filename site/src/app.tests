@@ -72,6 +72,18 @@ test "a club moves along its trail in time with the beat" {
   expect brightness_at(tab, late) > brightness_at(tab, early) + 100
 }
 
+// These throws take five beats, so each has three clubs under way, two beats apart.
+test "a club is drawn in the middle of a high throw, as well as at its ends" {
+  set_time_limit(10m)
+  tab = open_field()
+  opening = World.new(:pavilions).pattern
+  for hand in [156, 182, 184] {
+    path = Arc.of(opening.throws[hand])
+    bare_trail = max(brightness_at(tab, path.at(1.6)), brightness_at(tab, path.at(3.6)))
+    for age in [F32(0.6), 2.6, 4.6] { expect brightness_at(tab, path.at(age)) > bare_trail + 200 }
+  }
+}
+
 test "a juggler stands at the front" {
   set_time_limit(10m)
   tab = open_field()

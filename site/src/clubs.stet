@@ -3,7 +3,7 @@ import gpu
 import graphics { RenderPass }
 import math { pi, tau }
 import shading { Quad, Rgb, Rgba, Vec2, direction, floor, gray, smoothstep }
-import ./pattern { Pattern }
+import ./pattern { Pattern, club_count }
 import ./shapes { coverage, to_limb }
 import ./stage { Stage }
 import ./trails { Trail }
@@ -15,6 +15,8 @@ pub data Club { center: Vec2, tip: Vec2, color: Rgb }
 
 // Clubs have no state of their own. They're read off the pattern, so none can be lost or doubled.
 pub fn all(pattern: Pattern, trails: [Trail], stage: Stage) -> List<Club> {
+  claim result.size == club_count
+
   whole_beat = stage.beat.to_int_clamped(0, 1)
   pattern.flights(whole_beat).map(flight => {
     Club.on(trails[flight.thrower], F32(flight.age) + stage.beat - F32(whole_beat))
@@ -31,6 +33,8 @@ fn Club.on(trail: Trail, age: F32) -> Club {
 }
 
 pub fn draw(edit pass: RenderPass, stage: Stage, clubs: gpu.Buffer<Club>) {
+  proved require clubs.size == club_count
+
   pass.draw_quads(
     clubs,
     :add,

@@ -8,7 +8,7 @@ import ./tools { Tool }
 
 pub view Heading() {
   live circuit_count = show.world.circuits.loops.size
-  live club_count = show.world.pattern.throws.sum(throw => throw.beats) / 2
+  live club_count = show.world.pattern.count_clubs()
 
   <hgroup>
     <h1>"A Field of Jugglers"</h1>

@@ -59,6 +59,8 @@ pub type Pattern { pub readonly throws: List<Throw>, pub readonly feeders: List<
   // There are the same number of clubs after an even beat and after an odd one.
   claim @throws.sum(throw => throw.clubs_after(0)) == club_count
   claim @throws.sum(throw => throw.clubs_after(1)) == club_count
+  // So the throws average three beats.
+  claim @throws.sum(throw => throw.beats) == 3 * hand_count
 
 // Everyone juggles three clubs alone.
 pub fn Pattern.cascade() -> Pattern {
@@ -72,6 +74,7 @@ pub fn Pattern.cascade() -> Pattern {
 
     invariant throws.sum(throw => throw.clubs_after(0)) == 3 * juggler
     invariant throws.sum(throw => throw.clubs_after(1)) == 3 * juggler
+    invariant throws.sum(throw => throw.beats) == 6 * juggler
 
     (right, left) = (2 * juggler, 2 * juggler + 1)
     throws.push(Throw { thrower: right, catcher: left, beats: 3 })
@@ -81,6 +84,13 @@ pub fn Pattern.cascade() -> Pattern {
   }
 
   Pattern { throws, feeders }
+}
+
+// A hand throws a club every two beats, so there's one for each two beats that the throws take.
+pub fn Pattern.count_clubs(self) -> Int {
+  claim result == club_count
+
+  @throws.sum(throw => throw.beats) / 2
 }
 
 // The throw that's due in this hand.
@@ -190,12 +200,16 @@ spec fn is_in_order(flights: [Flight]) -> Bool {
 pub fn Pattern.flights(self, beat: Int) -> List<Flight> {
   claim result.size == club_count and is_in_order(result)
   claim every flight in result { @is_under_way(flight, beat) }
+  claim every flight: Flight { if @is_under_way(flight, beat) { result.has(flight) } }
 
   parity = beat.floor_mod(2)
   var flights = List<Flight>()
   for hand, throw in @throws {
     invariant flights.size == @throws[..hand].sum(other => other.clubs_after(parity))
     invariant every flight in flights { @is_under_way(flight, beat) }
+    invariant every flight: Flight {
+      if @is_under_way(flight, beat) and flight.thrower < hand { flights.has(flight) }
+    }
 
     spec listed = flights.size
     for earlier in 0..throw.clubs_after(parity) {
@@ -205,6 +219,10 @@ pub fn Pattern.flights(self, beat: Int) -> List<Flight> {
       }
 
       invariant every flight in flights { @is_under_way(flight, beat) }
+      invariant every flight: Flight {
+        is_done = flight.thrower < hand or (flight.thrower == hand and flight.age / 2 < earlier)
+        if @is_under_way(flight, beat) and is_done { flights.has(flight) }
+      }
 
       flights.push(Flight { thrower: hand, age: since_turn(hand, parity) + 2 * earlier })
     }

@@ -1,0 +1,40 @@
+import shading { Camera2d, rgb, vec2 }
+import ./arc { Arc }
+import ./pattern { shuffled }
+
+// Each trail's red is its hand's number, so a club's color tells whose throw it's on.
+fn clubs_at(pattern: Pattern, beat: F32) -> List<Club> {
+  camera = Camera2d { top_left: Vec2.zero(), size: vec2(1.0, 1.0) }
+  numbered = pattern.throws.map(throw => Trail.of(throw, rgb(F32(throw.thrower), 0.0, 0.0)))
+  all(pattern, numbered, Stage { camera, pixel: 0.02, beat, sky_turn: 0.0 })
+}
+
+test "every club that has been thrown is on its arc until it's thrown again" (seed: u32) {
+  pattern = shuffled(seed)
+  for beat in [F32(0.0), 0.3, 1.0, 1.7] {
+    drawn = clubs_at(pattern, beat)
+    expect drawn.size == 990
+    for throw in pattern.throws {
+      own = drawn.filter(club => club.color.r == F32(throw.thrower))
+
+      // This goes back through the beats on which the hand threw.
+      var age = beat - F32(throw.thrower % 2)
+      while age < F32(throw.beats) {
+        place = Arc.of(throw).at(age)
+        if age >= 0.0 {
+          expect own.any(club => (club.center - place).length() < 0.001)
+        }
+
+        age += 2.0
+      }
+    }
+  }
+}
+
+test "no club jumps, appears or vanishes as one beat turns into the next" {
+  pattern = shuffled(1)
+  (late, early): (F32, F32) = each((0.9999, 1.0), (1.9999, 0.0), (2.0, 0.0))
+  (before, after) = (clubs_at(pattern, late), clubs_at(pattern, early))
+  expect before.all(club => after.any(next => (next.center - club.center).length() < 0.01))
+  expect after.all(club => before.any(last => (last.center - club.center).length() < 0.01))
+}
