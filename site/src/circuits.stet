@@ -39,10 +39,16 @@ spec fn Circuits.is_sound(self, pattern: Pattern) -> Bool {
     and (every hand in 0..hand_count { @numbers[pattern.throws[hand].catcher] == @numbers[hand] })
 }
 
+// The loops are closed, follow the pattern's throws, and have each hand exactly once.
+pub spec fn Circuits.are_those_of(self, pattern: Pattern) -> Bool {
+  (every hands in @loops { is_circuit(pattern, hands) })
+    and (every hand in 0..hand_count { @lists(hand) })
+    and @has_no_repeats()
+    and (every hand in 0..hand_count { @numbers[pattern.throws[hand].catcher] == @numbers[hand] })
+}
+
 pub fn Circuits.of(pattern: Pattern) -> Circuits {
-  claim every hands in result.loops { is_circuit(pattern, hands) }
-  claim every hand in 0..hand_count { result.lists(hand) }
-  claim result.has_no_repeats()
+  claim result.are_those_of(pattern)
 
   var circuits = Circuits {
     loops: [],

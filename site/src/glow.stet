@@ -6,7 +6,7 @@ import ./arc { Arc }
 import ./circuits { Circuits }
 import ./field
 import ./palette
-import ./pattern { Hand, Pattern, Throw }
+import ./pattern { Hand, Pattern, Throw, hand_count }
 import ./trails { Trail }
 
 const afterimage_seconds: F32 = 1.6
@@ -25,8 +25,27 @@ type Strand {
 type Afterimage { trail: Trail, seconds_left: F32 = afterimage_seconds }
 
 pub type Glow { strands: List<Strand>, mood: F32, afterimages: List<Afterimage> = [] }
+  where strands.size == hand_count
+  // Each trail is easing toward its own throw's arc.
+  claim every strand in @strands { identical(strand.arc, Arc.of(strand.throw)) }
+  // It's easing toward the same color as the next on its circuit, so a circuit has only one.
+  claim every strand in @strands {
+    identical(strand.color, @strands[strand.throw.catcher].color)
+  }
+
+// The trails are those of this pattern's throws.
+pub spec fn Glow.shows(self, pattern: Pattern) -> Bool {
+  every hand, strand in @strands { strand.throw == pattern.throws[hand] }
+}
+
+spec fn Glow.has_throws_of(self, other: Glow) -> Bool {
+  every hand, strand in @strands { strand.throw == other.strands[hand].throw }
+}
 
 pub fn Glow.new(pattern: Pattern, circuits: Circuits, mood: F32 = 0.0) -> Glow {
+  proved require circuits.are_those_of(pattern)
+  claim result.shows(pattern)
+
   colors = circuits.loops.map(hands => palette.color_of(hands, mood))
   Glow {
     strands: pattern.throws.map(throw => {
@@ -39,6 +58,12 @@ pub fn Glow.new(pattern: Pattern, circuits: Circuits, mood: F32 = 0.0) -> Glow {
 
 // The new colors spread from the middle of the field to its rim.
 pub fn Glow.set_mood(edit self, circuits: Circuits, mood: F32) {
+  proved require every hand, strand in @strands {
+    circuits.numbers[strand.throw.catcher] == circuits.numbers[hand]
+  }
+
+  claim @has_throws_of(old self)
+
   @mood = mood
   colors = circuits.loops.map(hands => palette.color_of(hands, mood))
   for hand, edit strand in @strands {
@@ -48,7 +73,26 @@ pub fn Glow.set_mood(edit self, circuits: Circuits, mood: F32) {
 }
 
 pub fn Glow.follow(edit self, pattern: Pattern, circuits: Circuits) {
-  for hands in circuits.loops { @recolor(pattern, hands) }
+  proved require circuits.are_those_of(pattern)
+  claim @shows(pattern)
+
+  for number, hands in circuits.loops {
+    invariant @strands.size == hand_count
+    invariant every hand, strand in @strands {
+      before = (old @strands)[hand]
+      strand.throw == before.throw and identical(strand.arc, before.arc)
+    }
+
+    invariant every hand, strand in @strands {
+      if circuits.numbers[hand] < number {
+        identical(strand.color, @strands[pattern.throws[hand].catcher].color)
+      } else {
+        identical(strand.color, (old @strands)[hand].color)
+      }
+    }
+
+    recolor(edit @strands, pattern, hands, @mood)
+  }
 
   for hand, edit strand in @strands {
     throw = pattern.throws[hand]
@@ -59,18 +103,43 @@ pub fn Glow.follow(edit self, pattern: Pattern, circuits: Circuits) {
 }
 
 // However long a circuit is, its new color gets round it in two seconds.
-fn Glow.recolor(edit self, pattern: Pattern, hands: [Hand]) {
-  first = hands.find_where(hand => pattern.throws[hand] != @strands[hand].throw) else return
-  color = palette.color_of(hands, @mood)
+fn recolor(edit strands: [Strand], pattern: Pattern, hands: [Hand], mood: F32) {
+  require strands.size == hand_count
+  spec is_changed = any hand in hands { pattern.throws[hand] != (old strands)[hand].throw }
+  claim every hand, strand in strands {
+    before = (old strands)[hand]
+    strand.throw == before.throw
+      and identical(strand.arc, before.arc)
+      and if is_changed and hands.has(hand) {
+        identical(strand.color, palette.color_of(hands, mood))
+      } else {
+        identical(strand.color, before.color)
+      }
+  }
+
+  first = hands.find_where(hand => pattern.throws[hand] != strands[hand].throw) else return
+  color = palette.color_of(hands, mood)
   seconds_per_hand = min(0.1, 2.0 / F32(hands.size))
   for k in 0..hands.size {
-    edit strand = @strands[hands[(first + k) % hands.size]]
+    invariant every place, hand in hands {
+      if first <= place < first + k or place < first + k - hands.size {
+        identical(strands[hand].color, color)
+      }
+    }
+
+    invariant every hand, strand in strands {
+      hands.has(hand) or identical(strand.color, (old strands)[hand].color)
+    }
+
+    edit strand = strands[hands[(first + k) % hands.size]]
     strand.color = color
     if strand.wait <= 0.0 { strand.wait = F32(k) * seconds_per_hand }
   }
 }
 
 pub fn Glow.step(edit self, seconds: F32) {
+  claim @has_throws_of(old self)
+
   (swing, tint, fade) = (eased(seconds, 7.0), eased(seconds, 5.0), eased(seconds, 2.5))
   for edit strand in @strands {
     strand.shown.arc.swing_toward(strand.arc, swing)
@@ -89,6 +158,8 @@ pub fn Glow.step(edit self, seconds: F32) {
 // others. Throws to oneself step back once anyone is passing, and a few passes get more light each
 // than a field full of them.
 pub fn Glow.emphasize(edit self, circuits: Circuits, followed: Hand?, seconds: F32) {
+  claim @has_throws_of(old self)
+
   part = eased(seconds, if followed is none { 2.5 } else { 9.0 })
   passes = F32(@strands.count(strand => strand.throw.is_pass()))
   foreground = mix(2.0, 1.0, saturate(passes / 220.0))

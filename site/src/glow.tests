@@ -1,4 +1,4 @@
-import ./pattern { hand_count }
+import ./pattern { hand_count, one_circuit, shuffled }
 
 test "after a swap, the trails settle to just what a fresh field would show" {
   var pattern = Pattern.cascade()
@@ -8,14 +8,48 @@ test "after a swap, the trails settle to just what a fresh field would show" {
   expect glow.trails().size == hand_count + 2
 
   for _ in 0..60 { glow.step(0.1) }
+  expect_as_fresh(glow, pattern, 0.0)
+}
 
-  (settled, fresh) = (glow.trails(), Glow.new(pattern, Circuits.of(pattern)).trails())
+fn expect_as_fresh(glow: Glow, pattern: Pattern, mood: F32) {
+  (settled, fresh) = (glow.trails(), Glow.new(pattern, Circuits.of(pattern), mood).trails())
   expect settled.size == hand_count
   for hand, trail in settled {
     expect (trail.arc.at(0.3) - fresh[hand].arc.at(0.3)).length() < 0.001
+    expect trail.arc.beats == F32(pattern.throws[hand].beats)
     difference = trail.color - fresh[hand].color
     expect difference.r.abs() + difference.g.abs() + difference.b.abs() < 0.001
   }
+}
+
+test "a new color gets all the way round both halves of a long circuit that's split" {
+  var pattern = one_circuit()
+  var glow = Glow.new(pattern, Circuits.of(pattern))
+  pattern.swap(Throw { thrower: 200, catcher: each(3, 301, 659), beats: 3 })
+  expect Circuits.of(pattern).loops.size == 2
+  glow.follow(pattern, Circuits.of(pattern))
+  for _ in 0..60 { glow.step(0.1) }
+  expect_as_fresh(glow, pattern, 0.0)
+}
+
+test "changes that come before the last has spread settle too" (
+  seed: u32,
+  swaps: List<(Hand, Hand)>,
+) {
+  var pattern = shuffled(seed)
+  var glow = Glow.new(pattern, Circuits.of(pattern))
+  glow.set_mood(Circuits.of(pattern), 0.4)
+  for (thrower, catcher) in swaps {
+    _ = pattern.swap(Throw { thrower, catcher, beats: 2 - (thrower + catcher) % 2 }) catch _ {
+      continue
+    }
+
+    glow.follow(pattern, Circuits.of(pattern))
+    glow.step(0.1)
+  }
+
+  for _ in 0..30 { glow.step(0.25) }
+  expect_as_fresh(glow, pattern, 0.4)
 }
 
 test "the hands of a circuit share a color, which those of other circuits don't have" {

@@ -38,6 +38,8 @@ pub type World {
   lesson_seconds: F64 = 0.0,
   following: Following? = none,
 }
+  // The circuits and the trails are always those of the present pattern.
+  claim @circuits.are_those_of(@pattern) and @glow.shows(@pattern)
 
 pub fn World.new(figure: Figure, seed: Int = 0) -> World {
   var pattern = Pattern.cascade(), opening = loom.weave(figure.routes())
@@ -100,27 +102,30 @@ pub fn World.cancel_drag(edit self) { @drag = none }
 pub fn World.drop(edit self) -> Prospect {
   drag = @drag.take() else return :nothing
   if drag.prospect is :allowed(wanted, outcome) {
-    @history.record(replace(edit @pattern, outcome))
+    @history.record(@pattern)
     @follow(wanted.thrower)
-    @hand_over()
+    @hand_over(outcome)
   }
 
   drag.prospect
 }
 
 pub fn World.undo(edit self) {
-  if @history.undo(edit @pattern) { @hand_over() }
+  var pattern = copy @pattern
+  if @history.undo(edit pattern) { @hand_over(pattern) }
 }
 
 pub fn World.redo(edit self) {
-  if @history.redo(edit @pattern) { @hand_over() }
+  var pattern = copy @pattern
+  if @history.redo(edit pattern) { @hand_over(pattern) }
 }
 
 // The viewer has changed the pattern, so it's theirs now. A lesson or a tour would undo their
 // change, and a drag would be out of date.
-fn World.hand_over(edit self) {
+fn World.hand_over(edit self, take pattern: Pattern) {
   (@figure, @lesson, @tour, @drag) = (none, none, none, none)
-  @retrace()
+  @pattern = pattern
+  retrace(@pattern, edit @circuits, edit @glow)
 }
 
 pub fn World.step(edit self, seconds: F64) {
@@ -156,12 +161,12 @@ fn World.practice(edit self, seconds: F64) {
     }
 
     if lesson.is_over() { @lesson = none }
-    @retrace()
+    retrace(@pattern, edit @circuits, edit @glow)
   }
 }
 
-// This has to follow every change to the pattern.
-fn World.retrace(edit self) {
-  @circuits = Circuits.of(@pattern)
-  @glow.follow(@pattern, @circuits)
+// World's claim needs this after every change to the pattern.
+fn retrace(pattern: Pattern, edit circuits: Circuits, edit glow: Glow) {
+  circuits = Circuits.of(pattern)
+  glow.follow(pattern, circuits)
 }
