@@ -23,14 +23,53 @@ pub type Drag {
   pub readonly open_hands: List<Hand> = [],
   loft: Int = 0,
 }
+  claim every method {
+    @thrower == old @thrower and @is_mirrored == old @is_mirrored
+  }
+
+// What's shown is just what comes of sending the held throw to the hand that's under the pointer.
+pub spec fn Drag.fits(self, pattern: Pattern) -> Bool {
+  match picking.hand_near(@place) {
+    some(catcher) => @prospect.is_for(pattern, @thrower, catcher, @is_mirrored)
+    none => @prospect is :nothing
+  }
+}
+
+spec fn Prospect.is_for(
+  self,
+  pattern: Pattern,
+  thrower: Hand,
+  catcher: Hand,
+  is_mirrored: Bool,
+) -> Bool {
+  match self {
+    :nothing => pattern.throws[thrower].catcher == catcher
+    :allowed(wanted, outcome) => {
+      throws = kaleidoscope.copies_of(wanted, is_mirrored)
+      wanted.thrower == thrower
+        and wanted.catcher == catcher
+        and outcome.throws[thrower] == wanted
+        and kaleidoscope.swapped_in_turn(pattern, throws) == outcome
+        and kaleidoscope.makes_just(pattern, throws, outcome)
+    }
+    :refused(wanted, _) => wanted.thrower == thrower
+      and wanted.catcher == catcher
+      and kaleidoscope.swapped_in_turn(pattern, kaleidoscope.copies_of(wanted, is_mirrored)) is none
+  }
+}
 
 pub fn Drag.new(pattern: Pattern, thrower: Hand, place: Vec2, is_mirrored: Bool) -> Drag {
+  claim result.fits(pattern) and identical(result.place, place)
+  claim result.thrower == thrower and result.is_mirrored == is_mirrored
+
   var drag = Drag { thrower, place, is_mirrored }
   drag.raise(pattern, 0)
   drag
 }
 
 pub fn Drag.move_to(edit self, pattern: Pattern, place: Vec2) {
+  claim @fits(pattern) and identical(@place, place)
+
   @place = place
   @prospect = match picking.hand_near(place) {
     some(catcher) => @prospect_at(pattern, catcher)
@@ -40,6 +79,8 @@ pub fn Drag.move_to(edit self, pattern: Pattern, place: Vec2) {
 
 // A hand's turn comes every other beat, so each step is two beats.
 pub fn Drag.raise(edit self, pattern: Pattern, steps: Int) {
+  claim @fits(pattern)
+
   @loft = (@loft + steps).clamp(-4, 4)
   every_hand = List.filled_by(hand_count, hand => Hand(hand))
   @open_hands = every_hand.filter(hand => @prospect_at(pattern, hand) is :allowed(_, _))
@@ -47,6 +88,8 @@ pub fn Drag.raise(edit self, pattern: Pattern, steps: Int) {
 }
 
 fn Drag.prospect_at(self, pattern: Pattern, catcher: Hand) -> Prospect {
+  claim result.is_for(pattern, @thrower, catcher, @is_mirrored)
+
   current = pattern.throws[@thrower]
   if catcher == current.catcher { return :nothing }
 
@@ -56,6 +99,7 @@ fn Drag.prospect_at(self, pattern: Pattern, catcher: Hand) -> Prospect {
     return :refused(wanted, refusal)
   }
 
+  prove throws[0] == wanted
   :allowed(wanted, outcome)
 }
 

@@ -1,5 +1,6 @@
 import shading { vec2 }
 import ./arc { Grip }
+import ./pattern { shuffled }
 
 fn dragged(pattern: Pattern, thrower: Hand, catcher: Hand, is_mirrored: Bool = false) -> Drag {
   var drag = Drag.new(pattern, thrower, Grip.of(thrower).center, is_mirrored)
@@ -67,4 +68,25 @@ test "a mirrored drag is refused if the swap in any other sector would be" {
   expect dragged(pattern, 100, 103).prospect is :allowed(_, _)
   mirrored = dragged(pattern, 100, 103, is_mirrored: true)
   expect mirrored.prospect is :refused(_, :too_early) and not mirrored.open_hands.has(103)
+}
+
+test "a hand has a green dot just if the throw could be dropped on it" {
+  pattern = shuffled(2)
+  var drag = dragged(pattern, each(100, 210), 213, is_mirrored: each(false, true))
+  drag.raise(pattern, each(-1, 0, 1))
+  for catcher in 0..hand_count {
+    drag.move_to(pattern, Grip.of(catcher).center)
+    expect drag.open_hands.has(catcher) == (drag.prospect is :allowed(_, _))
+  }
+}
+
+test "a throw that isn't lowered never has to cover more than five paces a beat" {
+  (pattern, thrower) = (each(Pattern.cascade(), shuffled(3)), each(0, 210, 541))
+  var drag = dragged(pattern, thrower, thrower)
+  for catcher in 0..hand_count {
+    drag.move_to(pattern, Grip.of(catcher).center)
+    (:allowed(wanted, _) | :refused(wanted, _)) = drag.prospect else continue
+    expect wanted.catcher == catcher and drag.prospect is not :refused(_, :off_beat)
+    expect field.distance_between(thrower, catcher) <= 5.0 * F32(wanted.beats)
+  }
 }

@@ -9,3 +9,9 @@ test "a throw can be picked anywhere along its arc, and not from far away" {
   expect throw_near(pattern, arc.at(each(0.4, 2.2, 4.0)), 0.1) == 210
   expect throw_near(pattern, vec2(-11.0, 7.0), 0.3) is none
 }
+
+test "each hand is found where it's drawn" {
+  for hand in 0..hand_count {
+    expect hand_near(Grip.of(hand).center + vec2(0.03, -0.03)) == hand
+  }
+}

@@ -40,6 +40,9 @@ pub type World {
 }
   // The circuits and the trails are always those of the present pattern.
   claim @circuits.are_those_of(@pattern) and @glow.shows(@pattern)
+  // The swap that a drag shows is never out of date.
+  claim if @drag is some(drag) { drag.fits(@pattern) }
+  claim @history.max_steps > 0
 
 pub fn World.new(figure: Figure, seed: Int = 0) -> World {
   var pattern = Pattern.cascade(), opening = loom.weave(figure.routes())
@@ -100,6 +103,14 @@ pub fn World.cancel_drag(edit self) { @drag = none }
 
 // Lets go of the throw that's held, and returns what came of it.
 pub fn World.drop(edit self) -> Prospect {
+  claim result == ((old @drag)?.prospect else :nothing) and @drag is none
+  claim match result {
+    :allowed(wanted, outcome) => @pattern == outcome
+      and @pattern.throws[wanted.thrower] == wanted
+      and identical(@history, with_step(old @history, old @pattern))
+    else => identical(self, World { ..old self, drag: none })
+  }
+
   drag = @drag.take() else return :nothing
   if drag.prospect is :allowed(wanted, outcome) {
     @history.record(@pattern)
@@ -108,6 +119,12 @@ pub fn World.drop(edit self) -> Prospect {
   }
 
   drag.prospect
+}
+
+// A claim can't edit a history, so it calls this.
+fn with_step(take history: History<Pattern>, before: Pattern) -> History<Pattern> {
+  history.record(before)
+  history
 }
 
 pub fn World.undo(edit self) {
@@ -152,6 +169,8 @@ fn World.lose_interest(edit self, seconds: F64) {
 }
 
 fn World.practice(edit self, seconds: F64) {
+  proved require @drag is none
+
   if edit @lesson is some(lesson) {
     @lesson_seconds += seconds
     if @lesson_seconds < seconds_per_lesson_step { return }
@@ -169,4 +188,17 @@ fn World.practice(edit self, seconds: F64) {
 fn retrace(pattern: Pattern, edit circuits: Circuits, edit glow: Glow) {
   circuits = Circuits.of(pattern)
   glow.follow(pattern, circuits)
+}
+
+// Undo takes back just the swap that was dropped, and Redo makes it again. Nothing calls this:
+// it's here for its claim.
+pub fn drop_can_be_undone(take world: World) -> Bool {
+  claim result
+
+  before = copy world.pattern
+  :allowed(_, outcome) = world.drop() else return true
+  world.undo()
+  if world.pattern != before { return false }
+  world.redo()
+  world.pattern == outcome
 }

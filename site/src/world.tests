@@ -55,6 +55,21 @@ test "undo takes back a swap or a figure, and redo brings it back" {
   expect world.pattern == edited and world.circuits == Circuits.of(edited)
 }
 
+test "a drop that's refused leaves the pattern, the history and the tour as they were" {
+  var world = World.new(:solo)
+  hold(edit world, 210, 540)
+  expect world.drop() is :refused(_, :too_early)
+  expect world.pattern == Pattern.cascade() and not world.history.can_undo()
+  expect world.tour is not none and world.figure == :solo
+
+  hold(edit world, 210, 213)
+  _ = world.drop()
+  world.undo()
+  hold(edit world, 210, 540)
+  expect world.drop() is :refused(_, :too_early)
+  expect world.history.can_redo() and not world.history.can_undo()
+}
+
 test "undo puts down a throw that's held, so that its swap can't bring the old pattern back" {
   var world = World.new(:solo)
   hold(edit world, 210, 213)
