@@ -43,6 +43,10 @@ pub type World {
   // The swap that a drag shows is never out of date.
   claim if @drag is some(drag) { drag.fits(@pattern) }
   claim @history.max_steps > 0
+  // Once the tour has stopped, only its own button starts it again.
+  claim every method except [toggle_tour] {
+    if old @tour is none { @tour is none }
+  }
 
 pub fn World.new(figure: Figure, seed: Int = 0) -> World {
   var pattern = Pattern.cascade(), opening = loom.weave(figure.routes())
@@ -55,6 +59,9 @@ pub fn World.new(figure: Figure, seed: Int = 0) -> World {
 
 // The viewer has asked for this, so it stays until they ask for something else.
 pub fn World.learn(edit self, act: Act) {
+  claim @tour is none and @pattern == old @pattern
+  claim identical(@history, with_step(old @history, old @pattern))
+
   @history.record(@pattern)
   @tour = none
   @begin(act)
@@ -72,6 +79,8 @@ fn World.begin(edit self, act: Act) {
 
 // A tour that the viewer starts begins at once, and Undo brings back what they had.
 pub fn World.toggle_tour(edit self) {
+  claim (@tour is none) != (old @tour is none) and @pattern == old @pattern
+
   if @tour.take() is none {
     @history.record(@pattern)
     @tour = Tour.new(delay: 0.0)
@@ -106,6 +115,7 @@ pub fn World.drop(edit self) -> Prospect {
   claim result == ((old @drag)?.prospect else :nothing) and @drag is none
   claim match result {
     :allowed(wanted, outcome) => @pattern == outcome
+      and @is_left_as_it_is()
       and @pattern.throws[wanted.thrower] == wanted
       and identical(@history, with_step(old @history, old @pattern))
     else => identical(self, World { ..old self, drag: none })
@@ -128,11 +138,15 @@ fn with_step(take history: History<Pattern>, before: Pattern) -> History<Pattern
 }
 
 pub fn World.undo(edit self) {
+  claim if old @history.can_undo() { @is_left_as_it_is() } else { @pattern == old @pattern }
+
   var pattern = copy @pattern
   if @history.undo(edit pattern) { @hand_over(pattern) }
 }
 
 pub fn World.redo(edit self) {
+  claim if old @history.can_redo() { @is_left_as_it_is() } else { @pattern == old @pattern }
+
   var pattern = copy @pattern
   if @history.redo(edit pattern) { @hand_over(pattern) }
 }
@@ -145,7 +159,16 @@ fn World.hand_over(edit self, take pattern: Pattern) {
   retrace(@pattern, edit @circuits, edit @glow)
 }
 
+// Neither a lesson nor the tour is going on.
+spec fn World.is_left_as_it_is(self) -> Bool { @lesson is none and @tour is none }
+
 pub fn World.step(edit self, seconds: F64) {
+  // Time alone never changes what the viewer has made, or is holding, or can undo.
+  claim if (old self).is_left_as_it_is() { @is_left_as_it_is() }
+  claim if old @lesson is none or old @drag is not none { @pattern == old @pattern }
+  claim identical(@history, old @history) and identical(@drag, old @drag)
+  claim if old @is_paused { identical(@beat, old @beat) and identical(@tour, old @tour) }
+
   if not @is_paused { @beat += seconds * beats_per_second }
 
   // The pattern holds still under a drag, so that the swap that's shown is the one that's made.

@@ -1,4 +1,5 @@
 import ./arc { Grip }
+import ./pattern { Throw }
 
 fn run_for(edit world: World, seconds: Int) {
   for _ in 0..seconds * 4 { world.step(0.25) }
@@ -15,8 +16,8 @@ test "a figure is learned a little at a time" {
   expect world.pattern == World.new(:crown).pattern and world.lesson is none
 }
 
-fn hold(edit world: World, thrower: Hand, catcher: Hand) {
-  world.grab(thrower, Grip.of(thrower).center, false)
+fn hold(edit world: World, thrower: Hand, catcher: Hand, is_mirrored: Bool = false) {
+  world.grab(thrower, Grip.of(thrower).center, is_mirrored)
   world.drag_to(Grip.of(catcher).center)
 }
 
@@ -94,4 +95,103 @@ test "left alone the field moves on, but it never changes what the viewer has ma
   expect edited.pattern != made
   edited.undo()
   expect edited.pattern == made and edited.tour is none
+}
+
+test "a figure that the viewer chooses or invents stays, long after the tour would have moved on" {
+  var world = World.new(:pavilions)
+  world.learn(each(Act.named(:fountain), :invented))
+  expect world.tour is none
+  run_for(edit world, 9)
+  learned = copy world.pattern
+  run_for(edit world, 30)
+  expect world.pattern == learned and learned != World.new(:pavilions).pattern
+}
+
+test "a pause stops the clubs and the tour, but a throw can still be redirected" {
+  var world = World.new(:pavilions)
+  world.is_paused = true
+  run_for(edit world, 30)
+  expect world.beat == 0.0 and world.pattern == World.new(:pavilions).pattern
+  hold(edit world, 210, 213)
+  expect world.drop() is :allowed(_, _) and world.pattern.throws[210].catcher == 213
+}
+
+type Step =
+  | grab(thrower: Hand, catcher: Hand, is_mirrored: Bool)
+  | raise(is_up: Bool)
+  | cancel
+  | drop
+  | swap(thrower: Hand, catcher: Hand)
+  | undo
+  | redo
+  | learn(Figure)
+  | toggle_tour
+  | wait
+
+type Steps = List<Step> where it.size <= 12
+
+// The model is two stacks of patterns, and whether anything but the viewer may change the field.
+test "whatever the viewer does, in any order, the world agrees with a plain model" (steps: Steps) {
+  set_time_limit(2m)
+  var world = World.new(:solo)
+  var past = List<Pattern>(), future = List<Pattern>(), is_touring = true, is_learning = false
+  for step in steps {
+    before = copy world.pattern
+    var expected = copy before
+    match step {
+      :grab(thrower, catcher, is_mirrored) => hold(edit world, thrower, catcher, is_mirrored)
+      :raise(is_up) => world.raise(if is_up { 1 } else { -1 })
+      :cancel => world.cancel_drag()
+      :drop | :swap(_, _) => {
+        if step is :swap(thrower, catcher) { hold(edit world, thrower, catcher) }
+        copies = if world.drag is some(drag) and drag.is_mirrored { 6 } else { 1 }
+        if world.drop() is :allowed(wanted, _) {
+          for turn in 0..copies {
+            (thrower, catcher) =
+              ((wanted.thrower + 110 * turn) % 660, (wanted.catcher + 110 * turn) % 660)
+            expected.swap(Throw { ..wanted, thrower, catcher })
+          }
+
+          past.push(before)
+          (future, is_touring, is_learning) = ([], false, false)
+        }
+      }
+      :undo => {
+        world.undo()
+        if past.pop() is some(earlier) {
+          future.push(before)
+          (expected, is_touring, is_learning) = (earlier, false, false)
+        }
+      }
+      :redo => {
+        world.redo()
+        if future.pop() is some(later) {
+          past.push(before)
+          (expected, is_touring, is_learning) = (later, false, false)
+        }
+      }
+      :learn(figure) => {
+        world.learn(:named(figure))
+        past.push(before)
+        (future, is_touring, is_learning) = ([], false, true)
+      }
+      :toggle_tour => {
+        world.toggle_tour()
+        is_touring = not is_touring
+        if is_touring {
+          past.push(before)
+          (future, is_learning) = ([], true)
+        }
+      }
+      :wait => {
+        for _ in 0..2 { world.step(0.25) }
+        if is_learning and world.drag is none { expected = copy world.pattern }
+      }
+    }
+
+    expect world.pattern == expected and world.circuits == Circuits.of(expected)
+    expect (world.tour is not none) == is_touring
+    expect world.history.can_undo() == not past.is_empty()
+    expect world.history.can_redo() == not future.is_empty()
+  }
 }
