@@ -1,0 +1,49 @@
+import ./arc { Grip }
+import ./circuits { Circuits }
+import ./figures { Figure }
+
+fn holding(take world: World, thrower: Hand, catcher: Hand, is_mirrored: Bool = false) -> World {
+  world.grab(thrower, Grip.of(catcher).center, is_mirrored)
+  world
+}
+
+test "a swap is called a join or a split, and says what becomes of the other club" {
+  var world = holding(World.new(:solo), 210, 213)
+  expect of(world)
+    == "Join two circuits with a throw of 3 beats. The club that was due here keeps its 3 beats."
+
+  _ = world.drop()
+  expect of(world) == "A throw of 3 beats, on a circuit of 4 throws and 6 clubs."
+  expect of(holding(world, 210, 212))
+    == "Split this circuit with a throw of 2 beats. The club that was due here goes from 3 beats to 4."
+}
+
+test "a join leaves one circuit fewer, and a split one more" {
+  figure = World.new(each(Figure.pavilions, :whirlpool))
+  longest = figure.circuits.loops.max_by(hands => hands.size) else panic("there are no circuits")
+  var world = holding(figure, longest[0], 0)
+  var joins = 0, splits = 0
+  for catcher in 0..660 {
+    world.drag_to(Grip.of(catcher).center)
+    some(:allowed(_, outcome)) = world.drag?.prospect else continue
+    gained = Circuits.of(outcome).loops.size - world.circuits.loops.size
+    expect gained.abs() == 1
+    expect of(world)
+      .starts_with(if gained == 1 { "Split this circuit" } else { "Join two circuits" })
+    if gained == 1 { splits += 1 } else { joins += 1 }
+  }
+
+  expect joins > 0 and splits > 0
+}
+
+test "a refusal says which club is short of time, or that the copies run into each other" {
+  var world = holding(World.new(:solo), 210, 213)
+  world.raise(2)
+  expect of(world) == "At 7 beats, the other club would have to land before it was thrown."
+  world.raise(-4)
+  expect of(world) == "This club would have to land before it was thrown."
+
+  world = holding(world, 210, 321, is_mirrored: true)
+  world.raise(-2)
+  expect of(world) == "A throw can't trade landings with itself."
+}
