@@ -1,8 +1,10 @@
 import random
 import ./pattern { lopsided, one_circuit, scrambled, shuffled }
 
+const first_sector = List.filled_by(hands_per_sector, hand => Hand(hand))
+
 fn lesson_for(goal: Pattern) -> Lesson {
-  Lesson.new(goal.throws, List.filled_by(field.hands_per_sector, hand => hand))
+  Lesson.of(goal.throws, first_sector) else panic("a pattern was refused")
 }
 
 test "any pattern can be learned from any other" (
@@ -18,9 +20,10 @@ test "patterns that differ all over the field are learned too, in any order of h
   from: u32,
   to: u32,
 ) {
-  var order = List.filled_by(field.hands_per_sector, hand => Hand(hand)), rng = random.new(from)
+  var order = copy first_sector, rng = random.new(from)
   rng.shuffle(edit order)
-  var pattern = shuffled(from), lesson = Lesson.new(shuffled(to).throws, order)
+  var pattern = shuffled(from)
+  var lesson = Lesson.of(shuffled(to).throws, order) else panic("a pattern was refused")
   lesson.finish(edit pattern)
   expect pattern == shuffled(to)
 }
@@ -48,4 +51,16 @@ test "a step teaches one hand in each sector, and leaves the rest for later" {
   var pattern = Pattern.cascade(), lesson = lesson_for(goal)
   lesson.step(edit pattern)
   expect pattern == scrambled([(0, 3, 3)]) and not lesson.is_over()
+}
+
+test "a goal that can't be juggled is refused" {
+  var goal = Pattern.cascade().throws
+  (catcher, beats, other_beats) = each((3, 3, 3), (1, 4, 2), (1, 7, -1), (1, 5, 3))
+  goal[0] = Throw { thrower: 0, catcher, beats }
+  goal[1].beats = other_beats
+  expect Lesson.of(goal, first_sector) is none
+}
+
+test "an order that leaves a hand out is refused" {
+  expect Lesson.of(Pattern.cascade().throws, first_sector[1..]) is none
 }

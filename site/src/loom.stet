@@ -25,7 +25,7 @@ pub fn weave(routes: [Route]) -> Lesson {
     Throw { ..throw, thrower: hand, catcher: field.turned(throw.catcher, hand / hands_per_sector) }
   })
 
-  Lesson.new(goal, loom.order)
+  Lesson.of(goal, loom.order) else panic("the loom wove a figure that can't be juggled")
 }
 
 fn Loom.is_free(self, hand: Hand) -> Bool { @throws[hand % hands_per_sector] is none }
