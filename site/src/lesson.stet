@@ -3,10 +3,12 @@
 import ./field { hands_per_sector, sector_count }
 import ./pattern { Hand, Pattern, Throw, hand_count, has_turn }
 
+part proofs/lesson
+
 // `goal[hand]` is what a hand should end up throwing. `order` has one sector's worth of hands, and
 // each learns along with its copies in the other sectors.
 pub type Lesson { pub readonly goal: List<Throw>, order: List<Hand>, learned: Size = 0 }
-  claim can_be_juggled(@goal) and is_first_sector(@order)
+  claim can_be_juggled(@goal) and is_first_sector(@order) and @learned <= @order.size
 
 // Each hand has a throw that lands on its catcher's turn, no two go to one hand, and they average
 // three beats.
@@ -33,7 +35,9 @@ pub proof fn any_pattern_can_be_taught(pattern: Pattern) { claim can_be_juggled(
 // field could never reach it.
 pub fn Lesson.of(take goal: List<Throw>, take order: List<Hand>) -> Lesson? {
   claim (result is not none) == (can_be_juggled(goal) and is_first_sector(order))
-  claim if result is some(lesson) { lesson.goal == goal }
+  claim if result is some(lesson) {
+    lesson.goal == goal and every pattern: Pattern { lesson.is_on_track(pattern) }
+  }
 
   if not is_sound(goal) or order.any(hand => hand >= hands_per_sector) { return none }
   for hand in 0..hands_per_sector {
@@ -67,29 +71,94 @@ fn is_sound(goal: [Throw]) -> Bool {
 
 pub fn Lesson.is_over(self) -> Bool { @learned >= @order.size }
 
+// The hands that have been taught still have their catchers, and after the last the goal is met.
+pub spec fn Lesson.is_on_track(self, pattern: Pattern) -> Bool {
+  (every hand in 0..hand_count {
+    if @order[..@learned].has(hand % hands_per_sector) { has_catcher(pattern, @goal[hand]) }
+  }) and if @is_over() { pattern.throws == @goal }
+}
+
+pub spec fn Lesson.steps_left(self) -> Int { @order.size - @learned }
+
+spec fn has_catcher(pattern: Pattern, throw: Throw) -> Bool {
+  pattern.throws[throw.thrower].catcher == throw.catcher
+}
+
+spec fn have_same_catchers(throws: [Throw], others: [Throw]) -> Bool {
+  throws.size == others.size
+    and every hand, throw in throws { throw.catcher == others[hand].catcher }
+}
+
 // Teaches the next hand its catcher. The timing may not all fit until the last has been taught.
 pub fn Lesson.step(edit self, edit pattern: Pattern) {
+  proved require @is_on_track(pattern)
+  claim @is_on_track(pattern) and @goal == old @goal
+  claim @steps_left() == max((old self).steps_left() - 1, 0)
+  claim never panics
+  claim terminates
+
   hand = @order.get(@learned) else return
-  for sector in 0..sector_count { redirect(edit pattern, @goal[field.turned(hand, sector)]) }
+  for sector in 0..sector_count {
+    invariant every other in 0..hand_count {
+      is_taught = @order[..@learned].has(other % hands_per_sector)
+        or (other % hands_per_sector == hand and other / hands_per_sector < sector)
+      if is_taught { has_catcher(pattern, @goal[other]) }
+    }
+
+    proof has_no_endless_throw(@goal)
+    redirect(edit pattern, @goal[field.turned(hand, sector)])
+  }
 
   bring_down_strays(edit pattern, @goal)
   @learned += 1
-  if @is_over() { settle_timing(edit pattern, @goal) }
+  if @is_over() {
+    prove every other in 0..hand_count { @order.has(other % hands_per_sector) }
+    prove every other in 0..hand_count { has_catcher(pattern, @goal[other]) }
+    settle_timing(edit pattern, @goal)
+  }
 }
 
+// Whatever the field was juggling, it gets to the goal.
 pub fn Lesson.finish(edit self, edit pattern: Pattern) {
-  while not @is_over() { @step(edit pattern) }
+  proved require @is_on_track(pattern)
+  claim pattern.throws == old @goal
+  claim never panics
+  claim terminates
+
+  while not @is_over() {
+    invariant @is_on_track(pattern) and @goal == old @goal
+    decreases @steps_left()
+
+    @step(edit pattern)
+  }
 }
 
 // Sends a throw to the wanted catcher, as near to the wanted time as the other club allows.
 fn redirect(edit pattern: Pattern, wanted: Throw) {
+  proved require 1 <= wanted.beats <= 3 * hand_count
+  proved require (wanted.thrower + wanted.beats) % 2 == wanted.catcher % 2
+  claim has_catcher(pattern, wanted)
+  claim every hand, was in old pattern.throws {
+    hand == wanted.thrower or was.catcher == wanted.catcher or has_catcher(pattern, was)
+  }
+
+  claim never panics
+  claim terminates
+
   if pattern.throws[wanted.thrower].catcher == wanted.catcher { return }
+  proof has_no_endless_throw(pattern.throws)
   var throw = wanted
-  while throw.beats > 2 and pattern.refusal_of(throw) is not none { throw.beats -= 2 }
+  while throw.beats > 2 and pattern.refusal_of(throw) is not none {
+    invariant throw.thrower == wanted.thrower and throw.catcher == wanted.catcher
+    invariant 1 <= throw.beats <= wanted.beats and throw.beats % 2 == wanted.beats % 2
+
+    throw.beats -= 2
+  }
 
   // Two throws of one beat have no time to trade. The average is three, so someone has some to
   // lend.
   if pattern.refusal_of(throw) is not none {
+    proof has_an_average_throw(pattern.throws)
     lender = pattern.throws.find_where(other => other.beats >= 3) else panic("no throw is average")
     lend_two_beats(edit pattern, lender, throw.thrower)
   }
@@ -99,9 +168,22 @@ fn redirect(edit pattern: Pattern, wanted: Throw) {
 
 // A throw that's displaced again and again gathers spare beats, and would soon climb out of sight.
 fn bring_down_strays(edit pattern: Pattern, goal: [Throw]) {
+  proved require can_be_juggled(goal)
+  claim have_same_catchers(pattern.throws, old pattern.throws)
+  claim never panics
+  claim terminates
+
+  proof has_no_endless_throw(goal)
   ceiling = max(goal.map(throw => throw.beats).max() else 0, 6) + 1
+  prove every throw in goal { throw.beats < ceiling }
   for hand in 0..hand_count {
+    invariant have_same_catchers(pattern.throws, old pattern.throws)
+
     while pattern.throws[hand].beats > ceiling {
+      invariant have_same_catchers(pattern.throws, old pattern.throws)
+      decreases pattern.throws[hand].beats
+
+      proof one_is_short(pattern.throws, goal, hand)
       neediest = goal.max_by(throw => throw.beats - pattern.throws[throw.thrower].beats) else return
       lend_two_beats(edit pattern, hand, neediest.thrower)
     }
@@ -110,17 +192,54 @@ fn bring_down_strays(edit pattern: Pattern, goal: [Throw]) {
 
 // Once every catcher is right, the throws that are too high have just what the low ones lack.
 fn settle_timing(edit pattern: Pattern, goal: [Throw]) {
+  proved require can_be_juggled(goal) and have_same_catchers(pattern.throws, goal)
+  claim pattern.throws == goal
+  claim never panics
+  claim terminates
+
   var lender = 0
   for hand in 0..hand_count {
+    invariant is_settling(pattern.throws, goal, hand, lender)
+
     while pattern.throws[hand].beats < goal[hand].beats {
-      while pattern.throws[lender].beats <= goal[lender].beats { lender += 1 }
+      invariant is_settling(pattern.throws, goal, hand, lender)
+      decreases goal[hand].beats - pattern.throws[hand].beats
+
+      proof one_is_short(goal, pattern.throws, hand)
+      while pattern.throws[lender].beats <= goal[lender].beats {
+        invariant is_settling(pattern.throws, goal, hand, lender)
+        decreases hand_count - lender
+
+        lender += 1
+      }
+
       lend_two_beats(edit pattern, lender, hand)
     }
+  }
+
+  proof surplus_adds_up(pattern.throws, goal)
+}
+
+// No throw before `borrower` is too low, and none before `lender` is too high.
+spec fn is_settling(throws: [Throw], goal: [Throw], borrower: Int, lender: Int) -> Bool {
+  have_same_catchers(throws, goal) and 0 <= lender < hand_count and every hand, throw in throws {
+    (hand >= borrower or throw.beats >= goal[hand].beats)
+      and (hand >= lender or throw.beats <= goal[hand].beats)
   }
 }
 
 // The two throws swap catchers, and then swap back with different timing.
 fn lend_two_beats(edit pattern: Pattern, lender: Hand, borrower: Hand) {
+  proved require lender != borrower and pattern.throws[lender].beats >= 3
+  claim have_same_catchers(pattern.throws, old pattern.throws)
+  claim every hand, was in old pattern.throws {
+    gain = if hand == borrower { 2 } else if hand == lender { -2 } else { 0 }
+    pattern.throws[hand].beats == was.beats + gain
+  }
+
+  claim never panics
+
+  proof has_no_endless_throw(pattern.throws)
   (high, low) = (copy pattern.throws[lender], copy pattern.throws[borrower])
   beats = if lender % 2 == low.catcher % 2 { 2 } else { 1 }
   trade(edit pattern, Throw { thrower: lender, catcher: low.catcher, beats })

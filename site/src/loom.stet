@@ -3,7 +3,7 @@
 import shading { Vec2 }
 import ./field { hands_per_sector }
 import ./lesson { Lesson }
-import ./pattern { Hand, Throw, hand_count, has_turn, other_hand }
+import ./pattern { Hand, Pattern, Throw, hand_count, has_turn, other_hand }
 import ./route { Route }
 
 // A route skips a stop that has no free hand within this many paces.
@@ -13,6 +13,8 @@ const reach: F32 = 1.6
 type Loom { throws: List<Throw?>, order: List<Hand> = [] }
 
 pub fn weave(routes: [Route]) -> Lesson {
+  claim every pattern: Pattern { result.is_on_track(pattern) }
+
   var loom = Loom { throws: List.filled(hands_per_sector, none) }
   for route in routes { loom.thread(route) }
 

@@ -42,6 +42,8 @@ pub type World {
   claim @circuits.are_those_of(@pattern) and @glow.shows(@pattern)
   // The swap that a drag shows is never out of date.
   claim if @drag is some(drag) { drag.fits(@pattern) }
+  // Nothing gets in a lesson's way, so it will reach its goal.
+  claim if @lesson is some(lesson) { lesson.is_on_track(@pattern) }
   claim @history.max_steps > 0
   // Once the tour has stopped, only its own button starts it again.
   claim every method except [toggle_tour] {
@@ -198,6 +200,8 @@ fn World.practice(edit self, seconds: F64) {
     @lesson_seconds += seconds
     if @lesson_seconds < seconds_per_lesson_step { return }
     while @lesson_seconds >= seconds_per_lesson_step {
+      invariant lesson.is_on_track(@pattern)
+
       lesson.step(edit @pattern)
       @lesson_seconds -= seconds_per_lesson_step
     }
