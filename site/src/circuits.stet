@@ -49,6 +49,8 @@ pub spec fn Circuits.are_those_of(self, pattern: Pattern) -> Bool {
 
 pub fn Circuits.of(pattern: Pattern) -> Circuits {
   claim result.are_those_of(pattern)
+  claim never panics
+  claim terminates
 
   var circuits = Circuits {
     loops: [],
@@ -101,6 +103,8 @@ fn Circuits.trace_from(edit self, pattern: Pattern, start: Hand) {
         @numbers[hand] == before.numbers[hand] and @places[hand] == before.places[hand]
       }
     }
+
+    decreases @numbers.count(number => number == untraced)
 
     @numbers[next] = @loops.size
     @places[next] = hands.size

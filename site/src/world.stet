@@ -9,7 +9,7 @@ import ./glow { Glow }
 import ./invention
 import ./lesson { Lesson }
 import ./loom
-import ./pattern { Hand, Pattern }
+import ./pattern { Hand, Pattern, Throw }
 import ./route { Route }
 import ./tour { Act, Tour }
 
@@ -44,13 +44,24 @@ pub type World {
   claim if @drag is some(drag) { drag.fits(@pattern) }
   // Nothing gets in a lesson's way, so it will reach its goal.
   claim if @lesson is some(lesson) { lesson.is_on_track(@pattern) }
+  // The figure that's named is the one that's being juggled or learned.
+  claim if @figure is some(figure) {
+    aim_of(@pattern, @lesson) == loom.weave(figure.routes()).goal
+  }
   claim @history.max_steps > 0
   // Once the tour has stopped, only its own button starts it again.
   claim every method except [toggle_tour] {
     if old @tour is none { @tour is none }
   }
 
+// The throws that the field will be making once any lesson is over.
+spec fn aim_of(pattern: Pattern, learning: Lesson?) -> [Throw] {
+  if learning is some(lesson) { lesson.goal } else { pattern.throws }
+}
+
 pub fn World.new(figure: Figure, seed: Int = 0) -> World {
+  claim result.figure == figure and result.lesson is none
+
   var pattern = Pattern.cascade(), opening = loom.weave(figure.routes())
   opening.finish(edit pattern)
   circuits = Circuits.of(pattern)
@@ -62,6 +73,7 @@ pub fn World.new(figure: Figure, seed: Int = 0) -> World {
 // The viewer has asked for this, so it stays until they ask for something else.
 pub fn World.learn(edit self, act: Act) {
   claim @tour is none and @pattern == old @pattern
+  claim if act is :named(figure) { @figure == figure } else { @figure is none }
   claim identical(@history, with_step(old @history, old @pattern))
 
   @history.record(@pattern)
@@ -200,7 +212,7 @@ fn World.practice(edit self, seconds: F64) {
     @lesson_seconds += seconds
     if @lesson_seconds < seconds_per_lesson_step { return }
     while @lesson_seconds >= seconds_per_lesson_step {
-      invariant lesson.is_on_track(@pattern)
+      invariant lesson.is_on_track(@pattern) and lesson.goal == aim_of(old @pattern, old @lesson)
 
       lesson.step(edit @pattern)
       @lesson_seconds -= seconds_per_lesson_step

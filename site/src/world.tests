@@ -1,5 +1,4 @@
 import ./arc { Grip }
-import ./pattern { Throw }
 
 fn run_for(edit world: World, seconds: Int) {
   for _ in 0..seconds * 4 { world.step(0.25) }
