@@ -148,7 +148,9 @@ test "choosing a figure changes the circuits and the picture, but not the number
   tab = open_field()
   tower_top = vec2(1.0, -5.6)
   expect color_at(tab, tower_top).r < 80
+  expect tab.attribute("Tour", "aria-pressed") == "true"
   tab.click("Crown")
+  expect tab.attribute("Tour", "aria-pressed") == "false"
   expect tab.texts(css("[aria-label=Figures] [aria-pressed=true]")) == ["Crown"]
   let_pass(tab, 11s)
   expect counts(tab) == ["330 jugglers · 990 clubs · 252 circuits"]

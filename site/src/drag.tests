@@ -90,3 +90,10 @@ test "a throw that isn't lowered never has to cover more than five paces a beat"
     expect field.distance_between(thrower, catcher) <= 5.0 * F32(wanted.beats)
   }
 }
+
+test "a high throw stays high when it's sent to a neighbor who can spare the time" {
+  var pattern = Pattern.cascade()
+  pattern.swap(Throw { thrower: 210, catcher: 213, beats: 5 })
+  :allowed(wanted, _) = dragged(pattern, 210, 215).prospect else panic("it wasn't allowed")
+  expect wanted.beats == 5
+}

@@ -17,6 +17,7 @@ fn expect_as_fresh(glow: Glow, pattern: Pattern, mood: F32) {
   for hand, trail in settled {
     expect (trail.arc.at(0.3) - fresh[hand].arc.at(0.3)).length() < 0.001
     expect trail.arc.beats == F32(pattern.throws[hand].beats)
+    expect trail.turn == F32(hand % 2)
     difference = trail.color - fresh[hand].color
     expect difference.r.abs() + difference.g.abs() + difference.b.abs() < 0.001
   }
@@ -67,4 +68,16 @@ test "a new mood reaches the middle of the field before its rim" {
   glow.set_mood(Circuits.of(pattern), 0.5)
   for _ in 0..10 { glow.step(0.1) }
   expect glow.trails()[0].color != before[0].color and glow.trails()[210].color == before[210].color
+}
+
+test "following a throw brightens the whole of its circuit, and dims every other" {
+  pattern = shuffled(1)
+  circuits = Circuits.of(pattern)
+  var glow = Glow.new(pattern, circuits)
+  before = glow.trails()
+  followed = each(circuits.loops)[0]
+  glow.emphasize(circuits, followed, 5.0)
+  for hand, trail in glow.trails() {
+    expect (trail.color.g > before[hand].color.g) == circuits.through(followed).has(hand)
+  }
 }

@@ -12,3 +12,14 @@ test "a hand is under a club whenever it should be carrying one" {
     expect every_club.any(club => (club.center - juggler.hands[side]).length() < 0.0001)
   }
 }
+
+test "all 330 jugglers are drawn, each lit by the trails of their own two hands" {
+  trails = World.new(:whirlpool).glow.trails()
+  camera = Camera2d { top_left: Vec2.zero(), size: vec2(1.0, 1.0) }
+  drawn = all(trails, Stage { camera, pixel: 0.02, beat: 0.0, sky_turn: 0.0 })
+  expect drawn.size == 330
+  for hand in 0..660 {
+    feet = field.project(field.spot_of(hand))
+    expect drawn.any(one => one.feet == feet and one.lights[hand % 2] == trails[hand].color)
+  }
+}

@@ -49,6 +49,10 @@ pub type World {
     aim_of(@pattern, @lesson) == loom.weave(figure.routes()).goal
   }
   claim @history.max_steps > 0
+  // Only these change the pattern, so holding a throw or putting it back doesn't.
+  claim every method except [drop, undo, redo, hand_over, step, practice] {
+    @pattern == old @pattern
+  }
   // Once the tour has stopped, only its own button starts it again.
   claim every method except [toggle_tour] {
     if old @tour is none { @tour is none }
@@ -111,10 +115,19 @@ pub fn World.followed(self) -> Hand? {
 }
 
 pub fn World.grab(edit self, thrower: Hand, place: Vec2, is_mirrored: Bool) {
+  claim @drag is some(drag)
+    and drag.thrower == thrower
+    and drag.is_mirrored == is_mirrored
+    and identical(drag.place, place)
+
   @drag = Drag.new(@pattern, thrower, place, is_mirrored)
 }
 
 pub fn World.drag_to(edit self, place: Vec2) {
+  claim if old @drag is some(held) {
+    @drag is some(drag) and drag.thrower == held.thrower and identical(drag.place, place)
+  }
+
   if edit @drag is some(drag) { drag.move_to(@pattern, place) }
 }
 

@@ -115,6 +115,52 @@ test "a pause stops the clubs and the tour, but a throw can still be redirected"
   expect world.drop() is :allowed(_, _) and world.pattern.throws[210].catcher == 213
 }
 
+test "the tour waits while a circuit is followed or a throw is held" {
+  var followed = World.new(:pavilions), held = World.new(:pavilions)
+  hold(edit held, 210, 213)
+  for _ in 0..20 {
+    followed.follow(210)
+    run_for(edit followed, 1)
+    run_for(edit held, 1)
+  }
+
+  expect followed.figure == :pavilions and held.figure == :pavilions and held.followed() == 210
+}
+
+// The rest is 13 seconds, and a lesson takes nearly 8.
+test "the tour only begins to rest once a figure has been learned" {
+  var world = World.new(:pavilions)
+  run_for(edit world, 33)
+  expect world.figure == :crown and world.lesson is none
+  run_for(edit world, 2)
+  expect world.figure is none and world.lesson is not none
+}
+
+test "a figure that has been learned comes to look as it would if the field had opened with it" {
+  figure = each(Figure.all)
+  var world = World.new(:whirlpool)
+  world.learn(:named(figure))
+  run_for(edit world, 20)
+  (shown, fresh) = (world.glow.trails(), World.new(figure).glow.trails())
+  expect shown.size == fresh.size
+  for hand, trail in shown {
+    expect (trail.arc.at(0.3) - fresh[hand].arc.at(0.3)).length() < 0.001
+    difference = trail.color - fresh[hand].color
+    expect difference.r.abs() + difference.g.abs() + difference.b.abs() < 0.001
+  }
+}
+
+test "Undo goes back 200 steps" {
+  var world = World.new(:solo)
+  for juggler in 0..200 {
+    hold(edit world, 2 * juggler, 2 * juggler + 3)
+    expect world.drop() is :allowed(_, _)
+  }
+
+  for _ in 0..200 { world.undo() }
+  expect world.pattern == Pattern.cascade()
+}
+
 type Step =
   | grab(thrower: Hand, catcher: Hand, is_mirrored: Bool)
   | raise(is_up: Bool)
