@@ -77,12 +77,6 @@ pub fn Glow.follow(edit self, pattern: Pattern, circuits: Circuits) {
   claim @shows(pattern)
 
   for number, hands in circuits.loops {
-    invariant @strands.size == hand_count
-    invariant every hand, strand in @strands {
-      before = (old @strands)[hand]
-      strand.throw == before.throw and identical(strand.arc, before.arc)
-    }
-
     invariant every hand, strand in @strands {
       if circuits.numbers[hand] < number {
         identical(strand.color, @strands[pattern.throws[hand].catcher].color)

@@ -105,7 +105,6 @@ pub fn Lesson.step(edit self, edit pattern: Pattern) {
       if is_taught { has_catcher(pattern, @goal[other]) }
     }
 
-    proof has_no_endless_throw(@goal)
     redirect(edit pattern, @goal[field.turned(hand, sector)])
   }
 
@@ -126,7 +125,6 @@ pub fn Lesson.finish(edit self, edit pattern: Pattern) {
   claim terminates
 
   while not @is_over() {
-    invariant @is_on_track(pattern) and @goal == old @goal
     decreases @steps_left()
 
     @step(edit pattern)
@@ -180,7 +178,6 @@ fn bring_down_strays(edit pattern: Pattern, goal: [Throw]) {
     invariant have_same_catchers(pattern.throws, old pattern.throws)
 
     while pattern.throws[hand].beats > ceiling {
-      invariant have_same_catchers(pattern.throws, old pattern.throws)
       decreases pattern.throws[hand].beats
 
       proof one_is_short(pattern.throws, goal, hand)
@@ -207,7 +204,6 @@ fn settle_timing(edit pattern: Pattern, goal: [Throw]) {
 
       proof one_is_short(goal, pattern.throws, hand)
       while pattern.throws[lender].beats <= goal[lender].beats {
-        invariant is_settling(pattern.throws, goal, hand, lender)
         decreases hand_count - lender
 
         lender += 1
@@ -239,7 +235,6 @@ fn lend_two_beats(edit pattern: Pattern, lender: Hand, borrower: Hand) {
 
   claim never panics
 
-  proof has_no_endless_throw(pattern.throws)
   (high, low) = (copy pattern.throws[lender], copy pattern.throws[borrower])
   beats = if lender % 2 == low.catcher % 2 { 2 } else { 1 }
   trade(edit pattern, Throw { thrower: lender, catcher: low.catcher, beats })

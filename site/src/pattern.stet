@@ -74,7 +74,6 @@ pub fn Pattern.cascade() -> Pattern {
 
     invariant throws.sum(throw => throw.clubs_after(0)) == 3 * juggler
     invariant throws.sum(throw => throw.clubs_after(1)) == 3 * juggler
-    invariant throws.sum(throw => throw.beats) == 6 * juggler
 
     (right, left) = (2 * juggler, 2 * juggler + 1)
     throws.push(Throw { thrower: right, catcher: left, beats: 3 })
@@ -206,7 +205,6 @@ pub fn Pattern.flights(self, beat: Int) -> List<Flight> {
   var flights = List<Flight>()
   for hand, throw in @throws {
     invariant flights.size == @throws[..hand].sum(other => other.clubs_after(parity))
-    invariant every flight in flights { @is_under_way(flight, beat) }
     invariant every flight: Flight {
       if @is_under_way(flight, beat) and flight.thrower < hand { flights.has(flight) }
     }

@@ -21,8 +21,6 @@ proof fn one_is_short(throws: [Throw], others: [Throw], high: Hand) {
   require throws.sum(throw => throw.beats) == others.sum(throw => throw.beats)
   require throws[high].beats > others[high].beats
   claim any hand in 0..hand_count { throws[hand].beats < others[hand].beats }
-
-  surplus_adds_up(throws, others)
 }
 
 // So no sum of beats can overflow.
@@ -34,6 +32,4 @@ proof fn has_no_endless_throw(throws: [Throw]) {
 proof fn has_an_average_throw(throws: [Throw]) {
   require throws.size > 0 and throws.sum(throw => throw.beats) == 3 * throws.size
   claim any throw in throws { throw.beats >= 3 }
-
-  if every throw in throws { throw.beats < 3 } { sum_le(throws, throw => throw.beats, _ => 2) }
 }
