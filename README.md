@@ -15,20 +15,44 @@ At night, 330 jugglers stand in rings and keep 990 lit clubs in the air. Each ha
 
 ## The rules
 
-These are proved of every pattern that the program can hold. A pattern starts as a cascade, and [pattern.stet](site/src/pattern.stet) lets other code change it only by a swap.
+### Proved
+
+**The pattern.** These hold of every pattern that the program can hold. A pattern starts as a cascade, and [pattern.stet](site/src/pattern.stet) lets other code change it only by a swap.
 
 - No hand ever catches two clubs on one beat.
 - No hand throws a club that it doesn't have, and no club comes to a hand that isn't about to throw it.
-- There are 990 clubs on every beat. The list that they're drawn from has each of them once.
+- There are 990 clubs on every beat. The list that they're drawn from has each of them once, the GPU is handed 990, and the heading's count comes to 990. Where each is drawn is only tested.
 - A swap exchanges the landings of two throws, both the hands and the beats, and changes no other throw.
-- A swap is refused if either club would land before it was thrown, or on the same beat. It's also refused if the new landing misses the catcher's turn, or if a throw would trade with itself. Every other swap is made, and a refused one changes nothing.
+- A swap is refused if either club would land before it was thrown, or on the same beat. It's also refused if the new landing misses the catcher's turn, or if a throw would trade with itself. Every other swap is made, and a refused one changes nothing. Which reason is given is only tested.
 - The circuits that are found are closed, follow the throws, and have each hand exactly once ([circuits.stet](site/src/circuits.stet)).
 
-The proofs are about calls that return, and don't say that one will. These are only tested:
+**The world.** These hold whatever the viewer does, in any order ([world.stet](site/src/world.stet)).
 
-- A drag asks for the right swap, Mirror makes all six swaps or none, and Undo brings the pattern back.
-- The field reaches any figure from any pattern, and every named or invented figure can be juggled.
-- The picture shows the trails, clubs, jugglers, guides and scenery where they belong, and the hands of a circuit share a color. The counts and captions match the pattern.
+- Its circuits are those of its present pattern.
+- Each trail is easing toward its hand's present throw, and all the trails of a circuit toward one color ([glow.stet](site/src/glow.stet)). That they get there is only tested.
+- A drag offers the swap that sends the held throw to the hand under the pointer, and refuses it just when the rules do. The offer is never out of date ([drag.stet](site/src/drag.stet)). Finding that hand and choosing the throw's height are only tested.
+- With Mirror on, the six copies are swapped in turn, and if any is refused they all are. Otherwise all six throws are made, and the only others that change are those that were due at their catchers ([kaleidoscope.stet](site/src/kaleidoscope.stet)).
+- A drop makes just the swap that was offered. An Undo straight after it takes it back, and a Redo makes it again. A refused drop puts the throw down, and leaves the pattern, its history and all else as they were.
+- Choosing a figure, making a swap, and an Undo or Redo that has a step to take all stop the tour, and only toggling it starts it again.
+- Time alone doesn't change a pattern that the viewer has made, or one in which they're holding a throw. A pause stops the beat and the tour.
+- While a figure is named, the field is either juggling it or on its way there.
+
+**Lessons** ([lesson.stet](site/src/lesson.stet)). From any pattern, a lesson reaches any other, exactly, by swaps. Each step ends, never panics, and leaves one fewer to take. That the world takes those steps as time passes is only tested.
+
+Lessons and the tracing of circuits are proved to end without a panic. The other proofs are about calls that return, and don't say that one will. They stop at the world's methods, and at the number of clubs that's drawn, so they don't cover the page's handlers or its shaders.
+
+### Checked as it runs
+
+The loom that weaves a figure isn't proved. Each figure is checked before it's taught, by a check that's proved to accept just those that can be juggled, and the page panics if one fails. Every named figure passes in the tests, as do samples of invented ones and of arbitrary routes.
+
+### Only tested
+
+- The pointer, the wheel, the keys and the buttons ask for the right things.
+- A dragged throw gets the height that's described below, and the green dots are on just the hands that can take it.
+- Longer runs of Undo and Redo, among drops, figures and the tour, agree with a plain model.
+- The tour's order and timing, and that no throw climbs out of sight on the way from one named figure to another.
+- The picture shows the trails, clubs, jugglers, guides and scenery where they belong, and a circuit lights up when it's followed.
+- The captions and the count of circuits match the pattern. A swap that's called a join leaves one circuit fewer, and a split one more.
 
 The pictures were checked on a software GPU only, so the frame rate on a real one hasn't been measured.
 
@@ -38,8 +62,9 @@ The pictures were checked on a software GPU only, so the frame rate on a real on
 - A throw takes at least one beat. Its count includes the moment that the catcher carries the club.
 - A dragged throw keeps about its height, and goes higher if it has far to go. If the other club can't spare the time, it's flattened, but never to more than five paces a beat unless you lower it yourself.
 - A swap changes the whole pattern at once. Clubs that are in the air swing over to their new paths.
+- Mirror's six copies can run into each other, so that the last has its catcher before its turn comes. The drag is then allowed if that throw has the right height too, and refused if it doesn't.
 - Two circuits can come out in similar colors. Pointing at one tells them apart.
-- The tour stops as soon as you change the pattern or choose a figure. Nothing is kept after a reload.
+- The tour stops as soon as you change the pattern or choose a figure. Undo goes back 200 steps, and nothing is kept after a reload.
 
 ## The code
 
@@ -48,7 +73,7 @@ It's all in site/src.
 | Part | Files |
 |-|-|
 | The rules | pattern, circuits |
-| Figures | field, route, motifs, figures and invention design them, loom makes them jugglable, and lesson teaches them |
+| Figures | field, route, motifs, figures and invention design them, loom makes them jugglable, and lesson teaches them, with its lemmas in proofs/lesson |
 | Play | world, tour, drag, kaleidoscope, picking, lens |
 | Drawing | scene draws meadow, sky, jugglers, trails, clubs and guides, and film develops the lights. They share stage, arc, glow, palette and shapes |
 | The page | app, show, pointer, tools, controls, captions, help |
