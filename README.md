@@ -39,7 +39,7 @@ At night, 330 jugglers stand in rings and keep 990 lit clubs in the air. Each ha
 
 **Lessons** ([lesson.stet](site/src/lesson.stet)). From any pattern, a lesson reaches any other, exactly, by swaps. Each step ends, never panics, and leaves one fewer to take. That the world takes those steps as time passes is only tested.
 
-Lessons and the tracing of circuits are proved to end without a panic. The other proofs are about calls that return, and don't say that one will. They stop at the world's methods, and at the number of clubs that's drawn, so they don't cover the page's handlers or its shaders.
+A lesson's steps and the tracing of circuits are proved to end without a panic. The other proofs are about calls that return, and don't say that one will. They stop at the world's methods, and at the number of clubs that's drawn, so they don't cover the page's handlers or its shaders.
 
 ### Checked as it runs
 
@@ -62,7 +62,7 @@ The pictures were checked on a software GPU only, so the frame rate on a real on
 - A throw takes at least one beat. Its count includes the moment that the catcher carries the club.
 - A dragged throw keeps about its height, and goes higher if it has far to go. If the other club can't spare the time, it's flattened, but never to more than five paces a beat unless you lower it yourself.
 - A swap changes the whole pattern at once. Clubs that are in the air swing over to their new paths.
-- Mirror's six copies can run into each other, so that the last has its catcher before its turn comes. The drag is then allowed if that throw has the right height too, and refused if it doesn't.
+- Mirror's six copies can run into each other, so that one already has its catcher before its turn comes. The drag is then allowed if that throw has the right height too, and refused if it doesn't.
 - Two circuits can come out in similar colors. Pointing at one tells them apart.
 - The tour stops as soon as you change the pattern or choose a figure. Undo goes back 200 steps, and nothing is kept after a reload.
 

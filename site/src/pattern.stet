@@ -199,7 +199,9 @@ spec fn is_in_order(flights: [Flight]) -> Bool {
 pub fn Pattern.flights(self, beat: Int) -> List<Flight> {
   claim result.size == club_count and is_in_order(result)
   claim every flight in result { @is_under_way(flight, beat) }
-  claim every flight: Flight { if @is_under_way(flight, beat) { result.has(flight) } }
+  claim every flight: Flight {
+    if @is_under_way(flight, beat) { result.has(flight) }
+  }
 
   parity = beat.floor_mod(2)
   var flights = List<Flight>()
