@@ -115,6 +115,19 @@ test "a pause stops the clubs and the tour, but a throw can still be redirected"
   expect world.drop() is :allowed(_, _) and world.pattern.throws[210].catcher == 213
 }
 
+test "a pause stops the tour in the middle of a figure, and it goes on afterward" {
+  var world = World.new(:pavilions)
+  run_for(edit world, 14)
+  world.is_paused = true
+  paused = copy world.pattern
+  run_for(edit world, 10)
+  expect world.pattern == paused and paused != World.new(:pavilions).pattern
+
+  world.is_paused = false
+  run_for(edit world, 8)
+  expect world.pattern == World.new(:crown).pattern
+}
+
 test "the tour waits while a circuit is followed or a throw is held" {
   var followed = World.new(:pavilions), held = World.new(:pavilions)
   hold(edit held, 210, 213)
