@@ -195,6 +195,7 @@ pub fn World.step(edit self, seconds: F64) {
   claim if old @lesson is none or old @drag is not none { @pattern == old @pattern }
   claim identical(@history, old @history) and identical(@drag, old @drag)
   claim if old @is_paused { identical(@beat, old @beat) and identical(@tour, old @tour) }
+  claim if old @is_paused { @pattern == old @pattern }
 
   if not @is_paused { @beat += seconds * beats_per_second }
 
