@@ -34,7 +34,7 @@ At night, 330 jugglers stand in rings and keep 990 lit clubs in the air. Each ha
 - With Mirror on, the six copies are swapped in turn, and if any is refused they all are. Otherwise all six throws are made, and the only others that change are those that were due at their catchers ([kaleidoscope.stet](site/src/kaleidoscope.stet)).
 - A drop makes just the swap that was offered. An Undo straight after it takes it back, and a Redo makes it again. A refused drop puts the throw down, and leaves the pattern, its history and all else as they were.
 - Choosing a figure, making a swap, and an Undo or Redo that has a step to take all stop the tour, and only toggling it starts it again.
-- Time alone doesn't change a pattern that the viewer has made, or one in which they're holding a throw. A pause stops the beat and the tour.
+- Time alone doesn't change a pattern that the viewer has made, or one in which they're holding a throw. A pause stops the beat and the tour, and time changes no throw until it ends.
 - While a figure is named, the field is either juggling it or on its way there.
 
 **Lessons** ([lesson.stet](site/src/lesson.stet)). From any pattern, a lesson reaches any other, exactly, by swaps. Each step ends, never panics, and leaves one fewer to take. That the world takes those steps as time passes is only tested.
@@ -63,6 +63,7 @@ The pictures were checked on a software GPU only, so the frame rate on a real on
 - A dragged throw keeps about its height, and goes higher if it has far to go. If the other club can't spare the time, it's flattened, but never to more than five paces a beat unless you lower it yourself.
 - A swap changes the whole pattern at once. Clubs that are in the air swing over to their new paths.
 - Mirror's six copies can run into each other, so that one already has its catcher before its turn comes. The drag is then allowed if that throw has the right height too, and refused if it doesn't.
+- A figure that's chosen during a pause appears at once. Choosing a figure puts back any throw that's held.
 - Two circuits can come out in similar colors. Pointing at one tells them apart.
 - The tour stops as soon as you change the pattern or choose a figure. Undo goes back 200 steps, and nothing is kept after a reload.
 

@@ -22,7 +22,7 @@ const following_seconds = 5.0
 data Following { hand: Hand, seconds_left: F64 = following_seconds }
 
 // `figure` is the one that the field is juggling or learning, if it has a name. A pause stops the
-// clubs and the tour, but the pattern can still be changed.
+// clubs, the lesson and the tour, but the viewer can still change the pattern.
 pub type World {
   pub readonly pattern: Pattern,
   pub readonly circuits: Circuits,
@@ -50,7 +50,7 @@ pub type World {
   }
   claim @history.max_steps > 0
   // Only these change the pattern, so holding a throw or putting it back doesn't.
-  claim every method except [drop, undo, redo, hand_over, step, practice] {
+  claim every method except [learn, finish_lesson, drop, undo, redo, hand_over, step, practice] {
     @pattern == old @pattern
   }
   // Once the tour has stopped, only its own button starts it again.
@@ -76,13 +76,25 @@ pub fn World.new(figure: Figure, seed: Int = 0) -> World {
 
 // The viewer has asked for this, so it stays until they ask for something else.
 pub fn World.learn(edit self, act: Act) {
-  claim @tour is none and @pattern == old @pattern
+  claim @tour is none and @drag is none
+  claim if old @is_paused { @lesson is none } else { @pattern == old @pattern }
   claim if act is :named(figure) { @figure == figure } else { @figure is none }
   claim identical(@history, with_step(old @history, old @pattern))
 
   @history.record(@pattern)
-  @tour = none
+  (@tour, @drag) = (none, none)
   @begin(act)
+
+  // In a pause, a lesson would never begin.
+  if @is_paused { @finish_lesson() }
+}
+
+fn World.finish_lesson(edit self) {
+  proved require @drag is none
+
+  if edit @lesson is some(lesson) { lesson.finish(edit @pattern) }
+  @lesson = none
+  retrace(@pattern, edit @circuits, edit @glow)
 }
 
 fn World.begin(edit self, act: Act) {
@@ -197,11 +209,14 @@ pub fn World.step(edit self, seconds: F64) {
   claim if old @is_paused { identical(@beat, old @beat) and identical(@tour, old @tour) }
   claim if old @is_paused { @pattern == old @pattern }
 
-  if not @is_paused { @beat += seconds * beats_per_second }
+  if not @is_paused {
+    @beat += seconds * beats_per_second
 
-  // The pattern holds still under a drag, so that the swap that's shown is the one that's made.
-  if @drag is none { @practice(seconds) }
-  if @lesson is none and @followed() is none and not @is_paused { @rest(seconds) }
+    // The pattern holds still under a drag, so that the swap that's shown is the one that's made.
+    if @drag is none { @practice(seconds) }
+    if @lesson is none and @followed() is none { @rest(seconds) }
+  }
+
   @lose_interest(seconds)
   @glow.step(F32(seconds))
   @glow.emphasize(@circuits, @followed(), F32(seconds))

@@ -128,6 +128,16 @@ test "a pause stops the tour in the middle of a figure, and it goes on afterward
   expect world.pattern == World.new(:crown).pattern
 }
 
+test "a figure that's chosen in a pause is there at once, and a held throw is put back" {
+  var world = World.new(:solo)
+  world.is_paused = true
+  hold(edit world, 210, 213)
+  world.learn(:named(:crown))
+  expect world.pattern == World.new(:crown).pattern and world.drop() == :nothing
+  world.undo()
+  expect world.pattern == Pattern.cascade()
+}
+
 test "the tour waits while a circuit is followed or a throw is held" {
   var followed = World.new(:pavilions), held = World.new(:pavilions)
   hold(edit held, 210, 213)
