@@ -55,6 +55,30 @@ test "undo takes back a swap or a figure, and redo brings it back" {
   expect world.pattern == edited and world.circuits == Circuits.of(edited)
 }
 
+test "a figure that's undone before it has been learned is still whole after Redo" {
+  var world = World.new(:solo)
+  world.learn(:named(:crown))
+  run_for(edit world, 2)
+  world.undo()
+  world.redo()
+  run_for(edit world, 8)
+  expect world.figure == :crown
+  expect world.pattern == World.new(:crown).pattern
+}
+
+test "Undo brings back an invention that was passed over before it had been learned" {
+  var world = World.new(:solo)
+  world.learn(:invented)
+  var patient = copy world
+  run_for(edit patient, 9)
+
+  run_for(edit world, 2)
+  world.learn(:invented)
+  world.undo()
+  run_for(edit world, 9)
+  expect world.pattern == patient.pattern
+}
+
 test "a drop that's refused leaves the pattern, the history and the tour as they were" {
   var world = World.new(:solo)
   hold(edit world, 210, 540)
