@@ -270,3 +270,30 @@ pub fn drop_can_be_undone(take world: World) -> Bool {
   world.redo()
   world.pattern == outcome
 }
+
+// Undo brings back a figure that was replaced, even one that was still being learned. This too is
+// only here for its claim.
+pub fn figure_can_be_undone(take world: World, act: Act) -> Bool {
+  claim result
+
+  before = copy world
+  world.learn(act)
+  world.undo()
+  world.has_figure_of(before)
+}
+
+// Whatever the field was doing, an Undo and then a Redo lose none of it.
+pub fn undo_can_be_redone(take world: World) -> Bool {
+  claim result
+
+  if not world.history.can_undo() { return true }
+  before = copy world
+  world.undo()
+  world.redo()
+  world.has_figure_of(before)
+}
+
+// The two are juggling the same pattern, and will end on the same one, by the same name.
+fn World.has_figure_of(self, other: World) -> Bool {
+  @pattern == other.pattern and @lesson == other.lesson and @figure == other.figure
+}
