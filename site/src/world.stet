@@ -31,7 +31,7 @@ pub type World {
   pub readonly beat: F64 = 0.0,
   pub is_paused: Bool = false,
   pub readonly drag: Drag? = none,
-  pub readonly history: History<Pattern> = History.new(max_steps: 200),
+  pub readonly history: History<Snapshot> = History.new(max_steps: 200),
   pub readonly tour: Tour? = Tour.new(),
   rng: Rng,
   lesson: Lesson? = none,
@@ -58,6 +58,17 @@ pub type World {
     if old @tour is none { @tour is none }
   }
 
+// One step of the history. It has the lesson too, or Undo could leave a figure half learned.
+pub type Snapshot { pattern: Pattern, figure: Figure? = none, lesson: Lesson? = none }
+  claim if @lesson is some(lesson) { lesson.is_on_track(@pattern) }
+  claim if @figure is some(figure) {
+    aim_of(@pattern, @lesson) == loom.weave(figure.routes()).goal
+  }
+
+fn World.snapshot(self) -> Snapshot {
+  Snapshot { pattern: @pattern, figure: @figure, lesson: @lesson }
+}
+
 // The throws that the field will be making once any lesson is over.
 spec fn aim_of(pattern: Pattern, learning: Lesson?) -> [Throw] {
   if learning is some(lesson) { lesson.goal } else { pattern.throws }
@@ -79,9 +90,9 @@ pub fn World.learn(edit self, act: Act) {
   claim @tour is none and @drag is none
   claim if old @is_paused { @lesson is none } else { @pattern == old @pattern }
   claim if act is :named(figure) { @figure == figure } else { @figure is none }
-  claim identical(@history, with_step(old @history, old @pattern))
+  claim identical(@history, with_step(old @history, (old self).snapshot()))
 
-  @history.record(@pattern)
+  @history.record(@snapshot())
   (@tour, @drag) = (none, none)
   @begin(act)
 
@@ -112,7 +123,7 @@ pub fn World.toggle_tour(edit self) {
   claim (@tour is none) != (old @tour is none) and @pattern == old @pattern
 
   if @tour.take() is none {
-    @history.record(@pattern)
+    @history.record(@snapshot())
     @tour = Tour.new(delay: 0.0)
   }
 }
@@ -156,45 +167,45 @@ pub fn World.drop(edit self) -> Prospect {
     :allowed(wanted, outcome) => @pattern == outcome
       and @is_left_as_it_is()
       and @pattern.throws[wanted.thrower] == wanted
-      and identical(@history, with_step(old @history, old @pattern))
+      and identical(@history, with_step(old @history, (old self).snapshot()))
     else => identical(self, World { ..old self, drag: none })
   }
 
   drag = @drag.take() else return :nothing
   if drag.prospect is :allowed(wanted, outcome) {
-    @history.record(@pattern)
+    @history.record(@snapshot())
     @follow(wanted.thrower)
-    @hand_over(outcome)
+    @hand_over(Snapshot { pattern: outcome })
   }
 
   drag.prospect
 }
 
 // A claim can't edit a history, so it calls this.
-fn with_step(take history: History<Pattern>, before: Pattern) -> History<Pattern> {
+fn with_step(take history: History<Snapshot>, before: Snapshot) -> History<Snapshot> {
   history.record(before)
   history
 }
 
 pub fn World.undo(edit self) {
-  claim if old @history.can_undo() { @is_left_as_it_is() } else { @pattern == old @pattern }
+  claim if old @history.can_undo() { @tour is none } else { @pattern == old @pattern }
 
-  var pattern = copy @pattern
-  if @history.undo(edit pattern) { @hand_over(pattern) }
+  var snapshot = @snapshot()
+  if @history.undo(edit snapshot) { @hand_over(snapshot) }
 }
 
 pub fn World.redo(edit self) {
-  claim if old @history.can_redo() { @is_left_as_it_is() } else { @pattern == old @pattern }
+  claim if old @history.can_redo() { @tour is none } else { @pattern == old @pattern }
 
-  var pattern = copy @pattern
-  if @history.redo(edit pattern) { @hand_over(pattern) }
+  var snapshot = @snapshot()
+  if @history.redo(edit snapshot) { @hand_over(snapshot) }
 }
 
-// The viewer has changed the pattern, so it's theirs now. A lesson or a tour would undo their
-// change, and a drag would be out of date.
-fn World.hand_over(edit self, take pattern: Pattern) {
-  (@figure, @lesson, @tour, @drag) = (none, none, none, none)
-  @pattern = pattern
+// The viewer has changed the pattern, so it's theirs now. The tour would undo their change, and a
+// drag would be out of date.
+fn World.hand_over(edit self, take snapshot: Snapshot) {
+  Snapshot { pattern, figure, lesson } = take snapshot
+  (@pattern, @figure, @lesson, @tour, @drag) = (pattern, figure, lesson, none, none)
   retrace(@pattern, edit @circuits, edit @glow)
 }
 
@@ -258,21 +269,21 @@ fn retrace(pattern: Pattern, edit circuits: Circuits, edit glow: Glow) {
   glow.follow(pattern, circuits)
 }
 
-// Undo takes back just the swap that was dropped, and Redo makes it again. Nothing calls this:
-// it's here for its claim.
+// Nothing calls the rest of this file, which is here for its claims.
+
+// Undo takes back just the swap that was dropped, and Redo makes it again, to stay.
 pub fn drop_can_be_undone(take world: World) -> Bool {
   claim result
 
-  before = copy world.pattern
+  before = copy world
   :allowed(_, outcome) = world.drop() else return true
   world.undo()
-  if world.pattern != before { return false }
+  if not world.has_figure_of(before) { return false }
   world.redo()
-  world.pattern == outcome
+  world.pattern == outcome and world.lesson is none
 }
 
-// Undo brings back a figure that was replaced, even one that was still being learned. This too is
-// only here for its claim.
+// Undo brings back a figure that was replaced, even one that was still being learned.
 pub fn figure_can_be_undone(take world: World, act: Act) -> Bool {
   claim result
 

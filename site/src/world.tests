@@ -222,14 +222,17 @@ type Step =
 
 type Steps = List<Step> where it.size <= 12
 
-// The model is two stacks of patterns, and whether anything but the viewer may change the field.
+data Saved { pattern: Pattern, figure: Figure?, lesson: Lesson? }
+
+// The model is two stacks of what the field was doing, and whether anything but the viewer may
+// change the field.
 test "whatever the viewer does, in any order, the world agrees with a plain model" (steps: Steps) {
   set_time_limit(2m)
   var world = World.new(:solo)
-  var past = List<Pattern>(), future = List<Pattern>(), is_touring = true, is_learning = false
+  var past = List<Saved>(), future = List<Saved>(), is_touring = true, is_learning = false
   for step in steps {
-    before = copy world.pattern
-    var expected = copy before
+    before = Saved { pattern: world.pattern, figure: world.figure, lesson: world.lesson }
+    var expected = copy world.pattern
     match step {
       :grab(thrower, catcher, is_mirrored) => hold(edit world, thrower, catcher, is_mirrored)
       :raise(is_up) => world.raise(if is_up { 1 } else { -1 })
@@ -252,14 +255,16 @@ test "whatever the viewer does, in any order, the world agrees with a plain mode
         world.undo()
         if past.pop() is some(earlier) {
           future.push(before)
-          (expected, is_touring, is_learning) = (earlier, false, false)
+          expect world.figure == earlier.figure and world.lesson == earlier.lesson
+          (expected, is_touring, is_learning) = (earlier.pattern, false, earlier.lesson is not none)
         }
       }
       :redo => {
         world.redo()
         if future.pop() is some(later) {
           past.push(before)
-          (expected, is_touring, is_learning) = (later, false, false)
+          expect world.figure == later.figure and world.lesson == later.lesson
+          (expected, is_touring, is_learning) = (later.pattern, false, later.lesson is not none)
         }
       }
       :learn(figure) => {
