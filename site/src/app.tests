@@ -260,6 +260,17 @@ test "with the mirror on, a drag joins circuits in six sectors, and Undo parts t
   expect counts(tab) == ["330 jugglers · 990 clubs · 324 circuits"]
 }
 
+test "turning Mirror off while a throw is held makes one swap, and not six" {
+  set_time_limit(10m)
+  tab = open_solo()
+  tab.click("Mirror")
+  hold_over(tab, 110)
+  tab.press("m")
+  expect tab.attribute("Mirror", "aria-pressed") == "false"
+  tab.pointer_up()
+  expect counts(tab) == ["330 jugglers · 990 clubs · 329 circuits"]
+}
+
 test "the field opens paused for someone who wants less motion, and P starts it" {
   set_time_limit(10m)
   tab = open_field(reduces_motion: true)
