@@ -3,7 +3,8 @@ import ./circuits { Circuits }
 import ./figures { Figure }
 
 fn holding(take world: World, thrower: Hand, catcher: Hand, is_mirrored: Bool = false) -> World {
-  world.grab(thrower, Grip.of(catcher).center, is_mirrored)
+  if world.is_mirrored != is_mirrored { world.toggle_mirror() }
+  world.grab(thrower, Grip.of(catcher).center)
   world
 }
 

@@ -42,7 +42,7 @@ pub view Toolbar() {
       <ToolButton tool={:tour} aria-pressed={show.world.tour is not none}>
         <Icon name={icons.repeat}/><span class="wide-only">"Tour"</span>
       </ToolButton>
-      <ToolButton tool={:mirror} aria-pressed={show.is_mirrored}>
+      <ToolButton tool={:mirror} aria-pressed={show.world.is_mirrored}>
         <Icon name={icons.snowflake}/><span class="wide-only">"Mirror"</span>
       </ToolButton>
       <ToolButton tool={:undo} disabled={not show.world.history.can_undo()}>

@@ -7,7 +7,6 @@ import ./tour { Act }
 import ./world { World }
 
 pub var world = World.new(:pavilions, seed: Random.below(1_000_000))
-pub var is_mirrored = false
 
 pub fn step(seconds: F64) { @world.step(seconds) }
 
@@ -17,7 +16,7 @@ pub fn toggle_tour() { @world.toggle_tour() }
 
 pub fn follow(thrower: Hand?) { @world.follow(thrower) }
 
-pub fn grab(thrower: Hand, place: Vec2) { @world.grab(thrower, place, @is_mirrored) }
+pub fn grab(thrower: Hand, place: Vec2) { @world.grab(thrower, place) }
 
 pub fn drag_to(place: Vec2) { @world.drag_to(place) }
 
@@ -35,6 +34,6 @@ pub fn undo() { @world.undo() }
 
 pub fn redo() { @world.redo() }
 
-pub fn toggle_mirror() { @is_mirrored = not @is_mirrored }
+pub fn toggle_mirror() { @world.toggle_mirror() }
 
 pub fn toggle_pause() { @world.is_paused = not @world.is_paused }

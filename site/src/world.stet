@@ -30,6 +30,7 @@ pub type World {
   pub readonly figure: Figure?,
   pub readonly beat: F64 = 0.0,
   pub is_paused: Bool = false,
+  pub readonly is_mirrored: Bool = false,
   pub readonly drag: Drag? = none,
   pub readonly history: History<Snapshot> = History.new(max_steps: 200),
   pub readonly tour: Tour? = Tour.new(),
@@ -42,6 +43,8 @@ pub type World {
   claim @circuits.are_those_of(@pattern) and @glow.shows(@pattern)
   // The swap that a drag shows is never out of date.
   claim if @drag is some(drag) { drag.fits(@pattern) }
+  // A drag is repeated round the field just when Mirror is on.
+  claim if @drag is some(drag) { drag.is_mirrored == @is_mirrored }
   // Nothing gets in a lesson's way, so it will reach its goal.
   claim if @lesson is some(lesson) { lesson.is_on_track(@pattern) }
   // The figure that's named is the one that's being juggled or learned.
@@ -128,6 +131,12 @@ pub fn World.toggle_tour(edit self) {
   }
 }
 
+pub fn World.toggle_mirror(edit self) {
+  claim @is_mirrored != old @is_mirrored and @drag?.thrower == (old @drag)?.thrower
+
+  @is_mirrored = not @is_mirrored
+}
+
 // Follows the circuit that this hand's throw is on, or stops following one.
 pub fn World.follow(edit self, thrower: Hand?) {
   @following = thrower.map(hand => Following { hand })
@@ -137,13 +146,10 @@ pub fn World.followed(self) -> Hand? {
   if @drag is some(drag) { drag.thrower } else { @following?.hand }
 }
 
-pub fn World.grab(edit self, thrower: Hand, place: Vec2, is_mirrored: Bool) {
-  claim @drag is some(drag)
-    and drag.thrower == thrower
-    and drag.is_mirrored == is_mirrored
-    and identical(drag.place, place)
+pub fn World.grab(edit self, thrower: Hand, place: Vec2) {
+  claim @drag is some(drag) and drag.thrower == thrower and identical(drag.place, place)
 
-  @drag = Drag.new(@pattern, thrower, place, is_mirrored)
+  @drag = Drag.new(@pattern, thrower, place, @is_mirrored)
 }
 
 pub fn World.drag_to(edit self, place: Vec2) {

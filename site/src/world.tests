@@ -16,7 +16,8 @@ test "a figure is learned a little at a time" {
 }
 
 fn hold(edit world: World, thrower: Hand, catcher: Hand, is_mirrored: Bool = false) {
-  world.grab(thrower, Grip.of(thrower).center, is_mirrored)
+  if world.is_mirrored != is_mirrored { world.toggle_mirror() }
+  world.grab(thrower, Grip.of(thrower).center)
   world.drag_to(Grip.of(catcher).center)
 }
 
