@@ -31,7 +31,7 @@ At night, 330 jugglers stand in rings and keep 990 lit clubs in the air. Each ha
 - Its circuits are those of its present pattern.
 - Each trail is easing toward its hand's present throw, and all the trails of a circuit toward one color ([glow.stet](site/src/glow.stet)). That they get there is only tested.
 - A drag offers the swap that sends the held throw to the hand under the pointer, and refuses it just when the rules do. The offer is never out of date ([drag.stet](site/src/drag.stet)). Finding that hand and choosing the throw's height are only tested.
-- With Mirror on, the six copies are swapped in turn, and if any is refused they all are. Otherwise all six throws are made, and the only others that change are those that were due at their catchers ([kaleidoscope.stet](site/src/kaleidoscope.stet)).
+- A drag is mirrored just when Mirror is on, even if that changes while it's held. The six copies are swapped in turn, and if any is refused they all are. Otherwise all six throws are made, and the only others that change are those that were due at their catchers ([kaleidoscope.stet](site/src/kaleidoscope.stet)).
 - A drop makes just the swap that was offered. An Undo straight after it takes it back, and a Redo makes it again. A refused drop puts the throw down, and leaves the pattern, its history and all else as they were.
 - An Undo straight after choosing a figure brings back the one before, with its name, and it goes on being learned if it wasn't finished. An Undo and then a Redo leave the pattern, its name and its lesson as they were.
 - Choosing a figure, making a swap, and an Undo or Redo that has a step to take all stop the tour, and only toggling it starts it again.

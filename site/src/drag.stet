@@ -67,6 +67,14 @@ pub fn Drag.new(pattern: Pattern, thrower: Hand, place: Vec2, is_mirrored: Bool)
   drag
 }
 
+pub fn Drag.with_mirror(self, pattern: Pattern, is_mirrored: Bool) -> Drag {
+  claim result.fits(pattern) and result.thrower == @thrower and result.is_mirrored == is_mirrored
+
+  var drag = Drag { thrower: @thrower, place: @place, is_mirrored }
+  drag.raise(pattern, @loft)
+  drag
+}
+
 pub fn Drag.move_to(edit self, pattern: Pattern, place: Vec2) {
   claim @fits(pattern) and identical(@place, place)
 

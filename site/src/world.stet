@@ -135,6 +135,7 @@ pub fn World.toggle_mirror(edit self) {
   claim @is_mirrored != old @is_mirrored and @drag?.thrower == (old @drag)?.thrower
 
   @is_mirrored = not @is_mirrored
+  if @drag is some(drag) { @drag = drag.with_mirror(@pattern, @is_mirrored) }
 }
 
 // Follows the circuit that this hand's throw is on, or stops following one.

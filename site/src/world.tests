@@ -95,6 +95,16 @@ test "a drop that's refused leaves the pattern, the history and the tour as they
   expect world.history.can_redo() and not world.history.can_undo()
 }
 
+test "a held throw keeps its hand and its height when Mirror is turned on" {
+  var world = World.new(:solo)
+  hold(edit world, 210, 213)
+  world.raise(1)
+  world.toggle_mirror()
+  _ = world.drop()
+  expect world.pattern.throws[210] == Throw { thrower: 210, catcher: 213, beats: 5 }
+  expect world.pattern.throws[320] == Throw { thrower: 320, catcher: 323, beats: 5 }
+}
+
 test "undo puts down a throw that's held, so that its swap can't bring the old pattern back" {
   var world = World.new(:solo)
   hold(edit world, 210, 213)
