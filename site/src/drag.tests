@@ -60,6 +60,12 @@ test "a mirrored drag makes the same swap in all six sectors" {
   ])
 }
 
+// Alone, this throw would take five beats. The six trade among themselves, so they have only three.
+test "a mirrored throw is flattened to go round the field in a hexagon" {
+  expect changes(210, 321, is_mirrored: true)
+    == [100, 210, 320, 430, 540, 650].map(hand => (hand, (hand + 111) % 660, 3))
+}
+
 // Three sectors round, both hand 430 and the one that feeds 433 have throws of only one beat.
 test "a mirrored drag is refused if the swap in any other sector would be" {
   var pattern = Pattern.cascade()
