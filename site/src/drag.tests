@@ -97,6 +97,21 @@ test "a throw that isn't lowered never has to cover more than five paces a beat"
   }
 }
 
+test "a drag is only refused if no flatter throw that an arm can make would do" (thrower: Hand) {
+  set_time_limit(2m)
+  (pattern, is_mirrored) = (each(Pattern.cascade(), shuffled(4)), each(false, true))
+  var drag = dragged(pattern, thrower, thrower, is_mirrored)
+  for catcher in 0..hand_count {
+    drag.move_to(pattern, Grip.of(catcher).center)
+    :refused(wanted, _) = drag.prospect else continue
+    for beats in 1..=wanted.beats {
+      if field.distance_between(thrower, catcher) > 5.0 * F32(beats) - 0.001 { continue }
+      throws = kaleidoscope.copies_of(Throw { ..wanted, beats }, is_mirrored)
+      expect kaleidoscope.after_swaps(pattern, throws) fails _
+    }
+  }
+}
+
 test "a high throw stays high when it's sent to a neighbor who can spare the time" {
   var pattern = Pattern.cascade()
   pattern.swap(Throw { thrower: 210, catcher: 213, beats: 5 })
