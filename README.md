@@ -61,7 +61,7 @@ The pictures were checked on a software GPU only, so the frame rate on a real on
 
 - A juggler's hands take turns, and the pattern repeats every two beats. So each hand has one throw, and one throw is due in it.
 - A throw takes at least one beat. Its count includes the moment that the catcher carries the club.
-- A dragged throw keeps about its height, and goes higher if it has far to go. If the other club can't spare the time, it's flattened, but never to more than five paces a beat unless you lower it yourself.
+- A dragged throw keeps about its height, and goes higher if it has far to go. If the other club can't spare the time, or with Mirror on if any of the six swaps would be refused, it's flattened, but never to more than five paces a beat unless you lower it yourself.
 - A swap changes the whole pattern at once. Clubs that are in the air swing over to their new paths.
 - Mirror's six copies can run into each other, so that one already has its catcher before its turn comes. The drag is then allowed if that throw has the right height too, and refused if it doesn't.
 - A figure that's chosen during a pause appears at once. Choosing a figure puts back any throw that's held.

@@ -45,6 +45,6 @@ test "a refusal says which club is short of time, or that the copies run into ea
   expect of(world) == "This club would have to land before it was thrown."
 
   world = holding(world, 210, 321, is_mirrored: true)
-  world.raise(-2)
+  world.raise(-1)
   expect of(world) == "A throw can't trade landings with itself."
 }

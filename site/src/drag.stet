@@ -101,7 +101,7 @@ fn Drag.prospect_at(self, pattern: Pattern, catcher: Hand) -> Prospect {
   current = pattern.throws[@thrower]
   if catcher == current.catcher { return :nothing }
 
-  wanted = Throw { ..current, catcher, beats: natural_beats(pattern, current, catcher) + 2 * @loft }
+  wanted = Throw { ..current, catcher, beats: @natural_beats(pattern, catcher) + 2 * @loft }
   throws = kaleidoscope.copies_of(wanted, @is_mirrored)
   outcome = kaleidoscope.after_swaps(pattern, throws) catch refusal {
     return :refused(wanted, refusal)
@@ -112,13 +112,21 @@ fn Drag.prospect_at(self, pattern: Pattern, catcher: Hand) -> Prospect {
 }
 
 // A throw keeps its height as nearly as the catcher's turn allows, and a long one goes higher. If
-// the club that's due there can't spare that much time, it's thrown as flat as an arm can throw it.
-fn natural_beats(pattern: Pattern, current: Throw, catcher: Hand) -> Int {
+// a club that it displaces can't spare that much time, it's lowered, as far as an arm can throw it.
+fn Drag.natural_beats(self, pattern: Pattern, catcher: Hand) -> Int {
+  current = pattern.throws[@thrower]
   distance = field.distance_between(current.thrower, catcher)
   easy = max((sqrt(distance) * 1.45).ceil().to_int_clamped(1, 99), current.beats - 1)
   flattest = (distance / most_paces_per_beat).ceil().to_int_clamped(1, 99)
   beats = if has_turn(catcher, current.thrower + easy) { easy } else { easy + 1 }
   var throw = Throw { ..current, catcher, beats }
-  while throw.beats - 2 >= flattest and pattern.refusal_of(throw) is not none { throw.beats -= 2 }
+  while throw.beats - 2 >= flattest and @is_refused(pattern, throw) { throw.beats -= 2 }
   throw.beats
+}
+
+fn Drag.is_refused(self, pattern: Pattern, throw: Throw) -> Bool {
+  // One swap can be judged without copying the pattern.
+  if not @is_mirrored { return pattern.refusal_of(throw) is not none }
+  _ = kaleidoscope.after_swaps(pattern, kaleidoscope.copies_of(throw, true)) catch _ { return true }
+  false
 }

@@ -72,8 +72,12 @@ test "a mirrored drag is refused if the swap in any other sector would be" {
   pattern.swap(Throw { thrower: 0, catcher: 431, beats: 5 })
   pattern.swap(Throw { thrower: 2, catcher: 433, beats: 1 })
   expect dragged(pattern, 100, 103).prospect is :allowed(_, _)
-  mirrored = dragged(pattern, 100, 103, is_mirrored: true)
-  expect mirrored.prospect is :refused(_, :too_early) and not mirrored.open_hands.has(103)
+  var mirrored = dragged(pattern, 100, 103, is_mirrored: true)
+  expect mirrored.prospect is :allowed(flattened, _) and flattened.beats == 1
+
+  mirrored.raise(pattern, 1)
+  expect mirrored.prospect == :refused(Throw { thrower: 100, catcher: 103, beats: 3 }, :too_early)
+  expect not mirrored.open_hands.has(103)
 }
 
 test "a hand has a green dot just if the throw could be dropped on it" {
