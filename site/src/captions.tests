@@ -46,5 +46,13 @@ test "a refusal says which club is short of time, or that the copies run into ea
 
   world = holding(world, 210, 321, is_mirrored: true)
   world.raise(-1)
-  expect of(world) == "A throw can't trade landings with itself."
+  expect of(world) == "At 1 beat, one of the six throws would have no other club to trade with."
+}
+
+test "a mirrored drag says why it's refused where one sector already has the throw, but higher" {
+  var world = holding(World.new(:solo), 320, 323)
+  world.raise(1)
+  _ = world.drop()
+  expect of(holding(world, 210, 213, is_mirrored: true))
+    == "At 1 beat, one of the six throws would have no other club to trade with."
 }
