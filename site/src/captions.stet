@@ -45,7 +45,9 @@ pub fn reason(wanted: Throw, refusal: Refusal) -> Text {
     :too_early if wanted.beats < 1 => "This club would have to land before it was thrown."
     :too_early =>
       "At {beats(wanted.beats)}, the other club would have to land before it was thrown."
-    :same_hand => "A throw can't trade landings with itself."
+    // The held throw is never offered its own catcher, so this is one of Mirror's copies.
+    :same_hand =>
+      "At {beats(wanted.beats)}, one of the six throws would have no other club to trade with."
     :off_beat => "That hand doesn't throw on that beat."
   }
 }
