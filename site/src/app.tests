@@ -351,6 +351,13 @@ test "the help opens and closes" {
   expect not tab.is_visible("Drag a trail to another hand.")
 }
 
+test "the help opens at its top in a window that's too short for it" {
+  tab = open_tab("/")
+  tab.resize(740, 360)
+  tab.press("?")
+  expect tab.bounding_box(css("dialog h2")).y >= 0.0
+}
+
 test "a browser with no GPU is told so" {
   tab = open_tab("/")
   expect tab.is_visible("This page needs WebGPU.")
