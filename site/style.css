@@ -26,6 +26,7 @@ main > footer { inset: auto 0.75rem 0.75rem; display: grid; grid-template-column
 .segmented button[aria-pressed=true] { color: #ffd596; }
 
 dialog { background: #10162a; }
+dialog h2 { outline: none; }
 dialog p { color: inherit; }
 .shortcuts { columns: 2; }
 .toasts { --toasts-inset: 1rem 1rem auto auto; }

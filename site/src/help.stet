@@ -5,7 +5,8 @@ import ./tools
 
 pub view Help(on.close) {
   <Dialog aria-label="How it works" on.close={on.close()}>
-    <h2>"How it works"</h2>
+    // The focus would otherwise go to Close, and scroll a short window to the end.
+    <h2 tabindex="-1" autofocus>"How it works"</h2>
     <p>
       "Every hand throws on every other beat, always to the same catcher. Follow a club from hand to "
       "hand and it comes back to where it began. That loop is its circuit, and each has a color."
