@@ -12,7 +12,8 @@ with test_tabs
 // A hand of the juggler who's nearest the viewer, in the middle of the outer ring.
 const front_hand = 210
 
-fn open_field(reduces_motion: Bool = false) -> BrowserTab {
+// Drawing is slow, so this suits a test that doesn't look at the picture.
+fn open_undrawn(reduces_motion: Bool = false) -> BrowserTab {
   tab = open_blank_tab()
   tab.add_gpu()
   tab.set_reduced_motion(reduces_motion)
@@ -20,6 +21,11 @@ fn open_field(reduces_motion: Bool = false) -> BrowserTab {
   tab.set_frame_rate(10)
   tab.set_gpu_drawing(false)
   tab.visit("/")
+  tab
+}
+
+fn open_field(reduces_motion: Bool = false) -> BrowserTab {
+  tab = open_undrawn(reduces_motion: reduces_motion)
   let_pass(tab, 300ms)
   tab
 }
@@ -332,6 +338,26 @@ test "the pattern is kept, and drawn again, after the browser takes the GPU away
   let_pass(tab, 3s)
   expect counts(tab) == ["330 jugglers · 990 clubs · 330 circuits"]
   expect dimmest_along(tab, Arc.of(World.new(:solo).pattern.throws[front_hand])) > 150
+}
+
+fn hold_key(tab: BrowserTab, key: Str, repeats: Int) {
+  tab.key_down(key)
+  for _ in 0..repeats { tab.key_repeat(key) }
+  tab.key_up(key)
+}
+
+// A key repeats 200 times in about seven seconds.
+test "leaning on N doesn't push the viewer's own pattern out of the history" {
+  set_time_limit(10m)
+  tab = open_undrawn(reduces_motion: true)
+  wait(300ms)
+  tab.click("Solo")
+  hold_over(tab, 110)
+  tab.set_gpu_drawing(false)
+  tab.pointer_up()
+  hold_key(tab, "n", 200)
+  tab.click("Undo")
+  expect counts(tab) == ["330 jugglers · 990 clubs · 329 circuits"]
 }
 
 test "the controls fit on a phone" {
