@@ -5,6 +5,7 @@ import ./field
 import ./figures { Figure }
 import ./palette
 import ./pattern { Throw }
+import ./tools { Tool }
 import ./world { World }
 
 with test_tabs
@@ -358,6 +359,26 @@ test "leaning on N doesn't push the viewer's own pattern out of the history" {
   hold_key(tab, "n", 200)
   tab.click("Undo")
   expect counts(tab) == ["330 jugglers · 990 clubs · 329 circuits"]
+}
+
+// The buttons after a key is held, and then after an Undo.
+fn buttons_after(tool: Tool, is_on_button: Bool, repeats: Int) -> List<Text> {
+  tab = open_undrawn(reduces_motion: true)
+  wait(300ms)
+  if is_on_button { tab.focus(tool.label) }
+  hold_key(tab, if is_on_button { "enter" } else { tool.keys }, repeats)
+  held = tab.screen()
+  tab.press("ctrl+z")
+  undone = tab.screen()
+  tab.close()
+  (held.lines() + undone.lines()).filter(line => line.starts_with("[")).map(line => Text(line))
+}
+
+test "holding a tool's key, or Enter on its button, does just what one press does" {
+  set_time_limit(10m)
+  tool = each(Tool.all.filter(tool => tool is not (:undo | :redo)))
+  is_on_button = each(false, true)
+  expect buttons_after(tool, is_on_button, 1) == buttons_after(tool, is_on_button, 0)
 }
 
 test "the controls fit on a phone" {
