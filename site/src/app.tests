@@ -381,6 +381,16 @@ test "holding a tool's key, or Enter on its button, does just what one press doe
   expect buttons_after(tool, is_on_button, 1) == buttons_after(tool, is_on_button, 0)
 }
 
+test "holding Undo's key goes on undoing" {
+  set_time_limit(10m)
+  tab = open_undrawn(reduces_motion: true)
+  wait(300ms)
+  for figure in ["Crown", "Solo", "Fountain"] { tab.click(figure) }
+  tab.key_down("ctrl")
+  hold_key(tab, "z", 1)
+  expect tab.texts(css("[aria-label=Figures] [aria-pressed=true]")) == ["Crown"]
+}
+
 test "the controls fit on a phone" {
   set_time_limit(10m)
   tab = open_field()

@@ -30,6 +30,10 @@ pub fn use(tool: Tool) {
   }
 }
 
+// A key that's held down repeats, which would soon fill the history and push the viewer's own work
+// out of it. Enter would click a button each time.
 pub fn press_key(event: KeyEvent) {
-  if @listener.press(event, commands) is some(tool) { use(tool) }
+  if event.repeat and event.key == "Enter" { event.prevent_default() }
+  tool = @listener.press(event, commands) else return
+  if not event.repeat or tool is :undo | :redo { use(tool) }
 }
