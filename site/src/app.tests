@@ -183,6 +183,23 @@ test "pointing at a throw describes its circuit and dims the others, for a while
   expect brightness_at(tab, dome_top) > undimmed - 10
 }
 
+// Whether the front juggler's trail is where it is before any zoom.
+fn is_unzoomed(tab: BrowserTab) -> Bool {
+  point_at(tab, vec2(0.0, -7.0))
+  point_at(tab, Arc.of(World.new(:pavilions).pattern.throws[front_hand]).at(0.4))
+  caption(tab) == ["A throw of 2 beats, on a circuit of 30 throws and 30 clubs."]
+}
+
+test "the keys still zoom after a button has been clicked" {
+  set_time_limit(10m)
+  tab = open_undrawn()
+  wait(300ms)
+  tab.click("Mirror")
+  expect is_unzoomed(tab)
+  tab.press("+")
+  expect not is_unzoomed(tab)
+}
+
 fn open_solo() -> BrowserTab {
   tab = open_field()
   tab.click("Solo")
