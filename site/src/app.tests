@@ -200,6 +200,19 @@ test "the keys still zoom after a button has been clicked" {
   expect not is_unzoomed(tab)
 }
 
+test "the keys zoom in and out whichever button has the focus" {
+  set_time_limit(10m)
+  tab = open_undrawn()
+  wait(300ms)
+  labels = Figure.all.map(figure => figure.title) + Tool.all.map(tool => tool.label)
+  for label in labels.filter(label => tab.is_enabled(label)) {
+    tab.press_in(label, "+")
+    expect not is_unzoomed(tab)
+    tab.press_in(label, "0")
+    expect is_unzoomed(tab)
+  }
+}
+
 fn open_solo() -> BrowserTab {
   tab = open_field()
   tab.click("Solo")
