@@ -78,7 +78,9 @@ pub fn turn_wheel(event: PointerEvent) {
 
 pub fn press_key(event: KeyEvent) {
   if show.world.drag is none {
-    move_view(gestures.key(event, F64(@lens.window.x), F64(@lens.window.y)) else return)
+    // No button has a use for these keys, so they're the view's wherever the focus is.
+    key = KeyEvent { ..event, target_is_self: true }
+    move_view(gestures.key(key, F64(@lens.window.x), F64(@lens.window.y)) else return)
     return
   }
 
