@@ -371,6 +371,25 @@ test "the pattern is kept, and drawn again, after the browser takes the GPU away
   expect dimmest_along(tab, Arc.of(World.new(:solo).pattern.throws[front_hand])) > 150
 }
 
+// The keys start at the middle of the field, where hands 0 and 1 are one juggler's.
+test "the keyboard alone can follow a circuit, and redirect a throw" {
+  set_time_limit(10m)
+  tab = open_undrawn(reduces_motion: true)
+  wait(300ms)
+  tab.press_in("Solo", "enter")
+  tab.press("shift+right")
+  expect caption(tab) == ["A throw of 3 beats, on a circuit of 2 throws and 3 clubs."]
+
+  tab.press("g")
+  for _ in 0..2 { tab.press("shift+right") }
+  expect caption(tab)
+    == ["Join two circuits with a throw of 3 beats. The club that was due here keeps its 3 beats."]
+  tab.press("up")
+  tab.press("g")
+  expect caption(tab) == ["A throw of 5 beats, on a circuit of 4 throws and 6 clubs."]
+  expect counts(tab) == ["330 jugglers · 990 clubs · 329 circuits"]
+}
+
 fn hold_key(tab: BrowserTab, key: Str, repeats: Int) {
   tab.key_down(key)
   for _ in 0..repeats { tab.key_repeat(key) }
