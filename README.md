@@ -10,6 +10,7 @@ At night, 330 jugglers stand in rings and keep 990 lit clubs in the air. Each ha
 
 - **Point at a trail,** or tap it, to light up its circuit.
 - **Drag a trail to another hand.** The club that was due there takes the landing that yours gives up, which joins two circuits or splits one. Green dots mark the hands that can take it, and a swap that would be refused is red. While you hold it, the wheel or ↑ and ↓ change its height, and Escape puts it back.
+- **Without a pointer,** Shift and the arrows go from hand to hand, and G picks up that hand's throw or lets it go.
 - **Choose a figure,** or press **Invent.** For one of your own, choose **Solo** and turn on **Mirror,** which repeats each drag six times round the field.
 - **Scroll or pinch** to zoom, and drag the grass to look around. There's also Undo, Redo and Pause, and `?` lists the keys.
 

@@ -4,6 +4,7 @@ import gpu
 import graphics
 import widgets/toasts
 import widgets/tooltips
+import ./aim
 import ./controls { Caption, Heading, Toolbar }
 import ./help { Help }
 import ./pointer
@@ -52,7 +53,7 @@ view Page() {
     class="dark"
     on.keydown={
       tools.press_key(event)
-      pointer.press_key(event)
+      if not aim.press_key(event) { pointer.press_key(event) }
     }
   >
     <canvas

@@ -1,6 +1,7 @@
 // The dialog that explains the field.
 import widgets/dialog { Dialog }
 import widgets/shortcuts
+import ./aim
 import ./tools
 
 pub view Help(on.close) {
@@ -17,11 +18,13 @@ pub view Help(on.close) {
       "hand to meet it. A swap is refused if either club would have to land before it was thrown."
     </p>
     <p>
-      "While you hold a throw, scroll or press ↑ and ↓ to change its height. At other times, scroll "
-      "or pinch to zoom, and drag the grass to look around."
+      "While you hold a throw, scroll or press ↑ and ↓ to change its height, or Escape to put it "
+      "back. At other times, scroll, pinch or press + and − to zoom, and drag the grass or use the "
+      "arrows to look around."
     </p>
     <p>"To weave a figure of your own, choose Solo and turn on Mirror."</p>
     <shortcuts.Sheet commands={tools.commands}/>
+    <shortcuts.Sheet commands={aim.commands}/>
     <footer><button class="primary" on.click={on.close()}>"Close"</button></footer>
   </Dialog>
 }

@@ -48,6 +48,13 @@ pub fn Lens.move(edit self, from: Vec2, to: Vec2, scale: F32) {
   @keep_field_in_view()
 }
 
+// Pans just far enough that a place isn't near the window's edge.
+pub fn Lens.bring_into_view(edit self, place: Vec2) {
+  reach = @clear_size() * @paces_per_pixel() * 0.4
+  @center = @center.max(place - reach).min(place + reach)
+  @keep_field_in_view()
+}
+
 fn Lens.keep_field_in_view(edit self) {
   slack = (field_size - @clear_size() * @paces_per_pixel()).max(Vec2.zero()) / 2.0
   @center = @center.max(-slack).min(slack)
@@ -68,4 +75,18 @@ test "the field can't be dragged out of sight, and zooming out centers it again"
   expect (lens.camera().top_left - vec2(-11.6, -7.5)).length() < 0.001
   lens.move(Vec2.zero(), Vec2.zero(), 0.0)
   expect lens == Lens.new()
+}
+
+test "a place is brought into view at any zoom, and one that's in view already moves nothing" {
+  var lens = Lens.new()
+  lens.resize(each(vec2(1280.0, 800.0), vec2(360.0, 740.0)))
+  lens.move(Vec2.zero(), Vec2.zero(), each(F32(1.0), 7.0))
+  place = each(vec2(-10.9, 0.0), vec2(10.9, 1.0), vec2(0.0, -4.8), vec2(0.0, 6.6))
+  lens.bring_into_view(place)
+  (top_left, bottom_right) = (lens.place_at(Vec2.zero()), lens.place_at(lens.clear_size()))
+  expect top_left.x < place.x < bottom_right.x and top_left.y < place.y < bottom_right.y
+
+  before = copy lens
+  lens.bring_into_view(lens.place_at(lens.clear_size() * 0.3))
+  expect lens == before
 }

@@ -21,6 +21,18 @@ pub fn hand_near(place: Vec2) -> Hand? {
   nearest
 }
 
+// The next hand from a place, within 45 degrees of `way`, which has a length of 1.
+pub fn hand_toward(place: Vec2, way: Vec2) -> Hand? {
+  var nearest: Hand? = none, least: F32 = 1e9
+  for hand, center in hand_places {
+    (ahead, aside) = (way.dot(center - place), way.cross(center - place).abs())
+    distance = ahead + 2.0 * aside
+    if ahead > aside and distance < least { (nearest, least) = (hand, distance) }
+  }
+
+  nearest
+}
+
 // The hand whose throw passes nearest to a place, unless that's further than `within`.
 pub fn throw_near(pattern: Pattern, place: Vec2, within: F32) -> Hand? {
   var nearest: Hand? = none, least = within

@@ -15,3 +15,18 @@ test "each hand is found where it's drawn" {
     expect hand_near(Grip.of(hand).center + vec2(0.03, -0.03)) == hand
   }
 }
+
+test "steps left, right, up and down lead from any hand to every other" (start: Hand) {
+  ways = [vec2(-1.0, 0.0), vec2(1.0, 0.0), vec2(0.0, -1.0), vec2(0.0, 1.0)]
+  var reached = Set.of([start]), waiting: List<Hand> = [start]
+  while waiting.pop() is some(hand) {
+    for way in ways {
+      next = hand_toward(Grip.of(hand).center, way) else continue
+      expect way.dot(Grip.of(next).center - Grip.of(hand).center) > 0.0
+      if not reached.has(next) { waiting.push(next) }
+      reached.add(next)
+    }
+  }
+
+  expect reached.size == hand_count
+}

@@ -23,6 +23,8 @@ fn place_of(event: PointerEvent) -> Vec2 { @lens.place_at(pixel(event.x, event.y
 
 pub fn resize(width: F64, height: F64) { @lens.resize(pixel(width, height)) }
 
+pub fn bring_into_view(place: Vec2) { @lens.bring_into_view(place) }
+
 // A finger is less exact than a mouse, so it picks up trails from further away.
 fn throw_under(event: PointerEvent) -> Hand? {
   pixels: F32 = if event.touch { 18.0 } else { 10.0 }

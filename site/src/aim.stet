@@ -1,0 +1,68 @@
+// Keys that stand in for the pointer. They go from hand to hand, lighting up each one's throw, or
+// carrying the throw that's held.
+import shading { Vec2, vec2 }
+import widgets/shortcuts { Command, Listener }
+import ./arc { Grip }
+import ./pattern { Hand }
+import ./picking
+import ./pointer
+import ./show
+
+pub table Move | label: Str          | keys: Str {
+  left         | "Hand to the left"  | "shift+left"
+  right        | "Hand to the right" | "shift+right"
+  up           | "Hand behind"       | "shift+up"
+  down         | "Hand in front"     | "shift+down"
+  grab         | "Grab or let go"    | "g"
+}
+
+pub const commands: List<Command<Move>> =
+  Move.all.map(move => Command { id: move, label: move.label, keys: move.keys })
+
+var listener = Listener()
+
+// A circuit is only followed for a while, so this is where the keys take up again.
+var last_hand: Hand = 0
+
+// Returns whether the key was one of these.
+pub fn press_key(event: KeyEvent) -> Bool {
+  move = @listener.press(event, commands) else return false
+  match move {
+    :left => step(vec2(-1.0, 0.0))
+    :right => step(vec2(1.0, 0.0))
+    :up => step(vec2(0.0, -1.0))
+    :down => step(vec2(0.0, 1.0))
+    :grab => if not event.repeat { grab_or_drop() }
+  }
+
+  true
+}
+
+fn step(way: Vec2) {
+  if show.world.drag is some(drag) {
+    place = Grip.of(picking.hand_toward(drag.place, way) else return).center
+    show.drag_to(place)
+    pointer.bring_into_view(place)
+    return
+  }
+
+  if show.world.followed() is some(hand) {
+    @last_hand = picking.hand_toward(Grip.of(hand).center, way) else hand
+  }
+
+  show.follow(@last_hand)
+  pointer.bring_into_view(Grip.of(@last_hand).center)
+}
+
+// A throw is picked up at its own catcher, so letting go at once changes nothing.
+fn grab_or_drop() {
+  if show.world.drag is not none {
+    show.drop()
+    return
+  }
+
+  @last_hand = show.world.followed() else @last_hand
+  place = Grip.of(show.world.pattern.throws[@last_hand].catcher).center
+  show.grab(@last_hand, place)
+  pointer.bring_into_view(place)
+}
