@@ -56,6 +56,14 @@ pub type World {
   claim every method except [learn, finish_lesson, drop, undo, redo, hand_over, step, practice] {
     @pattern == old @pattern
   }
+  // Nothing else can lose a step of the history.
+  claim every method except [learn, toggle_tour, drop, undo, redo] {
+    identical(@history, old @history)
+  }
+  // No lesson begins unless the viewer or the tour asks for one, or Undo or Redo brings one back.
+  claim every method except [learn, begin, undo, redo, hand_over] {
+    if old @lesson is none and old @tour is none { @lesson is none }
+  }
   // Once the tour has stopped, only its own button starts it again.
   claim every method except [toggle_tour] {
     if old @tour is none { @tour is none }
@@ -121,9 +129,15 @@ fn World.begin(edit self, act: Act) {
   @glow.set_mood(@circuits, figure?.mood else F32(@rng.float()))
 }
 
-// A tour that the viewer starts begins at once, and Undo brings back what they had.
+// A tour that the viewer starts has no rest before its first figure, and Undo brings back what they
+// had.
 pub fn World.toggle_tour(edit self) {
   claim (@tour is none) != (old @tour is none) and @pattern == old @pattern
+  claim if old @tour is none {
+    identical(@history, with_step(old @history, (old self).snapshot()))
+  } else {
+    identical(@history, old @history)
+  }
 
   if @tour.take() is none {
     @history.record(@snapshot())
