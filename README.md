@@ -30,7 +30,7 @@ At night, 330 jugglers stand in rings and keep 990 lit clubs in the air. Each ha
 **The world.** These hold whatever the viewer does, in any order ([world.stet](site/src/world.stet)).
 
 - Its circuits are those of its present pattern.
-- Each trail is easing toward its hand's present throw, and all the trails of a circuit toward one color ([glow.stet](site/src/glow.stet)). That they get there is only tested.
+- Each trail is easing toward its hand's present throw, and all the trails of a circuit toward one color ([glow.stet](site/src/glow.stet)). That they get there is only tested, and nothing promises that two circuits' colors differ.
 - A drag offers the swap that sends the held throw to the hand under the pointer, and refuses it just when the rules do. The offer is never out of date ([drag.stet](site/src/drag.stet)). Finding that hand and choosing the throw's height are only tested.
 - A drag is mirrored just when Mirror is on, even if that changes while it's held. The six copies are swapped in turn, and if any is refused they all are. Otherwise all six throws are made, and the only others that change are those that were due at their catchers ([kaleidoscope.stet](site/src/kaleidoscope.stet)).
 - A drop makes just the swap that was offered. An Undo straight after it takes it back, and a Redo makes it again. A refused drop puts the throw down, and leaves the pattern, its history and all else as they were.
@@ -50,10 +50,10 @@ The loom that weaves a figure isn't proved. Each figure is checked before it's t
 
 ### Only tested
 
-- The pointer, the wheel, the keys and the buttons ask for the right things.
+- The pointer, the wheel, the keys and the buttons ask for the right things, and the keys can reach every hand.
 - A dragged throw gets the height that's described below, and the green dots are on just the hands that can take it.
 - Longer runs of Undo and Redo, among drops, figures and the tour, agree with a plain model.
-- The tour's order and timing, and that no throw climbs out of sight on the way from one named figure to another.
+- The tour's order and timing, and that no throw takes more than 10 beats on the way from one named figure to another. One that high can leave the top of the picture for a while.
 - The picture shows the trails, clubs, jugglers, guides and scenery where they belong, and a circuit lights up when it's followed.
 - The captions and the count of circuits match the pattern. A swap that's called a join leaves one circuit fewer, and a split one more.
 
@@ -64,11 +64,18 @@ The pictures were checked on a software GPU only, so the frame rate on a real on
 - A juggler's hands take turns, and the pattern repeats every two beats. So each hand has one throw, and one throw is due in it.
 - A throw takes at least one beat. Its count includes the moment that the catcher carries the club.
 - A dragged throw keeps about its height, and goes higher if it has far to go. If the other club can't spare the time, or with Mirror on if any of the six swaps would be refused, it's flattened, but never to more than five paces a beat unless you lower it yourself.
-- A swap changes the whole pattern at once. Clubs that are in the air swing over to their new paths.
-- Mirror's six copies can run into each other, so that one already has its catcher before its turn comes. The drag is then allowed if that throw has the right height too, and refused if it doesn't.
+- A swap changes the whole pattern at once. Trails swing over to their new hands, and take their clubs with them. But the timing changes at once, so if a throw's beats change, its clubs jump along it, and one may move to the other throw.
+- Mirror's six copies can run into each other, so that one already has its catcher before its turn comes. The drag is then allowed if that throw has the right height too, and refused if it doesn't. They're swapped in turn from the one that's held, so in an uneven pattern it can, rarely, matter which of the six that is.
 - A figure that's chosen during a pause appears at once. Choosing a figure puts back any throw that's held.
-- Two circuits can come out in similar colors. Pointing at one tells them apart.
-- The tour stops as soon as you change the pattern or choose a figure. Undo goes back 200 steps, and nothing is kept after a reload.
+- The tour stops as soon as you change the pattern or choose a figure. Undo goes back 200 steps, and leaves the colors turned as they are.
+- A key that's held down acts once, unless it undoes, redoes or moves something.
+
+## Questions for the owner
+
+- **Should a pattern outlast a reload?** Today nothing is kept, and there's no warning. It could be saved in the browser, though the page would then open on it and not on the tour.
+- **Should the two halves of a split always differ in color?** A circuit's color comes from its own shape alone, so a pattern looks the same however it was reached. Of the splits of the named figures' circuits, about 1 in 17 gives two much alike, and 1 in 150 two that look the same. Pointing at one tells them apart. Choosing colors against their neighbors would make them depend on the order of the edits.
+- **Should clubs glide when a swap changes their timing?** Today they jump, since they're read off the pattern. Gliding would need each to keep a place of its own.
+- **Should a finger be able to change a throw's height?** Today it gets the one that's offered. That would take two buttons, or a second finger, which now cancels the drag.
 
 ## The code
 
@@ -80,6 +87,6 @@ It's all in site/src.
 | Figures | field, route, motifs, figures and invention design them, loom makes them jugglable, and lesson teaches them, with its lemmas in proofs/lesson |
 | Play | world, tour, drag, kaleidoscope, picking, lens |
 | Drawing | scene draws meadow, sky, jugglers, trails, clubs and guides, and film develops the lights. They share stage, arc, glow, palette and shapes |
-| The page | app, show, pointer, tools, controls, captions, help |
+| The page | app, show, pointer, aim, tools, controls, captions, help |
 
 The page uses Stet's look, icons, dialog, toasts, tooltips and shortcuts, with extra/gestures and extra/undo. It leaves extra/zoomable, which enlarges markup and takes every drag as a pan. Here the canvas is redrawn at each zoom, and a drag may be a throw.

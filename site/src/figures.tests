@@ -13,7 +13,7 @@ fn learn(edit pattern: Pattern, routes: [Route]) {
   expect pattern.throws == lesson.goal
 }
 
-test "each figure can be learned from each other, with no throw going out of sight on the way" {
+test "each figure can be learned from each other, with no throw of over 10 beats on the way" {
   var pattern = Pattern.cascade()
   learn(edit pattern, each(Figure.all).routes())
   learn(edit pattern, each(Figure.all).routes())
