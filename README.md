@@ -70,12 +70,18 @@ The pictures were checked on a software GPU only, so the frame rate on a real on
 - The tour stops as soon as you change the pattern or choose a figure. Undo goes back 200 steps, and leaves the colors turned as they are.
 - A key that's held down acts once, unless it undoes, redoes or moves something.
 
-## Questions for the owner
+## What the owner decided
 
-- **Should a pattern outlast a reload?** Today nothing is kept, and there's no warning. It could be saved in the browser, though the page would then open on it and not on the tour.
-- **Should the two halves of a split always differ in color?** A circuit's color comes from its own shape alone, so a pattern looks the same however it was reached. Of the splits of the named figures' circuits, about 1 in 17 gives two much alike, and 1 in 150 two that look the same. Pointing at one tells them apart. Choosing colors against their neighbors would make them depend on the order of the edits.
-- **Should clubs glide when a swap changes their timing?** Today they jump, since they're read off the pattern. Gliding would need each to keep a place of its own.
-- **Should a finger be able to change a throw's height?** Today it gets the one that's offered. That would take two buttons, or a second finger, which now cancels the drag.
+- **A pattern outlasts a reload.** After each allowed drop, choice of figure, Invent, Undo or Redo, the browser keeps the resulting pattern, with its name if it has one. A figure that's still being learned is kept as it will be when finished.
+  - The tour never changes what's kept, nor does a held or refused throw. With two tabs, the latest change wins.
+  - The page opens directly on what's kept, with the tour off and nothing to undo. With nothing kept, it opens on Pavilions, touring.
+  - If what's kept can't be read, can't be juggled or doesn't have 990 clubs, the page opens as if nothing were kept, and says that the pattern couldn't be restored.
+  - If the browser won't keep a pattern, the page says so once a visit, and play goes on.
+- **The two halves of a split never settle on like colors.** When a drop, or its Redo, leaves one circuit's hands as exactly two circuits, they're at least an eighth of the color wheel apart. So colors can depend on the order of edits. Circuits that a drop doesn't touch keep their colors, and a chosen figure always has its own.
+- **A finger can change a throw's height.** While it holds one, Higher and Lower are shown, and another finger's tap on them does what ↑ and ↓ do. A second finger anywhere else on the field puts the throw back.
+- **Zooming out goes on until the top of the highest trail is in the window,** along with the field. If every trail fits already, it stops at the opening view, which 0 returns to.
+- **The tour skips a stop** whose figure the field is already juggling.
+- **These stay as they are.** Clubs may jump when a swap changes their timing. Mirror swaps in turn from the held throw. A figure that's chosen in a pause appears at once, and Undo resumes an unfinished one. The loom is checked as it runs.
 
 ## The code
 
