@@ -1,4 +1,6 @@
+import shading { Rgb }
 import ./arc { Grip }
+import ./palette { gap_between, is_same_ink }
 
 fn run_for(edit world: World, seconds: Int) {
   for _ in 0..seconds * 4 { world.step(0.25) }
@@ -206,6 +208,36 @@ test "a figure that has been learned comes to look as it would if the field had 
     difference = trail.color - fresh[hand].color
     expect difference.r.abs() + difference.g.abs() + difference.b.abs() < 0.001
   }
+}
+
+// Each hand's color, once no circuit is lit and nothing is easing any more.
+fn settled_colors(edit world: World) -> List<Rgb> {
+  for _ in 0..8 { world.step(2.0) }
+  world.glow.trails().map(trail => trail.color)
+}
+
+test "the halves of a split settle an eighth of the wheel apart, and again after Undo and Redo" {
+  (figure, thrower, catcher, beats, circuit_count, sizes) =
+    each((Figure.crown, 210, 530, 6, 253, [4, 8]), (:whirlpool, 211, 69, 2, 329, [2, 10]))
+  var world = World.new(figure)
+  (before, whole) = (world.glow.trails(), copy world.circuits.through(thrower))
+  hold(edit world, thrower, catcher)
+  other = world.pattern.feeders[catcher]
+  expect world.drop() is :allowed(wanted, _) and wanted.beats == beats
+  expect world.circuits.loops.size == circuit_count
+  expect [thrower, other].map(hand => world.circuits.through(hand).size).sorted() == sizes
+
+  colors = settled_colors(edit world)
+  expect gap_between(colors[thrower], colors[other]) >= 0.125
+  for hand, color in colors {
+    expect whole.has(hand) or is_same_ink(color, before[hand].color)
+  }
+
+  world.undo()
+  _ = settled_colors(edit world)
+  world.redo()
+  redone = settled_colors(edit world)
+  expect gap_between(redone[thrower], redone[other]) >= 0.125
 }
 
 test "Undo goes back 200 steps" {
