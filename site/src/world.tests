@@ -240,6 +240,58 @@ test "the halves of a split settle an eighth of the wheel apart, and again after
   expect gap_between(redone[thrower], redone[other]) >= 0.125
 }
 
+// A hand of each half, for every circuit whose hands have become exactly two circuits.
+fn halves_of(before: Circuits, after: Circuits) -> List<(Hand, Hand)> {
+  before.loops.filter_map(whole => {
+    [a, b] = after.loops.filter(hands => hands.any(hand => whole.has(hand)))[..] else return none
+    if a.size + b.size == whole.size { some((a[0], b[0])) } else { none }
+  })
+}
+
+fn expect_apart(edit world: World, halves: [(Hand, Hand)]) {
+  colors = settled_colors(edit world)
+  for (a, b) in halves { expect gap_between(colors[a], colors[b]) >= 0.125 }
+}
+
+// Each drop is on a hand of the throw's own circuit, so most are splits.
+test "no split settles on like colors, whatever comes after it, and no other circuit changes" (
+  figure: Figure,
+  seed: u32,
+  is_mirrored: Bool,
+) {
+  set_time_limit(2m)
+  var world = World.new(figure), rng = random.new(seed)
+  for _ in 0..3 {
+    (before, colors) = (copy world, settled_colors(edit world))
+    thrower = Hand(rng.below(660))
+    whole = before.circuits.through(thrower)
+    hold(edit world, thrower, whole[rng.below(whole.size)], is_mirrored)
+    if world.drop() is not :allowed(_, _) { continue }
+    halves = halves_of(before.circuits, world.circuits)
+    expect is_mirrored or halves.size == 1
+    expect_apart(edit world, halves)
+
+    dropped = world.glow.trails()
+    for hands in before.circuits.loops {
+      if hands.any(hand => world.pattern.throws[hand] != before.pattern.throws[hand]) { continue }
+      expect hands.all(hand => is_same_ink(dropped[hand].color, colors[hand]))
+    }
+
+    world.undo()
+    world.redo()
+    expect_apart(edit world, halves)
+
+    hold(edit world, thrower, (thrower + 2) % 660)
+    if world.drop() is :allowed(_, _) { world.undo() }
+    expect_apart(edit world, halves)
+
+    world.learn(:invented)
+    run_for(edit world, 1)
+    world.undo()
+    expect_apart(edit world, halves)
+  }
+}
+
 test "Undo goes back 200 steps" {
   var world = World.new(:solo)
   for juggler in 0..200 {
