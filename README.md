@@ -30,7 +30,8 @@ At night, 330 jugglers stand in rings and keep 990 lit clubs in the air. Each ha
 **The world.** These hold whatever the viewer does, in any order ([world.stet](site/src/world.stet)).
 
 - Its circuits are those of its present pattern.
-- Each trail is easing toward its hand's present throw, and all the trails of a circuit toward one color ([glow.stet](site/src/glow.stet)). That they get there is only tested, and nothing promises that two circuits' colors differ.
+- Each trail is easing toward its hand's present throw, and all the trails of a circuit toward one color ([glow.stet](site/src/glow.stet)). That they get there is only tested.
+- When a drop leaves one circuit's hands as exactly two circuits, their hues are at least an eighth of the wheel apart ([hues.stet](site/src/hues.stet)), and an Undo and a Redo straight after it bring back the same hues. It's only tested that a hue is drawn in its color, that the halves stay apart after that, and that other circuits keep their colors.
 - A drag offers the swap that sends the held throw to the hand under the pointer, and refuses it just when the rules do. The offer is never out of date ([drag.stet](site/src/drag.stet)). Finding that hand and choosing the throw's height are only tested.
 - A drag is mirrored just when Mirror is on, even if that changes while it's held. The six copies are swapped in turn, and if any is refused they all are. Otherwise all six throws are made, and the only others that change are those that were due at their catchers ([kaleidoscope.stet](site/src/kaleidoscope.stet)).
 - A drop makes just the swap that was offered. An Undo straight after it takes it back, and a Redo makes it again. A refused drop puts the throw down, and leaves the pattern, its history and all else as they were.
@@ -67,7 +68,8 @@ The pictures were checked on a software GPU only, so the frame rate on a real on
 - A swap changes the whole pattern at once. Trails swing over to their new hands, and take their clubs with them. But the timing changes at once, so if a throw's beats change, its clubs jump along it, and one may move to the other throw.
 - Mirror's six copies can run into each other, so that one already has its catcher before its turn comes. The drag is then allowed if that throw has the right height too, and refused if it doesn't. They're swapped in turn from the one that's held, so in an uneven pattern it can, rarely, matter which of the six that is.
 - A figure that's chosen during a pause appears at once. Choosing a figure puts back any throw that's held.
-- The tour stops as soon as you change the pattern or choose a figure. Undo goes back 200 steps, and leaves the colors turned as they are.
+- The tour stops as soon as you change the pattern or choose a figure. Undo goes back 200 steps, and gives each circuit back its place on the color wheel, but leaves the wheel turned as it is.
+- If a split's halves would be within a third of the wheel, one moves to the far side of it. An eighth would be too little among the oranges and reds. They stay so until one of them loses or gains a hand, or a figure has been learned.
 - A key that's held down acts once, unless it undoes, redoes or moves something.
 
 ## What the owner decided
@@ -92,7 +94,7 @@ It's all in site/src.
 | The rules | pattern, circuits |
 | Figures | field, route, motifs, figures and invention design them, loom makes them jugglable, and lesson teaches them, with its lemmas in proofs/lesson |
 | Play | world, tour, drag, kaleidoscope, picking, lens |
-| Drawing | scene draws meadow, sky, jugglers, trails, clubs and guides, and film develops the lights. They share stage, arc, glow, palette and shapes |
+| Drawing | scene draws meadow, sky, jugglers, trails, clubs and guides, and film develops the lights. They share stage, arc, glow, hues, palette and shapes |
 | The page | app, show, pointer, aim, tools, controls, captions, help |
 
 The page uses Stet's look, icons, dialog, toasts, tooltips and shortcuts, with extra/gestures and extra/undo. It leaves extra/zoomable, which enlarges markup and takes every drag as a pan. Here the canvas is redrawn at each zoom, and a drag may be a throw.

@@ -50,7 +50,10 @@ test "a throw leaves a trail in its circuit's color" {
   opening = World.new(:pavilions)
   path = Arc.of(opening.pattern.throws[front_hand])
   seen = color_at(tab, path.at(path.air_beats() / 2.0))
-  ink = palette.color_of(opening.circuits.through(front_hand), Figure.pavilions.mood)
+  ink = palette.color_of(
+    palette.hue_of(opening.circuits.through(front_hand)),
+    Figure.pavilions.mood,
+  )
   expect ink.b > 2.0 * ink.r and seen.b > 120 and seen.b > seen.r + 30
   expect color_at(tab, vec2(-10.0, 7.0)).b < 50
 }

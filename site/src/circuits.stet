@@ -39,11 +39,15 @@ spec fn Circuits.is_sound(self, pattern: Pattern) -> Bool {
     and (every hand in 0..hand_count { @numbers[pattern.throws[hand].catcher] == @numbers[hand] })
 }
 
+// Each hand is in exactly one of the loops.
+pub spec fn Circuits.part_the_hands(self) -> Bool {
+  (every hand in 0..hand_count { @lists(hand) }) and @has_no_repeats()
+}
+
 // The loops are closed, follow the pattern's throws, and have each hand exactly once.
 pub spec fn Circuits.are_those_of(self, pattern: Pattern) -> Bool {
   (every hands in @loops { is_circuit(pattern, hands) })
-    and (every hand in 0..hand_count { @lists(hand) })
-    and @has_no_repeats()
+    and @part_the_hands()
     and (every hand in 0..hand_count { @numbers[pattern.throws[hand].catcher] == @numbers[hand] })
 }
 

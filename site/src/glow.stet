@@ -1,21 +1,22 @@
 // How the trails catch up with a pattern that has changed. A redirected throw swings over to its
 // new hand and leaves an afterimage, and a new color runs along a circuit from where it was
 // changed.
-import shading { Rgb, exp, gray, mix, saturate }
+import shading { exp, gray, mix, saturate }
 import ./arc { Arc }
 import ./circuits { Circuits }
 import ./field
+import ./hues { Hues }
 import ./palette
 import ./pattern { Hand, Pattern, Throw, hand_count }
 import ./trails { Trail }
 
 const afterimage_seconds: F32 = 1.6
 
-// One hand's trail, and what it's easing toward. It keeps its old color for `wait` more seconds.
+// One hand's trail, and the arc that it's easing toward. It keeps its old color for `wait` more
+// seconds.
 type Strand {
   throw: Throw,
   arc: Arc,
-  color: Rgb,
   shown: Trail,
   wait: F32 = 0.0,
   flash: F32 = 0.0,
@@ -24,70 +25,53 @@ type Strand {
 
 type Afterimage { trail: Trail, seconds_left: F32 = afterimage_seconds }
 
-pub type Glow { strands: List<Strand>, mood: F32, afterimages: List<Afterimage> = [] }
-  where strands.size == hand_count
+pub type Glow {
+  pub readonly hues: Hues,
+  strands: List<Strand>,
+  mood: F32,
+  afterimages: List<Afterimage> = [],
+} where strands.size == hand_count
   // Each trail is easing toward its own throw's arc.
   claim every strand in @strands { identical(strand.arc, Arc.of(strand.throw)) }
-  // It's easing toward the same color as the next on its circuit, so a circuit has only one.
-  claim every strand in @strands {
-    identical(strand.color, @strands[strand.throw.catcher].color)
-  }
 
-// The trails are those of this pattern's throws.
+// The trails are those of this pattern's throws, and a circuit's are easing toward one color.
 pub spec fn Glow.shows(self, pattern: Pattern) -> Bool {
-  every hand, strand in @strands { strand.throw == pattern.throws[hand] }
+  @hues.suit(pattern) and every hand, strand in @strands { strand.throw == pattern.throws[hand] }
 }
 
-spec fn Glow.has_throws_of(self, other: Glow) -> Bool {
-  every hand, strand in @strands { strand.throw == other.strands[hand].throw }
+spec fn Glow.has_goals_of(self, other: Glow) -> Bool {
+  @hues == other.hues
+    and every hand, strand in @strands { strand.throw == other.strands[hand].throw }
 }
 
-pub fn Glow.new(pattern: Pattern, circuits: Circuits, mood: F32 = 0.0) -> Glow {
-  proved require circuits.are_those_of(pattern)
-  claim result.shows(pattern)
+pub fn Glow.new(pattern: Pattern, hues: Hues, mood: F32 = 0.0) -> Glow {
+  proved require hues.suit(pattern)
+  claim result.shows(pattern) and result.hues == hues
 
-  colors = circuits.loops.map(hands => palette.color_of(hands, mood))
   Glow {
+    hues,
     strands: pattern.throws.map(throw => {
-      color = colors[circuits.numbers[throw.thrower]]
-      Strand { throw, arc: Arc.of(throw), color, shown: Trail.of(throw, color) }
+      color = palette.color_of(hues.by_hand[throw.thrower], mood)
+      Strand { throw, arc: Arc.of(throw), shown: Trail.of(throw, color) }
     }),
     mood,
   }
 }
 
 // The new colors spread from the middle of the field to its rim.
-pub fn Glow.set_mood(edit self, circuits: Circuits, mood: F32) {
-  proved require every hand, strand in @strands {
-    circuits.numbers[strand.throw.catcher] == circuits.numbers[hand]
-  }
-
-  claim @has_throws_of(old self)
+pub fn Glow.set_mood(edit self, mood: F32) {
+  claim @has_goals_of(old self)
 
   @mood = mood
-  colors = circuits.loops.map(hands => palette.color_of(hands, mood))
-  for hand, edit strand in @strands {
-    strand.color = colors[circuits.numbers[hand]]
-    strand.wait = field.spot_of(hand).length() * 0.3
-  }
+  for hand, edit strand in @strands { strand.wait = field.spot_of(hand).length() * 0.3 }
 }
 
-pub fn Glow.follow(edit self, pattern: Pattern, circuits: Circuits) {
-  proved require circuits.are_those_of(pattern)
-  claim @shows(pattern)
+pub fn Glow.follow(edit self, pattern: Pattern, circuits: Circuits, take hues: Hues) {
+  proved require hues.suit(pattern)
+  claim @shows(pattern) and identical(@hues, hues)
 
-  for number, hands in circuits.loops {
-    invariant every hand, strand in @strands {
-      if circuits.numbers[hand] < number {
-        identical(strand.color, @strands[pattern.throws[hand].catcher].color)
-      } else {
-        identical(strand.color, (old @strands)[hand].color)
-      }
-    }
-
-    recolor(edit @strands, pattern, hands, @mood)
-  }
-
+  @hues = hues
+  for hands in circuits.loops { stagger(edit @strands, pattern, hands) }
   for hand, edit strand in @strands {
     throw = pattern.throws[hand]
     if throw == strand.throw { continue }
@@ -97,50 +81,31 @@ pub fn Glow.follow(edit self, pattern: Pattern, circuits: Circuits) {
 }
 
 // However long a circuit is, its new color gets round it in two seconds.
-fn recolor(edit strands: [Strand], pattern: Pattern, hands: [Hand], mood: F32) {
+fn stagger(edit strands: [Strand], pattern: Pattern, hands: [Hand]) {
   require strands.size == hand_count
-  spec is_changed = any hand in hands { pattern.throws[hand] != (old strands)[hand].throw }
   claim every hand, strand in strands {
-    before = (old strands)[hand]
-    strand.throw == before.throw
-      and identical(strand.arc, before.arc)
-      and if is_changed and hands.has(hand) {
-        identical(strand.color, palette.color_of(hands, mood))
-      } else {
-        identical(strand.color, before.color)
-      }
+    strand.throw == (old strands)[hand].throw and identical(strand.arc, (old strands)[hand].arc)
   }
 
   first = hands.find_where(hand => pattern.throws[hand] != strands[hand].throw) else return
-  color = palette.color_of(hands, mood)
   seconds_per_hand = min(0.1, 2.0 / F32(hands.size))
   for k in 0..hands.size {
-    invariant every place, hand in hands {
-      if first <= place < first + k or place < first + k - hands.size {
-        identical(strands[hand].color, color)
-      }
-    }
-
-    invariant every hand, strand in strands {
-      hands.has(hand) or identical(strand.color, (old strands)[hand].color)
-    }
-
     edit strand = strands[hands[(first + k) % hands.size]]
-    strand.color = color
     if strand.wait <= 0.0 { strand.wait = F32(k) * seconds_per_hand }
   }
 }
 
 pub fn Glow.step(edit self, seconds: F32) {
-  claim @has_throws_of(old self)
+  claim @has_goals_of(old self)
 
   (swing, tint, fade) = (eased(seconds, 7.0), eased(seconds, 5.0), eased(seconds, 2.5))
-  for edit strand in @strands {
+  for hand, edit strand in @strands {
     strand.shown.arc.swing_toward(strand.arc, swing)
     strand.wait = max(strand.wait - seconds, 0.0)
     strand.flash -= strand.flash * fade
     if strand.wait == 0.0 {
-      strand.shown.color = strand.shown.color.mix(strand.color, tint)
+      strand.shown.color =
+        strand.shown.color.mix(palette.color_of(@hues.by_hand[hand], @mood), tint)
     }
   }
 
@@ -152,7 +117,7 @@ pub fn Glow.step(edit self, seconds: F32) {
 // others. Throws to oneself step back once anyone is passing, and a few passes get more light each
 // than a field full of them.
 pub fn Glow.emphasize(edit self, circuits: Circuits, followed: Hand?, seconds: F32) {
-  claim @has_throws_of(old self)
+  claim @has_goals_of(old self)
 
   part = eased(seconds, if followed is none { 2.5 } else { 9.0 })
   passes = F32(@strands.count(strand => strand.throw.is_pass()))

@@ -1,10 +1,12 @@
 import ./pattern { hand_count, one_circuit, shuffled }
 
+fn own_hues(pattern: Pattern) -> Hues { Hues.of(Circuits.of(pattern)) }
+
 test "after a swap, the trails settle to just what a fresh field would show" {
   var pattern = Pattern.cascade()
-  var glow = Glow.new(pattern, Circuits.of(pattern))
+  var glow = Glow.new(pattern, own_hues(pattern))
   pattern.swap(Throw { thrower: 0, catcher: 41, beats: 5 })
-  glow.follow(pattern, Circuits.of(pattern))
+  glow.follow(pattern, Circuits.of(pattern), own_hues(pattern))
   expect glow.trails().size == hand_count + 2
 
   for _ in 0..60 { glow.step(0.1) }
@@ -12,7 +14,7 @@ test "after a swap, the trails settle to just what a fresh field would show" {
 }
 
 fn expect_as_fresh(glow: Glow, pattern: Pattern, mood: F32) {
-  (settled, fresh) = (glow.trails(), Glow.new(pattern, Circuits.of(pattern), mood).trails())
+  (settled, fresh) = (glow.trails(), Glow.new(pattern, own_hues(pattern), mood).trails())
   expect settled.size == hand_count
   for hand, trail in settled {
     expect (trail.arc.at(0.3) - fresh[hand].arc.at(0.3)).length() < 0.001
@@ -25,10 +27,10 @@ fn expect_as_fresh(glow: Glow, pattern: Pattern, mood: F32) {
 
 test "a new color gets all the way round both halves of a long circuit that's split" {
   var pattern = one_circuit()
-  var glow = Glow.new(pattern, Circuits.of(pattern))
+  var glow = Glow.new(pattern, own_hues(pattern))
   pattern.swap(Throw { thrower: 200, catcher: each(3, 301, 659), beats: 3 })
   expect Circuits.of(pattern).loops.size == 2
-  glow.follow(pattern, Circuits.of(pattern))
+  glow.follow(pattern, Circuits.of(pattern), own_hues(pattern))
   for _ in 0..60 { glow.step(0.1) }
   expect_as_fresh(glow, pattern, 0.0)
 }
@@ -38,14 +40,14 @@ test "changes that come before the last has spread settle too" (
   swaps: List<(Hand, Hand)>,
 ) {
   var pattern = shuffled(seed)
-  var glow = Glow.new(pattern, Circuits.of(pattern))
-  glow.set_mood(Circuits.of(pattern), 0.4)
+  var glow = Glow.new(pattern, own_hues(pattern))
+  glow.set_mood(0.4)
   for (thrower, catcher) in swaps {
     _ = pattern.swap(Throw { thrower, catcher, beats: 2 - (thrower + catcher) % 2 }) catch _ {
       continue
     }
 
-    glow.follow(pattern, Circuits.of(pattern))
+    glow.follow(pattern, Circuits.of(pattern), own_hues(pattern))
     glow.step(0.1)
   }
 
@@ -56,16 +58,16 @@ test "changes that come before the last has spread settle too" (
 test "the hands of a circuit share a color, which those of other circuits don't have" {
   var pattern = Pattern.cascade()
   pattern.swap(Throw { thrower: 0, catcher: 41, beats: 5 })
-  colors = Glow.new(pattern, Circuits.of(pattern)).trails().map(trail => trail.color)
+  colors = Glow.new(pattern, own_hues(pattern)).trails().map(trail => trail.color)
   expect List.filled_by(hand_count, hand => hand).filter(hand => colors[hand] == colors[0])
     == [0, 1, 40, 41]
 }
 
 test "a new mood reaches the middle of the field before its rim" {
   pattern = Pattern.cascade()
-  var glow = Glow.new(pattern, Circuits.of(pattern))
+  var glow = Glow.new(pattern, own_hues(pattern))
   before = glow.trails()
-  glow.set_mood(Circuits.of(pattern), 0.5)
+  glow.set_mood(0.5)
   for _ in 0..10 { glow.step(0.1) }
   expect glow.trails()[0].color != before[0].color and glow.trails()[210].color == before[210].color
 }
@@ -73,7 +75,7 @@ test "a new mood reaches the middle of the field before its rim" {
 test "following a throw brightens the whole of its circuit, and dims every other" {
   pattern = shuffled(1)
   circuits = Circuits.of(pattern)
-  var glow = Glow.new(pattern, circuits)
+  var glow = Glow.new(pattern, own_hues(pattern))
   before = glow.trails()
   followed = each(circuits.loops)[0]
   glow.emphasize(circuits, followed, 5.0)

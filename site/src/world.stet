@@ -6,6 +6,7 @@ import ./circuits { Circuits }
 import ./drag { Drag, Prospect }
 import ./figures { Figure }
 import ./glow { Glow }
+import ./hues { Hues }
 import ./invention
 import ./lesson { Lesson }
 import ./loom
@@ -69,15 +70,17 @@ pub type World {
     if old @tour is none { @tour is none }
   }
 
-// One step of the history. It has the lesson too, or Undo could leave a figure half learned.
-pub type Snapshot { pattern: Pattern, figure: Figure? = none, lesson: Lesson? = none }
+// One step of the history. It has the lesson too, or Undo could leave a figure half learned, and
+// the hues, or it could bring back a split whose halves look alike.
+pub type Snapshot { pattern: Pattern, hues: Hues, figure: Figure? = none, lesson: Lesson? = none }
+  claim @hues.suit(@pattern)
   claim if @lesson is some(lesson) { lesson.is_on_track(@pattern) }
   claim if @figure is some(figure) {
     aim_of(@pattern, @lesson) == loom.weave(figure.routes()).goal
   }
 
 fn World.snapshot(self) -> Snapshot {
-  Snapshot { pattern: @pattern, figure: @figure, lesson: @lesson }
+  Snapshot { pattern: @pattern, hues: @glow.hues, figure: @figure, lesson: @lesson }
 }
 
 // The throws that the field will be making once any lesson is over.
@@ -91,7 +94,7 @@ pub fn World.new(figure: Figure, seed: Int = 0) -> World {
   var pattern = Pattern.cascade(), opening = loom.weave(figure.routes())
   opening.finish(edit pattern)
   circuits = Circuits.of(pattern)
-  var glow = Glow.new(pattern, circuits, mood: figure.mood)
+  var glow = Glow.new(pattern, Hues.of(circuits), mood: figure.mood)
   glow.emphasize(circuits, none, 60.0)
   World { pattern, circuits, glow, figure, rng: random.new(seed) }
 }
@@ -116,7 +119,7 @@ fn World.finish_lesson(edit self) {
 
   if edit @lesson is some(lesson) { lesson.finish(edit @pattern) }
   @lesson = none
-  retrace(@pattern, edit @circuits, edit @glow)
+  retrace(@pattern, edit @circuits, edit @glow, true)
 }
 
 fn World.begin(edit self, act: Act) {
@@ -126,7 +129,7 @@ fn World.begin(edit self, act: Act) {
   }
 
   (@figure, @lesson) = (figure, loom.weave(routes))
-  @glow.set_mood(@circuits, figure?.mood else F32(@rng.float()))
+  @glow.set_mood(figure?.mood else F32(@rng.float()))
 }
 
 // A tour that the viewer starts has no rest before its first figure, and Undo brings back what they
@@ -192,11 +195,20 @@ pub fn World.drop(edit self) -> Prospect {
     else => identical(self, World { ..old self, drag: none })
   }
 
+  claim every a: Hand {
+    every b: Hand {
+      if hues.are_halves(old @circuits, @circuits, a, b) { @glow.hues.tell_apart(a, b) }
+    }
+  }
+
   drag = @drag.take() else return :nothing
   if drag.prospect is :allowed(wanted, outcome) {
     @history.record(@snapshot())
     @follow(wanted.thrower)
-    @hand_over(Snapshot { pattern: outcome })
+    @hand_over(Snapshot {
+      pattern: outcome,
+      hues: @glow.hues.after_drop(@circuits, Circuits.of(outcome)),
+    })
   }
 
   drag.prospect
@@ -225,9 +237,10 @@ pub fn World.redo(edit self) {
 // The viewer has changed the pattern, so it's theirs now. The tour would undo their change, and a
 // drag would be out of date.
 fn World.hand_over(edit self, take snapshot: Snapshot) {
-  Snapshot { pattern, figure, lesson } = take snapshot
+  Snapshot { pattern, hues, figure, lesson } = take snapshot
   (@pattern, @figure, @lesson, @tour, @drag) = (pattern, figure, lesson, none, none)
-  retrace(@pattern, edit @circuits, edit @glow)
+  @circuits = Circuits.of(@pattern)
+  @glow.follow(@pattern, @circuits, hues)
 }
 
 // Neither a lesson nor the tour is going on.
@@ -280,28 +293,32 @@ fn World.practice(edit self, seconds: F64) {
     }
 
     if lesson.is_over() { @lesson = none }
-    retrace(@pattern, edit @circuits, edit @glow)
+    retrace(@pattern, edit @circuits, edit @glow, @lesson is none)
   }
 }
 
-// World's claim needs this after every change to the pattern.
-fn retrace(pattern: Pattern, edit circuits: Circuits, edit glow: Glow) {
-  circuits = Circuits.of(pattern)
-  glow.follow(pattern, circuits)
+// World's claim needs this after a lesson has changed the pattern. Once a figure has been learned,
+// its colors are its own, whatever came before it.
+fn retrace(pattern: Pattern, edit circuits: Circuits, edit glow: Glow, is_learned: Bool) {
+  before = replace(edit circuits, Circuits.of(pattern))
+  hues = if is_learned { Hues.of(circuits) } else { glow.hues.carried_over(before, circuits) }
+  glow.follow(pattern, circuits, hues)
 }
 
 // Nothing calls the rest of this file, which is here for its claims.
 
-// Undo takes back just the swap that was dropped, and Redo makes it again, to stay.
+// Undo takes back just the swap that was dropped, and Redo makes it again, to stay, in the same
+// hues.
 pub fn drop_can_be_undone(take world: World) -> Bool {
   claim result
 
   before = copy world
   :allowed(_, outcome) = world.drop() else return true
+  dropped = copy world.glow.hues
   world.undo()
   if not world.has_figure_of(before) { return false }
   world.redo()
-  world.pattern == outcome and world.lesson is none
+  world.pattern == outcome and world.glow.hues == dropped and world.lesson is none
 }
 
 // Undo brings back a figure that was replaced, even one that was still being learned.
@@ -325,7 +342,11 @@ pub fn undo_can_be_redone(take world: World) -> Bool {
   world.has_figure_of(before)
 }
 
-// The two are juggling the same pattern, and will end on the same one, by the same name.
+// The two are juggling the same pattern in the same hues, and will end on the same one, by the same
+// name.
 fn World.has_figure_of(self, other: World) -> Bool {
-  @pattern == other.pattern and @lesson == other.lesson and @figure == other.figure
+  @pattern == other.pattern
+    and @glow.hues == other.glow.hues
+    and @lesson == other.lesson
+    and @figure == other.figure
 }

@@ -261,6 +261,9 @@ test "no split settles on like colors, whatever comes after it, and no other cir
 ) {
   set_time_limit(2m)
   var world = World.new(figure), rng = random.new(seed)
+
+  // The tour would move on while the colors settle.
+  world.toggle_tour()
   for _ in 0..3 {
     (before, colors) = (copy world, settled_colors(edit world))
     thrower = Hand(rng.below(660))
@@ -290,6 +293,35 @@ test "no split settles on like colors, whatever comes after it, and no other cir
     world.undo()
     expect_apart(edit world, halves)
   }
+}
+
+test "a split stays apart while a lesson hasn't reached it" {
+  var world = World.new(:crown)
+  other = world.pattern.feeders[530]
+  hold(edit world, 210, 530)
+  _ = world.drop()
+  before = copy world.circuits
+  world.learn(:named(:fountain))
+  world.step(0.25)
+  world.is_paused = true
+  expect world.circuits != before and world.circuits.through(210) == before.through(210)
+  expect_apart(edit world, [(210, other)])
+}
+
+// The first drag joins two of Solo's circuits, and the second parts them again.
+test "a chosen figure has its own colors, even on circuits that a split has set off" {
+  var world = World.new(:solo)
+  for catcher in [213, 211] {
+    hold(edit world, 210, catcher)
+    _ = world.drop()
+  }
+
+  fresh = World.new(:solo)
+  expect world.pattern == fresh.pattern and world.glow.hues != fresh.glow.hues
+  world.is_paused = each(false, true)
+  world.learn(:named(:solo))
+  (colors, own) = (settled_colors(edit world), fresh.glow.trails())
+  for hand, color in colors { expect is_same_ink(color, own[hand].color) }
 }
 
 test "Undo goes back 200 steps" {
