@@ -4,7 +4,8 @@ import ./arc { Arc, Grip }
 import ./field
 import ./figures { Figure }
 import ./palette
-import ./pattern { Throw }
+import ./pattern { Hand, Pattern, Throw }
+import ./picking
 import ./tools { Tool }
 import ./world { World }
 
@@ -441,6 +442,86 @@ test "holding Undo's key goes on undoing" {
   tab.key_down("ctrl")
   hold_key(tab, "z", 1)
   expect tab.texts(css("[aria-label=Figures] [aria-pressed=true]")) == ["Crown"]
+}
+
+// The ticket's windows, and where a place in the picture is in each before any zoom.
+table Screen | width: Int | height: Int | pixels_per_pace: F32 {
+  desk       | 1280       | 800         | 48.0
+  phone      | 360        | 740         | 25.882
+}
+
+fn Screen.pixel_of(self, place: Vec2) -> (F64, F64) {
+  pixel = vec2(F32(@width), F32(@height - 80)) / 2.0 + place * @pixels_per_pace
+  (F64(pixel.x), F64(pixel.y))
+}
+
+// A figure that's chosen in a pause is there at once.
+fn open_paused(figure: Figure, screen: Screen = :desk) -> BrowserTab {
+  tab = open_undrawn(reduces_motion: true)
+  tab.resize(screen.width, screen.height)
+  wait(300ms)
+  tab.click(figure.title)
+  tab
+}
+
+// A place where a hand's trail is the one that's picked, even with the pointer a little off.
+fn place_on(pattern: Pattern, hand: Hand, within: F32) -> Vec2 {
+  path = Arc.of(pattern.throws[hand])
+  places = List.filled_by(200, k => path.at(path.air_beats() * F32(k) / 200.0))
+  nudges = [vec2(0.004, 0.0), vec2(-0.004, 0.0), vec2(0.0, 0.004), vec2(0.0, -0.004)]
+  places.first_where(place => {
+    nudges.all(nudge => picking.throw_near(pattern, place + nudge, within) == hand)
+  }) else panic("the trail is hidden")
+}
+
+// Makes a swap with the mouse on the desk's screen, and in `pattern`, which is what it's showing.
+fn redirect(tab: BrowserTab, edit pattern: Pattern, wanted: Throw, is_raised: Bool = false) {
+  (x, y) = Screen.desk.pixel_of(place_on(pattern, wanted.thrower, 10.0 / 48.0))
+  (to_x, to_y) = Screen.desk.pixel_of(Grip.of(wanted.catcher).center)
+  tab.point_at(css("canvas"), x, y)
+  tab.pointer_down()
+  tab.point_at(css("canvas"), 640.0, 300.0)
+  tab.point_at(css("canvas"), to_x, to_y)
+  if is_raised { tab.press("up") }
+  expect tab.has_text(css(".caption"), "with a throw of {wanted.beats} beats")
+  tab.pointer_up()
+  pattern.swap(wanted)
+}
+
+fn caption_at(tab: BrowserTab, x: F64, y: F64) -> List<Text> {
+  tab.point_at(css("canvas"), x, y)
+  caption(tab)
+}
+
+test "zooming out shows the top of a throw of 11 beats, and 0 returns to the opening view" {
+  set_time_limit(10m)
+  tab = open_paused(:solo)
+  (front_x, front_y) = Screen.desk.pixel_of(Grip.of(front_hand).center - vec2(0.0, 0.3))
+  on_front: List<Text> = ["A throw of 3 beats, on a circuit of 2 throws and 3 clubs."]
+  for _ in 0..9 { tab.press("-") }
+  expect caption_at(tab, front_x, front_y) == on_front
+
+  var pattern = Pattern.cascade()
+  for (catcher, beats) in [(539, 5), (543, 7), (537, 9), (545, 11)] {
+    redirect(tab, edit pattern, Throw { thrower: 540, catcher, beats }, is_raised: true)
+  }
+
+  // The trail reaches no higher than the window's top, but nearly that high.
+  on_high: List<Text> = ["A throw of 11 beats, on a circuit of 10 throws and 15 clubs."]
+  for _ in 0..9 { tab.press("-") }
+  expect List.filled_by(20, k => caption_at(tab, 560.0 + F64(k) * 8.0, 40.0)).has(on_high)
+  expect not List.filled_by(20, k => caption_at(tab, 560.0 + F64(k) * 8.0, 0.0)).has(on_high)
+
+  let_pass(tab, 200ms)
+  for x in [0.5, 1279.5] {
+    (sky, grass) = (tab.color_at(css("canvas"), x, 0.5), tab.color_at(css("canvas"), x, 799.5))
+    expect sky.b > sky.g + 5 and grass.g > grass.r + 4
+  }
+
+  tab.set_gpu_drawing(false)
+  tab.press("0")
+  expect List.filled_by(20, k => caption_at(tab, 560.0 + F64(k) * 8.0, 0.0)).has(on_high)
+  expect caption_at(tab, front_x, front_y) == on_front
 }
 
 test "the controls fit on a phone" {
