@@ -1,0 +1,65 @@
+import ./arc { Arc, Grip }
+import ./figures { Figure }
+import ./pattern { Hand, Pattern, Throw, hand_count, lopsided, other_hand, shuffled }
+import ./world { World }
+
+const windows = [vec2(1280.0, 800.0), vec2(360.0, 740.0), vec2(740.0, 360.0), vec2(900.0, 900.0)]
+
+fn opened(window: Vec2) -> Lens {
+  var lens = Lens.new()
+  lens.resize(window)
+  lens
+}
+
+// The pointer is in a corner, and drags the picture away as well.
+fn zoomed_out(take lens: Lens, pattern: Pattern) -> Lens {
+  for _ in 0..20 { lens.move(Vec2.zero(), vec2(50.0, -50.0), 0.5) }
+  lens
+}
+
+// Whether a place is in the window, and not under the controls.
+fn Lens.shows(self, place: Vec2) -> Bool {
+  (top_left, bottom_right) = (@place_at(Vec2.zero()), @place_at(@clear_size()))
+  top_left.x <= place.x <= bottom_right.x and top_left.y <= place.y <= bottom_right.y
+}
+
+fn places_along(throw: Throw) -> List<Vec2> {
+  path = Arc.of(throw)
+  List.filled_by(41, k => path.at(path.air_beats() * F32(k) / 40.0))
+}
+
+// One hand's throw has taken two beats from each of so many others.
+fn raised(highest: Hand, steps: Int) -> Pattern {
+  var pattern = Pattern.cascade()
+  for step in 1..=steps {
+    catcher = other_hand((highest + 2 * step) % hand_count)
+    pattern.swap(Throw { thrower: highest, catcher, beats: 3 + 2 * step })
+  }
+
+  pattern
+}
+
+test "zooming out shows a trail that's above the window, with all the others and the field" (
+  highest: Hand,
+  steps: u8,
+  seed: u32,
+) {
+  set_time_limit(2m)
+  for pattern in [raised(highest, steps % 16), lopsided(highest), shuffled(seed)] {
+    places = pattern.throws.flat_map(throw => places_along(throw))
+    for window in windows {
+      opening = opened(window)
+      if places.all(place => place.y >= opening.camera().top_left.y) { continue }
+      lens = zoomed_out(opening, pattern)
+      expect places.all(place => lens.shows(place))
+      for hand in 0..hand_count { expect lens.shows(Grip.of(hand).center + vec2(0.0, 0.4)) }
+    }
+  }
+}
+
+test "zooming out changes nothing where every trail fits" {
+  pattern = World.new(each(Figure.all)).pattern
+  opening = opened(each(vec2(1280.0, 800.0), vec2(740.0, 360.0), vec2(900.0, 900.0)))
+  expect pattern.throws.all(throw => places_along(throw).all(place => opening.shows(place)))
+  expect zoomed_out(opening, pattern).camera() == opening.camera()
+}
