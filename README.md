@@ -54,7 +54,8 @@ The loom that weaves a figure isn't proved. Each figure is checked before it's t
 - The pointer, the wheel, the keys and the buttons ask for the right things, and the keys can reach every hand.
 - A dragged throw gets the height that's described below, and the green dots are on just the hands that can take it.
 - Longer runs of Undo and Redo, among drops, figures and the tour, agree with a plain model.
-- The tour's order and timing, and that no throw takes more than 10 beats on the way from one named figure to another. One that high can leave the top of the picture for a while.
+- The tour's order and timing, and that no throw takes more than 10 beats on the way from one named figure to another. One that high can leave the top of the opening view for a while.
+- Zooming out shows every trail and juggler, in windows of several shapes.
 - The picture shows the trails, clubs, jugglers, guides and scenery where they belong, and a circuit lights up when it's followed.
 - The captions and the count of circuits match the pattern. A swap that's called a join leaves one circuit fewer, and a split one more.
 
@@ -70,6 +71,7 @@ The pictures were checked on a software GPU only, so the frame rate on a real on
 - A figure that's chosen during a pause appears at once. Choosing a figure puts back any throw that's held.
 - The tour stops as soon as you change the pattern or choose a figure. Undo goes back 200 steps, and gives each circuit back its place on the color wheel, but leaves the wheel turned as it is.
 - If a split's halves would be within a third of the wheel, one moves to the far side of it. An eighth would be too little among the oranges and reds. They stay so until one of them loses or gains a hand, or a figure has been learned.
+- A tall window opens without the sides of the field, and only zooms out further if it can't show the top of the highest trail. The view never moves by itself, so if that throw comes down, it comes back in at the next zoom or pan.
 - A key that's held down acts once, unless it undoes, redoes or moves something.
 
 ## What the owner decided

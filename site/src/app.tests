@@ -512,10 +512,11 @@ test "zooming out shows the top of a throw of 11 beats, and 0 returns to the ope
   expect List.filled_by(20, k => caption_at(tab, 560.0 + F64(k) * 8.0, 40.0)).has(on_high)
   expect not List.filled_by(20, k => caption_at(tab, 560.0 + F64(k) * 8.0, 0.0)).has(on_high)
 
+  // The grass is dim this far from the jugglers, but it's not black.
   let_pass(tab, 200ms)
-  for x in [0.5, 1279.5] {
-    (sky, grass) = (tab.color_at(css("canvas"), x, 0.5), tab.color_at(css("canvas"), x, 799.5))
-    expect sky.b > sky.g + 5 and grass.g > grass.r + 4
+  for x in [1.0, 1279.0] {
+    (sky, grass) = (tab.color_at(css("canvas"), x, 1.0), tab.color_at(css("canvas"), x, 799.0))
+    expect sky.b > sky.g + 5 and grass.g > grass.r + 2
   }
 
   tab.set_gpu_drawing(false)

@@ -1,8 +1,8 @@
 // The path of a club through the picture, from one throw to the next.
 import math { pi }
-import shading { Vec2, cos, mix, sin, vec2 }
+import shading { Vec2, cos, mix, saturate, sin, vec2 }
 import ./field
-import ./pattern { Hand, Throw }
+import ./pattern { Hand, Pattern, Throw }
 
 // For this many beats before it throws, a hand is carrying the club.
 pub const carry_beats: F32 = 0.6
@@ -61,6 +61,31 @@ pub fn Arc.at(self, age: F32) -> Vec2 {
   (release, catch_point) = (@from.at(0.0), @to.at(2.0 - carry_beats))
   progress = age / air
   release.mix(catch_point, progress) - vec2(0.0, 4.0 * @height * progress * (1.0 - progress))
+}
+
+// If the catcher is further up the picture, the top comes after the middle of the flight.
+fn Arc.top(self) -> Vec2 {
+  rise = @at(0.0).y - @at(@air_beats()).y
+  @at(saturate(0.5 + rise / (8.0 * @height)) * @air_beats())
+}
+
+// The top of the trail that reaches furthest up the picture.
+pub fn summit_of(pattern: Pattern) -> Vec2 {
+  var summit = Vec2.zero()
+  for throw in pattern.throws {
+    top = Arc.of(throw).top()
+    if top.y < summit.y { summit = top }
+  }
+
+  summit
+}
+
+test "no part of a club's flight is above its top" {
+  (thrower, catcher) = each((4, 301), (210, 541), (541, 210), (210, 211))
+  arc = Arc.of(Throw { thrower, catcher, beats: each(1, 3, 9) })
+  for k in 0..=50 {
+    expect arc.at(arc.air_beats() * F32(k) / 50.0).y > arc.top().y - 0.001
+  }
 }
 
 test "a club's path is unbroken from one throw to the next" {

@@ -13,7 +13,10 @@ fn opened(window: Vec2) -> Lens {
 
 // The pointer is in a corner, and drags the picture away as well.
 fn zoomed_out(take lens: Lens, pattern: Pattern) -> Lens {
-  for _ in 0..20 { lens.move(Vec2.zero(), vec2(50.0, -50.0), 0.5) }
+  for _ in 0..20 {
+    lens.move(Vec2.zero(), vec2(50.0, -50.0), 0.5, arc.summit_of(pattern))
+  }
+
   lens
 }
 
@@ -62,4 +65,28 @@ test "zooming out changes nothing where every trail fits" {
   opening = opened(each(vec2(1280.0, 800.0), vec2(740.0, 360.0), vec2(900.0, 900.0)))
   expect pattern.throws.all(throw => places_along(throw).all(place => opening.shows(place)))
   expect zoomed_out(opening, pattern).camera() == opening.camera()
+}
+
+// A tall window can be panned sideways at its opening zoom.
+fn Lens.is_level_with(self, other: Lens) -> Bool {
+  @camera().size == other.camera().size and @camera().top_left.y == other.camera().top_left.y
+}
+
+test "a tall window, which loses the field's sides, only zooms out for a summit that it can't show" {
+  opening = opened(vec2(360.0, 740.0))
+  expect zoomed_out(opening, Pattern.cascade()).is_level_with(opening)
+
+  at_the_side = raised(90, 3)
+  expect arc.summit_of(at_the_side).y > opening.camera().top_left.y
+  expect not opening.shows(arc.summit_of(at_the_side))
+  expect zoomed_out(opening, at_the_side).shows(arc.summit_of(at_the_side))
+}
+
+test "the opening view comes back at a reset, or on zooming out once the high throw has gone" {
+  opening = opened(each(windows))
+  var lens = zoomed_out(opening, raised(540, 6))
+  expect not lens.is_level_with(opening)
+  expect zoomed_out(lens, Pattern.cascade()).is_level_with(opening)
+  lens.reset()
+  expect lens == opening
 }

@@ -2,6 +2,7 @@
 // any other drag moves the view, as does one with two fingers or with another button.
 import shading { Vec2, vec2 }
 import extra/gestures { Motion, Pointers }
+import ./arc
 import ./lens { Lens }
 import ./pattern { Hand }
 import ./picking
@@ -82,7 +83,8 @@ pub fn press_key(event: KeyEvent) {
   if show.world.drag is none {
     // No button has a use for these keys, so they're the view's wherever the focus is.
     key = KeyEvent { ..event, target_is_self: true }
-    move_view(gestures.key(key, F64(@lens.window.x), F64(@lens.window.y)) else return)
+    motion = gestures.key(key, F64(@lens.window.x), F64(@lens.window.y)) else return
+    if event.key == "0" { @lens.reset() } else { move_view(motion) }
     return
   }
 
@@ -96,5 +98,5 @@ pub fn press_key(event: KeyEvent) {
 
 fn move_view(motion: Motion) {
   to = pixel(motion.x, motion.y)
-  @lens.move(to - pixel(motion.dx, motion.dy), to, F32(motion.scale))
+  @lens.move(to - pixel(motion.dx, motion.dy), to, F32(motion.scale), arc.summit_of(show.world.pattern))
 }
