@@ -196,6 +196,25 @@ test "the tour only begins to rest once a figure has been learned" {
   expect world.figure is none and world.lesson is not none
 }
 
+test "a tour that's started on Crown goes straight to an invention, and then to Whirlpool" {
+  var world = World.new(:solo)
+  world.learn(:named(:crown))
+  run_for(edit world, 9)
+  crown = copy world.pattern
+  world.toggle_tour()
+  run_for(edit world, 1)
+  expect world.pattern != crown and world.figure is none
+  run_for(edit world, 21)
+  expect world.figure == :whirlpool
+}
+
+test "a tour that's started on Solo goes to Crown first" {
+  var world = World.new(:solo)
+  for _ in 0..2 { world.toggle_tour() }
+  run_for(edit world, 1)
+  expect world.figure == :crown
+}
+
 test "a figure that has been learned comes to look as it would if the field had opened with it" {
   figure = each(Figure.all)
   var world = World.new(:whirlpool)
