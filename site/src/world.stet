@@ -268,6 +268,11 @@ pub fn World.step(edit self, seconds: F64) {
 }
 
 fn World.rest(edit self, seconds: F64) {
+  proved require @lesson is none
+
+  // The tour never spends a stop on what the field is already juggling, whatever it's called.
+  claim if @lesson is some(lesson) { lesson.goal != @pattern.throws }
+
   next = if edit @tour is some(tour) { tour.rest(seconds) } else { none }
   if next is some(act) { @begin(act) }
 }
