@@ -39,6 +39,7 @@ At night, 330 jugglers stand in rings and keep 990 lit clubs in the air. Each ha
 - Choosing a figure, making a swap, and an Undo or Redo that has a step to take all stop the tour, and only toggling it starts it again.
 - Starting the tour adds a step to the history. Only that, a drop, choosing a figure, Undo and Redo change the history.
 - After a drop, the pattern stays as it is until the viewer changes it, chooses a figure or starts the tour. Nor does time change one in which they're holding a throw. A pause stops the beat and the tour, and time changes no throw until it ends.
+- The tour never begins to teach the very pattern that the field is juggling.
 - While a figure is named, the field is either juggling it or on its way there.
 
 **Lessons** ([lesson.stet](site/src/lesson.stet)). From any pattern, a lesson reaches any other, exactly, by swaps. Each step ends, never panics, and leaves one fewer to take. That the world takes those steps as time passes is only tested.

@@ -7,11 +7,9 @@ import ./drag { Drag, Prospect }
 import ./figures { Figure }
 import ./glow { Glow }
 import ./hues { Hues }
-import ./invention
 import ./lesson { Lesson }
 import ./loom
 import ./pattern { Hand, Pattern, Throw }
-import ./route { Route }
 import ./tour { Act, Tour }
 
 const beats_per_second = 2.0
@@ -108,7 +106,7 @@ pub fn World.learn(edit self, act: Act) {
 
   @history.record(@snapshot())
   (@tour, @drag) = (none, none)
-  @begin(act)
+  @begin(act, act.lesson(edit @rng))
 
   // In a pause, a lesson would never begin.
   if @is_paused { @finish_lesson() }
@@ -122,14 +120,13 @@ fn World.finish_lesson(edit self) {
   retrace(@pattern, edit @circuits, edit @glow, true)
 }
 
-fn World.begin(edit self, act: Act) {
-  (figure, routes): (Figure?, List<Route>) = match act {
-    :named(named) => (some(named), named.routes())
-    :invented => (none, invention.routes(edit @rng))
-  }
+fn World.begin(edit self, act: Act, take lesson: Lesson) {
+  proved require lesson.is_on_track(@pattern)
+  proved require if act is :named(figure) { lesson.goal == loom.weave(figure.routes()).goal }
 
-  (@figure, @lesson) = (figure, loom.weave(routes))
-  @glow.set_mood(figure?.mood else F32(@rng.float()))
+  @figure = if act is :named(figure) { figure } else { none }
+  @lesson = lesson
+  @glow.set_mood(@figure?.mood else F32(@rng.float()))
 }
 
 // A tour that the viewer starts has no rest before its first figure, and Undo brings back what they
@@ -273,8 +270,16 @@ fn World.rest(edit self, seconds: F64) {
   // The tour never spends a stop on what the field is already juggling, whatever it's called.
   claim if @lesson is some(lesson) { lesson.goal != @pattern.throws }
 
-  next = if edit @tour is some(tour) { tour.rest(seconds) } else { none }
-  if next is some(act) { @begin(act) }
+  if edit @tour is some(tour) {
+    var act = tour.rest(seconds) else return
+    var lesson = act.lesson(edit @rng)
+    while lesson.goal == @pattern.throws {
+      act = tour.next_act()
+      lesson = act.lesson(edit @rng)
+    }
+
+    @begin(act, lesson)
+  }
 }
 
 fn World.lose_interest(edit self, seconds: F64) {

@@ -208,6 +208,27 @@ test "a tour that's started on Crown goes straight to an invention, and then to 
   expect world.figure == :whirlpool
 }
 
+test "the tour skips a figure that has lost its name, or that was still being learned" {
+  var world = World.new(:crown)
+  if each(false, true) {
+    world = World.new(:solo)
+    world.learn(:named(:crown))
+  } else {
+    original = copy world.pattern.throws[210]
+    for catcher in [212, original.catcher] {
+      hold(edit world, 210, catcher)
+      _ = world.drop()
+    }
+
+    world.follow(none)
+    expect world.pattern == World.new(:crown).pattern and world.figure is none
+  }
+
+  world.toggle_tour()
+  run_for(edit world, 10)
+  expect world.figure is none and world.pattern != World.new(:crown).pattern
+}
+
 test "a tour that's started on Solo goes to Crown first" {
   var world = World.new(:solo)
   for _ in 0..2 { world.toggle_tour() }
