@@ -35,6 +35,13 @@ pub fn Hues.of(circuits: Circuits) -> Hues {
   Hues.by_circuit(circuits, circuits.loops.map(hands => palette.hue_of(hands)))
 }
 
+// This is none unless there's a hue for each hand, and one for each circuit.
+pub fn Hues.checked(take by_hand: List<Hue>, pattern: Pattern) -> Hues? {
+  if by_hand.size != hand_count { return none }
+  if pattern.throws.any(throw => by_hand[throw.thrower] != by_hand[throw.catcher]) { return none }
+  Hues { by_hand }
+}
+
 // A circuit that has the same hands as before keeps its hue, and a new one has that of its shape.
 pub fn Hues.carried_over(self, before: Circuits, after: Circuits) -> Hues {
   Hues.by_circuit(after, after.loops.map(hands => {

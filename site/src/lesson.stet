@@ -31,8 +31,8 @@ pub spec fn is_first_sector(hands: [Hand]) -> Bool {
 // So a lesson can have any pattern as its goal.
 pub proof fn any_pattern_can_be_taught(pattern: Pattern) { claim can_be_juggled(pattern.throws) }
 
-// A goal is designed with floats and random numbers, so it's checked here, and this is none if the
-// field could never reach it.
+// A goal is designed with floats and random numbers, or read from the browser, so it's checked
+// here, and this is none if the field could never reach it.
 pub fn Lesson.of(take goal: List<Throw>, take order: List<Hand>) -> Lesson? {
   claim (result is not none) == (can_be_juggled(goal) and is_first_sector(order))
   claim if result is some(lesson) {
@@ -51,6 +51,10 @@ fn is_sound(goal: [Throw]) -> Bool {
   claim result == can_be_juggled(goal)
 
   if goal.size != hand_count { return false }
+
+  // No throw can take more beats than they all do, and one that claimed to could overflow their
+  // sum.
+  if goal.any(throw => throw.beats > 3 * hand_count) { return false }
   var is_fed = List.filled(hand_count, false)
   for hand, throw in goal {
     invariant every catcher in 0..hand_count {

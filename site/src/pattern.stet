@@ -3,6 +3,7 @@
 //
 // Juggler j has hands 2j and 2j + 1, which take turns: even hands throw on even beats, and odd
 // hands on odd ones. A hand makes the same throw at each of its turns.
+import json { Json }
 
 pub const juggler_count = 330
 pub const hand_count = 2 * juggler_count
@@ -12,6 +13,7 @@ pub type Hand = Int where 0 <= it < hand_count
 
 // `beats` is how long it takes until the catcher has the club and throws it again.
 pub data Throw { thrower: Hand, catcher: Hand, beats: Int }
+pub Throw is Json
 
 pub fn Throw.is_pass(self) -> Bool { @thrower / 2 != @catcher / 2 }
 

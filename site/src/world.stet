@@ -32,7 +32,7 @@ pub type World {
   pub readonly is_mirrored: Bool = false,
   pub readonly drag: Drag? = none,
   pub readonly history: History<Snapshot> = History.new(max_steps: 200),
-  pub readonly tour: Tour? = Tour.new(),
+  pub readonly tour: Tour? = none,
   rng: Rng,
   lesson: Lesson? = none,
   lesson_seconds: F64 = 0.0,
@@ -82,17 +82,29 @@ fn World.snapshot(self) -> Snapshot {
 }
 
 // The throws that the field will be making once any lesson is over.
-spec fn aim_of(pattern: Pattern, learning: Lesson?) -> [Throw] {
+fn aim_of(pattern: Pattern, learning: Lesson?) -> [Throw] {
   if learning is some(lesson) { lesson.goal } else { pattern.throws }
 }
+
+pub fn World.aim(self) -> [Throw] { aim_of(@pattern, @lesson) }
+
+pub fn World.is_learning(self) -> Bool { @lesson is not none }
 
 pub fn World.new(figure: Figure, seed: Int = 0) -> World {
   claim result.figure == figure and result.lesson is none
 
   var pattern = Pattern.cascade(), opening = loom.weave(figure.routes())
   opening.finish(edit pattern)
+  World { ..World.resume(pattern, Hues.of(Circuits.of(pattern)), figure, seed), tour: Tour.new() }
+}
+
+// Opens on a pattern, with the tour off.
+pub fn World.resume(pattern: Pattern, hues: Hues, figure: Figure?, seed: Int) -> World {
+  proved require hues.suit(pattern)
+  proved require if figure is some(named) { pattern.throws == loom.weave(named.routes()).goal }
+
   circuits = Circuits.of(pattern)
-  var glow = Glow.new(pattern, Hues.of(circuits), mood: figure.mood)
+  var glow = Glow.new(pattern, hues, mood: figure?.mood else 0.0)
   glow.emphasize(circuits, none, 60.0)
   World { pattern, circuits, glow, figure, rng: random.new(seed) }
 }
