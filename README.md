@@ -42,6 +42,12 @@ At night, 330 jugglers stand in rings and keep 990 lit clubs in the air. Each ha
 - The tour never begins to teach the very pattern that the field is juggling.
 - While a figure is named, the field is either juggling it or on its way there.
 
+**What's kept** ([keepsake.stet](site/src/keepsake.stet)).
+
+- The text that's written for a world restores to the pattern that it was juggling or learning, throw for throw, with its name, and with its hues if it wasn't learning.
+- Whatever text is read, a world that comes of it has a pattern like any other, so all the rules above hold. Its tour is off, and it has nothing to undo. Checking the throws and rebuilding the pattern can't panic.
+- The page's code writes to the browser only on a choice of figure, Invent, a drop, Undo or Redo.
+
 **Lessons** ([lesson.stet](site/src/lesson.stet)). From any pattern, a lesson reaches any other, exactly, by swaps. Each step ends, never panics, and leaves one fewer to take. That the world takes those steps as time passes is only tested.
 
 A lesson's steps and the tracing of circuits are proved to end without a panic. The other proofs are about calls that return, and don't say that one will. They stop at the world's methods, and at the number of clubs that's drawn, so they don't cover the page's handlers or its shaders.
@@ -55,6 +61,7 @@ The loom that weaves a figure isn't proved. Each figure is checked before it's t
 - The pointer, the wheel, the keys and the buttons ask for the right things, and the keys can reach every hand.
 - A dragged throw gets the height that's described below, and the green dots are on just the hands that can take it.
 - Longer runs of Undo and Redo, among drops, figures and the tour, agree with a plain model.
+- Each of those changes is kept and the page opens on it, a refused drop isn't, and the page says when a pattern can't be kept or restored.
 - The tour's order and timing, and that no throw takes more than 10 beats on the way from one named figure to another. One that high can leave the top of the opening view for a while.
 - Zooming out shows every trail and juggler, in windows of several shapes.
 - The picture shows the trails, clubs, jugglers, guides and scenery where they belong, and a circuit lights up when it's followed.
@@ -73,6 +80,7 @@ The pictures were checked on a software GPU only, so the frame rate on a real on
 - The tour stops as soon as you change the pattern or choose a figure. Undo goes back 200 steps, and gives each circuit back its place on the color wheel, but leaves the wheel turned as it is.
 - If a split's halves would be within a third of the wheel, one moves to the far side of it. An eighth would be too little among the oranges and reds. They stay so until one of them loses or gains a hand, or a figure has been learned.
 - A tall window opens without the sides of the field, and only zooms out further if it can't show the top of the highest trail. The view never moves by itself, so if that throw comes down, it comes back in at the next zoom or pan.
+- The circuits' hues are kept with a pattern, so a split's halves still differ after a reload. A kept name that doesn't fit the throws is left out. What can't be restored stays in the browser until the next change replaces it.
 - A key that's held down acts once, unless it undoes, redoes or moves something.
 
 ## What the owner decided
@@ -96,7 +104,7 @@ It's all in site/src.
 |-|-|
 | The rules | pattern, circuits |
 | Figures | field, route, motifs, figures and invention design them, loom makes them jugglable, and lesson teaches them, with its lemmas in proofs/lesson |
-| Play | world, tour, drag, kaleidoscope, picking, lens |
+| Play | world, keepsake, tour, drag, kaleidoscope, picking, lens |
 | Drawing | scene draws meadow, sky, jugglers, trails, clubs and guides, and film develops the lights. They share stage, arc, glow, hues, palette and shapes |
 | The page | app, show, pointer, aim, tools, controls, captions, help |
 

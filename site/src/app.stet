@@ -12,6 +12,9 @@ import ./scene
 import ./show
 import ./tools
 
+// Neither time, nor the tour, nor a throw that's only held can change what the browser keeps.
+claim never uses Storage.set except [show.learn, show.drop, show.undo, show.redo]
+
 var screen: HTMLCanvasElement? = none
 var has_gpu: Bool? = none
 

@@ -3,9 +3,11 @@ import test_tabs { BrowserTab, TestColor, css, open_blank_tab, open_tab, wait }
 import ./arc { Arc, Grip }
 import ./field
 import ./figures { Figure }
+import ./keepsake { solo_with, throws_in }
 import ./palette
 import ./pattern { Hand, Pattern, Throw }
 import ./picking
+import ./show { storage_key }
 import ./tools { Tool }
 import ./world { World }
 
@@ -162,7 +164,7 @@ test "choosing a figure changes the circuits and the picture, but not the number
   expect tab.attribute("Tour", "aria-pressed") == "true"
   tab.click("Crown")
   expect tab.attribute("Tour", "aria-pressed") == "false"
-  expect tab.texts(css("[aria-label=Figures] [aria-pressed=true]")) == ["Crown"]
+  expect named(tab) == ["Crown"]
   let_pass(tab, 11s)
   expect counts(tab) == ["330 jugglers · 990 clubs · 252 circuits"]
   expect color_at(tab, tower_top).r > 120
@@ -441,7 +443,7 @@ test "holding Undo's key goes on undoing" {
   for figure in ["Crown", "Solo", "Fountain"] { tab.click(figure) }
   tab.key_down("ctrl")
   hold_key(tab, "z", 1)
-  expect tab.texts(css("[aria-label=Figures] [aria-pressed=true]")) == ["Crown"]
+  expect named(tab) == ["Crown"]
 }
 
 // The ticket's windows, and where a place in the picture is in each before any zoom.
@@ -523,6 +525,145 @@ test "zooming out shows the top of a throw of 11 beats, and 0 returns to the ope
   tab.press("0")
   expect List.filled_by(20, k => caption_at(tab, 560.0 + F64(k) * 8.0, 0.0)).has(on_high)
   expect caption_at(tab, front_x, front_y) == on_front
+}
+
+fn named(tab: BrowserTab) -> List<Text> {
+  tab.texts(css("[aria-label=Figures] [aria-pressed=true]"))
+}
+
+fn kept_throws(tab: BrowserTab) -> List<Throw> {
+  throws_in(tab.stored(:local, storage_key) else panic("nothing is kept"))
+}
+
+fn reload(tab: BrowserTab) {
+  tab.reload()
+  wait(300ms)
+}
+
+test "a swap outlasts the tour and a reload" {
+  set_time_limit(10m)
+  tab = open_paused(:solo)
+  var pattern = Pattern.cascade()
+  redirect(tab, edit pattern, Throw { thrower: 210, catcher: 209, beats: 5 }, is_raised: true)
+  tab.click("Pause")
+  tab.click("Tour")
+  wait(30s)
+  expect counts(tab) != ["330 jugglers · 990 clubs · 329 circuits"]
+
+  reload(tab)
+  expect kept_throws(tab) == throws_in(solo_with([
+    Throw { thrower: 210, catcher: 209, beats: 5 },
+    Throw { thrower: 208, catcher: 211, beats: 1 },
+  ]))
+  (x, y) = Screen.desk.pixel_of(place_on(pattern, 210, 10.0 / 48.0))
+  expect caption_at(tab, x, y) == ["A throw of 5 beats, on a circuit of 4 throws and 6 clubs."]
+  expect counts(tab) == ["330 jugglers · 990 clubs · 329 circuits"] and named(tab).is_empty()
+  expect tab.attribute("Tour", "aria-pressed") == "false" and tab.is_disabled("Undo")
+}
+
+test "a figure that's being learned is kept whole, and so is what Undo and Redo bring back" {
+  set_time_limit(10m)
+  tab = open_paused(:solo)
+  tab.click("Pause")
+  tab.click("Crown")
+  wait(500ms)
+  expect counts(tab) != ["330 jugglers · 990 clubs · 252 circuits"]
+  wait(1500ms)
+  reload(tab)
+  expect named(tab) == ["Crown"] and counts(tab) == ["330 jugglers · 990 clubs · 252 circuits"]
+
+  var pattern = World.new(:crown).pattern
+  redirect(tab, edit pattern, Throw { thrower: 210, catcher: 530, beats: 6 })
+  tab.click("Undo")
+  tab.click("Redo")
+  expect kept_throws(tab) == pattern.throws
+  tab.click("Undo")
+  reload(tab)
+  expect named(tab) == ["Crown"] and counts(tab) == ["330 jugglers · 990 clubs · 252 circuits"]
+
+  tab.click("Invent")
+  invented = counts(tab)
+  reload(tab)
+  expect named(tab).is_empty() and counts(tab) == invented
+}
+
+test "nothing is kept of the tour, a held or refused throw, or an Undo that has no step to take" {
+  set_time_limit(10m)
+  tab = open_undrawn()
+  wait(15s)
+  expect named(tab) == ["Crown"]
+  for key in ["ctrl+z", "ctrl+shift+z", "t", "t", "g", "shift+right", "shift+right", "escape"] {
+    tab.press(key)
+  }
+
+  for key in ["g", "shift+right", "shift+right", "down", "down", "down", "down", "g"] {
+    tab.press(key)
+  }
+
+  expect tab.has_text(css(".toasts"), "That swap was refused.")
+  expect tab.stored(:local, storage_key) is none
+
+  reload(tab)
+  expect named(tab) == ["Pavilions"] and tab.attribute("Tour", "aria-pressed") == "true"
+  expect not tab.is_visible(not_restored)
+}
+
+test "with two tabs, the latest change wins, even if it's one that its tab made before" {
+  set_time_limit(10m)
+  (first, second) = (open_undrawn(), open_undrawn())
+  first.click("Solo")
+  second.click("Crown")
+  expect named(first) == ["Solo"] and kept_throws(first) == World.new(:crown).pattern.throws
+  first.click("Solo")
+  reload(second)
+  expect named(second) == ["Solo"]
+}
+
+const not_restored = "Your last pattern couldn't be restored."
+
+fn open_with_kept(text: Str) -> BrowserTab {
+  tab = open_undrawn()
+  tab.store(:local, storage_key, text)
+  reload(tab)
+  tab
+}
+
+test "if what's kept is no pattern of 990 clubs, the page says so and opens on the tour" {
+  set_time_limit(10m)
+  tab = open_with_kept(
+    each(
+      Text("no pattern"),
+      solo_with([Throw { thrower: 210, catcher: 209, beats: 3 }]),
+      solo_with([Throw { thrower: 210, catcher: 211, beats: 5 }]),
+    )
+  )
+
+  expect tab.is_visible(not_restored) and tab.has_text(css("hgroup p"), "990 clubs")
+  expect named(tab) == ["Pavilions"] and tab.attribute("Tour", "aria-pressed") == "true"
+
+  tab.click("Solo")
+  reload(tab)
+  expect named(tab) == ["Solo"] and not tab.is_visible(not_restored)
+}
+
+test "a browser that won't keep a pattern is warned of once, and play goes on" {
+  set_time_limit(10m)
+  warning = "This browser won't keep your pattern, so a reload will lose it."
+  tab = open_undrawn(reduces_motion: true)
+  tab.resize(1280, 800)
+  tab.set_storage_full(true)
+  wait(300ms)
+  tab.click("Solo")
+  expect tab.is_visible(warning)
+  wait(11s)
+
+  var pattern = Pattern.cascade()
+  for thrower in [210, 204] {
+    redirect(tab, edit pattern, Throw { thrower, catcher: thrower + 3, beats: 3 })
+    expect not tab.is_visible(warning)
+  }
+
+  expect counts(tab) == ["330 jugglers · 990 clubs · 328 circuits"]
 }
 
 test "the controls fit on a phone" {

@@ -23,6 +23,7 @@ pub view Help(on.close) {
       "arrows to look around."
     </p>
     <p>"To weave a figure of your own, choose Solo and turn on Mirror."</p>
+    <p>"This browser keeps the last pattern that you made or chose, and the page opens on it."</p>
     <shortcuts.Sheet commands={tools.commands}/>
     <shortcuts.Sheet commands={aim.commands}/>
     <footer><button class="primary" on.click={on.close()}>"Close"</button></footer>

@@ -1,16 +1,46 @@
-// The page's one world, and the changes that can be made to it.
+// The page's one world, and the changes that can be made to it. The browser keeps the viewer's.
 import shading { Vec2 }
 import widgets/toasts
 import ./captions
+import ./keepsake
 import ./pattern { Hand }
 import ./tour { Act }
 import ./world { World }
 
-pub var world = World.new(:pavilions, seed: Random.below(1_000_000))
+pub const storage_key = "pattern"
+
+pub var world = restored() else World.new(:pavilions, seed: new_seed())
+var has_failed_to_keep = false
+
+fn new_seed() -> Int { Random.below(1_000_000) }
+
+fn restored() -> World? {
+  keepsake.restore(try Storage.get(:local, storage_key), seed: new_seed())
+}
+
+task report_lost_pattern {
+  if Storage.get(:local, storage_key) is not none and restored() is none {
+    toasts.show("Your last pattern couldn't be restored.", kind: :warning, duration: 10s)
+  }
+}
+
+// This writes even what it wrote last time, since another tab may have replaced that.
+fn keep() {
+  if Storage.set(:local, storage_key, keepsake.text_of(@world)) or @has_failed_to_keep { return }
+  @has_failed_to_keep = true
+  toasts.show(
+    "This browser won't keep your pattern, so a reload will lose it.",
+    kind: :warning,
+    duration: 10s,
+  )
+}
 
 pub fn step(seconds: F64) { @world.step(seconds) }
 
-pub fn learn(act: Act) { @world.learn(act) }
+pub fn learn(act: Act) {
+  @world.learn(act)
+  keep()
+}
 
 pub fn toggle_tour() { @world.toggle_tour() }
 
@@ -25,14 +55,26 @@ pub fn raise(steps: Int) { @world.raise(steps) }
 pub fn cancel_drag() { @world.cancel_drag() }
 
 pub fn drop() {
-  if @world.drop() is :refused(wanted, refusal) {
-    toasts.show("That swap was refused. {captions.reason(wanted, refusal)}", kind: :warning)
+  match @world.drop() {
+    :allowed(_, _) => keep()
+    :refused(wanted, refusal) =>
+      toasts.show("That swap was refused. {captions.reason(wanted, refusal)}", kind: :warning)
+    :nothing => {}
   }
 }
 
-pub fn undo() { @world.undo() }
+// With no step to take, the field may be showing the tour's pattern, which mustn't be kept.
+pub fn undo() {
+  if not @world.history.can_undo() { return }
+  @world.undo()
+  keep()
+}
 
-pub fn redo() { @world.redo() }
+pub fn redo() {
+  if not @world.history.can_redo() { return }
+  @world.redo()
+  keep()
+}
 
 pub fn toggle_mirror() { @world.toggle_mirror() }
 
