@@ -4,6 +4,7 @@ import ./arc { Arc, Grip }
 import ./field
 import ./figures { Figure }
 import ./keepsake { solo_with, throws_in }
+import ./lens { raised }
 import ./palette
 import ./pattern { Hand, Pattern, Throw }
 import ./picking
@@ -664,6 +665,18 @@ test "a browser that won't keep a pattern is warned of once, and play goes on" {
   }
 
   expect counts(tab) == ["330 jugglers · 990 clubs · 328 circuits"]
+}
+
+// The trail is a narrow spire, which crosses this row of pixels near the middle of the window.
+test "a very high trail stands out from the stars when the view is zoomed out to it" {
+  set_time_limit(10m)
+  tab = open_with_kept(solo_with(raised(540, each(30, 300)).throws))
+  for _ in 0..60 { tab.press("-") }
+  let_pass(tab, 200ms)
+  row = List
+    .filled_by(80, k => tab.color_at(css("canvas"), 340.0 + F64(k), 200.0))
+    .map(seen => seen.r + seen.g + seen.b)
+  expect (row[50..].max() else 0) > (row[..40].max() else 0) + 150
 }
 
 test "the controls fit on a phone" {

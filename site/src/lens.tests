@@ -32,7 +32,7 @@ fn places_along(throw: Throw) -> List<Vec2> {
 }
 
 // One hand's throw has taken two beats from each of so many others.
-fn raised(highest: Hand, steps: Int) -> Pattern {
+pub fn raised(highest: Hand, steps: Int) -> Pattern {
   var pattern = Pattern.cascade()
   for step in 1..=steps {
     catcher = other_hand((highest + 2 * step) % hand_count)
