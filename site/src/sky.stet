@@ -35,5 +35,8 @@ fn starlight(at: Vec2, stage: Stage) -> Rgb {
   off_track = (fract(radius) - 0.5).abs() / tracks_per_pace
   line = smoothstep(0.004 + stage.pixel, 0.0, off_track)
   tint = rgb(0.55, 0.7, 1.0).mix(rgb(1.0, 0.7, 0.45), random(seed + 70_000).powi(2))
-  tint * (streak * line * (0.012 + random(seed).powi(6) * 0.4))
+
+  // From far away there are several tracks to a pixel, and they would drown out the trails.
+  faintness = min(0.06 / stage.pixel, 1.0).powi(2)
+  tint * (streak * line * faintness * (0.012 + random(seed).powi(6) * 0.4))
 }

@@ -50,8 +50,10 @@ fn Trail.light_at(self, stage: Stage, thread: Thread) -> Rgba {
 }
 
 // In a small window a trail is drawn wider than it is, so it's made fainter to shed the same light.
+// A very high one is only seen whole from far away, so it counts as wider.
 fn Trail.wake_at(self, stage: Stage, age: F32) -> F32 {
-  (0.4 + 1.3 * exp(stage.since_throw(@turn + age) * -2.2)) * min(0.02 / stage.pixel, 1.0)
+  true_width = max(0.02, @arc.height * 0.002)
+  (0.4 + 1.3 * exp(stage.since_throw(@turn + age) * -2.2)) * min(true_width / stage.pixel, 1.0)
 }
 
 // The dashes march toward the catcher, and are about the same length on any arc.
