@@ -9,10 +9,11 @@ At night, 330 jugglers stand in rings and keep 990 lit clubs in the air. Each ha
 ## What you can do
 
 - **Point at a trail,** or tap it, to light up its circuit.
-- **Drag a trail to another hand.** The club that was due there takes the landing that yours gives up, which joins two circuits or splits one. Green dots mark the hands that can take it, and a swap that would be refused is red. While you hold it, the wheel or ↑ and ↓ change its height, and Escape puts it back.
+- **Drag a trail to another hand.** The club that was due there takes the landing that yours gives up, which joins two circuits or splits one. Green dots mark the hands that can take it, and a swap that would be refused is red. While you hold it, the wheel or ↑ and ↓ change its height, and Escape puts it back. A finger gets Higher and Lower buttons, for another finger to tap.
 - **Without a pointer,** Shift and the arrows go from hand to hand, and G picks up that hand's throw or lets it go.
 - **Choose a figure,** or press **Invent.** For one of your own, choose **Solo** and turn on **Mirror,** which repeats each drag six times round the field.
-- **Scroll or pinch** to zoom, and drag the grass to look around. There's also Undo, Redo and Pause, and `?` lists the keys.
+- **Come back later.** The browser keeps your last pattern.
+- **Scroll or pinch** to zoom, as far out as the highest throw needs, and drag the grass to look around. There's also Undo, Redo and Pause, and `?` lists the keys.
 
 ## The rules
 
@@ -58,7 +59,7 @@ The loom that weaves a figure isn't proved. Each figure is checked before it's t
 
 ### Only tested
 
-- The pointer, the wheel, the keys and the buttons ask for the right things, and the keys can reach every hand.
+- The pointer, fingers, the wheel, the keys and the buttons ask for the right things, and the keys can reach every hand.
 - A dragged throw gets the height that's described below, and the green dots are on just the hands that can take it.
 - Longer runs of Undo and Redo, among drops, figures and the tour, agree with a plain model.
 - Each of those changes is kept and the page opens on it, a refused drop isn't, and the page says when a pattern can't be kept or restored.
@@ -67,7 +68,7 @@ The loom that weaves a figure isn't proved. Each figure is checked before it's t
 - The picture shows the trails, clubs, jugglers, guides and scenery where they belong, and a circuit lights up when it's followed.
 - The captions and the count of circuits match the pattern. A swap that's called a join leaves one circuit fewer, and a split one more.
 
-The pictures were checked on a software GPU only, so the frame rate on a real one hasn't been measured.
+The pictures were checked on a software GPU only, so the frame rate on a real one hasn't been measured. Fingers were only simulated, in Chromium.
 
 ## What was decided where the brief is silent
 

@@ -19,13 +19,16 @@ h1 { font: italic 400 1.6rem/1.2 Georgia, "Times New Roman", serif; color: #f6ea
 hgroup p { margin: 0; color: #b9bdd6; font-variant-numeric: tabular-nums; }
 
 main > footer { inset: auto 0.75rem 0.75rem; display: grid; grid-template-columns: minmax(0, 1fr); gap: 0.5rem; justify-items: center; }
-.caption { margin: 0; text-align: center; text-wrap: balance; font-size: 1.02rem; color: #e8e4f0; }
+.prompt { display: flex; align-items: end; gap: 0.5rem; width: 100%; }
+.heights { display: grid; gap: 0.3rem; pointer-events: auto; touch-action: none; text-shadow: none; }
+.heights button { min-height: 46px; touch-action: none; }
+.caption { flex: 1; margin: 0; text-align: center; text-wrap: balance; font-size: 1.02rem; color: #e8e4f0; }
 .toolbar { display: flex; flex-wrap: wrap; gap: 0.4rem 0.75rem; justify-content: center; max-width: 100%; text-shadow: none; }
 .toolbar > * { pointer-events: auto; }
 .segmented { display: flex; max-width: 100%; height: auto; flex-wrap: wrap; justify-content: center; background: #0c111fcc; }
 .segmented button[aria-pressed=true] { color: #ffd596; }
 
-dialog { background: #10162a; }
+dialog { background: #10162a; width: 38rem; max-width: calc(100vw - 2rem); }
 dialog h2 { outline: none; }
 dialog p { color: inherit; }
 .shortcuts { columns: 2; }

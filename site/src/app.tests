@@ -679,6 +679,80 @@ test "a very high trail stands out from the stars when the view is zoomed out to
   expect (row[50..].max() else 0) > (row[..40].max() else 0) + 150
 }
 
+// A finger picks up the front juggler's throw on a phone, and holds it over a hand.
+fn hold_by_finger(tab: BrowserTab, catcher: Hand) {
+  (x, y) = Screen.phone.pixel_of(place_on(Pattern.cascade(), front_hand, 18.0 / 25.882))
+  (to_x, to_y) = Screen.phone.pixel_of(Grip.of(catcher).center)
+  tab.finger_down(css("canvas"), x, y)
+  tab.finger_move(css("canvas"), 180.0, 300.0)
+  tab.finger_move(css("canvas"), to_x, to_y)
+}
+
+fn tap_with_second_finger(tab: BrowserTab, target: Str) {
+  tab.finger_down(target, 20.0, 20.0, finger: 2)
+  tab.finger_up(finger: 2)
+}
+
+test "a second finger raises and lowers the throw that the first is holding" {
+  set_time_limit(10m)
+  tab = open_paused(:solo, screen: :phone)
+  expect not tab.is_visible("Higher") and not tab.is_visible("Lower")
+  hold_by_finger(tab, 209)
+  expect caption(tab)
+    == ["Join two circuits with a throw of 3 beats. The club that was due here keeps its 3 beats."]
+  boxes = tab.bounding_boxes(css(".heights button"))
+  expect boxes.size == 2
+  for box in boxes {
+    expect 0.0 <= box.x <= 360.0 - box.width and 0.0 <= box.y <= 740.0 - box.height
+  }
+
+  tap_with_second_finger(tab, "Higher")
+  expect caption(tab) == [
+    "Join two circuits with a throw of 5 beats. The club that was due here goes from 3 beats to 1.",
+  ]
+  tap_with_second_finger(tab, "Higher")
+  expect caption(tab) == ["At 7 beats, the other club would have to land before it was thrown."]
+
+  // The buttons stay where they were, however long the caption is.
+  expect tab.bounding_boxes(css(".heights button")) == boxes
+  tap_with_second_finger(tab, "Lower")
+  tab.finger_up()
+  expect caption(tab) == ["A throw of 5 beats, on a circuit of 4 throws and 6 clubs."]
+  expect counts(tab) == ["330 jugglers · 990 clubs · 329 circuits"] and not tab.is_visible("Higher")
+}
+
+test "only a finger gets Higher and Lower, and it's never told to scroll" {
+  set_time_limit(10m)
+  tab = open_paused(:solo, screen: :phone)
+  hold_by_finger(tab, front_hand + 1)
+  expect caption(tab)
+    == ["Any hand with a green dot can take it. Tap Higher or Lower with another finger."]
+  expect tab.is_visible("Higher")
+
+  // This is on the field, so it puts the throw back.
+  tap_with_second_finger(tab, css("canvas"))
+  expect not tab.is_visible("Higher")
+  tab.finger_up()
+
+  tab.press("g")
+  expect tab.has_text(css(".caption"), "Scroll") and not tab.is_visible("Higher")
+  tab.press("escape")
+  tab.resize(800, 500)
+  wait(200ms)
+  hold_over(tab, front_hand + 1)
+  expect tab.has_text(css(".caption"), "Scroll") and not tab.is_visible("Higher")
+}
+
+test "the first finger can let go while the second is still on Higher" {
+  set_time_limit(10m)
+  tab = open_paused(:solo, screen: :phone)
+  hold_by_finger(tab, 209)
+  tab.finger_down("Higher", 20.0, 20.0, finger: 2)
+  tab.finger_up()
+  tab.finger_up(finger: 2)
+  expect kept_throws(tab)[front_hand] == Throw { thrower: front_hand, catcher: 209, beats: 5 }
+}
+
 test "the controls fit on a phone" {
   set_time_limit(10m)
   tab = open_field()

@@ -4,8 +4,8 @@ import ./drag { Drag }
 import ./pattern { Hand, Refusal, Throw }
 import ./world { World }
 
-pub fn of(world: World) -> Text {
-  if world.drag is some(drag) { return of_drag(world, drag) }
+pub fn of(world: World, is_held_by_finger: Bool = false) -> Text {
+  if world.drag is some(drag) { return of_drag(world, drag, is_held_by_finger) }
   if world.followed() is some(hand) { return of_circuit(world, hand) }
   "Drag any trail to another hand."
 }
@@ -17,8 +17,10 @@ fn of_circuit(world: World, hand: Hand) -> Text {
     + "{throws.with_noun("throw", "throws")} and {clubs.with_noun("club", "clubs")}."
 }
 
-fn of_drag(world: World, drag: Drag) -> Text {
+fn of_drag(world: World, drag: Drag, is_held_by_finger: Bool) -> Text {
   match drag.prospect {
+    :nothing if is_held_by_finger =>
+      "Any hand with a green dot can take it. Tap Higher or Lower with another finger."
     :nothing => "Any hand with a green dot can take it. Scroll to throw higher or lower."
     :refused(wanted, refusal) => reason(wanted, refusal)
     :allowed(wanted, _) if drag.is_mirrored =>

@@ -3,6 +3,7 @@ import icons { Icon }
 import ./captions
 import ./figures { Figure }
 import ./pattern { juggler_count }
+import ./pointer
 import ./show
 import ./tools { Tool }
 
@@ -19,9 +20,22 @@ pub view Heading() {
 }
 
 pub view Caption() {
-  live words = captions.of(show.world)
+  live words = captions.of(show.world, is_held_by_finger: pointer.is_held_by_finger)
 
-  <p class="caption">{@words}</p>
+  <div class="prompt">
+    if pointer.is_held_by_finger {
+      <div class="heights" role="group" aria-label="Height">
+        <HeightButton steps={1}><Icon name={icons.arrow_up}/>"Higher"</HeightButton>
+        <HeightButton steps={-1}><Icon name={icons.arrow_down}/>"Lower"</HeightButton>
+      </div>
+    }
+    <p class="caption">{@words}</p>
+  </div>
+}
+
+// A browser sends no click for a tap while another finger is down, so this acts on the press.
+view HeightButton(steps: Int, children: view()) {
+  <button on.pointerdown={show.raise(steps)}>children()</button>
 }
 
 pub view Toolbar() {

@@ -19,8 +19,12 @@ pub view Help(on.close) {
     </p>
     <p>
       "While you hold a throw, scroll or press ↑ and ↓ to change its height, or Escape to put it "
-      "back. At other times, scroll, pinch or press + and − to zoom, and drag the grass or use the "
-      "arrows to look around."
+      "back. If a finger is holding it, tap Higher or Lower with another, or tap the field to put it "
+      "back."
+    </p>
+    <p>
+      "At other times, scroll, pinch or press + and − to zoom, and drag the grass or use the arrows "
+      "to look around. Zoom out to see the top of a high throw, and press 0 for the opening view."
     </p>
     <p>"To weave a figure of your own, choose Solo and turn on Mirror."</p>
     <p>"This browser keeps the last pattern that you made or chose, and the page opens on it."</p>

@@ -18,6 +18,9 @@ var unspent_wheel = 0.0
 // The throw that was pressed on. It's only picked up once the pointer moves, so a tap can't edit.
 var pressed: Hand? = none
 
+var is_finger_down = false
+pub live is_held_by_finger = @is_finger_down and show.world.drag is not none
+
 fn pixel(x: F64, y: F64) -> Vec2 { vec2(F32(x), F32(y)) }
 
 fn place_of(event: PointerEvent) -> Vec2 { @lens.place_at(pixel(event.x, event.y)) }
@@ -34,6 +37,7 @@ fn throw_under(event: PointerEvent) -> Hand? {
 
 pub fn press(event: PointerEvent) {
   @pointers.press(event)
+  @is_finger_down = event.touch
   show.cancel_drag()
   @pressed = if @pointers.count() == 1 and event.button == 0 { throw_under(event) } else { none }
   show.follow(@pressed)
@@ -53,11 +57,13 @@ pub fn move(event: PointerEvent) {
 
 pub fn lift(event: PointerEvent) {
   @pointers.lift(event)
+  @is_finger_down = false
   show.drop()
 }
 
 pub fn cancel(event: PointerEvent) {
   @pointers.cancel(event)
+  @is_finger_down = false
   show.cancel_drag()
 }
 
@@ -98,5 +104,10 @@ pub fn press_key(event: KeyEvent) {
 
 fn move_view(motion: Motion) {
   to = pixel(motion.x, motion.y)
-  @lens.move(to - pixel(motion.dx, motion.dy), to, F32(motion.scale), arc.summit_of(show.world.pattern))
+  @lens.move(
+    to - pixel(motion.dx, motion.dy),
+    to,
+    F32(motion.scale),
+    arc.summit_of(show.world.pattern),
+  )
 }
