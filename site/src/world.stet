@@ -82,11 +82,15 @@ fn World.snapshot(self) -> Snapshot {
 }
 
 // The throws that the field will be making once any lesson is over.
-fn aim_of(pattern: Pattern, learning: Lesson?) -> [Throw] {
+spec fn aim_of(pattern: Pattern, learning: Lesson?) -> [Throw] {
   if learning is some(lesson) { lesson.goal } else { pattern.throws }
 }
 
-pub fn World.aim(self) -> [Throw] { aim_of(@pattern, @lesson) }
+pub fn World.aim(self) -> [Throw] {
+  claim result == aim_of(@pattern, @lesson)
+
+  if @lesson is some(lesson) { lesson.goal } else { @pattern.throws }
+}
 
 pub fn World.is_learning(self) -> Bool { @lesson is not none }
 
