@@ -31,8 +31,8 @@ At night, 330 jugglers stand in rings and keep 990 lit clubs in the air. Each ha
 **The world.** These hold whatever the viewer does, in any order ([world.stet](site/src/world.stet)).
 
 - Its circuits are those of its present pattern.
-- Each trail is easing toward its hand's present throw, and all the trails of a circuit toward one color ([glow.stet](site/src/glow.stet)). That they get there is only tested.
-- When a drop leaves one circuit's hands as exactly two circuits, their hues are at least an eighth of the wheel apart ([hues.stet](site/src/hues.stet)), and an Undo and a Redo straight after it bring back the same hues. It's only tested that a hue is drawn in its color, that the halves stay apart after that, and that other circuits keep their colors.
+- Each trail is easing toward its hand's present throw, and all the trails of a circuit have one hue ([glow.stet](site/src/glow.stet)). That they settle on those arcs, and on their hues' colors, is only tested.
+- When a drop leaves one circuit's hands as exactly two circuits, their hues are at least an eighth of the wheel apart ([hues.stet](site/src/hues.stet)), and a circuit none of whose throws it changes keeps its hue. An Undo and a Redo straight after it bring back the same hues. That the halves stay apart through later edits and lessons is only tested.
 - A drag offers the swap that sends the held throw to the hand under the pointer, and refuses it just when the rules do. The offer is never out of date ([drag.stet](site/src/drag.stet)). Finding that hand and choosing the throw's height are only tested.
 - A drag is mirrored just when Mirror is on, even if that changes while it's held. The six copies are swapped in turn, and if any is refused they all are. Otherwise all six throws are made, and the only others that change are those that were due at their catchers ([kaleidoscope.stet](site/src/kaleidoscope.stet)).
 - A drop makes just the swap that was offered. An Undo straight after it takes it back, and a Redo makes it again. A refused drop puts the throw down, and leaves the pattern, its history and all else as they were.
@@ -51,7 +51,7 @@ At night, 330 jugglers stand in rings and keep 990 lit clubs in the air. Each ha
 
 **Lessons** ([lesson.stet](site/src/lesson.stet)). From any pattern, a lesson reaches any other, exactly, by swaps. Each step ends, never panics, and leaves one fewer to take. That the world takes those steps as time passes is only tested.
 
-A lesson's steps and the tracing of circuits are proved to end without a panic. The other proofs are about calls that return, and don't say that one will. They stop at the world's methods, and at the number of clubs that's drawn, so they don't cover the page's handlers or its shaders.
+A lesson's steps and the tracing of circuits are proved to end without a panic. The other proofs are about calls that return, and don't say that one will. They stop at the world's methods, the number of clubs that's drawn and which calls may write to the browser, so they say no more of the page's handlers or its shaders.
 
 ### Checked as it runs
 
@@ -62,7 +62,7 @@ The loom that weaves a figure isn't proved. Each figure is checked before it's t
 - The pointer, fingers, the wheel, the keys and the buttons ask for the right things, and the keys can reach every hand.
 - A dragged throw gets the height that's described below, and the green dots are on just the hands that can take it.
 - Longer runs of Undo and Redo, among drops, figures and the tour, agree with a plain model.
-- Each of those changes is kept and the page opens on it, a refused drop isn't, and the page says when a pattern can't be kept or restored.
+- The page keeps each of the viewer's changes and opens on the last. It keeps nothing for a refused drop, or an Undo or Redo with no step to take, and it says when a pattern can't be kept or restored.
 - The tour's order and timing, and that no throw takes more than 10 beats on the way from one named figure to another. One that high can leave the top of the opening view for a while.
 - Zooming out shows every trail and juggler, in windows of several shapes.
 - The picture shows the trails, clubs, jugglers, guides and scenery where they belong, and a circuit lights up when it's followed.
@@ -106,7 +106,7 @@ It's all in site/src.
 | The rules | pattern, circuits |
 | Figures | field, route, motifs, figures and invention design them, loom makes them jugglable, and lesson teaches them, with its lemmas in proofs/lesson |
 | Play | world, keepsake, tour, drag, kaleidoscope, picking, lens |
-| Drawing | scene draws meadow, sky, jugglers, trails, clubs and guides, and film develops the lights. They share stage, arc, glow, hues, palette and shapes |
+| Drawing | scene draws meadow, sky, jugglers, trails, clubs and guides, and film develops the lights. They share stage, arc, glow, hues (with its lemmas in proofs/hues), palette and shapes |
 | The page | app, show, pointer, aim, tools, controls, captions, help |
 
 The page uses Stet's look, icons, dialog, toasts, tooltips and shortcuts, with extra/gestures and extra/undo. It leaves extra/zoomable, which enlarges markup and takes every drag as a pan. Here the canvas is redrawn at each zoom, and a drag may be a throw.

@@ -4,6 +4,8 @@ import ./circuits { Circuits }
 import ./palette { Hue }
 import ./pattern { Hand, Pattern, hand_count }
 
+part proofs/hues
+
 // `by_hand[hand]` is the hue of the circuit that a hand is on.
 pub type Hues { pub readonly by_hand: List<Hue> } where by_hand.size == hand_count
 
@@ -17,6 +19,20 @@ pub spec fn are_halves(before: Circuits, after: Circuits, a: Hand, b: Hand) -> B
   after.numbers[a] != after.numbers[b] and every hand in 0..hand_count {
     (before.numbers[hand] == before.numbers[a])
       == (after.numbers[hand] == after.numbers[a] or after.numbers[hand] == after.numbers[b])
+  }
+}
+
+// No throw of the hand's circuit has changed.
+pub spec fn is_untouched(pattern: Pattern, before: Circuits, outcome: Pattern, hand: Hand) -> Bool {
+  every other in 0..hand_count {
+    before.numbers[other] != before.numbers[hand] or outcome.throws[other] == pattern.throws[other]
+  }
+}
+
+// The hand's circuit has just the hands that it had before.
+pub spec fn is_intact(before: Circuits, after: Circuits, hand: Hand) -> Bool {
+  every other in 0..hand_count {
+    (before.numbers[other] == before.numbers[hand]) == (after.numbers[other] == after.numbers[hand])
   }
 }
 
@@ -60,6 +76,10 @@ pub fn Hues.after_drop(self, before: Circuits, after: Circuits) -> Hues {
     every b: Hand {
       if are_halves(before, after, a, b) { result.tell_apart(a, b) }
     }
+  }
+
+  claim every hand: Hand {
+    if is_intact(before, after, hand) { result.by_hand[hand] == @by_hand[after.through(hand)[0]] }
   }
 
   carried = @carried_over(before, after).by_hand

@@ -208,9 +208,16 @@ pub fn World.drop(edit self) -> Prospect {
     else => identical(self, World { ..old self, drag: none })
   }
 
+  // The halves of a split can be told apart, and a circuit that isn't touched keeps its hue.
   claim every a: Hand {
     every b: Hand {
       if hues.are_halves(old @circuits, @circuits, a, b) { @glow.hues.tell_apart(a, b) }
+    }
+  }
+
+  claim every hand: Hand {
+    if hues.is_untouched(old @pattern, old @circuits, @pattern, hand) {
+      @glow.hues.by_hand[hand] == (old @glow).hues.by_hand[hand]
     }
   }
 
@@ -218,13 +225,32 @@ pub fn World.drop(edit self) -> Prospect {
   if drag.prospect is :allowed(wanted, outcome) {
     @history.record(@snapshot())
     @follow(wanted.thrower)
-    @hand_over(Snapshot {
-      pattern: outcome,
-      hues: @glow.hues.after_drop(@circuits, Circuits.of(outcome)),
-    })
+    @hand_over(Snapshot { pattern: outcome, hues: @hues_for(outcome) })
   }
 
   drag.prospect
+}
+
+fn World.hues_for(self, outcome: Pattern) -> Hues {
+  claim every hand: Hand {
+    if hues.is_untouched(@pattern, @circuits, outcome, hand) {
+      result.by_hand[hand] == @glow.hues.by_hand[hand]
+    }
+  }
+
+  after = Circuits.of(outcome)
+  prove every hand: Hand {
+    if hues.is_untouched(@pattern, @circuits, outcome, hand) {
+      hues.is_intact(@circuits, after, hand)
+        and @glow.hues.by_hand[after.through(hand)[0]] == @glow.hues.by_hand[hand]
+    }
+  } by {
+    if hues.is_untouched(@pattern, @circuits, outcome, hand) {
+      hues.untouched_is_intact(@glow.hues, @pattern, @circuits, outcome, after, hand)
+    }
+  }
+
+  @glow.hues.after_drop(@circuits, after)
 }
 
 // A claim can't edit a history, so it calls this.
