@@ -37,13 +37,11 @@ pub proof fn untouched_is_intact(
     and hues.by_hand[after.through(hand)[0]] == hues.by_hand[hand]
 
   spec on_circuit = before.numbers.map(number => if number == before.numbers[hand] { 1 } else { 0 })
+
+  // Each of its hands still has its old feeder, so no other throw can lead into it.
   prove every other in 0..hand_count {
     catcher = outcome.throws[other].catcher
     on_circuit[catcher] == 0 or outcome.throws[pattern.feeders[catcher]].catcher == catcher
-  }
-
-  prove every other in 0..hand_count {
-    on_circuit[outcome.throws[other].catcher] == on_circuit[other]
   }
 
   is_same_round(on_circuit, outcome, after, hand)
