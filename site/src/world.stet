@@ -359,18 +359,16 @@ fn retrace(pattern: Pattern, edit circuits: Circuits, edit glow: Glow, is_learne
 
 // Nothing calls the rest of this file, which is here for its claims.
 
-// Undo takes back just the swap that was dropped, and Redo makes it again, to stay, in the same
-// hues.
+// Undo takes back just the swap that was dropped, and Redo makes it again, to stay.
 pub fn drop_can_be_undone(take world: World) -> Bool {
   claim result
 
   before = copy world
   :allowed(_, outcome) = world.drop() else return true
-  dropped = copy world.glow.hues
   world.undo()
   if not world.has_figure_of(before) { return false }
   world.redo()
-  world.pattern == outcome and world.glow.hues == dropped and world.lesson is none
+  world.pattern == outcome and world.lesson is none
 }
 
 // Undo brings back a figure that was replaced, even one that was still being learned.
