@@ -86,6 +86,17 @@ The pictures were checked on a software GPU only, so the frame rate on a real on
 
 ## What the owner decided
 
+- **A pattern is 2, 4, 6, 8, 10 or 12 beats long.** Beats count from 1, a juggler's hands take turns, and a hand has its own throw for each of its turns.
+  - A length is allowed just when the pattern already repeats in that many beats. Otherwise the page says why not, and nothing changes. Choosing the present length does nothing.
+  - A change of length is one step for Undo. It stops the tour, puts back a held throw and keeps a figure's name. A figure that's being learned is finished first, at once. Apart from that, it alters no throw on any beat, and moves no club.
+  - Figures, Invent and the tour leave the length alone. A figure repeats to fill it, in its usual colors, and takes no longer to learn.
+  - The browser keeps the length with the pattern, after a change of length too. A pattern that was kept before there were lengths opens at 2, as does a first visit.
+- **Above length 2, a pair of beats is chosen.** It starts at 1–2, and returns there when the length changes. Undo doesn't record it. Choosing one puts back a held throw.
+  - A hand's throws with the same catcher and height share one trail. Pointing at it picks the chosen pair's throw, or else the next one after that, going round. The keys that go from hand to hand take the chosen pair's throws.
+  - A dragged throw trades landings with the club that's due in that hand on that beat, in every repeat. Mirror's six copies are all on the same beat.
+  - Above length 2, a throw that's raised or lowered over its own catcher is offered at that height, and is refused if it would trade with itself.
+- **A circuit closes when its club is back in the same hand on the same beat of the pattern.** So a change of length may change their count. That's no split: a circuit whose clubs all had one color keeps it. Each club has its circuit's color, a shared trail is no brighter than one throw's, and a lit circuit shows whole, in its own color.
+- **A juggler's part is shown while a throw is pointed at or held,** as in "3p 3 3 3", with that throw marked. While an allowed swap is offered, it's shown as it would become.
 - **A pattern outlasts a reload.** After each allowed drop, choice of figure, Invent, Undo or Redo, the browser keeps the resulting pattern, with its name if it has one. A figure that's still being learned is kept as it will be when finished.
   - The tour never changes what's kept, nor does a held or refused throw. With two tabs, the latest change wins.
   - The page opens directly on what's kept, with the tour off and nothing to undo. With nothing kept, it opens on Pavilions, touring.
