@@ -1,54 +1,63 @@
-// Separates a pattern into the closed circuits that its clubs follow.
-import ./pattern { Hand, Pattern, hand_count }
+// Separates a pattern into the closed circuits that its clubs follow. A circuit closes when its
+// club is back on the same turn: in the same hand, on the same beat of the pattern.
+import ./pattern { Pattern, Turn }
 
-// `loops` has each circuit's hands, in the order that a club visits them. `numbers[hand]` is the
-// loop that a hand is in, and `places[hand]` is where it comes in that loop.
+// `loops` has each circuit's turns, in the order that a club visits them. `numbers[turn]` is the
+// loop that a turn is in, and `places[turn]` is where it comes in that loop.
 pub type Circuits {
-  pub readonly loops: List<List<Hand>>,
+  pub readonly loops: List<List<Turn>>,
   pub readonly numbers: List<Int>,
   places: List<Int>,
-} where numbers.size == hand_count and places.size == hand_count
+} where places.size == numbers.size
 
 const untraced = -1
 
-// A club that sets out from the first hand visits each in order, and comes back to the first.
-spec fn is_circuit(pattern: Pattern, hands: [Hand]) -> Bool {
-  hands.size > 0
-    and pattern.throws[hands[hands.size - 1]].catcher == hands[0]
-    and every place in 1..hands.size { pattern.throws[hands[place - 1]].catcher == hands[place] }
+// A club that sets out from the first turn visits each in order, and comes back to the first.
+spec fn is_circuit(pattern: Pattern, turns: [Turn]) -> Bool {
+  turns.size > 0
+    and (every turn in turns { turn < pattern.throws.size })
+    and pattern.throws[turns[turns.size - 1]].catcher == turns[0]
+    and every place in 1..turns.size { pattern.throws[turns[place - 1]].catcher == turns[place] }
 }
 
-spec fn Circuits.lists(self, hand: Hand) -> Bool {
-  0 <= @numbers[hand] < @loops.size
-    and 0 <= @places[hand] < @loops[@numbers[hand]].size
-    and @loops[@numbers[hand]][@places[hand]] == hand
+spec fn Circuits.lists(self, turn: Int) -> Bool {
+  0 <= turn < @numbers.size
+    and 0 <= @numbers[turn] < @loops.size
+    and 0 <= @places[turn] < @loops[@numbers[turn]].size
+    and @loops[@numbers[turn]][@places[turn]] == turn
 }
 
-// A hand has only one number and one place, so this means that none is listed twice.
+// A turn has only one number and one place, so this means that none is listed twice.
 spec fn Circuits.has_no_repeats(self) -> Bool {
-  every number, hands in @loops {
-    every place, hand in hands { @numbers[hand] == number and @places[hand] == place }
+  every number, turns in @loops {
+    every place, turn in turns {
+      turn < @numbers.size and @numbers[turn] == number and @places[turn] == place
+    }
   }
+}
+
+// The loops are closed, and no throw leads out of one.
+spec fn Circuits.follow(self, pattern: Pattern) -> Bool {
+  @numbers.size == pattern.throws.size
+    and (every turns in @loops { is_circuit(pattern, turns) })
+    and (every turn, throw in pattern.throws { @numbers[throw.catcher] == @numbers[turn] })
 }
 
 // What's true after each circuit has been traced.
 spec fn Circuits.is_sound(self, pattern: Pattern) -> Bool {
-  @has_no_repeats()
-    and (every hands in @loops { is_circuit(pattern, hands) })
-    and (every hand in 0..hand_count { @numbers[hand] == untraced or @lists(hand) })
-    and (every hand in 0..hand_count { @numbers[pattern.throws[hand].catcher] == @numbers[hand] })
+  @follow(pattern)
+    and @has_no_repeats()
+    and (every turn, number in @numbers { number == untraced or @lists(turn) })
 }
 
-// Each hand is in exactly one of the loops.
-pub spec fn Circuits.part_the_hands(self) -> Bool {
-  (every hand in 0..hand_count { @lists(hand) }) and @has_no_repeats()
+// Each turn is in exactly one of the loops.
+pub spec fn Circuits.part_the_turns(self) -> Bool {
+  (every turn in 0..@numbers.size { @lists(turn) }) and @has_no_repeats()
 }
 
-// The loops are closed, follow the pattern's throws, and have each hand exactly once.
+// The loops are closed, follow the pattern's throws, and have each turn exactly once.
 pub spec fn Circuits.are_those_of(self, pattern: Pattern) -> Bool {
-  (every hands in @loops { is_circuit(pattern, hands) })
-    and @part_the_hands()
-    and (every hand in 0..hand_count { @numbers[pattern.throws[hand].catcher] == @numbers[hand] })
+  @follow(pattern) and @part_the_turns()
 }
 
 pub fn Circuits.of(pattern: Pattern) -> Circuits {
@@ -58,12 +67,12 @@ pub fn Circuits.of(pattern: Pattern) -> Circuits {
 
   var circuits = Circuits {
     loops: [],
-    numbers: List.filled(hand_count, untraced),
-    places: List.filled(hand_count, 0),
+    numbers: List.filled(pattern.throws.size, untraced),
+    places: List.filled(pattern.throws.size, 0),
   }
 
-  for start in 0..hand_count {
-    // Only whole circuits have been traced, so an untraced hand can't lead into one of them.
+  for start in 0..pattern.throws.size {
+    // Only whole circuits have been traced, so an untraced turn can't lead into one of them.
     invariant circuits.is_sound(pattern)
 
     if circuits.numbers[start] == untraced { circuits.trace_from(pattern, start) }
@@ -72,62 +81,62 @@ pub fn Circuits.of(pattern: Pattern) -> Circuits {
   circuits
 }
 
-// Follows a club until it reaches a hand that has been traced. No hand has two feeders, so that can
+// Follows a club until it reaches a turn that has been traced. No turn has two feeders, so that can
 // only be the one where it set out.
-fn Circuits.trace_from(edit self, pattern: Pattern, start: Hand) {
-  proved require @is_sound(pattern) and @numbers[start] == untraced
+fn Circuits.trace_from(edit self, pattern: Pattern, start: Turn) {
+  proved require @is_sound(pattern) and start < @numbers.size and @numbers[start] == untraced
   claim @is_sound(pattern) and @numbers[start] != untraced
-  claim every hand in 0..hand_count {
-    (old @numbers)[hand] == untraced or @numbers[hand] != untraced
-  }
+  claim every turn, was in old @numbers { was == untraced or @numbers[turn] != untraced }
 
   spec before = self
-  var hands = List<Hand>(), next = start
+  var turns = List<Turn>(), next = start
   while @numbers[next] == untraced {
-    invariant if hands.is_empty() {
+    invariant @numbers.size == pattern.throws.size and next < @numbers.size
+    invariant every place, turn in turns {
+      turn < @numbers.size and @numbers[turn] == @loops.size and @places[turn] == place
+    }
+
+    invariant if turns.is_empty() {
       next == start
     } else {
-      hands[0] == start and next == pattern.throws[hands[hands.size - 1]].catcher
+      turns[0] == start and next == pattern.throws[turns[turns.size - 1]].catcher
     }
 
-    invariant every place in 1..hands.size {
-      pattern.throws[hands[place - 1]].catcher == hands[place]
+    invariant every place in 1..turns.size {
+      pattern.throws[turns[place - 1]].catcher == turns[place]
     }
 
-    invariant every place, hand in hands {
-      @numbers[hand] == @loops.size and @places[hand] == place
-    }
-
-    invariant every hand in 0..hand_count {
-      if @numbers[hand] == @loops.size {
-        before.numbers[hand] == untraced
-          and 0 <= @places[hand] < hands.size
-          and hands[@places[hand]] == hand
+    invariant every turn in 0..@numbers.size {
+      if @numbers[turn] == @loops.size {
+        before.numbers[turn] == untraced
+          and 0 <= @places[turn] < turns.size
+          and turns[@places[turn]] == turn
       } else {
-        @numbers[hand] == before.numbers[hand] and @places[hand] == before.places[hand]
+        @numbers[turn] == before.numbers[turn] and @places[turn] == before.places[turn]
       }
     }
 
     decreases @numbers.count(number => number == untraced)
 
     @numbers[next] = @loops.size
-    @places[next] = hands.size
-    hands.push(next)
+    @places[next] = turns.size
+    turns.push(next)
     next = pattern.throws[next].catcher
   }
 
   prove @numbers[next] == @loops.size
-  prove @places[next] == 0 or hands[@places[next] - 1] == pattern.feeders[next]
+  prove @places[next] == 0 or turns[@places[next] - 1] == pattern.feeders[next]
   prove next == start
-  prove every hand in hands { @numbers[pattern.throws[hand].catcher] == @loops.size }
-  prove every hand in hands { @numbers[pattern.feeders[hand]] == @loops.size }
-  @loops.push(hands)
+  prove every turn in turns { @numbers[pattern.throws[turn].catcher] == @loops.size }
+  prove every turn in turns { @numbers[pattern.feeders[turn]] == @loops.size }
+  @loops.push(turns)
 }
 
-// The hands of the circuit that goes through this one.
-pub fn Circuits.through(self, hand: Hand) -> [Hand] { @loops[@numbers[hand]] }
+// The turns of the circuit that goes through this one.
+pub fn Circuits.through(self, turn: Turn) -> [Turn] { @loops[@numbers[turn]] }
 
-// A circuit starts a club every two beats, so it holds half as many as it takes beats to go round.
-pub fn clubs_on(pattern: Pattern, hands: [Hand]) -> Int {
-  hands.sum(hand => pattern.throws[hand].beats) / 2
+// A circuit starts a club in each repeat, so it holds one for each length that it takes to go
+// round.
+pub fn clubs_on(pattern: Pattern, turns: [Turn]) -> Int {
+  turns.sum(turn => pattern.throws[turn].beats) / pattern.length
 }

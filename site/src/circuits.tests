@@ -1,4 +1,6 @@
-import ./pattern { Throw, club_count, juggler_count, one_circuit, scrambled, shuffled }
+import ./pattern {
+  Throw, club_count, hand_count, juggler_count, lengths, one_circuit, passing, scrambled, shuffled,
+}
 
 test "in a cascade, each juggler is a circuit of three clubs" {
   pattern = Pattern.cascade()
@@ -20,12 +22,13 @@ test "a swap between two circuits joins them, and a swap within one splits it" {
 }
 
 test "the circuits' clubs add up to all the clubs" (swaps: List<(u8, u8, u8)>) {
-  pattern = scrambled(swaps)
+  pattern = scrambled(swaps, each(lengths))
   expect Circuits.of(pattern).loops.sum(hands => clubs_on(pattern, hands)) == club_count
 }
 
 test "a circuit has as many clubs as are under way from its hands" (seed: u32) {
-  pattern = shuffled(seed)
+  set_time_limit(2m)
+  pattern = shuffled(seed, each(lengths))
   (circuits, flights) = (Circuits.of(pattern), pattern.flights(seed))
   for number, hands in circuits.loops {
     under_way = flights.count(flight => circuits.numbers[flight.thrower] == number)
@@ -35,4 +38,10 @@ test "a circuit has as many clubs as are under way from its hands" (seed: u32) {
 
 test "a circuit can go through every hand" {
   expect Circuits.of(one_circuit()).loops.map(hands => hands.size) == [hand_count]
+}
+
+test "a circuit only closes on the same beat of the pattern, so their count depends on its length" {
+  expect lengths.map(length => Circuits.of(Pattern.cascade(length)).loops.size)
+    == [330, 330, 990, 330, 330, 990]
+  expect [4, 8, 12].map(length => Circuits.of(passing(4, length)).loops.size) == [329, 330, 987]
 }

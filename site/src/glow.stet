@@ -7,7 +7,7 @@ import ./circuits { Circuits }
 import ./field
 import ./hues { Hues }
 import ./palette
-import ./pattern { Hand, Pattern, Throw, hand_count }
+import ./pattern { Hand, Pattern, Throw, Turn, hand_count }
 import ./trails { Trail }
 
 const afterimage_seconds: F32 = 1.6
@@ -81,7 +81,7 @@ pub fn Glow.follow(edit self, pattern: Pattern, circuits: Circuits, take hues: H
 }
 
 // However long a circuit is, its new color gets round it in two seconds.
-fn stagger(edit strands: [Strand], pattern: Pattern, hands: [Hand]) {
+fn stagger(edit strands: [Strand], pattern: Pattern, hands: [Turn]) {
   require strands.size == hand_count
   claim every hand, strand in strands {
     strand.throw == (old strands)[hand].throw and identical(strand.arc, (old strands)[hand].arc)

@@ -71,7 +71,7 @@ pub fn Hues.carried_over(self, before: Circuits, after: Circuits) -> Hues {
 // Where a circuit has come apart in two, the half that has its first hand leads, and the other is
 // set off against it.
 pub fn Hues.after_drop(self, before: Circuits, after: Circuits) -> Hues {
-  proved require before.part_the_hands() and after.part_the_hands()
+  proved require before.part_the_turns() and after.part_the_turns()
   claim every a: Hand {
     every b: Hand {
       if are_halves(before, after, a, b) { result.tell_apart(a, b) }

@@ -73,7 +73,8 @@ test "throws that can't be juggled, or that don't have 990 clubs, aren't restore
   expect restore(solo_with(throws)) is none
 }
 
-test "one throw that's changed is never restored, and never panics" (throw: Throw) {
+test "one throw that's changed is never restored, and never panics" (drawn: Throw) {
+  throw = drawn.shape()
   is_solo = throw == Pattern.cascade().throws[throw.thrower]
   expect (restore(solo_with([throw])) is not none) == is_solo
 }

@@ -54,7 +54,7 @@ fn is_sound(goal: [Throw]) -> Bool {
 
   // No throw can take more beats than they all do, and one that claimed to could overflow their
   // sum.
-  if goal.any(throw => throw.beats > 3 * hand_count) { return false }
+  if goal.any(throw => throw.beats > 3 * hand_count or throw.catcher >= hand_count) { return false }
   var is_fed = List.filled(hand_count, false)
   for hand, throw in goal {
     invariant every catcher in 0..hand_count {

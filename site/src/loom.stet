@@ -80,14 +80,15 @@ fn balance(edit throws: [Throw], alone: [Hand]) {
   surplus = throws.sum(throw => throw.beats) - 3 * throws.size
   for _ in 0..surplus / 2 {
     donor = throws.max_by(
-      throw => (throw.beats > 2 and alone.has(throw.thrower), throw.beats, throw.thrower % 2)
+      throw => (throw.beats > 2 and alone.has(Hand(throw.thrower)), throw.beats, throw.thrower % 2)
     ) else break
     throws[donor.thrower].beats -= 2
   }
 
   for _ in 0..-surplus / 2 {
-    taker = throws.min_by(throw => (throw.beats, not alone.has(throw.thrower), throw.thrower % 2))
-      else break
+    taker = throws.min_by(
+      throw => (throw.beats, not alone.has(Hand(throw.thrower)), throw.thrower % 2)
+    ) else break
     throws[taker.thrower].beats += 2
   }
 }

@@ -1,7 +1,7 @@
 // The color of each circuit.
 import shading { Rgb, floor, fract, rgb }
 import ./field
-import ./pattern { Hand }
+import ./pattern { Hand, Turn, hand_of }
 
 pub const hue_count = 65_536
 
@@ -32,12 +32,27 @@ pub fn color_of(hue: Hue, mood: F32) -> Rgb { ink_at(mood + F32(hue) / F32(hue_c
 // The hue changes from the middle of the field to its rim, and a little from side to side, so that
 // a figure looks whole. Each circuit then strays from that, mostly by its length, so that a join
 // shows at once.
-pub fn hue_of(hands: [Hand]) -> Hue {
+pub fn hue_of(circuit: [Turn]) -> Hue {
+  hands = hands_along(circuit)
   reach = hands.sum(hand => field.spot_of(hand).length()) / F32(hands.size)
   sideways = hands.sum(hand => field.spot_of(hand).x) / F32(hands.size)
   stray = (scatter(hands.size) - 0.5) * 0.42 + scatter(hands[0]) * 0.19
   turns = fract(reach * 0.072 + sideways * 0.016 + stray - 0.19)
   (turns * F32(hue_count)).to_int_clamped(0, hue_count - 1)
+}
+
+// Each of a circuit's hands once, from the lowest. That's the same list however many repeats the
+// circuit takes to close, so a figure has the same hues at every length.
+fn hands_along(circuit: [Turn]) -> List<Hand> {
+  hands = circuit.map(hand_of)
+  first = hands.find(hands.min() else panic("a circuit has no turns")) else never
+  var seen = Set<Hand>(), distinct = List<Hand>()
+  for hand in hands[first..] + hands[..first] {
+    if not seen.has(hand) { distinct.push(hand) }
+    seen.add(hand)
+  }
+
+  distinct
 }
 
 // Moves a hue to the far side of the wheel from another, if it's within a third of the wheel. An

@@ -1,26 +1,44 @@
 import random
 
+pub const lengths: List<Length> = [2, 4, 6, 8, 10, 12]
+
 // A pattern that's reached by whichever of these swaps are allowed. They're among a few jugglers,
 // so that they run into each other.
-pub fn scrambled(swaps: [(u8, u8, u8)]) -> Pattern {
-  var pattern = Pattern.cascade()
+pub fn scrambled(swaps: [(u8, u8, u8)], length: Length = 2) -> Pattern {
+  var pattern = Pattern.cascade(length)
   for (thrower, catcher, beats) in swaps {
-    wanted = Throw { thrower: thrower % 12, catcher: catcher % 12, beats: beats % 8 }
+    turn = turn_at(thrower % 12, thrower / 12, length)
+    wanted = Throw.to_hand(turn, catcher % 12, beats % 8, length)
     if pattern.refusal_of(wanted) is none { pattern.swap(wanted) }
   }
 
   pattern
 }
 
-// A pattern in which nearly every hand has been redirected, to anywhere on the field. Each swap
+// A pattern in which nearly every throw has been redirected, to anywhere on the field. Each swap
 // shares out its two throws' beats at random, so there are long circuits, and high and low throws.
-pub fn shuffled(seed: u32) -> Pattern {
-  var pattern = Pattern.cascade(), rng = random.new(seed)
-  for _ in 0..6 * hand_count {
-    (thrower, catcher) = (Hand(rng.below(hand_count)), Hand(rng.below(hand_count)))
+pub fn shuffled(seed: u32, length: Length = 2) -> Pattern {
+  var pattern = Pattern.cascade(length), rng = random.new(seed)
+  for _ in 0..6 * turn_count(length) {
+    (thrower, catcher) = (Turn(rng.below(turn_count(length))), Hand(rng.below(hand_count)))
     shared_beats = pattern.throws[thrower].beats + pattern.due_at(catcher).beats
-    wanted = Throw { thrower, catcher, beats: rng.between(1, shared_beats - 1) }
+    wanted = Throw.to_hand(thrower, catcher, rng.between(1, shared_beats - 1), length)
     if pattern.refusal_of(wanted) is none { pattern.swap(wanted) }
+  }
+
+  pattern
+}
+
+// A hand's throw on one of its beats, which count from 1 as they do on the page.
+pub fn throw_of(pattern: Pattern, hand: Hand, beat: Int, catcher: Hand, beats: Int) -> Throw {
+  Throw.to_hand(turn_at(hand, beat - 1, pattern.length), catcher, beats, pattern.length)
+}
+
+// Solo, but the front juggler and a neighbor pass on one beat in every `count`.
+pub fn passing(count: Int, length: Length) -> Pattern {
+  var pattern = Pattern.cascade(length)
+  for beat in 0..length by count {
+    pattern.swap(throw_of(pattern, 210 + beat % 2, beat + 1, 209 - beat % 2, 3))
   }
 
   pattern
@@ -84,20 +102,38 @@ test "neither club may land on the very beat that it's thrown" {
   expect pattern.throws[2] == Throw { thrower: 2, catcher: 1, beats: 1 }
 }
 
-// This passes real clubs from hand to hand, and knows nothing of feeders or of sums.
-fn expect_one_club_for_each_throw(pattern: Pattern) {
+fn beats_of_front_juggler(pattern: Pattern) -> List<Int> {
+  pattern.throws.filter(throw => hand_of(throw.thrower) / 2 == 105).map(throw => throw.beats)
+}
+
+test "in a longer pattern, a throw can trade with another that's due in its own catcher" {
+  var pattern = Pattern.cascade(6)
+  expect pattern.swap(throw_of(pattern, 210, 1, 211, 7)) fails Refusal.too_early
+  expect pattern.swap(throw_of(pattern, 210, 1, 211, 9)) fails Refusal.same_hand
+  expect pattern.swap(Throw { thrower: 210, catcher: 209, beats: 3 }) fails Refusal.off_beat
+  pattern.swap(throw_of(pattern, 210, 1, 211, 5))
+  expect beats_of_front_juggler(pattern) == [5, 3, 1, 3, 3, 3]
+  pattern.swap(throw_of(pattern, 211, 4, 210, 5))
+  expect beats_of_front_juggler(pattern) == [5, 3, 1, 5, 3, 1]
+}
+
+// This passes real clubs from hand to hand, and knows nothing of feeders, of sums or of which turn
+// a throw says that it's for.
+pub fn expect_one_club_for_each_throw(pattern: Pattern) {
   var clubs = pattern.flights(0).map(flight => {
     throw = pattern.throws[flight.thrower]
-    (throw.catcher, throw.beats - flight.age)
+    (throw.catcher % 660, throw.beats - flight.age)
   })
 
-  for beat in 1..=12 {
+  expect clubs.size == 990
+  for beat in 1..=6 * pattern.length {
     var caught = List.filled(hand_count, 0)
     for edit club in clubs {
       (hand, landing) = club
       if landing != beat { continue }
       caught[hand] += 1
-      club = (pattern.throws[hand].catcher, beat + pattern.throws[hand].beats)
+      throw = pattern.throws[hand + 660 * (beat % pattern.length / 2)]
+      club = (throw.catcher % 660, beat + throw.beats)
     }
 
     expect caught == List.filled_by(hand_count, hand => if hand % 2 == beat % 2 { 1 } else { 0 })
@@ -108,6 +144,9 @@ test "juggled club by club, each hand gets one club for each throw" (
   swaps: List<(u8, u8, u8)>,
   seed: u32,
 ) {
-  expect_one_club_for_each_throw(scrambled(swaps))
-  expect_one_club_for_each_throw(shuffled(seed))
+  set_time_limit(2m)
+  for length in lengths {
+    expect_one_club_for_each_throw(scrambled(swaps, length))
+    expect_one_club_for_each_throw(shuffled(seed, length))
+  }
 }
