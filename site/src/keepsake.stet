@@ -1,13 +1,12 @@
 // The text in which the browser keeps a pattern from one visit to the next.
 import json { Json }
 import ./circuits { Circuits }
-import ./field { hands_per_sector }
 import ./figures { Figure }
 import ./hues { Hues }
-import ./lesson { Lesson }
 import ./loom
 import ./palette { Hue }
-import ./pattern { Hand, Pattern, Throw }
+import ./pattern { Pattern, Throw }
+import ./reach
 import ./world { World }
 
 // The hues are kept so that the halves of a split still differ. A figure that was being learned has
@@ -39,17 +38,13 @@ pub fn restore(text: Str, seed: Int = 0) -> World? {
   World.resume(pattern, hues, figure_of(pattern, kept.figure), seed)
 }
 
-// A pattern only changes by swaps, so a cascade is taught these throws.
 fn pattern_of(throws: [Throw]) -> Pattern? {
-  claim (result is not none) == lesson.can_be_juggled(throws)
+  claim (result is not none) == reach.can_be_juggled(throws, 2)
   claim if result is some(pattern) { pattern.throws == throws }
   claim never panics
   claim terminates
 
-  var teaching = try Lesson.of(throws, List.filled_by(hands_per_sector, hand => Hand(hand)))
-  var pattern = Pattern.cascade()
-  teaching.finish(edit pattern)
-  pattern
+  if reach.is_sound(throws, 2) { reach.pattern_of(throws, 2) } else { none }
 }
 
 fn figure_of(pattern: Pattern, name: Str?) -> Figure? {

@@ -1,5 +1,5 @@
 import ./arc { Grip }
-import ./pattern { hand_count, lopsided, one_circuit, shuffled }
+import ./pattern { Hand, hand_count, lopsided, one_circuit, shuffled }
 
 // Solo as it would be kept, but with these throws in place of its own.
 pub fn solo_with(changes: [Throw], figure: Text? = none) -> Text {

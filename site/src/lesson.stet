@@ -1,76 +1,33 @@
 // Takes the field from whatever it's juggling to another pattern, without stopping. Every change is
 // an ordinary swap, so the rules hold all the way.
 import ./field { hands_per_sector, sector_count }
-import ./pattern { Hand, Pattern, Throw, hand_count, has_turn }
-
-part proofs/lesson
+import ./pattern { Hand, Pattern, Throw, hand_count }
+import ./reach { can_be_juggled, trade }
 
 // `goal[hand]` is what a hand should end up throwing. `order` has one sector's worth of hands, and
 // each learns along with its copies in the other sectors.
 pub type Lesson { pub readonly goal: List<Throw>, order: List<Hand>, learned: Size = 0 }
-  claim can_be_juggled(@goal) and is_first_sector(@order) and @learned <= @order.size
-
-// Each hand has a throw that lands on its catcher's turn, no two go to one hand, and they average
-// three beats.
-pub spec fn can_be_juggled(throws: [Throw]) -> Bool {
-  throws.size == hand_count
-    and (every hand, throw in throws {
-      throw.thrower == hand and throw.beats >= 1 and (hand + throw.beats) % 2 == throw.catcher % 2
-    })
-    and (every a in 0..hand_count {
-      every b in 0..hand_count { a == b or throws[a].catcher != throws[b].catcher }
-    })
-    and throws.sum(throw => throw.beats) == 3 * hand_count
-}
+  claim can_be_juggled(@goal, 2) and is_first_sector(@order) and @learned <= @order.size
 
 pub spec fn is_first_sector(hands: [Hand]) -> Bool {
   (every hand in hands { hand < hands_per_sector })
     and (every hand in 0..hands_per_sector { hands.has(hand) })
 }
 
-// So a lesson can have any pattern as its goal.
-pub proof fn any_pattern_can_be_taught(pattern: Pattern) { claim can_be_juggled(pattern.throws) }
-
-// A goal is designed with floats and random numbers, or read from the browser, so it's checked
-// here, and this is none if the field could never reach it.
+// A goal is designed with floats and random numbers, so it's checked here, and this is none if the
+// field could never reach it.
 pub fn Lesson.of(take goal: List<Throw>, take order: List<Hand>) -> Lesson? {
-  claim (result is not none) == (can_be_juggled(goal) and is_first_sector(order))
+  claim (result is not none) == (can_be_juggled(goal, 2) and is_first_sector(order))
   claim if result is some(lesson) {
     lesson.goal == goal and every pattern: Pattern { lesson.is_on_track(pattern) }
   }
 
-  if not is_sound(goal) or order.any(hand => hand >= hands_per_sector) { return none }
+  if not reach.is_sound(goal, 2) or order.any(hand => hand >= hands_per_sector) { return none }
   for hand in 0..hands_per_sector {
     if not order.has(hand) { return none }
   }
 
   Lesson { goal, order }
-}
-
-fn is_sound(goal: [Throw]) -> Bool {
-  claim result == can_be_juggled(goal)
-
-  if goal.size != hand_count { return false }
-
-  // No throw can take more beats than they all do, and one that claimed to could overflow their
-  // sum.
-  if goal.any(throw => throw.beats > 3 * hand_count or throw.catcher >= hand_count) { return false }
-  var is_fed = List.filled(hand_count, false)
-  for hand, throw in goal {
-    invariant every catcher in 0..hand_count {
-      is_fed[catcher] == any earlier in 0..hand { goal[earlier].catcher == catcher }
-    }
-
-    invariant every a in 0..hand {
-      every b in 0..hand { a == b or goal[a].catcher != goal[b].catcher }
-    }
-
-    if throw.thrower != hand or throw.beats < 1 or is_fed[throw.catcher] { return false }
-    if not has_turn(throw.catcher, hand + throw.beats) { return false }
-    is_fed[throw.catcher] = true
-  }
-
-  goal.sum(throw => throw.beats) == 3 * hand_count
 }
 
 pub fn Lesson.is_over(self) -> Bool { @learned >= @order.size }
@@ -114,11 +71,7 @@ pub fn Lesson.step(edit self, edit pattern: Pattern) {
 
   bring_down_strays(edit pattern, @goal)
   @learned += 1
-  if @is_over() {
-    prove every other in 0..hand_count { @order.has(other % hands_per_sector) }
-    prove every other in 0..hand_count { has_catcher(pattern, @goal[other]) }
-    settle_timing(edit pattern, @goal)
-  }
+  if @is_over() { reach.settle(edit pattern, @goal) }
 }
 
 // Whatever the field was juggling, it gets to the goal.
@@ -148,7 +101,7 @@ fn redirect(edit pattern: Pattern, wanted: Throw) {
   claim terminates
 
   if pattern.throws[wanted.thrower].catcher == wanted.catcher { return }
-  proof has_no_endless_throw(pattern.throws)
+  proof reach.has_no_endless_throw(pattern.throws)
   var throw = wanted
   while throw.beats > 2 and pattern.refusal_of(throw) is not none {
     invariant throw.thrower == wanted.thrower and throw.catcher == wanted.catcher
@@ -160,7 +113,7 @@ fn redirect(edit pattern: Pattern, wanted: Throw) {
   // Two throws of one beat have no time to trade. The average is three, so someone has some to
   // lend.
   if pattern.refusal_of(throw) is not none {
-    proof has_an_average_throw(pattern.throws)
+    proof reach.has_an_average_throw(pattern.throws)
     lender = pattern.throws.find_where(other => other.beats >= 3) else panic("no throw is average")
     lend_two_beats(edit pattern, lender, throw.thrower)
   }
@@ -170,12 +123,12 @@ fn redirect(edit pattern: Pattern, wanted: Throw) {
 
 // A throw that's displaced again and again gathers spare beats, and would soon climb out of sight.
 fn bring_down_strays(edit pattern: Pattern, goal: [Throw]) {
-  proved require can_be_juggled(goal)
+  proved require can_be_juggled(goal, 2)
   claim have_same_catchers(pattern.throws, old pattern.throws)
   claim never panics
   claim terminates
 
-  proof has_no_endless_throw(goal)
+  proof reach.has_no_endless_throw(goal)
   ceiling = max(goal.map(throw => throw.beats).max() else 0, 6) + 1
   prove every throw in goal { throw.beats < ceiling }
   for hand in 0..hand_count {
@@ -184,47 +137,10 @@ fn bring_down_strays(edit pattern: Pattern, goal: [Throw]) {
     while pattern.throws[hand].beats > ceiling {
       decreases pattern.throws[hand].beats
 
-      proof one_is_short(pattern.throws, goal, hand)
+      proof reach.one_is_short(pattern.throws, goal, hand)
       neediest = goal.max_by(throw => throw.beats - pattern.throws[throw.thrower].beats) else return
       lend_two_beats(edit pattern, hand, neediest.thrower)
     }
-  }
-}
-
-// Once every catcher is right, the throws that are too high have just what the low ones lack.
-fn settle_timing(edit pattern: Pattern, goal: [Throw]) {
-  proved require can_be_juggled(goal) and have_same_catchers(pattern.throws, goal)
-  claim pattern.throws == goal
-  claim never panics
-  claim terminates
-
-  var lender = 0
-  for hand in 0..hand_count {
-    invariant is_settling(pattern.throws, goal, hand, lender)
-
-    while pattern.throws[hand].beats < goal[hand].beats {
-      invariant is_settling(pattern.throws, goal, hand, lender)
-      decreases goal[hand].beats - pattern.throws[hand].beats
-
-      proof one_is_short(goal, pattern.throws, hand)
-      while pattern.throws[lender].beats <= goal[lender].beats {
-        decreases hand_count - lender
-
-        lender += 1
-      }
-
-      lend_two_beats(edit pattern, lender, hand)
-    }
-  }
-
-  proof surplus_adds_up(pattern.throws, goal)
-}
-
-// No throw before `borrower` is too low, and none before `lender` is too high.
-spec fn is_settling(throws: [Throw], goal: [Throw], borrower: Int, lender: Int) -> Bool {
-  have_same_catchers(throws, goal) and 0 <= lender < hand_count and every hand, throw in throws {
-    (hand >= borrower or throw.beats >= goal[hand].beats)
-      and (hand >= lender or throw.beats <= goal[hand].beats)
   }
 }
 
@@ -243,8 +159,4 @@ fn lend_two_beats(edit pattern: Pattern, lender: Hand, borrower: Hand) {
   beats = if lender % 2 == low.catcher % 2 { 2 } else { 1 }
   trade(edit pattern, Throw { thrower: lender, catcher: low.catcher, beats })
   trade(edit pattern, Throw { ..high, beats: high.beats - 2 })
-}
-
-fn trade(edit pattern: Pattern, wanted: Throw) {
-  pattern.swap(wanted) catch _ { panic("a lesson asked for a swap that can't be juggled") }
 }

@@ -1,0 +1,56 @@
+// The same juggling, written out to another length.
+import ./pattern { Hand, Length, Pair, Pattern, Throw, Turn, beat_of, hand_count, hand_of }
+import ./pattern { turn_at, turn_count }
+import ./reach
+
+// What a hand throws in the pair that has this beat, if these throws go on repeating.
+pub spec fn made_on(throws: [Throw], length: Length, hand: Hand, beat: Int) -> Throw {
+  require throws.size == turn_count(length)
+
+  throws[hand + beat.floor_mod(length) / 2 * hand_count].shape()
+}
+
+pub spec fn made_by(pattern: Pattern, hand: Hand, beat: Int) -> Throw {
+  made_on(pattern.throws, pattern.length, hand, beat)
+}
+
+// Every hand makes the same throw in both, on every beat.
+pub spec fn are_alike(a: Pattern, b: Pattern) -> Bool {
+  every hand: Hand {
+    every beat: Int { made_by(a, hand, beat) == made_by(b, hand, beat) }
+  }
+}
+
+// Whether every throw is made again so many beats later.
+pub fn repeats_in(pattern: Pattern, length: Length) -> Bool {
+  claim result == every hand: Hand {
+    every beat: Int {
+      made_by(pattern, hand, beat) == made_by(pattern, hand, beat + length)
+    }
+  }
+
+  pattern.throws.all(throw => {
+    later = turn_at(hand_of(throw.thrower), beat_of(throw.thrower) + length, pattern.length)
+    pattern.throws[later].shape() == throw.shape()
+  })
+}
+
+// The throws of the first `wanted` beats, as a pattern of that length would have them.
+pub fn written_out(throws: [Throw], length: Length, wanted: Length) -> List<Throw> {
+  require throws.size == turn_count(length)
+
+  List.filled_by(turn_count(wanted), turn => {
+    throw = throws[turn_at(hand_of(turn), beat_of(turn), length)]
+    Throw.to_hand(turn, hand_of(throw.catcher), throw.beats, wanted)
+  })
+}
+
+pub fn with_length(pattern: Pattern, length: Length) -> Pattern? {
+  claim (result is not none) == repeats_in(pattern, length)
+  claim if result is some(changed) { changed.length == length and are_alike(pattern, changed) }
+  claim never panics
+  claim terminates
+
+  if not repeats_in(pattern, length) { return none }
+  reach.pattern_of(written_out(pattern.throws, pattern.length, length), length)
+}
