@@ -1,7 +1,8 @@
 import ./circuits { Circuits }
 import ./field
 import ./loom
-import ./pattern { Pattern, hand_count }
+import ./pattern { Pattern, hand_count, passing }
+import ./repeats
 
 fn learn(edit pattern: Pattern, routes: [Route]) {
   var lesson = loom.weave(routes)
@@ -10,12 +11,18 @@ fn learn(edit pattern: Pattern, routes: [Route]) {
     expect pattern.throws.all(throw => throw.beats <= 10)
   }
 
-  expect pattern.throws == lesson.goal
+  expect pattern.throws == repeats.written_out(lesson.goal, 2, pattern.length)
 }
 
 test "each figure can be learned from each other, with no throw of over 10 beats on the way" {
   var pattern = Pattern.cascade()
   learn(edit pattern, each(Figure.all).routes())
+  learn(edit pattern, each(Figure.all).routes())
+}
+
+test "nor is there one on the way from three-count or four-count" {
+  set_time_limit(2m)
+  var pattern = each(passing(3, 6), passing(4, 12))
   learn(edit pattern, each(Figure.all).routes())
 }
 

@@ -1,4 +1,5 @@
 import shading { vec2 }
+import ./lesson { take_every_step }
 import ./pattern { Pattern }
 import ./route { Stop }
 
@@ -15,6 +16,6 @@ test "any routes are woven into a figure that can be learned" (sketches: List<Sk
   })
 
   var pattern = Pattern.cascade(), lesson = weave(routes)
-  lesson.finish(edit pattern)
+  take_every_step(edit lesson, edit pattern)
   expect pattern.throws == lesson.goal
 }

@@ -54,3 +54,24 @@ pub fn with_length(pattern: Pattern, length: Length) -> Pattern? {
   if not repeats_in(pattern, length) { return none }
   reach.pattern_of(written_out(pattern.throws, pattern.length, length), length)
 }
+
+// Each hand makes its throw from a figure, which is two beats long, on every one of its turns.
+pub spec fn is_filled_with(throws: [Throw], figure: [Throw]) -> Bool {
+  figure.size == hand_count
+    and every turn, throw in throws { throw.shape() == figure[turn % hand_count] }
+}
+
+// Each hand makes the same throw on every one of its turns.
+pub spec fn is_steady(pattern: Pattern) -> Bool {
+  every turn, throw in pattern.throws { throw.shape() == pattern.throws[turn % hand_count].shape() }
+}
+
+// Brings a pattern to a figure, repeated to fill its length.
+pub fn fill(edit pattern: Pattern, figure: [Throw]) {
+  proved require reach.can_be_juggled(figure, 2)
+  claim pattern.length == old pattern.length and is_filled_with(pattern.throws, figure)
+  claim never panics
+  claim terminates
+
+  reach.settle(edit pattern, written_out(figure, 2, pattern.length))
+}
