@@ -2,7 +2,7 @@
 import math { pi }
 import shading { Vec2, cos, mix, saturate, sin, vec2 }
 import ./field
-import ./pattern { Hand, Pattern, Throw }
+import ./pattern { Hand, Pattern, Throw, hand_of }
 
 // For this many beats before it throws, a hand is carrying the club.
 pub const carry_beats: F32 = 0.6
@@ -38,7 +38,7 @@ pub fn Arc.between(from: Grip, to: Grip, beats: Int) -> Arc {
 }
 
 pub fn Arc.of(throw: Throw) -> Arc {
-  Arc.between(Grip.of(throw.thrower), Grip.of(throw.catcher), throw.beats)
+  Arc.between(Grip.of(hand_of(throw.thrower)), Grip.of(hand_of(throw.catcher)), throw.beats)
 }
 
 // The shape moves only part of the way, but the timing changes at once, as the pattern's does.

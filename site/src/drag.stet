@@ -2,7 +2,7 @@
 import shading { Vec2, sqrt }
 import ./field
 import ./kaleidoscope
-import ./pattern { Hand, Pattern, Refusal, Throw, hand_count, has_turn }
+import ./pattern { Hand, Pattern, Refusal, Throw, Turn, hand_count, hand_of, has_turn }
 import ./picking
 
 const most_paces_per_beat: F32 = 5.0
@@ -16,7 +16,7 @@ pub type Prospect =
 // `place` is where the pointer is in the picture. `loft` is how many times the viewer has asked for
 // a higher throw, less the times for a lower one. `open_hands` are those that could take the throw.
 pub type Drag {
-  pub readonly thrower: Hand,
+  pub readonly thrower: Turn,
   pub readonly place: Vec2,
   pub readonly is_mirrored: Bool,
   pub readonly prospect: Prospect = :nothing,
@@ -29,8 +29,8 @@ pub type Drag {
 
 // What's shown is just what comes of sending the held throw to the hand that's under the pointer.
 pub spec fn Drag.fits(self, pattern: Pattern) -> Bool {
-  match picking.hand_near(@place) {
-    some(catcher) => @prospect.is_for(pattern, @thrower, catcher, @is_mirrored)
+  @thrower < pattern.throws.size and match picking.hand_near(@place) {
+    some(catcher) => @prospect.is_for(pattern, @thrower, catcher, @is_mirrored, @loft)
     none => @prospect is :nothing
   }
 }
@@ -38,27 +38,36 @@ pub spec fn Drag.fits(self, pattern: Pattern) -> Bool {
 spec fn Prospect.is_for(
   self,
   pattern: Pattern,
-  thrower: Hand,
+  thrower: Turn,
   catcher: Hand,
   is_mirrored: Bool,
+  loft: Int,
 ) -> Bool {
+  require thrower < pattern.throws.size
+
+  current = pattern.throws[thrower]
+  is_own = hand_of(current.catcher) == catcher
+  is_idle = is_own and (pattern.length == 2 or loft == 0)
   match self {
-    :nothing => pattern.throws[thrower].catcher == catcher
+    :nothing => is_idle
     :allowed(wanted, outcome) => {
       throws = kaleidoscope.copies_of(wanted, is_mirrored)
       wanted.thrower == thrower
-        and wanted.catcher == catcher
+        and hand_of(wanted.catcher) == catcher
+        and (not is_own or (not is_idle and wanted.beats == current.beats + 2 * loft))
+        and outcome.length == pattern.length
         and outcome.throws[thrower] == wanted
         and kaleidoscope.swapped_in_turn(pattern, throws) == outcome
         and kaleidoscope.makes_just(pattern, throws, outcome)
     }
     :refused(wanted, _) => wanted.thrower == thrower
-      and wanted.catcher == catcher
+      and hand_of(wanted.catcher) == catcher
+      and (not is_own or (not is_idle and wanted.beats == current.beats + 2 * loft))
       and kaleidoscope.swapped_in_turn(pattern, kaleidoscope.copies_of(wanted, is_mirrored)) is none
   }
 }
 
-pub fn Drag.new(pattern: Pattern, thrower: Hand, place: Vec2, is_mirrored: Bool) -> Drag {
+pub fn Drag.new(pattern: Pattern, thrower: Turn, place: Vec2, is_mirrored: Bool) -> Drag {
   claim result.fits(pattern) and identical(result.place, place)
   claim result.thrower == thrower and result.is_mirrored == is_mirrored
 
@@ -76,6 +85,7 @@ pub fn Drag.with_mirror(self, pattern: Pattern, is_mirrored: Bool) -> Drag {
 }
 
 pub fn Drag.move_to(edit self, pattern: Pattern, place: Vec2) {
+  require @thrower < pattern.throws.size
   claim @fits(pattern) and identical(@place, place)
 
   @place = place
@@ -96,12 +106,10 @@ pub fn Drag.raise(edit self, pattern: Pattern, steps: Int) {
 }
 
 fn Drag.prospect_at(self, pattern: Pattern, catcher: Hand) -> Prospect {
-  claim result.is_for(pattern, @thrower, catcher, @is_mirrored)
+  require @thrower < pattern.throws.size
+  claim result.is_for(pattern, @thrower, catcher, @is_mirrored, @loft)
 
-  current = pattern.throws[@thrower]
-  if catcher == current.catcher { return :nothing }
-
-  wanted = Throw { ..current, catcher, beats: @natural_beats(pattern, catcher) + 2 * @loft }
+  wanted = @throw_to(pattern, catcher) else return :nothing
   throws = kaleidoscope.copies_of(wanted, @is_mirrored)
   outcome = kaleidoscope.after_swaps(pattern, throws) catch refusal {
     return :refused(wanted, refusal)
@@ -111,17 +119,29 @@ fn Drag.prospect_at(self, pattern: Pattern, catcher: Hand) -> Prospect {
   :allowed(wanted, outcome)
 }
 
+// At length 2 its own catcher has only the one turn, so no other height there could be made.
+fn Drag.throw_to(self, pattern: Pattern, catcher: Hand) -> Throw? {
+  current = pattern.throws[@thrower]
+  is_own = catcher == hand_of(current.catcher)
+  if is_own and (pattern.length == 2 or @loft == 0) { return none }
+  beats = if is_own { current.beats } else { @natural_beats(pattern, catcher) }
+  Throw.to_hand(@thrower, catcher, beats + 2 * @loft, pattern.length)
+}
+
 // A throw keeps its height as nearly as the catcher's turn allows, and a long one goes higher. If
 // a club that it displaces can't spare that much time, it's lowered, as far as an arm can throw it.
 fn Drag.natural_beats(self, pattern: Pattern, catcher: Hand) -> Int {
   current = pattern.throws[@thrower]
-  distance = field.distance_between(current.thrower, catcher)
+  distance = field.distance_between(hand_of(@thrower), catcher)
   easy = max((sqrt(distance) * 1.45).ceil().to_int_clamped(1, 99), current.beats - 1)
   flattest = (distance / most_paces_per_beat).ceil().to_int_clamped(1, 99)
-  beats = if has_turn(catcher, current.thrower + easy) { easy } else { easy + 1 }
-  var throw = Throw { ..current, catcher, beats }
-  while throw.beats - 2 >= flattest and @is_refused(pattern, throw) { throw.beats -= 2 }
-  throw.beats
+  var beats = if has_turn(catcher, @thrower + easy) { easy } else { easy + 1 }
+  while beats - 2 >= flattest
+      and @is_refused(pattern, Throw.to_hand(@thrower, catcher, beats, pattern.length)) {
+    beats -= 2
+  }
+
+  beats
 }
 
 fn Drag.is_refused(self, pattern: Pattern, throw: Throw) -> Bool {

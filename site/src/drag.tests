@@ -1,9 +1,10 @@
 import shading { vec2 }
 import ./arc { Grip }
-import ./pattern { shuffled }
+import ./pattern { beat_of, lengths, shuffled, turn_at }
+import ./repeats { at_length }
 
-fn dragged(pattern: Pattern, thrower: Hand, catcher: Hand, is_mirrored: Bool = false) -> Drag {
-  var drag = Drag.new(pattern, thrower, Grip.of(thrower).center, is_mirrored)
+fn dragged(pattern: Pattern, thrower: Turn, catcher: Hand, is_mirrored: Bool = false) -> Drag {
+  var drag = Drag.new(pattern, thrower, Grip.of(hand_of(thrower)).center, is_mirrored)
   drag.move_to(pattern, Grip.of(catcher).center)
   drag
 }
@@ -81,7 +82,8 @@ test "a mirrored drag is refused if the swap in any other sector would be" {
 }
 
 test "a hand has a green dot just if the throw could be dropped on it" {
-  pattern = shuffled(2)
+  set_time_limit(2m)
+  pattern = shuffled(2, each(2, 6))
   var drag = dragged(pattern, each(100, 210), 213, is_mirrored: each(false, true))
   drag.raise(pattern, each(-1, 0, 1))
   for catcher in 0..hand_count {
@@ -121,4 +123,55 @@ test "a high throw stays high when it's sent to a neighbor who can spare the tim
   pattern.swap(Throw { thrower: 210, catcher: 213, beats: 5 })
   :allowed(wanted, _) = dragged(pattern, 210, 215).prospect else panic("it wasn't allowed")
   expect wanted.beats == 5
+}
+
+test "above length 2, a throw is raised or lowered over its own catcher" {
+  pattern = Pattern.cascade(6)
+  var drag = dragged(pattern, 210, 211)
+  expect drag.prospect == :nothing and not drag.open_hands.has(211)
+  drag.raise(pattern, -1)
+  expect drag.prospect is :allowed(lower, _) and lower.beats == 1 and drag.open_hands.has(211)
+  drag.raise(pattern, 3)
+  expect drag.prospect is :refused(higher, :too_early) and higher.beats == 7
+  drag.raise(pattern, 1)
+  expect drag.prospect is :refused(highest, :same_hand) and highest.beats == 9
+  drag.raise(pattern, -3)
+  expect drag.prospect == :nothing
+}
+
+test "at length 2, nothing is offered over a throw's own catcher at any height" {
+  var drag = dragged(Pattern.cascade(), 210, 211)
+  drag.raise(Pattern.cascade(), each(-1, 1))
+  expect drag.prospect == :nothing
+}
+
+fn offered_beats(drag: Drag) -> (Int, Bool)? {
+  match drag.prospect {
+    :allowed(wanted, _) => (wanted.beats, true)
+    :refused(wanted, _) => (wanted.beats, false)
+    :nothing => none
+  }
+}
+
+test "heights are offered, and swaps refused, at any length as they are at 2" {
+  set_time_limit(2m)
+  (short, length, hand) = (shuffled(5), each(4, 10), each(210, 541))
+  long = at_length(short, length)
+  var before = dragged(short, hand, hand), after = dragged(long, turn_at(hand, -1, length), hand)
+  for catcher in 0..hand_count {
+    before.move_to(short, Grip.of(catcher).center)
+    after.move_to(long, Grip.of(catcher).center)
+    expect offered_beats(after) == offered_beats(before)
+  }
+}
+
+test "Mirror's six copies are all on the held throw's beat" {
+  length = each(lengths)
+  cascade = Pattern.cascade(length)
+  :allowed(_, outcome) =
+    dragged(cascade, turn_at(210, -2, length), 209, true).prospect else panic("it wasn't allowed")
+  passes = outcome.throws.filter(throw => throw.is_pass())
+  expect passes.map(throw => Int(hand_of(throw.thrower)))
+    == [100, 210, 320, 430, 540, 650].flat_map(hand => [hand - 2, hand])
+  expect passes.all(throw => beat_of(throw.thrower) == length - 2 and throw.beats == 3)
 }

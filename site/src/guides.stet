@@ -6,7 +6,7 @@ import shading { Quad, Rgb, Vec2, rgb }
 import ./arc { Arc, Grip }
 import ./drag { Drag }
 import ./kaleidoscope
-import ./pattern { Pattern, Throw }
+import ./pattern { Pattern, Throw, hand_of }
 import ./shapes { coverage }
 import ./stage { Stage }
 import ./trails { Trail }
@@ -46,7 +46,7 @@ fn dashes(pattern: Pattern, drag: Drag) -> List<Trail> {
       dashed(Arc.of(Throw { ..wanted, beats: max(wanted.beats, 1) }), refused_color),
     ]
     :nothing => {
-      from = Grip.of(drag.thrower)
+      from = Grip.of(hand_of(drag.thrower))
       [dashed(Arc.between(from, Grip { ..from, center: drag.place }, 3), held_color * 0.5)]
     }
   }
@@ -74,5 +74,5 @@ fn marks(drag: Drag, stage: Stage) -> List<Mark> {
 }
 
 fn ring(throw: Throw, color: Rgb) -> Mark {
-  Mark { center: Grip.of(throw.catcher).center, radius: 0.2, thickness: 0.025, color }
+  Mark { center: Grip.of(hand_of(throw.catcher)).center, radius: 0.2, thickness: 0.025, color }
 }

@@ -1,23 +1,29 @@
 // Repeats a swap in every sector of the field.
 import ./field { sector_count }
-import ./pattern { Pattern, Throw, hand_count }
+import ./pattern { Pattern, Throw, Turn, beat_of, hand_count, hand_of, pair_of }
 
 // A throw and its copies in the other sectors, or the throw alone if `is_mirrored` is false.
 pub fn copies_of(throw: Throw, is_mirrored: Bool) -> List<Throw> {
   claim result.size == (if is_mirrored { 6 } else { 1 })
   claim every sector, other in result {
-    other.thrower == (throw.thrower + sector * hand_count / 6) % hand_count
-      and other.catcher == (throw.catcher + sector * hand_count / 6) % hand_count
+    hand_of(other.thrower) == (throw.thrower + sector * hand_count / 6) % hand_count
+      and hand_of(other.catcher) == (throw.catcher + sector * hand_count / 6) % hand_count
+      and beat_of(other.thrower) == beat_of(throw.thrower)
+      and beat_of(other.catcher) == beat_of(throw.catcher)
       and other.beats == throw.beats
   }
 
   claim are_apart(result)
 
   List.filled_by(if is_mirrored { sector_count } else { 1 }, sector => Throw {
-    thrower: field.turned(throw.thrower, sector),
-    catcher: field.turned(throw.catcher, sector),
+    thrower: turned(throw.thrower, sector),
+    catcher: turned(throw.catcher, sector),
     beats: throw.beats,
   })
+}
+
+fn turned(turn: Turn, sectors: Int) -> Turn {
+  field.turned(hand_of(turn), sectors) + pair_of(turn) * hand_count
 }
 
 // No two of these have the same thrower or the same catcher.
@@ -43,10 +49,11 @@ fn swapped_once(pattern: Pattern, throw: Throw) -> Pattern? {
 // Every one of these throws is being made, and only those that were due at their catchers have had
 // to change.
 pub spec fn makes_just(before: Pattern, throws: [Throw], after: Pattern) -> Bool {
-  (every throw in throws { after.throws[throw.thrower] == throw })
-    and every hand, was in before.throws {
-      after.throws[hand] == was
-        or any throw in throws { throw.thrower == hand or throw.catcher == was.catcher }
+  after.length == before.length
+    and (every throw in throws { after.throws.get(throw.thrower) == throw })
+    and every turn, was in before.throws {
+      after.throws[turn] == was
+        or any throw in throws { throw.thrower == turn or throw.catcher == was.catcher }
     }
 }
 

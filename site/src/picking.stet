@@ -1,7 +1,7 @@
 // Finds what the pointer is on.
 import shading { Vec2 }
 import ./arc { Arc, Grip }
-import ./pattern { Hand, Pattern, hand_count }
+import ./pattern { Hand, Pair, Pattern, Turn, hand_count, hand_of, turn_at }
 import ./shapes { to_limb }
 
 const pieces_per_arc = 12
@@ -33,9 +33,9 @@ pub fn hand_toward(place: Vec2, way: Vec2) -> Hand? {
   nearest
 }
 
-// The hand whose throw passes nearest to a place, unless that's further than `within`.
-pub fn throw_near(pattern: Pattern, place: Vec2, within: F32) -> Hand? {
-  var nearest: Hand? = none, least = within
+// The throw whose trail passes nearest to a place, unless that's further than `within`.
+pub fn throw_near(pattern: Pattern, place: Vec2, within: F32, pair: Pair = 0) -> Turn? {
+  var nearest: Turn? = none, least = within
   for throw in pattern.throws {
     arc = Arc.of(throw)
     if not could_reach(arc, place, within) { continue }
@@ -46,7 +46,22 @@ pub fn throw_near(pattern: Pattern, place: Vec2, within: F32) -> Hand? {
     if distance < least { (nearest, least) = (throw.thrower, distance) }
   }
 
-  nearest
+  first_on_trail(pattern, try nearest, pair)
+}
+
+// Of the throws that share this one's trail, the pair's own, or else the next, going round.
+pub fn first_on_trail(pattern: Pattern, thrower: Turn, pair: Pair) -> Turn {
+  require thrower < pattern.throws.size
+  claim result < pattern.throws.size
+    and pattern.throws[result].shape() == pattern.throws[thrower].shape()
+
+  trail = pattern.throws[thrower].shape()
+  for later in 0..pattern.length / 2 {
+    turn = turn_at(hand_of(thrower), 2 * (pair + later), pattern.length)
+    if pattern.throws[turn].shape() == trail { return turn }
+  }
+
+  panic("a throw isn't on its own trail")
 }
 
 // A quick test that rules out most arcs: whether the place is near the box around this one.

@@ -1,5 +1,5 @@
 import shading { vec2 }
-import ./pattern { Throw }
+import ./pattern { Throw, beat_of, passing }
 
 test "a throw can be picked anywhere along its arc, and not from far away" {
   var pattern = Pattern.cascade()
@@ -8,6 +8,18 @@ test "a throw can be picked anywhere along its arc, and not from far away" {
   arc = Arc.of(throw)
   expect throw_near(pattern, arc.at(each(0.4, 2.2, 4.0)), 0.1) == 210
   expect throw_near(pattern, vec2(-11.0, 7.0), 0.3) is none
+}
+
+// At length 12, hand 210 passes on beats 1, 5 and 9, and throws to its own juggler on 3, 7 and 11.
+test "a shared trail gives the chosen pair's throw, or else the next, going round" {
+  pattern = passing(4, 12)
+  (catcher, beats) = each((209, [1, 5, 5, 9, 9, 1]), (211, [3, 3, 7, 7, 11, 11]))
+  place = Arc.of(Throw { thrower: 210, catcher, beats: 3 }).at(1.0)
+  for pair, beat in beats {
+    expect throw_near(pattern, place, 0.02, pair) is some(turn)
+      and hand_of(turn) == 210
+      and beat_of(turn) + 1 == beat
+  }
 }
 
 test "each hand is found where it's drawn" {
