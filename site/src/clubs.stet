@@ -17,7 +17,7 @@ pub data Club { center: Vec2, tip: Vec2, color: Rgb }
 pub fn all(pattern: Pattern, trails: [Trail], stage: Stage) -> List<Club> {
   claim result.size == club_count
 
-  whole_beat = stage.beat.to_int_clamped(0, 1)
+  whole_beat = stage.beat.to_int_clamped(0, pattern.length - 1)
   pattern.flights(whole_beat).map(flight => {
     Club.on(trails[flight.thrower], F32(flight.age) + stage.beat - F32(whole_beat))
   })

@@ -1,4 +1,5 @@
-import ./pattern { hand_count, one_circuit, shuffled }
+import ./pattern { Hand, hand_count, lengths, one_circuit, passing, shuffled, throw_of }
+import ./repeats { at_length }
 
 fn own_hues(pattern: Pattern) -> Hues { Hues.of(Circuits.of(pattern)) }
 
@@ -81,5 +82,38 @@ test "following a throw brightens the whole of its circuit, and dims every other
   glow.emphasize(circuits, followed, 5.0)
   for hand, trail in glow.trails() {
     expect (trail.color.g > before[hand].color.g) == circuits.through(followed).has(hand)
+  }
+}
+
+test "a pattern of two beats has the same hues at every length" (seed: u32) {
+  short = shuffled(seed)
+  hues = own_hues(short).by_turn
+  long = own_hues(at_length(short, lengths[seed % 6])).by_turn
+  for turn, hue in long { expect hue == hues[turn % hand_count] }
+}
+
+// In three-count, 210 throws to 211 on beats 3 and 5, and those are on different circuits.
+test "a lit circuit has the whole of a trail that it shares, but not the other's club" {
+  pattern = passing(3, 6)
+  (lit, other) = each((870, 1530), (1530, 870))
+  circuits = Circuits.of(pattern)
+  expect circuits.numbers[lit] != circuits.numbers[other]
+  var glow = Glow.new(pattern, own_hues(pattern))
+  expect glow.ribbons() == glow.trails()
+
+  glow.emphasize(circuits, pattern.feeders[lit], 5.0)
+  (trails, ribbons) = (glow.trails(), glow.ribbons())
+  expect ribbons[lit] == trails[lit] and trails[other].color.g < trails[lit].color.g / 4.0
+  expect (ribbons[other].color.g - trails[lit].color.g).abs() < 0.001
+  expect (ribbons[other].color.b - trails[lit].color.b).abs() < 0.001
+}
+
+test "a trail leaves one afterimage, when the last of its throws has gone" {
+  var pattern = Pattern.cascade(4)
+  var glow = Glow.new(pattern, own_hues(pattern))
+  for (beat, afterimages) in [(1, 0), (3, 2)] {
+    pattern.swap(throw_of(pattern, 210, beat, 209, 3))
+    glow.follow(pattern, Circuits.of(pattern), own_hues(pattern))
+    expect glow.trails().size == pattern.throws.size + afterimages
   }
 }

@@ -1,93 +1,110 @@
 // Which hue each circuit has. That's the one that its shape gives it, unless it's half of a split
-// and would look like the other half.
+// and would look like the other half, or its clubs had another before a change of length.
 import ./circuits { Circuits }
 import ./palette { Hue }
-import ./pattern { Hand, Pattern, hand_count }
+import ./pattern { Hand, Length, Pattern, Turn, beat_of, hand_of, turn_at, turn_count }
 
 part proofs/hues
 
-// `by_hand[hand]` is the hue of the circuit that a hand is on.
-pub type Hues { pub readonly by_hand: List<Hue> } where by_hand.size == hand_count
+// `by_turn[turn]` is the hue of the circuit that a turn is on.
+pub type Hues { pub readonly by_turn: List<Hue> }
 
-// Each hand has the same hue as its catcher, so a circuit has only one.
+// Each turn has the same hue as its catcher, so a circuit has only one.
 pub spec fn Hues.suit(self, pattern: Pattern) -> Bool {
-  every hand in 0..hand_count { @by_hand[hand] == @by_hand[pattern.throws[hand].catcher] }
+  @by_turn.size == pattern.throws.size
+    and every turn, throw in pattern.throws { @by_turn[turn] == @by_turn[throw.catcher] }
 }
 
-// The two hands are on different circuits, which between them have just the hands that one had.
-pub spec fn are_halves(before: Circuits, after: Circuits, a: Hand, b: Hand) -> Bool {
-  after.numbers[a] != after.numbers[b] and every hand in 0..hand_count {
-    (before.numbers[hand] == before.numbers[a])
-      == (after.numbers[hand] == after.numbers[a] or after.numbers[hand] == after.numbers[b])
+// The two turns are on different circuits, which between them have just the turns that one had.
+pub spec fn are_halves(before: Circuits, after: Circuits, a: Turn, b: Turn) -> Bool {
+  before.numbers.size == after.numbers.size
+    and a < after.numbers.size
+    and b < after.numbers.size
+    and after.numbers[a] != after.numbers[b]
+    and every turn, number in after.numbers {
+      (before.numbers[turn] == before.numbers[a])
+        == (number == after.numbers[a] or number == after.numbers[b])
+    }
+}
+
+// No throw of the turn's circuit has changed.
+pub spec fn is_untouched(pattern: Pattern, before: Circuits, outcome: Pattern, turn: Turn) -> Bool {
+  turn < before.numbers.size == pattern.throws.size
+    and outcome.length == pattern.length
+    and every other, number in before.numbers {
+      number != before.numbers[turn] or outcome.throws[other] == pattern.throws[other]
+    }
+}
+
+// The turn's circuit has just the turns that it had before.
+pub spec fn is_intact(before: Circuits, after: Circuits, turn: Turn) -> Bool {
+  turn < before.numbers.size == after.numbers.size and every other, number in before.numbers {
+    (number == before.numbers[turn]) == (after.numbers[other] == after.numbers[turn])
   }
 }
 
-// No throw of the hand's circuit has changed.
-pub spec fn is_untouched(pattern: Pattern, before: Circuits, outcome: Pattern, hand: Hand) -> Bool {
-  every other in 0..hand_count {
-    before.numbers[other] != before.numbers[hand] or outcome.throws[other] == pattern.throws[other]
-  }
-}
-
-// The hand's circuit has just the hands that it had before.
-pub spec fn is_intact(before: Circuits, after: Circuits, hand: Hand) -> Bool {
-  every other in 0..hand_count {
-    (before.numbers[other] == before.numbers[hand]) == (after.numbers[other] == after.numbers[hand])
-  }
-}
-
-// At least an eighth of the wheel lies between the two hands' hues, whichever way round.
-pub spec fn Hues.tell_apart(self, a: Hand, b: Hand) -> Bool {
-  gap = (Int(@by_hand[a]) - Int(@by_hand[b])).abs()
-  palette.hue_count <= 8 * gap <= 7 * palette.hue_count
+// At least an eighth of the wheel lies between the two turns' hues, whichever way round.
+pub spec fn Hues.tell_apart(self, a: Turn, b: Turn) -> Bool {
+  a < @by_turn.size
+    and b < @by_turn.size
+    and palette.hue_count <= 8 * (Int(@by_turn[a]) - Int(@by_turn[b])).abs() <= 7 * palette.hue_count
 }
 
 fn Hues.by_circuit(circuits: Circuits, hues: [Hue]) -> Hues {
-  Hues { by_hand: circuits.numbers.map(number => hues[number]) }
+  Hues { by_turn: circuits.numbers.map(number => hues[number]) }
 }
 
 // Every circuit has the hue of its own shape.
 pub fn Hues.of(circuits: Circuits) -> Hues {
-  Hues.by_circuit(circuits, circuits.loops.map(hands => palette.hue_of(hands)))
+  Hues.by_circuit(circuits, circuits.loops.map(turns => palette.hue_of(turns)))
 }
 
-// This is none unless there's a hue for each hand, and one for each circuit.
-pub fn Hues.checked(take by_hand: List<Hue>, pattern: Pattern) -> Hues? {
-  if by_hand.size != hand_count { return none }
-  if pattern.throws.any(throw => by_hand[throw.thrower] != by_hand[throw.catcher]) { return none }
-  Hues { by_hand }
+// This is none unless there's a hue for each turn, and one for each circuit.
+pub fn Hues.checked(take by_turn: List<Hue>, pattern: Pattern) -> Hues? {
+  if by_turn.size != pattern.throws.size { return none }
+  if pattern.throws.any(throw => by_turn[throw.thrower] != by_turn[throw.catcher]) { return none }
+  Hues { by_turn }
 }
 
-// A circuit that has the same hands as before keeps its hue, and a new one has that of its shape.
+// A circuit that has the same turns as before keeps its hue, and a new one has that of its shape.
 pub fn Hues.carried_over(self, before: Circuits, after: Circuits) -> Hues {
-  Hues.by_circuit(after, after.loops.map(hands => {
-    first = hands[0]
-    has_same_hands = hands.all(hand => before.numbers[hand] == before.numbers[first])
-      and before.through(first).all(hand => after.numbers[hand] == after.numbers[first])
-    if has_same_hands { @by_hand[first] } else { palette.hue_of(hands) }
+  Hues.by_circuit(after, after.loops.map(turns => {
+    first = turns[0]
+    has_same_turns = turns.all(turn => before.numbers[turn] == before.numbers[first])
+      and before.through(first).all(turn => after.numbers[turn] == after.numbers[first])
+    if has_same_turns { @by_turn[first] } else { palette.hue_of(turns) }
   }))
 }
 
-// Where a circuit has come apart in two, the half that has its first hand leads, and the other is
+// Where a circuit has come apart in two, the half that has its first turn leads, and the other is
 // set off against it.
 pub fn Hues.after_drop(self, before: Circuits, after: Circuits) -> Hues {
   proved require before.part_the_turns() and after.part_the_turns()
-  claim every a: Hand {
-    every b: Hand {
+  proved require @by_turn.size == before.numbers.size == after.numbers.size
+  claim result.by_turn.size == @by_turn.size
+  claim every a: Turn {
+    every b: Turn {
       if are_halves(before, after, a, b) { result.tell_apart(a, b) }
     }
   }
 
-  claim every hand: Hand {
-    if is_intact(before, after, hand) { result.by_hand[hand] == @by_hand[after.through(hand)[0]] }
+  claim every turn: Turn {
+    if is_intact(before, after, turn) { result.by_turn[turn] == @by_turn[after.through(turn)[0]] }
   }
 
-  carried = @carried_over(before, after).by_hand
-  Hues.by_circuit(after, after.loops.map(hands => {
-    (hue, whole) = (carried[hands[0]], before.through(hands[0]))
-    (own, leading) = (after.numbers[hands[0]], after.numbers[whole[0]])
+  carried = @carried_over(before, after).by_turn
+  Hues.by_circuit(after, after.loops.map(turns => {
+    (hue, whole) = (carried[turns[0]], before.through(turns[0]))
+    (own, leading) = (after.numbers[turns[0]], after.numbers[whole[0]])
     is_other_half = own != leading
-      and whole.all(hand => after.numbers[hand] == own or after.numbers[hand] == leading)
+      and whole.all(turn => after.numbers[turn] == own or after.numbers[turn] == leading)
     if is_other_half { palette.set_off(hue, carried[whole[0]]) } else { hue }
+  }))
+}
+
+// After a change of length, each circuit has the hue that its first club had at the old one.
+pub fn Hues.after_length(self, old_length: Length, after: Circuits) -> Hues {
+  Hues.by_circuit(after, after.loops.map(turns => {
+    @by_turn[turn_at(hand_of(turns[0]), beat_of(turns[0]), old_length)]
   }))
 }

@@ -2,10 +2,10 @@
 import gpu
 import graphics { RenderPass }
 import math { pi }
-import shading { Quad, Rgb, Rgba, Vec2, exp, mix, random, rgb, sin, smoothstep, vec2 }
-import ./arc { Grip }
+import shading { Quad, Rgb, Rgba, Vec2, exp, floor, mix, random, rgb, sin, smoothstep, vec2 }
+import ./arc { Grip, carry_beats }
 import ./field
-import ./pattern { Hand, juggler_count }
+import ./pattern { Hand, Length, juggler_count, turn_at }
 import ./shapes { coverage, to_limb }
 import ./stage { Stage }
 import ./trails { Trail }
@@ -18,7 +18,7 @@ const far_to_near: List<Hand> = List
   .filled_by(juggler_count, juggler => Hand(2 * juggler))
   .sorted_by(hand => field.spot_of(hand).y)
 
-pub fn all(trails: [Trail], stage: Stage) -> List<Juggler> {
+pub fn all(length: Length, trails: [Trail], stage: Stage) -> List<Juggler> {
   far_to_near.map(hand => {
     spot = field.spot_of(hand)
     Juggler {
@@ -28,10 +28,19 @@ pub fn all(trails: [Trail], stage: Stage) -> List<Juggler> {
         Grip.of(hand).at(stage.since_throw(0.0)),
         Grip.of(hand + 1).at(stage.since_throw(1.0)),
       ],
-      lights: [trails[hand].color, trails[hand + 1].color],
+      lights: [light_of(hand, length, trails, stage), light_of(hand + 1, length, trails, stage)],
       build: random(hand),
     }
   })
+}
+
+// A hand's light goes from the color of the club that it last threw to that of the next.
+fn light_of(hand: Hand, length: Length, trails: [Trail], stage: Stage) -> Rgb {
+  beat = stage.beat - F32(hand % 2)
+  thrown = 2 * floor(beat / 2.0).to_int_clamped(-1, length)
+  (last, next) = (turn_at(hand, thrown, length), turn_at(hand, thrown + 2, length))
+  change = smoothstep(0.0, 2.0 - carry_beats, beat - F32(thrown))
+  trails[last].color + (trails[next].color - trails[last].color) * change
 }
 
 pub fn draw(edit pass: RenderPass, stage: Stage, jugglers: gpu.Buffer<Juggler>) {

@@ -1,5 +1,7 @@
-import shading { Camera2d }
+import shading { Camera2d, rgb }
+import ./circuits { Circuits }
 import ./clubs
+import ./pattern { shuffled }
 import ./world { World }
 
 test "a hand is under a club whenever it should be carrying one" {
@@ -8,7 +10,7 @@ test "a hand is under a club whenever it should be carrying one" {
   camera = Camera2d { top_left: Vec2.zero(), size: vec2(1.0, 1.0) }
   stage = Stage { camera, pixel: 0.02, beat, sky_turn: 0.0 }
   every_club = clubs.all(world.pattern, world.glow.trails(), stage)
-  for juggler in all(world.glow.trails(), stage) {
+  for juggler in all(2, world.glow.trails(), stage) {
     expect every_club.any(club => (club.center - juggler.hands[side]).length() < 0.0001)
   }
 }
@@ -16,10 +18,24 @@ test "a hand is under a club whenever it should be carrying one" {
 test "all 330 jugglers are drawn, each lit by the trails of their own two hands" {
   trails = World.new(:whirlpool).glow.trails()
   camera = Camera2d { top_left: Vec2.zero(), size: vec2(1.0, 1.0) }
-  drawn = all(trails, Stage { camera, pixel: 0.02, beat: 0.0, sky_turn: 0.0 })
+  drawn = all(2, trails, Stage { camera, pixel: 0.02, beat: 0.0, sky_turn: 0.0 })
   expect drawn.size == 330
   for hand in 0..660 {
     feet = field.project(field.spot_of(hand))
     expect drawn.any(one => one.feet == feet and one.lights[hand % 2] == trails[hand].color)
+  }
+}
+
+test "in a longer pattern, a hand is lit by the club that it's carrying" {
+  pattern = shuffled(1, 6)
+  (side, beat): (Int, F32) = each((0, 1.5), (0, 5.9), (1, 0.5), (1, 4.9))
+  numbers = Circuits.of(pattern).numbers
+  trails = pattern.throws.map(throw => Trail.of(throw, rgb(F32(numbers[throw.thrower]), 0.0, 0.0)))
+  camera = Camera2d { top_left: Vec2.zero(), size: vec2(1.0, 1.0) }
+  stage = Stage { camera, pixel: 0.02, beat, sky_turn: 0.0, length: 6.0 }
+  every_club = clubs.all(pattern, trails, stage)
+  for juggler in all(6, trails, stage) {
+    held = every_club.filter(club => (club.center - juggler.hands[side]).length() < 0.0001)
+    expect held.any(club => club.color == juggler.lights[side])
   }
 }

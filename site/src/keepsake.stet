@@ -18,7 +18,7 @@ pub fn text_of(world: World) -> Text {
   json.encode(Keepsake {
     throws: world.aim(),
     figure: world.figure.map(figure => Text(figure.name)),
-    hues: if world.is_learning() { [] } else { world.glow.hues.by_hand },
+    hues: if world.is_learning() { [] } else { world.glow.hues.by_turn },
   })
 }
 

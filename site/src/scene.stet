@@ -20,14 +20,15 @@ pub fn draw(canvas: HTMLCanvasElement, world: World, lens: Lens) {
   stage = Stage {
     camera,
     pixel: camera.size.y / F32(frame.height),
-    beat: F32(world.beat % 2.0),
+    beat: F32(world.beat % F64(world.pattern.length)),
+    length: F32(world.pattern.length),
     sky_turn: F32(world.beat / sky.beats_per_turn % 1.0),
   }
 
   all_trails = world.glow.trails()
   lights = frame.render_to_texture(frame.width, frame.height, transparent, (edit pass) => {
     pass.camera = camera
-    trails.draw(edit pass, stage, gpu.Buffer.of(all_trails))
+    trails.draw(edit pass, stage, gpu.Buffer.of(world.glow.ribbons()))
     clubs.draw(edit pass, stage, gpu.Buffer.of(clubs.all(world.pattern, all_trails, stage)))
     if world.drag is some(drag) { guides.draw(edit pass, stage, world.pattern, drag) }
   })
@@ -39,7 +40,7 @@ pub fn draw(canvas: HTMLCanvasElement, world: World, lens: Lens) {
       meadow.color_at(pixel.position_2d(), pixel.sample(exposure.haze, pixel.uv).rgb(), stage)
     })
 
-    jugglers.draw(edit pass, stage, gpu.Buffer.of(jugglers.all(all_trails, stage)))
+    jugglers.draw(edit pass, stage, gpu.Buffer.of(jugglers.all(world.pattern.length, all_trails, stage)))
     pass.fill_with_alpha(:screen, pixel => exposure.developed(pixel).opaque())
   })
 }

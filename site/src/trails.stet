@@ -1,18 +1,30 @@
 // The light that the clubs leave behind them. Each throw is a ribbon, which is brightest where a
-// club has just passed.
+// club has just passed. Where throws share a trail, each lights only the part that its own club was
+// the last to pass, so together they're as bright as one.
 import gpu
 import graphics { RenderPass }
 import math { tau }
 import shading { Rgb, Rgba, Vec4, exp, sin, smoothstep }
 import ./arc { Arc, carry_beats }
-import ./pattern { Throw }
+import ./pattern { Throw, beat_of, most_pairs }
 import ./stage { Stage }
 
-// `turn` is 0 if the thrower is an even hand, and 1 if it's an odd one.
-pub data Trail { arc: Arc, color: Rgb, turn: F32, width: F32 = 1.0, is_dashed: Bool = false }
+// The span of a throw that shares its trail with no other.
+pub const whole_span = F32(2 * most_pairs)
+
+// `turn` is the beat of the pattern that the throw is made on, and `span` is how many beats later
+// the next club sets out along the same trail.
+pub data Trail {
+  arc: Arc,
+  color: Rgb,
+  turn: F32,
+  span: F32 = whole_span,
+  width: F32 = 1.0,
+  is_dashed: Bool = false,
+}
 
 pub fn Trail.of(throw: Throw, color: Rgb) -> Trail {
-  Trail { arc: Arc.of(throw), color, turn: F32(throw.thrower % 2) }
+  Trail { arc: Arc.of(throw), color, turn: F32(beat_of(throw.thrower)) }
 }
 
 // A point of a ribbon. `across` runs from -1 at one edge to 1 at the other.
@@ -52,8 +64,10 @@ fn Trail.light_at(self, stage: Stage, thread: Thread) -> Rgba {
 // In a small window a trail is drawn wider than it is, so it's made fainter to shed the same light.
 // A very high one is only seen whole from far away, so it counts as wider.
 fn Trail.wake_at(self, stage: Stage, age: F32) -> F32 {
+  since_club = stage.since_beat(@turn + age)
+  if since_club > @span { return 0.0 }
   true_width = max(0.02, @arc.height * 0.002)
-  (0.4 + 1.3 * exp(stage.since_throw(@turn + age) * -2.2)) * min(true_width / stage.pixel, 1.0)
+  (0.4 + 1.3 * exp(since_club * -2.2)) * min(true_width / stage.pixel, 1.0)
 }
 
 // The dashes march toward the catcher, and are about the same length on any arc.

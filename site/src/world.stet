@@ -217,7 +217,7 @@ pub fn World.drop(edit self) -> Prospect {
 
   claim every hand: Hand {
     if hues.is_untouched(old @pattern, old @circuits, @pattern, hand) {
-      @glow.hues.by_hand[hand] == (old @glow).hues.by_hand[hand]
+      @glow.hues.by_turn[hand] == (old @glow).hues.by_turn[hand]
     }
   }
 
@@ -234,7 +234,7 @@ pub fn World.drop(edit self) -> Prospect {
 fn World.hues_for(self, outcome: Pattern) -> Hues {
   claim every hand: Hand {
     if hues.is_untouched(@pattern, @circuits, outcome, hand) {
-      result.by_hand[hand] == @glow.hues.by_hand[hand]
+      result.by_turn[hand] == @glow.hues.by_turn[hand]
     }
   }
 
@@ -242,7 +242,7 @@ fn World.hues_for(self, outcome: Pattern) -> Hues {
   prove every hand: Hand {
     if hues.is_untouched(@pattern, @circuits, outcome, hand) {
       hues.is_intact(@circuits, after, hand)
-        and @glow.hues.by_hand[after.through(hand)[0]] == @glow.hues.by_hand[hand]
+        and @glow.hues.by_turn[after.through(hand)[0]] == @glow.hues.by_turn[hand]
     }
   } by {
     if hues.is_untouched(@pattern, @circuits, outcome, hand) {
