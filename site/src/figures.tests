@@ -11,7 +11,7 @@ fn learn(edit pattern: Pattern, routes: [Route]) {
     expect pattern.throws.all(throw => throw.beats <= 10)
   }
 
-  expect pattern.throws == repeats.written_out(lesson.goal, 2, pattern.length)
+  expect pattern.throws == repeats.repeated(lesson.goal, pattern.length)
 }
 
 test "each figure can be learned from each other, with no throw of over 10 beats on the way" {

@@ -102,6 +102,19 @@ pub fn Hues.after_drop(self, before: Circuits, after: Circuits) -> Hues {
   }))
 }
 
+// At the old length, every club of the turn's new circuit had this hue, on every beat.
+pub spec fn Hues.were_all(self, before: Pattern, after: Pattern, circuits: Circuits, turn: Turn, hue: Hue) -> Bool {
+  @by_turn.size == before.throws.size
+    and turn < circuits.numbers.size == after.throws.size
+    and every hand: Hand {
+      every beat: Int {
+        if circuits.numbers[turn_at(hand, beat, after.length)] == circuits.numbers[turn] {
+          @by_turn[turn_at(hand, beat, before.length)] == hue
+        }
+      }
+    }
+}
+
 // After a change of length, each circuit has the hue that its first club had at the old one.
 pub fn Hues.after_length(self, old_length: Length, after: Circuits) -> Hues {
   Hues.by_circuit(after, after.loops.map(turns => {

@@ -1,11 +1,11 @@
 import ./arc { Grip }
-import ./pattern { Hand, hand_count, lopsided, one_circuit, shuffled }
+import ./pattern { Hand, hand_count, lengths, lopsided, one_circuit, shuffled }
 
 // Solo as it would be kept, but with these throws in place of its own.
-pub fn solo_with(changes: [Throw], figure: Text? = none) -> Text {
-  var throws = Pattern.cascade().throws
+pub fn solo_with(changes: [Throw], length: Length = 2) -> Text {
+  var throws = Pattern.cascade(length).throws
   for throw in changes { throws[throw.thrower] = throw }
-  json.encode(Keepsake { throws, figure })
+  json.encode(Keepsake { throws, length })
 }
 
 pub fn throws_in(text: Str) -> List<Throw> { json.decode<Keepsake>(text).throws }
@@ -14,7 +14,12 @@ fn reopened(world: World) -> World { restore(text_of(world)) else panic("it wasn
 
 test "any pattern comes back throw for throw" (seed: u32, highest: Hand) {
   set_time_limit(2m)
-  for pattern in [shuffled(seed), lopsided(highest), one_circuit()] {
+  for pattern in [
+    shuffled(seed),
+    shuffled(seed, lengths[seed % 6]),
+    lopsided(highest),
+    one_circuit(),
+  ] {
     world = reopened(World.resume(pattern, Hues.of(Circuits.of(pattern)), none, 0))
     expect world.pattern == pattern and world.figure is none
     expect world.tour is none and not world.history.can_undo()
@@ -74,9 +79,11 @@ test "throws that can't be juggled, or that don't have 990 clubs, aren't restore
 }
 
 test "one throw that's changed is never restored, and never panics" (drawn: Throw) {
-  throw = drawn.shape()
-  is_solo = throw == Pattern.cascade().throws[throw.thrower]
-  expect (restore(solo_with([throw])) is not none) == is_solo
+  set_time_limit(2m)
+  for (throw, length) in [(drawn.shape(), 2), (drawn, 12)] {
+    is_solo = throw == Pattern.cascade(length).throws[throw.thrower]
+    expect (restore(solo_with([throw], length)) is not none) == is_solo
+  }
 }
 
 test "a name or hues that don't fit are left out, and the throws still come back" {
@@ -89,4 +96,47 @@ test "a name or hues that don't fit are left out, and the throws still come back
   world = restore(text) else panic("it wasn't restored")
   expect world.pattern == Pattern.cascade() and world.figure is none
   expect world.glow.hues == Hues.of(world.circuits)
+}
+
+test "a figure comes back named and in its own colors at any length, even if it was being learned" {
+  var world = World.new(:solo), fresh = World.new(:crown)
+  length = each(lengths)
+  expect world.set_length(length) and fresh.set_length(length)
+  world.learn(:named(:crown))
+  world.step(each(2.0, 9.0))
+  restored = reopened(world)
+  expect restored.pattern == fresh.pattern and restored.figure == :crown
+  expect restored.glow.hues == fresh.glow.hues
+}
+
+test "a length that isn't one, or isn't that of the throws, isn't restored" {
+  solo = solo_with([], 4)
+  expect restore(solo) is not none
+  for length in [0, 2, 3, 6, 14] {
+    expect restore(solo.replace(`"length":4`, "\"length\":{length}")) is none
+  }
+}
+
+// What the page kept before it had lengths, after 210 was dragged to 209 at 5 beats on Solo. Only
+// the hues are made up.
+pub fn kept_before_lengths() -> Text {
+  throws = List.filled_by(660, hand => {
+    (catcher, beats) = match hand {
+      208 => (211, 1)
+      210 => (209, 5)
+      else => (hand + 1 - 2 * (hand % 2), 3)
+    }
+
+    "\{\"thrower\":{hand},\"catcher\":{catcher},\"beats\":{beats}}"
+  })
+
+  hues = List.filled_by(660, hand => "{hand / 4 * 300}")
+  "\{\"throws\":[{throws.join(",")}],\"hues\":[{hues.join(",")}]}"
+}
+
+test "what was kept before there were lengths comes back at length 2, in its hues" {
+  world = restore(kept_before_lengths()) else panic("it wasn't restored")
+  expect world.pattern.length == 2 and world.circuits.loops.size == 329
+  expect world.pattern.throws[210] == Throw { thrower: 210, catcher: 209, beats: 5 }
+  expect world.glow.hues.by_turn[210] == 52 * 300
 }

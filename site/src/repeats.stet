@@ -36,7 +36,7 @@ pub fn repeats_in(pattern: Pattern, length: Length) -> Bool {
 }
 
 // The throws of the first `wanted` beats, as a pattern of that length would have them.
-pub fn written_out(throws: [Throw], length: Length, wanted: Length) -> List<Throw> {
+fn written_out(throws: [Throw], length: Length, wanted: Length) -> List<Throw> {
   require throws.size == turn_count(length)
 
   List.filled_by(turn_count(wanted), turn => {
@@ -61,9 +61,24 @@ pub spec fn is_filled_with(throws: [Throw], figure: [Throw]) -> Bool {
     and every turn, throw in throws { throw.shape() == figure[turn % hand_count] }
 }
 
+pub fn is_juggling(pattern: Pattern, figure: [Throw]) -> Bool {
+  require figure.size == hand_count
+  claim result == is_filled_with(pattern.throws, figure)
+
+  pattern.throws.all(throw => throw.shape() == figure[hand_of(throw.thrower)])
+}
+
 // Each hand makes the same throw on every one of its turns.
 pub spec fn is_steady(pattern: Pattern) -> Bool {
   every turn, throw in pattern.throws { throw.shape() == pattern.throws[turn % hand_count].shape() }
+}
+
+pub fn repeated(figure: [Throw], length: Length) -> List<Throw> {
+  proved require reach.can_be_juggled(figure, 2)
+  claim reach.can_be_juggled(result, length) and is_filled_with(result, figure)
+  claim never panics
+
+  written_out(figure, 2, length)
 }
 
 // Brings a pattern to a figure, repeated to fill its length.
@@ -73,5 +88,5 @@ pub fn fill(edit pattern: Pattern, figure: [Throw]) {
   claim never panics
   claim terminates
 
-  reach.settle(edit pattern, written_out(figure, 2, pattern.length))
+  reach.settle(edit pattern, repeated(figure, pattern.length))
 }

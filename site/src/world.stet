@@ -9,7 +9,11 @@ import ./glow { Glow }
 import ./hues { Hues }
 import ./lesson { Lesson }
 import ./loom
-import ./pattern { Hand, Pattern, Throw }
+import ./palette { Hue }
+import ./pattern { Length, Pair, Pattern, Throw, Turn, beat_of, hand_of, turn_at }
+import ./picking
+import ./reach
+import ./repeats { is_filled_with }
 import ./tour { Act, Tour }
 
 const beats_per_second = 2.0
@@ -18,7 +22,20 @@ const seconds_per_lesson_step = 0.07
 // A pointer that's been left lying on the field stops dimming it after this long.
 const following_seconds = 5.0
 
-data Following { hand: Hand, seconds_left: F64 = following_seconds }
+// A pointer is on a trail, but the keys are at a hand.
+data Following { thrower: Turn, is_on_trail: Bool, seconds_left: F64 = following_seconds }
+
+// Moves to the throw that would be picked now, after a change of pair or of length.
+fn Following.pick_again(edit self, pattern: Pattern, pair: Pair) {
+  claim @thrower < pattern.throws.size
+
+  hand = hand_of(@thrower)
+  @thrower = if @is_on_trail {
+    picking.first_on_trail(pattern, turn_at(hand, beat_of(@thrower), pattern.length), pair)
+  } else {
+    turn_at(hand, 2 * pair, pattern.length)
+  }
+}
 
 // `figure` is the one that the field is juggling or learning, if it has a name. A pause stops the
 // clubs, the lesson and the tour, but the viewer can still change the pattern.
@@ -30,6 +47,7 @@ pub type World {
   pub readonly beat: F64 = 0.0,
   pub is_paused: Bool = false,
   pub readonly is_mirrored: Bool = false,
+  pub readonly pair: Pair = 0,
   pub readonly drag: Drag? = none,
   pub readonly history: History<Snapshot> = History.new(max_steps: 200),
   pub readonly tour: Tour? = none,
@@ -47,16 +65,33 @@ pub type World {
   // Nothing gets in a lesson's way, so it will reach its goal.
   claim if @lesson is some(lesson) { lesson.is_on_track(@pattern) }
   // The figure that's named is the one that's being juggled or learned.
-  claim if @figure is some(figure) {
-    aim_of(@pattern, @lesson) == loom.weave(figure.routes()).goal
-  }
+  claim if @figure is some(figure) { aims_at(@pattern, @lesson, loom.weave(figure.routes()).goal) }
   claim @history.max_steps > 0
-  // Only these change the pattern, so holding a throw or putting it back doesn't.
-  claim every method except [learn, finish_lesson, drop, undo, redo, hand_over, step, practice] {
-    @pattern == old @pattern
+  // The chosen pair and the throw that's followed are ones that the pattern has.
+  claim 2 * @pair < @pattern.length
+  claim if @following is some(following) { following.thrower < @pattern.throws.size }
+  // Figures, the tour and swaps leave the length alone.
+  claim every method except [set_length, undo, redo, hand_over] {
+    @pattern.length == old @pattern.length
   }
+  // The pair stays until another is chosen, or goes back to the first with a change of length.
+  claim every method except [choose_pair] {
+    @pair == (if @pattern.length == old @pattern.length { old @pair } else { 0 })
+  }
+  // Only these change the pattern, so holding a throw or putting it back doesn't.
+  claim every method except [
+    learn,
+    finish_lesson,
+    set_length,
+    drop,
+    undo,
+    redo,
+    hand_over,
+    step,
+    practice,
+  ] { @pattern == old @pattern }
   // Nothing else can lose a step of the history.
-  claim every method except [learn, toggle_tour, drop, undo, redo] {
+  claim every method except [learn, set_length, toggle_tour, drop, undo, redo] {
     identical(@history, old @history)
   }
   // No lesson begins unless the viewer or the tour asks for one, or Undo or Redo brings one back.
@@ -73,29 +108,41 @@ pub type World {
 pub type Snapshot { pattern: Pattern, hues: Hues, figure: Figure? = none, lesson: Lesson? = none }
   claim @hues.suit(@pattern)
   claim if @lesson is some(lesson) { lesson.is_on_track(@pattern) }
-  claim if @figure is some(figure) {
-    aim_of(@pattern, @lesson) == loom.weave(figure.routes()).goal
-  }
+  claim if @figure is some(figure) { aims_at(@pattern, @lesson, loom.weave(figure.routes()).goal) }
 
 fn World.snapshot(self) -> Snapshot {
   Snapshot { pattern: @pattern, hues: @glow.hues, figure: @figure, lesson: @lesson }
 }
 
-// The throws that the field will be making once any lesson is over.
-spec fn aim_of(pattern: Pattern, learning: Lesson?) -> [Throw] {
-  if learning is some(lesson) { lesson.goal } else { pattern.throws }
+// The field is learning this figure, or else is juggling it.
+spec fn aims_at(pattern: Pattern, learning: Lesson?, figure: [Throw]) -> Bool {
+  if learning is some(lesson) {
+    lesson.goal == figure
+  } else {
+    is_filled_with(pattern.throws, figure)
+  }
 }
 
-pub fn World.aim(self) -> [Throw] {
-  claim result == aim_of(@pattern, @lesson)
+// The throws that the field will be making once any lesson is over.
+pub fn World.aim(self) -> List<Throw> {
+  claim reach.can_be_juggled(result, @pattern.length)
+  claim if @lesson is some(lesson) {
+    is_filled_with(result, lesson.goal)
+  } else {
+    result == @pattern.throws
+  }
 
-  if @lesson is some(lesson) { lesson.goal } else { @pattern.throws }
+  if @lesson is some(lesson) {
+    repeats.repeated(lesson.goal, @pattern.length)
+  } else {
+    @pattern.throws
+  }
 }
 
 pub fn World.is_learning(self) -> Bool { @lesson is not none }
 
 pub fn World.new(figure: Figure, seed: Int = 0) -> World {
-  claim result.figure == figure and result.lesson is none
+  claim result.figure == figure and result.lesson is none and result.pattern.length == 2
 
   var pattern = Pattern.cascade(), opening = loom.weave(figure.routes())
   opening.finish(edit pattern)
@@ -105,7 +152,9 @@ pub fn World.new(figure: Figure, seed: Int = 0) -> World {
 // Opens on a pattern, with the tour off.
 pub fn World.resume(pattern: Pattern, hues: Hues, figure: Figure?, seed: Int) -> World {
   proved require hues.suit(pattern)
-  proved require if figure is some(named) { pattern.throws == loom.weave(named.routes()).goal }
+  proved require if figure is some(named) {
+    is_filled_with(pattern.throws, loom.weave(named.routes()).goal)
+  }
 
   circuits = Circuits.of(pattern)
   var glow = Glow.new(pattern, hues, mood: figure?.mood else 0.0)
@@ -145,6 +194,55 @@ fn World.begin(edit self, act: Act, take lesson: Lesson) {
   @glow.set_mood(@figure?.mood else F32(@rng.float()))
 }
 
+// Returns false if the pattern doesn't repeat in so many beats. A figure repeats in any length.
+pub fn World.set_length(edit self, length: Length) -> Bool {
+  spec is_new = length != (old @pattern).length
+  claim result == (old @lesson is not none or repeats.repeats_in(old @pattern, length))
+  claim if result and is_new {
+    @pattern.length == length
+      and @is_left_as_it_is()
+      and @drag is none
+      and identical(@history, with_step(old @history, (old self).snapshot()))
+  } else {
+    identical(self, old self)
+  }
+
+  // Apart from finishing a figure it alters no throw on any beat, and the beat goes on as it was.
+  claim @figure == old @figure and identical(@beat, old @beat)
+  claim match old @lesson {
+    some(lesson) => not is_new or is_filled_with(@pattern.throws, lesson.goal)
+    none => repeats.are_alike(old @pattern, @pattern)
+  }
+
+  // A circuit whose clubs all had one hue keeps it.
+  claim every turn: Turn {
+    every hue: Hue {
+      if old @lesson is none
+          and (old @glow).hues.were_all(old @pattern, @pattern, @circuits, turn, hue) {
+        @glow.hues.by_turn[turn] == hue
+      }
+    }
+  }
+
+  if length == @pattern.length { return true }
+  if @lesson is none and not repeats.repeats_in(@pattern, length) { return false }
+  @history.record(@snapshot())
+  @drag = none
+  if @lesson is not none { @finish_lesson() }
+  pattern = repeats.with_length(@pattern, length) else panic("a figure doesn't repeat")
+  hues = @glow.hues.after_length(@pattern.length, Circuits.of(pattern))
+  @hand_over(Snapshot { pattern, hues, figure: @figure })
+  true
+}
+
+pub fn World.choose_pair(edit self, pair: Pair) {
+  require 2 * pair < @pattern.length
+  claim @pair == pair and @drag is none
+
+  (@pair, @drag) = (pair, none)
+  if edit @following is some(following) { following.pick_again(@pattern, pair) }
+}
+
 // A tour that the viewer starts has no rest before its first figure, and Undo brings back what they
 // had.
 pub fn World.toggle_tour(edit self) {
@@ -168,16 +266,18 @@ pub fn World.toggle_mirror(edit self) {
   if @drag is some(drag) { @drag = drag.with_mirror(@pattern, @is_mirrored) }
 }
 
-// Follows the circuit that this hand's throw is on, or stops following one.
-pub fn World.follow(edit self, thrower: Hand?) {
-  @following = thrower.map(hand => Following { hand })
+// Follows the circuit that this throw is on, or stops following one.
+pub fn World.follow(edit self, thrower: Turn?, is_on_trail: Bool = false) {
+  require if thrower is some(turn) { turn < @pattern.throws.size }
+
+  @following = thrower.map(turn => Following { thrower: turn, is_on_trail })
 }
 
-pub fn World.followed(self) -> Hand? {
-  if @drag is some(drag) { drag.thrower } else { @following?.hand }
+pub fn World.followed(self) -> Turn? {
+  if @drag is some(drag) { drag.thrower } else { @following?.thrower }
 }
 
-pub fn World.grab(edit self, thrower: Hand, place: Vec2) {
+pub fn World.grab(edit self, thrower: Turn, place: Vec2) {
   claim @drag is some(drag) and drag.thrower == thrower and identical(drag.place, place)
 
   @drag = Drag.new(@pattern, thrower, place, @is_mirrored)
@@ -209,15 +309,15 @@ pub fn World.drop(edit self) -> Prospect {
   }
 
   // The halves of a split can be told apart, and a circuit that isn't touched keeps its hue.
-  claim every a: Hand {
-    every b: Hand {
+  claim every a: Turn {
+    every b: Turn {
       if hues.are_halves(old @circuits, @circuits, a, b) { @glow.hues.tell_apart(a, b) }
     }
   }
 
-  claim every hand: Hand {
-    if hues.is_untouched(old @pattern, old @circuits, @pattern, hand) {
-      @glow.hues.by_turn[hand] == (old @glow).hues.by_turn[hand]
+  claim every turn: Turn {
+    if hues.is_untouched(old @pattern, old @circuits, @pattern, turn) {
+      @glow.hues.by_turn[turn] == (old @glow).hues.by_turn[turn]
     }
   }
 
@@ -232,21 +332,21 @@ pub fn World.drop(edit self) -> Prospect {
 }
 
 fn World.hues_for(self, outcome: Pattern) -> Hues {
-  claim every hand: Hand {
-    if hues.is_untouched(@pattern, @circuits, outcome, hand) {
-      result.by_turn[hand] == @glow.hues.by_turn[hand]
+  claim every turn: Turn {
+    if hues.is_untouched(@pattern, @circuits, outcome, turn) {
+      result.by_turn[turn] == @glow.hues.by_turn[turn]
     }
   }
 
   after = Circuits.of(outcome)
-  prove every hand: Hand {
-    if hues.is_untouched(@pattern, @circuits, outcome, hand) {
-      hues.is_intact(@circuits, after, hand)
-        and @glow.hues.by_turn[after.through(hand)[0]] == @glow.hues.by_turn[hand]
+  prove every turn: Turn {
+    if hues.is_untouched(@pattern, @circuits, outcome, turn) {
+      hues.is_intact(@circuits, after, turn)
+        and @glow.hues.by_turn[after.through(turn)[0]] == @glow.hues.by_turn[turn]
     }
   } by {
-    if hues.is_untouched(@pattern, @circuits, outcome, hand) {
-      hues.untouched_is_intact(@glow.hues, @pattern, @circuits, outcome, after, hand)
+    if hues.is_untouched(@pattern, @circuits, outcome, turn) {
+      hues.untouched_is_intact(@glow.hues, @pattern, @circuits, outcome, after, turn)
     }
   }
 
@@ -277,6 +377,11 @@ pub fn World.redo(edit self) {
 // drag would be out of date.
 fn World.hand_over(edit self, take snapshot: Snapshot) {
   Snapshot { pattern, hues, figure, lesson } = take snapshot
+  if pattern.length != @pattern.length {
+    @pair = 0
+    if edit @following is some(following) { following.pick_again(pattern, 0) }
+  }
+
   (@pattern, @figure, @lesson, @tour, @drag) = (pattern, figure, lesson, none, none)
   @circuits = Circuits.of(@pattern)
   @glow.follow(@pattern, @circuits, hues)
@@ -310,12 +415,12 @@ fn World.rest(edit self, seconds: F64) {
   proved require @lesson is none
 
   // The tour never spends a stop on what the field is already juggling, whatever it's called.
-  claim if @lesson is some(lesson) { lesson.goal != @pattern.throws }
+  claim if @lesson is some(lesson) { not is_filled_with(@pattern.throws, lesson.goal) }
 
   if edit @tour is some(tour) {
     var act = tour.rest(seconds) else return
     var lesson = act.lesson(edit @rng)
-    while lesson.goal == @pattern.throws {
+    while repeats.is_juggling(@pattern, lesson.goal) {
       act = tour.next_act()
       lesson = act.lesson(edit @rng)
     }
@@ -338,7 +443,8 @@ fn World.practice(edit self, seconds: F64) {
     @lesson_seconds += seconds
     if @lesson_seconds < seconds_per_lesson_step { return }
     while @lesson_seconds >= seconds_per_lesson_step {
-      invariant lesson.is_on_track(@pattern) and lesson.goal == aim_of(old @pattern, old @lesson)
+      invariant lesson.is_on_track(@pattern) and aims_at(old @pattern, old @lesson, lesson.goal)
+      invariant @pattern.length == old @pattern.length
 
       lesson.step(edit @pattern)
       @lesson_seconds -= seconds_per_lesson_step
@@ -377,6 +483,16 @@ pub fn figure_can_be_undone(take world: World, act: Act) -> Bool {
 
   before = copy world
   world.learn(act)
+  world.undo()
+  world.has_figure_of(before)
+}
+
+// Undo takes back a change of length, and any figure that it finished goes on being learned.
+pub fn length_can_be_undone(take world: World, length: Length) -> Bool {
+  claim result
+
+  before = copy world
+  if length == world.pattern.length or not world.set_length(length) { return true }
   world.undo()
   world.has_figure_of(before)
 }

@@ -1,6 +1,9 @@
-import shading { Rgb }
+import shading { Camera2d, Rgb, Vec2, vec2 }
 import ./arc { Grip }
+import ./clubs { Club }
 import ./palette { gap_between, is_same_ink }
+import ./pattern { Hand, lengths }
+import ./stage { Stage }
 
 fn run_for(edit world: World, seconds: Int) {
   for _ in 0..seconds * 4 { world.step(0.25) }
@@ -19,7 +22,7 @@ test "a figure is learned a little at a time" {
 
 fn hold(edit world: World, thrower: Hand, catcher: Hand, is_mirrored: Bool = false) {
   if world.is_mirrored != is_mirrored { world.toggle_mirror() }
-  world.grab(thrower, Grip.of(thrower).center)
+  world.grab(thrower + 660 * world.pair, Grip.of(thrower).center)
   world.drag_to(Grip.of(catcher).center)
 }
 
@@ -281,14 +284,14 @@ test "the halves of a split settle an eighth of the wheel apart, and again after
 }
 
 // A hand of each half, for every circuit whose hands have become exactly two circuits.
-fn halves_of(before: Circuits, after: Circuits) -> List<(Hand, Hand)> {
+fn halves_of(before: Circuits, after: Circuits) -> List<(Turn, Turn)> {
   before.loops.filter_map(whole => {
     [a, b] = after.loops.filter(hands => hands.any(hand => whole.has(hand)))[..] else return none
     if a.size + b.size == whole.size { some((a[0], b[0])) } else { none }
   })
 }
 
-fn expect_apart(edit world: World, halves: [(Hand, Hand)]) {
+fn expect_apart(edit world: World, halves: [(Turn, Turn)]) {
   colors = settled_colors(edit world)
   for (a, b) in halves { expect gap_between(colors[a], colors[b]) >= 0.125 }
 }
@@ -300,18 +303,33 @@ test "no split settles on like colors, whatever comes after it, and no other cir
   is_mirrored: Bool,
 ) {
   set_time_limit(2m)
+  expect_splits_apart(figure, seed, is_mirrored, 2)
+}
+
+test "nor does one in a longer pattern" (figure: Figure, seed: u32, is_mirrored: Bool) {
+  set_time_limit(4m)
+  expect_splits_apart(figure, seed, is_mirrored, lengths[1 + seed % 5])
+}
+
+fn expect_splits_apart(figure: Figure, seed: u32, is_mirrored: Bool, length: Length) {
   var world = World.new(figure), rng = random.new(seed)
 
   // The tour would move on while the colors settle.
   world.toggle_tour()
+  expect world.set_length(length)
   for _ in 0..3 {
+    world.choose_pair(rng.below(length / 2))
     (before, colors) = (copy world, settled_colors(edit world))
     thrower = Hand(rng.below(660))
-    whole = before.circuits.through(thrower)
-    hold(edit world, thrower, whole[rng.below(whole.size)], is_mirrored)
+    whole = before.circuits.through(thrower + 660 * world.pair)
+    hold(edit world, thrower, hand_of(whole[rng.below(whole.size)]), is_mirrored)
     if world.drop() is not :allowed(_, _) { continue }
     halves = halves_of(before.circuits, world.circuits)
-    expect is_mirrored or halves.size == 1
+
+    // In a longer pattern, the club that's due in that hand may be another circuit's.
+    expect is_mirrored
+      or halves.size == 1
+      or (length > 2 and world.circuits.loops.size == before.circuits.loops.size - 1)
     expect_apart(edit world, halves)
 
     dropped = world.glow.trails()
@@ -375,6 +393,159 @@ test "Undo goes back 200 steps" {
   expect world.pattern == Pattern.cascade()
 }
 
+// Drags a hand's throw in the chosen pair of beats, and raises it by some steps.
+pub fn redirect(edit world: World, thrower: Hand, catcher: Hand, steps: Int = 0) {
+  hold(edit world, thrower, catcher, world.is_mirrored)
+  world.raise(steps)
+  expect world.drop() is :allowed(_, _)
+}
+
+pub fn solo_at(length: Length) -> World {
+  var world = World.new(:solo)
+  expect world.set_length(length)
+  world
+}
+
+fn four_count() -> World {
+  var world = solo_at(4)
+  expect world.figure == :solo and world.circuits.loops.size == 330
+  redirect(edit world, 210, 209)
+  world
+}
+
+fn three_count() -> World {
+  var world = solo_at(6)
+  expect world.circuits.loops.size == 990
+  redirect(edit world, 210, 209)
+  expect world.circuits.loops.size == 989
+  world.choose_pair(1)
+  redirect(edit world, 211, 208)
+  expect world.circuits.loops.size == 990
+  world
+}
+
+fn is_unchanged(world: World, before: World) -> Bool {
+  world.has_figure_of(before) and world.drag == before.drag and world.pair == before.pair
+}
+
+fn drawn_clubs(world: World) -> List<Club> {
+  camera = Camera2d { top_left: Vec2.zero(), size: vec2(1.0, 1.0) }
+  length = F64(world.pattern.length)
+  stage = Stage { camera, pixel: 0.02, beat: F32(world.beat % length), sky_turn: 0.0 }
+  clubs.all(world.pattern, world.glow.trails(), stage)
+}
+
+fn expect_same_clubs(before: World, after: World) {
+  drawn = drawn_clubs(after)
+  for club in drawn_clubs(before) {
+    expect drawn.any(other => {
+      (other.center - club.center).length() + (other.tip - club.tip).length() < 0.001
+        and is_same_ink(other.color, club.color)
+        and (other.color.g - club.color.g).abs() < 0.001
+    })
+  }
+}
+
+test "four-count can only be 4, 8 or 12 beats long, and each change is one step to undo" {
+  var world = four_count()
+  _ = settled_colors(edit world)
+  world.step(each(0.1, 1.3, 4.9))
+  hold(edit world, 4, 7)
+  before = copy world
+  for length in [2, 6, 10] {
+    expect not world.set_length(length) and is_unchanged(world, before)
+  }
+
+  expect world.set_length(4) and is_unchanged(world, before)
+
+  expect world.set_length(12) and world.circuits.loops.size == 987 and world.drag is none
+  expect_same_clubs(before, world)
+  expect world.set_length(8) and world.circuits.loops.size == 330
+  expect_same_clubs(before, world)
+  for _ in 0..2 { world.undo() }
+  expect world.pattern == before.pattern and world.circuits.loops.size == 329
+  expect_same_clubs(before, world)
+}
+
+test "three-count's halves settle apart, and keep their colors through changes of length" {
+  var world = three_count()
+  halves: List<(Turn, Turn)> = [(871, 869)]
+  expect world.circuits.numbers[871] != world.circuits.numbers[869]
+  expect_apart(edit world, halves)
+  for length in [12, 6] {
+    before = copy world
+    expect world.set_length(length)
+    expect_same_clubs(before, world)
+    expect_apart(edit world, halves)
+  }
+}
+
+test "a figure fills the length, in its usual colors and time, and a change of length finishes it" {
+  var world = three_count()
+  world.learn(:named(:crown))
+  run_for(edit world, 8)
+  expect world.lesson is none and world.pattern.length == 6 and world.circuits.loops.size == 444
+  crown = World.new(:crown)
+  for turn, hue in world.glow.hues.by_turn { expect hue == crown.glow.hues.by_turn[turn % 660] }
+
+  expect world.set_length(2) and world.figure == :crown and world.circuits.loops.size == 252
+  expect world.glow.hues == crown.glow.hues
+  world.learn(:named(:solo))
+  run_for(edit world, 2)
+  learning = copy world
+  expect world.set_length(2) and is_unchanged(world, learning)
+  expect world.set_length(12) and world.pattern == Pattern.cascade(12)
+  expect world.figure == :solo and world.lesson is none and world.circuits.loops.size == 990
+
+  world.undo()
+  expect world.has_figure_of(learning) and world.is_learning()
+  run_for(edit world, 6)
+  expect world.pattern == Pattern.cascade()
+}
+
+test "a length that a figure will repeat in is allowed before the lesson has changed anything" {
+  var world = three_count()
+  world.learn(:named(:crown))
+  expect world.set_length(4) and world.figure == :crown
+}
+
+test "a change of length stops the tour, which otherwise leaves the length alone" {
+  var world = World.new(:crown)
+  expect world.set_length(10) and world.tour is none
+  world.toggle_tour()
+  run_for(edit world, 1)
+  expect world.figure is none and world.is_learning()
+  run_for(edit world, 21)
+  expect world.figure == :whirlpool and world.pattern.length == 10
+}
+
+test "the pair goes back to the first when the length changes, and Undo doesn't record it" {
+  var world = three_count()
+  world.undo()
+  expect world.pair == 1
+  hold(edit world, 4, 7)
+  world.choose_pair(2)
+  expect world.drag is none and world.history.can_redo()
+  expect world.set_length(12) and world.pair == 0
+  world.choose_pair(5)
+  world.undo()
+  expect world.pattern.length == 6 and world.pair == 0
+}
+
+// Hand 210 passes on beats 1, 5 and 9, which are turns 210, 1530 and 2850.
+test "with a new pair or length, a pointer stays on its trail, and the keys at their hand" {
+  var world = four_count()
+  expect world.set_length(12)
+  (is_on_trail, on_beats_3_and_4, on_beats_7_and_8) = each((true, 1530, 2850), (false, 870, 2190))
+  world.follow(210, is_on_trail: is_on_trail)
+  world.choose_pair(1)
+  expect world.followed() == on_beats_3_and_4
+  world.choose_pair(3)
+  expect world.followed() == on_beats_7_and_8
+  world.undo()
+  expect world.followed() == 210
+}
+
 type Step =
   | grab(thrower: Hand, catcher: Hand, is_mirrored: Bool)
   | raise(is_up: Bool)
@@ -384,10 +555,22 @@ type Step =
   | undo
   | redo
   | learn(Figure)
+  | set_length(pairs: Pair)
+  | choose_pair(Pair)
   | toggle_tour
   | wait
 
 type Steps = List<Step> where it.size <= 12
+
+fn turned(turn: Int, sectors: Int) -> Int { turn / 660 * 660 + (turn + 110 * sectors) % 660 }
+
+// Each hand's catcher and beats, pair by pair, for the 120 beats in which any pattern repeats.
+fn performance(throws: [Throw]) -> List<(Int, Int)> {
+  List.filled_by(
+    60 * 660,
+    at => (throws[at % throws.size].catcher % 660, throws[at % throws.size].beats),
+  )
+}
 
 data Saved { pattern: Pattern, figure: Figure?, lesson: Lesson? }
 
@@ -397,6 +580,7 @@ test "whatever the viewer does, in any order, the world agrees with a plain mode
   set_time_limit(2m)
   var world = World.new(:solo)
   var past = List<Saved>(), future = List<Saved>(), is_touring = true, is_learning = false
+  var pair = 0
   for step in steps {
     before = Saved { pattern: world.pattern, figure: world.figure, lesson: world.lesson }
     var expected = copy world.pattern
@@ -409,8 +593,7 @@ test "whatever the viewer does, in any order, the world agrees with a plain mode
         copies = if world.drag is some(drag) and drag.is_mirrored { 6 } else { 1 }
         if world.drop() is :allowed(wanted, _) {
           for turn in 0..copies {
-            (thrower, catcher) =
-              ((wanted.thrower + 110 * turn) % 660, (wanted.catcher + 110 * turn) % 660)
+            (thrower, catcher) = (turned(wanted.thrower, turn), turned(wanted.catcher, turn))
             expected.swap(Throw { ..wanted, thrower, catcher })
           }
 
@@ -439,6 +622,22 @@ test "whatever the viewer does, in any order, the world agrees with a plain mode
         past.push(before)
         (future, is_touring, is_learning) = ([], false, true)
       }
+      :set_length(pairs) => {
+        length = 2 * pairs + 2
+        whole =
+          performance(if world.lesson is some(lesson) { lesson.goal } else { expected.throws })
+        is_allowed = whole[330 * length..] == whole[..whole.size - 330 * length]
+        expect world.set_length(length) == is_allowed and world.figure == before.figure
+        if is_allowed and length != expected.length {
+          expect world.pattern.length == length and performance(world.pattern.throws) == whole
+          past.push(before)
+          (expected, future, is_touring, is_learning) = (copy world.pattern, [], false, false)
+        }
+      }
+      :choose_pair(chosen) => {
+        pair = chosen % (expected.length / 2)
+        world.choose_pair(pair)
+      }
       :toggle_tour => {
         world.toggle_tour()
         is_touring = not is_touring
@@ -454,7 +653,12 @@ test "whatever the viewer does, in any order, the world agrees with a plain mode
     }
 
     expect world.pattern == expected and world.circuits == Circuits.of(expected)
-    expect (world.tour is not none) == is_touring
+    if expected.length != before.pattern.length {
+      expect step is :set_length(_) | :undo | :redo
+      pair = 0
+    }
+
+    expect world.pair == pair and (world.tour is not none) == is_touring
     expect world.history.can_undo() == not past.is_empty()
     expect world.history.can_redo() == not future.is_empty()
   }
