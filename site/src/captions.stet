@@ -1,19 +1,19 @@
 // The line of text that says what the viewer is pointing at, or about to do.
 import ./circuits
 import ./drag { Drag }
-import ./pattern { Hand, Refusal, Throw }
+import ./pattern { Refusal, Throw, Turn }
 import ./world { World }
 
 pub fn of(world: World, is_held_by_finger: Bool = false) -> Text {
   if world.drag is some(drag) { return of_drag(world, drag, is_held_by_finger) }
-  if world.followed() is some(hand) { return of_circuit(world, hand) }
+  if world.followed() is some(thrower) { return of_circuit(world, thrower) }
   "Drag any trail to another hand."
 }
 
-fn of_circuit(world: World, hand: Hand) -> Text {
-  hands = world.circuits.through(hand)
-  (throws, clubs) = (hands.size, circuits.clubs_on(world.pattern, hands))
-  "A throw of {beats(world.pattern.throws[hand].beats)}, on a circuit of "
+fn of_circuit(world: World, thrower: Turn) -> Text {
+  turns = world.circuits.through(thrower)
+  (throws, clubs) = (turns.size, circuits.clubs_on(world.pattern, turns))
+  "A throw of {beats(world.pattern.throws[thrower].beats)}, on a circuit of "
     + "{throws.with_noun("throw", "throws")} and {clubs.with_noun("club", "clubs")}."
 }
 
@@ -22,7 +22,7 @@ fn of_drag(world: World, drag: Drag, is_held_by_finger: Bool) -> Text {
     :nothing if is_held_by_finger =>
       "Any hand with a green dot can take it. Tap Higher or Lower with another finger."
     :nothing => "Any hand with a green dot can take it. Scroll to throw higher or lower."
-    :refused(wanted, refusal) => reason(wanted, refusal)
+    :refused(wanted, refusal) => reason(wanted, refusal, drag.is_mirrored)
     :allowed(wanted, _) if drag.is_mirrored =>
       "Six throws of {beats(wanted.beats)}, one in each sector."
     :allowed(wanted, _) => of_swap(world, wanted)
@@ -42,14 +42,15 @@ fn of_swap(world: World, wanted: Throw) -> Text {
   "{effect} with a throw of {beats(wanted.beats)}. The club that was due here {timing}."
 }
 
-pub fn reason(wanted: Throw, refusal: Refusal) -> Text {
+pub fn reason(wanted: Throw, refusal: Refusal, is_mirrored: Bool) -> Text {
   match refusal {
-    :too_early if wanted.beats < 1 => "This club would have to land before it was thrown."
+    :too_early | :same_hand if wanted.beats < 1 =>
+      "This club would have to land before it was thrown."
     :too_early =>
       "At {beats(wanted.beats)}, the other club would have to land before it was thrown."
-    // The held throw is never offered its own catcher, so this is one of Mirror's copies.
-    :same_hand =>
+    :same_hand if is_mirrored =>
       "At {beats(wanted.beats)}, one of the six throws would have no other club to trade with."
+    :same_hand => "At {beats(wanted.beats)}, this throw would trade with itself."
     :off_beat => "That hand doesn't throw on that beat."
   }
 }

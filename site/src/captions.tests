@@ -1,8 +1,10 @@
 import ./arc { Grip }
 import ./circuits { Circuits }
 import ./figures { Figure }
+import ./pattern { Hand }
+import ./world { solo_at }
 
-fn holding(take world: World, thrower: Hand, catcher: Hand, is_mirrored: Bool = false) -> World {
+fn holding(take world: World, thrower: Turn, catcher: Hand, is_mirrored: Bool = false) -> World {
   if world.is_mirrored != is_mirrored { world.toggle_mirror() }
   world.grab(thrower, Grip.of(catcher).center)
   world
@@ -20,7 +22,9 @@ test "a swap is called a join or a split, and says what becomes of the other clu
 }
 
 test "a join leaves one circuit fewer, and a split one more" {
-  figure = World.new(each(Figure.pavilions, :whirlpool))
+  set_time_limit(2m)
+  var figure = World.new(each(Figure.pavilions, :whirlpool))
+  expect figure.set_length(each(2, 4))
   longest = figure.circuits.loops.max_by(hands => hands.size) else panic("there are no circuits")
   var world = holding(figure, longest[0], 0)
   var joins = 0, splits = 0
@@ -55,4 +59,14 @@ test "a mirrored drag says why it's refused where one sector already has the thr
   _ = world.drop()
   expect of(holding(world, 210, 213, is_mirrored: true))
     == "At 1 beat, one of the six throws would have no other club to trade with."
+}
+
+test "a throw that's raised over its own catcher is refused for the other club, or for itself" {
+  var world = holding(solo_at(6), 210, 211)
+  world.raise(2)
+  expect of(world) == "At 7 beats, the other club would have to land before it was thrown."
+  world.raise(1)
+  expect of(world) == "At 9 beats, this throw would trade with itself."
+  world.raise(-6)
+  expect of(world) == "This club would have to land before it was thrown."
 }

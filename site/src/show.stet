@@ -57,8 +57,10 @@ pub fn cancel_drag() { @world.cancel_drag() }
 pub fn drop() {
   match @world.drop() {
     :allowed(_, _) => keep()
-    :refused(wanted, refusal) =>
-      toasts.show("That swap was refused. {captions.reason(wanted, refusal)}", kind: :warning)
+    :refused(wanted, refusal) => {
+      reason = captions.reason(wanted, refusal, @world.is_mirrored)
+      toasts.show("That swap was refused. {reason}", kind: :warning)
+    }
     :nothing => {}
   }
 }
