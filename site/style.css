@@ -7,16 +7,23 @@ canvas { position: fixed; inset: 0; width: 100%; height: 100%; touch-action: non
 canvas.on-trail { cursor: grab; }
 canvas.dragging { cursor: crosshair; }
 
-hgroup, main > footer {
+main > header, main > footer {
   position: fixed;
   pointer-events: none;
   user-select: none;
   text-shadow: 0 0 6px #000, 0 1px 2px #000;
 }
 
-hgroup { top: 1rem; left: 1.4rem; }
+main > header { inset: 1rem 0.5rem auto 1.4rem; display: grid; gap: 0.3rem; justify-items: start; }
 h1 { font: italic 400 1.6rem/1.2 Georgia, "Times New Roman", serif; color: #f6ead6; }
 hgroup p { margin: 0; color: #b9bdd6; font-variant-numeric: tabular-nums; }
+
+.meter, .part { display: grid; grid-template-columns: 3.1rem auto; align-items: center; justify-items: start; color: #b9bdd6; }
+.meter .segmented { flex-wrap: nowrap; pointer-events: auto; touch-action: none; text-shadow: none; }
+.meter button { width: 2.75rem; padding-inline: 0; white-space: nowrap; }
+.part { align-items: baseline; }
+.part p { margin: 0; font-size: 1.1rem; word-spacing: 0.15em; color: #f6ead6; }
+.part mark { padding: 0 0.15em; border-radius: 0.2em; background: #ffd596; color: #10162a; text-shadow: none; }
 
 main > footer { inset: auto 0.75rem 0.75rem; display: grid; grid-template-columns: minmax(0, 1fr); gap: 0.5rem; justify-items: center; }
 .prompt { display: flex; align-items: end; gap: 0.5rem; width: 100%; }
@@ -34,3 +41,14 @@ dialog p { color: inherit; }
 .shortcuts { columns: 2; }
 .toasts { --toasts-inset: 1rem 1rem auto auto; }
 .no-gpu { position: fixed; inset: 45% 1rem auto; text-align: center; }
+
+/* Here a toast would cover the lengths, just when another is wanted. */
+@media (max-width: 760px) and (min-height: 500px) { .toasts { --toasts-inset: 11rem 1rem auto auto; } }
+
+/* A small, wide window has no sky to spare, so these go in the corners beside the field. */
+@media (max-width: 1150px) and (min-aspect-ratio: 5 / 4) {
+  .meter { grid-template-columns: auto; }
+  .meter .segmented { display: grid; grid-template-columns: repeat(3, auto); }
+  .meter.pairs { position: absolute; top: 3.5rem; right: 0.9rem; }
+  .part { position: absolute; top: 0; right: 0.9rem; max-width: calc(100% - 17rem); grid-template-columns: 2.4rem auto; }
+}

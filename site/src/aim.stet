@@ -1,9 +1,9 @@
-// Keys that stand in for the pointer. They go from hand to hand, lighting up each one's throw, or
-// carrying the throw that's held.
+// Keys that stand in for the pointer. They go from hand to hand, lighting up each one's throw in
+// the chosen pair of beats, or carrying the throw that's held.
 import shading { Vec2, vec2 }
 import widgets/shortcuts { Command, Listener }
 import ./arc { Grip }
-import ./pattern { Hand }
+import ./pattern { Hand, Turn, hand_of, turn_at }
 import ./picking
 import ./pointer
 import ./show
@@ -38,6 +38,10 @@ pub fn press_key(event: KeyEvent) -> Bool {
   true
 }
 
+fn chosen_turn() -> Turn {
+  turn_at(@last_hand, 2 * show.world.pair, show.world.pattern.length)
+}
+
 fn step(way: Vec2) {
   if show.world.drag is some(drag) {
     place = Grip.of(picking.hand_toward(drag.place, way) else return).center
@@ -46,11 +50,11 @@ fn step(way: Vec2) {
     return
   }
 
-  if show.world.followed() is some(hand) {
-    @last_hand = picking.hand_toward(Grip.of(hand).center, way) else hand
+  if show.world.followed() is some(thrower) {
+    @last_hand = picking.hand_toward(Grip.of(hand_of(thrower)).center, way) else hand_of(thrower)
   }
 
-  show.follow(@last_hand)
+  show.follow(chosen_turn())
   pointer.bring_into_view(Grip.of(@last_hand).center)
 }
 
@@ -61,8 +65,9 @@ fn grab_or_drop() {
     return
   }
 
-  @last_hand = show.world.followed() else @last_hand
-  place = Grip.of(show.world.pattern.throws[@last_hand].catcher).center
-  show.grab(@last_hand, place)
+  thrower = show.world.followed() else chosen_turn()
+  @last_hand = hand_of(thrower)
+  place = Grip.of(hand_of(show.world.pattern.throws[thrower].catcher)).center
+  show.grab(thrower, place)
   pointer.bring_into_view(place)
 }

@@ -5,15 +5,16 @@ import graphics
 import widgets/toasts
 import widgets/tooltips
 import ./aim
-import ./controls { Caption, Heading, Toolbar }
+import ./controls { Caption, Heading, Meter, Part, Toolbar }
 import ./help { Help }
+import ./meter
 import ./pointer
 import ./scene
 import ./show
 import ./tools
 
 // Neither time, nor the tour, nor a throw that's only held can change what the browser keeps.
-claim never uses Storage.set except [show.learn, show.drop, show.undo, show.redo]
+claim never uses Storage.set except [show.learn, show.set_length, show.drop, show.undo, show.redo]
 
 var screen: HTMLCanvasElement? = none
 var has_gpu: Bool? = none
@@ -56,6 +57,7 @@ view Page() {
     class="dark"
     on.keydown={
       tools.press_key(event)
+      meter.press_key(event)
       if not aim.press_key(event) { pointer.press_key(event) }
     }
   >
@@ -73,7 +75,10 @@ view Page() {
       on.contextmenu={event.prevent_default()}
       on.wheel.prevent={pointer.turn_wheel(event)}
     ></canvas>
-    <Heading/>
+    <header>
+      <Heading/>
+      if @has_gpu != false { <Meter/><Part/> }
+    </header>
     if @has_gpu == false {
       <p class="no-gpu">"This page needs WebGPU."</p>
     } else {

@@ -1,12 +1,12 @@
 import shading { Vec2, vec2 }
-import test_tabs { BrowserTab, TestColor, css, open_blank_tab, open_tab, wait }
+import test_tabs { BoundingBox, BrowserTab, TestColor, css, open_blank_tab, open_tab, wait }
 import ./arc { Arc, Grip }
 import ./field
 import ./figures { Figure }
-import ./keepsake { solo_with, throws_in }
+import ./keepsake { kept_before_lengths, solo_with, throws_in }
 import ./lens { raised }
 import ./palette
-import ./pattern { Hand, Pattern, Throw }
+import ./pattern { Hand, Pattern, Throw, passing, throw_of }
 import ./picking
 import ./show { storage_key }
 import ./tools { Tool }
@@ -211,7 +211,7 @@ test "the keys zoom in and out whichever button has the focus" {
   set_time_limit(10m)
   tab = open_undrawn()
   wait(300ms)
-  labels = Figure.all.map(figure => figure.title) + Tool.all.map(tool => tool.label)
+  labels = Figure.all.map(figure => figure.title) + Tool.all.map(tool => tool.label) + ["Length 2"]
   for label in labels.filter(label => tab.is_enabled(label)) {
     tab.press_in(label, "+")
     expect not is_unzoomed(tab)
@@ -753,6 +753,243 @@ test "the first finger can let go while the second is still on Higher" {
   expect kept_throws(tab)[front_hand] == Throw { thrower: front_hand, catcher: 209, beats: 5 }
 }
 
+fn part(tab: BrowserTab) -> List<Text> { tab.texts(css(".part p")) }
+
+fn marked(tab: BrowserTab) -> List<Text> { tab.texts(css(".part mark")) }
+
+// The chosen length, and the chosen pair of beats if there is one.
+fn meter(tab: BrowserTab) -> List<Text> { tab.texts(css(".meter [aria-pressed=true]")) }
+
+fn has_circuits(tab: BrowserTab, count: Int) -> Bool {
+  counts(tab) == ["330 jugglers · 990 clubs · {count} circuits"]
+}
+
+fn open_solo_at(length: Int, screen: Screen = :desk) -> BrowserTab {
+  tab = open_paused(:solo, screen: screen)
+  tab.click("Length {length}")
+  tab
+}
+
+// Points at a throw's trail on the desk's screen, which is showing `pattern`.
+fn point_at_throw(tab: BrowserTab, pattern: Pattern, throw: Throw) {
+  first = picking.first_on_trail(pattern, throw.thrower, 0)
+  (x, y) = Screen.desk.pixel_of(place_on(pattern, first, 10.0 / 48.0))
+  tab.point_at(css("canvas"), x, y)
+}
+
+fn hold_throw(tab: BrowserTab, pattern: Pattern, wanted: Throw) {
+  point_at_throw(tab, pattern, wanted)
+  tab.pointer_down()
+  tab.point_at(css("canvas"), 640.0, 300.0)
+  (x, y) = Screen.desk.pixel_of(Grip.of(wanted.shape().catcher).center)
+  tab.point_at(css("canvas"), x, y)
+}
+
+fn open_four_count() -> BrowserTab {
+  tab = open_paused(:solo)
+  expect meter(tab) == ["2"]
+  tab.click("Length 4")
+  expect meter(tab) == ["4", "1–2"] and named(tab) == ["Solo"] and has_circuits(tab, 330)
+  expect part(tab).is_empty()
+  hold_throw(tab, Pattern.cascade(4), throw_of(Pattern.cascade(4), 210, 1, 209, 3))
+  expect part(tab) == ["3p 3 3 3"] and marked(tab) == ["3p"]
+  tab.pointer_up()
+  tab
+}
+
+test "four-count is one drag from Solo at length 4" {
+  set_time_limit(10m)
+  tab = open_four_count()
+  expect has_circuits(tab, 329)
+  expect caption(tab) == ["A throw of 3 beats, on a circuit of 8 throws and 6 clubs."]
+
+  pattern = passing(4, 4)
+  point_at_throw(tab, pattern, pattern.throws[209])
+  expect part(tab) == ["3p 3 3 3"] and marked(tab) == ["3"]
+  tab.click("Beats 3–4")
+  point_at_throw(tab, pattern, pattern.throws[210])
+  expect part(tab) == ["3p 3 3 3"] and marked(tab) == ["3p"] and meter(tab) == ["4", "3–4"]
+}
+
+test "a length that four-count doesn't repeat in is refused, and the others are steps to undo" {
+  set_time_limit(10m)
+  tab = open_four_count()
+  for length in [2, 6, 10] {
+    tab.click("Length {length}")
+    expect tab.has_text(css(".toasts"), "this pattern doesn't repeat in {length} beats.")
+    expect meter(tab) == ["4", "1–2"]
+  }
+
+  tab.click("Beats 3–4")
+  tab.click("Length 12")
+  point_at_throw(tab, passing(4, 12), passing(4, 12).throws[210])
+  expect part(tab) == ["3p 3 3 3 3p 3 3 3 3p 3 3 3"]
+  expect meter(tab) == ["12", "1–2"] and has_circuits(tab, 987)
+  tab.click("Length 8")
+  expect has_circuits(tab, 330)
+  for _ in 0..2 { tab.click("Undo") }
+  expect meter(tab) == ["4", "1–2"] and has_circuits(tab, 329)
+  tab.click("Undo")
+  expect named(tab) == ["Solo"]
+}
+
+test "three-count is a join and then a split, and outlasts a reload" {
+  set_time_limit(10m)
+  tab = open_solo_at(6)
+  var pattern = Pattern.cascade(6)
+  for (pair, hand, beat, catcher, effect, circuit_count) in [
+    ("Beats 1–2", 210, 1, 209, "Join two circuits", 989),
+    ("Beats 3–4", 211, 4, 208, "Split this circuit", 990),
+  ] {
+    tab.click(pair)
+    wanted = throw_of(pattern, hand, beat, catcher, 3)
+    hold_throw(tab, pattern, wanted)
+    expect tab.has_text(css(".caption"), "{effect} with a throw of 3 beats")
+    tab.pointer_up()
+    pattern.swap(wanted)
+    expect has_circuits(tab, circuit_count)
+  }
+
+  reload(tab)
+  expect meter(tab) == ["6", "1–2"] and kept_throws(tab) == pattern.throws
+  for hand in [210, 208] {
+    point_at_throw(tab, pattern, pattern.throws[hand])
+    expect part(tab) == ["3p 3 3 3p 3 3"]
+  }
+
+  kept = keepsake.restore(tab.stored(:local, storage_key) else "") else panic("nothing is kept")
+  (a, b) = (kept.glow.hues.by_turn[871], kept.glow.hues.by_turn[869])
+  expect 65_536 <= 8 * (a - b).abs() <= 7 * 65_536
+}
+
+test "a change of length is kept, but choosing the present one keeps nothing" {
+  set_time_limit(10m)
+  tab = open_undrawn()
+  tab.click("Length 2")
+  expect tab.stored(:local, storage_key) is none and tab.attribute("Tour", "aria-pressed") == "true"
+  tab.click("Length 10")
+  expect tab.attribute("Tour", "aria-pressed") == "false"
+  reload(tab)
+  expect meter(tab) == ["10", "1–2"] and named(tab) == ["Pavilions"]
+}
+
+test "what was kept before there were lengths opens at length 2" {
+  set_time_limit(10m)
+  tab = open_with_kept(kept_before_lengths())
+  tab.resize(1280, 800)
+  wait(200ms)
+  expect meter(tab) == ["2"] and has_circuits(tab, 329) and not tab.is_visible(not_restored)
+  var pattern = Pattern.cascade()
+  pattern.swap(Throw { thrower: 210, catcher: 209, beats: 5 })
+  for (hand, written) in [(210, "5p 3"), (208, "1p 3")] {
+    point_at_throw(tab, pattern, pattern.throws[hand])
+    expect part(tab) == [written]
+  }
+}
+
+// In turn, 211 catches two, and there are 991 clubs.
+test "a longer pattern that can't be juggled opens as Pavilions at length 2" {
+  set_time_limit(10m)
+  tab = open_with_kept(solo_with([throw_of(Pattern.cascade(4), 210, 1, 211, each(5, 7))], 4))
+  expect tab.is_visible(not_restored) and named(tab) == ["Pavilions"] and meter(tab) == ["2"]
+}
+
+test "the keyboard alone can choose a length and a pair, and make 531" {
+  set_time_limit(10m)
+  tab = open_paused(:solo)
+  for key in ["b", "shift+l", "l"] { tab.press(key) }
+  hold_key(tab, "l", 3)
+  expect meter(tab) == ["6", "1–2"]
+  for key in ["shift+right", "g", "up"] { tab.press(key) }
+  expect part(tab) == ["5 3 1 3 3 3"] and marked(tab) == ["5"]
+  for key in ["g", "b"] { tab.press(key) }
+  expect marked(tab) == ["1"] and meter(tab) == ["6", "3–4"]
+  for key in ["shift+right", "g", "up", "g"] { tab.press(key) }
+  expect part(tab) == ["5 3 1 5 3 1"]
+
+  // A new pair puts the throw back, and the pairs go round.
+  for key in ["g", "down", "shift+b", "shift+b"] { tab.press(key) }
+  expect part(tab) == ["5 3 1 5 3 1"] and meter(tab) == ["6", "5–6"]
+
+  // The keys pass over 8 and 10, and say why there's nothing below 6.
+  tab.press("l")
+  expect meter(tab) == ["12", "1–2"]
+  for _ in 0..2 { tab.press("shift+l") }
+  expect meter(tab) == ["6", "1–2"] and tab.has_text(css(".toasts"), "doesn't repeat in 4 beats")
+}
+
+test "a throw that's pressed on can still be dragged after a key has shortened the pattern" {
+  set_time_limit(10m)
+  tab = open_solo_at(4)
+  tab.click("Beats 3–4")
+  point_at_throw(tab, Pattern.cascade(4), Pattern.cascade(4).throws[210])
+  tab.pointer_down()
+  tab.press("shift+l")
+  tab.point_at(css("canvas"), 640.0, 300.0)
+  (x, y) = Screen.desk.pixel_of(Grip.of(209).center)
+  tab.point_at(css("canvas"), x, y)
+  expect part(tab) == ["3p 3"]
+}
+
+test "Crown looks the same at length 12 as at 2" {
+  set_time_limit(10m)
+  tab = open_undrawn()
+  tab.click("Crown")
+  wait(14300ms)
+  tab.click("Pause")
+  let_pass(tab, 200ms)
+  places = List.filled_by(150, k => vec2(F32(k % 50) * 0.21 - 5.0, F32(k / 50) * 4.1 - 3.0))
+  before = places.map(place => brightness_at(tab, place))
+  tab.set_gpu_drawing(false)
+  tab.click("Length 12")
+  let_pass(tab, 200ms)
+  expect has_circuits(tab, 690) and before.count(brightness => brightness > 250) > 15
+  for k, place in places { expect (brightness_at(tab, place) - before[k]).abs() < 6 }
+}
+
+fn hold_last_throw_by_finger(tab: BrowserTab) {
+  tab.tap("Length 12")
+  tab.tap("Beats 11–12")
+  (x, y) = Screen.phone.pixel_of(place_on(Pattern.cascade(), 211, 18.0 / 25.882))
+  (to_x, to_y) = Screen.phone.pixel_of(Grip.of(208).center)
+  tab.finger_down(css("canvas"), x, y)
+  tab.finger_move(css("canvas"), 180.0, 300.0)
+  tab.finger_move(css("canvas"), to_x, to_y)
+}
+
+test "on a phone, the longest part and every control are clear of each other and of the jugglers" {
+  set_time_limit(10m)
+  tab = open_paused(:solo, screen: :phone)
+  hold_last_throw_by_finger(tab)
+  expect part(tab) == ["3 3 3 3 3 3 3 3 3 3 3 3p"] and marked(tab) == ["3p"]
+  jugglers = List.filled_by(330, juggler => {
+    spot = field.spot_of(2 * juggler)
+    (x, y) = Screen.phone.pixel_of(field.project(spot) - vec2(0.25, 0.63) * field.scale_at(spot))
+    size = F64(field.scale_at(spot)) * 25.882
+    BoundingBox { x, y, width: 0.5 * size, height: 0.68 * size }
+  })
+
+  boxes = tab.bounding_boxes(css("button, .part, .caption, hgroup"))
+  expect boxes.size == 31
+  for k, box in boxes {
+    expect 0.0 <= box.x <= 360.0 - box.width and 0.0 <= box.y <= 740.0 - box.height
+    expect not (boxes[..k] + jugglers).any(other => box.overlaps(other))
+  }
+
+  tab.finger_up()
+  expect has_circuits(tab, 989)
+}
+
+test "a second finger can choose a pair or a length, which puts the held throw back" {
+  set_time_limit(10m)
+  tab = open_paused(:solo, screen: :phone)
+  hold_last_throw_by_finger(tab)
+  (button, length, pair) = each(("Beats 3–4", "12", "3–4"), ("Length 6", "6", "1–2"))
+  tap_with_second_finger(tab, button)
+  tab.finger_up()
+  expect meter(tab) == [length, pair] and has_circuits(tab, 990) and named(tab) == ["Solo"]
+}
+
 test "the controls fit on a phone" {
   set_time_limit(10m)
   tab = open_field()
@@ -766,6 +1003,7 @@ test "the help opens and closes" {
   tab = open_tab("/")
   tab.press("?")
   expect tab.is_visible("Drag a trail to another hand.")
+  expect tab.is_visible("Longer pattern") and tab.is_visible("Next beats")
   tab.click("Close")
   expect not tab.is_visible("Drag a trail to another hand.")
 }

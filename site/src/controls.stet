@@ -2,7 +2,8 @@
 import icons { Icon }
 import ./captions
 import ./figures { Figure }
-import ./pattern { juggler_count }
+import ./notation
+import ./pattern { juggler_count, lengths }
 import ./pointer
 import ./show
 import ./tools { Tool }
@@ -17,6 +18,67 @@ pub view Heading() {
       "{juggler_count} jugglers · {@club_count} clubs · {@circuit_count.with_noun("circuit", "circuits")}"
     </p>
   </hgroup>
+}
+
+// The pattern's length, and the pair of beats whose throws are picked.
+pub view Meter() {
+  live present = show.world.pattern.length
+  live chosen = show.world.pair
+
+  <div class="meter">
+    <span id="length-label">"Length"</span>
+    <div class="segmented" role="group" aria-labelledby="length-label">
+      for length in lengths {
+        <MeterButton
+          aria-label="Length {length}"
+          aria-pressed={length == @present}
+          on.choose={show.set_length(length)}
+        >
+          "{length}"
+        </MeterButton>
+      }
+    </div>
+  </div>
+  if @present > 2 {
+    <div class="meter pairs">
+      <span id="pair-label">"Beats"</span>
+      <div class="segmented" role="group" aria-labelledby="pair-label">
+        for pair in 0..@present / 2 {
+          beats = "{2 * pair + 1}–{2 * pair + 2}"
+          <MeterButton
+            aria-label="Beats {beats}"
+            aria-pressed={pair == @chosen}
+            on.choose={show.choose_pair(pair)}
+          >
+            {beats}
+          </MeterButton>
+        }
+      </div>
+    </div>
+  }
+}
+
+// A second finger's tap sends no click, so while a finger holds a throw this acts on the press.
+view MeterButton(children: view(), on.choose, ...button) {
+  <button on.click={on.choose()} on.pointerdown={if pointer.is_held_by_finger { on.choose() }} ...>
+    children()
+  </button>
+}
+
+pub view Part() {
+  live notes = notation.shown(show.world)
+
+  if not @notes.is_empty() {
+    <div class="part">
+      <span>"Part"</span>
+      <p>
+        for beat, note in @notes key beat {
+          if beat > 0 { " " }
+          if note.is_marked { <mark>{note.text()}</mark> } else { {note.text()} }
+        }
+      </p>
+    </div>
+  }
 }
 
 pub view Caption() {

@@ -47,7 +47,9 @@ pub spec fn is_intact(before: Circuits, after: Circuits, turn: Turn) -> Bool {
 pub spec fn Hues.tell_apart(self, a: Turn, b: Turn) -> Bool {
   a < @by_turn.size
     and b < @by_turn.size
-    and palette.hue_count <= 8 * (Int(@by_turn[a]) - Int(@by_turn[b])).abs() <= 7 * palette.hue_count
+    and palette.hue_count
+      <= 8 * (Int(@by_turn[a]) - Int(@by_turn[b])).abs()
+      <= 7 * palette.hue_count
 }
 
 fn Hues.by_circuit(circuits: Circuits, hues: [Hue]) -> Hues {
@@ -103,7 +105,14 @@ pub fn Hues.after_drop(self, before: Circuits, after: Circuits) -> Hues {
 }
 
 // At the old length, every club of the turn's new circuit had this hue, on every beat.
-pub spec fn Hues.were_all(self, before: Pattern, after: Pattern, circuits: Circuits, turn: Turn, hue: Hue) -> Bool {
+pub spec fn Hues.were_all(
+  self,
+  before: Pattern,
+  after: Pattern,
+  circuits: Circuits,
+  turn: Turn,
+  hue: Hue,
+) -> Bool {
   @by_turn.size == before.throws.size
     and turn < circuits.numbers.size == after.throws.size
     and every hand: Hand {

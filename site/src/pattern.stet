@@ -16,6 +16,7 @@ pub type Pair = Int where 0 <= it < most_pairs
 
 // How many beats a pattern has.
 pub type Length = Int where 2 <= it <= 2 * most_pairs and it % 2 == 0
+pub const lengths: List<Length> = [2, 4, 6, 8, 10, 12]
 
 // A hand on one beat of the pattern. Turns are numbered a pair of beats at a time, so in the first
 // pair a turn has its hand's own number.

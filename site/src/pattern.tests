@@ -1,7 +1,5 @@
 import random
 
-pub const lengths: List<Length> = [2, 4, 6, 8, 10, 12]
-
 // A pattern that's reached by whichever of these swaps are allowed. They're among a few jugglers,
 // so that they run into each other.
 pub fn scrambled(swaps: [(u8, u8, u8)], length: Length = 2) -> Pattern {

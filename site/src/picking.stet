@@ -1,7 +1,7 @@
 // Finds what the pointer is on.
 import shading { Vec2 }
 import ./arc { Arc, Grip }
-import ./pattern { Hand, Pair, Pattern, Turn, hand_count, hand_of, turn_at }
+import ./pattern { Hand, Pair, Pattern, Turn, beat_of, hand_count, hand_of, turn_at }
 import ./shapes { to_limb }
 
 const pieces_per_arc = 12
@@ -49,13 +49,12 @@ pub fn throw_near(pattern: Pattern, place: Vec2, within: F32, pair: Pair = 0) ->
   first_on_trail(pattern, try nearest, pair)
 }
 
-// Of the throws that share this one's trail, the pair's own, or else the next, going round.
+// Of the throws that share this one's trail, the pair's own, or else the next, going round. A turn
+// from a longer pattern stands for the one that has its beat now.
 pub fn first_on_trail(pattern: Pattern, thrower: Turn, pair: Pair) -> Turn {
-  require thrower < pattern.throws.size
-  claim result < pattern.throws.size
-    and pattern.throws[result].shape() == pattern.throws[thrower].shape()
+  claim result < pattern.throws.size and hand_of(result) == hand_of(thrower)
 
-  trail = pattern.throws[thrower].shape()
+  trail = pattern.throws[turn_at(hand_of(thrower), beat_of(thrower), pattern.length)].shape()
   for later in 0..pattern.length / 2 {
     turn = turn_at(hand_of(thrower), 2 * (pair + later), pattern.length)
     if pattern.throws[turn].shape() == trail { return turn }

@@ -4,7 +4,7 @@ import shading { Vec2, vec2 }
 import extra/gestures { Motion, Pointers }
 import ./arc
 import ./lens { Lens }
-import ./pattern { Hand }
+import ./pattern { Turn }
 import ./picking
 import ./show
 
@@ -16,7 +16,7 @@ var pointers = Pointers.new()
 var unspent_wheel = 0.0
 
 // The throw that was pressed on. It's only picked up once the pointer moves, so a tap can't edit.
-var pressed: Hand? = none
+var pressed: Turn? = none
 
 var is_finger_down = false
 pub live is_held_by_finger = @is_finger_down and show.world.drag is not none
@@ -30,9 +30,14 @@ pub fn resize(width: F64, height: F64) { @lens.resize(pixel(width, height)) }
 pub fn bring_into_view(place: Vec2) { @lens.bring_into_view(place) }
 
 // A finger is less exact than a mouse, so it picks up trails from further away.
-fn throw_under(event: PointerEvent) -> Hand? {
+fn throw_under(event: PointerEvent) -> Turn? {
   pixels: F32 = if event.touch { 18.0 } else { 10.0 }
-  picking.throw_near(show.world.pattern, place_of(event), pixels * @lens.paces_per_pixel())
+  picking.throw_near(
+    show.world.pattern,
+    place_of(event),
+    pixels * @lens.paces_per_pixel(),
+    show.world.pair,
+  )
 }
 
 pub fn press(event: PointerEvent) {
@@ -40,14 +45,15 @@ pub fn press(event: PointerEvent) {
   @is_finger_down = event.touch
   show.cancel_drag()
   @pressed = if @pointers.count() == 1 and event.button == 0 { throw_under(event) } else { none }
-  show.follow(@pressed)
+  show.follow(@pressed, is_on_trail: true)
 }
 
 pub fn move(event: PointerEvent) {
-  if @pointers.count() == 0 { show.follow(throw_under(event)) }
+  if @pointers.count() == 0 { show.follow(throw_under(event), is_on_trail: true) }
   motion = @pointers.move(event) else return
   if @pressed.take() is some(thrower) {
-    show.grab(thrower, place_of(event))
+    // A key may have changed the length or the pair since the press.
+    show.grab(picking.first_on_trail(show.world.pattern, thrower, show.world.pair), place_of(event))
   } else if show.world.drag is not none {
     show.drag_to(place_of(event))
   } else {

@@ -40,7 +40,11 @@ pub fn draw(canvas: HTMLCanvasElement, world: World, lens: Lens) {
       meadow.color_at(pixel.position_2d(), pixel.sample(exposure.haze, pixel.uv).rgb(), stage)
     })
 
-    jugglers.draw(edit pass, stage, gpu.Buffer.of(jugglers.all(world.pattern.length, all_trails, stage)))
+    jugglers.draw(
+      edit pass,
+      stage,
+      gpu.Buffer.of(jugglers.all(world.pattern.length, all_trails, stage)),
+    )
     pass.fill_with_alpha(:screen, pixel => exposure.developed(pixel).opaque())
   })
 }

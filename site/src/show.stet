@@ -3,7 +3,7 @@ import shading { Vec2 }
 import widgets/toasts
 import ./captions
 import ./keepsake
-import ./pattern { Hand }
+import ./pattern { Length, Pair, Turn }
 import ./tour { Act }
 import ./world { World }
 
@@ -44,9 +44,25 @@ pub fn learn(act: Act) {
 
 pub fn toggle_tour() { @world.toggle_tour() }
 
-pub fn follow(thrower: Hand?) { @world.follow(thrower) }
+pub fn set_length(length: Length) {
+  if length == @world.pattern.length { return }
+  if @world.set_length(length) {
+    keep()
+  } else {
+    toasts.show(
+      "The length can't be {length}, since this pattern doesn't repeat in {length} beats.",
+      kind: :warning,
+    )
+  }
+}
 
-pub fn grab(thrower: Hand, place: Vec2) { @world.grab(thrower, place) }
+pub fn choose_pair(pair: Pair) { @world.choose_pair(pair) }
+
+pub fn follow(thrower: Turn?, is_on_trail: Bool = false) {
+  @world.follow(thrower, is_on_trail: is_on_trail)
+}
+
+pub fn grab(thrower: Turn, place: Vec2) { @world.grab(thrower, place) }
 
 pub fn drag_to(place: Vec2) { @world.drag_to(place) }
 

@@ -10,7 +10,7 @@ import ./hues { Hues }
 import ./lesson { Lesson }
 import ./loom
 import ./palette { Hue }
-import ./pattern { Length, Pair, Pattern, Throw, Turn, beat_of, hand_of, turn_at }
+import ./pattern { Length, Pair, Pattern, Throw, Turn, hand_of, turn_at }
 import ./picking
 import ./reach
 import ./repeats { is_filled_with }
@@ -29,11 +29,10 @@ data Following { thrower: Turn, is_on_trail: Bool, seconds_left: F64 = following
 fn Following.pick_again(edit self, pattern: Pattern, pair: Pair) {
   claim @thrower < pattern.throws.size
 
-  hand = hand_of(@thrower)
   @thrower = if @is_on_trail {
-    picking.first_on_trail(pattern, turn_at(hand, beat_of(@thrower), pattern.length), pair)
+    picking.first_on_trail(pattern, @thrower, pair)
   } else {
-    turn_at(hand, 2 * pair, pattern.length)
+    turn_at(hand_of(@thrower), 2 * pair, pattern.length)
   }
 }
 
@@ -194,7 +193,12 @@ fn World.begin(edit self, act: Act, take lesson: Lesson) {
   @glow.set_mood(@figure?.mood else F32(@rng.float()))
 }
 
-// Returns false if the pattern doesn't repeat in so many beats. A figure repeats in any length.
+// A figure that's being learned would be finished first, and a figure repeats in any length.
+pub fn World.allows(self, length: Length) -> Bool {
+  @lesson is not none or repeats.repeats_in(@pattern, length)
+}
+
+// Returns false if the pattern doesn't repeat in so many beats.
 pub fn World.set_length(edit self, length: Length) -> Bool {
   spec is_new = length != (old @pattern).length
   claim result == (old @lesson is not none or repeats.repeats_in(old @pattern, length))
@@ -225,7 +229,7 @@ pub fn World.set_length(edit self, length: Length) -> Bool {
   }
 
   if length == @pattern.length { return true }
-  if @lesson is none and not repeats.repeats_in(@pattern, length) { return false }
+  if not @allows(length) { return false }
   @history.record(@snapshot())
   @drag = none
   if @lesson is not none { @finish_lesson() }
