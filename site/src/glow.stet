@@ -194,25 +194,23 @@ pub fn Glow.trails(self) -> List<Trail> {
   @strands.map(strand => strand.trail()) + @afterimages.map(image => image.faded())
 }
 
-// The trails as they're drawn. A lit throw takes over the whole of a trail that it shares.
-pub fn Glow.ribbons(self) -> List<Trail> {
+// Gives a lit throw the whole of a trail that it shares. The other throws' clubs keep their own
+// colors, so this is done to `trails()` after those have been read.
+pub fn Glow.light_whole_trails(self, edit trails: [Trail]) {
   var brightest = List.filled_by(@strands.size, turn => turn)
   for turn, strand in @strands {
     edit leader = brightest[strand.first]
     if strand.emphasis > @strands[leader].emphasis { leader = turn }
   }
 
-  var ribbons = @trails()
   for turn, strand in @strands {
     leader = @strands[brightest[strand.first]]
     if leader.emphasis <= strand.emphasis { continue }
     (lit, part) = (leader.trail(), saturate(leader.emphasis - strand.emphasis))
-    edit ribbon = ribbons[turn]
-    (ribbon.color, ribbon.width) =
-      (ribbon.color.mix(lit.color, part), mix(ribbon.width, lit.width, part))
+    edit trail = trails[turn]
+    (trail.color, trail.width) =
+      (trail.color.mix(lit.color, part), mix(trail.width, lit.width, part))
   }
-
-  ribbons
 }
 
 fn Strand.trail(self) -> Trail {

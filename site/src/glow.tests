@@ -92,6 +92,12 @@ test "a pattern of two beats has the same hues at every length" (seed: u32) {
   for turn, hue in long { expect hue == hues[turn % hand_count] }
 }
 
+fn ribbons_of(glow: Glow) -> List<Trail> {
+  var trails = glow.trails()
+  glow.light_whole_trails(edit trails)
+  trails
+}
+
 // In three-count, 210 throws to 211 on beats 3 and 5, and those are on different circuits.
 test "a lit circuit has the whole of a trail that it shares, but not the other's club" {
   pattern = passing(3, 6)
@@ -99,10 +105,10 @@ test "a lit circuit has the whole of a trail that it shares, but not the other's
   circuits = Circuits.of(pattern)
   expect circuits.numbers[lit] != circuits.numbers[other]
   var glow = Glow.new(pattern, own_hues(pattern))
-  expect glow.ribbons() == glow.trails()
+  expect ribbons_of(glow) == glow.trails()
 
   glow.emphasize(circuits, pattern.feeders[lit], 5.0)
-  (trails, ribbons) = (glow.trails(), glow.ribbons())
+  (trails, ribbons) = (glow.trails(), ribbons_of(glow))
   expect ribbons[lit] == trails[lit] and trails[other].color.g < trails[lit].color.g / 4.0
   expect (ribbons[other].color.g - trails[lit].color.g).abs() < 0.001
   expect (ribbons[other].color.b - trails[lit].color.b).abs() < 0.001

@@ -51,6 +51,7 @@ pub fn with_length(pattern: Pattern, length: Length) -> Pattern? {
   claim never panics
   claim terminates
 
+  if length == pattern.length { return pattern }
   if not repeats_in(pattern, length) { return none }
   reach.pattern_of(written_out(pattern.throws, pattern.length, length), length)
 }

@@ -25,11 +25,14 @@ pub fn draw(canvas: HTMLCanvasElement, world: World, lens: Lens) {
     sky_turn: F32(world.beat / sky.beats_per_turn % 1.0),
   }
 
-  all_trails = world.glow.trails()
+  var all_trails = world.glow.trails()
+  all_clubs = clubs.all(world.pattern, all_trails, stage)
+  all_jugglers = jugglers.all(world.pattern.length, all_trails, stage)
+  world.glow.light_whole_trails(edit all_trails)
   lights = frame.render_to_texture(frame.width, frame.height, transparent, (edit pass) => {
     pass.camera = camera
-    trails.draw(edit pass, stage, gpu.Buffer.of(world.glow.ribbons()))
-    clubs.draw(edit pass, stage, gpu.Buffer.of(clubs.all(world.pattern, all_trails, stage)))
+    trails.draw(edit pass, stage, gpu.Buffer.of(all_trails))
+    clubs.draw(edit pass, stage, gpu.Buffer.of(all_clubs))
     if world.drag is some(drag) { guides.draw(edit pass, stage, world.pattern, drag) }
   })
 
@@ -40,11 +43,7 @@ pub fn draw(canvas: HTMLCanvasElement, world: World, lens: Lens) {
       meadow.color_at(pixel.position_2d(), pixel.sample(exposure.haze, pixel.uv).rgb(), stage)
     })
 
-    jugglers.draw(
-      edit pass,
-      stage,
-      gpu.Buffer.of(jugglers.all(world.pattern.length, all_trails, stage)),
-    )
+    jugglers.draw(edit pass, stage, gpu.Buffer.of(all_jugglers))
     pass.fill_with_alpha(:screen, pixel => exposure.developed(pixel).opaque())
   })
 }

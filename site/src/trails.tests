@@ -10,7 +10,7 @@ fn light_on(pattern: Pattern, catcher: Int, beat: F32, age: F32) -> F32 {
   stage = Stage { camera, pixel: 0.02, beat, sky_turn: 0.0, length: F32(pattern.length) }
   path = Arc.of(Throw { thrower: 210, catcher, beats: 3 })
   Glow.new(pattern, Hues.of(Circuits.of(pattern)))
-    .ribbons()
+    .trails()
     .filter(ribbon => ribbon.arc == path)
     .sum(ribbon => ribbon.wake_at(stage, age))
 }
