@@ -2,7 +2,7 @@
 // and would look like the other half, or its clubs had another before a change of length.
 import ./circuits { Circuits }
 import ./palette { Hue }
-import ./pattern { Hand, Length, Pattern, Turn, beat_of, hand_of, turn_at, turn_count }
+import ./pattern { Hand, Pattern, Turn, beat_of, hand_of, turn_at }
 
 part proofs/hues
 
@@ -70,6 +70,13 @@ pub fn Hues.checked(take by_turn: List<Hue>, pattern: Pattern) -> Hues? {
 
 // A circuit that has the same turns as before keeps its hue, and a new one has that of its shape.
 pub fn Hues.carried_over(self, before: Circuits, after: Circuits) -> Hues {
+  proved require before.part_the_turns() and after.part_the_turns()
+  proved require @by_turn.size == before.numbers.size == after.numbers.size
+  claim result.by_turn.size == @by_turn.size
+  claim every turn: Turn {
+    if is_intact(before, after, turn) { result.by_turn[turn] == @by_turn[after.through(turn)[0]] }
+  }
+
   Hues.by_circuit(after, after.loops.map(turns => {
     first = turns[0]
     has_same_turns = turns.all(turn => before.numbers[turn] == before.numbers[first])
@@ -104,29 +111,43 @@ pub fn Hues.after_drop(self, before: Circuits, after: Circuits) -> Hues {
   }))
 }
 
-// At the old length, every club of the turn's new circuit had this hue, on every beat.
-pub spec fn Hues.were_all(
+// A circuit whose clubs all had one hue at the old length, on every beat, has that hue in `kept`.
+pub spec fn Hues.are_kept_in(
   self,
+  kept: Hues,
   before: Pattern,
   after: Pattern,
   circuits: Circuits,
-  turn: Turn,
-  hue: Hue,
 ) -> Bool {
   @by_turn.size == before.throws.size
-    and turn < circuits.numbers.size == after.throws.size
-    and every hand: Hand {
-      every beat: Int {
-        if circuits.numbers[turn_at(hand, beat, after.length)] == circuits.numbers[turn] {
-          @by_turn[turn_at(hand, beat, before.length)] == hue
+    and circuits.numbers.size == after.throws.size
+    and every turn, number in circuits.numbers {
+      every hue: Hue {
+        had_one_hue = every hand: Hand {
+          every beat: Int {
+            circuits.numbers[turn_at(hand, beat, after.length)] != number
+              or @by_turn[turn_at(hand, beat, before.length)] == hue
+          }
         }
+
+        if had_one_hue { kept.by_turn.get(turn) == hue }
       }
     }
 }
 
-// After a change of length, each circuit has the hue that its first club had at the old one.
-pub fn Hues.after_length(self, old_length: Length, after: Circuits) -> Hues {
-  Hues.by_circuit(after, after.loops.map(turns => {
-    @by_turn[turn_at(hand_of(turns[0]), beat_of(turns[0]), old_length)]
+// After a change of length, each circuit has the hue that the club on its first turn had.
+pub fn Hues.after_length(self, before: Pattern, after: Pattern, circuits: Circuits) -> Hues {
+  proved require @suit(before) and circuits.are_those_of(after)
+  claim result.suit(after) and @are_kept_in(result, before, after, circuits)
+
+  prove every number in circuits.numbers {
+    first = circuits.loops[number][0]
+    circuits.numbers[turn_at(hand_of(first), beat_of(first), after.length)] == number
+  } by {
+    cases after.length
+  }
+
+  Hues.by_circuit(circuits, circuits.loops.map(turns => {
+    @by_turn[turn_at(hand_of(turns[0]), beat_of(turns[0]), before.length)]
   }))
 }

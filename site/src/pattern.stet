@@ -6,6 +6,8 @@
 // the pattern repeats. Beats and pairs count from 0 here, and from 1 on the page.
 import json { Json }
 
+part proofs/pattern
+
 pub const juggler_count = 330
 pub const hand_count = 2 * juggler_count
 pub const club_count = 3 * juggler_count
@@ -122,6 +124,7 @@ pub fn Pattern.cascade(length: Length = 2) -> Pattern {
     turn_at(other_hand(hand_of(turn)), beat_of(turn) - 3, length)
   })
 
+  proof cascade_adds_up(throws, length)
   Pattern { length, throws, feeders }
 }
 
@@ -177,8 +180,10 @@ pub fn Pattern.swap(edit self, wanted: Throw) {
 
   if @refusal_of(wanted) is some(refusal) { fail refusal }
   displaced = @displaced_by(wanted)
+  proof trade_is_sound(current, due, wanted, displaced, @length)
   @throws[wanted.thrower] = wanted
   @throws[displaced.thrower] = displaced
+  proof keeps_clubs(old @throws, @throws, wanted, displaced, @length)
   @feeders[wanted.catcher] = wanted.thrower
   @feeders[displaced.catcher] = displaced.thrower
 }
@@ -208,6 +213,17 @@ pub proof fn never_collides(
   claim if pattern.delivers(a, a_thrown, catcher, beat)
       and pattern.delivers(b, b_thrown, catcher, beat) {
     a == b and a_thrown == b_thrown
+  }
+
+  if pattern.delivers(a, a_thrown, catcher, beat) and pattern.delivers(b, b_thrown, catcher, beat) {
+    spec first = pattern.throws[a + a_thrown.floor_mod(pattern.length) / 2 * hand_count]
+    spec second = pattern.throws[b + b_thrown.floor_mod(pattern.length) / 2 * hand_count]
+    prove a_thrown.floor_mod(pattern.length) == beat_of(first.thrower) by { cases pattern.length }
+    prove b_thrown.floor_mod(pattern.length) == beat_of(second.thrower) by { cases pattern.length }
+    lands_on_turn(first, a_thrown, pattern.length)
+    lands_on_turn(second, b_thrown, pattern.length)
+    prove first.catcher == second.catcher
+    prove first.thrower == second.thrower
   }
 }
 
@@ -259,6 +275,7 @@ pub fn Pattern.flights(self, beat: Int) -> List<Flight> {
     }
 
     spec listed = flights.size
+    proof ages_of_clubs(turn, beat, @length)
     for earlier in 0..throw.clubs_after(now, @length) {
       invariant flights.size == listed + earlier and is_in_order(flights)
       invariant every flight in flights {

@@ -1,5 +1,5 @@
 // Gets from any pattern to any other of its length, all at once but by ordinary swaps.
-import ./pattern { Length, Pattern, Throw, Turn, beat_of, turn_count }
+import ./pattern { Length, Pattern, Throw, Turn, beat_of, hand_count, most_pairs, turn_count }
 
 part proofs/reach
 
@@ -48,6 +48,7 @@ pub fn is_sound(throws: [Throw], length: Length) -> Bool {
     is_fed[throw.catcher] = true
   }
 
+  proof sum_bounds(throws, throw => throw.beats, 1, 3 * most_pairs * hand_count)
   throws.sum(throw => throw.beats) == 3 * throws.size
 }
 
@@ -113,7 +114,9 @@ fn put_right(edit pattern: Pattern, goal: [Throw], high: Turn) -> Turn {
   claim never panics
 
   proof has_no_endless_throw(pattern.throws)
+  proof has_no_endless_throw(goal)
   wanted = goal[high]
+  spec spare = pattern.throws[high].beats - wanted.beats
 
   // It's whole repeats too high, and can't trade with itself, so it goes by way of a low one.
   if pattern.throws[high].catcher == wanted.catcher {
@@ -122,7 +125,11 @@ fn put_right(edit pattern: Pattern, goal: [Throw], high: Turn) -> Turn {
       else panic("no throw is too low")
     catcher = pattern.throws[low.thrower].catcher
     beats = (beat_of(catcher) - beat_of(high) - 1).floor_mod(pattern.length) + 1
-    trade(edit pattern, Throw { thrower: high, catcher, beats })
+    detour = Throw { thrower: high, catcher, beats }
+    prove pattern.throws[high].is_on_beat(pattern.length) and wanted.is_on_beat(pattern.length)
+    prove spare >= pattern.length by { cases pattern.length }
+    prove detour.is_on_beat(pattern.length) by { cases pattern.length }
+    trade(edit pattern, detour)
   }
 
   heir = pattern.feeders[wanted.catcher]

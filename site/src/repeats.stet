@@ -1,7 +1,9 @@
 // The same juggling, written out to another length.
 import ./pattern { Hand, Length, Pair, Pattern, Throw, Turn, beat_of, hand_count, hand_of }
-import ./pattern { turn_at, turn_count }
+import ./pattern { lands_on_turn, turn_at, turn_count }
 import ./reach
+
+part proofs/repeats
 
 // What a hand throws in the pair that has this beat, if these throws go on repeating.
 pub spec fn made_on(throws: [Throw], length: Length, hand: Hand, beat: Int) -> Throw {
@@ -21,14 +23,23 @@ pub spec fn are_alike(a: Pattern, b: Pattern) -> Bool {
   }
 }
 
-// Whether every throw is made again so many beats later.
-pub fn repeats_in(pattern: Pattern, length: Length) -> Bool {
-  claim result == every hand: Hand {
+// Every throw is made again so many beats later.
+pub spec fn comes_round(pattern: Pattern, length: Length) -> Bool {
+  opaque
+
+  every hand: Hand {
     every beat: Int {
       made_by(pattern, hand, beat) == made_by(pattern, hand, beat + length)
     }
   }
+}
 
+pub fn repeats_in(pattern: Pattern, length: Length) -> Bool {
+  claim result == comes_round(pattern, length)
+  claim result == has_period(pattern.throws, pattern.length, length)
+  claim if length == pattern.length { result }
+
+  proof one_repeat_tells(pattern, length)
   pattern.throws.all(throw => {
     later = turn_at(hand_of(throw.thrower), beat_of(throw.thrower) + length, pattern.length)
     pattern.throws[later].shape() == throw.shape()
@@ -37,22 +48,41 @@ pub fn repeats_in(pattern: Pattern, length: Length) -> Bool {
 
 // The throws of the first `wanted` beats, as a pattern of that length would have them.
 fn written_out(throws: [Throw], length: Length, wanted: Length) -> List<Throw> {
-  require throws.size == turn_count(length)
+  proved require reach.can_be_juggled(throws, length) and has_period(throws, length, wanted)
+  claim reach.can_be_juggled(result, wanted) and agree(throws, length, result, wanted)
+  claim is_written_out(throws, length, result, wanted)
+  claim never panics
 
-  List.filled_by(turn_count(wanted), turn => {
+  proof reach.has_no_endless_throw(throws)
+  written = List.filled_by(turn_count(wanted), turn => {
     throw = throws[turn_at(hand_of(turn), beat_of(turn), length)]
     Throw.to_hand(turn, hand_of(throw.catcher), throw.beats, wanted)
   })
+
+  prove every turn, throw in written { throw.is_on_beat(wanted) } by {
+    lands_from(throws, length, hand_of(turn), beat_of(turn))
+    prove (beat_of(turn) + throw.beats - hand_of(throw.catcher)) % 2 == 0 by { cases length }
+    cases wanted
+  }
+
+  proof is_written_soundly(throws, length, written, wanted)
+  written
 }
 
 pub fn with_length(pattern: Pattern, length: Length) -> Pattern? {
   claim (result is not none) == repeats_in(pattern, length)
   claim if result is some(changed) { changed.length == length and are_alike(pattern, changed) }
+  claim every figure: List<Throw> {
+    if result is some(changed) and is_filled_with(pattern.throws, figure) {
+      is_filled_with(changed.throws, figure)
+    }
+  }
+
   claim never panics
   claim terminates
 
-  if length == pattern.length { return pattern }
   if not repeats_in(pattern, length) { return none }
+  if length == pattern.length { return pattern }
   reach.pattern_of(written_out(pattern.throws, pattern.length, length), length)
 }
 
@@ -60,6 +90,13 @@ pub fn with_length(pattern: Pattern, length: Length) -> Pattern? {
 pub spec fn is_filled_with(throws: [Throw], figure: [Throw]) -> Bool {
   figure.size == hand_count
     and every turn, throw in throws { throw.shape() == figure[turn % hand_count] }
+}
+
+pub proof fn figure_repeats(pattern: Pattern, figure: [Throw], length: Length) {
+  require is_filled_with(pattern.throws, figure)
+  claim comes_round(pattern, length)
+
+  one_repeat_tells(pattern, length)
 }
 
 pub fn is_juggling(pattern: Pattern, figure: [Throw]) -> Bool {

@@ -9,7 +9,6 @@ import ./glow { Glow }
 import ./hues { Hues }
 import ./lesson { Lesson }
 import ./loom
-import ./palette { Hue }
 import ./pattern { Length, Pair, Pattern, Throw, Turn, hand_of, turn_at }
 import ./picking
 import ./reach
@@ -70,7 +69,7 @@ pub type World {
   claim 2 * @pair < @pattern.length
   claim if @following is some(following) { following.thrower < @pattern.throws.size }
   // Figures, the tour and swaps leave the length alone.
-  claim every method except [set_length, undo, redo, hand_over] {
+  claim every method except [set_length, write_out, undo, redo, hand_over] {
     @pattern.length == old @pattern.length
   }
   // The pair stays until another is chosen, or goes back to the first with a change of length.
@@ -82,6 +81,7 @@ pub type World {
     learn,
     finish_lesson,
     set_length,
+    write_out,
     drop,
     undo,
     redo,
@@ -178,6 +178,8 @@ pub fn World.learn(edit self, act: Act) {
 
 fn World.finish_lesson(edit self) {
   proved require @drag is none
+  claim @lesson is none and @figure == old @figure and identical(@beat, old @beat)
+  claim if old @lesson is some(lesson) { is_filled_with(@pattern.throws, lesson.goal) }
 
   if edit @lesson is some(lesson) { lesson.finish(edit @pattern) }
   @lesson = none
@@ -201,7 +203,7 @@ pub fn World.allows(self, length: Length) -> Bool {
 // Returns false if the pattern doesn't repeat in so many beats.
 pub fn World.set_length(edit self, length: Length) -> Bool {
   spec is_new = length != (old @pattern).length
-  claim result == (old @lesson is not none or repeats.repeats_in(old @pattern, length))
+  claim result == (old @lesson is not none or repeats.comes_round(old @pattern, length))
   claim if result and is_new {
     @pattern.length == length
       and @is_left_as_it_is()
@@ -219,13 +221,8 @@ pub fn World.set_length(edit self, length: Length) -> Bool {
   }
 
   // A circuit whose clubs all had one hue keeps it.
-  claim every turn: Turn {
-    every hue: Hue {
-      if old @lesson is none
-          and (old @glow).hues.were_all(old @pattern, @pattern, @circuits, turn, hue) {
-        @glow.hues.by_turn[turn] == hue
-      }
-    }
+  claim if old @lesson is none and @pattern.length != (old @pattern).length {
+    (old @glow).hues.are_kept_in(@glow.hues, old @pattern, @pattern, @circuits)
   }
 
   if length == @pattern.length { return true }
@@ -233,10 +230,25 @@ pub fn World.set_length(edit self, length: Length) -> Bool {
   @history.record(@snapshot())
   @drag = none
   if @lesson is not none { @finish_lesson() }
-  pattern = repeats.with_length(@pattern, length) else panic("a figure doesn't repeat")
-  hues = @glow.hues.after_length(@pattern.length, Circuits.of(pattern))
-  @hand_over(Snapshot { pattern, hues, figure: @figure })
+  proof if old @lesson is some(lesson) { repeats.figure_repeats(@pattern, lesson.goal, length) }
+  @write_out(length)
   true
+}
+
+fn World.write_out(edit self, length: Length) {
+  proved require @lesson is none and repeats.comes_round(@pattern, length)
+  claim @pattern.length == length and repeats.are_alike(old @pattern, @pattern)
+  claim every figure: List<Throw> {
+    if is_filled_with((old @pattern).throws, figure) { is_filled_with(@pattern.throws, figure) }
+  }
+
+  claim @is_left_as_it_is() and @drag is none
+  claim @figure == old @figure and identical(@beat, old @beat)
+  claim (old @glow).hues.are_kept_in(@glow.hues, old @pattern, @pattern, @circuits)
+
+  pattern = repeats.with_length(@pattern, length) else panic("the pattern doesn't repeat")
+  hues = @glow.hues.after_length(@pattern, pattern, Circuits.of(pattern))
+  @hand_over(Snapshot { pattern, hues, figure: @figure })
 }
 
 pub fn World.choose_pair(edit self, pair: Pair) {
@@ -336,6 +348,7 @@ pub fn World.drop(edit self) -> Prospect {
 }
 
 fn World.hues_for(self, outcome: Pattern) -> Hues {
+  proved require outcome.length == @pattern.length
   claim every turn: Turn {
     if hues.is_untouched(@pattern, @circuits, outcome, turn) {
       result.by_turn[turn] == @glow.hues.by_turn[turn]
@@ -343,17 +356,7 @@ fn World.hues_for(self, outcome: Pattern) -> Hues {
   }
 
   after = Circuits.of(outcome)
-  prove every turn: Turn {
-    if hues.is_untouched(@pattern, @circuits, outcome, turn) {
-      hues.is_intact(@circuits, after, turn)
-        and @glow.hues.by_turn[after.through(turn)[0]] == @glow.hues.by_turn[turn]
-    }
-  } by {
-    if hues.is_untouched(@pattern, @circuits, outcome, turn) {
-      hues.untouched_is_intact(@glow.hues, @pattern, @circuits, outcome, after, turn)
-    }
-  }
-
+  proof hues.untouched_are_carried(@glow.hues, @pattern, @circuits, outcome, after)
   @glow.hues.after_drop(@circuits, after)
 }
 
@@ -380,6 +383,9 @@ pub fn World.redo(edit self) {
 // The viewer has changed the pattern, so it's theirs now. The tour would undo their change, and a
 // drag would be out of date.
 fn World.hand_over(edit self, take snapshot: Snapshot) {
+  claim identical(@snapshot(), old snapshot) and identical(@circuits, Circuits.of(@pattern))
+  claim @tour is none and @drag is none and identical(@beat, old @beat)
+
   Snapshot { pattern, hues, figure, lesson } = take snapshot
   if pattern.length != @pattern.length {
     @pair = 0
@@ -402,6 +408,11 @@ pub fn World.step(edit self, seconds: F64) {
   claim if old @is_paused { identical(@beat, old @beat) and identical(@tour, old @tour) }
   claim if old @is_paused { @pattern == old @pattern }
 
+  // Until a lesson's last step, a circuit that it doesn't touch keeps its color.
+  claim if old @lesson is some(before) and @lesson is some(lesson) and lesson.goal == before.goal {
+    keeps_colors(old @pattern, old @circuits, old @glow, @pattern, @glow)
+  }
+
   if not @is_paused {
     @beat += seconds * beats_per_second
 
@@ -413,6 +424,21 @@ pub fn World.step(edit self, seconds: F64) {
   @lose_interest(seconds)
   @glow.step(F32(seconds))
   @glow.emphasize(@circuits, @followed(), F32(seconds))
+}
+
+// Each circuit none of whose throws has changed has the same hue, on a wheel that hasn't turned.
+spec fn keeps_colors(
+  pattern: Pattern,
+  circuits: Circuits,
+  glow: Glow,
+  outcome: Pattern,
+  after: Glow,
+) -> Bool {
+  identical(after.mood, glow.mood) and every turn: Turn {
+    if hues.is_untouched(pattern, circuits, outcome, turn) {
+      after.hues.by_turn.get(turn) == glow.hues.by_turn.get(turn)
+    }
+  }
 }
 
 fn World.rest(edit self, seconds: F64) {
@@ -442,6 +468,9 @@ fn World.lose_interest(edit self, seconds: F64) {
 
 fn World.practice(edit self, seconds: F64) {
   proved require @drag is none
+  claim if @lesson is not none {
+    keeps_colors(old @pattern, old @circuits, old @glow, @pattern, @glow)
+  }
 
   if edit @lesson is some(lesson) {
     @lesson_seconds += seconds
@@ -455,6 +484,13 @@ fn World.practice(edit self, seconds: F64) {
     }
 
     if lesson.is_over() { @lesson = none }
+    proof hues.untouched_are_carried(
+      (old @glow).hues,
+      old @pattern,
+      old @circuits,
+      @pattern,
+      Circuits.of(@pattern),
+    )
     retrace(@pattern, edit @circuits, edit @glow, @lesson is none)
   }
 }
@@ -462,6 +498,9 @@ fn World.practice(edit self, seconds: F64) {
 // World's claim needs this after a lesson has changed the pattern. Once a figure has been learned,
 // its colors are its own, whatever came before it.
 fn retrace(pattern: Pattern, edit circuits: Circuits, edit glow: Glow, is_learned: Bool) {
+  proved require circuits.part_the_turns()
+  proved require glow.hues.by_turn.size == circuits.numbers.size == pattern.throws.size
+
   before = replace(edit circuits, Circuits.of(pattern))
   hues = if is_learned { Hues.of(circuits) } else { glow.hues.carried_over(before, circuits) }
   glow.follow(pattern, circuits, hues)

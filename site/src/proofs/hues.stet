@@ -24,7 +24,26 @@ proof fn is_same_round(values: [Int], pattern: Pattern, circuits: Circuits, turn
   is_same_along(values, circuits.through(turn))
 }
 
-pub proof fn untouched_is_intact(
+pub proof fn untouched_are_carried(
+  hues: Hues,
+  pattern: Pattern,
+  before: Circuits,
+  outcome: Pattern,
+  after: Circuits,
+) {
+  require before.are_those_of(pattern) and after.are_those_of(outcome) and hues.suit(pattern)
+  claim every turn: Turn {
+    if is_untouched(pattern, before, outcome, turn) {
+      is_intact(before, after, turn) and hues.by_turn[after.through(turn)[0]] == hues.by_turn[turn]
+    }
+  } by {
+    if is_untouched(pattern, before, outcome, turn) {
+      untouched_is_intact(hues, pattern, before, outcome, after, turn)
+    }
+  }
+}
+
+proof fn untouched_is_intact(
   hues: Hues,
   pattern: Pattern,
   before: Circuits,
