@@ -1,7 +1,8 @@
 // Finds what the pointer is on.
 import shading { Vec2 }
 import ./arc { Arc, Grip }
-import ./pattern { Hand, Pair, Pattern, Turn, beat_of, hand_count, hand_of, turn_at }
+import ./pattern { Hand, Length, Pair, Pattern, Turn, beat_of, hand_count, hand_of, turn_at }
+import ./repeats
 import ./shapes { to_limb }
 
 const pieces_per_arc = 12
@@ -52,15 +53,36 @@ pub fn throw_near(pattern: Pattern, place: Vec2, within: F32, pair: Pair = 0) ->
 // Of the throws that share this one's trail, the pair's own, or else the next, going round. A turn
 // from a longer pattern stands for the one that has its beat now.
 pub fn first_on_trail(pattern: Pattern, thrower: Turn, pair: Pair) -> Turn {
-  claim result < pattern.throws.size and hand_of(result) == hand_of(thrower)
+  spec pointed = repeats.made_by(pattern, hand_of(thrower), beat_of(thrower))
+  claim result < pattern.throws.size and pattern.throws[result].shape() == pointed
+  claim every turn, throw in pattern.throws {
+    if throw.shape() == pointed {
+      pairs_until(result, pair, pattern.length) <= pairs_until(turn, pair, pattern.length)
+    }
+  }
 
   trail = pattern.throws[turn_at(hand_of(thrower), beat_of(thrower), pattern.length)].shape()
   for later in 0..pattern.length / 2 {
+    invariant every other, throw in pattern.throws {
+      throw.shape() != trail or pairs_until(other, pair, pattern.length) >= later
+    }
+
     turn = turn_at(hand_of(thrower), 2 * (pair + later), pattern.length)
+    prove every other in 0..pattern.throws.size {
+      (pairs_until(other, pair, pattern.length) == later)
+        == (other / hand_count == turn / hand_count)
+    } by {
+      cases pattern.length
+    }
+
     if pattern.throws[turn].shape() == trail { return turn }
   }
 
   panic("a throw isn't on its own trail")
+}
+
+spec fn pairs_until(turn: Turn, pair: Pair, length: Length) -> Int {
+  (2 * (turn / hand_count - pair)).floor_mod(length) / 2
 }
 
 // A quick test that rules out most arcs: whether the place is near the box around this one.
