@@ -22,7 +22,7 @@ hgroup p { margin: 0; color: #b9bdd6; font-variant-numeric: tabular-nums; }
 .meter .segmented { flex-wrap: nowrap; pointer-events: auto; touch-action: none; text-shadow: none; }
 .meter button { width: 2.75rem; padding-inline: 0; white-space: nowrap; }
 .part { align-items: baseline; }
-.part p { margin: 0; font-size: 1.1rem; word-spacing: 0.15em; color: #f6ead6; }
+.part p { margin: 0; font-size: 1rem; word-spacing: 0.05em; color: #f6ead6; }
 .part mark { padding: 0 0.15em; border-radius: 0.2em; background: #ffd596; color: #10162a; text-shadow: none; }
 
 main > footer { inset: auto 0.75rem 0.75rem; display: grid; grid-template-columns: minmax(0, 1fr); gap: 0.5rem; justify-items: center; }

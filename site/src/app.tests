@@ -811,6 +811,18 @@ test "four-count is one drag from Solo at length 4" {
   expect part(tab) == ["3p 3 3 3"] and marked(tab) == ["3p"] and meter(tab) == ["4", "3–4"]
 }
 
+test "a part stays for as long as the mouse rests on its throw" {
+  set_time_limit(10m)
+  tab = open_solo_at(4)
+  point_at_throw(tab, Pattern.cascade(4), Pattern.cascade(4).throws[210])
+  wait(7s)
+  expect part(tab) == ["3 3 3 3"] and caption(tab) == ["Drag any trail to another hand."]
+  tab.press("shift+l")
+  expect part(tab) == ["3 3"]
+  tab.point_at(css("canvas"), 640.0, 20.0)
+  expect part(tab).is_empty()
+}
+
 test "a length that four-count doesn't repeat in is refused, and the others are steps to undo" {
   set_time_limit(10m)
   tab = open_four_count()

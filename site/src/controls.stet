@@ -66,7 +66,7 @@ view MeterButton(children: view(), on.choose, ...button) {
 }
 
 pub view Part() {
-  live notes = notation.shown(show.world)
+  live notes = notation.shown(show.world, hovered: pointer.hovered)
 
   if not @notes.is_empty() {
     <div class="part">

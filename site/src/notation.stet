@@ -8,8 +8,8 @@ pub fn Note.text(self) -> Text { "{@beats}{if @is_pass { "p" } else { "" }}" }
 
 // The part of the juggler whose throw is pointed at or held, as it would be after the swap that's
 // offered. It's empty if there's no such throw.
-pub fn shown(world: World) -> List<Note> {
-  thrower = world.followed() else return []
+pub fn shown(world: World, hovered: Turn? = none) -> List<Note> {
+  thrower = world.followed() else hovered else return []
   if world.drag is some(drag) and drag.prospect is :allowed(_, outcome) {
     part_of(outcome, thrower)
   } else {

@@ -18,6 +18,10 @@ var unspent_wheel = 0.0
 // The throw that was pressed on. It's only picked up once the pointer moves, so a tap can't edit.
 var pressed: Turn? = none
 
+// The pixel that a mouse is over. A circuit is only lit for a while, but a part stays to be read.
+var hover: Vec2? = none
+pub live hovered = if @hover is some(at) { throw_at(at, false) } else { none }
+
 var is_finger_down = false
 pub live is_held_by_finger = @is_finger_down and show.world.drag is not none
 
@@ -25,31 +29,37 @@ fn pixel(x: F64, y: F64) -> Vec2 { vec2(F32(x), F32(y)) }
 
 fn place_of(event: PointerEvent) -> Vec2 { @lens.place_at(pixel(event.x, event.y)) }
 
+fn hover_of(event: PointerEvent) -> Vec2? {
+  if event.touch { none } else { pixel(event.x, event.y) }
+}
+
 pub fn resize(width: F64, height: F64) { @lens.resize(pixel(width, height)) }
 
 pub fn bring_into_view(place: Vec2) { @lens.bring_into_view(place) }
 
 // A finger is less exact than a mouse, so it picks up trails from further away.
-fn throw_under(event: PointerEvent) -> Turn? {
-  pixels: F32 = if event.touch { 18.0 } else { 10.0 }
-  picking.throw_near(
-    show.world.pattern,
-    place_of(event),
-    pixels * @lens.paces_per_pixel(),
-    show.world.pair,
-  )
+fn throw_at(at: Vec2, is_finger: Bool) -> Turn? {
+  pixels: F32 = if is_finger { 18.0 } else { 10.0 }
+  within = pixels * @lens.paces_per_pixel()
+  picking.throw_near(show.world.pattern, @lens.place_at(at), within, show.world.pair)
 }
+
+fn throw_under(event: PointerEvent) -> Turn? { throw_at(pixel(event.x, event.y), event.touch) }
 
 pub fn press(event: PointerEvent) {
   @pointers.press(event)
-  @is_finger_down = event.touch
+  (@is_finger_down, @hover) = (event.touch, none)
   show.cancel_drag()
   @pressed = if @pointers.count() == 1 and event.button == 0 { throw_under(event) } else { none }
   show.follow(@pressed, is_on_trail: true)
 }
 
 pub fn move(event: PointerEvent) {
-  if @pointers.count() == 0 { show.follow(throw_under(event), is_on_trail: true) }
+  if @pointers.count() == 0 {
+    @hover = hover_of(event)
+    show.follow(throw_under(event), is_on_trail: true)
+  }
+
   motion = @pointers.move(event) else return
   if @pressed.take() is some(thrower) {
     // A key may have changed the length or the pair since the press.
@@ -63,7 +73,7 @@ pub fn move(event: PointerEvent) {
 
 pub fn lift(event: PointerEvent) {
   @pointers.lift(event)
-  @is_finger_down = false
+  (@is_finger_down, @hover) = (false, hover_of(event))
   show.drop()
 }
 
@@ -75,6 +85,7 @@ pub fn cancel(event: PointerEvent) {
 
 // A finger leaves whenever it's lifted, but the circuit that it tapped should stay lit.
 pub fn leave(event: PointerEvent) {
+  @hover = none
   if not event.touch { show.follow(none) }
 }
 
