@@ -124,6 +124,7 @@ fn Circuits.trace_from(edit self, pattern: Pattern, start: Turn) {
     next = pattern.throws[next].catcher
   }
 
+  // The turn that it has come to is on this loop, and any but the first already has its feeder.
   prove @numbers[next] == @loops.size
   prove @places[next] == 0 or turns[@places[next] - 1] == pattern.feeders[next]
   prove next == start

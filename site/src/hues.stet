@@ -143,8 +143,6 @@ pub fn Hues.after_length(self, before: Pattern, after: Pattern, circuits: Circui
   prove every number in circuits.numbers {
     first = circuits.loops[number][0]
     circuits.numbers[turn_at(hand_of(first), beat_of(first), after.length)] == number
-  } by {
-    cases after.length
   }
 
   Hues.by_circuit(circuits, circuits.loops.map(turns => {

@@ -185,8 +185,6 @@ fn bring_down_strays(edit pattern: Pattern, goal: [Throw]) {
   ceiling = max(goal.map(throw => throw.beats).max() else 0, 6) + 1
   prove every throw in goal { throw.beats < ceiling }
   for hand in 0..hand_count {
-    invariant have_same_catchers(pattern.throws, old pattern.throws)
-
     while pattern.throws[hand].beats > ceiling {
       decreases pattern.throws[hand].beats
 

@@ -218,12 +218,9 @@ pub proof fn never_collides(
   if pattern.delivers(a, a_thrown, catcher, beat) and pattern.delivers(b, b_thrown, catcher, beat) {
     spec first = pattern.throws[a + a_thrown.floor_mod(pattern.length) / 2 * hand_count]
     spec second = pattern.throws[b + b_thrown.floor_mod(pattern.length) / 2 * hand_count]
-    prove a_thrown.floor_mod(pattern.length) == beat_of(first.thrower) by { cases pattern.length }
-    prove b_thrown.floor_mod(pattern.length) == beat_of(second.thrower) by { cases pattern.length }
+    prove b_thrown.floor_mod(pattern.length) == beat_of(second.thrower)
     lands_on_turn(first, a_thrown, pattern.length)
     lands_on_turn(second, b_thrown, pattern.length)
-    prove first.catcher == second.catcher
-    prove first.thrower == second.thrower
   }
 }
 

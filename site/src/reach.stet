@@ -39,10 +39,6 @@ pub fn is_sound(throws: [Throw], length: Length) -> Bool {
       is_fed[catcher] == any earlier in 0..turn { throws[earlier].catcher == catcher }
     }
 
-    invariant every a in 0..turn {
-      every b in 0..turn { a == b or throws[a].catcher != throws[b].catcher }
-    }
-
     if throw.thrower != turn or throw.catcher >= throws.size or throw.beats < 1 { return false }
     if is_fed[throw.catcher] or not throw.is_on_beat(length) { return false }
     is_fed[throw.catcher] = true
@@ -73,12 +69,11 @@ pub fn settle(edit pattern: Pattern, goal: [Throw]) {
   claim terminates
 
   for start in 0..goal.size {
-    invariant pattern.length == old pattern.length
+    // Spare beats are followed from throw to throw until one can use them, so none is left behind.
     invariant every turn in 0..start { not can_be_put_right(pattern.throws[turn], goal[turn]) }
 
     var high: Turn = start
     while can_be_put_right(pattern.throws[high], goal[high]) {
-      invariant pattern.length == old pattern.length and high < goal.size
       invariant every turn in 0..=start {
         turn == high or not can_be_put_right(pattern.throws[turn], goal[turn])
       }

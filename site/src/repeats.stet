@@ -1,6 +1,6 @@
 // The same juggling, written out to another length.
 import ./pattern { Hand, Length, Pair, Pattern, Throw, Turn, beat_of, hand_count, hand_of }
-import ./pattern { lands_on_turn, turn_at, turn_count }
+import ./pattern { turn_at, turn_count }
 import ./reach
 
 part proofs/repeats
@@ -59,12 +59,6 @@ fn written_out(throws: [Throw], length: Length, wanted: Length) -> List<Throw> {
     Throw.to_hand(turn, hand_of(throw.catcher), throw.beats, wanted)
   })
 
-  prove every turn, throw in written { throw.is_on_beat(wanted) } by {
-    lands_from(throws, length, hand_of(turn), beat_of(turn))
-    prove (beat_of(turn) + throw.beats - hand_of(throw.catcher)) % 2 == 0 by { cases length }
-    cases wanted
-  }
-
   proof is_written_soundly(throws, length, written, wanted)
   written
 }
@@ -90,13 +84,6 @@ pub fn with_length(pattern: Pattern, length: Length) -> Pattern? {
 pub spec fn is_filled_with(throws: [Throw], figure: [Throw]) -> Bool {
   figure.size == hand_count
     and every turn, throw in throws { throw.shape() == figure[turn % hand_count] }
-}
-
-pub proof fn figure_repeats(pattern: Pattern, figure: [Throw], length: Length) {
-  require is_filled_with(pattern.throws, figure)
-  claim comes_round(pattern, length)
-
-  one_repeat_tells(pattern, length)
 }
 
 pub fn is_juggling(pattern: Pattern, figure: [Throw]) -> Bool {

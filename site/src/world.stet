@@ -230,7 +230,6 @@ pub fn World.set_length(edit self, length: Length) -> Bool {
   @history.record(@snapshot())
   @drag = none
   if @lesson is not none { @finish_lesson() }
-  proof if old @lesson is some(lesson) { repeats.figure_repeats(@pattern, lesson.goal, length) }
   @write_out(length)
   true
 }

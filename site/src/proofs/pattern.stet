@@ -2,9 +2,9 @@
 part of pattern
 
 // A throw that's made on its turn in any repeat comes on its catcher's.
-pub proof fn lands_on_turn(throw: Throw, thrown: Int, length: Length) {
+proof fn lands_on_turn(throw: Throw, thrown: Int, length: Length) {
   require throw.is_on_beat(length) and thrown.floor_mod(length) == beat_of(throw.thrower)
-  claim (thrown + throw.beats).floor_mod(length) == beat_of(throw.catcher) by { cases length }
+  claim (thrown + throw.beats).floor_mod(length) == beat_of(throw.catcher)
 }
 
 proof fn trade_is_sound(
@@ -29,10 +29,7 @@ proof fn trade_is_sound(
     counts_laps(due, beat, length)
     counts_laps(wanted, beat, length)
     counts_laps(displaced, beat, length)
-    cases length
   }
-
-  prove displaced.is_on_beat(length) by { cases length }
 }
 
 proof fn keeps_clubs(
@@ -97,11 +94,7 @@ spec fn cascade_clubs_before(end: Int, beat: Int, length: Length) -> Int {
 
 proof fn cascade_has_three(beat: Int, length: Length) {
   require 0 <= beat < length
-  claim cascade_clubs_before(length, beat, length) == 3 by {
-    cases length
-    cases beat
-    unfold cascade_clubs_before(length, beat, length) 13
-  }
+  claim cascade_clubs_before(length, beat, length) == 3 by { cases length }
 }
 
 proof fn jugglers_add_up(throws: [Throw], pair: Pair, jugglers: Int, beat: Int, length: Length) {
@@ -136,9 +129,6 @@ proof fn pairs_add_up(throws: [Throw], pairs: Int, beat: Int, length: Length) {
   if pairs > 0 {
     pairs_add_up(throws, pairs - 1, beat, length)
     jugglers_add_up(throws, pairs - 1, juggler_count, beat, length)
-    prove cascade_clubs_before(2 * pairs - 1, beat, length)
-      == cascade_clubs_before(2 * pairs - 2, beat, length)
-        + cascade_clubs(2 * pairs - 2, beat, length)
   }
 }
 

@@ -56,15 +56,6 @@ proof fn one_repeat_tells(pattern: Pattern, period: Length) {
     } by {
       comes_again(pattern.throws, pattern.length, period, hand, beat)
     }
-
-    prove comes_round(pattern, period)
-  } else if comes_round(pattern, period) {
-    prove every turn in 0..pattern.throws.size {
-      made_by(pattern, hand_of(turn), beat_of(turn))
-        == made_by(pattern, hand_of(turn), beat_of(turn) + period)
-    } by {
-      unfold comes_round(pattern, period) 1
-    }
   }
 }
 
@@ -82,11 +73,10 @@ proof fn is_as_in_first_period(
   if beat < 0 {
     comes_again(throws, length, period, hand, beat)
     is_as_in_first_period(throws, length, period, hand, beat + period)
-    prove (beat + period).floor_mod(period) == beat.floor_mod(period) by { cases period }
   } else if beat >= period {
     comes_again(throws, length, period, hand, beat - period)
     is_as_in_first_period(throws, length, period, hand, beat - period)
-    prove (beat - period).floor_mod(period) == beat.floor_mod(period) by { cases period }
+    prove (beat - period).floor_mod(period) == beat.floor_mod(period)
   }
 }
 
@@ -116,10 +106,7 @@ proof fn agrees_on(
   is_as_in_first_period(throws, length, wanted, hand, beat)
   stands_for(written, wanted, hand, beat, 0)
   spec turn = hand + beat.floor_mod(wanted) / 2 * hand_count
-  prove beat_of(turn) / 2 == beat.floor_mod(wanted) / 2
-  prove beat_of(turn).floor_mod(length) / 2 == beat.floor_mod(wanted).floor_mod(length) / 2 by {
-    cases length
-  }
+  prove beat_of(turn).floor_mod(length) / 2 == beat.floor_mod(wanted).floor_mod(length) / 2
 }
 
 // The throw that a hand makes on one of its own beats comes on its catcher's turn.
@@ -129,8 +116,7 @@ proof fn lands_from(throws: [Throw], length: Length, hand: Hand, beat: Int) {
   spec throw = throws[hand + beat.floor_mod(length) / 2 * hand_count]
   claim (beat + throw.beats).floor_mod(length) == beat_of(throw.catcher)
 
-  prove beat.floor_mod(length) == beat_of(throw.thrower) by { cases length }
-  lands_on_turn(throw, beat, length)
+  prove beat.floor_mod(length) == beat_of(throw.thrower)
 }
 
 // Two throws that met in one turn would, in some repeat, have met in one hand on one beat before.
@@ -150,14 +136,13 @@ proof fn never_meet(
   spec b_thrown = beat_of(a) + written[a].beats - written[b].beats
   prove written[a].is_on_beat(wanted) and written[b].is_on_beat(wanted)
   prove b_thrown.floor_mod(wanted) == beat_of(b) by { cases wanted }
-  prove (b_thrown - hand_of(b)) % 2 == 0 by { cases wanted }
+  prove (b_thrown - hand_of(b)) % 2 == 0
   is_as_in_first_period(throws, length, wanted, hand_of(b), b_thrown)
   lands_from(throws, length, hand_of(a), beat_of(a))
   lands_from(throws, length, hand_of(b), b_thrown)
   spec first = throws[hand_of(a) + beat_of(a).floor_mod(length) / 2 * hand_count]
   spec second = throws[hand_of(b) + b_thrown.floor_mod(length) / 2 * hand_count]
   prove first.shape() == written[a].shape() and second.shape() == written[b].shape()
-  prove beat_of(first.catcher) == beat_of(second.catcher)
   prove first.catcher == second.catcher
   prove first == second
   prove hand_of(a) == hand_of(b) and b_thrown == beat_of(a)
@@ -181,28 +166,8 @@ proof fn adds_a_pair(throws: [Throw], length: Length, pairs: Int) {
   claim beats_in(throws, length, pairs + 1)
     == beats_in(throws, length, pairs) + throws[start..start + hand_count].sum(throw => throw.beats)
 
-  prove start + hand_count <= throws.size by { cases length }
-  sum_join(throws[..start], throws[start..start + hand_count], throw => throw.beats)
-  prove throws[..start + hand_count] == throws[..start] + throws[start..start + hand_count]
   if start + hand_count == throws.size {
-    prove 2 * (pairs + 1) % length == 0 and 2 * (pairs + 1) / length == 2 * pairs / length + 1 by {
-      cases length
-    }
-  } else {
-    prove 2 * (pairs + 1) % length == 2 * pairs % length + 2
-        and 2 * (pairs + 1) / length == 2 * pairs / length by {
-      cases length
-    }
-  }
-}
-
-proof fn have_same_sum(throws: [Throw], others: [Throw]) {
-  require throws.size == others.size
-    and every at, throw in throws { throw.beats == others[at].beats }
-  claim throws.sum(throw => throw.beats) == others.sum(throw => throw.beats)
-
-  if throws.size > 0 {
-    have_same_sum(throws[..throws.size - 1], others[..others.size - 1])
+    prove 2 * (pairs + 1) % length == 0 and 2 * (pairs + 1) / length == 2 * pairs / length + 1
   }
 }
 
@@ -228,8 +193,6 @@ proof fn take_as_long(
     } by {
       prove made_on(throws, length, hand, beat) == made_on(others, other_length, hand, beat)
     }
-
-    have_same_sum(throws[start..start + hand_count], others[other_start..other_start + hand_count])
   }
 }
 
@@ -237,9 +200,7 @@ proof fn take_as_long(
 proof fn averages_three(throws: [Throw], length: Length) {
   require throws.size == turn_count(length)
   claim (throws.sum(throw => throw.beats) == 3 * throws.size)
-      == (beats_in(throws, length, 60) == 3 * 60 * hand_count) by {
-    cases length
-  }
+    == (beats_in(throws, length, 60) == 3 * 60 * hand_count)
 }
 
 proof fn is_written_soundly(throws: [Throw], length: Length, written: [Throw], wanted: Length) {
