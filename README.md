@@ -99,10 +99,16 @@ The pictures were checked on a software GPU only, so the frame rate on a real on
 - When the pair or the length changes, a pointer stays on its trail, and the keys stay at their hand. G picks up the throw that's marked.
 - A part stays while a mouse rests on its throw. After a tap, a key or a drop, it goes when the circuit's light does, in five seconds.
 - On a phone, notices appear below the part, so that they don't cover the lengths. In a small, wide window the lengths and the pairs go in the corners.
+- A part isn't spread if the field couldn't then be juggled with its 990 clubs. That's so if two of its throws land on one beat, if someone else in the ring passes with another ring, or if the ring would need more or fewer clubs than it has.
 - A key that's held down acts once, unless it undoes, redoes or moves something.
 
 ## What the owner decided
 
+- **A double click or tap on a trail spreads its juggler's part round their ring.** So does S, for the part that's showing, unless a throw is held. A double one on the grass does nothing.
+  - Everyone in the ring then makes that juggler's throws, on the same beats and at the same heights. A throw to oneself stays one, and a pass goes as many places round the ring, in the same direction. The length and the chosen pair stay, and Mirror makes no difference.
+  - A spread is made for the whole ring or not at all. Nobody outside the ring has a throw changed, and a circuit none of whose throws changes keeps its color.
+  - A spread counts as a drop. It's one step for Undo, which brings back every throw and color. It stops the tour and any lesson, takes away the figure's name, and is kept. A notice says how many jugglers have the part.
+  - A part with a pass to another ring isn't spread, nor is one that the whole ring has already. Whenever a part isn't spread, a notice says why, and nothing changes.
 - **A pattern is 2, 4, 6, 8, 10 or 12 beats long.** Beats count from 1, a juggler's hands take turns, and a hand has its own throw for each of its turns.
   - A length is allowed just when the pattern already repeats in that many beats. Otherwise the page says why not, and nothing changes. Choosing the present length does nothing.
   - A change of length is one step for Undo. It stops the tour, puts back a held throw and keeps a figure's name. A figure that's being learned is finished first, at once. Apart from that, it alters no throw on any beat, and moves no club.
