@@ -11,6 +11,9 @@ pub const sector_count = 6
 pub const hands_per_sector = hand_count / sector_count
 pub const ring_count = 10
 
+// Rings count from the middle.
+pub type Ring = Int where 1 <= it <= ring_count
+
 pub fn radius_of(ring: Int) -> F32 { F32(ring) + 0.5 }
 
 // Each sector has one juggler in the first ring, two in the second, and so on.
@@ -40,6 +43,32 @@ pub fn turned(hand: Hand, sectors: Int) -> Hand {
   (hand + sectors * hands_per_sector).floor_mod(hand_count)
 }
 
+pub fn jugglers_in(ring: Ring) -> Int { sector_count * ring }
+
+// How many of a sector's hands are in the rings inside this one.
+fn hands_inside(ring: Ring) -> Int { ring * (ring - 1) }
+
+pub fn ring_of(hand: Hand) -> Ring {
+  claim 0 <= hand % hands_per_sector - hands_inside(result) < 2 * result
+
+  var ring: Ring = ring_count
+  while hands_inside(ring) > hand % hands_per_sector { ring -= 1 }
+  ring
+}
+
+// How many places round their ring the juggler who has this hand stands.
+pub fn place_of(hand: Hand) -> Int {
+  ring = ring_of(hand)
+  hand / hands_per_sector * ring + (hand % hands_per_sector - hands_inside(ring)) / 2
+}
+
+// The same hand of the juggler who stands so many places further round the same ring.
+pub fn moved_round(hand: Hand, places: Int) -> Hand {
+  ring = ring_of(hand)
+  place = (place_of(hand) + places).floor_mod(jugglers_in(ring))
+  place / ring * hands_per_sector + hands_inside(ring) + place % ring * 2 + hand % 2
+}
+
 // The field is seen from a hill, so it's flattened, and those at the front look larger.
 const flattening: F32 = 0.52
 const perspective: F32 = 0.02
@@ -62,4 +91,16 @@ test "a turned hand stands a sixth of the way further round" {
   expected = spot_of(hand).rotate(direction(tau / 6.0))
   expect (spot_of(turned(hand, 1)) - expected).length() < 0.001
   expect turned(turned(hand, 1), -1) == hand
+}
+
+test "a hand's ring and place are where it stands, and it moves round by whole places" {
+  hand = each(0..hand_count)
+  ring = ring_of(hand)
+  angle = tau / F32(jugglers_in(ring))
+  expect (spot_of(hand) - direction(F32(place_of(hand)) * angle) * radius_of(ring)).length() < 0.001
+  for places in [-61, -1, 0, 1, 7] {
+    (moved, expected) =
+      (moved_round(hand, places), spot_of(hand).rotate(direction(F32(places) * angle)))
+    expect (spot_of(moved) - expected).length() < 0.001 and moved % 2 == hand % 2
+  }
 }
