@@ -105,6 +105,18 @@ fn plainly_spread(pattern: Pattern, hands: [Hand], place: Int) -> List<Throw> {
   throws
 }
 
+// A plain model for the world's tests, which is none if the part isn't spread.
+pub fn spread_by_hand(pattern: Pattern, hand: Hand) -> Pattern? {
+  hands = hands_round(field.spot_of(hand).length().floor().to_int() else 0)
+  for throw in pattern.throws {
+    if throw.thrower % 660 / 2 == hand / 2 and not hands.has(throw.catcher % 660) { return none }
+  }
+
+  throws = plainly_spread(pattern, hands, (try hands.find(hand)) / 2)
+  if throws == pattern.throws or not reach.is_sound(throws, pattern.length) { return none }
+  reach.pattern_of(throws, pattern.length)
+}
+
 // Swaps within a ring leave it its three clubs each, so a part fits just if it's a siteswap of
 // three.
 test "in any ring, at any length, a part is spread just if one juggler could juggle its heights" (

@@ -13,6 +13,7 @@ import ./pattern { Length, Pair, Pattern, Throw, Turn, hand_of, turn_at }
 import ./picking
 import ./reach
 import ./repeats { is_filled_with }
+import ./spread
 import ./tour { Act, Tour }
 
 const beats_per_second = 2.0
@@ -83,6 +84,7 @@ pub type World {
     set_length,
     write_out,
     drop,
+    spread_part,
     undo,
     redo,
     hand_over,
@@ -90,7 +92,7 @@ pub type World {
     practice,
   ] { @pattern == old @pattern }
   // Nothing else can lose a step of the history.
-  claim every method except [learn, set_length, toggle_tour, drop, undo, redo] {
+  claim every method except [learn, set_length, toggle_tour, drop, spread_part, undo, redo] {
     identical(@history, old @history)
   }
   // No lesson begins unless the viewer or the tour asks for one, or Undo or Redo brings one back.
@@ -344,6 +346,18 @@ pub fn World.drop(edit self) -> Prospect {
   }
 
   drag.prospect
+}
+
+// Gives the whole ring the part that has this throw, or fails with a spread.Obstacle.
+pub fn World.spread_part(edit self, thrower: Turn) {
+  require thrower < @pattern.throws.size
+
+  outcome = spread.after_spread(@pattern, hand_of(thrower))
+  @history.record(@snapshot())
+
+  // If the throw's light has gone out, it's a mouse on its trail that's showing the part.
+  @follow(thrower, is_on_trail: @following?.is_on_trail else true)
+  @hand_over(Snapshot { pattern: outcome, hues: @hues_for(outcome) })
 }
 
 fn World.hues_for(self, outcome: Pattern) -> Hues {

@@ -3,6 +3,7 @@ import ./arc { Grip }
 import ./clubs { Club }
 import ./palette { gap_between, is_same_ink }
 import ./pattern { Hand, lengths }
+import ./spread { Obstacle, is_in_outer_ring, spread_by_hand }
 import ./stage { Stage }
 
 fn run_for(edit world: World, seconds: Int) {
@@ -546,12 +547,84 @@ test "with a new pair or length, a pointer stays on its trail, and the keys at t
   expect world.followed() == 210
 }
 
+test "a spread is one step, and Undo and Redo bring back every throw and color" {
+  var world = four_count()
+  (before, colors) = (copy world, settled_colors(edit world))
+  if each(false, true) { world.toggle_mirror() }
+  world.choose_pair(1)
+  world.spread_part(210)
+  expect world.circuits.loops.size == 271 and world.pair == 1 and world.pattern.length == 4
+  spread_out = copy world
+  expect world.spread_part(90) fails Obstacle.already_spread
+
+  world.undo()
+  expect world.has_figure_of(before) and world.circuits.loops.size == 329
+  for turn, color in settled_colors(edit world) { expect is_same_ink(color, colors[turn]) }
+  world.redo()
+  expect world.has_figure_of(spread_out)
+}
+
+test "a spread on Carousel takes its name, and leaves the other rings their throws and colors" {
+  var world = World.new(:carousel)
+  before = copy world
+  expect world.circuits.loops.size == 180 and world.pattern.throws[128].catcher == 123
+  world.spread_part(126)
+  expect world.pattern.throws[128] == Throw { thrower: 128, catcher: 237, beats: 5 }
+  expect world.circuits.loops.size == 198 and world.figure is none and world.tour is none
+  (colors, own) = (settled_colors(edit world), before.glow.trails())
+  for hand, throw in world.pattern.throws {
+    if 12 <= hand % 110 < 20 { continue }
+    expect throw == before.pattern.throws[hand] and is_same_ink(colors[hand], own[hand].color)
+  }
+
+  world.undo()
+  expect world.figure == :carousel and world.has_figure_of(before)
+}
+
+test "a spread that parts two passers again gives them colors that can be told apart" {
+  var world = four_count()
+  world.spread_part(212)
+  expect world.pattern == Pattern.cascade(4)
+  expect_apart(edit world, [(208, 210)])
+}
+
+test "a spread ends a lesson, which Undo takes up again, but one that's refused lets it go on" {
+  var world = four_count()
+  world.learn(:named(:crown))
+  learning = copy world
+  expect world.spread_part(0) fails Obstacle.already_spread
+  expect world.has_figure_of(learning) and world.is_learning()
+
+  world.spread_part(210)
+  run_for(edit world, 9)
+  expect world.circuits.loops.size == 271 and world.figure is none
+  for turn, throw in world.pattern.throws {
+    expect throw.is_pass() == (is_in_outer_ring(turn) and turn < 660 and turn % 2 == 0)
+  }
+
+  world.undo()
+  expect world.has_figure_of(learning)
+}
+
+test "after a spread, a pointer is still on its trail, and the keys at their hand" {
+  var world = four_count()
+  (is_on_trail, has_faded, on_beats_3_and_4) =
+    each((true, false, 210), (true, true, 210), (false, false, 870))
+  world.follow(210, is_on_trail: is_on_trail)
+  run_for(edit world, if has_faded { 6 } else { 4 })
+  world.spread_part(210)
+  run_for(edit world, 4)
+  world.choose_pair(1)
+  expect world.followed() == on_beats_3_and_4
+}
+
 type Step =
   | grab(thrower: Hand, catcher: Hand, is_mirrored: Bool)
   | raise(is_up: Bool)
   | cancel
   | drop
   | swap(thrower: Hand, catcher: Hand)
+  | spread(Hand)
   | undo
   | redo
   | learn(Figure)
@@ -599,6 +672,17 @@ test "whatever the viewer does, in any order, the world agrees with a plain mode
 
           past.push(before)
           (future, is_touring, is_learning) = ([], false, false)
+        }
+      }
+      :spread(hand) => {
+        if spread_by_hand(expected, hand) is some(outcome) {
+          world.spread_part(hand)
+          expect world.figure is none
+          past.push(before)
+          (expected, future, is_touring, is_learning) = (outcome, [], false, false)
+        } else {
+          expect world.spread_part(hand) fails
+          expect world.figure == before.figure and world.lesson == before.lesson
         }
       }
       :undo => {
