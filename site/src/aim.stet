@@ -3,6 +3,7 @@
 import shading { Vec2, vec2 }
 import widgets/shortcuts { Command, Listener }
 import ./arc { Grip }
+import ./notation
 import ./pattern { Hand, Turn, hand_of, turn_at }
 import ./picking
 import ./pointer
@@ -14,6 +15,7 @@ pub table Move | label: Str          | keys: Str {
   up           | "Hand behind"       | "shift+up"
   down         | "Hand in front"     | "shift+down"
   grab         | "Grab or let go"    | "g"
+  spread       | "Spread the part"   | "s"
 }
 
 pub const commands: List<Command<Move>> =
@@ -24,8 +26,8 @@ var listener = Listener()
 // A circuit is only followed for a while, so this is where the keys take up again.
 var last_hand: Hand = 0
 
-// Returns whether the key was one of these.
-pub fn press_key(event: KeyEvent) -> Bool {
+// Returns whether the key was one of these. A page that has no GPU shows no parts.
+pub fn press_key(event: KeyEvent, shows_parts: Bool) -> Bool {
   move = @listener.press(event, commands) else return false
   match move {
     :left => step(vec2(-1.0, 0.0))
@@ -33,6 +35,7 @@ pub fn press_key(event: KeyEvent) -> Bool {
     :up => step(vec2(0.0, -1.0))
     :down => step(vec2(0.0, 1.0))
     :grab => if not event.repeat { grab_or_drop() }
+    :spread => if shows_parts and not event.repeat { spread_shown_part() }
   }
 
   true
@@ -56,6 +59,11 @@ fn step(way: Vec2) {
 
   show.follow(chosen_turn())
   pointer.bring_into_view(Grip.of(@last_hand).center)
+}
+
+fn spread_shown_part() {
+  if show.world.drag is not none { return }
+  show.spread_part(notation.marked_throw(show.world, pointer.hovered) else return)
 }
 
 // A throw is picked up at its own catcher, so letting go at once changes nothing.

@@ -14,7 +14,14 @@ import ./show
 import ./tools
 
 // Neither time, nor the tour, nor a throw that's only held can change what the browser keeps.
-claim never uses Storage.set except [show.learn, show.set_length, show.drop, show.undo, show.redo]
+claim never uses Storage.set except [
+  show.learn,
+  show.set_length,
+  show.drop,
+  show.spread_part,
+  show.undo,
+  show.redo,
+]
 
 var screen: HTMLCanvasElement? = none
 var has_gpu: Bool? = none
@@ -58,7 +65,7 @@ view Page() {
     on.keydown={
       tools.press_key(event)
       meter.press_key(event)
-      if not aim.press_key(event) { pointer.press_key(event) }
+      if not aim.press_key(event, shows_parts: @has_gpu != false) { pointer.press_key(event) }
     }
   >
     <canvas

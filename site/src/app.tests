@@ -6,9 +6,11 @@ import ./figures { Figure }
 import ./keepsake { kept_before_lengths, solo_with, throws_in }
 import ./lens { raised }
 import ./palette
-import ./pattern { Hand, Pattern, Throw, passing, throw_of }
+import ./pattern { Hand, Length, Pattern, Throw, passing, throw_of }
 import ./picking
+import ./reach
 import ./show { storage_key }
+import ./spread { solo_after }
 import ./tools { Tool }
 import ./world { World }
 
@@ -1002,6 +1004,114 @@ test "a second finger can choose a pair or a length, which puts the held throw b
   expect meter(tab) == [length, pair] and has_circuits(tab, 990) and named(tab) == ["Solo"]
 }
 
+// Each notice's words, without the button that dismisses it.
+fn notices(tab: BrowserTab) -> List<Text> {
+  tab.texts(css(".toasts [data-kind]")).map(text => text.replace(" ×", ""))
+}
+
+const spread_to_60 = "All 60 jugglers in the ring now have that part."
+const already_spread = "That part wasn't spread. The ring already has it."
+
+test "S spreads four-count round the outer ring, as one step that outlasts a reload" {
+  set_time_limit(10m)
+  tab = open_four_count()
+  point_at_throw(tab, passing(4, 4), passing(4, 4).throws[210])
+  hold_key(tab, "s", 3)
+  expect notices(tab) == [spread_to_60] and has_circuits(tab, 271)
+  expect caption(tab) == ["A throw of 3 beats, on a circuit of 240 throws and 180 clubs."]
+  kept = kept_throws(tab)
+  expect [212, 208, 200, 90].map(hand => kept[hand].shape().catcher) == [211, 207, 109, 659]
+
+  pattern = reach.pattern_of(kept, 4)
+  point_at_throw(tab, pattern, kept[90])
+  expect part(tab) == ["3p 3 3 3"]
+  tab.press("s")
+  expect tab.is_visible(already_spread)
+  tab.click("Undo")
+  expect has_circuits(tab, 329)
+  tab.click("Redo")
+  expect has_circuits(tab, 271)
+  reload(tab)
+  expect has_circuits(tab, 271) and meter(tab) == ["4", "1–2"]
+}
+
+test "the keys can spread a cascade over a mirrored pass, and the pair stays" {
+  set_time_limit(10m)
+  tab = open_solo_at(6)
+  for button in ["Mirror", "Beats 3–4"] { tab.click(button) }
+  hold_throw(tab, Pattern.cascade(6), throw_of(Pattern.cascade(6), 210, 3, 209, 3))
+  tab.pointer_up()
+  expect has_circuits(tab, 984)
+
+  for (from, to) in [(210, 213), (213, 212)] {
+    expect picking.hand_toward(Grip.of(from).center, vec2(-1.0, 0.0)) == to
+    tab.press("shift+left")
+  }
+
+  expect part(tab) == ["3 3 3 3 3 3"]
+  tab.press("s")
+  expect kept_throws(tab) == Pattern.cascade(6).throws
+  expect has_circuits(tab, 990) and meter(tab) == ["6", "3–4"] and notices(tab) == [spread_to_60]
+}
+
+test "a part that the ring already has leaves a first visit as it was" {
+  set_time_limit(10m)
+  tab = open_undrawn()
+  tab.resize(1280, 800)
+  wait(300ms)
+  tab.click("Pause")
+  pattern = World.new(:pavilions).pattern
+  point_at_throw(tab, pattern, pattern.throws[210])
+  tab.press("s")
+  expect notices(tab) == [already_spread] and named(tab) == ["Pavilions"]
+  expect tab.attribute("Tour", "aria-pressed") == "true" and tab.is_disabled("Undo")
+  expect tab.stored(:local, storage_key) is none
+}
+
+test "S does nothing with no part showing, or while a throw is held" {
+  set_time_limit(10m)
+  tab = open_solo_at(4)
+  tab.press("s")
+  hold_throw(tab, Pattern.cascade(4), throw_of(Pattern.cascade(4), 210, 1, 209, 3))
+  tab.press("s")
+  expect notices(tab).is_empty() and named(tab) == ["Solo"] and has_circuits(tab, 330)
+  tab.pointer_up()
+  expect has_circuits(tab, 329)
+
+  // A drop's part goes with its light, but one that the mouse rests on is still showing.
+  tab.point_at(css("canvas"), 640.0, 20.0)
+  tab.press("s")
+  expect notices(tab).is_empty()
+  point_at_throw(tab, passing(4, 4), passing(4, 4).throws[210])
+  wait(7s)
+  tab.press("s")
+  expect notices(tab) == [spread_to_60]
+}
+
+test "a notice says why a part that couldn't be juggled isn't spread" {
+  set_time_limit(10m)
+  (swap, length, hand, reason): ((Hand, Int, Hand, Int), Length, Hand, Str) = each(
+    ((210, 1, 208, 4), 4, 210, "Everyone would catch two clubs at once, thrown on beats 1 and 2."),
+    ((210, 1, 209, 5), 2, 210, "The ring would need 240 clubs, and it has 180."),
+    (
+      (210, 1, 191, 3),
+      2,
+      212,
+      "A pass comes in from another ring, and no hand would be free to catch it.",
+    ),
+  )
+
+  pattern = solo_after([swap], length)
+  text = solo_with(pattern.throws, length)
+  tab = open_with_kept(text)
+  tab.resize(1280, 800)
+  wait(200ms)
+  point_at_throw(tab, pattern, pattern.throws[hand])
+  tab.press("s")
+  expect notices(tab) == ["That part wasn't spread. {reason}"]
+  expect tab.is_disabled("Undo") and tab.stored(:local, storage_key) == text
+}
+
 test "the controls fit on a phone" {
   set_time_limit(10m)
   tab = open_field()
@@ -1030,4 +1140,10 @@ test "the help opens at its top in a window that's too short for it" {
 test "a browser with no GPU is told so" {
   tab = open_tab("/")
   expect tab.is_visible("This page needs WebGPU.")
+}
+
+test "without a GPU no part is showing, so S does nothing" {
+  tab = open_tab("/")
+  for key in ["shift+right", "s"] { tab.press(key) }
+  expect part(tab).is_empty() and notices(tab).is_empty()
 }

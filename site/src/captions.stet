@@ -2,6 +2,7 @@
 import ./circuits
 import ./drag { Drag }
 import ./pattern { Refusal, Throw, Turn }
+import ./spread { Obstacle }
 import ./world { World }
 
 pub fn of(world: World, is_held_by_finger: Bool = false) -> Text {
@@ -52,6 +53,17 @@ pub fn reason(wanted: Throw, refusal: Refusal, is_mirrored: Bool) -> Text {
       "At {beats(wanted.beats)}, one of the six throws would have no other club to trade with."
     :same_hand => "At {beats(wanted.beats)}, this throw would trade with itself."
     :off_beat => "That hand doesn't throw on that beat."
+  }
+}
+
+pub fn why_not_spread(obstacle: Obstacle) -> Text {
+  match obstacle {
+    :leaves_ring => "It has a pass that goes to another ring, and rings differ in size."
+    :already_spread => "The ring already has it."
+    :collision(first, second) =>
+      "Everyone would catch two clubs at once, thrown on beats {first + 1} and {second + 1}."
+    :enters_ring => "A pass comes in from another ring, and no hand would be free to catch it."
+    :wrong_clubs(needed, held) => "The ring would need {needed} clubs, and it has {held}."
   }
 }
 

@@ -6,10 +6,13 @@ pub data Note { beats: Int, is_pass: Bool, is_marked: Bool }
 
 pub fn Note.text(self) -> Text { "{@beats}{if @is_pass { "p" } else { "" }}" }
 
+// The throw that's pointed at or held.
+pub fn marked_throw(world: World, hovered: Turn?) -> Turn? { world.followed() else hovered }
+
 // The part of the juggler whose throw is pointed at or held, as it would be after the swap that's
 // offered. It's empty if there's no such throw.
 pub fn shown(world: World, hovered: Turn? = none) -> List<Note> {
-  thrower = world.followed() else hovered else return []
+  thrower = marked_throw(world, hovered) else return []
   if world.drag is some(drag) and drag.prospect is :allowed(_, outcome) {
     part_of(outcome, thrower)
   } else {

@@ -2,8 +2,9 @@
 import shading { Vec2 }
 import widgets/toasts
 import ./captions
+import ./field
 import ./keepsake
-import ./pattern { Length, Pair, Turn }
+import ./pattern { Length, Pair, Turn, hand_of }
 import ./tour { Act }
 import ./world { World }
 
@@ -79,6 +80,17 @@ pub fn drop() {
     }
     :nothing => {}
   }
+}
+
+pub fn spread_part(thrower: Turn) {
+  @world.spread_part(thrower) catch obstacle {
+    toasts.show("That part wasn't spread. {captions.why_not_spread(obstacle)}", kind: :warning)
+    return
+  }
+
+  jugglers = field.jugglers_in(field.ring_of(hand_of(thrower)))
+  toasts.show("All {jugglers} jugglers in the ring now have that part.", kind: :success)
+  keep()
 }
 
 // With no step to take, the field may be showing the tour's pattern, which mustn't be kept.
