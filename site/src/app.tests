@@ -6,7 +6,7 @@ import ./figures { Figure }
 import ./keepsake { kept_before_lengths, solo_with, throws_in }
 import ./lens { raised }
 import ./palette
-import ./pattern { Hand, Length, Pattern, Throw, passing, throw_of }
+import ./pattern { Hand, Length, Pattern, Throw, Turn, passing, throw_of }
 import ./picking
 import ./reach
 import ./show { storage_key }
@@ -469,13 +469,13 @@ fn open_paused(figure: Figure, screen: Screen = :desk) -> BrowserTab {
   tab
 }
 
-// A place where a hand's trail is the one that's picked, even with the pointer a little off.
-fn place_on(pattern: Pattern, hand: Hand, within: F32) -> Vec2 {
-  path = Arc.of(pattern.throws[hand])
+// A place where a turn's trail is the one that's picked, even with the pointer a little off.
+fn place_on(pattern: Pattern, turn: Turn, within: F32) -> Vec2 {
+  path = Arc.of(pattern.throws[turn])
   places = List.filled_by(200, k => path.at(path.air_beats() * F32(k) / 200.0))
   nudges = [vec2(0.004, 0.0), vec2(-0.004, 0.0), vec2(0.0, 0.004), vec2(0.0, -0.004)]
   places.first_where(place => {
-    nudges.all(nudge => picking.throw_near(pattern, place + nudge, within) == hand)
+    nudges.all(nudge => picking.throw_near(pattern, place + nudge, within) == turn)
   }) else panic("the trail is hidden")
 }
 
@@ -1009,7 +1009,7 @@ fn notices(tab: BrowserTab) -> List<Text> {
   tab.texts(css(".toasts [data-kind]")).map(text => text.replace(" ×", ""))
 }
 
-const spread_to_60 = "All 60 jugglers in the ring now have that part."
+const spread_to_60 = "60 jugglers now have that part."
 const already_spread = "That part wasn't spread. The ring already has it."
 
 test "S spreads four-count round the outer ring, as one step that outlasts a reload" {
@@ -1088,6 +1088,13 @@ test "S does nothing with no part showing, or while a throw is held" {
   expect notices(tab) == [spread_to_60]
 }
 
+fn open_on_desk(pattern: Pattern) -> BrowserTab {
+  tab = open_with_kept(solo_with(pattern.throws, pattern.length))
+  tab.resize(1280, 800)
+  wait(200ms)
+  tab
+}
+
 test "a notice says why a part that couldn't be juggled isn't spread" {
   set_time_limit(10m)
   (swap, length, hand, reason): ((Hand, Int, Hand, Int), Length, Hand, Str) = each(
@@ -1102,14 +1109,126 @@ test "a notice says why a part that couldn't be juggled isn't spread" {
   )
 
   pattern = solo_after([swap], length)
-  text = solo_with(pattern.throws, length)
-  tab = open_with_kept(text)
-  tab.resize(1280, 800)
-  wait(200ms)
+  tab = open_on_desk(pattern)
   point_at_throw(tab, pattern, pattern.throws[hand])
   tab.press("s")
   expect notices(tab) == ["That part wasn't spread. {reason}"]
-  expect tab.is_disabled("Undo") and tab.stored(:local, storage_key) == text
+  expect tab.is_disabled("Undo") and kept_throws(tab) == pattern.throws
+}
+
+test "a double click spreads 531 or 441 round the outer ring" {
+  set_time_limit(10m)
+  (swaps, written, circuit_count): (List<(Hand, Int, Hand, Int)>, Str, Int) = each(
+    ([(210, 1, 211, 5), (211, 4, 210, 5)], "5 3 1 5 3 1", 990),
+    ([(210, 1, 210, 4), (211, 2, 211, 4)], "4 4 1 3 3 3", 870),
+  )
+
+  before = solo_after(swaps, 6)
+  tab = open_on_desk(before)
+  point_at_throw(tab, before, before.throws[210])
+  tab.double_click(css("canvas"))
+  expect notices(tab) == [spread_to_60] and has_circuits(tab, circuit_count)
+  after = reach.pattern_of(kept_throws(tab), 6)
+  for (hand, its_part) in [(210, written), (200, written), (428, written), (190, "3 3 3 3 3 3")] {
+    point_at_throw(tab, after, after.throws[hand])
+    expect part(tab) == [its_part]
+  }
+}
+
+test "a spread on Carousel reaches 24 jugglers, and Undo brings back the name" {
+  set_time_limit(10m)
+  tab = open_paused(:carousel)
+  pattern = World.new(:carousel).pattern
+  point_at_throw(tab, pattern, pattern.throws[126])
+  tab.double_click(css("canvas"))
+  expect notices(tab) == ["24 jugglers now have that part."]
+  expect has_circuits(tab, 198) and named(tab).is_empty()
+  tab.click("Undo")
+  expect has_circuits(tab, 180) and named(tab) == ["Carousel"]
+}
+
+test "a double click on a pass to another ring only says so" {
+  set_time_limit(10m)
+  tab = open_paused(:solo)
+  var pattern = Pattern.cascade()
+  redirect(tab, edit pattern, Throw { thrower: 210, catcher: 191, beats: 3 })
+  point_at_throw(tab, pattern, pattern.throws[210])
+  tab.double_click(css("canvas"))
+  expect notices(tab) == [
+    "That part wasn't spread. It has a pass that goes to another ring, and rings differ in size.",
+  ]
+  expect has_circuits(tab, 329)
+  tab.click("Undo")
+  expect named(tab) == ["Solo"]
+}
+
+fn click_at(tab: BrowserTab, x: F64, y: F64) {
+  tab.point_at(css("canvas"), x, y)
+  tab.pointer_down()
+  tab.pointer_up()
+}
+
+test "clicks that are slow, on the grass, on two trails or of another button spread nothing" {
+  set_time_limit(10m)
+  tab = open_four_count()
+  (x, y) = Screen.desk.pixel_of(place_on(passing(4, 4), 210, 10.0 / 48.0))
+  for _ in 0..2 {
+    click_at(tab, x, y)
+    wait(1s)
+  }
+
+  for _ in 0..2 { click_at(tab, 100.0, 650.0) }
+  wait(1s)
+  for aside in [0.0, 20.0] { click_at(tab, x - aside, y) }
+  wait(1s)
+  tab.point_at(css("canvas"), x, y)
+  tab.pointer_down()
+  tab.pointer_up()
+  tab.right_click(css("canvas"))
+  expect notices(tab).is_empty() and has_circuits(tab, 329)
+
+  wait(1s)
+  for _ in 0..2 { click_at(tab, x, y) }
+  expect notices(tab) == [spread_to_60] and has_circuits(tab, 271)
+}
+
+fn tap_at(tab: BrowserTab, x: F64, y: F64) {
+  tab.finger_down(css("canvas"), x, y)
+  tab.finger_up()
+}
+
+// Where trails cross a row of pixels in a phone's middle rings. Their brightness won't do, since
+// throws to oneself step back as more people pass.
+fn crossings(tab: BrowserTab) -> List<Int> {
+  let_pass(tab, 9s)
+  row = List.filled_by(30, k => tab.color_at(css("canvas"), 90.5 + F64(k) * 6.0, 330.5).g)
+  tab.set_gpu_drawing(false)
+  List.filled_by(28, k => k + 1).filter(k => 2 * row[k] > 3 * max(row[k - 1], row[k + 1]))
+}
+
+test "on a phone a double tap spreads the first tap's part, and leaves the view as it was" {
+  set_time_limit(10m)
+  tab = open_paused(:solo, screen: :phone)
+  hold_last_throw_by_finger(tab)
+  tab.finger_up()
+  (pattern, before) = (solo_after([(211, 12, 208, 3)], 12), crossings(tab))
+  (within, pixel): (F32, F32) = (18.0 / 25.882, 1.0 / 25.882)
+  place = place_on(pattern, 3511, within)
+  (x, y) = Screen.phone.pixel_of(place)
+  tap_at(tab, x, y)
+  wait(1s)
+  expect has_circuits(tab, 989) and notices(tab).is_empty()
+
+  // The second tap may stray onto the neighbor's pass, which goes the other way.
+  (stray, strays_onto) = each((0.0, 3511), (-9.0, 3509))
+  expect picking.throw_near(pattern, place + vec2(F32(stray) * pixel, 0.0), within) == strays_onto
+  tap_at(tab, x, y)
+  wait(100ms)
+  tap_at(tab, x + stray, y)
+  expect has_circuits(tab, 931) and notices(tab) == [spread_to_60]
+  expect part(tab) == ["3 3 3 3 3 3 3 3 3 3 3 3p"]
+  expect kept_throws(tab)[3513].shape() == Throw { thrower: 213, catcher: 210, beats: 3 }
+  expect before.size >= 4 and crossings(tab) == before
 }
 
 test "the controls fit on a phone" {
@@ -1126,6 +1245,7 @@ test "the help opens and closes" {
   tab.press("?")
   expect tab.is_visible("Drag a trail to another hand.")
   expect tab.is_visible("Longer pattern") and tab.is_visible("Next beats")
+  expect tab.is_visible("Double-click or double-tap a trail") and tab.is_visible("Spread the part")
   tab.click("Close")
   expect not tab.is_visible("Drag a trail to another hand.")
 }

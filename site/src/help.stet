@@ -38,6 +38,12 @@ pub view Help(on.close) {
       "Point at a throw to read its juggler's part, from beat 1. “3p 3 3 3” is four-count: a pass of "
       "3 beats, and then three throws to oneself."
     </p>
+    <p>
+      <b>"Double-click or double-tap a trail "</b>
+      "to spread its juggler's part round their ring, or press S for the part that's showing. Each "
+      "pass then goes as many places round. A part isn't spread if the ring passes with another, or "
+      "couldn't juggle it with the clubs that it has."
+    </p>
     <p>"To weave a figure of your own, choose Solo and turn on Mirror."</p>
     <p>
       "This browser keeps the last pattern that you made or chose, with its length, and the page opens on it."

@@ -1,7 +1,7 @@
 // Finds what the pointer is on.
 import shading { Vec2 }
 import ./arc { Arc, Grip }
-import ./pattern { Hand, Length, Pair, Pattern, Turn, beat_of, hand_count, hand_of, turn_at }
+import ./pattern { Hand, Length, Pair, Pattern, Throw, Turn, beat_of, hand_count, hand_of, turn_at }
 import ./repeats
 import ./shapes { to_limb }
 
@@ -48,6 +48,11 @@ pub fn throw_near(pattern: Pattern, place: Vec2, within: F32, pair: Pair = 0) ->
   }
 
   first_on_trail(pattern, try nearest, pair)
+}
+
+// Whether a throw's trail is in reach of a place, even if another is nearer.
+pub fn is_near(throw: Throw, place: Vec2, within: F32) -> Bool {
+  distance_to(Arc.of(throw), place) < within
 }
 
 // Of the throws that share this one's trail, the pair's own, or else the next, going round. A turn

@@ -1,7 +1,8 @@
 // What the pointer, the wheel and the keys do. A drag that starts on a trail moves that throw, and
-// any other drag moves the view, as does one with two fingers or with another button.
+// any other drag moves the view, as does one with two fingers or with another button. A double
+// tap on a trail spreads its juggler's part.
 import shading { Vec2, vec2 }
-import extra/gestures { Motion, Pointers }
+import extra/gestures { Motion, Pointers, Taps }
 import ./arc
 import ./lens { Lens }
 import ./pattern { Turn }
@@ -13,10 +14,15 @@ const wheel_notch = 50.0
 
 pub var lens = Lens.new()
 var pointers = Pointers.new()
+var taps = Taps.new()
 var unspent_wheel = 0.0
 
-// The throw that was pressed on. It's only picked up once the pointer moves, so a tap can't edit.
+// The throw that was pressed on. It's only picked up once the pointer moves, so a tap can't move
+// it.
 var pressed: Turn? = none
+
+// The throw that was just tapped, which may be the first half of a double tap.
+var tapped: Turn? = none
 
 // The pixel that a mouse is over. A circuit is only lit for a while, but a part stays to be read.
 var hover: Vec2? = none
@@ -38,10 +44,13 @@ pub fn resize(width: F64, height: F64) { @lens.resize(pixel(width, height)) }
 pub fn bring_into_view(place: Vec2) { @lens.bring_into_view(place) }
 
 // A finger is less exact than a mouse, so it picks up trails from further away.
-fn throw_at(at: Vec2, is_finger: Bool) -> Turn? {
+fn reach(is_finger: Bool) -> F32 {
   pixels: F32 = if is_finger { 18.0 } else { 10.0 }
-  within = pixels * @lens.paces_per_pixel()
-  picking.throw_near(show.world.pattern, @lens.place_at(at), within, show.world.pair)
+  pixels * @lens.paces_per_pixel()
+}
+
+fn throw_at(at: Vec2, is_finger: Bool) -> Turn? {
+  picking.throw_near(show.world.pattern, @lens.place_at(at), reach(is_finger), show.world.pair)
 }
 
 fn throw_under(event: PointerEvent) -> Turn? { throw_at(pixel(event.x, event.y), event.touch) }
@@ -72,9 +81,22 @@ pub fn move(event: PointerEvent) {
 }
 
 pub fn lift(event: PointerEvent) {
-  @pointers.lift(event)
+  is_tap = @pointers.lift(event)
   (@is_finger_down, @hover) = (false, hover_of(event))
   show.drop()
+  if is_tap { tap(event) } else { @tapped = none }
+}
+
+// Trails lie close together and a second tap strays, so the first chooses the trail, and the second
+// only has to be in reach of it.
+fn tap(event: PointerEvent) {
+  first = replace(edit @tapped, @pressed)
+  if not @taps.is_double(event) or event.button != 0 { return }
+  thrower = picking.first_on_trail(show.world.pattern, first else return, show.world.pair)
+  if picking.is_near(show.world.pattern.throws[thrower], place_of(event), reach(event.touch)) {
+    show.follow(thrower, is_on_trail: true)
+    show.spread_part(thrower)
+  }
 }
 
 pub fn cancel(event: PointerEvent) {

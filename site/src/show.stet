@@ -89,7 +89,7 @@ pub fn spread_part(thrower: Turn) {
   }
 
   jugglers = field.jugglers_in(field.ring_of(hand_of(thrower)))
-  toasts.show("All {jugglers} jugglers in the ring now have that part.", kind: :success)
+  toasts.show("{jugglers} jugglers now have that part.", kind: :success)
   keep()
 }
 
