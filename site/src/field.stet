@@ -58,15 +58,25 @@ pub fn ring_of(hand: Hand) -> Ring {
 
 // How many places round their ring the juggler who has this hand stands.
 pub fn place_of(hand: Hand) -> Int {
+  claim 0 <= result < jugglers_in(ring_of(hand))
+
   ring = ring_of(hand)
   hand / hands_per_sector * ring + (hand % hands_per_sector - hands_inside(ring)) / 2
 }
 
 // The same hand of the juggler who stands so many places further round the same ring.
 pub fn moved_round(hand: Hand, places: Int) -> Hand {
+  claim ring_of(result) == ring_of(hand) and result % 2 == hand % 2
+  claim place_of(result) == (place_of(hand) + places).floor_mod(jugglers_in(ring_of(hand)))
+
   ring = ring_of(hand)
   place = (place_of(hand) + places).floor_mod(jugglers_in(ring))
   place / ring * hands_per_sector + hands_inside(ring) + place % ring * 2 + hand % 2
+}
+
+// Each juggler has a ring and a place that's theirs alone.
+pub proof fn stand_apart(a: Hand, b: Hand) {
+  claim (a / 2 == b / 2) == (ring_of(a) == ring_of(b) and place_of(a) == place_of(b))
 }
 
 // The field is seen from a hill, so it's flattened, and those at the front look larger.

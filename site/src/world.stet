@@ -351,6 +351,24 @@ pub fn World.drop(edit self) -> Prospect {
 // Gives the whole ring the part that has this throw, or fails with a spread.Obstacle.
 pub fn World.spread_part(edit self, thrower: Turn) {
   require thrower < @pattern.throws.size
+  claim succeeds == spread.can_be_spread(old @pattern, hand_of(thrower))
+  claim if succeeds {
+    spread.is_spread(old @pattern, hand_of(thrower), @pattern)
+      and @is_left_as_it_is()
+      and @figure is none
+      and identical(@history, with_step(old @history, (old self).snapshot()))
+  } else {
+    identical(self, old self)
+  }
+
+  // As after a drop, the halves of a split can be told apart, and other circuits keep their colors.
+  claim every a: Turn {
+    every b: Turn {
+      if hues.are_halves(old @circuits, @circuits, a, b) { @glow.hues.tell_apart(a, b) }
+    }
+  }
+
+  claim keeps_colors(old @pattern, old @circuits, old @glow, @pattern, @glow)
 
   outcome = spread.after_spread(@pattern, hand_of(thrower))
   @history.record(@snapshot())
@@ -531,6 +549,29 @@ pub fn drop_can_be_undone(take world: World) -> Bool {
   if not world.has_figure_of(before) { return false }
   world.redo()
   world.pattern == outcome and world.lesson is none
+}
+
+// Undo takes back a whole spread, with every color, and Redo makes it again.
+pub fn spread_can_be_undone(take world: World, thrower: Turn) -> Bool {
+  require thrower < world.pattern.throws.size
+  claim result
+
+  before = copy world
+  world.spread_part(thrower) catch _ { return true }
+  step_can_be_undone(before, world)
+}
+
+fn step_can_be_undone(before: World, take world: World) -> Bool {
+  proved require identical(world.history, with_step(before.history, before.snapshot()))
+  claim result
+
+  // The requirement is only of use if this call is known to return.
+  _ = with_step(before.history, before.snapshot())
+  after = copy world
+  world.undo()
+  if not world.has_figure_of(before) { return false }
+  world.redo()
+  world.has_figure_of(after)
 }
 
 // Undo brings back a figure that was replaced, even one that was still being learned.
