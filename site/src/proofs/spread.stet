@@ -13,11 +13,8 @@ proof fn keeps_gap(thrower: Int, catcher: Int, moved: Int, ring: field.Ring) {
   require 0 <= thrower < size and 0 <= catcher < size and 0 <= moved < size
 
   spec moved_catcher = (catcher + (moved - thrower)).floor_mod(size)
-  claim (moved_catcher - moved).floor_mod(size) == (catcher - thrower).floor_mod(size) by {
-    cases ring
-  }
-
-  claim (moved_catcher == moved) == (catcher == thrower) by { cases ring }
+  claim (moved_catcher - moved).floor_mod(size) == (catcher - thrower).floor_mod(size)
+  claim (moved_catcher == moved) == (catcher == thrower)
 }
 
 proof fn gap_tells(thrower: Int, a: Int, b: Int, ring: field.Ring) {
@@ -26,7 +23,7 @@ proof fn gap_tells(thrower: Int, a: Int, b: Int, ring: field.Ring) {
   require 0 <= thrower < size and 0 <= a < size and 0 <= b < size
   require (a - thrower).floor_mod(size) == (b - thrower).floor_mod(size)
 
-  claim a == b by { cases ring }
+  claim a == b
 }
 
 proof fn copies_model(pattern: Pattern, hand: Hand, turn: Turn, own: Turn) {
@@ -59,15 +56,11 @@ proof fn is_only_copy(pattern: Pattern, hand: Hand, after: Pattern, turn: Turn) 
   claim after.throws[turn] == wanted_on(pattern, hand, turn)
 
   spec own = pair_of(turn) * hand_count + hand / 2 * 2 + turn % 2
-  prove own < pattern.throws.size
-    and own % hand_count / 2 == hand / 2
-    and beat_of(own) == beat_of(turn)
   spec model = pattern.throws[own]
   spec made = after.throws[turn]
   spec wanted = wanted_on(pattern, hand, turn)
   copies_model(pattern, hand, turn, own)
   prove is_copy(made, model)
-  prove made.is_on_beat(pattern.length) and model.is_on_beat(pattern.length)
   prove beat_of(made.catcher) == beat_of(wanted.catcher)
   gap_tells(
     place_of(hand_of(turn)),
