@@ -151,3 +151,22 @@ test "in any ring, at any length, a part is spread just if one juggler could jug
     }
   }
 }
+
+// The inner rings have been swapped at random, so nearly all of their throws are far from Solo's.
+fn tangled_inside() -> Pattern {
+  var pattern = passing(12, 12), rng = random.new(1)
+  for _ in 0..24_000 {
+    (thrower, catcher) = (Turn(rng.below(3960)), Hand(rng.below(660)))
+    if is_in_outer_ring(thrower) or is_in_outer_ring(catcher) { continue }
+    wanted = Throw.to_hand(thrower, catcher, rng.between(1, 6), 12)
+    if pattern.refusal_of(wanted) is none { pattern.swap(wanted) }
+  }
+
+  pattern
+}
+
+test "the longest pattern's outer ring takes a part, however tangled the others are" {
+  pattern = tangled_inside()
+  expect pattern.throws.count(throw => throw.is_pass()) > 2000
+  expect after_spread(pattern, 210).throws == plainly_spread(pattern, hands_round(10), 15)
+}
