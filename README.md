@@ -11,7 +11,8 @@ At night, 330 jugglers stand in rings and keep 990 lit clubs in the air. Each ha
 - **Point at a trail,** or tap it, to light up its circuit and read its juggler's part, such as "3p 3 3 3".
 - **Drag a trail to another hand.** The club that was due there takes the landing that yours gives up, which joins two circuits or splits one. Green dots mark the hands that can take it, and a swap that would be refused is red. While you hold it, the wheel or ↑ and ↓ change its height, and Escape puts it back. A finger gets Higher and Lower buttons, for another finger to tap.
 - **Choose a length,** and then the pair of beats whose throws you want. For four-count, choose Solo and length 4, and drag one throw to a neighbor. For 531, choose length 6, and raise a throw over its own catcher on beat 1 and again on beat 4.
-- **Without a pointer,** Shift and the arrows go from hand to hand, and G picks up that hand's throw or lets it go. L and Shift+L change the length, and B and Shift+B the pair.
+- **Double-click or double-tap a trail** to spread its juggler's part round their ring. Make 531 or four-count on one juggler, and the whole ring takes it up.
+- **Without a pointer,** Shift and the arrows go from hand to hand, G picks up that hand's throw or lets it go, and S spreads the part that's showing. L and Shift+L change the length, and B and Shift+B the pair.
 - **Choose a figure,** or press **Invent.** For one of your own, choose **Solo** and turn on **Mirror,** which repeats each drag six times round the field.
 - **Come back later.** The browser keeps your last pattern.
 - **Scroll or pinch** to zoom, as far out as the highest throw needs, and drag the grass to look around. There's also Undo, Redo and Pause, and `?` lists the keys.
@@ -38,6 +39,9 @@ At night, 330 jugglers stand in rings and keep 990 lit clubs in the air. Each ha
 - A drag offers the swap that sends the held throw to the hand under the pointer, and refuses it just when the rules do. The offer is never out of date ([drag.stet](site/src/drag.stet)). Over the throw's own catcher it offers nothing, unless the length is above 2 and the throw has been raised or lowered, and then it offers that height. Finding the hand, and choosing the height for any other, are only tested.
 - A drag is mirrored just when Mirror is on, even if that changes while it's held. The six copies are on the same beat and are swapped in turn, and if any is refused they all are. Otherwise all six throws are made, and the only others that change are those that were due at their catchers ([kaleidoscope.stet](site/src/kaleidoscope.stet)).
 - A drop makes just the swap that was offered. An Undo straight after it takes it back, and a Redo makes it again. A refused drop puts the throw down, and leaves the pattern, its history and all else as they were.
+- After a spread, everyone in the ring makes the juggler's throws, on the same beats and at the same heights. A throw to oneself stays one, a pass goes as many places round, and nobody outside the ring has a throw changed ([spread.stet](site/src/spread.stet)). Each juggler has a ring and a place of their own, but that those are where they're drawn is only tested.
+- A spread is made just when the part stays in its ring, the ring doesn't all have it yet, and some pattern has those throws. Otherwise nothing in the world changes. Which reason is given is only tested.
+- A spread takes away the figure's name and ends any lesson. A circuit none of whose throws it changes keeps its color, and the halves of a split are as far apart as after a drop. An Undo straight after it brings back every throw and hue, with the name and the lesson, and a Redo makes it again.
 - An Undo straight after choosing a figure brings back the one before, with its name, and it goes on being learned if it wasn't finished. An Undo and then a Redo leave the pattern, its name and its lesson as they were.
 - A length is allowed just when a figure is being learned, or every throw is made again that many beats later ([repeats.stet](site/src/repeats.stet)). A refused length, or the present one, changes nothing.
 - A change of length finishes a figure that's being learned. Otherwise every hand makes the same throw as before on every beat, and a circuit whose clubs all had one hue keeps it. The beat goes on as it was, so the clubs are the same ones in the same flights. That they're drawn in the same places is only tested.
@@ -45,9 +49,9 @@ At night, 330 jugglers stand in rings and keep 990 lit clubs in the air. Each ha
 - The chosen pair is one that the pattern has. It changes only when one is chosen, which puts back a held throw, or when the length changes, which makes it the first.
 - Of the throws that share a trail, the chosen pair's is picked, or else the next, going round ([picking.stet](site/src/picking.stet)). Finding the trail is only tested.
 - A part has its juggler's throw for each beat, in order, with just the passes and the one throw marked as such ([notation.stet](site/src/notation.stet)). Whose part is shown, from which pattern, and how it's written, are only tested.
-- Choosing a figure, changing the length, making a swap, and an Undo or Redo that has a step to take all stop the tour, and only toggling it starts it again.
-- Starting the tour adds a step to the history. Only that, a drop, choosing a figure, a change of length, Undo and Redo change the history.
-- After a drop, the pattern stays as it is until the viewer changes it, chooses a figure or starts the tour. Nor does time change one in which they're holding a throw. A pause stops the beat and the tour, and time changes no throw until it ends.
+- Choosing a figure, changing the length, making a swap or a spread, and an Undo or Redo that has a step to take all stop the tour, and only toggling it starts it again.
+- Starting the tour adds a step to the history. Only that, a drop, a spread, choosing a figure, a change of length, Undo and Redo change the history.
+- After a drop or a spread, the pattern stays as it is until the viewer changes it, chooses a figure or starts the tour. Nor does time change one in which they're holding a throw. A pause stops the beat and the tour, and time changes no throw until it ends.
 - The tour never begins to teach the very pattern that the field is juggling.
 - While a figure is named, the field is either juggling it, repeated to fill the length, or on its way there.
 
@@ -55,7 +59,7 @@ At night, 330 jugglers stand in rings and keep 990 lit clubs in the air. Each ha
 
 - The text that's written for a world restores to the pattern that it was juggling or learning, throw for throw, with its length and name, and with its hues if it wasn't learning.
 - Whatever text is read, a world that comes of it has a pattern like any other, so all the rules above hold. Its tour is off, and it has nothing to undo. Checking the throws and rebuilding the pattern can't panic.
-- The page's code writes to the browser only on a choice of figure, Invent, a length, a drop, Undo or Redo.
+- The page's code writes to the browser only on a choice of figure, Invent, a length, a drop, a spread, Undo or Redo.
 
 **Lessons** ([lesson.stet](site/src/lesson.stet)). From any pattern, a lesson reaches any figure of two beats, repeated to fill the length, exactly and by swaps. Any pattern can also be reached from any other of its length, all at once ([reach.stet](site/src/reach.stet)). Each step of a lesson ends, never panics, and leaves one fewer to take. That the world takes those steps as time passes is only tested.
 
@@ -67,10 +71,10 @@ The loom that weaves a figure isn't proved. Each figure is checked before it's t
 
 ### Only tested
 
-- The pointer, fingers, the wheel, the keys and the buttons ask for the right things, and the keys can reach every hand.
+- The pointer, fingers, the wheel, the keys and the buttons ask for the right things, and the keys can reach every hand. That includes what counts as a double tap, whose part is spread, and the number in the notice.
 - A dragged throw gets the height that's described below, and the green dots are on just the hands that can take it.
-- Longer runs of Undo and Redo, among drops, figures, lengths, pairs and the tour, agree with a plain model.
-- The page keeps each of the viewer's changes and opens on the last. It keeps nothing for a refused drop, the present length, or an Undo or Redo with no step to take, and it says when a pattern can't be kept or restored. What was kept before there were lengths still opens.
+- Longer runs of Undo and Redo, among drops, spreads, figures, lengths, pairs and the tour, agree with a plain model.
+- The page keeps each of the viewer's changes and opens on the last. It keeps nothing for a refused drop or spread, the present length, or an Undo or Redo with no step to take, and it says when a pattern can't be kept or restored. What was kept before there were lengths still opens.
 - The tour's order and timing, and that no throw takes more than 10 beats on the way from one named figure to another. One that high can leave the top of the opening view for a while.
 - A figure has its usual colors at every length, and is learned in the same steps.
 - Zooming out shows every trail and juggler, in windows of several shapes.
@@ -97,9 +101,11 @@ The pictures were checked on a software GPU only, so the frame rate on a real on
 - The first step toward a figure gives each hand whose throws vary a single throw, its first if that can be fitted in. From there the lesson goes as it does at length 2.
 - L and Shift+L pass over lengths that would be refused, or four-count could never get from 4 to 8. If none is left that way, the page says why the nearest is refused.
 - When the pair or the length changes, a pointer stays on its trail, and the keys stay at their hand. G picks up the throw that's marked.
-- A part stays while a mouse rests on its throw. After a tap, a key or a drop, it goes when the circuit's light does, in five seconds.
+- A part stays while a mouse rests on its throw. After a tap, a key, a drop or a spread, it goes when the circuit's light does, in five seconds.
 - On a phone, notices appear below the part, so that they don't cover the lengths. In a small, wide window the lengths and the pairs go in the corners.
 - A part isn't spread if the field couldn't then be juggled with its 990 clubs. That's so if two of its throws land on one beat, if someone else in the ring passes with another ring, or if the ring would need more or fewer clubs than it has.
+- A double tap's first tap chooses the trail, and the second only has to be in reach of it, since a finger strays. extra/gestures says how soon it has to come, which is about a third of a second, for a mouse too.
+- While a figure is being learned, a spread goes by the throws that are being made at that moment.
 - A key that's held down acts once, unless it undoes, redoes or moves something.
 
 ## What the owner decided
@@ -120,7 +126,7 @@ The pictures were checked on a software GPU only, so the frame rate on a real on
   - Above length 2, a throw that's raised or lowered over its own catcher is offered at that height, and is refused if it would trade with itself.
 - **A circuit closes when its club is back in the same hand on the same beat of the pattern.** So a change of length may change their count. That's no split: a circuit whose clubs all had one color keeps it. Each club has its circuit's color, a shared trail is no brighter than one throw's, and a lit circuit shows whole, in its own color.
 - **A juggler's part is shown while a throw is pointed at or held,** as in "3p 3 3 3", with that throw marked. While an allowed swap is offered, it's shown as it would become.
-- **A pattern outlasts a reload.** After each allowed drop, choice of figure, Invent, change of length, Undo or Redo, the browser keeps the resulting pattern, with its name if it has one. A figure that's still being learned is kept as it will be when finished.
+- **A pattern outlasts a reload.** After each allowed drop, spread, choice of figure, Invent, change of length, Undo or Redo, the browser keeps the resulting pattern, with its name if it has one. A figure that's still being learned is kept as it will be when finished.
   - The tour never changes what's kept, nor does a held or refused throw. With two tabs, the latest change wins.
   - The page opens directly on what's kept, with the tour off and nothing to undo. With nothing kept, it opens on Pavilions, touring.
   - If what's kept can't be read, can't be juggled or doesn't have 990 clubs, the page opens as if nothing were kept, and says that the pattern couldn't be restored.
@@ -139,7 +145,7 @@ It's all in site/src.
 |-|-|
 | The rules | pattern, circuits, reach and repeats, with their lemmas in proofs/ |
 | Figures | field, route, motifs, figures and invention design them, loom makes them jugglable, and lesson teaches them |
-| Play | world, keepsake, tour, drag, kaleidoscope, picking, lens |
+| Play | world, keepsake, tour, drag, kaleidoscope, spread (with its lemmas in proofs/spread), picking, lens |
 | Drawing | scene draws meadow, sky, jugglers, trails, clubs and guides, and film develops the lights. They share stage, arc, glow, hues (with its lemmas in proofs/hues), palette and shapes |
 | The page | app, show, pointer, aim, meter, tools, controls, captions, notation, help |
 
