@@ -21,6 +21,10 @@ At night, 330 jugglers stand in rings and keep 990 lit clubs in the air. Each ha
 
 ### Proved
 
+The proofs say what each action does once it's asked for. That a click, a finger or a key asks for the right action, on the right throw, is only tested, and so is the picture.
+
+A *turn* is a hand on one beat of the pattern. A *lesson* is the run of swaps that takes the field to a figure. A *hue* is a place on the color wheel, and each figure turns the whole wheel. So the same hue isn't always the same color: Undo doesn't turn the wheel back, and a reload can change every color of a pattern that has no name.
+
 **The pattern.** These hold of every pattern that the program can hold, at every length. A pattern starts as a cascade of its length, and [pattern.stet](site/src/pattern.stet) lets other code change it only by a swap.
 
 - No hand ever catches two clubs on one beat.
@@ -28,24 +32,25 @@ At night, 330 jugglers stand in rings and keep 990 lit clubs in the air. Each ha
 - There are 990 clubs on every beat. The list that they're drawn from has each of them once, the GPU is handed 990, and the heading's count comes to 990. Where each is drawn is only tested.
 - A swap exchanges the landings of two throws, both the hands and the beats, and changes no other throw.
 - A swap is refused if either club would land before it was thrown, or on the same beat. It's also refused if the new landing misses the catcher's turn, or if a throw would trade with itself. Every other swap is made, and a refused one changes nothing. Which reason is given is only tested.
-- The circuits that are found are closed, follow the throws, and have each turn exactly once ([circuits.stet](site/src/circuits.stet)). A turn is a hand on one beat of the pattern.
+- The circuits that are found are closed, follow the throws, and have each turn exactly once ([circuits.stet](site/src/circuits.stet)).
 
 **The world.** These hold whatever the viewer does, in any order ([world.stet](site/src/world.stet)).
 
 - Its circuits are those of its present pattern.
 - Each turn's trail is easing toward its present throw, and all the turns of a circuit have one hue ([glow.stet](site/src/glow.stet)). That they settle on those arcs, and on their hues' colors, is only tested.
-- When a drop leaves one circuit's turns as exactly two circuits, their hues are at least an eighth of the wheel apart ([hues.stet](site/src/hues.stet)), and a circuit none of whose throws it changes keeps its hue. An Undo and a Redo straight after it bring back the same hues. That the halves stay apart through later edits and lessons is only tested.
-- A step toward a figure, other than the last, leaves the color of every circuit none of whose throws it changes: its hue is the same, and the wheel doesn't turn.
+- When a drop or a spread splits a circuit into exactly two, their hues are at least an eighth of the wheel apart ([hues.stet](site/src/hues.stet)). That they stay apart through later edits and lessons is only tested.
+- A drop keeps the hue of every circuit none of whose throws it changes. An Undo and a Redo straight after it bring back the same hues.
+- A spread keeps the color of every circuit none of whose throws it changes. So does each step of a lesson but the last.
 - A drag offers the swap that sends the held throw to the hand under the pointer, and refuses it just when the rules do. The offer is never out of date ([drag.stet](site/src/drag.stet)). Over the throw's own catcher it offers nothing, unless the length is above 2 and the throw has been raised or lowered, and then it offers that height. Finding the hand, and choosing the height for any other, are only tested.
 - A drag is mirrored just when Mirror is on, even if that changes while it's held. The six copies are on the same beat and are swapped in turn, and if any is refused they all are. Otherwise all six throws are made, and the only others that change are those that were due at their catchers ([kaleidoscope.stet](site/src/kaleidoscope.stet)).
 - A drop makes just the swap that was offered. An Undo straight after it takes it back, and a Redo makes it again. A refused drop puts the throw down, and leaves the pattern, its history and all else as they were.
 - After a spread, everyone in the ring makes the juggler's throws, on the same beats and at the same heights. A throw to oneself stays one, a pass goes as many places round, and nobody outside the ring has a throw changed ([spread.stet](site/src/spread.stet)). Each juggler has a ring and a place of their own, but that those are where they're drawn is only tested.
-- A spread is made just when the part stays in its ring, the ring doesn't all have it yet, and some pattern has those throws. Otherwise nothing in the world changes. Which reason is given is only tested.
-- A spread takes away the figure's name and ends any lesson. A circuit none of whose throws it changes keeps its color, and the halves of a split are as far apart as after a drop. An Undo straight after it brings back every throw and hue, with the name and the lesson, and a Redo makes it again.
+- A spread is made just when the part has no pass to another ring, someone in the ring doesn't have it yet, and the field could then still be juggled with its 990 clubs. Otherwise nothing changes. Which reason is given is only tested.
+- A spread takes away the figure's name and ends any lesson. An Undo straight after it brings back every throw and hue, with the name and the lesson, and a Redo makes it again.
 - An Undo straight after choosing a figure brings back the one before, with its name, and it goes on being learned if it wasn't finished. An Undo and then a Redo leave the pattern, its name and its lesson as they were.
 - A length is allowed just when a figure is being learned, or every throw is made again that many beats later ([repeats.stet](site/src/repeats.stet)). A refused length, or the present one, changes nothing.
-- A change of length finishes a figure that's being learned. Otherwise every hand makes the same throw as before on every beat, and a circuit whose clubs all had one hue keeps it. The beat goes on as it was, so the clubs are the same ones in the same flights. That they're drawn in the same places is only tested.
-- A change of length keeps the figure's name and puts back a held throw, and an Undo straight after it takes it back, lesson and all. Only that, Undo and Redo change the length.
+- A change of length finishes a figure that's being learned. If none is, every hand makes the same throw as before on every beat, and a circuit whose clubs all had one hue keeps it. The beat goes on as it was, so the clubs are the same ones in the same flights. That they're drawn in the same places is only tested.
+- A change of length keeps the figure's name and puts back a held throw, and an Undo straight after it takes it back, lesson and all. The length changes only when one is chosen, or by Undo or Redo.
 - The chosen pair is one that the pattern has. It changes only when one is chosen, which puts back a held throw, or when the length changes, which makes it the first.
 - Of the throws that share a trail, the chosen pair's is picked, or else the next, going round ([picking.stet](site/src/picking.stet)). Finding the trail is only tested.
 - A part has its juggler's throw for each beat, in order, with just the passes and the one throw marked as such ([notation.stet](site/src/notation.stet)). Whose part is shown, from which pattern, and how it's written, are only tested.
@@ -57,13 +62,13 @@ At night, 330 jugglers stand in rings and keep 990 lit clubs in the air. Each ha
 
 **What's kept** ([keepsake.stet](site/src/keepsake.stet)).
 
-- The text that's written for a world restores to the pattern that it was juggling or learning, throw for throw, with its length and name, and with its hues if it wasn't learning.
-- Whatever text is read, a world that comes of it has a pattern like any other, so all the rules above hold. Its tour is off, and it has nothing to undo. Checking the throws and rebuilding the pattern can't panic.
-- The page's code writes to the browser only on a choice of figure, Invent, a length, a drop, a spread, Undo or Redo.
+- A kept pattern comes back throw for throw, with its length, its name and its hues. If a figure was still being learned, it comes back finished, and its hues are only tested.
+- However damaged the kept text is, any pattern that's restored from it obeys all the rules above. The tour is then off, and there's nothing to undo. Checking the throws and rebuilding the pattern can't panic.
+- Only the code for choosing a figure or a length, Invent, a drop, a spread, Undo and Redo can store anything in the browser. That the page stores the right pattern at the right time, and opens on it, is only tested.
 
 **Lessons** ([lesson.stet](site/src/lesson.stet)). From any pattern, a lesson reaches any figure of two beats, repeated to fill the length, exactly and by swaps. Any pattern can also be reached from any other of its length, all at once ([reach.stet](site/src/reach.stet)). Each step of a lesson ends, never panics, and leaves one fewer to take. That the world takes those steps as time passes is only tested.
 
-A lesson's steps, writing a pattern out to another length and the tracing of circuits are proved to end without a panic. The other proofs are about calls that return, and don't say that one will. They stop at the world's methods, the number of clubs that's drawn and which calls may write to the browser, so they say no more of the page's handlers or its shaders.
+A lesson's steps, writing a pattern out to another length and the tracing of circuits are proved to end without a panic. The other proofs say what's true once an action has finished, and don't rule out a panic or a hang on the way.
 
 ### Checked as it runs
 
