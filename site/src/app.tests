@@ -1,5 +1,7 @@
 import shading { Vec2, vec2 }
-import test_tabs { BoundingBox, BrowserTab, TestColor, css, open_blank_tab, open_tab, wait }
+import test_tabs {
+  BoundingBox, BrowserTab, TestColor, becomes_true, css, open_blank_tab, open_tab, wait,
+}
 import ./arc { Arc, Grip }
 import ./field
 import ./figures { Figure }
@@ -1266,4 +1268,75 @@ test "without a GPU no part is showing, so S does nothing" {
   tab = open_tab("/")
   for key in ["shift+right", "s"] { tab.press(key) }
   expect part(tab).is_empty() and notices(tab).is_empty()
+}
+
+const needs_gpu = "This page needs WebGPU."
+
+fn kept_text(tab: BrowserTab) -> Text? { tab.stored(:local, storage_key) }
+
+fn wait_for_gpu(tab: BrowserTab) {
+  expect becomes_true(1m, () => not tab.is_visible(needs_gpu))
+  wait(200ms)
+}
+
+// Each of these would change four-count, if there were a GPU to show it.
+fn expect_no_edits(tab: BrowserTab) {
+  (x, y) = Screen.desk.pixel_of(place_on(passing(4, 4), 210, 10.0 / 48.0))
+  (to_x, to_y) = Screen.desk.pixel_of(Grip.of(207).center)
+  kept = kept_text(tab)
+  expect tab.is_visible(needs_gpu) and kept is not none
+  for _ in 0..2 { click_at(tab, x, y) }
+  expect notices(tab).is_empty() and kept_text(tab) == kept
+
+  tab.pointer_down()
+  tab.point_at(css("canvas"), 640.0, 300.0)
+  tab.point_at(css("canvas"), to_x, to_y)
+  tab.pointer_up()
+  expect notices(tab).is_empty() and kept_text(tab) == kept
+
+  for key in ["n", "t", "l", "ctrl+z", "shift+right", "g", "up", "g"] {
+    tab.press(key)
+    expect notices(tab).is_empty() and kept_text(tab) == kept
+  }
+}
+
+test "while the GPU is away only the help works, and then the viewer carries on where they were" {
+  set_time_limit(10m)
+  tab = open_four_count()
+  tab.lose_gpu(missing_for: 20s)
+  wait(3s)
+  expect_no_edits(tab)
+  tab.press("?")
+  expect tab.is_visible("Drag a trail to another hand.")
+  tab.click("Close")
+
+  wait_for_gpu(tab)
+  expect has_circuits(tab, 329) and meter(tab) == ["4", "1–2"]
+  expect tab.attribute("Tour", "aria-pressed") == "false"
+  tab.click("Undo")
+  expect named(tab) == ["Solo"]
+}
+
+test "a page that opens with no GPU leaves what's kept alone" {
+  set_time_limit(10m)
+  tab = open_blank_tab()
+  tab.store(:local, storage_key, solo_with(passing(4, 4).throws, 4))
+  tab.visit("/")
+  expect_no_edits(tab)
+}
+
+test "a throw that's held when the GPU goes is put back" {
+  set_time_limit(10m)
+  tab = open_four_count()
+  kept = kept_text(tab)
+  hold_throw(tab, passing(4, 4), throw_of(passing(4, 4), 210, 1, 207, 3))
+  expect tab.has_text(css(".caption"), "Join two circuits")
+  tab.lose_gpu(missing_for: 5s)
+
+  // The mouse is let go before the page says anything, or after, or once the GPU is back.
+  wait(each(100ms, 3s, 7s))
+  tab.pointer_up()
+  expect kept_text(tab) == kept
+  wait(7s)
+  expect has_circuits(tab, 329) and not tab.has_text(css(".caption"), "Join two circuits")
 }
