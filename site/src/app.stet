@@ -12,6 +12,7 @@ import ./pointer
 import ./scene
 import ./show
 import ./tools
+import ./world { World }
 
 // Neither time, nor the tour, nor a throw that's only held can change what the browser keeps.
 claim never uses Storage.set except [
@@ -23,16 +24,26 @@ claim never uses Storage.set except [
   show.redo,
 ]
 
+// Nothing is changed or stored unseen. World claims that only these methods can change the pattern
+// or its history, apart from the passing of time.
+claim before Storage.set { show.is_seen() returned true }
+claim before World.learn { show.is_seen() returned true }
+claim before World.toggle_tour { show.is_seen() returned true }
+claim before World.set_length { show.is_seen() returned true }
+claim before World.drop { show.is_seen() returned true }
+claim before World.spread_part { show.is_seen() returned true }
+claim before World.undo { show.is_seen() returned true }
+claim before World.redo { show.is_seen() returned true }
+
 var screen: HTMLCanvasElement? = none
-var has_gpu: Bool? = none
 
 // A browser may take its GPU away, as after a long sleep, and then have none for a while.
 task find_gpu {
   loop {
-    @has_gpu = await gpu.start()
-    if @has_gpu == true {
+    show.set_gpu(await gpu.start())
+    if show.has_gpu == true {
       await gpu.lost()
-      @has_gpu = none
+      show.set_gpu(none)
     }
 
     await sleep(2s)
@@ -44,7 +55,7 @@ task respect_reduced_motion {
 }
 
 task animate {
-  run while @has_gpu == true and @screen is some(canvas)
+  run while show.has_gpu == true and @screen is some(canvas)
 
   var last_frame = await Window.next_frame()
   loop {
@@ -65,7 +76,7 @@ view Page() {
     on.keydown={
       tools.press_key(event)
       meter.press_key(event)
-      if not aim.press_key(event, shows_parts: @has_gpu != false) { pointer.press_key(event) }
+      if not aim.press_key(event, shows_parts: show.has_gpu != false) { pointer.press_key(event) }
     }
   >
     <canvas
@@ -84,9 +95,9 @@ view Page() {
     ></canvas>
     <header>
       <Heading/>
-      if @has_gpu != false { <Meter/><Part/> }
+      if show.has_gpu != false { <Meter/><Part/> }
     </header>
-    if @has_gpu == false {
+    if show.has_gpu == false {
       <p class="no-gpu">"This page needs WebGPU."</p>
     } else {
       <footer><Caption/><Toolbar/></footer>

@@ -13,6 +13,13 @@ pub const storage_key = "pattern"
 pub var world = restored() else World.new(:pavilions, seed: new_seed())
 var has_failed_to_keep = false
 
+// This is none until the browser has answered, at first and after it takes a GPU away.
+pub var has_gpu: Bool? = none
+
+pub fn set_gpu(answer: Bool?) { @has_gpu = answer }
+
+pub fn is_seen() -> Bool { @has_gpu == true }
+
 fn new_seed() -> Int { Random.below(1_000_000) }
 
 fn restored() -> World? {
