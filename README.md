@@ -65,6 +65,7 @@ A *turn* is a hand on one beat of the pattern. A *lesson* is the run of swaps th
 - A kept pattern comes back throw for throw, with its length, its name and its hues. If a figure was still being learned, it comes back finished, and its hues are only tested.
 - However damaged the kept text is, any pattern that's restored from it obeys all the rules above. The tour is then off, and there's nothing to undo. Checking the throws and rebuilding the pattern can't panic.
 - Only the code for choosing a figure or a length, Invent, a drop, a spread, Undo and Redo can store anything in the browser. That the page stores the right pattern at the right time, and opens on it, is only tested.
+- Nothing stores a pattern, makes a drop or a spread, chooses a figure or a length, toggles the tour, undoes or redoes, unless it has first found that the page has a GPU ([app.stet](site/src/app.stet)). That the page knows when it has one is only tested.
 
 **Lessons** ([lesson.stet](site/src/lesson.stet)). From any pattern, a lesson reaches any figure of two beats, repeated to fill the length, exactly and by swaps. Any pattern can also be reached from any other of its length, all at once ([reach.stet](site/src/reach.stet)). Each step of a lesson ends, never panics, and leaves one fewer to take. That the world takes those steps as time passes is only tested.
 
@@ -80,6 +81,7 @@ The loom that weaves a figure isn't proved. Each figure is checked before it's t
 - A dragged throw gets the height that's described below, and the green dots are on just the hands that can take it.
 - Longer runs of Undo and Redo, among drops, spreads, figures, lengths, pairs and the tour, agree with a plain model.
 - The page keeps each of the viewer's changes and opens on the last. It keeps nothing for a refused drop or spread, the present length, or an Undo or Redo with no step to take, and it says when a pattern can't be kept or restored. What was kept before there were lengths still opens.
+- A held throw is put back when the GPU goes, and no key or gesture changes the view, the pair, Mirror or Pause until it's back.
 - The tour's order and timing, and that no throw takes more than 10 beats on the way from one named figure to another. One that high can leave the top of the opening view for a while.
 - A figure has its usual colors at every length, and is learned in the same steps.
 - Zooming out shows every trail and juggler, in windows of several shapes.
@@ -115,6 +117,7 @@ The pictures were checked on a software GPU only, so the frame rate on a real on
 
 ## What the owner decided
 
+- **While there's no GPU, no click, tap or key changes the pattern,** its history or what's kept, and a held throw is put back. The help still opens. When the GPU returns, the viewer carries on where they were.
 - **A double click or tap on a trail spreads its juggler's part round their ring.** So does S, for the part that's showing, unless a throw is held. A double one on the grass does nothing.
   - Everyone in the ring then makes that juggler's throws, on the same beats and at the same heights. A throw to oneself stays one, and a pass goes as many places round the ring, in the same direction. The length and the chosen pair stay, and Mirror makes no difference.
   - A spread is made for the whole ring or not at all. Nobody outside the ring has a throw changed, and a circuit none of whose throws changes keeps its color.

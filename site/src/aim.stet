@@ -26,20 +26,22 @@ var listener = Listener()
 // A circuit is only followed for a while, so this is where the keys take up again.
 var last_hand: Hand = 0
 
-// Returns whether the key was one of these. A page that has no GPU shows no parts.
-pub fn press_key(event: KeyEvent, shows_parts: Bool) -> Bool {
-  move = @listener.press(event, commands) else return false
+// Returns whether the key was one of these.
+pub fn press_key(event: KeyEvent) -> Bool {
+  move = move_for(event) else return false
   match move {
     :left => step(vec2(-1.0, 0.0))
     :right => step(vec2(1.0, 0.0))
     :up => step(vec2(0.0, -1.0))
     :down => step(vec2(0.0, 1.0))
     :grab => if not event.repeat { grab_or_drop() }
-    :spread => if shows_parts and not event.repeat { spread_shown_part() }
+    :spread => if not event.repeat { spread_shown_part() }
   }
 
   true
 }
+
+fn move_for(event: KeyEvent) -> Move? { @listener.press(event, commands) }
 
 fn chosen_turn() -> Turn {
   turn_at(@last_hand, 2 * show.world.pair, show.world.pattern.length)

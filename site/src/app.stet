@@ -44,6 +44,7 @@ task find_gpu {
     if show.has_gpu == true {
       await gpu.lost()
       show.set_gpu(none)
+      pointer.let_go()
     }
 
     await sleep(2s)
@@ -75,8 +76,9 @@ view Page() {
     class="dark"
     on.keydown={
       tools.press_key(event)
+      if not show.is_seen() { return }
       meter.press_key(event)
-      if not aim.press_key(event, shows_parts: show.has_gpu != false) { pointer.press_key(event) }
+      if not aim.press_key(event) { pointer.press_key(event) }
     }
   >
     <canvas

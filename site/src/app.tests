@@ -1340,3 +1340,25 @@ test "a throw that's held when the GPU goes is put back" {
   wait(7s)
   expect has_circuits(tab, 329) and not tab.has_text(css(".caption"), "Join two circuits")
 }
+
+test "no key or gesture changes the view or a setting while the GPU is away" {
+  set_time_limit(10m)
+  tab = open_four_count()
+  point_at_throw(tab, passing(4, 4), passing(4, 4).throws[210])
+  before = tab.screen()
+
+  // The buttons stay until the page has looked for another GPU.
+  tab.lose_gpu(missing_for: 5s)
+  wait(100ms)
+  for label in ["Crown", "Beats 3–4", "Length 8", "Invent", "Tour", "Mirror", "Undo", "Pause"] {
+    tab.click(label)
+  }
+
+  wait(3s)
+  tab.scroll_by(css("canvas"), 0.0, -300.0)
+  for key in ["+", "left", "b", "m", "p", "s", "shift+up", "g"] { tab.press(key) }
+
+  wait_for_gpu(tab)
+  point_at_throw(tab, passing(4, 4), passing(4, 4).throws[210])
+  expect tab.screen() == before
+}

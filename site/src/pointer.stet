@@ -56,6 +56,7 @@ fn throw_at(at: Vec2, is_finger: Bool) -> Turn? {
 fn throw_under(event: PointerEvent) -> Turn? { throw_at(pixel(event.x, event.y), event.touch) }
 
 pub fn press(event: PointerEvent) {
+  if not show.is_seen() { return }
   @pointers.press(event)
   (@is_finger_down, @hover) = (event.touch, none)
   show.cancel_drag()
@@ -105,6 +106,12 @@ pub fn cancel(event: PointerEvent) {
   show.cancel_drag()
 }
 
+// Puts back any throw that's held. A pointer that's down moves nothing until it's pressed again.
+pub fn let_go() {
+  (@pointers, @pressed, @tapped, @is_finger_down) = (Pointers.new(), none, none, false)
+  show.cancel_drag()
+}
+
 // A finger leaves whenever it's lifted, but the circuit that it tapped should stay lit.
 pub fn leave(event: PointerEvent) {
   @hover = none
@@ -112,6 +119,7 @@ pub fn leave(event: PointerEvent) {
 }
 
 pub fn turn_wheel(event: PointerEvent) {
+  if not show.is_seen() { return }
   if show.world.drag is none {
     move_view(gestures.wheel(event, always_zooms: true))
     return

@@ -1,4 +1,5 @@
-// The page's one world, and the changes that can be made to it. The browser keeps the viewer's.
+// The page's one world, and the changes that can be made to it. The browser keeps the viewer's,
+// and none of those is made while there's no GPU to show it.
 import shading { Vec2 }
 import widgets/toasts
 import ./captions
@@ -46,14 +47,17 @@ fn keep() {
 pub fn step(seconds: F64) { @world.step(seconds) }
 
 pub fn learn(act: Act) {
+  if not is_seen() { return }
   @world.learn(act)
   keep()
 }
 
-pub fn toggle_tour() { @world.toggle_tour() }
+pub fn toggle_tour() {
+  if is_seen() { @world.toggle_tour() }
+}
 
 pub fn set_length(length: Length) {
-  if length == @world.pattern.length { return }
+  if not is_seen() or length == @world.pattern.length { return }
   if @world.set_length(length) {
     keep()
   } else {
@@ -64,7 +68,9 @@ pub fn set_length(length: Length) {
   }
 }
 
-pub fn choose_pair(pair: Pair) { @world.choose_pair(pair) }
+pub fn choose_pair(pair: Pair) {
+  if is_seen() { @world.choose_pair(pair) }
+}
 
 pub fn follow(thrower: Turn?, is_on_trail: Bool = false) {
   @world.follow(thrower, is_on_trail: is_on_trail)
@@ -79,6 +85,7 @@ pub fn raise(steps: Int) { @world.raise(steps) }
 pub fn cancel_drag() { @world.cancel_drag() }
 
 pub fn drop() {
+  if not is_seen() { return }
   match @world.drop() {
     :allowed(_, _) => keep()
     :refused(wanted, refusal) => {
@@ -90,6 +97,7 @@ pub fn drop() {
 }
 
 pub fn spread_part(thrower: Turn) {
+  if not is_seen() { return }
   @world.spread_part(thrower) catch obstacle {
     toasts.show("That part wasn't spread. {captions.why_not_spread(obstacle)}", kind: :warning)
     return
@@ -102,13 +110,13 @@ pub fn spread_part(thrower: Turn) {
 
 // With no step to take, the field may be showing the tour's pattern, which mustn't be kept.
 pub fn undo() {
-  if not @world.history.can_undo() { return }
+  if not is_seen() or not @world.history.can_undo() { return }
   @world.undo()
   keep()
 }
 
 pub fn redo() {
-  if not @world.history.can_redo() { return }
+  if not is_seen() or not @world.history.can_redo() { return }
   @world.redo()
   keep()
 }

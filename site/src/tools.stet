@@ -19,6 +19,7 @@ pub var shows_help = false
 var listener = Listener()
 
 pub fn use(tool: Tool) {
+  if tool is not :help and not show.is_seen() { return }
   match tool {
     :invent => show.learn(:invented)
     :tour => show.toggle_tour()
