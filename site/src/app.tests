@@ -1362,3 +1362,28 @@ test "no key or gesture changes the view or a setting while the GPU is away" {
   point_at_throw(tab, passing(4, 4), passing(4, 4).throws[210])
   expect tab.screen() == before
 }
+
+test "G picks up the marked pass, however long the mouse has rested on it" {
+  set_time_limit(10m)
+  tab = open_four_count()
+  point_at_throw(tab, passing(4, 4), passing(4, 4).throws[210])
+  wait(each(1s, 7s))
+  for key in ["g", "up", "g"] { tab.press(key) }
+  expect part(tab) == ["5p 3 3 3"] and has_circuits(tab, 330)
+  after = reach.pattern_of(kept_throws(tab), 4)
+  for (hand, its_part) in [(210, "5p 3 3 3"), (208, "3p 3 1 3"), (0, "3 3 3 3")] {
+    point_at_throw(tab, after, after.throws[hand])
+    expect part(tab) == [its_part]
+  }
+}
+
+test "after a rest, G picks up the chosen pair's throw on the trail that the mouse is on" {
+  set_time_limit(10m)
+  tab = open_solo_at(6)
+  tab.click("Beats 3–4")
+  point_at_throw(tab, Pattern.cascade(6), Pattern.cascade(6).throws[210])
+  wait(7s)
+  for key in ["g", "up", "g"] { tab.press(key) }
+  expect part(tab) == ["3 3 5 3 1 3"] and has_circuits(tab, 989)
+  expect kept_throws(tab) == solo_after([(210, 3, 211, 5)], 6).throws
+}
