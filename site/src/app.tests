@@ -1,3 +1,4 @@
+import random
 import shading { Vec2, vec2 }
 import test_tabs {
   BoundingBox, BrowserTab, TestColor, becomes_true, css, open_blank_tab, open_tab, wait,
@@ -8,7 +9,7 @@ import ./figures { Figure }
 import ./keepsake { kept_before_lengths, solo_with, throws_in }
 import ./lens { raised }
 import ./palette
-import ./pattern { Hand, Length, Pattern, Throw, Turn, passing, throw_of }
+import ./pattern { Hand, Length, Pattern, Throw, Turn, passing, shuffled, throw_of }
 import ./picking
 import ./reach
 import ./show { storage_key }
@@ -1386,4 +1387,35 @@ test "after a rest, G picks up the chosen pair's throw on the trail that the mou
   for key in ["g", "up", "g"] { tab.press(key) }
   expect part(tab) == ["3 3 5 3 1 3"] and has_circuits(tab, 989)
   expect kept_throws(tab) == solo_after([(210, 3, 211, 5)], 6).throws
+}
+
+type Nudge = point | click | touch | step | pair | zoom | rest
+
+// Hardly any two jugglers have the same part in this pattern, and a held throw is the marked one.
+test "whatever brought a part up, G picks up the throw that's marked in it" {
+  set_time_limit(10m)
+  tab = open_on_desk(shuffled(1, 8))
+  tab.set_frame_rate(4)
+  var rng = random.new(1), parts_seen = 0
+  for _ in 0..40 {
+    (x, y) = (300.0 + 680.0 * rng.float(), 200.0 + 400.0 * rng.float())
+    match Nudge.all[rng.below(Nudge.all.size)] {
+      :point => tab.point_at(css("canvas"), x, y)
+      :click => click_at(tab, x, y)
+      :touch => tap_at(tab, x, y)
+      :step => tab.press("shift+left")
+      :pair => tab.press("b")
+      :zoom => tab.press("+")
+      :rest => wait(6s)
+    }
+
+    showing = (part(tab), marked(tab))
+    if showing.0.is_empty() { continue }
+    parts_seen += 1
+    tab.press("g")
+    expect tab.has_text(css(".caption"), "green dot") and (part(tab), marked(tab)) == showing
+    tab.press("escape")
+  }
+
+  expect parts_seen >= 20
 }
