@@ -12,7 +12,7 @@ At night, 330 jugglers stand in rings and keep 990 lit clubs in the air. Each ha
 - **Drag a trail to another hand.** The club that was due there takes the landing that yours gives up, which joins two circuits or splits one. Green dots mark the hands that can take it, and a swap that would be refused is red. While you hold it, the wheel or ↑ and ↓ change its height, and Escape puts it back. A finger gets Higher and Lower buttons, for another finger to tap.
 - **Choose a length,** and then the pair of beats whose throws you want. For four-count, choose Solo and length 4, and drag one throw to a neighbor. For 531, choose length 6, and raise a throw over its own catcher on beat 1 and again on beat 4.
 - **Double-click or double-tap a trail** to spread its juggler's part round their ring. Make 531 or four-count on one juggler, and the whole ring takes it up.
-- **Without a pointer,** Shift and the arrows go from hand to hand, G picks up that hand's throw or lets it go, and S spreads the part that's showing. L and Shift+L change the length, and B and Shift+B the pair.
+- **Without a pointer,** Shift and the arrows go from hand to hand, G picks up the marked throw or lets it go, and S spreads the part that's showing. L and Shift+L change the length, and B and Shift+B the pair.
 - **Choose a figure,** or press **Invent.** For one of your own, choose **Solo** and turn on **Mirror,** which repeats each drag six times round the field.
 - **Come back later.** The browser keeps your last pattern.
 - **Scroll or pinch** to zoom, as far out as the highest throw needs, and drag the grass to look around. There's also Undo, Redo and Pause, and `?` lists the keys.
@@ -107,7 +107,7 @@ The pictures were checked on a software GPU only, so the frame rate on a real on
 - A figure repeats in any length, so every length is allowed while one is being learned.
 - The first step toward a figure gives each hand whose throws vary a single throw, its first if that can be fitted in. From there the lesson goes as it does at length 2.
 - L and Shift+L pass over lengths that would be refused, or four-count could never get from 4 to 8. If none is left that way, the page says why the nearest is refused.
-- When the pair or the length changes, a pointer stays on its trail, and the keys stay at their hand. G picks up the throw that's marked.
+- When the pair or the length changes, a pointer stays on its trail, and the keys stay at their hand.
 - A part stays while a mouse rests on its throw. After a tap, a key, a drop or a spread, it goes when the circuit's light does, in five seconds.
 - On a phone, notices appear below the part, so that they don't cover the lengths. In a small, wide window the lengths and the pairs go in the corners.
 - A part isn't spread if the field couldn't then be juggled with its 990 clubs. That's so if two of its throws land on one beat, if someone else in the ring passes with another ring, or if the ring would need more or fewer clubs than it has.
@@ -133,7 +133,7 @@ The pictures were checked on a software GPU only, so the frame rate on a real on
   - A dragged throw trades landings with the club that's due in that hand on that beat, in every repeat. Mirror's six copies are all on the same beat.
   - Above length 2, a throw that's raised or lowered over its own catcher is offered at that height, and is refused if it would trade with itself.
 - **A circuit closes when its club is back in the same hand on the same beat of the pattern.** So a change of length may change their count. That's no split: a circuit whose clubs all had one color keeps it. Each club has its circuit's color, a shared trail is no brighter than one throw's, and a lit circuit shows whole, in its own color.
-- **A juggler's part is shown while a throw is pointed at or held,** as in "3p 3 3 3", with that throw marked. While an allowed swap is offered, it's shown as it would become.
+- **A juggler's part is shown while a throw is pointed at or held,** as in "3p 3 3 3", with that throw marked. While an allowed swap is offered, it's shown as it would become. G picks up the marked throw whenever a part is showing, and otherwise the throw of the hand that the keys were last at.
 - **A pattern outlasts a reload.** After each allowed drop, spread, choice of figure, Invent, change of length, Undo or Redo, the browser keeps the resulting pattern, with its name if it has one. A figure that's still being learned is kept as it will be when finished.
   - The tour never changes what's kept, nor does a held or refused throw. With two tabs, the latest change wins.
   - The page opens directly on what's kept, with the tour off and nothing to undo. With nothing kept, it opens on Pavilions, touring.

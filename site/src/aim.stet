@@ -75,7 +75,7 @@ fn grab_or_drop() {
     return
   }
 
-  thrower = show.world.followed() else chosen_turn()
+  thrower = notation.marked_throw(show.world, pointer.hovered) else chosen_turn()
   @last_hand = hand_of(thrower)
   place = Grip.of(hand_of(show.world.pattern.throws[thrower].catcher)).center
   show.grab(thrower, place)
