@@ -1419,3 +1419,25 @@ test "whatever brought a part up, G picks up the throw that's marked in it" {
 
   expect parts_seen >= 20
 }
+
+// At full zoom there are 336 pixels to a pace, and the top of the window is at -7.5.
+test "zoomed in, a high trail is picked where it's drawn" {
+  set_time_limit(10m)
+  tab = open_paused(:crown)
+  for _ in 0..12 { tab.press("+") }
+  for _ in 0..40 { tab.press("up") }
+  crown = World.new(:crown)
+  turns = crown.circuits.through(334)
+  expect crown.pattern.throws[334].catcher == 554 and crown.pattern.throws[442].catcher == 2
+  expect caption_at(tab, 553.0, 411.0)
+    .any(words => words.contains("on a circuit of {turns.size} throws"))
+  expect part(tab) == ["8p 8p"]
+
+  tab.point_at(css("canvas"), 851.0, 456.0)
+  tab.pointer_down()
+  tab.point_at(css("canvas"), 640.0, 700.0)
+  tab.press("shift+down")
+  tab.pointer_up()
+  after = kept_throws(tab)
+  expect after[442] != crown.pattern.throws[442] and after[3] == crown.pattern.throws[3]
+}

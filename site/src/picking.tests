@@ -1,5 +1,7 @@
 import shading { vec2 }
+import ./figures { Figure }
 import ./pattern { Throw, beat_of, passing }
+import ./world { World }
 
 test "a throw can be picked anywhere along its arc, and not from far away" {
   var pattern = Pattern.cascade()
@@ -8,6 +10,24 @@ test "a throw can be picked anywhere along its arc, and not from far away" {
   arc = Arc.of(throw)
   expect throw_near(pattern, arc.at(each(0.4, 2.2, 4.0)), 0.1) == 210
   expect throw_near(pattern, vec2(-11.0, 7.0), 0.3) is none
+}
+
+// At full zoom, a window of 1280 by 800 has 336 pixels to a pace, and one of 1920 by 1000 has 429.
+test "zoomed in on Crown, the trail that's pointed at is picked, and not one near it" {
+  (place, thrower) = each((vec2(0.628, -6.143), 442), (vec2(-0.259, -6.277), 334))
+  expect throw_near(World.new(:crown).pattern, place, 10.0 / 336.0) == thrower
+}
+
+test "zoomed in, no point on the middle of a trail of Crown or Fountain picks nothing" {
+  set_time_limit(2m)
+  pattern = World.new(each(Figure.crown, Figure.fountain)).pattern
+  within = 10.0 / each(F32(336.0), 429.4)
+  for throw in pattern.throws {
+    path = Arc.of(throw)
+    for k in 0..=20 {
+      expect throw_near(pattern, path.at(path.air_beats() * F32(k) / 20.0), within) is not none
+    }
+  }
 }
 
 // At length 12, hand 210 passes on beats 1, 5 and 9, and throws to its own juggler on 3, 7 and 11.
