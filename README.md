@@ -78,6 +78,7 @@ The loom that weaves a figure isn't proved. Each figure is checked before it's t
 ### Only tested
 
 - The pointer, fingers, the wheel, the keys and the buttons ask for the right things, and the keys can reach every hand. That includes what counts as a double tap, whose part is spread, and the number in the notice.
+- The trail that's picked is the nearest of those that the GPU is given, to within a pixel. One that's still swinging over to a new hand is picked where it will settle.
 - A dragged throw gets the height that's described below, and the green dots are on just the hands that can take it.
 - Longer runs of Undo and Redo, among drops, spreads, figures, lengths, pairs and the tour, agree with a plain model.
 - The page keeps each of the viewer's changes and opens on the last. It keeps nothing for a refused drop or spread, the present length, or an Undo or Redo with no step to take, and it says when a pattern can't be kept or restored. What was kept before there were lengths still opens.
@@ -118,6 +119,7 @@ The pictures were checked on a software GPU only, so the frame rate on a real on
 ## What the owner decided
 
 - **While there's no GPU, no click, tap or key changes the pattern,** its history or what's kept, and a held throw is put back. The help still opens. When the GPU returns, the viewer carries on where they were.
+- **A trail is picked where it's drawn,** to within two pixels, at any zoom and height. A mouse reaches 10 pixels and a finger 18, and a pass wins over a throw to oneself that's about as near.
 - **A double click or tap on a trail spreads its juggler's part round their ring.** So does S, for the part that's showing, unless a throw is held. A double one on the grass does nothing.
   - Everyone in the ring then makes that juggler's throws, on the same beats and at the same heights. A throw to oneself stays one, and a pass goes as many places round the ring, in the same direction. The length and the chosen pair stay, and Mirror makes no difference.
   - A spread is made for the whole ring or not at all. Nobody outside the ring has a throw changed, and a circuit none of whose throws changes keeps its color.

@@ -7,6 +7,11 @@ import ./pattern { Hand, Pattern, Throw, hand_of }
 // For this many beats before it throws, a hand is carrying the club.
 pub const carry_beats: F32 = 0.6
 
+// A trail is drawn, and picked, as straight pieces: so many through the air, and then so many round
+// the catcher's hand.
+pub const air_pieces = 32
+pub const carry_pieces = 8
+
 const hand_height: F32 = 0.3
 const gravity: F32 = 0.095
 
@@ -53,14 +58,22 @@ pub fn Arc.air_beats(self) -> F32 { @beats - carry_beats }
 // How large a club looks, `age` beats after it's thrown.
 pub fn Arc.scale_at(self, age: F32) -> F32 { mix(@from.scale, @to.scale, age / @beats) }
 
+// The part of an arc that's in the air.
+pub data Flight { release: Vec2, catch_point: Vec2, height: F32 }
+
+pub fn Arc.flight(self) -> Flight {
+  Flight { release: @from.at(0.0), catch_point: @to.at(2.0 - carry_beats), height: @height }
+}
+
+// `progress` runs from 0 to 1.
+pub fn Flight.at(self, progress: F32) -> Vec2 {
+  @release.mix(@catch_point, progress) - vec2(0.0, 4.0 * @height * progress * (1.0 - progress))
+}
+
 // Where a club is, `age` beats after it's thrown.
 pub fn Arc.at(self, age: F32) -> Vec2 {
   air = @air_beats()
-  if age > air { return @to.at(2.0 - (@beats - age)) }
-
-  (release, catch_point) = (@from.at(0.0), @to.at(2.0 - carry_beats))
-  progress = age / air
-  release.mix(catch_point, progress) - vec2(0.0, 4.0 * @height * progress * (1.0 - progress))
+  if age > air { @to.at(2.0 - (@beats - age)) } else { @flight().at(age / air) }
 }
 
 // If the catcher is further up the picture, the top comes after the middle of the flight.

@@ -1,11 +1,12 @@
 // Finds what the pointer is on.
 import shading { Vec2 }
-import ./arc { Arc, Grip }
+import ./arc { Arc, Grip, air_pieces, carry_beats, carry_pieces }
 import ./pattern { Hand, Length, Pair, Pattern, Throw, Turn, beat_of, hand_count, hand_of, turn_at }
 import ./repeats
 import ./shapes { to_limb }
 
-const pieces_per_arc = 12
+// No hand goes further than this from the middle of its ellipse.
+const hand_radius: F32 = 0.1
 
 // This is far enough to leave no gaps between the jugglers.
 const hand_reach: F32 = 0.7
@@ -43,7 +44,7 @@ pub fn throw_near(pattern: Pattern, place: Vec2, within: F32, pair: Pair = 0) ->
 
     // Throws to oneself are drawn faintly, so a pass that's nearly as close is the one that's
     // meant.
-    distance = distance_to(arc, place) + (if throw.is_pass() { 0.0 } else { within * 0.4 })
+    distance = distance_to(arc, place, within) + (if throw.is_pass() { 0.0 } else { within * 0.4 })
     if distance < least { (nearest, least) = (throw.thrower, distance) }
   }
 
@@ -52,7 +53,7 @@ pub fn throw_near(pattern: Pattern, place: Vec2, within: F32, pair: Pair = 0) ->
 
 // Whether a throw's trail is in reach of a place, even if another is nearer.
 pub fn is_near(throw: Throw, place: Vec2, within: F32) -> Bool {
-  distance_to(Arc.of(throw), place) < within
+  distance_to(Arc.of(throw), place, within) < within
 }
 
 // Of the throws that share this one's trail, the pair's own, or else the next, going round. A turn
@@ -93,16 +94,28 @@ spec fn pairs_until(turn: Turn, pair: Pair, length: Length) -> Int {
 // A quick test that rules out most arcs: whether the place is near the box around this one.
 fn could_reach(arc: Arc, place: Vec2, within: F32) -> Bool {
   (low, high) = (arc.from.center.min(arc.to.center), arc.from.center.max(arc.to.center))
-  margin = within + 0.1
+  margin = within + hand_radius
   low.x - margin < place.x < high.x + margin
     and low.y - arc.height - margin < place.y < high.y + margin
 }
 
-fn distance_to(arc: Arc, place: Vec2) -> F32 {
-  var from = arc.at(0.0)
+// The distance to the trail as it's drawn, or something over `within` if it's further than that.
+fn distance_to(arc: Arc, place: Vec2, within: F32) -> F32 {
+  flight = arc.flight()
+  in_air = distance_to_line(place, air_pieces, part => flight.at(part))
+  if (place - arc.to.center).length() > within + hand_radius { return in_air }
+  min(
+    in_air,
+    distance_to_line(place, carry_pieces, part => arc.at(arc.air_beats() + part * carry_beats)),
+  )
+}
+
+// `point_at` takes a number from 0 to 1.
+fn distance_to_line(place: Vec2, pieces: Int, point_at: fn(F32) -> Vec2) -> F32 {
+  var from = point_at(0.0)
   var least = (place - from).length()
-  for piece in 1..=pieces_per_arc {
-    to = arc.at(arc.air_beats() * F32(piece) / F32(pieces_per_arc))
+  for piece in 1..=pieces {
+    to = point_at(F32(piece) / F32(pieces))
     least = min(least, to_limb(place, from, to, 0.0, 0.0))
     from = to
   }

@@ -5,7 +5,7 @@ import gpu
 import graphics { RenderPass }
 import math { tau }
 import shading { Rgb, Rgba, Vec4, exp, sin, smoothstep }
-import ./arc { Arc, carry_beats }
+import ./arc { Arc, air_pieces, carry_beats, carry_pieces }
 import ./pattern { Throw, beat_of, most_pairs }
 import ./stage { Stage }
 
@@ -30,9 +30,7 @@ pub fn Trail.of(throw: Throw, color: Rgb) -> Trail {
 // A point of a ribbon. `across` runs from -1 at one edge to 1 at the other.
 data Thread { age: F32, across: F32 }
 
-const air_segments = 32
-const carry_segments = 8
-const corner_count = 2 * (air_segments + carry_segments + 1)
+const corner_count = 2 * (air_pieces + carry_pieces + 1)
 
 pub fn draw(edit pass: RenderPass, stage: Stage, trails: gpu.Buffer<Trail>) {
   pass.draw(
@@ -47,8 +45,8 @@ pub fn draw(edit pass: RenderPass, stage: Stage, trails: gpu.Buffer<Trail>) {
 
 fn Trail.corner(self, stage: Stage, corner: Size) -> (Vec4, Thread) {
   joint = F32(corner / 2)
-  age = min(joint / F32(air_segments), 1.0) * @arc.air_beats()
-    + max(joint - F32(air_segments), 0.0) / F32(carry_segments) * carry_beats
+  age = min(joint / F32(air_pieces), 1.0) * @arc.air_beats()
+    + max(joint - F32(air_pieces), 0.0) / F32(carry_pieces) * carry_beats
   heading = (@arc.at(age + 0.01) - @arc.at(age - 0.01)).normalize_or_zero()
   across = F32(corner % 2) * 2.0 - 1.0
   half_width = 0.009 * @arc.scale_at(age) * @width + stage.pixel * (0.5 + 0.6 * @width)
