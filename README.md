@@ -112,7 +112,7 @@ The pictures were checked on a software GPU only, so the frame rate on a real on
 - A part stays while a mouse rests on its throw. After a tap, a key, a drop or a spread, it goes when the circuit's light does, in five seconds.
 - On a phone, notices appear below the part, so that they don't cover the lengths. In a small, wide window the lengths and the pairs go in the corners.
 - A part isn't spread if the field couldn't then be juggled with its 990 clubs. That's so if two of its throws land on one beat, if someone else in the ring passes with another ring, or if the ring would need more or fewer clubs than it has.
-- A double tap's first tap chooses the trail, and the second only has to be in reach of it, since a finger strays. extra/gestures says how soon it has to come, which is about a third of a second, for a mouse too.
+- A double tap's first tap chooses the trail, and the second only has to be in reach of it, since a finger strays. It also has to be within 24 pixels of the first, and a third tap begins afresh.
 - While a figure is being learned, a spread goes by the throws that are being made at that moment.
 - A key that's held down acts once, unless it undoes, redoes or moves something.
 
@@ -120,7 +120,7 @@ The pictures were checked on a software GPU only, so the frame rate on a real on
 
 - **While there's no GPU, no click, tap or key changes the pattern,** its history or what's kept, and a held throw is put back. The help still opens. When the GPU returns, the viewer carries on where they were.
 - **A trail is picked where it's drawn,** to within two pixels, at any zoom and height. A mouse reaches 10 pixels and a finger 18, and a pass wins over a throw to oneself that's about as near.
-- **A double click or tap on a trail spreads its juggler's part round their ring.** So does S, for the part that's showing, unless a throw is held. A double one on the grass does nothing.
+- **A double click or tap on a trail spreads its juggler's part round their ring.** So does S, for the part that's showing, unless a throw is held. The two clicks or taps may be up to half a second apart. A double one on the grass does nothing.
   - Everyone in the ring then makes that juggler's throws, on the same beats and at the same heights. A throw to oneself stays one, and a pass goes as many places round the ring, in the same direction. The length and the chosen pair stay, and Mirror makes no difference.
   - A spread is made for the whole ring or not at all. Nobody outside the ring has a throw changed, and a circuit none of whose throws changes keeps its color.
   - A spread counts as a drop. It's one step for Undo, which brings back every throw and color. It stops the tour and any lesson, takes away the figure's name, and is kept. A notice says how many jugglers have the part.
@@ -159,4 +159,4 @@ It's all in site/src.
 | Drawing | scene draws meadow, sky, jugglers, trails, clubs and guides, and film develops the lights. They share stage, arc, glow, hues (with its lemmas in proofs/hues), palette and shapes |
 | The page | app, show, pointer, aim, meter, tools, controls, captions, notation, help |
 
-The page uses Stet's look, icons, dialog, toasts, tooltips and shortcuts, with extra/gestures and extra/undo. It leaves extra/zoomable, which enlarges markup and takes every drag as a pan. Here the canvas is redrawn at each zoom, and a drag may be a throw.
+The page uses Stet's look, icons, dialog, toasts, tooltips and shortcuts, with extra/gestures and extra/undo. It leaves extra/zoomable, which enlarges markup and takes every drag as a pan. Here the canvas is redrawn at each zoom, and a drag may be a throw. It also leaves the `Taps` of extra/gestures, which only allows a third of a second for a double tap.

@@ -1200,6 +1200,25 @@ fn tap_at(tab: BrowserTab, x: F64, y: F64) {
   tab.finger_up()
 }
 
+test "two clicks or taps are a double one if they're within half a second" {
+  set_time_limit(10m)
+  tab = open_four_count()
+  is_finger = each(false, true)
+  (x, y) = Screen.desk.pixel_of(place_on(passing(4, 4), 210, 18.0 / 48.0))
+  for (gaps, circuit_count) in [([700ms, 550ms, 1s], 329), ([450ms, 100ms, 1s], 271)] {
+    for gap in gaps {
+      if is_finger { tap_at(tab, x, y) } else { click_at(tab, x, y) }
+      wait(gap)
+    }
+
+    expect has_circuits(tab, circuit_count)
+  }
+
+  // The third of the quick ones began afresh, or it would have been told that the ring has the
+  // part.
+  expect notices(tab) == [spread_to_60]
+}
+
 // Where trails cross a row of pixels in a phone's middle rings. Their brightness won't do, since
 // throws to oneself step back as more people pass.
 fn crossings(tab: BrowserTab) -> List<Int> {

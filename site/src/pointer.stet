@@ -2,7 +2,7 @@
 // any other drag moves the view, as does one with two fingers or with another button. A double
 // tap on a trail spreads its juggler's part.
 import shading { Vec2, vec2 }
-import extra/gestures { Motion, Pointers, Taps }
+import extra/gestures { Motion, Pointers }
 import ./arc
 import ./lens { Lens }
 import ./pattern { Turn }
@@ -12,17 +12,23 @@ import ./show
 // One notch of a mouse's wheel is about this many pixels. A trackpad sends them a few at a time.
 const wheel_notch = 50.0
 
+// A double tap's two taps are at most this far apart. extra/gestures would allow too little time.
+const double_tap_ms = 500.0
+const double_tap_pixels: F32 = 24.0
+
+// `thrower` is none for a tap on the grass.
+data Tap { thrower: Turn?, at: Vec2, time_stamp: F64 }
+
 pub var lens = Lens.new()
 var pointers = Pointers.new()
-var taps = Taps.new()
 var unspent_wheel = 0.0
 
 // The throw that was pressed on. It's only picked up once the pointer moves, so a tap can't move
 // it.
 var pressed: Turn? = none
 
-// The throw that was just tapped, which may be the first half of a double tap.
-var tapped: Turn? = none
+// The last tap, if it may be the first half of a double one.
+var tapped: Tap? = none
 
 // The pixel that a mouse is over. A circuit is only lit for a while, but a part stays to be read.
 var hover: Vec2? = none
@@ -91,13 +97,20 @@ pub fn lift(event: PointerEvent) {
 // Trails lie close together and a second tap strays, so the first chooses the trail, and the second
 // only has to be in reach of it.
 fn tap(event: PointerEvent) {
-  first = replace(edit @tapped, @pressed)
-  if not @taps.is_double(event) or event.button != 0 { return }
-  thrower = picking.first_on_trail(show.world.pattern, first else return, show.world.pair)
+  second = Tap { thrower: @pressed, at: pixel(event.x, event.y), time_stamp: event.time_stamp }
+  first = replace(edit @tapped, second) else return
+  if not second.doubles(first) { return }
+  @tapped = none
+  if event.button != 0 { return }
+  thrower = picking.first_on_trail(show.world.pattern, first.thrower else return, show.world.pair)
   if picking.is_near(show.world.pattern.throws[thrower], place_of(event), reach(event.touch)) {
     show.follow(thrower, is_on_trail: true)
     show.spread_part(thrower)
   }
+}
+
+fn Tap.doubles(self, first: Tap) -> Bool {
+  @time_stamp - first.time_stamp <= double_tap_ms and (@at - first.at).length() < double_tap_pixels
 }
 
 pub fn cancel(event: PointerEvent) {
