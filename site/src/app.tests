@@ -533,11 +533,11 @@ test "zooming out shows the top of a throw of 11 beats, and 0 returns to the ope
   expect caption_at(tab, front_x, front_y) == on_front
 }
 
-fn named(tab: BrowserTab) -> List<Text> {
+pub fn named(tab: BrowserTab) -> List<Text> {
   tab.texts(css("[aria-label=Figures] [aria-pressed=true]"))
 }
 
-fn kept_throws(tab: BrowserTab) -> List<Throw> {
+pub fn kept_throws(tab: BrowserTab) -> List<Throw> {
   throws_in(tab.stored(:local, storage_key) else panic("nothing is kept"))
 }
 
@@ -758,14 +758,14 @@ test "the first finger can let go while the second is still on Higher" {
   expect kept_throws(tab)[front_hand] == Throw { thrower: front_hand, catcher: 209, beats: 5 }
 }
 
-fn part(tab: BrowserTab) -> List<Text> { tab.texts(css(".part p")) }
+pub fn part(tab: BrowserTab) -> List<Text> { tab.texts(css(".part p")) }
 
 fn marked(tab: BrowserTab) -> List<Text> { tab.texts(css(".part mark")) }
 
 // The chosen length, and the chosen pair of beats if there is one.
 fn meter(tab: BrowserTab) -> List<Text> { tab.texts(css(".meter [aria-pressed=true]")) }
 
-fn has_circuits(tab: BrowserTab, count: Int) -> Bool {
+pub fn has_circuits(tab: BrowserTab, count: Int) -> Bool {
   counts(tab) == ["330 jugglers · 990 clubs · {count} circuits"]
 }
 
@@ -1008,11 +1008,11 @@ test "a second finger can choose a pair or a length, which puts the held throw b
 }
 
 // Each notice's words, without the button that dismisses it.
-fn notices(tab: BrowserTab) -> List<Text> {
+pub fn notices(tab: BrowserTab) -> List<Text> {
   tab.texts(css(".toasts [data-kind]")).map(text => text.replace(" ×", ""))
 }
 
-const spread_to_60 = "60 jugglers now have that part."
+pub const spread_to_60 = "60 jugglers now have that part."
 const already_spread = "That part wasn't spread. The ring already has it."
 
 test "S spreads four-count round the outer ring, as one step that outlasts a reload" {
@@ -1165,7 +1165,7 @@ test "a double click on a pass to another ring only says so" {
   expect named(tab) == ["Solo"]
 }
 
-fn click_at(tab: BrowserTab, x: F64, y: F64) {
+pub fn click_at(tab: BrowserTab, x: F64, y: F64) {
   tab.point_at(css("canvas"), x, y)
   tab.pointer_down()
   tab.pointer_up()
@@ -1195,7 +1195,7 @@ test "clicks that are slow, on the grass, on two trails or of another button spr
   expect notices(tab) == [spread_to_60] and has_circuits(tab, 271)
 }
 
-fn tap_at(tab: BrowserTab, x: F64, y: F64) {
+pub fn tap_at(tab: BrowserTab, x: F64, y: F64) {
   tab.finger_down(css("canvas"), x, y)
   tab.finger_up()
 }

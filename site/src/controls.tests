@@ -1,0 +1,136 @@
+import shading { Vec2, vec2 }
+import test_tabs { BoundingBox, BrowserTab, css, open_blank_tab, wait }
+import ./app { click_at, has_circuits, kept_throws, named, notices, part, spread_to_60, tap_at }
+import ./arc { Arc, Grip }
+import ./keepsake { solo_with }
+import ./lens { Lens }
+import ./pattern { Hand, Length, Pattern, Throw, hand_count, passing }
+import ./show { storage_key }
+
+with test_tabs
+
+data Device { width: Int, height: Int, has_touch: Bool }
+
+fn phone(width: Int, height: Int) -> Device { Device { width, height, has_touch: true } }
+
+fn desk(width: Int, height: Int) -> Device { Device { width, height, has_touch: false } }
+
+fn Device.open(self, pattern: Pattern) -> BrowserTab {
+  tab = open_blank_tab()
+  tab.add_gpu()
+  if @has_touch { tab.add_touch_screen() }
+  tab.resize(@width, @height)
+  tab.set_frame_rate(10)
+  tab.set_gpu_drawing(false)
+  tab.store(:local, storage_key, solo_with(pattern.throws, pattern.length))
+  tab.visit("/")
+  wait(300ms)
+  tab
+}
+
+// Solo, but 210 passes to 209 on the first beat.
+fn one_pass(length: Length) -> Pattern { passing(length, length) }
+
+const pass = Arc.of(Throw { thrower: 210, catcher: 209, beats: 3 })
+
+// The lens that the page should have opened with.
+fn lens_of(tab: BrowserTab) -> Lens {
+  window = tab.bounding_box(css("canvas"))
+  var lens = Lens.new()
+  lens.resize(vec2(F32(window.width), F32(window.height)))
+  lens
+}
+
+fn pixel_of(lens: Lens, place: Vec2) -> (F64, F64) {
+  pixel = (place - lens.camera().top_left) / lens.paces_per_pixel()
+  (F64(pixel.x), F64(pixel.y))
+}
+
+// The hand isn't under a button, or so near one that a finger would press both.
+fn is_uncovered(hand: Hand, lens: Lens, buttons: [BoundingBox]) -> Bool {
+  (x, y) = pixel_of(lens, Grip.of(hand).center)
+  fingertip = BoundingBox { x: x - 8.0, y: y - 8.0, width: 16.0, height: 16.0 }
+  not buttons.any(button => button.overlaps(fingertip))
+}
+
+fn is_in_reach(hand: Hand, lens: Lens, buttons: [BoundingBox]) -> Bool {
+  (x, y) = pixel_of(lens, Grip.of(hand).center)
+  0.0 < x < F64(lens.window.x)
+    and 0.0 < y < F64(lens.window.y)
+    and is_uncovered(hand, lens, buttons)
+}
+
+const all_hands = List.filled_by(hand_count, hand => Hand(hand))
+
+fn buttons_of(tab: BrowserTab) -> List<BoundingBox> { tab.bounding_boxes(css(".segmented button")) }
+
+test "no hand is under a button in the opening view" {
+  set_time_limit(10m)
+  device = each(
+    phone(740, 360),
+    phone(640, 360),
+    phone(844, 390),
+    phone(375, 553),
+    phone(360, 560),
+    desk(800, 500),
+  )
+
+  tab = device.open(Pattern.cascade())
+  for length in [2, 4, 12] {
+    tab.click("Length {length}")
+    wait(200ms)
+    (lens, buttons) = (lens_of(tab), buttons_of(tab))
+    expect all_hands.filter(hand => not is_uncovered(hand, lens, buttons)) == []
+  }
+}
+
+test "on a phone held sideways, a double tap by the front hand spreads its pass" {
+  set_time_limit(10m)
+  tab = phone(740, 360).open(one_pass(12))
+  (x, y) = pixel_of(lens_of(tab), pass.at(0.05))
+  for _ in 0..2 { tap_at(tab, x, y) }
+  expect notices(tab) == [spread_to_60] and part(tab) == ["3p 3 3 3 3 3 3 3 3 3 3 3"]
+  expect has_circuits(tab, 931) and named(tab).is_empty()
+  expect kept_throws(tab).count(throw => throw.is_pass()) == 60
+}
+
+fn pinch(tab: BrowserTab, edit lens: Lens, scale: F64) {
+  tab.finger_down(css("canvas"), 180.0, 250.0)
+  tab.finger_down(css("canvas"), 180.0, 290.0, finger: 2)
+  tab.finger_move(css("canvas"), 180.0, 250.0 + 40.0 * scale, finger: 2)
+  for finger in [1, 2] { tab.finger_up(finger: finger) }
+  lens.move(vec2(180.0, 250.0), vec2(180.0, 250.0), F32(scale), Vec2.zero())
+}
+
+// A second finger's touch makes sure that the first one moves the view, and not a throw.
+fn drag_all_the_way(tab: BrowserTab, edit lens: Lens, from: F64, to: F64) {
+  for _ in 0..5 {
+    tab.finger_down(css("canvas"), 180.0, from)
+    tab.finger_down(css("canvas"), 60.0, from, finger: 2)
+    tab.finger_up(finger: 2)
+    tab.finger_move(css("canvas"), 180.0, to)
+    tab.finger_up()
+    lens.move(vec2(180.0, F32(from)), vec2(180.0, F32(to)), 1.0, Vec2.zero())
+  }
+}
+
+test "zoomed in on an upright phone, the front and the back can be dragged clear of the buttons" {
+  set_time_limit(10m)
+  tab = phone(360, 740).open(one_pass(4))
+  zoom = each(2.0, 1.6, 2.6, 7.0)
+  var lens = lens_of(tab)
+  pinch(tab, edit lens, zoom)
+  drag_all_the_way(tab, edit lens, 550.0, 10.0)
+  buttons = buttons_of(tab)
+  expect all_hands[206..216].all(hand => is_uncovered(hand, lens, buttons))
+  expect is_in_reach(210, lens, buttons)
+  (x, y) = pixel_of(lens, pass.at(0.3))
+  tap_at(tab, x, y)
+  expect part(tab) == ["3p 3 3 3"] and has_circuits(tab, 329)
+
+  drag_all_the_way(tab, edit lens, 200.0, 730.0)
+  expect is_in_reach(540, lens, buttons)
+  (back_x, back_y) = pixel_of(lens, Grip.of(540).center)
+  tap_at(tab, back_x, back_y)
+  expect part(tab) == ["3 3 3 3"] and has_circuits(tab, 329)
+}
