@@ -1,9 +1,11 @@
+import random
 import shading { Vec2, vec2 }
 import test_tabs { BoundingBox, BrowserTab, css, open_blank_tab, wait }
 import ./app { click_at, has_circuits, kept_throws, named, notices, part, spread_to_60, tap_at }
 import ./arc { Arc, Grip }
+import ./field
 import ./keepsake { solo_with }
-import ./lens { Lens }
+import ./lens { Lens, raised }
 import ./pattern { Hand, Length, Pattern, Throw, hand_count, passing }
 import ./show { storage_key }
 
@@ -133,4 +135,69 @@ test "zoomed in on an upright phone, the front and the back can be dragged clear
   (back_x, back_y) = pixel_of(lens, Grip.of(540).center)
   tap_at(tab, back_x, back_y)
   expect part(tab) == ["3 3 3 3"] and has_circuits(tab, 329)
+}
+
+// The smallest windows that README.md promises, some common ones, and others that are drawn at
+// random, most of them small.
+fn windows() -> List<(Int, Int)> {
+  var sizes: List<(Int, Int)> = [
+    (360, 550), (640, 360), (667, 375), (640, 513), (761, 620), (768, 1024), (1151, 360),
+    (1280, 800),
+  ]
+  var rng = random.new(1)
+  for _ in 0..12 {
+    for (width, height) in [(360, 550), (640, 360)] {
+      (wider, taller) = (rng.float() * rng.float(), rng.float() * rng.float())
+      sizes.push(
+        (
+          width + (wider * 1400.0).to_int_clamped(0, 1400),
+          height + (taller * 700.0).to_int_clamped(0, 700),
+        )
+      )
+    }
+  }
+
+  sizes
+}
+
+// Tries dragging the hand to each of 25 places in the window.
+fn can_be_dragged_clear(hand: Hand, lens: Lens, summit: Vec2, buttons: [BoundingBox]) -> Bool {
+  (x, y) = pixel_of(lens, Grip.of(hand).center)
+  for k in 0..25 {
+    var dragged = copy lens
+    goal = lens.window * vec2(F32(k % 5) + 0.5, F32(k / 5) + 0.5) / 5.0
+    dragged.move(vec2(F32(x), F32(y)), goal, 1.0, summit)
+    if is_in_reach(hand, dragged, buttons) { return true }
+  }
+
+  false
+}
+
+// Length 12 has the most buttons. A very high throw lets the view zoom out.
+test "in any window, no hand opens under a button, and each can be dragged clear at any zoom" {
+  set_time_limit(10m)
+  has_touch = each(false, true)
+  tab = Device { width: 800, height: 600, has_touch }.open(one_pass(12))
+  outer_ring = all_hands.filter(hand => field.ring_of(hand) == field.ring_count)
+  summit = arc.summit_of(raised(540, 12))
+  for (width, height) in windows() {
+    tab.resize(width, height)
+    wait(200ms)
+    (opening, buttons) = (lens_of(tab), buttons_of(tab))
+    covered = all_hands.filter(hand => not is_uncovered(hand, opening, buttons))
+    expect (width, height, covered) == (width, height, [])
+    expect is_in_reach(210, opening, buttons) and is_in_reach(540, opening, buttons)
+
+    // The page has the pass where that lens does.
+    (x, y) = pixel_of(opening, pass.at(0.6))
+    tab.point_at(css("canvas"), x, y)
+    expect part(tab) == ["3p 3 3 3 3 3 3 3 3 3 3 3"]
+
+    for zoom in [F32(0.1), 0.6, 0.9, 1.0, 1.1, 1.6, 2.6, 7.0] {
+      var lens = copy opening
+      lens.move(Vec2.zero(), Vec2.zero(), zoom, summit)
+      stuck = outer_ring.filter(hand => not can_be_dragged_clear(hand, lens, summit, buttons))
+      expect (width, height, zoom, stuck) == (width, height, zoom, [])
+    }
+  }
 }
