@@ -87,7 +87,7 @@ The loom that weaves a figure isn't proved. Each figure is checked before it's t
 - A figure has its usual colors at every length, and is learned in the same steps.
 - Zooming out shows every trail and juggler, in windows of several shapes.
 - The picture shows the trails, clubs, jugglers, guides and scenery where they belong, and a circuit lights up when it's followed. A club flies only on its own beats, a shared trail is as bright as one throw's, and a lit circuit has the whole of it.
-- On a phone, the controls and a part of twelve beats are clear of each other and of the jugglers.
+- No hand opens under a button, and each can be dragged clear of them at any zoom, in 32 windows from the smallest up, with a mouse and with a touch screen.
 - The captions and the count of circuits match the pattern. A swap that's called a join leaves one circuit fewer, and a split one more.
 
 The pictures were checked on a software GPU only, so the frame rate on a real one hasn't been measured. Fingers were only simulated, in Chromium.
@@ -101,6 +101,7 @@ The pictures were checked on a software GPU only, so the frame rate on a real on
 - A figure that's chosen during a pause appears at once. Choosing a figure puts back any throw that's held.
 - The tour stops as soon as you change the pattern or choose a figure. Undo goes back 200 steps, and gives each circuit back its place on the color wheel, but leaves the wheel turned as it is.
 - If a split's halves would be within a third of the wheel, one moves to the far side of it. An eighth would be too little among the oranges and reds. They stay so until one of them loses or gains a throw, a change of length joins it to another circuit, or a figure has been learned.
+- The opening view moves up or down to clear the buttons, and shrinks if it has to. It leaves room for the pairs even at length 2, so that a change of length doesn't move it. The heading, the part and the caption may lie over jugglers, but a pointer goes through them.
 - A tall window opens without the sides of the field, and only zooms out further if it can't show the top of the highest trail. The view never moves by itself, so if that throw comes down, it comes back in at the next zoom or pan.
 - The circuits' hues are kept with a pattern, so a split's halves still differ after a reload. A kept name that doesn't fit the throws is left out. What can't be restored stays in the browser until the next change replaces it.
 - A change of length that joins circuits of different colors gives them one of those colors.
@@ -120,6 +121,7 @@ The pictures were checked on a software GPU only, so the frame rate on a real on
 
 - **While there's no GPU, no click, tap or key changes the pattern,** its history or what's kept, and a held throw is put back. The help still opens. When the GPU returns, the viewer carries on where they were.
 - **A trail is picked where it's drawn,** to within two pixels, at any zoom and height. A mouse reaches 10 pixels and a finger 18, and a pass wins over a throw to oneself that's about as near.
+- **No button covers a hand in the opening view,** and at any zoom any hand can be dragged clear of them all. Higher and Lower are exempt. That holds at every length, with a touch screen or a mouse, in any window of at least 360 by 550 or 640 by 360.
 - **A double click or tap on a trail spreads its juggler's part round their ring.** So does S, for the part that's showing, unless a throw is held. The two clicks or taps may be up to half a second apart. A double one on the grass does nothing.
   - Everyone in the ring then makes that juggler's throws, on the same beats and at the same heights. A throw to oneself stays one, and a pass goes as many places round the ring, in the same direction. The length and the chosen pair stay, and Mirror makes no difference.
   - A spread is made for the whole ring or not at all. Nobody outside the ring has a throw changed, and a circuit none of whose throws changes keeps its color.
@@ -155,7 +157,7 @@ It's all in site/src.
 |-|-|
 | The rules | pattern, circuits, reach and repeats, with their lemmas in proofs/ |
 | Figures | field, route, motifs, figures and invention design them, loom makes them jugglable, and lesson teaches them |
-| Play | world, keepsake, tour, drag, kaleidoscope, spread (with its lemmas in proofs/spread), picking, lens |
+| Play | world, keepsake, tour, drag, kaleidoscope, spread (with its lemmas in proofs/spread), picking, opening, lens |
 | Drawing | scene draws meadow, sky, jugglers, trails, clubs and guides, and film develops the lights. They share stage, arc, glow, hues (with its lemmas in proofs/hues), palette and shapes |
 | The page | app, show, pointer, aim, meter, tools, controls, captions, notation, help |
 

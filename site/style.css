@@ -14,7 +14,12 @@ main > header, main > footer {
   text-shadow: 0 0 6px #000, 0 1px 2px #000;
 }
 
-main > header { inset: 1rem 0.5rem auto 1.4rem; display: grid; gap: 0.3rem; justify-items: start; }
+main > header { inset: 1rem 0.5rem auto 1.4rem; display: grid; grid-template: auto 1fr 1fr / max-content 1fr; row-gap: 0.3rem; }
+hgroup { grid-area: 1 / 1 / auto / -1; }
+.lengths { grid-area: 2 / 1; }
+.pairs { grid-area: 3 / 1; }
+.part { grid-area: 4 / 1 / auto / -1; place-self: start; }
+:where(.pairs:empty) + .part { grid-row: 3; }
 h1 { font: italic 400 1.6rem/1.2 Georgia, "Times New Roman", serif; color: #f6ead6; }
 hgroup p { margin: 0; color: #b9bdd6; font-variant-numeric: tabular-nums; }
 
@@ -45,10 +50,21 @@ dialog p { color: inherit; }
 /* Here a toast would cover the lengths, just when another is wanted. */
 @media (max-width: 760px) and (min-height: 500px) { .toasts { --toasts-inset: 11rem 1rem auto auto; } }
 
-/* A small, wide window has no sky to spare, so these go in the corners beside the field. */
-@media (max-width: 1150px) and (min-aspect-ratio: 5 / 4) {
-  .meter { grid-template-columns: auto; }
-  .meter .segmented { display: grid; grid-template-columns: repeat(3, auto); }
-  .meter.pairs { position: absolute; top: 3.5rem; right: 0.9rem; }
-  .part { position: absolute; top: 0; right: 0.9rem; max-width: calc(100% - 17rem); grid-template-columns: 2.4rem auto; }
+/* A small, wide window has no sky to spare, so these go in the corners beside the field. A touch screen's larger buttons need that sooner. */
+@media (max-width: 1150px) and (min-aspect-ratio: 5 / 4), (pointer: coarse) and (max-width: 1400px) and (min-aspect-ratio: 5 / 4) {
+  main { --columns: 3; --corner: calc(var(--columns) * 2.8rem + 0.35rem); }
+  main > header { right: 1.4rem; grid-template: auto auto / var(--corner) 1fr var(--corner); }
+  .meter { grid-template-columns: auto; align-content: start; }
+  .meter .segmented { display: grid; grid-template-columns: repeat(var(--columns), auto); }
+  .pairs { grid-area: 2 / 3; justify-content: end; }
+  .part { grid-area: auto; position: absolute; top: 0; right: 0; max-width: calc(100% - 17rem); grid-template-columns: 2.4rem auto; }
+}
+
+/* A small phone that's held sideways needs its width for the field. Higher and Lower go below the lengths. */
+@media (max-width: 720px) and (max-height: 500px) and (min-aspect-ratio: 5 / 4) {
+  main { --columns: 2; }
+  main > header { top: 0.4rem; }
+  h1 { font-size: 1.25rem; }
+  .meter > span { line-height: 1.1; }
+  .heights { grid-auto-flow: column; }
 }

@@ -66,7 +66,7 @@ task animate {
     show.step(min((now - last_frame) / 1000.0, 0.25))
     last_frame = now
     graphics.resize_to_display(canvas)
-    pointer.resize(F64(canvas.client_width), F64(canvas.client_height))
+    pointer.resize(F64(canvas.client_width), F64(canvas.client_height), controls.measure_buttons())
     scene.draw(canvas, show.world, pointer.lens)
   }
 }

@@ -27,7 +27,7 @@ fn open_undrawn(reduces_motion: Bool = false) -> BrowserTab {
   tab = open_blank_tab()
   tab.add_gpu()
   tab.set_reduced_motion(reduces_motion)
-  tab.resize(800, 500)
+  tab.resize(920, 500)
   tab.set_frame_rate(10)
   tab.set_gpu_drawing(false)
   tab.visit("/")
@@ -41,7 +41,7 @@ fn open_field(reduces_motion: Bool = false) -> BrowserTab {
 }
 
 // Where a place in the picture is in that window, before any zoom.
-fn pixel_of(place: Vec2) -> Vec2 { vec2(400.0, 210.0) + place * 28.0 }
+fn pixel_of(place: Vec2) -> Vec2 { vec2(460.0, 210.0) + place * 28.0 }
 
 fn point_at(tab: BrowserTab, place: Vec2) {
   pixel = pixel_of(place)
@@ -147,15 +147,15 @@ test "dragging where there's no trail carries the picture along with the pointer
   canvas = css("canvas")
   for _ in 0..4 { tab.scroll_by(canvas, 0.0, -100.0) }
   let_pass(tab, 200ms)
-  before = List.filled_by(12, k => tab.color_at(canvas, 100.5 + F64(k) * 7.0, 300.5).g)
+  before = List.filled_by(12, k => tab.color_at(canvas, 160.5 + F64(k) * 7.0, 300.5).g)
 
   // This is a gap between the trails of the middle pavilion.
-  tab.point_at(canvas, 600.0, 20.0)
+  tab.point_at(canvas, 660.0, 20.0)
   tab.pointer_down()
-  tab.point_at(canvas, 696.0, 20.0)
+  tab.point_at(canvas, 756.0, 20.0)
   tab.pointer_up()
   let_pass(tab, 100ms)
-  after = List.filled_by(12, k => tab.color_at(canvas, 196.5 + F64(k) * 7.0, 300.5).g)
+  after = List.filled_by(12, k => tab.color_at(canvas, 256.5 + F64(k) * 7.0, 300.5).g)
   expect (before.max() else 0) > (before.min() else 0) + 40
   for k in 0..12 { expect (after[k] - before[k]).abs() < 12 }
 }
@@ -679,7 +679,7 @@ test "a very high trail stands out from the stars when the view is zoomed out to
   for _ in 0..60 { tab.press("-") }
   let_pass(tab, 200ms)
   row = List
-    .filled_by(80, k => tab.color_at(css("canvas"), 340.0 + F64(k), 200.0))
+    .filled_by(80, k => tab.color_at(css("canvas"), 400.0 + F64(k), 200.0))
     .map(seen => seen.r + seen.g + seen.b)
   expect (row[50..].max() else 0) > (row[..40].max() else 0) + 150
 }
@@ -742,7 +742,7 @@ test "only a finger gets Higher and Lower, and it's never told to scroll" {
   tab.press("g")
   expect tab.has_text(css(".caption"), "Scroll") and not tab.is_visible("Higher")
   tab.press("escape")
-  tab.resize(800, 500)
+  tab.resize(920, 500)
   wait(200ms)
   hold_over(tab, front_hand + 1)
   expect tab.has_text(css(".caption"), "Scroll") and not tab.is_visible("Higher")

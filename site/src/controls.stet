@@ -1,12 +1,25 @@
 // The words and the buttons that lie over the picture.
 import icons { Icon }
+import page
 import ./captions
 import ./figures { Figure }
 import ./notation
+import ./opening { Buttons, Panel }
 import ./pattern { juggler_count, lengths }
 import ./pointer
 import ./show
 import ./tools { Tool }
+
+// Where the buttons are now. They're drawn whenever there's a GPU.
+pub fn measure_buttons() -> Buttons {
+  panels = [box_of(".lengths"), box_of(".pairs")].map(box => {
+    Panel { left: F32(box.x), right: F32(box.x + box.width), bottom: F32(box.y + box.height) }
+  })
+
+  Buttons { panels, toolbar_top: F32(box_of(".toolbar").y) }
+}
+
+fn box_of(selector: Str) -> page.Rect { page.rect(selector) else panic("a control isn't drawn") }
 
 pub view Heading() {
   live circuit_count = show.world.circuits.loops.size
@@ -20,12 +33,13 @@ pub view Heading() {
   </hgroup>
 }
 
-// The pattern's length, and the pair of beats whose throws are picked.
+// The pattern's length, and the pair of beats whose throws are picked. The pairs have the same room
+// at every length, so that a change of length doesn't move the view.
 pub view Meter() {
   live present = show.world.pattern.length
   live chosen = show.world.pair
 
-  <div class="meter">
+  <div class="meter lengths">
     <span id="length-label">"Length"</span>
     <div class="segmented" role="group" aria-labelledby="length-label">
       for length in lengths {
@@ -39,8 +53,8 @@ pub view Meter() {
       }
     </div>
   </div>
-  if @present > 2 {
-    <div class="meter pairs">
+  <div class="meter pairs">
+    if @present > 2 {
       <span id="pair-label">"Beats"</span>
       <div class="segmented" role="group" aria-labelledby="pair-label">
         for pair in 0..@present / 2 {
@@ -54,8 +68,8 @@ pub view Meter() {
           </MeterButton>
         }
       </div>
-    </div>
-  }
+    }
+  </div>
 }
 
 // A second finger's tap sends no click, so while a finger holds a throw this acts on the press.

@@ -6,6 +6,7 @@ import ./arc { Arc, Grip }
 import ./field
 import ./keepsake { solo_with }
 import ./lens { Lens, raised }
+import ./opening { Buttons, Panel }
 import ./pattern { Hand, Length, Pattern, Throw, hand_count, passing }
 import ./show { storage_key }
 
@@ -38,8 +39,13 @@ const pass = Arc.of(Throw { thrower: 210, catcher: 209, beats: 3 })
 // The lens that the page should have opened with.
 fn lens_of(tab: BrowserTab) -> Lens {
   window = tab.bounding_box(css("canvas"))
+  panels = tab.bounding_boxes(css(".meter")).map(box => {
+    Panel { left: F32(box.x), right: F32(box.x + box.width), bottom: F32(box.y + box.height) }
+  })
+
+  buttons = Buttons { panels, toolbar_top: F32(tab.bounding_box(css(".toolbar")).y) }
   var lens = Lens.new()
-  lens.resize(vec2(F32(window.width), F32(window.height)))
+  lens.resize(vec2(F32(window.width), F32(window.height)), buttons)
   lens
 }
 
@@ -83,6 +89,20 @@ test "no hand is under a button in the opening view" {
     wait(200ms)
     (lens, buttons) = (lens_of(tab), buttons_of(tab))
     expect all_hands.filter(hand => not is_uncovered(hand, lens, buttons)) == []
+  }
+}
+
+test "at 1280 by 800 the view needn't move for the buttons, and no length moves it in any window" {
+  set_time_limit(10m)
+  tab = each(desk(1280, 800), phone(1280, 800)).open(Pattern.cascade())
+  expect pixel_of(lens_of(tab), Vec2.zero()) == (640.0, 360.0) and lens_of(tab) == Lens.new()
+  for (width, height) in [(360, 550), (640, 360), (800, 500)] {
+    tab.resize(width, height)
+    before = lens_of(tab)
+    for length in [4, 12, 2] {
+      tab.click("Length {length}")
+      expect lens_of(tab) == before
+    }
   }
 }
 
@@ -192,6 +212,7 @@ test "in any window, no hand opens under a button, and each can be dragged clear
     (x, y) = pixel_of(opening, pass.at(0.6))
     tab.point_at(css("canvas"), x, y)
     expect part(tab) == ["3p 3 3 3 3 3 3 3 3 3 3 3"]
+    tab.hover("Length 2")
 
     for zoom in [F32(0.1), 0.6, 0.9, 1.0, 1.1, 1.6, 2.6, 7.0] {
       var lens = copy opening

@@ -7,7 +7,7 @@ const windows = [vec2(1280.0, 800.0), vec2(360.0, 740.0), vec2(740.0, 360.0), ve
 
 fn opened(window: Vec2) -> Lens {
   var lens = Lens.new()
-  lens.resize(window)
+  lens.resize(window, Buttons { panels: [], toolbar_top: window.y })
   lens
 }
 

@@ -11,7 +11,7 @@ const hand_radius: F32 = 0.1
 // This is far enough to leave no gaps between the jugglers.
 const hand_reach: F32 = 0.7
 
-const hand_places = List.filled_by(hand_count, hand => Grip.of(hand).center)
+pub const hand_places = List.filled_by(hand_count, hand => Grip.of(hand).center)
 
 pub fn hand_near(place: Vec2) -> Hand? {
   var nearest: Hand? = none, least = hand_reach

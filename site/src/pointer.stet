@@ -5,6 +5,7 @@ import shading { Vec2, vec2 }
 import extra/gestures { Motion, Pointers }
 import ./arc
 import ./lens { Lens }
+import ./opening { Buttons }
 import ./pattern { Turn }
 import ./picking
 import ./show
@@ -45,7 +46,9 @@ fn hover_of(event: PointerEvent) -> Vec2? {
   if event.touch { none } else { pixel(event.x, event.y) }
 }
 
-pub fn resize(width: F64, height: F64) { @lens.resize(pixel(width, height)) }
+pub fn resize(width: F64, height: F64, buttons: Buttons) {
+  @lens.resize(pixel(width, height), buttons)
+}
 
 pub fn bring_into_view(place: Vec2) { @lens.bring_into_view(place) }
 
