@@ -222,3 +222,27 @@ test "in any window, no hand opens under a button, and each can be dragged clear
     }
   }
 }
+
+// Whether any notice lies over any of these.
+fn is_covered(tab: BrowserTab, selector: Str) -> Bool {
+  boxes = tab.bounding_boxes(css(selector))
+  tab.bounding_boxes(css(".toast")).any(notice => boxes.any(box => box.overlaps(notice)))
+}
+
+const page_buttons = "header button, footer button"
+
+test "a spread's notice covers neither the part nor a button, and a second doesn't cover the part" {
+  set_time_limit(10m)
+  device = each(phone(360, 740), phone(375, 553), phone(740, 360), desk(1024, 640))
+  tab = device.open(one_pass(12))
+  (x, y) = pixel_of(lens_of(tab), pass.at(0.6))
+  for notice_count in [1, 2] {
+    for _ in 0..2 {
+      if device.has_touch { tap_at(tab, x, y) } else { click_at(tab, x, y) }
+    }
+
+    expect notices(tab).size == notice_count and notices(tab).has(spread_to_60)
+    expect not is_covered(tab, ".part")
+    if notice_count == 1 { expect not is_covered(tab, page_buttons) }
+  }
+}
