@@ -7,7 +7,8 @@ import ./field
 import ./keepsake { solo_with }
 import ./lens { Lens, raised }
 import ./opening { Buttons, Panel }
-import ./pattern { Hand, Length, Pattern, Throw, hand_count, passing }
+import ./pattern { Hand, Length, Pattern, Throw, hand_count, hand_of, other_hand, passing }
+import ./reach
 import ./show { storage_key }
 
 with test_tabs
@@ -244,5 +245,51 @@ test "a spread's notice covers neither the part nor a button, and a second doesn
     expect notices(tab).size == notice_count and notices(tab).has(spread_to_60)
     expect not is_covered(tab, ".part")
     if notice_count == 1 { expect not is_covered(tab, page_buttons) }
+  }
+}
+
+// The juggler whom the keys start at makes twelve passes of 111 beats, which 54 others pay for with
+// throws of one beat. Someone else in that ring passes with the next, which gets the longest
+// notice.
+fn with_wide_part() -> Pattern {
+  throws = Pattern.cascade(12).throws.map(throw => {
+    hand = hand_of(throw.thrower)
+    (catcher, beats) = match hand {
+      0 | 1 => (other_hand(hand) + 220, 111)
+      220 | 221 => (other_hand(hand) - 220, 3)
+      110 | 112 => (223 - hand, 3)
+      2..=109 => (other_hand(hand), 1)
+      else => (other_hand(hand), 3)
+    }
+
+    Throw.to_hand(throw.thrower, catcher, beats, 12)
+  })
+
+  reach.pattern_of(throws, 12)
+}
+
+test "in any window, notices never cover the part, and a lone one covers no button" {
+  set_time_limit(10m)
+  has_touch = each(false, true)
+  tab = Device { width: 800, height: 600, has_touch }.open(with_wide_part())
+  (x, y) = pixel_of(lens_of(tab), Grip.of(0).at(0.0))
+  for key in ["shift+right", "s"] { tab.press(key) }
+  expect notices(tab).any(words => words.contains("A pass comes in from another ring"))
+
+  // A finger picks the throw up, which brings out Higher and Lower.
+  tab.finger_down(css("canvas"), x, y)
+  tab.finger_move(css("canvas"), 400.0, 20.0)
+  expect part(tab) == [List.filled(12, "111p").join(" ")] and tab.is_visible("Higher")
+  for (width, height) in windows() {
+    tab.resize(width, height)
+    expect (width, height, is_covered(tab, ".part, {page_buttons}")) == (width, height, false)
+  }
+
+  tab.cancel_touch()
+  for _ in 0..6 { tab.press("s") }
+  expect notices(tab).size > 3
+  for (width, height) in windows() {
+    tab.resize(width, height)
+    expect (width, height, is_covered(tab, ".part")) == (width, height, false)
   }
 }
