@@ -87,7 +87,7 @@ The loom that weaves a figure isn't proved. Each figure is checked before it's t
 - A figure has its usual colors at every length, and is learned in the same steps.
 - Zooming out shows every trail and juggler, in windows of several shapes.
 - The picture shows the trails, clubs, jugglers, guides and scenery where they belong, and a circuit lights up when it's followed. A club flies only on its own beats, a shared trail is as bright as one throw's, and a lit circuit has the whole of it.
-- No hand opens under a button, and each can be dragged clear of them at any zoom, in 32 windows from the smallest up, with a mouse and with a touch screen.
+- No hand opens under a button, each can be dragged clear at any zoom, and notices keep off the part and the buttons. That's tried in 32 windows from the smallest up, with a mouse and with a touch screen.
 - The captions and the count of circuits match the pattern. A swap that's called a join leaves one circuit fewer, and a split one more.
 
 The pictures were checked on a software GPU only, so the frame rate on a real one hasn't been measured. Fingers were only simulated, in Chromium.
@@ -111,7 +111,7 @@ The pictures were checked on a software GPU only, so the frame rate on a real on
 - L and Shift+L pass over lengths that would be refused, or four-count could never get from 4 to 8. If none is left that way, the page says why the nearest is refused.
 - When the pair or the length changes, a pointer stays on its trail, and the keys stay at their hand.
 - A part stays while a mouse rests on its throw. After a tap, a key, a drop or a spread, it goes when the circuit's light does, in five seconds.
-- On a phone, notices appear below the part, so that they don't cover the lengths. In a small, wide window the lengths and the pairs go in the corners.
+- In a small, wide window the lengths and the pairs go in the corners. There and on a phone, notices appear below the part, and leave it room for two lines, which hold twelve passes of up to 999 beats. So a notice may lie over jugglers for a few seconds. A lone one lets the pointer through to them, except at its ×.
 - A part isn't spread if the field couldn't then be juggled with its 990 clubs. That's so if two of its throws land on one beat, if someone else in the ring passes with another ring, or if the ring would need more or fewer clubs than it has.
 - A double tap's first tap chooses the trail, and the second only has to be in reach of it, since a finger strays. It also has to be within 24 pixels of the first, and a third tap begins afresh.
 - While a figure is being learned, a spread goes by the throws that are being made at that moment.
@@ -121,7 +121,7 @@ The pictures were checked on a software GPU only, so the frame rate on a real on
 
 - **While there's no GPU, no click, tap or key changes the pattern,** its history or what's kept, and a held throw is put back. The help still opens. When the GPU returns, the viewer carries on where they were.
 - **A trail is picked where it's drawn,** to within two pixels, at any zoom and height. A mouse reaches 10 pixels and a finger 18, and a pass wins over a throw to oneself that's about as near.
-- **No button covers a hand in the opening view,** and at any zoom any hand can be dragged clear of them all. Higher and Lower are exempt. That holds at every length, with a touch screen or a mouse, in any window of at least 360 by 550 or 640 by 360.
+- **No button covers a hand in the opening view,** and at any zoom any hand can be dragged clear of them all. Higher and Lower are exempt. **No notice covers the part,** and a lone one covers none of the page's buttons. All of that holds at every length, with a touch screen or a mouse, in any window of at least 360 by 550 or 640 by 360.
 - **A double click or tap on a trail spreads its juggler's part round their ring.** So does S, for the part that's showing, unless a throw is held. The two clicks or taps may be up to half a second apart. A double one on the grass does nothing.
   - Everyone in the ring then makes that juggler's throws, on the same beats and at the same heights. A throw to oneself stays one, and a pass goes as many places round the ring, in the same direction. The length and the chosen pair stay, and Mirror makes no difference.
   - A spread is made for the whole ring or not at all. Nobody outside the ring has a throw changed, and a circuit none of whose throws changes keeps its color.

@@ -26,7 +26,7 @@ hgroup p { margin: 0; color: #b9bdd6; font-variant-numeric: tabular-nums; }
 .meter, .part { display: grid; grid-template-columns: 3.1rem auto; align-items: center; justify-items: start; color: #b9bdd6; }
 .meter .segmented { flex-wrap: nowrap; pointer-events: auto; touch-action: none; text-shadow: none; }
 .meter button { width: 2.75rem; padding-inline: 0; white-space: nowrap; }
-.part { align-items: baseline; }
+.part { align-items: baseline; max-width: calc(100vw - 24rem); }
 .part p { margin: 0; font-size: 1rem; word-spacing: 0.05em; color: #f6ead6; }
 .part mark { padding: 0 0.15em; border-radius: 0.2em; background: #ffd596; color: #10162a; text-shadow: none; }
 
@@ -44,11 +44,17 @@ dialog { background: #10162a; width: 38rem; max-width: calc(100vw - 2rem); }
 dialog h2 { outline: none; }
 dialog p { color: inherit; }
 .shortcuts { columns: 2; }
-.toasts { --toasts-inset: 1rem 1rem auto auto; }
 .no-gpu { position: fixed; inset: 45% 1rem auto; text-align: center; }
 
-/* Here a toast would cover the lengths, just when another is wanted. */
-@media (max-width: 760px) and (min-height: 500px) { .toasts { --toasts-inset: 11rem 1rem auto auto; } }
+/* Toasts pile up downward, so they go beside the part, or below where a part of two lines would end. */
+.toasts { --toasts-inset: 1rem 1rem auto auto; }
+
+/* With a touch screen's larger text, a long toast would reach Higher and Lower. */
+@media (max-width: 760px) and (min-height: 500px) {
+  .part { max-width: none; }
+  .toasts { --toasts-inset: 13.25rem 1rem auto auto; }
+  .toast { font-size: 0.875rem; }
+}
 
 /* A small, wide window has no sky to spare, so these go in the corners beside the field. A touch screen's larger buttons need that sooner. */
 @media (max-width: 1150px) and (min-aspect-ratio: 5 / 4), (pointer: coarse) and (max-width: 1400px) and (min-aspect-ratio: 5 / 4) {
@@ -58,6 +64,7 @@ dialog p { color: inherit; }
   .meter .segmented { display: grid; grid-template-columns: repeat(var(--columns), auto); }
   .pairs { grid-area: 2 / 3; justify-content: end; }
   .part { grid-area: auto; position: absolute; top: 0; right: 0; max-width: calc(100% - 17rem); grid-template-columns: 2.4rem auto; }
+  .toasts { --toasts-inset: 3.75rem calc(var(--corner) + 2rem) auto auto; }
 }
 
 /* A small phone that's held sideways needs its width for the field. Higher and Lower go below the lengths. */
@@ -67,4 +74,10 @@ dialog p { color: inherit; }
   h1 { font-size: 1.25rem; }
   .meter > span { line-height: 1.1; }
   .heights { grid-auto-flow: column; }
+}
+
+/* Here a toast lies over the field, so it lets the pointer through. A pile doesn't, since that may hide buttons. */
+@media (max-width: 1150px), (pointer: coarse) {
+  .toasts, .toasts:not(:has(.toast ~ .toast)) .toast { pointer-events: none; }
+  .toast, .toast button { pointer-events: auto; }
 }

@@ -293,3 +293,16 @@ test "in any window, notices never cover the part, and a lone one covers no butt
     expect (width, height, is_covered(tab, ".part")) == (width, height, false)
   }
 }
+
+test "a notice that appears over the pointer leaves the part showing, and can still be dismissed" {
+  set_time_limit(10m)
+  (device, x, y) = each((desk(640, 360), 340.0, 100.0), (desk(360, 550), 220.0, 245.0))
+  tab = device.open(Pattern.cascade())
+  for _ in 0..2 { click_at(tab, x, y) }
+  notice = css(".toast")
+  expect tab.bounding_box(notice).overlaps(BoundingBox { x, y, width: 1.0, height: 1.0 })
+  tab.point_at(css("canvas"), x + 1.0, y)
+  expect part(tab) == ["3 3"]
+  tab.click("Dismiss")
+  expect notices(tab).is_empty()
+}
