@@ -87,7 +87,7 @@ The loom that weaves a figure isn't proved. Each figure is checked before it's t
 - A figure has its usual colors at every length, and is learned in the same steps.
 - Zooming out shows every trail and juggler, in windows of several shapes.
 - The picture shows the trails, clubs, jugglers, guides and scenery where they belong, and a circuit lights up when it's followed. A club flies only on its own beats, a shared trail is as bright as one throw's, and a lit circuit has the whole of it.
-- No hand opens under a button, each can be dragged clear at any zoom, and notices keep off the part and the buttons. That's tried in 32 windows from the smallest up, with a mouse and with a touch screen.
+- No hand opens under a button, each can be dragged clear at any zoom, and notices keep off the part and the buttons. That's tried in 33 windows from the smallest up, with a mouse and with a touch screen.
 - The captions and the count of circuits match the pattern. A swap that's called a join leaves one circuit fewer, and a split one more.
 
 The pictures were checked on a software GPU only, so the frame rate on a real one hasn't been measured. Fingers were only simulated, in Chromium.

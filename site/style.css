@@ -67,8 +67,8 @@ dialog p { color: inherit; }
   .toasts { --toasts-inset: 3.75rem calc(var(--corner) + 2rem) auto auto; }
 }
 
-/* A small phone that's held sideways needs its width for the field. Higher and Lower go below the lengths. */
-@media (max-width: 720px) and (max-height: 500px) and (min-aspect-ratio: 5 / 4) {
+/* The narrowest of those needs its width for the field and the toasts. Higher and Lower go below the lengths. */
+@media (max-width: 720px) and (min-aspect-ratio: 5 / 4) {
   main { --columns: 2; }
   main > header { top: 0.4rem; }
   h1 { font-size: 1.25rem; }

@@ -162,8 +162,8 @@ test "zoomed in on an upright phone, the front and the back can be dragged clear
 // random, most of them small.
 fn windows() -> List<(Int, Int)> {
   var sizes: List<(Int, Int)> = [
-    (360, 550), (640, 360), (667, 375), (640, 513), (761, 620), (768, 1024), (1151, 360),
-    (1280, 800),
+    (360, 550), (640, 360), (667, 375), (640, 512), (640, 513), (761, 620), (768, 1024),
+    (1151, 360), (1280, 800),
   ]
   var rng = random.new(1)
   for _ in 0..12 {
