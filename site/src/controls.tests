@@ -220,6 +220,7 @@ test "in any window, no hand opens under a button, and each can be dragged clear
       lens.move(Vec2.zero(), Vec2.zero(), zoom, summit)
       stuck = outer_ring.filter(hand => not can_be_dragged_clear(hand, lens, summit, buttons))
       expect (width, height, zoom, stuck) == (width, height, zoom, [])
+      if zoom == 0.1 { expect pixel_of(lens, summit).1 > 0.0 }
     }
   }
 }
