@@ -85,12 +85,12 @@ The loom that weaves a figure isn't proved. Each figure is checked before it's t
 - A held throw is put back when the GPU goes, and no key or gesture changes the view, the pair, Mirror or Pause until it's back.
 - The tour's order and timing, and that no throw takes more than 10 beats on the way from one named figure to another. One that high can leave the top of the opening view for a while.
 - A figure has its usual colors at every length, and is learned in the same steps.
-- Zooming out shows every trail and juggler, in windows of several shapes.
+- If a trail goes above the window, zooming out shows it with every other trail and juggler, in windows of several shapes.
 - The picture shows the trails, clubs, jugglers, guides and scenery where they belong, and a circuit lights up when it's followed. A club flies only on its own beats, a shared trail is as bright as one throw's, and a lit circuit has the whole of it.
 - No hand opens under a button, each can be dragged clear at any zoom, and notices keep off the part and the buttons. That's tried in 33 windows from the smallest up, with a mouse and with a touch screen.
 - The captions and the count of circuits match the pattern. A swap that's called a join leaves one circuit fewer, and a split one more.
 
-The pictures were checked on a software GPU only, so the frame rate on a real one hasn't been measured. Fingers were only simulated, in Chromium.
+The pictures were checked on a software GPU only, so the frame rate on a real one hasn't been measured. Fingers were only simulated, and the layout only measured, in Chromium.
 
 ## What was decided where the brief is silent
 
@@ -145,9 +145,14 @@ The pictures were checked on a software GPU only, so the frame rate on a real on
   - If the browser won't keep a pattern, the page says so once a visit, and play goes on.
 - **The two halves of a split never settle on like colors.** When a drop, or its Redo, leaves one circuit's turns as exactly two circuits, they're at least an eighth of the color wheel apart. So colors can depend on the order of edits. Circuits that a drop doesn't touch keep their colors, and a chosen figure always has its own.
 - **A finger can change a throw's height.** While it holds one, Higher and Lower are shown, and another finger's tap on them does what ↑ and ↓ do. A second finger anywhere else on the field puts the throw back.
-- **Zooming out goes on until the top of the highest trail is in the window,** along with the field. If every trail fits already, it stops at the opening view, which 0 returns to.
+- **Zooming out goes on until the top of the highest trail is in the window.** If it's there already, zooming out stops at the opening view, which 0 returns to. So an upright phone needn't zoom out to the field's sides.
 - **The tour skips a stop** whose figure the field is already juggling.
-- **These stay as they are.** Clubs may jump when a swap changes their timing. Mirror swaps in turn from the held throw. A figure that's chosen in a pause appears at once, and Undo resumes an unfinished one. The loom is checked as it runs.
+- **These stay as they are.** Clubs may jump when a swap changes their timing. Mirror swaps in turn from the held throw. A figure that's chosen in a pause appears at once, and Undo resumes an unfinished one. The loom is checked as it runs. These stay too:
+  - Undo, and reloading a pattern that has no name, may leave the color wheel turned.
+  - Only a split into exactly two has to differ in color.
+  - Letting go of the mouse on the field drops a throw that the keys are holding.
+  - Starting the tour clears Redo.
+  - A pen counts as a mouse.
 
 ## The code
 
