@@ -6,14 +6,13 @@ import test_tabs {
 import ./arc { Arc, Grip }
 import ./field
 import ./figures { Figure }
-import ./keepsake { kept_before_lengths, solo_with, throws_in }
-import ./lens { raised }
+import ./helpers/patterns { passing, raised, shuffled, solo_after, throw_of }
+import ./keepsake { kept_before_lengths, kept_solo_with, kept_text_of, throws_in }
 import ./palette
-import ./pattern { Hand, Length, Pattern, Throw, Turn, passing, shuffled, throw_of }
+import ./pattern { Hand, Length, Pattern, Throw, Turn }
 import ./picking
 import ./reach
 import ./show { storage_key }
-import ./spread { solo_after }
 import ./tools { Tool }
 import ./world { World }
 
@@ -557,7 +556,7 @@ test "a swap outlasts the tour and a reload" {
   expect counts(tab) != ["330 jugglers · 990 clubs · 329 circuits"]
 
   reload(tab)
-  expect kept_throws(tab) == throws_in(solo_with([
+  expect kept_throws(tab) == throws_in(kept_solo_with([
     Throw { thrower: 210, catcher: 209, beats: 5 },
     Throw { thrower: 208, catcher: 211, beats: 1 },
   ]))
@@ -639,8 +638,8 @@ test "if what's kept is no pattern of 990 clubs, the page says so and opens on t
   tab = open_with_kept(
     each(
       Text("no pattern"),
-      solo_with([Throw { thrower: 210, catcher: 209, beats: 3 }]),
-      solo_with([Throw { thrower: 210, catcher: 211, beats: 5 }]),
+      kept_solo_with([Throw { thrower: 210, catcher: 209, beats: 3 }]),
+      kept_solo_with([Throw { thrower: 210, catcher: 211, beats: 5 }]),
     )
   )
 
@@ -675,7 +674,7 @@ test "a browser that won't keep a pattern is warned of once, and play goes on" {
 // The trail is a narrow spire, which crosses this row of pixels near the middle of the window.
 test "a very high trail stands out from the stars when the view is zoomed out to it" {
   set_time_limit(10m)
-  tab = open_with_kept(solo_with(raised(540, each(30, 300)).throws))
+  tab = open_with_kept(kept_text_of(raised(540, each(30, 300))))
   for _ in 0..60 { tab.press("-") }
   let_pass(tab, 200ms)
   row = List
@@ -907,7 +906,7 @@ test "what was kept before there were lengths opens at length 2" {
 // In turn, 211 catches two, and there are 991 clubs.
 test "a longer pattern that can't be juggled opens as Pavilions at length 2" {
   set_time_limit(10m)
-  tab = open_with_kept(solo_with([throw_of(Pattern.cascade(4), 210, 1, 211, each(5, 7))], 4))
+  tab = open_with_kept(kept_solo_with([throw_of(Pattern.cascade(4), 210, 1, 211, each(5, 7))], 4))
   expect tab.is_visible(not_restored) and named(tab) == ["Pavilions"] and meter(tab) == ["2"]
 }
 
@@ -1092,7 +1091,7 @@ test "S does nothing with no part showing, or while a throw is held" {
 }
 
 fn open_on_desk(pattern: Pattern) -> BrowserTab {
-  tab = open_with_kept(solo_with(pattern.throws, pattern.length))
+  tab = open_with_kept(kept_text_of(pattern))
   tab.resize(1280, 800)
   wait(200ms)
   tab
@@ -1340,7 +1339,7 @@ test "while the GPU is away only the help works, and then the viewer carries on 
 test "a page that opens with no GPU leaves what's kept alone" {
   set_time_limit(10m)
   tab = open_blank_tab()
-  tab.store(:local, storage_key, solo_with(passing(4, 4).throws, 4))
+  tab.store(:local, storage_key, kept_text_of(passing(4, 4)))
   tab.visit("/")
   expect_no_edits(tab)
 }

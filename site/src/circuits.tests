@@ -1,6 +1,5 @@
-import ./pattern {
-  Throw, club_count, hand_count, juggler_count, lengths, one_circuit, passing, scrambled, shuffled,
-}
+import ./helpers/patterns { one_circuit, passing, scrambled, shuffled }
+import ./pattern { Throw, club_count, hand_count, juggler_count, lengths }
 
 test "in a cascade, each juggler is a circuit of three clubs" {
   pattern = Pattern.cascade()

@@ -1,6 +1,7 @@
 import shading { Camera2d, rgb, vec2 }
 import ./arc { Arc }
-import ./pattern { beat_of, lengths, shuffled }
+import ./helpers/patterns { shuffled }
+import ./pattern { beat_of, lengths }
 
 // Each trail's red is its turn's number, so a club's color tells whose throw it's on.
 fn clubs_at(pattern: Pattern, beat: F32) -> List<Club> {

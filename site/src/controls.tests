@@ -4,10 +4,11 @@ import test_tabs { BoundingBox, BrowserTab, css, open_blank_tab, wait }
 import ./app { click_at, has_circuits, kept_throws, named, notices, part, spread_to_60, tap_at }
 import ./arc { Arc, Grip }
 import ./field
-import ./keepsake { solo_with }
-import ./lens { Lens, raised }
+import ./helpers/patterns { passing, raised }
+import ./keepsake { kept_text_of }
+import ./lens { Lens }
 import ./opening { Buttons, Panel }
-import ./pattern { Hand, Length, Pattern, Throw, hand_count, hand_of, other_hand, passing }
+import ./pattern { Hand, Length, Pattern, Throw, hand_count, hand_of, other_hand }
 import ./reach
 import ./show { storage_key }
 
@@ -26,7 +27,7 @@ fn Device.open(self, pattern: Pattern) -> BrowserTab {
   tab.resize(@width, @height)
   tab.set_frame_rate(10)
   tab.set_gpu_drawing(false)
-  tab.store(:local, storage_key, solo_with(pattern.throws, pattern.length))
+  tab.store(:local, storage_key, kept_text_of(pattern))
   tab.visit("/")
   wait(300ms)
   tab

@@ -1,7 +1,7 @@
 import shading { vec2 }
 import ./arc { Grip }
-import ./pattern { beat_of, lengths, shuffled, turn_at }
-import ./repeats { at_length }
+import ./helpers/patterns { at_length, shuffled }
+import ./pattern { beat_of, lengths, turn_at }
 
 fn dragged(pattern: Pattern, thrower: Turn, catcher: Hand, is_mirrored: Bool = false) -> Drag {
   var drag = Drag.new(pattern, thrower, Grip.of(hand_of(thrower)).center, is_mirrored)

@@ -1,7 +1,8 @@
 import ./circuits { Circuits }
 import ./field
+import ./helpers/patterns { passing }
 import ./loom
-import ./pattern { Pattern, hand_count, passing }
+import ./pattern { Pattern, hand_count }
 import ./repeats
 
 fn learn(edit pattern: Pattern, routes: [Route]) {

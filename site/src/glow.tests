@@ -1,5 +1,5 @@
-import ./pattern { Hand, hand_count, lengths, one_circuit, passing, shuffled, throw_of }
-import ./repeats { at_length }
+import ./helpers/patterns { at_length, one_circuit, passing, shuffled, throw_of }
+import ./pattern { Hand, hand_count, lengths }
 
 fn own_hues(pattern: Pattern) -> Hues { Hues.of(Circuits.of(pattern)) }
 

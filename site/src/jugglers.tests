@@ -1,7 +1,7 @@
 import shading { Camera2d, rgb }
 import ./circuits { Circuits }
 import ./clubs
-import ./pattern { shuffled }
+import ./helpers/patterns { shuffled }
 import ./world { World }
 
 test "a hand is under a club whenever it should be carrying one" {

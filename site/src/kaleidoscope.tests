@@ -1,4 +1,5 @@
-import ./pattern { Hand, Refusal, shuffled }
+import ./helpers/patterns { shuffled }
+import ./pattern { Hand, Refusal }
 
 // Each copy is thrown to the hand that the next copy's thrower was feeding, so the six run into
 // each other. After five swaps, the last thrower already has its catcher.

@@ -1,8 +1,17 @@
 import ./arc { Grip }
-import ./pattern { Hand, hand_count, lengths, lopsided, one_circuit, shuffled }
+import ./helpers/patterns { lopsided, one_circuit, shuffled }
+import ./pattern { Hand, hand_count, lengths }
 
-// Solo as it would be kept, but with these throws in place of its own.
-pub fn solo_with(changes: [Throw], length: Length = 2) -> Text {
+// These few helpers are shared from here, since only this module can see a Keepsake.
+
+// A pattern as it would be kept, with no name or hues.
+pub fn kept_text_of(pattern: Pattern) -> Text {
+  json.encode(Keepsake { throws: pattern.throws, length: pattern.length })
+}
+
+// Solo as it would be kept, but with these throws written over its own, even if they can't be
+// juggled.
+pub fn kept_solo_with(changes: [Throw], length: Length = 2) -> Text {
   var throws = Pattern.cascade(length).throws
   for throw in changes { throws[throw.thrower] = throw }
   json.encode(Keepsake { throws, length })
@@ -52,7 +61,7 @@ test "the halves of a split come back in their hues" {
 }
 
 test "text that's no pattern isn't restored" {
-  solo = solo_with([])
+  solo = kept_solo_with([])
   expect restore(solo) is not none
   for text in ["", "juggle", "null", "[]", "\{}", `{"throws":[]}`, solo.first_bytes(9000)] {
     expect restore(text) is none
@@ -75,14 +84,14 @@ test "throws that can't be juggled, or that don't have 990 clubs, aren't restore
   )
 
   throws = changes.map(((thrower, catcher, beats)) => Throw { thrower, catcher, beats })
-  expect restore(solo_with(throws)) is none
+  expect restore(kept_solo_with(throws)) is none
 }
 
 test "one throw that's changed is never restored, and never panics" (drawn: Throw) {
   set_time_limit(2m)
   for (throw, length) in [(drawn.shape(), 2), (drawn, 12)] {
     is_solo = throw == Pattern.cascade(length).throws[throw.thrower]
-    expect (restore(solo_with([throw], length)) is not none) == is_solo
+    expect (restore(kept_solo_with([throw], length)) is not none) == is_solo
   }
 }
 
@@ -110,7 +119,7 @@ test "a figure comes back named and in its own colors at any length, even if it 
 }
 
 test "a length that isn't one, or isn't that of the throws, isn't restored" {
-  solo = solo_with([], 4)
+  solo = kept_solo_with([], 4)
   expect restore(solo) is not none
   for length in [0, 2, 3, 6, 14] {
     expect restore(solo.replace(`"length":4`, "\"length\":{length}")) is none

@@ -1,6 +1,7 @@
 import ./arc { Arc, Grip }
 import ./figures { Figure }
-import ./pattern { Hand, Pattern, Throw, hand_count, lopsided, other_hand, shuffled }
+import ./helpers/patterns { lopsided, raised, shuffled }
+import ./pattern { Hand, Pattern, Throw, hand_count, other_hand }
 import ./world { World }
 
 const windows = [vec2(1280.0, 800.0), vec2(360.0, 740.0), vec2(740.0, 360.0), vec2(900.0, 900.0)]
@@ -29,17 +30,6 @@ fn Lens.shows(self, place: Vec2) -> Bool {
 fn places_along(throw: Throw) -> List<Vec2> {
   path = Arc.of(throw)
   List.filled_by(41, k => path.at(path.air_beats() * F32(k) / 40.0))
-}
-
-// One hand's throw has taken two beats from each of so many others.
-pub fn raised(highest: Hand, steps: Int) -> Pattern {
-  var pattern = Pattern.cascade()
-  for step in 1..=steps {
-    catcher = other_hand((highest + 2 * step) % hand_count)
-    pattern.swap(Throw { thrower: highest, catcher, beats: 3 + 2 * step })
-  }
-
-  pattern
 }
 
 test "zooming out shows a trail that's above the window, with all the others and the field" (

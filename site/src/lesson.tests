@@ -1,6 +1,8 @@
 import random
-import ./pattern { lengths, lopsided, one_circuit, passing, scrambled, shuffled, throw_of }
-import ./repeats { at_length }
+import ./helpers/patterns {
+  at_length, lopsided, one_circuit, passing, scrambled, shuffled, throw_of,
+}
+import ./pattern { lengths }
 
 const first_sector = List.filled_by(hands_per_sector, hand => Hand(hand))
 

@@ -1,6 +1,7 @@
 import shading { vec2 }
 import ./figures { Figure }
-import ./pattern { Throw, beat_of, passing }
+import ./helpers/patterns { passing }
+import ./pattern { Throw, beat_of }
 import ./world { World }
 
 test "a throw can be picked anywhere along its arc, and not from far away" {

@@ -1,4 +1,5 @@
-import ./pattern { lengths, lopsided, one_circuit, scrambled, shuffled, throw_of }
+import ./helpers/patterns { lopsided, one_circuit, scrambled, shuffled, throw_of }
+import ./pattern { lengths }
 
 test "any pattern is reached from any other of its length" (seed: u32, swaps: List<(u8, u8, u8)>) {
   set_time_limit(2m)

@@ -1,4 +1,5 @@
-import ./pattern { expect_one_club_for_each_throw, lengths, lopsided, passing, shuffled }
+import ./helpers/patterns { at_length, lopsided, passing, shuffled }
+import ./pattern { expect_one_club_for_each_throw, lengths }
 
 fn allowed_lengths(pattern: Pattern) -> List<Length> {
   lengths.filter(length => with_length(pattern, length) is not none)
@@ -9,10 +10,6 @@ test "a length is allowed just when the pattern already repeats in it" {
   expect allowed_lengths(passing(4, each(4, 8, 12))) == [4, 8, 12]
   expect allowed_lengths(passing(3, each(6, 12))) == [6, 12]
   expect allowed_lengths(passing(10, 10)) == [10]
-}
-
-pub fn at_length(pattern: Pattern, length: Length) -> Pattern {
-  with_length(pattern, length) else panic("the length was refused")
 }
 
 // Every pattern repeats in 120 beats. This lists each one's throws, and knows nothing of turns.

@@ -2,17 +2,8 @@ import math { tau }
 import random
 import shading { direction }
 import ./circuits { Circuits }
-import ./pattern { Length, expect_one_club_for_each_throw, lengths, passing, throw_of, turn_at }
-
-// Solo after these swaps, each of which is a hand, its beat from 1, a catcher and a height.
-pub fn solo_after(swaps: [(Hand, Int, Hand, Int)], length: Length) -> Pattern {
-  var pattern = Pattern.cascade(length)
-  for (hand, beat, catcher, beats) in swaps {
-    pattern.swap(throw_of(pattern, hand, beat, catcher, beats))
-  }
-
-  pattern
-}
+import ./helpers/patterns { passing, solo_after, throw_of }
+import ./pattern { Length, expect_one_club_for_each_throw, lengths, turn_at }
 
 pub fn is_in_outer_ring(hand: Int) -> Bool { hand % 110 >= 90 }
 
@@ -88,7 +79,8 @@ fn hands_round(ring: Int) -> List<Hand> {
   })
 }
 
-// The ring's throws as the ticket has them, by counting along it from the juggler at `place`.
+// The throws after the ring has taken the part of the juggler at `place`, found by counting along
+// it.
 fn plainly_spread(pattern: Pattern, hands: [Hand], place: Int) -> List<Throw> {
   var throws = copy pattern.throws
   for beat in 0..pattern.length {

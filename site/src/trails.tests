@@ -2,8 +2,9 @@ import random
 import shading { Camera2d, Vec2, vec2 }
 import ./circuits { Circuits }
 import ./glow { Glow }
+import ./helpers/patterns { passing, shuffled }
 import ./hues { Hues }
-import ./pattern { Hand, Pattern, hand_count, lengths, passing, shuffled }
+import ./pattern { Hand, Pattern, hand_count, lengths }
 import ./picking
 import ./shapes { to_limb }
 
