@@ -1,32 +1,29 @@
 import ./arc { Grip }
 import ./circuits { Circuits }
 import ./figures { Figure }
-import ./pattern { Hand }
-import ./world { solo_at }
-
-fn holding(take world: World, thrower: Turn, catcher: Hand, is_mirrored: Bool = false) -> World {
-  if world.is_mirrored != is_mirrored { world.toggle_mirror() }
-  world.grab(thrower, Grip.of(catcher).center)
-  world
-}
+import ./helpers/worlds { hold, solo_at }
+import ./pattern { hand_of, pair_of }
 
 test "a swap is called a join or a split, and says what becomes of the other club" {
-  var world = holding(World.new(:solo), 210, 213)
+  var world = World.new(:solo)
+  hold(edit world, 210, 213)
   expect of(world)
     == "Join two circuits with a throw of 3 beats. The club that was due here keeps its 3 beats."
 
   _ = world.drop()
   expect of(world) == "A throw of 3 beats, on a circuit of 4 throws and 6 clubs."
-  expect of(holding(world, 210, 212))
+  hold(edit world, 210, 212)
+  expect of(world)
     == "Split this circuit with a throw of 2 beats. The club that was due here goes from 3 beats to 4."
 }
 
 test "a join leaves one circuit fewer, and a split one more" {
   set_time_limit(2m)
-  var figure = World.new(each(Figure.pavilions, :whirlpool))
-  expect figure.set_length(each(2, 4))
-  longest = figure.circuits.loops.max_by(hands => hands.size) else panic("there are no circuits")
-  var world = holding(figure, longest[0], 0)
+  var world = World.new(each(Figure.pavilions, :whirlpool))
+  expect world.set_length(each(2, 4))
+  longest = world.circuits.loops.max_by(hands => hands.size) else panic("there are no circuits")
+  world.choose_pair(pair_of(longest[0]))
+  hold(edit world, hand_of(longest[0]), 0)
   var joins = 0, splits = 0
   for catcher in 0..660 {
     world.drag_to(Grip.of(catcher).center)
@@ -42,27 +39,30 @@ test "a join leaves one circuit fewer, and a split one more" {
 }
 
 test "a refusal says which club is short of time, or that the copies run into each other" {
-  var world = holding(World.new(:solo), 210, 213)
+  var world = World.new(:solo)
+  hold(edit world, 210, 213)
   world.raise(2)
   expect of(world) == "At 7 beats, the other club would have to land before it was thrown."
   world.raise(-4)
   expect of(world) == "This club would have to land before it was thrown."
 
-  world = holding(world, 210, 321, is_mirrored: true)
+  hold(edit world, 210, 321, is_mirrored: true)
   world.raise(-1)
   expect of(world) == "At 1 beat, one of the six throws would have no other club to trade with."
 }
 
 test "a mirrored drag says why it's refused where one sector already has the throw, but higher" {
-  var world = holding(World.new(:solo), 320, 323)
+  var world = World.new(:solo)
+  hold(edit world, 320, 323)
   world.raise(1)
   _ = world.drop()
-  expect of(holding(world, 210, 213, is_mirrored: true))
-    == "At 1 beat, one of the six throws would have no other club to trade with."
+  hold(edit world, 210, 213, is_mirrored: true)
+  expect of(world) == "At 1 beat, one of the six throws would have no other club to trade with."
 }
 
 test "a throw that's raised over its own catcher is refused for the other club, or for itself" {
-  var world = holding(solo_at(6), 210, 211)
+  var world = solo_at(6)
+  hold(edit world, 210, 211)
   world.raise(2)
   expect of(world) == "At 7 beats, the other club would have to land before it was thrown."
   world.raise(1)

@@ -1,19 +1,13 @@
-import shading { Camera2d, rgb, vec2 }
+import shading { rgb }
 import ./arc { Arc }
 import ./helpers/patterns { shuffled }
+import ./helpers/stages { stage_at }
 import ./pattern { beat_of, lengths }
 
 // Each trail's red is its turn's number, so a club's color tells whose throw it's on.
 fn clubs_at(pattern: Pattern, beat: F32) -> List<Club> {
-  camera = Camera2d { top_left: Vec2.zero(), size: vec2(1.0, 1.0) }
   numbered = pattern.throws.map(throw => Trail.of(throw, rgb(F32(throw.thrower), 0.0, 0.0)))
-  all(pattern, numbered, Stage {
-    camera,
-    pixel: 0.02,
-    beat,
-    sky_turn: 0.0,
-    length: F32(pattern.length),
-  })
+  all(pattern, numbered, stage_at(beat, pattern.length))
 }
 
 test "every club that has been thrown is on its arc until it's thrown again" (seed: u32) {

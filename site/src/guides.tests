@@ -1,4 +1,4 @@
-import shading { Camera2d, vec2 }
+import ./helpers/stages { stage_at }
 
 fn paths(throws: [Throw]) -> List<Arc> { throws.map(throw => Arc.of(throw)) }
 
@@ -20,8 +20,7 @@ test "a mirrored drag shows its six throws, and the six that they displace" {
 test "each open hand gets a dot, and one that refuses the throw gets a red ring and no dot" {
   pattern = Pattern.cascade()
   drag = Drag.new(pattern, 210, Grip.of(540).center, false)
-  camera = Camera2d { top_left: Vec2.zero(), size: vec2(1.0, 1.0) }
-  shown = marks(drag, Stage { camera, pixel: 0.02, beat: 0.0, sky_turn: 0.0 })
+  shown = marks(drag, stage_at(0.0))
   expect shown.filter(mark => mark.color == open_color).map(mark => mark.center)
     == drag.open_hands.map(hand => Grip.of(hand).center)
   expect shown.filter(mark => mark.center == Grip.of(540).center).map(mark => mark.color)

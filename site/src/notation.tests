@@ -1,6 +1,6 @@
 import ./arc { Grip }
+import ./helpers/worlds { redirect, solo_at }
 import ./pattern { Hand, juggler_count }
-import ./world { redirect, solo_at }
 
 // The marked throw is in brackets.
 fn written(world: World) -> Text {

@@ -3,6 +3,7 @@ import shading { Camera2d, Vec2, vec2 }
 import ./circuits { Circuits }
 import ./glow { Glow }
 import ./helpers/patterns { passing, shuffled }
+import ./helpers/stages { stage_at }
 import ./hues { Hues }
 import ./pattern { Hand, Pattern, hand_count, lengths }
 import ./picking
@@ -10,8 +11,7 @@ import ./shapes { to_limb }
 
 // How strongly all the ribbons on one of hand 210's trails light a place on it.
 fn light_on(pattern: Pattern, catcher: Int, beat: F32, age: F32) -> F32 {
-  camera = Camera2d { top_left: Vec2.zero(), size: vec2(1.0, 1.0) }
-  stage = Stage { camera, pixel: 0.02, beat, sky_turn: 0.0, length: F32(pattern.length) }
+  stage = stage_at(beat, pattern.length)
   path = Arc.of(Throw { thrower: 210, catcher, beats: 3 })
   Glow.new(pattern, Hues.of(Circuits.of(pattern)))
     .trails()

@@ -1,10 +1,10 @@
-import shading { Camera2d, Rgb, Vec2, vec2 }
-import ./arc { Grip }
+import shading { Rgb }
 import ./clubs { Club }
+import ./helpers/stages { stage_at }
+import ./helpers/worlds { hold, redirect, solo_at }
 import ./palette { gap_between, is_same_ink }
 import ./pattern { Hand, lengths }
 import ./spread { Obstacle, is_in_outer_ring, spread_by_hand }
-import ./stage { Stage }
 
 fn run_for(edit world: World, seconds: Int) {
   for _ in 0..seconds * 4 { world.step(0.25) }
@@ -19,12 +19,6 @@ test "a figure is learned a little at a time" {
 
   run_for(edit world, 8)
   expect world.pattern == World.new(:crown).pattern and world.lesson is none
-}
-
-fn hold(edit world: World, thrower: Hand, catcher: Hand, is_mirrored: Bool = false) {
-  if world.is_mirrored != is_mirrored { world.toggle_mirror() }
-  world.grab(thrower + 660 * world.pair, Grip.of(thrower).center)
-  world.drag_to(Grip.of(catcher).center)
 }
 
 test "a lesson waits while a throw is held, goes on if it's put back, and ends if it's swapped" {
@@ -394,19 +388,6 @@ test "Undo goes back 200 steps" {
   expect world.pattern == Pattern.cascade()
 }
 
-// Drags a hand's throw in the chosen pair of beats, and raises it by some steps.
-pub fn redirect(edit world: World, thrower: Hand, catcher: Hand, steps: Int = 0) {
-  hold(edit world, thrower, catcher, world.is_mirrored)
-  world.raise(steps)
-  expect world.drop() is :allowed(_, _)
-}
-
-pub fn solo_at(length: Length) -> World {
-  var world = World.new(:solo)
-  expect world.set_length(length)
-  world
-}
-
 fn four_count() -> World {
   var world = solo_at(4)
   expect world.figure == :solo and world.circuits.loops.size == 330
@@ -430,10 +411,8 @@ fn is_unchanged(world: World, before: World) -> Bool {
 }
 
 fn drawn_clubs(world: World) -> List<Club> {
-  camera = Camera2d { top_left: Vec2.zero(), size: vec2(1.0, 1.0) }
-  length = F64(world.pattern.length)
-  stage = Stage { camera, pixel: 0.02, beat: F32(world.beat % length), sky_turn: 0.0 }
-  clubs.all(world.pattern, world.glow.trails(), stage)
+  length = world.pattern.length
+  clubs.all(world.pattern, world.glow.trails(), stage_at(F32(world.beat % F64(length)), length))
 }
 
 fn expect_same_clubs(before: World, after: World) {
