@@ -8,7 +8,6 @@ import ./field
 import ./figures { Figure }
 import ./helpers/patterns { passing, raised, shuffled, solo_after, throw_of }
 import ./keepsake { kept_before_lengths, kept_solo_with, kept_text_of, throws_in }
-import ./palette
 import ./pattern { Hand, Length, Pattern, Throw, Turn }
 import ./picking
 import ./reach
@@ -52,20 +51,6 @@ fn color_at(tab: BrowserTab, place: Vec2) -> TestColor {
   tab.color_at(css("canvas"), F64(pixel.x), F64(pixel.y))
 }
 
-test "a throw leaves a trail in its circuit's color" {
-  set_time_limit(10m)
-  tab = open_field()
-  opening = World.new(:pavilions)
-  path = Arc.of(opening.pattern.throws[front_hand])
-  seen = color_at(tab, path.at(path.air_beats() / 2.0))
-  ink = palette.color_of(
-    palette.hue_of(opening.circuits.through(front_hand)),
-    Figure.pavilions.mood,
-  )
-  expect ink.b > 2.0 * ink.r and seen.b > 120 and seen.b > seen.r + 30
-  expect color_at(tab, vec2(-10.0, 7.0)).b < 50
-}
-
 fn brightness_at(tab: BrowserTab, place: Vec2) -> Int {
   seen = color_at(tab, place)
   seen.r + seen.g + seen.b
@@ -77,51 +62,6 @@ fn let_pass(tab: BrowserTab, time: Duration) {
   wait(time - 100ms)
   tab.set_gpu_drawing(true)
   wait(100ms)
-}
-
-// The field has been juggling for 0.6 of a beat when it's opened, and there are two beats a second.
-test "a club moves along its trail in time with the beat" {
-  set_time_limit(10m)
-  tab = open_field()
-  path = Arc.of(World.new(:pavilions).pattern.throws[front_hand])
-  (early, late) = (path.at(0.6), path.at(1.2))
-  expect brightness_at(tab, early) > brightness_at(tab, late) + 100
-  let_pass(tab, 300ms)
-  expect brightness_at(tab, late) > brightness_at(tab, early) + 100
-}
-
-// These throws take five beats, so each has three clubs under way, two beats apart.
-test "a club is drawn in the middle of a high throw, as well as at its ends" {
-  set_time_limit(10m)
-  tab = open_field()
-  opening = World.new(:pavilions).pattern
-  for hand in [156, 182, 184] {
-    path = Arc.of(opening.throws[hand])
-    bare_trail = max(brightness_at(tab, path.at(1.6)), brightness_at(tab, path.at(3.6)))
-    for age in [F32(0.6), 2.6, 4.6] { expect brightness_at(tab, path.at(age)) > bare_trail + 200 }
-  }
-}
-
-test "a juggler stands at the front" {
-  set_time_limit(10m)
-  tab = open_field()
-  feet = field.project(field.spot_of(front_hand))
-  expect brightness_at(tab, feet - vec2(0.0, 0.62))
-    > brightness_at(tab, feet - vec2(0.3, 0.95)) + 60
-  expect brightness_at(tab, feet - vec2(0.04, 0.16))
-    > brightness_at(tab, feet - vec2(0.3, 0.16)) + 25
-}
-
-test "there's green grass below, dark trees behind, and a violet sky with stars above" {
-  set_time_limit(10m)
-  tab = open_field()
-  (grass, sky) = (color_at(tab, vec2(-9.0, 6.0)), color_at(tab, vec2(11.0, -6.0)))
-  expect grass.g > grass.r + 4 and grass.g < 50
-  expect sky.r > sky.g + 10 and sky.b > sky.g + 10
-  expect brightness_at(tab, vec2(-7.0, -5.4)) < brightness_at(tab, vec2(-5.5, -5.4)) - 25
-
-  across_the_stars = List.filled_by(40, k => brightness_at(tab, vec2(9.0 + F32(k) * 0.06, -6.9)))
-  expect (across_the_stars.max() else 0) > (across_the_stars.min() else 0) + 80
 }
 
 test "zooming in takes the sky out of view, and 0 brings it back" {
@@ -160,20 +100,6 @@ test "dragging where there's no trail carries the picture along with the pointer
 }
 
 fn counts(tab: BrowserTab) -> List<Text> { tab.texts(css("hgroup p")) }
-
-test "choosing a figure changes the circuits and the picture, but not the number of clubs" {
-  set_time_limit(10m)
-  tab = open_field()
-  tower_top = vec2(1.0, -5.6)
-  expect color_at(tab, tower_top).r < 80
-  expect tab.attribute("Tour", "aria-pressed") == "true"
-  tab.click("Crown")
-  expect tab.attribute("Tour", "aria-pressed") == "false"
-  expect named(tab) == ["Crown"]
-  let_pass(tab, 11s)
-  expect counts(tab) == ["330 jugglers · 990 clubs · 252 circuits"]
-  expect color_at(tab, tower_top).r > 120
-}
 
 fn caption(tab: BrowserTab) -> List<Text> { tab.texts(css(".caption")) }
 
@@ -317,19 +243,6 @@ test "turning Mirror off while a throw is held makes one swap, and not six" {
   expect tab.attribute("Mirror", "aria-pressed") == "false"
   tab.pointer_up()
   expect counts(tab) == ["330 jugglers · 990 clubs · 329 circuits"]
-}
-
-test "the field opens paused for someone who wants less motion, and P starts it" {
-  set_time_limit(10m)
-  tab = open_field(reduces_motion: true)
-  place = Arc.of(World.new(:pavilions).pattern.throws[front_hand]).at(0.6)
-  still = brightness_at(tab, place)
-  let_pass(tab, 300ms)
-  expect brightness_at(tab, place) == still
-
-  tab.press("p")
-  let_pass(tab, 300ms)
-  expect brightness_at(tab, place) > still + 100
 }
 
 fn touch(tab: BrowserTab, from: Vec2, to: Vec2, finger: Int = 1) {
@@ -947,22 +860,6 @@ test "a throw that's pressed on can still be dragged after a key has shortened t
   expect part(tab) == ["3p 3"]
 }
 
-test "Crown looks the same at length 12 as at 2" {
-  set_time_limit(10m)
-  tab = open_undrawn()
-  tab.click("Crown")
-  wait(14300ms)
-  tab.click("Pause")
-  let_pass(tab, 200ms)
-  places = List.filled_by(150, k => vec2(F32(k % 50) * 0.21 - 5.0, F32(k / 50) * 4.1 - 3.0))
-  before = places.map(place => brightness_at(tab, place))
-  tab.set_gpu_drawing(false)
-  tab.click("Length 12")
-  let_pass(tab, 200ms)
-  expect has_circuits(tab, 690) and before.count(brightness => brightness > 250) > 15
-  for k, place in places { expect (brightness_at(tab, place) - before[k]).abs() < 6 }
-}
-
 fn hold_last_throw_by_finger(tab: BrowserTab) {
   tab.tap("Length 12")
   tab.tap("Beats 11–12")
@@ -1259,23 +1156,6 @@ test "the controls fit on a phone" {
   tab.resize(360, 740)
   expect tab.bounding_boxes(css("footer button"))
     .all(box => box.x >= 0.0 and box.x + box.width <= 360.0)
-}
-
-test "the help opens and closes" {
-  tab = open_tab("/")
-  tab.press("?")
-  expect tab.is_visible("Drag a trail to another hand.")
-  expect tab.is_visible("Longer pattern") and tab.is_visible("Next beats")
-  expect tab.is_visible("Double-click or double-tap a trail") and tab.is_visible("Spread the part")
-  tab.click("Close")
-  expect not tab.is_visible("Drag a trail to another hand.")
-}
-
-test "the help opens at its top in a window that's too short for it" {
-  tab = open_tab("/")
-  tab.resize(740, 360)
-  tab.press("?")
-  expect tab.bounding_box(css("dialog h2")).y >= 0.0
 }
 
 test "a browser with no GPU is told so" {

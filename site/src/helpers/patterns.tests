@@ -4,6 +4,10 @@ import ../pattern { Hand, Length, Pattern, Throw, Turn, hand_count, juggler_coun
 import ../pattern { turn_at, turn_count }
 import ../repeats
 
+// A hand of the juggler who's nearest the viewer, in the middle of the outer ring. That juggler's
+// other hand is 211, and the neighbor to the right has 208 and 209.
+pub const front_hand = 210
+
 // A pattern that's reached by whichever of these swaps are allowed. They're among a few jugglers,
 // so that they run into each other.
 pub fn scrambled(swaps: [(u8, u8, u8)], length: Length = 2) -> Pattern {
