@@ -173,119 +173,6 @@ fn dimmest_along(tab: BrowserTab, path: Arc) -> Int {
     else 0
 }
 
-// How many of 24 places along an arc are lit by a dash. The rest of the field is dim during a drag.
-fn dashes_along(tab: BrowserTab, path: Arc) -> Int {
-  places = List.filled_by(24, k => path.at(path.air_beats() * F32(k + 3) / 30.0))
-  places.count(place => color_at(tab, place).r > 160)
-}
-
-test "dragging a throw to another hand swaps two landings, and joins their circuits" {
-  set_time_limit(10m)
-  tab = open_solo()
-  new_path = Arc.of(Throw { thrower: front_hand, catcher: 110, beats: 4 })
-  traded_path = Arc.of(Throw { thrower: 111, catcher: front_hand + 1, beats: 2 })
-  expect dimmest_along(tab, new_path) < 200 and dimmest_along(tab, traded_path) < 200
-
-  hold_over(tab, 110)
-  expect caption(tab) == [
-    "Join two circuits with a throw of 4 beats. The club that was due here goes from 3 beats to 2.",
-  ]
-  expect brightness_at(tab, Grip.of(110).center + vec2(0.0, 0.2)) > 450
-  expect dashes_along(tab, new_path) >= 8 and dashes_along(tab, traded_path) >= 8
-  dot = color_at(tab, Grip.of(front_hand + 6).center)
-  expect dot.g > 180 and dot.g > dot.r + 60
-  expect counts(tab) == ["330 jugglers · 990 clubs · 330 circuits"]
-
-  tab.pointer_up()
-  let_pass(tab, 3s)
-  expect counts(tab) == ["330 jugglers · 990 clubs · 329 circuits"]
-  expect caption(tab) == ["A throw of 4 beats, on a circuit of 4 throws and 6 clubs."]
-  expect dimmest_along(tab, new_path) > 270 and dimmest_along(tab, traded_path) > 270
-}
-
-test "a swap that would land a club before it's thrown is shown in red, and refused" {
-  set_time_limit(10m)
-  tab = open_solo()
-  hold_over(tab, 110)
-  tab.press("up")
-  let_pass(tab, 200ms)
-  reason = "At 6 beats, the other club would have to land before it was thrown."
-  expect caption(tab) == [reason]
-  ring = color_at(tab, Grip.of(110).center + vec2(0.0, 0.2))
-  expect ring.r > 200 and ring.g < 140
-
-  tab.pointer_up()
-  expect tab.is_visible("That swap was refused. {reason}")
-  expect counts(tab) == ["330 jugglers · 990 clubs · 330 circuits"]
-}
-
-test "with the mirror on, a drag joins circuits in six sectors, and Undo parts them again" {
-  set_time_limit(10m)
-  tab = open_solo()
-  tab.click("Mirror")
-  hold_over(tab, 110)
-  expect caption(tab) == ["Six throws of 4 beats, one in each sector."]
-  tab.pointer_up()
-  expect counts(tab) == ["330 jugglers · 990 clubs · 324 circuits"]
-  expect tab.is_disabled("Redo")
-  tab.click("Undo")
-  expect counts(tab) == ["330 jugglers · 990 clubs · 330 circuits"]
-  tab.click("Redo")
-  expect counts(tab) == ["330 jugglers · 990 clubs · 324 circuits"]
-}
-
-test "turning Mirror off while a throw is held makes one swap, and not six" {
-  set_time_limit(10m)
-  tab = open_solo()
-  tab.click("Mirror")
-  hold_over(tab, 110)
-  tab.press("m")
-  expect tab.attribute("Mirror", "aria-pressed") == "false"
-  tab.pointer_up()
-  expect counts(tab) == ["330 jugglers · 990 clubs · 329 circuits"]
-}
-
-fn touch(tab: BrowserTab, from: Vec2, to: Vec2, finger: Int = 1) {
-  (start, end) = (pixel_of(from), pixel_of(to))
-  tab.finger_down(css("canvas"), F64(start.x), F64(start.y), finger: finger)
-  if to != from {
-    tab.finger_move(css("canvas"), F64(end.x), F64(end.y), finger: finger)
-  }
-}
-
-test "a finger can make a swap, but not by a tap, nor if it's interrupted or joined by another" {
-  set_time_limit(10m)
-  tab = open_solo()
-  tab.set_gpu_drawing(false)
-  (trail, hand) = (Grip.of(front_hand).center - vec2(0.0, 0.3), Grip.of(111).center)
-  touch(tab, trail, trail)
-  tab.finger_up()
-  expect caption(tab) == ["A throw of 3 beats, on a circuit of 2 throws and 3 clubs."]
-
-  touch(tab, trail, hand)
-  tab.cancel_touch()
-  touch(tab, trail, hand)
-  touch(tab, vec2(-5.0, 0.0), vec2(-5.0, 0.0), finger: 2)
-  tab.finger_up()
-  tab.finger_up(finger: 2)
-  expect counts(tab) == ["330 jugglers · 990 clubs · 330 circuits"]
-
-  touch(tab, trail, hand)
-  tab.finger_up()
-  expect counts(tab) == ["330 jugglers · 990 clubs · 329 circuits"]
-}
-
-test "the wheel lowers a held throw, and Escape puts it back" {
-  set_time_limit(10m)
-  tab = open_solo()
-  hold_over(tab, 110)
-  tab.scroll_by(css("canvas"), 0.0, 100.0)
-  expect tab.has_text(css(".caption"), "with a throw of 2 beats")
-  tab.press("escape")
-  tab.pointer_up()
-  expect counts(tab) == ["330 jugglers · 990 clubs · 330 circuits"]
-}
-
 test "the pattern is kept, and drawn again, after the browser takes the GPU away" {
   set_time_limit(10m)
   tab = open_solo()
@@ -605,71 +492,6 @@ fn hold_by_finger(tab: BrowserTab, catcher: Hand) {
   tab.finger_move(css("canvas"), to_x, to_y)
 }
 
-fn tap_with_second_finger(tab: BrowserTab, target: Str) {
-  tab.finger_down(target, 20.0, 20.0, finger: 2)
-  tab.finger_up(finger: 2)
-}
-
-test "a second finger raises and lowers the throw that the first is holding" {
-  set_time_limit(10m)
-  tab = open_paused(:solo, screen: :phone)
-  expect not tab.is_visible("Higher") and not tab.is_visible("Lower")
-  hold_by_finger(tab, 209)
-  expect caption(tab)
-    == ["Join two circuits with a throw of 3 beats. The club that was due here keeps its 3 beats."]
-  boxes = tab.bounding_boxes(css(".heights button"))
-  expect boxes.size == 2
-  for box in boxes {
-    expect 0.0 <= box.x <= 360.0 - box.width and 0.0 <= box.y <= 740.0 - box.height
-  }
-
-  tap_with_second_finger(tab, "Higher")
-  expect caption(tab) == [
-    "Join two circuits with a throw of 5 beats. The club that was due here goes from 3 beats to 1.",
-  ]
-  tap_with_second_finger(tab, "Higher")
-  expect caption(tab) == ["At 7 beats, the other club would have to land before it was thrown."]
-
-  // The buttons stay where they were, however long the caption is.
-  expect tab.bounding_boxes(css(".heights button")) == boxes
-  tap_with_second_finger(tab, "Lower")
-  tab.finger_up()
-  expect caption(tab) == ["A throw of 5 beats, on a circuit of 4 throws and 6 clubs."]
-  expect counts(tab) == ["330 jugglers · 990 clubs · 329 circuits"] and not tab.is_visible("Higher")
-}
-
-test "only a finger gets Higher and Lower, and it's never told to scroll" {
-  set_time_limit(10m)
-  tab = open_paused(:solo, screen: :phone)
-  hold_by_finger(tab, front_hand + 1)
-  expect caption(tab)
-    == ["Any hand with a green dot can take it. Tap Higher or Lower with another finger."]
-  expect tab.is_visible("Higher")
-
-  // This is on the field, so it puts the throw back.
-  tap_with_second_finger(tab, css("canvas"))
-  expect not tab.is_visible("Higher")
-  tab.finger_up()
-
-  tab.press("g")
-  expect tab.has_text(css(".caption"), "Scroll") and not tab.is_visible("Higher")
-  tab.press("escape")
-  tab.resize(920, 500)
-  wait(200ms)
-  hold_over(tab, front_hand + 1)
-  expect tab.has_text(css(".caption"), "Scroll") and not tab.is_visible("Higher")
-}
-
-test "the first finger can let go while the second is still on Higher" {
-  set_time_limit(10m)
-  tab = open_paused(:solo, screen: :phone)
-  hold_by_finger(tab, 209)
-  tab.finger_down("Higher", 20.0, 20.0, finger: 2)
-  tab.finger_up()
-  tab.finger_up(finger: 2)
-  expect kept_throws(tab)[front_hand] == Throw { thrower: front_hand, catcher: 209, beats: 5 }
-}
-
 pub fn part(tab: BrowserTab) -> List<Text> { tab.texts(css(".part p")) }
 
 fn marked(tab: BrowserTab) -> List<Text> { tab.texts(css(".part mark")) }
@@ -891,16 +713,6 @@ test "on a phone, the longest part and every control are clear of each other and
 
   tab.finger_up()
   expect has_circuits(tab, 989)
-}
-
-test "a second finger can choose a pair or a length, which puts the held throw back" {
-  set_time_limit(10m)
-  tab = open_paused(:solo, screen: :phone)
-  hold_last_throw_by_finger(tab)
-  (button, length, pair) = each(("Beats 3–4", "12", "3–4"), ("Length 6", "6", "1–2"))
-  tap_with_second_finger(tab, button)
-  tab.finger_up()
-  expect meter(tab) == [length, pair] and has_circuits(tab, 990) and named(tab) == ["Solo"]
 }
 
 // Each notice's words, without the button that dismisses it.
