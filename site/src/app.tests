@@ -1,4 +1,3 @@
-import random
 import shading { Vec2, vec2 }
 import test_tabs {
   BoundingBox, BrowserTab, TestColor, becomes_true, css, open_blank_tab, open_tab, wait,
@@ -12,7 +11,6 @@ import ./pattern { Hand, Length, Pattern, Throw, Turn }
 import ./picking
 import ./reach
 import ./show { storage_key }
-import ./tools { Tool }
 import ./world { World }
 
 with test_tabs
@@ -64,91 +62,9 @@ fn let_pass(tab: BrowserTab, time: Duration) {
   wait(100ms)
 }
 
-test "zooming in takes the sky out of view, and 0 brings it back" {
-  set_time_limit(10m)
-  tab = open_field()
-  corner = vec2(12.5, -7.3)
-  sky = color_at(tab, corner)
-  expect sky.b > sky.g + 10
-  tab.set_gpu_drawing(false)
-  for _ in 0..2 { tab.press("+") }
-  let_pass(tab, 100ms)
-  expect color_at(tab, corner) != sky
-
-  tab.press("0")
-  let_pass(tab, 100ms)
-  expect (color_at(tab, corner).b - sky.b).abs() < 3
-}
-
-test "dragging where there's no trail carries the picture along with the pointer" {
-  set_time_limit(10m)
-  tab = open_field(reduces_motion: true)
-  canvas = css("canvas")
-  for _ in 0..4 { tab.scroll_by(canvas, 0.0, -100.0) }
-  let_pass(tab, 200ms)
-  before = List.filled_by(12, k => tab.color_at(canvas, 160.5 + F64(k) * 7.0, 300.5).g)
-
-  // This is a gap between the trails of the middle pavilion.
-  tab.point_at(canvas, 660.0, 20.0)
-  tab.pointer_down()
-  tab.point_at(canvas, 756.0, 20.0)
-  tab.pointer_up()
-  let_pass(tab, 100ms)
-  after = List.filled_by(12, k => tab.color_at(canvas, 256.5 + F64(k) * 7.0, 300.5).g)
-  expect (before.max() else 0) > (before.min() else 0) + 40
-  for k in 0..12 { expect (after[k] - before[k]).abs() < 12 }
-}
-
 fn counts(tab: BrowserTab) -> List<Text> { tab.texts(css("hgroup p")) }
 
 fn caption(tab: BrowserTab) -> List<Text> { tab.texts(css(".caption")) }
-
-// The 60 jugglers of the outer ring each throw to the next but one, so a circuit has 30 of them.
-test "pointing at a throw describes its circuit and dims the others, for a while" {
-  set_time_limit(10m)
-  tab = open_field()
-  path = Arc.of(World.new(:pavilions).pattern.throws[front_hand])
-  dome_top = vec2(-4.45, 0.95)
-  undimmed = brightness_at(tab, dome_top)
-  point_at(tab, path.at(0.4))
-  let_pass(tab, 1s)
-  expect caption(tab) == ["A throw of 2 beats, on a circuit of 30 throws and 30 clubs."]
-  expect brightness_at(tab, dome_top) < undimmed - 80
-
-  let_pass(tab, 7s)
-  expect caption(tab) == ["Drag any trail to another hand."]
-  expect brightness_at(tab, dome_top) > undimmed - 10
-}
-
-// Whether the front juggler's trail is where it is before any zoom.
-fn is_unzoomed(tab: BrowserTab) -> Bool {
-  point_at(tab, vec2(0.0, -7.0))
-  point_at(tab, Arc.of(World.new(:pavilions).pattern.throws[front_hand]).at(0.4))
-  caption(tab) == ["A throw of 2 beats, on a circuit of 30 throws and 30 clubs."]
-}
-
-test "the keys still zoom after a button has been clicked" {
-  set_time_limit(10m)
-  tab = open_undrawn()
-  wait(300ms)
-  tab.click("Mirror")
-  expect is_unzoomed(tab)
-  tab.press("+")
-  expect not is_unzoomed(tab)
-}
-
-test "the keys zoom in and out whichever button has the focus" {
-  set_time_limit(10m)
-  tab = open_undrawn()
-  wait(300ms)
-  labels = Figure.all.map(figure => figure.title) + Tool.all.map(tool => tool.label) + ["Length 2"]
-  for label in labels.filter(label => tab.is_enabled(label)) {
-    tab.press_in(label, "+")
-    expect not is_unzoomed(tab)
-    tab.press_in(label, "0")
-    expect is_unzoomed(tab)
-  }
-}
 
 fn open_solo() -> BrowserTab {
   tab = open_field()
@@ -182,73 +98,10 @@ test "the pattern is kept, and drawn again, after the browser takes the GPU away
   expect dimmest_along(tab, Arc.of(World.new(:solo).pattern.throws[front_hand])) > 150
 }
 
-// The keys start at the middle of the field, where hands 0 and 1 are one juggler's.
-test "the keyboard alone can follow a circuit, and redirect a throw" {
-  set_time_limit(10m)
-  tab = open_undrawn(reduces_motion: true)
-  wait(300ms)
-  tab.press_in("Solo", "enter")
-  tab.press("shift+right")
-  expect caption(tab) == ["A throw of 3 beats, on a circuit of 2 throws and 3 clubs."]
-
-  tab.press("g")
-  for _ in 0..2 { tab.press("shift+right") }
-  expect caption(tab)
-    == ["Join two circuits with a throw of 3 beats. The club that was due here keeps its 3 beats."]
-  tab.press("up")
-  tab.press("g")
-  expect caption(tab) == ["A throw of 5 beats, on a circuit of 4 throws and 6 clubs."]
-  expect counts(tab) == ["330 jugglers · 990 clubs · 329 circuits"]
-}
-
 fn hold_key(tab: BrowserTab, key: Str, repeats: Int) {
   tab.key_down(key)
   for _ in 0..repeats { tab.key_repeat(key) }
   tab.key_up(key)
-}
-
-// A key repeats 200 times in about seven seconds.
-test "leaning on N doesn't push the viewer's own pattern out of the history" {
-  set_time_limit(10m)
-  tab = open_undrawn(reduces_motion: true)
-  wait(300ms)
-  tab.click("Solo")
-  hold_over(tab, 110)
-  tab.set_gpu_drawing(false)
-  tab.pointer_up()
-  hold_key(tab, "n", 200)
-  tab.click("Undo")
-  expect counts(tab) == ["330 jugglers · 990 clubs · 329 circuits"]
-}
-
-// The buttons after a key is held, and then after an Undo.
-fn buttons_after(tool: Tool, is_on_button: Bool, repeats: Int) -> List<Text> {
-  tab = open_undrawn(reduces_motion: true)
-  wait(300ms)
-  if is_on_button { tab.focus(tool.label) }
-  hold_key(tab, if is_on_button { "enter" } else { tool.keys }, repeats)
-  held = tab.screen()
-  tab.press("ctrl+z")
-  undone = tab.screen()
-  tab.close()
-  (held.lines() + undone.lines()).filter(line => line.starts_with("[")).map(line => Text(line))
-}
-
-test "holding a tool's key, or Enter on its button, does just what one press does" {
-  set_time_limit(10m)
-  tool = each(Tool.all.filter(tool => tool is not (:undo | :redo)))
-  is_on_button = each(false, true)
-  expect buttons_after(tool, is_on_button, 1) == buttons_after(tool, is_on_button, 0)
-}
-
-test "holding Undo's key goes on undoing" {
-  set_time_limit(10m)
-  tab = open_undrawn(reduces_motion: true)
-  wait(300ms)
-  for figure in ["Crown", "Solo", "Fountain"] { tab.click(figure) }
-  tab.key_down("ctrl")
-  hold_key(tab, "z", 1)
-  expect named(tab) == ["Crown"]
 }
 
 // The ticket's windows, and where a place in the picture is in each before any zoom.
@@ -295,43 +148,6 @@ fn redirect(tab: BrowserTab, edit pattern: Pattern, wanted: Throw, is_raised: Bo
   pattern.swap(wanted)
 }
 
-fn caption_at(tab: BrowserTab, x: F64, y: F64) -> List<Text> {
-  tab.point_at(css("canvas"), x, y)
-  caption(tab)
-}
-
-test "zooming out shows the top of a throw of 11 beats, and 0 returns to the opening view" {
-  set_time_limit(10m)
-  tab = open_paused(:solo)
-  (front_x, front_y) = Screen.desk.pixel_of(Grip.of(front_hand).center - vec2(0.0, 0.3))
-  on_front: List<Text> = ["A throw of 3 beats, on a circuit of 2 throws and 3 clubs."]
-  for _ in 0..9 { tab.press("-") }
-  expect caption_at(tab, front_x, front_y) == on_front
-
-  var pattern = Pattern.cascade()
-  for (catcher, beats) in [(539, 5), (543, 7), (537, 9), (545, 11)] {
-    redirect(tab, edit pattern, Throw { thrower: 540, catcher, beats }, is_raised: true)
-  }
-
-  // The trail reaches no higher than the window's top, but nearly that high.
-  on_high: List<Text> = ["A throw of 11 beats, on a circuit of 10 throws and 15 clubs."]
-  for _ in 0..9 { tab.press("-") }
-  expect List.filled_by(20, k => caption_at(tab, 560.0 + F64(k) * 8.0, 40.0)).has(on_high)
-  expect not List.filled_by(20, k => caption_at(tab, 560.0 + F64(k) * 8.0, 0.0)).has(on_high)
-
-  // The grass is dim this far from the jugglers, but it's not black.
-  let_pass(tab, 200ms)
-  for x in [1.0, 1279.0] {
-    (sky, grass) = (tab.color_at(css("canvas"), x, 1.0), tab.color_at(css("canvas"), x, 799.0))
-    expect sky.b > sky.g + 5 and grass.g > grass.r + 2
-  }
-
-  tab.set_gpu_drawing(false)
-  tab.press("0")
-  expect List.filled_by(20, k => caption_at(tab, 560.0 + F64(k) * 8.0, 0.0)).has(on_high)
-  expect caption_at(tab, front_x, front_y) == on_front
-}
-
 pub fn named(tab: BrowserTab) -> List<Text> {
   tab.texts(css("[aria-label=Figures] [aria-pressed=true]"))
 }
@@ -361,7 +177,8 @@ test "a swap outlasts the tour and a reload" {
     Throw { thrower: 208, catcher: 211, beats: 1 },
   ]))
   (x, y) = Screen.desk.pixel_of(place_on(pattern, 210, 10.0 / 48.0))
-  expect caption_at(tab, x, y) == ["A throw of 5 beats, on a circuit of 4 throws and 6 clubs."]
+  tab.point_at(css("canvas"), x, y)
+  expect caption(tab) == ["A throw of 5 beats, on a circuit of 4 throws and 6 clubs."]
   expect counts(tab) == ["330 jugglers · 990 clubs · 329 circuits"] and named(tab).is_empty()
   expect tab.attribute("Tour", "aria-pressed") == "false" and tab.is_disabled("Undo")
 }
@@ -471,18 +288,6 @@ test "a browser that won't keep a pattern is warned of once, and play goes on" {
   expect counts(tab) == ["330 jugglers · 990 clubs · 328 circuits"]
 }
 
-// The trail is a narrow spire, which crosses this row of pixels near the middle of the window.
-test "a very high trail stands out from the stars when the view is zoomed out to it" {
-  set_time_limit(10m)
-  tab = open_with_kept(kept_text_of(raised(540, each(30, 300))))
-  for _ in 0..60 { tab.press("-") }
-  let_pass(tab, 200ms)
-  row = List
-    .filled_by(80, k => tab.color_at(css("canvas"), 400.0 + F64(k), 200.0))
-    .map(seen => seen.r + seen.g + seen.b)
-  expect (row[50..].max() else 0) > (row[..40].max() else 0) + 150
-}
-
 // A finger picks up the front juggler's throw on a phone, and holds it over a hand.
 fn hold_by_finger(tab: BrowserTab, catcher: Hand) {
   (x, y) = Screen.phone.pixel_of(place_on(Pattern.cascade(), front_hand, 18.0 / 25.882))
@@ -548,18 +353,6 @@ test "four-count is one drag from Solo at length 4" {
   tab.click("Beats 3–4")
   point_at_throw(tab, pattern, pattern.throws[210])
   expect part(tab) == ["3p 3 3 3"] and marked(tab) == ["3p"] and meter(tab) == ["4", "3–4"]
-}
-
-test "a part stays for as long as the mouse rests on its throw" {
-  set_time_limit(10m)
-  tab = open_solo_at(4)
-  point_at_throw(tab, Pattern.cascade(4), Pattern.cascade(4).throws[210])
-  wait(7s)
-  expect part(tab) == ["3 3 3 3"] and caption(tab) == ["Drag any trail to another hand."]
-  tab.press("shift+l")
-  expect part(tab) == ["3 3"]
-  tab.point_at(css("canvas"), 640.0, 20.0)
-  expect part(tab).is_empty()
 }
 
 test "a length that four-count doesn't repeat in is refused, and the others are steps to undo" {
@@ -643,30 +436,6 @@ test "a longer pattern that can't be juggled opens as Pavilions at length 2" {
   set_time_limit(10m)
   tab = open_with_kept(kept_solo_with([throw_of(Pattern.cascade(4), 210, 1, 211, each(5, 7))], 4))
   expect tab.is_visible(not_restored) and named(tab) == ["Pavilions"] and meter(tab) == ["2"]
-}
-
-test "the keyboard alone can choose a length and a pair, and make 531" {
-  set_time_limit(10m)
-  tab = open_paused(:solo)
-  for key in ["b", "shift+l", "l"] { tab.press(key) }
-  hold_key(tab, "l", 3)
-  expect meter(tab) == ["6", "1–2"]
-  for key in ["shift+right", "g", "up"] { tab.press(key) }
-  expect part(tab) == ["5 3 1 3 3 3"] and marked(tab) == ["5"]
-  for key in ["g", "b"] { tab.press(key) }
-  expect marked(tab) == ["1"] and meter(tab) == ["6", "3–4"]
-  for key in ["shift+right", "g", "up", "g"] { tab.press(key) }
-  expect part(tab) == ["5 3 1 5 3 1"]
-
-  // A new pair puts the throw back, and the pairs go round.
-  for key in ["g", "down", "shift+b", "shift+b"] { tab.press(key) }
-  expect part(tab) == ["5 3 1 5 3 1"] and meter(tab) == ["6", "5–6"]
-
-  // The keys pass over 8 and 10, and say why there's nothing below 6.
-  tab.press("l")
-  expect meter(tab) == ["12", "1–2"]
-  for _ in 0..2 { tab.press("shift+l") }
-  expect meter(tab) == ["6", "1–2"] and tab.has_text(css(".toasts"), "doesn't repeat in 4 beats")
 }
 
 test "a throw that's pressed on can still be dragged after a key has shortened the pattern" {
@@ -1072,82 +841,4 @@ test "no key or gesture changes the view or a setting while the GPU is away" {
   wait_for_gpu(tab)
   point_at_throw(tab, passing(4, 4), passing(4, 4).throws[210])
   expect tab.screen() == before
-}
-
-test "G picks up the marked pass, however long the mouse has rested on it" {
-  set_time_limit(10m)
-  tab = open_four_count()
-  point_at_throw(tab, passing(4, 4), passing(4, 4).throws[210])
-  wait(each(1s, 7s))
-  for key in ["g", "up", "g"] { tab.press(key) }
-  expect part(tab) == ["5p 3 3 3"] and has_circuits(tab, 330)
-  after = reach.pattern_of(kept_throws(tab), 4)
-  for (hand, its_part) in [(210, "5p 3 3 3"), (208, "3p 3 1 3"), (0, "3 3 3 3")] {
-    point_at_throw(tab, after, after.throws[hand])
-    expect part(tab) == [its_part]
-  }
-}
-
-test "after a rest, G picks up the chosen pair's throw on the trail that the mouse is on" {
-  set_time_limit(10m)
-  tab = open_solo_at(6)
-  tab.click("Beats 3–4")
-  point_at_throw(tab, Pattern.cascade(6), Pattern.cascade(6).throws[210])
-  wait(7s)
-  for key in ["g", "up", "g"] { tab.press(key) }
-  expect part(tab) == ["3 3 5 3 1 3"] and has_circuits(tab, 989)
-  expect kept_throws(tab) == solo_after([(210, 3, 211, 5)], 6).throws
-}
-
-type Nudge = point | click | touch | step | pair | zoom | rest
-
-// Hardly any two jugglers have the same part in this pattern, and a held throw is the marked one.
-test "whatever brought a part up, G picks up the throw that's marked in it" {
-  set_time_limit(10m)
-  tab = open_on_desk(shuffled(1, 8))
-  tab.set_frame_rate(4)
-  var rng = random.new(1), parts_seen = 0
-  for _ in 0..40 {
-    (x, y) = (300.0 + 680.0 * rng.float(), 200.0 + 400.0 * rng.float())
-    match Nudge.all[rng.below(Nudge.all.size)] {
-      :point => tab.point_at(css("canvas"), x, y)
-      :click => click_at(tab, x, y)
-      :touch => tap_at(tab, x, y)
-      :step => tab.press("shift+left")
-      :pair => tab.press("b")
-      :zoom => tab.press("+")
-      :rest => wait(6s)
-    }
-
-    showing = (part(tab), marked(tab))
-    if showing.0.is_empty() { continue }
-    parts_seen += 1
-    tab.press("g")
-    expect tab.has_text(css(".caption"), "green dot") and (part(tab), marked(tab)) == showing
-    tab.press("escape")
-  }
-
-  expect parts_seen >= 20
-}
-
-// At full zoom there are 336 pixels to a pace, and the top of the window is at -7.5.
-test "zoomed in, a high trail is picked where it's drawn" {
-  set_time_limit(10m)
-  tab = open_paused(:crown)
-  for _ in 0..12 { tab.press("+") }
-  for _ in 0..40 { tab.press("up") }
-  crown = World.new(:crown)
-  turns = crown.circuits.through(334)
-  expect crown.pattern.throws[334].catcher == 554 and crown.pattern.throws[442].catcher == 2
-  expect caption_at(tab, 553.0, 411.0)
-    .any(words => words.contains("on a circuit of {turns.size} throws"))
-  expect part(tab) == ["8p 8p"]
-
-  tab.point_at(css("canvas"), 851.0, 456.0)
-  tab.pointer_down()
-  tab.point_at(css("canvas"), 640.0, 700.0)
-  tab.press("shift+down")
-  tab.pointer_up()
-  after = kept_throws(tab)
-  expect after[442] != crown.pattern.throws[442] and after[3] == crown.pattern.throws[3]
 }

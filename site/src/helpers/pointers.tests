@@ -6,7 +6,7 @@ import ../arc { Arc, Grip }
 import ../pattern { Hand, Pattern, Throw, Turn }
 import ../picking
 import ./screens { Pixel, canvas, opening_view }
-import ./tabs { has_circuits, marked, meter, named, open_figure, part }
+import ./tabs { caption, has_circuits, marked, meter, named, open_figure, part }
 
 // `reach` is how many pixels away each picks up a trail.
 pub table Pointer | reach: F32 {
@@ -29,6 +29,11 @@ pub fn press_at(tab: BrowserTab, pixel: Pixel, by: Pointer = :mouse) {
     }
     :finger => tab.finger_down(canvas, pixel.x, pixel.y)
   }
+}
+
+pub fn caption_at(tab: BrowserTab, pixel: Pixel) -> List<Text> {
+  move_to(tab, pixel)
+  caption(tab)
 }
 
 pub fn click_at(tab: BrowserTab, pixel: Pixel) {
