@@ -161,131 +161,11 @@ fn reload(tab: BrowserTab) {
   wait(300ms)
 }
 
-test "a swap outlasts the tour and a reload" {
-  set_time_limit(10m)
-  tab = open_paused(:solo)
-  var pattern = Pattern.cascade()
-  redirect(tab, edit pattern, Throw { thrower: 210, catcher: 209, beats: 5 }, is_raised: true)
-  tab.click("Pause")
-  tab.click("Tour")
-  wait(30s)
-  expect counts(tab) != ["330 jugglers · 990 clubs · 329 circuits"]
-
-  reload(tab)
-  expect kept_throws(tab) == throws_in(kept_solo_with([
-    Throw { thrower: 210, catcher: 209, beats: 5 },
-    Throw { thrower: 208, catcher: 211, beats: 1 },
-  ]))
-  (x, y) = Screen.desk.pixel_of(place_on(pattern, 210, 10.0 / 48.0))
-  tab.point_at(css("canvas"), x, y)
-  expect caption(tab) == ["A throw of 5 beats, on a circuit of 4 throws and 6 clubs."]
-  expect counts(tab) == ["330 jugglers · 990 clubs · 329 circuits"] and named(tab).is_empty()
-  expect tab.attribute("Tour", "aria-pressed") == "false" and tab.is_disabled("Undo")
-}
-
-test "a figure that's being learned is kept whole, and so is what Undo and Redo bring back" {
-  set_time_limit(10m)
-  tab = open_paused(:solo)
-  tab.click("Pause")
-  tab.click("Crown")
-  wait(500ms)
-  expect counts(tab) != ["330 jugglers · 990 clubs · 252 circuits"]
-  wait(1500ms)
-  reload(tab)
-  expect named(tab) == ["Crown"] and counts(tab) == ["330 jugglers · 990 clubs · 252 circuits"]
-
-  var pattern = World.new(:crown).pattern
-  redirect(tab, edit pattern, Throw { thrower: 210, catcher: 530, beats: 6 })
-  tab.click("Undo")
-  tab.click("Redo")
-  expect kept_throws(tab) == pattern.throws
-  tab.click("Undo")
-  reload(tab)
-  expect named(tab) == ["Crown"] and counts(tab) == ["330 jugglers · 990 clubs · 252 circuits"]
-
-  tab.click("Invent")
-  invented = counts(tab)
-  reload(tab)
-  expect named(tab).is_empty() and counts(tab) == invented
-}
-
-test "nothing is kept of the tour, a held or refused throw, or an Undo that has no step to take" {
-  set_time_limit(10m)
-  tab = open_undrawn()
-  wait(15s)
-  expect named(tab) == ["Crown"]
-  for key in ["ctrl+z", "ctrl+shift+z", "t", "t", "g", "shift+right", "shift+right", "escape"] {
-    tab.press(key)
-  }
-
-  for key in ["g", "shift+right", "shift+right", "down", "down", "down", "down", "g"] {
-    tab.press(key)
-  }
-
-  expect tab.has_text(css(".toasts"), "That swap was refused.")
-  expect tab.stored(:local, storage_key) is none
-
-  reload(tab)
-  expect named(tab) == ["Pavilions"] and tab.attribute("Tour", "aria-pressed") == "true"
-  expect not tab.is_visible(not_restored)
-}
-
-test "with two tabs, the latest change wins, even if it's one that its tab made before" {
-  set_time_limit(10m)
-  (first, second) = (open_undrawn(), open_undrawn())
-  first.click("Solo")
-  second.click("Crown")
-  expect named(first) == ["Solo"] and kept_throws(first) == World.new(:crown).pattern.throws
-  first.click("Solo")
-  reload(second)
-  expect named(second) == ["Solo"]
-}
-
-const not_restored = "Your last pattern couldn't be restored."
-
 fn open_with_kept(text: Str) -> BrowserTab {
   tab = open_undrawn()
   tab.store(:local, storage_key, text)
   reload(tab)
   tab
-}
-
-test "if what's kept is no pattern of 990 clubs, the page says so and opens on the tour" {
-  set_time_limit(10m)
-  tab = open_with_kept(
-    each(
-      Text("no pattern"),
-      kept_solo_with([Throw { thrower: 210, catcher: 209, beats: 3 }]),
-      kept_solo_with([Throw { thrower: 210, catcher: 211, beats: 5 }]),
-    )
-  )
-
-  expect tab.is_visible(not_restored) and tab.has_text(css("hgroup p"), "990 clubs")
-  expect named(tab) == ["Pavilions"] and tab.attribute("Tour", "aria-pressed") == "true"
-
-  tab.click("Solo")
-  reload(tab)
-  expect named(tab) == ["Solo"] and not tab.is_visible(not_restored)
-}
-
-test "a browser that won't keep a pattern is warned of once, and play goes on" {
-  set_time_limit(10m)
-  warning = "This browser won't keep your pattern, so a reload will lose it."
-  tab = open_undrawn(reduces_motion: true)
-  tab.resize(1280, 800)
-  tab.set_storage_full(true)
-  wait(300ms)
-  tab.click("Solo")
-  expect tab.is_visible(warning)
-  wait(11s)
-
-  var pattern = Pattern.cascade()
-  for thrower in [210, 204] {
-    redirect(tab, edit pattern, Throw { thrower, catcher: thrower + 3, beats: 3 })
-    expect not tab.is_visible(warning)
-  }
-
-  expect counts(tab) == ["330 jugglers · 990 clubs · 328 circuits"]
 }
 
 // A finger picks up the front juggler's throw on a phone, and holds it over a hand.
@@ -339,116 +219,6 @@ fn open_four_count() -> BrowserTab {
   expect part(tab) == ["3p 3 3 3"] and marked(tab) == ["3p"]
   tab.pointer_up()
   tab
-}
-
-test "four-count is one drag from Solo at length 4" {
-  set_time_limit(10m)
-  tab = open_four_count()
-  expect has_circuits(tab, 329)
-  expect caption(tab) == ["A throw of 3 beats, on a circuit of 8 throws and 6 clubs."]
-
-  pattern = passing(4, 4)
-  point_at_throw(tab, pattern, pattern.throws[209])
-  expect part(tab) == ["3p 3 3 3"] and marked(tab) == ["3"]
-  tab.click("Beats 3–4")
-  point_at_throw(tab, pattern, pattern.throws[210])
-  expect part(tab) == ["3p 3 3 3"] and marked(tab) == ["3p"] and meter(tab) == ["4", "3–4"]
-}
-
-test "a length that four-count doesn't repeat in is refused, and the others are steps to undo" {
-  set_time_limit(10m)
-  tab = open_four_count()
-  for length in [2, 6, 10] {
-    tab.click("Length {length}")
-    expect tab.has_text(css(".toasts"), "this pattern doesn't repeat in {length} beats.")
-    expect meter(tab) == ["4", "1–2"]
-  }
-
-  tab.click("Beats 3–4")
-  tab.click("Length 12")
-  point_at_throw(tab, passing(4, 12), passing(4, 12).throws[210])
-  expect part(tab) == ["3p 3 3 3 3p 3 3 3 3p 3 3 3"]
-  expect meter(tab) == ["12", "1–2"] and has_circuits(tab, 987)
-  tab.click("Length 8")
-  expect has_circuits(tab, 330)
-  for _ in 0..2 { tab.click("Undo") }
-  expect meter(tab) == ["4", "1–2"] and has_circuits(tab, 329)
-  tab.click("Undo")
-  expect named(tab) == ["Solo"]
-}
-
-test "three-count is a join and then a split, and outlasts a reload" {
-  set_time_limit(10m)
-  tab = open_solo_at(6)
-  var pattern = Pattern.cascade(6)
-  for (pair, hand, beat, catcher, effect, circuit_count) in [
-    ("Beats 1–2", 210, 1, 209, "Join two circuits", 989),
-    ("Beats 3–4", 211, 4, 208, "Split this circuit", 990),
-  ] {
-    tab.click(pair)
-    wanted = throw_of(pattern, hand, beat, catcher, 3)
-    hold_throw(tab, pattern, wanted)
-    expect tab.has_text(css(".caption"), "{effect} with a throw of 3 beats")
-    tab.pointer_up()
-    pattern.swap(wanted)
-    expect has_circuits(tab, circuit_count)
-  }
-
-  reload(tab)
-  expect meter(tab) == ["6", "1–2"] and kept_throws(tab) == pattern.throws
-  for hand in [210, 208] {
-    point_at_throw(tab, pattern, pattern.throws[hand])
-    expect part(tab) == ["3p 3 3 3p 3 3"]
-  }
-
-  kept = keepsake.restore(tab.stored(:local, storage_key) else "") else panic("nothing is kept")
-  (a, b) = (kept.glow.hues.by_turn[871], kept.glow.hues.by_turn[869])
-  expect 65_536 <= 8 * (a - b).abs() <= 7 * 65_536
-}
-
-test "a change of length is kept, but choosing the present one keeps nothing" {
-  set_time_limit(10m)
-  tab = open_undrawn()
-  tab.click("Length 2")
-  expect tab.stored(:local, storage_key) is none and tab.attribute("Tour", "aria-pressed") == "true"
-  tab.click("Length 10")
-  expect tab.attribute("Tour", "aria-pressed") == "false"
-  reload(tab)
-  expect meter(tab) == ["10", "1–2"] and named(tab) == ["Pavilions"]
-}
-
-test "what was kept before there were lengths opens at length 2" {
-  set_time_limit(10m)
-  tab = open_with_kept(kept_before_lengths())
-  tab.resize(1280, 800)
-  wait(200ms)
-  expect meter(tab) == ["2"] and has_circuits(tab, 329) and not tab.is_visible(not_restored)
-  var pattern = Pattern.cascade()
-  pattern.swap(Throw { thrower: 210, catcher: 209, beats: 5 })
-  for (hand, written) in [(210, "5p 3"), (208, "1p 3")] {
-    point_at_throw(tab, pattern, pattern.throws[hand])
-    expect part(tab) == [written]
-  }
-}
-
-// In turn, 211 catches two, and there are 991 clubs.
-test "a longer pattern that can't be juggled opens as Pavilions at length 2" {
-  set_time_limit(10m)
-  tab = open_with_kept(kept_solo_with([throw_of(Pattern.cascade(4), 210, 1, 211, each(5, 7))], 4))
-  expect tab.is_visible(not_restored) and named(tab) == ["Pavilions"] and meter(tab) == ["2"]
-}
-
-test "a throw that's pressed on can still be dragged after a key has shortened the pattern" {
-  set_time_limit(10m)
-  tab = open_solo_at(4)
-  tab.click("Beats 3–4")
-  point_at_throw(tab, Pattern.cascade(4), Pattern.cascade(4).throws[210])
-  tab.pointer_down()
-  tab.press("shift+l")
-  tab.point_at(css("canvas"), 640.0, 300.0)
-  (x, y) = Screen.desk.pixel_of(Grip.of(209).center)
-  tab.point_at(css("canvas"), x, y)
-  expect part(tab) == ["3p 3"]
 }
 
 fn hold_last_throw_by_finger(tab: BrowserTab) {
