@@ -5,13 +5,18 @@ import test_tabs { BrowserTab, css }
 import ../arc { Arc, Grip }
 import ../pattern { Hand, Pattern, Throw, Turn }
 import ../picking
-import ./screens { Pixel, canvas, opening_view }
+import ./screens { Pixel, View, canvas, opening_view }
 import ./tabs { caption, has_circuits, marked, meter, named, open_figure, part }
 
 // `reach` is how many pixels away each picks up a trail.
 pub table Pointer | reach: F32 {
   mouse           | 10.0
   finger          | 18.0
+}
+
+// The throw that this should pick at a pixel, with the first pair of beats chosen.
+pub fn Pointer.throw_at(self, shown: View, pattern: Pattern, pixel: Pixel) -> Turn? {
+  picking.throw_near(pattern, shown.place_at(pixel), @reach / shown.pixels_per_pace)
 }
 
 pub fn move_to(tab: BrowserTab, pixel: Pixel, by: Pointer = :mouse) {
@@ -49,12 +54,11 @@ pub fn tap_at(tab: BrowserTab, pixel: Pixel) {
 // A pixel where a throw's trail is the one that's picked, even with the pointer a little off.
 pub fn pixel_on(tab: BrowserTab, pattern: Pattern, thrower: Turn, by: Pointer = :mouse) -> Pixel {
   (opening, path) = (opening_view(tab), Arc.of(pattern.throws[thrower]))
-  (first, within) =
-    (picking.first_on_trail(pattern, thrower, 0), by.reach / opening.pixels_per_pace)
+  first = picking.first_on_trail(pattern, thrower, 0)
   places = List.filled_by(200, k => path.at(path.air_beats() * F32(k) / 200.0))
   nudges = [vec2(0.004, 0.0), vec2(-0.004, 0.0), vec2(0.0, 0.004), vec2(0.0, -0.004)]
   found = places.first_where(place => {
-    nudges.all(nudge => picking.throw_near(pattern, place + nudge, within) == first)
+    nudges.all(nudge => by.throw_at(opening, pattern, opening.pixel_of(place + nudge)) == first)
   })
 
   opening.pixel_of(found else panic("the trail is hidden"))

@@ -26,6 +26,10 @@ pub fn View.pixel_of(self, place: Vec2) -> Pixel {
   Pixel(F64(pixel.x), F64(pixel.y))
 }
 
+pub fn View.place_at(self, pixel: Pixel) -> Vec2 {
+  (vec2(F32(pixel.x), F32(pixel.y)) - @middle) / @pixels_per_pace
+}
+
 // The view that a tab opens on. These numbers check the lens, so they're worked out by hand, and
 // mustn't come from it. The field is 15 paces high, and fills all but a window's last 80 pixels.
 pub fn opening_view(tab: BrowserTab) -> View {
