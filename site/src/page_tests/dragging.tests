@@ -1,6 +1,6 @@
 // Dragging a throw with the mouse.
 import shading { vec2 }
-import test_tabs { BrowserTab, css, wait }
+import test_tabs { BrowserTab, css }
 import ../arc { Arc, Grip }
 import ../helpers/patterns { front_hand }
 import ../helpers/pictures { brightness_at, color_at, dimmest_along, draw_after }
@@ -47,7 +47,7 @@ test "a swap that would land a club before it's thrown is shown in red, and refu
   set_time_limit(10m)
   tab = open_figure(:solo, screen: small, is_paused: false)
   hold(tab, Pattern.cascade(), front_hand, 110)
-  wait(500ms)
+  draw_after(tab, 500ms)
   tab.press("up")
   draw_after(tab, 200ms)
   reason = "At 6 beats, the other club would have to land before it was thrown."
@@ -65,6 +65,7 @@ test "with the mirror on, a drag joins circuits in six sectors, and Undo parts t
   tab = open_figure(:solo, screen: small, is_paused: false)
   tab.click("Mirror")
   hold(tab, Pattern.cascade(), front_hand, 110)
+  draw_after(tab, 500ms)
   expect caption(tab) == ["Six throws of 4 beats, one in each sector."]
   tab.pointer_up()
   expect has_circuits(tab, 324)
@@ -80,6 +81,7 @@ test "turning Mirror off while a throw is held makes one swap, and not six" {
   tab = open_figure(:solo, screen: small, is_paused: false)
   tab.click("Mirror")
   hold(tab, Pattern.cascade(), front_hand, 110)
+  draw_after(tab, 500ms)
   tab.press("m")
   expect tab.attribute("Mirror", "aria-pressed") == "false"
   tab.pointer_up()
@@ -90,6 +92,7 @@ test "the wheel lowers a held throw, and Escape puts it back" {
   set_time_limit(10m)
   tab = open_figure(:solo, screen: small, is_paused: false)
   hold(tab, Pattern.cascade(), front_hand, 110)
+  draw_after(tab, 500ms)
   tab.scroll_by(canvas, 0.0, 100.0)
   expect tab.has_text(css(".caption"), "with a throw of 2 beats")
   tab.press("escape")

@@ -1,37 +1,26 @@
+// Where the buttons, the part and the notices are, in windows of every size.
 import random
 import shading { Vec2, vec2 }
-import test_tabs { BoundingBox, BrowserTab, css, open_blank_tab, wait }
-import ./app { click_at, has_circuits, kept_throws, named, notices, part, spread_to_60, tap_at }
-import ./arc { Arc, Grip }
-import ./field
-import ./helpers/patterns { passing, raised }
-import ./keepsake { kept_text_of }
-import ./lens { Lens }
-import ./opening { Buttons, Panel }
-import ./pattern { Hand, Length, Pattern, Throw, hand_count, hand_of, other_hand }
-import ./reach
-import ./show { storage_key }
+import test_tabs { BoundingBox, BrowserTab, css, wait }
+import ../arc { Arc, Grip }
+import ../field
+import ../helpers/patterns { passing, raised }
+import ../helpers/pointers { click_at, hold, move_to, press_at, tap_at }
+import ../helpers/screens { Pixel, Screen, View, canvas, opening_view, phone }
+import ../helpers/tabs {
+  has_circuits, kept_throws, marked, named, notices, open, open_figure, part, spread_to_60,
+}
+import ../keepsake { kept_text_of }
+import ../lens { Lens }
+import ../opening { Buttons, Panel }
+import ../pattern { Hand, Length, Pattern, Throw, hand_count, hand_of, other_hand }
+import ../reach
 
 with test_tabs
 
-data Device { width: Int, height: Int, has_touch: Bool }
+fn touch_screen(width: Int, height: Int) -> Screen { Screen { width, height, has_touch: true } }
 
-fn phone(width: Int, height: Int) -> Device { Device { width, height, has_touch: true } }
-
-fn desk(width: Int, height: Int) -> Device { Device { width, height, has_touch: false } }
-
-fn Device.open(self, pattern: Pattern) -> BrowserTab {
-  tab = open_blank_tab()
-  tab.add_gpu()
-  if @has_touch { tab.add_touch_screen() }
-  tab.resize(@width, @height)
-  tab.set_frame_rate(10)
-  tab.set_gpu_drawing(false)
-  tab.store(:local, storage_key, kept_text_of(pattern))
-  tab.visit("/")
-  wait(300ms)
-  tab
-}
+fn mouse_screen(width: Int, height: Int) -> Screen { Screen { width, height } }
 
 // Solo, but 210 passes to 209 on the first beat.
 fn one_pass(length: Length) -> Pattern { passing(length, length) }
@@ -40,7 +29,7 @@ const pass = Arc.of(Throw { thrower: 210, catcher: 209, beats: 3 })
 
 // The lens that the page should have opened with.
 fn lens_of(tab: BrowserTab) -> Lens {
-  window = tab.bounding_box(css("canvas"))
+  window = tab.bounding_box(canvas)
   panels = tab.bounding_boxes(css(".meter")).map(box => {
     Panel { left: F32(box.x), right: F32(box.x + box.width), bottom: F32(box.y + box.height) }
   })
@@ -51,22 +40,23 @@ fn lens_of(tab: BrowserTab) -> Lens {
   lens
 }
 
-fn pixel_of(lens: Lens, place: Vec2) -> (F64, F64) {
-  pixel = (place - lens.camera().top_left) / lens.paces_per_pixel()
-  (F64(pixel.x), F64(pixel.y))
+// These tests ask where the lens puts things in many windows, so they can't use `opening_view`.
+fn view_of(lens: Lens) -> View {
+  paces = lens.paces_per_pixel()
+  View { middle: -lens.camera().top_left / paces, pixels_per_pace: 1.0 / paces }
 }
 
 // The hand isn't under a button, or so near one that a finger would press both.
 fn is_uncovered(hand: Hand, lens: Lens, buttons: [BoundingBox]) -> Bool {
-  (x, y) = pixel_of(lens, Grip.of(hand).center)
-  fingertip = BoundingBox { x: x - 8.0, y: y - 8.0, width: 16.0, height: 16.0 }
+  pixel = view_of(lens).pixel_of(Grip.of(hand).center)
+  fingertip = BoundingBox { x: pixel.x - 8.0, y: pixel.y - 8.0, width: 16.0, height: 16.0 }
   not buttons.any(button => button.overlaps(fingertip))
 }
 
 fn is_in_reach(hand: Hand, lens: Lens, buttons: [BoundingBox]) -> Bool {
-  (x, y) = pixel_of(lens, Grip.of(hand).center)
-  0.0 < x < F64(lens.window.x)
-    and 0.0 < y < F64(lens.window.y)
+  pixel = view_of(lens).pixel_of(Grip.of(hand).center)
+  0.0 < pixel.x < F64(lens.window.x)
+    and 0.0 < pixel.y < F64(lens.window.y)
     and is_uncovered(hand, lens, buttons)
 }
 
@@ -74,18 +64,50 @@ const all_hands = List.filled_by(hand_count, hand => Hand(hand))
 
 fn buttons_of(tab: BrowserTab) -> List<BoundingBox> { tab.bounding_boxes(css(".segmented button")) }
 
+test "the controls fit on a phone" {
+  set_time_limit(10m)
+  tab = open(phone)
+  expect tab.bounding_boxes(css("footer button"))
+    .all(box => box.x >= 0.0 and box.x + box.width <= 360.0)
+}
+
+test "on a phone, the longest part and every control are clear of each other and of the jugglers" {
+  set_time_limit(10m)
+  tab = open_figure(:solo, screen: phone)
+  for button in ["Length 12", "Beats 11–12"] { tab.tap(button) }
+  hold(tab, Pattern.cascade(12), 211, 208, by: :finger)
+  expect part(tab) == ["3 3 3 3 3 3 3 3 3 3 3 3p"] and marked(tab) == ["3p"]
+  opening = opening_view(tab)
+  jugglers = List.filled_by(330, juggler => {
+    spot = field.spot_of(2 * juggler)
+    corner = opening.pixel_of(field.project(spot) - vec2(0.25, 0.63) * field.scale_at(spot))
+    size = F64(field.scale_at(spot) * opening.pixels_per_pace)
+    BoundingBox { x: corner.x, y: corner.y, width: 0.5 * size, height: 0.68 * size }
+  })
+
+  boxes = tab.bounding_boxes(css("button, .part, .caption, hgroup"))
+  expect boxes.size == 31
+  for k, box in boxes {
+    expect 0.0 <= box.x <= 360.0 - box.width and 0.0 <= box.y <= 740.0 - box.height
+    expect not (boxes[..k] + jugglers).any(other => box.overlaps(other))
+  }
+
+  tab.finger_up()
+  expect has_circuits(tab, 989)
+}
+
 test "no hand is under a button in the opening view" {
   set_time_limit(10m)
-  device = each(
-    phone(740, 360),
-    phone(640, 360),
-    phone(844, 390),
-    phone(375, 553),
-    phone(360, 560),
-    desk(800, 500),
+  screen = each(
+    touch_screen(740, 360),
+    touch_screen(640, 360),
+    touch_screen(844, 390),
+    touch_screen(375, 553),
+    touch_screen(360, 560),
+    mouse_screen(800, 500),
   )
 
-  tab = device.open(Pattern.cascade())
+  tab = open(screen, kept: kept_text_of(Pattern.cascade()))
   for length in [2, 4, 12] {
     tab.click("Length {length}")
     wait(200ms)
@@ -96,8 +118,12 @@ test "no hand is under a button in the opening view" {
 
 test "at 1280 by 800 the view needn't move for the buttons, and no length moves it in any window" {
   set_time_limit(10m)
-  tab = each(desk(1280, 800), phone(1280, 800)).open(Pattern.cascade())
-  expect pixel_of(lens_of(tab), Vec2.zero()) == (640.0, 360.0) and lens_of(tab) == Lens.new()
+  tab = open(
+    each(mouse_screen(1280, 800), touch_screen(1280, 800)),
+    kept: kept_text_of(Pattern.cascade()),
+  )
+  expect view_of(lens_of(tab)).pixel_of(Vec2.zero()) == Pixel(640.0, 360.0)
+    and lens_of(tab) == Lens.new()
   for (width, height) in [(360, 550), (640, 360), (800, 500)] {
     tab.resize(width, height)
     before = lens_of(tab)
@@ -110,18 +136,18 @@ test "at 1280 by 800 the view needn't move for the buttons, and no length moves 
 
 test "on a phone held sideways, a double tap by the front hand spreads its pass" {
   set_time_limit(10m)
-  tab = phone(740, 360).open(one_pass(12))
-  (x, y) = pixel_of(lens_of(tab), pass.at(0.05))
-  for _ in 0..2 { tap_at(tab, x, y) }
+  tab = open(touch_screen(740, 360), kept: kept_text_of(one_pass(12)))
+  pixel = view_of(lens_of(tab)).pixel_of(pass.at(0.05))
+  for _ in 0..2 { tap_at(tab, pixel) }
   expect notices(tab) == [spread_to_60] and part(tab) == ["3p 3 3 3 3 3 3 3 3 3 3 3"]
   expect has_circuits(tab, 931) and named(tab).is_empty()
   expect kept_throws(tab).count(throw => throw.is_pass()) == 60
 }
 
 fn pinch(tab: BrowserTab, edit lens: Lens, scale: F64) {
-  tab.finger_down(css("canvas"), 180.0, 250.0)
-  tab.finger_down(css("canvas"), 180.0, 290.0, finger: 2)
-  tab.finger_move(css("canvas"), 180.0, 250.0 + 40.0 * scale, finger: 2)
+  tab.finger_down(canvas, 180.0, 250.0)
+  tab.finger_down(canvas, 180.0, 290.0, finger: 2)
+  tab.finger_move(canvas, 180.0, 250.0 + 40.0 * scale, finger: 2)
   for finger in [1, 2] { tab.finger_up(finger: finger) }
   lens.move(vec2(180.0, 250.0), vec2(180.0, 250.0), F32(scale), Vec2.zero())
 }
@@ -129,10 +155,10 @@ fn pinch(tab: BrowserTab, edit lens: Lens, scale: F64) {
 // A second finger's touch makes sure that the first one moves the view, and not a throw.
 fn drag_all_the_way(tab: BrowserTab, edit lens: Lens, from: F64, to: F64) {
   for _ in 0..5 {
-    tab.finger_down(css("canvas"), 180.0, from)
-    tab.finger_down(css("canvas"), 60.0, from, finger: 2)
+    tab.finger_down(canvas, 180.0, from)
+    tab.finger_down(canvas, 60.0, from, finger: 2)
     tab.finger_up(finger: 2)
-    tab.finger_move(css("canvas"), 180.0, to)
+    tab.finger_move(canvas, 180.0, to)
     tab.finger_up()
     lens.move(vec2(180.0, F32(from)), vec2(180.0, F32(to)), 1.0, Vec2.zero())
   }
@@ -140,7 +166,7 @@ fn drag_all_the_way(tab: BrowserTab, edit lens: Lens, from: F64, to: F64) {
 
 test "zoomed in on an upright phone, the front and the back can be dragged clear of the buttons" {
   set_time_limit(10m)
-  tab = phone(360, 740).open(one_pass(4))
+  tab = open(touch_screen(360, 740), kept: kept_text_of(one_pass(4)))
   zoom = each(2.0, 1.6, 2.6, 7.0)
   var lens = lens_of(tab)
   pinch(tab, edit lens, zoom)
@@ -148,14 +174,13 @@ test "zoomed in on an upright phone, the front and the back can be dragged clear
   buttons = buttons_of(tab)
   expect all_hands[206..216].all(hand => is_uncovered(hand, lens, buttons))
   expect is_in_reach(210, lens, buttons)
-  (x, y) = pixel_of(lens, pass.at(0.3))
-  tap_at(tab, x, y)
+  pixel = view_of(lens).pixel_of(pass.at(0.3))
+  tap_at(tab, pixel)
   expect part(tab) == ["3p 3 3 3"] and has_circuits(tab, 329)
 
   drag_all_the_way(tab, edit lens, 200.0, 730.0)
   expect is_in_reach(540, lens, buttons)
-  (back_x, back_y) = pixel_of(lens, Grip.of(540).center)
-  tap_at(tab, back_x, back_y)
+  tap_at(tab, view_of(lens).pixel_of(Grip.of(540).center))
   expect part(tab) == ["3 3 3 3"] and has_circuits(tab, 329)
 }
 
@@ -184,11 +209,11 @@ fn windows() -> List<(Int, Int)> {
 
 // Tries dragging the hand to each of 25 places in the window.
 fn can_be_dragged_clear(hand: Hand, lens: Lens, summit: Vec2, buttons: [BoundingBox]) -> Bool {
-  (x, y) = pixel_of(lens, Grip.of(hand).center)
+  pixel = view_of(lens).pixel_of(Grip.of(hand).center)
   for k in 0..25 {
     var dragged = copy lens
     goal = lens.window * vec2(F32(k % 5) + 0.5, F32(k / 5) + 0.5) / 5.0
-    dragged.move(vec2(F32(x), F32(y)), goal, 1.0, summit)
+    dragged.move(vec2(F32(pixel.x), F32(pixel.y)), goal, 1.0, summit)
     if is_in_reach(hand, dragged, buttons) { return true }
   }
 
@@ -199,7 +224,7 @@ fn can_be_dragged_clear(hand: Hand, lens: Lens, summit: Vec2, buttons: [Bounding
 test "in any window, no hand opens under a button, and each can be dragged clear at any zoom" {
   set_time_limit(10m)
   has_touch = each(false, true)
-  tab = Device { width: 800, height: 600, has_touch }.open(one_pass(12))
+  tab = open(Screen { width: 800, height: 600, has_touch }, kept: kept_text_of(one_pass(12)))
   outer_ring = all_hands.filter(hand => field.ring_of(hand) == field.ring_count)
   summit = arc.summit_of(raised(540, 12))
   for (width, height) in windows() {
@@ -211,8 +236,8 @@ test "in any window, no hand opens under a button, and each can be dragged clear
     expect is_in_reach(210, opening, buttons) and is_in_reach(540, opening, buttons)
 
     // The page has the pass where that lens does.
-    (x, y) = pixel_of(opening, pass.at(0.6))
-    tab.point_at(css("canvas"), x, y)
+    pixel = view_of(opening).pixel_of(pass.at(0.6))
+    move_to(tab, pixel)
     expect part(tab) == ["3p 3 3 3 3 3 3 3 3 3 3 3"]
     tab.hover("Length 2")
 
@@ -221,7 +246,7 @@ test "in any window, no hand opens under a button, and each can be dragged clear
       lens.move(Vec2.zero(), Vec2.zero(), zoom, summit)
       stuck = outer_ring.filter(hand => not can_be_dragged_clear(hand, lens, summit, buttons))
       expect (width, height, zoom, stuck) == (width, height, zoom, [])
-      if zoom == 0.1 { expect pixel_of(lens, summit).1 > 0.0 }
+      if zoom == 0.1 { expect view_of(lens).pixel_of(summit).y > 0.0 }
     }
   }
 }
@@ -236,12 +261,17 @@ const page_buttons = "header button, footer button"
 
 test "a spread's notice covers neither the part nor a button, and a second doesn't cover the part" {
   set_time_limit(10m)
-  device = each(phone(360, 740), phone(375, 553), phone(740, 360), desk(1024, 640))
-  tab = device.open(one_pass(12))
-  (x, y) = pixel_of(lens_of(tab), pass.at(0.6))
+  screen = each(
+    touch_screen(360, 740),
+    touch_screen(375, 553),
+    touch_screen(740, 360),
+    mouse_screen(1024, 640),
+  )
+  tab = open(screen, kept: kept_text_of(one_pass(12)))
+  pixel = view_of(lens_of(tab)).pixel_of(pass.at(0.6))
   for notice_count in [1, 2] {
     for _ in 0..2 {
-      if device.has_touch { tap_at(tab, x, y) } else { click_at(tab, x, y) }
+      if screen.has_touch { tap_at(tab, pixel) } else { click_at(tab, pixel) }
     }
 
     expect notices(tab).size == notice_count and notices(tab).has(spread_to_60)
@@ -273,14 +303,16 @@ fn with_wide_part() -> Pattern {
 test "in any window, notices never cover the part, and a lone one covers no button" {
   set_time_limit(10m)
   has_touch = each(false, true)
-  tab = Device { width: 800, height: 600, has_touch }.open(with_wide_part())
-  (x, y) = pixel_of(lens_of(tab), Grip.of(0).at(0.0))
+  tab = open(Screen { width: 800, height: 600, has_touch }, kept: kept_text_of(with_wide_part()))
+
+  // This is just above hand 0, since at the hand its trail ties with the one that ends there.
+  pixel = view_of(lens_of(tab)).pixel_of(Arc.of(with_wide_part().throws[0]).at(0.005))
   for key in ["shift+right", "s"] { tab.press(key) }
   expect notices(tab).any(words => words.contains("A pass comes in from another ring"))
 
   // A finger picks the throw up, which brings out Higher and Lower.
-  tab.finger_down(css("canvas"), x, y)
-  tab.finger_move(css("canvas"), 400.0, 20.0)
+  press_at(tab, pixel, by: :finger)
+  move_to(tab, Pixel(400.0, 20.0), by: :finger)
   expect part(tab) == [List.filled(12, "111p").join(" ")] and tab.is_visible("Higher")
   for (width, height) in windows() {
     tab.resize(width, height)
@@ -298,12 +330,13 @@ test "in any window, notices never cover the part, and a lone one covers no butt
 
 test "a notice that appears over the pointer leaves the part showing, and can still be dismissed" {
   set_time_limit(10m)
-  (device, x, y) = each((desk(640, 360), 340.0, 100.0), (desk(360, 550), 220.0, 245.0))
-  tab = device.open(Pattern.cascade())
-  for _ in 0..2 { click_at(tab, x, y) }
+  (screen, x, y) =
+    each((mouse_screen(640, 360), 340.0, 100.0), (mouse_screen(360, 550), 220.0, 245.0))
+  tab = open(screen, kept: kept_text_of(Pattern.cascade()))
+  for _ in 0..2 { click_at(tab, Pixel(x, y)) }
   notice = css(".toast")
   expect tab.bounding_box(notice).overlaps(BoundingBox { x, y, width: 1.0, height: 1.0 })
-  tab.point_at(css("canvas"), x + 1.0, y)
+  move_to(tab, Pixel(x + 1.0, y))
   expect part(tab) == ["3 3"]
   tab.click("Dismiss")
   expect notices(tab).is_empty()
