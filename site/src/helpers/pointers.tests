@@ -3,10 +3,11 @@
 import shading { vec2 }
 import test_tabs { BrowserTab, css }
 import ../arc { Arc, Grip }
-import ../pattern { Hand, Pattern, Throw, Turn }
+import ../pattern { Hand, Pattern, Throw, Turn, juggler_count }
 import ../picking
+import ../reach
 import ./screens { Pixel, View, canvas, opening_view }
-import ./tabs { caption, has_circuits, marked, meter, named, open_figure, part }
+import ./tabs { caption, has_circuits, kept_throws, marked, meter, named, open_figure, part }
 
 // `reach` is how many pixels away each picks up a trail.
 pub table Pointer | reach: F32 {
@@ -68,6 +69,16 @@ pub fn point_at_throw(tab: BrowserTab, pattern: Pattern, thrower: Turn) {
   move_to(tab, pixel_on(tab, pattern, thrower))
 }
 
+// The parts that the page shows for these hands' jugglers, in the pattern that it last kept.
+pub fn parts_of(tab: BrowserTab, hands: [Hand]) -> List<Text> {
+  throws = kept_throws(tab)
+  pattern = reach.pattern_of(throws, throws.size / juggler_count)
+  hands.flat_map(hand => {
+    point_at_throw(tab, pattern, hand)
+    part(tab)
+  })
+}
+
 // Drags a pointer that's down to a hand. It goes by way of the middle of the field, or a short
 // drag could count as a tap.
 pub fn carry_to(tab: BrowserTab, catcher: Hand, by: Pointer = :mouse) {
@@ -81,6 +92,14 @@ pub fn carry_to(tab: BrowserTab, catcher: Hand, by: Pointer = :mouse) {
 pub fn hold(tab: BrowserTab, pattern: Pattern, thrower: Turn, catcher: Hand, by: Pointer = :mouse) {
   press_at(tab, pixel_on(tab, pattern, thrower, by: by), by: by)
   carry_to(tab, catcher, by: by)
+}
+
+// On Solo at length 4, the keys pick up the throw that the mouse is on, and hold it one step
+// higher.
+pub fn raise_by_keys(tab: BrowserTab) {
+  point_at_throw(tab, Pattern.cascade(4), 210)
+  for key in ["g", "up"] { tab.press(key) }
+  expect part(tab) == ["5 3 1 3"]
 }
 
 // Makes a swap on the page, and in `pattern` too.

@@ -18,6 +18,9 @@ pub data Pixel { x: F64, y: F64 }
 
 pub fn Pixel.new(x: F64, y: F64) -> Pixel { Pixel { x, y } }
 
+// No trail comes near this pixel of the desk's window.
+pub const grass = Pixel(100.0, 650.0)
+
 // `middle` is the pixel that shows the middle of the picture.
 pub data View { middle: Vec2, pixels_per_pace: F32 }
 

@@ -6,7 +6,7 @@ import ../helpers/patterns { front_hand }
 import ../helpers/pictures { brightness_at, color_at, dimmest_along, draw_after }
 import ../helpers/pointers { hold }
 import ../helpers/screens { canvas, small }
-import ../helpers/tabs { caption, has_circuits, open_figure }
+import ../helpers/tabs { caption, has_circuits, open_figure, part }
 import ../pattern { Pattern, Throw }
 
 with test_tabs
@@ -98,4 +98,32 @@ test "the wheel lowers a held throw, and Escape puts it back" {
   tab.press("escape")
   tab.pointer_up()
   expect has_circuits(tab, 330)
+}
+
+test "the wheel raises and lowers a held throw by notches, and a long scroll is only one" {
+  set_time_limit(10m)
+  tab = open_figure(:solo, length: 4)
+  hold(tab, Pattern.cascade(4), 210, 209)
+  expect part(tab) == ["3p 3 3 3"]
+  for (pixels_down, written) in [
+    (-30.0, "3p 3 3 3"),
+    (-30.0, "5p 3 3 3"),
+    (300.0, "3p 3 3 3"),
+    (300.0, "1p 3 3 3"),
+  ] {
+    tab.scroll_by(canvas, 0.0, pixels_down)
+    expect part(tab) == [written]
+  }
+}
+
+test "a held throw goes four steps up at most" {
+  set_time_limit(10m)
+  tab = open_figure(:solo, length: 4)
+  hold(tab, Pattern.cascade(4), 210, 209)
+  for _ in 0..6 { tab.press("up") }
+  expect caption(tab) == ["At 11 beats, the other club would have to land before it was thrown."]
+  for _ in 0..4 { tab.press("down") }
+  expect part(tab) == ["3p 3 3 3"]
+  tab.pointer_up()
+  expect has_circuits(tab, 329)
 }

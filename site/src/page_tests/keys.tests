@@ -1,10 +1,12 @@
 // Playing with no pointer, and keys that are held down.
 import test_tabs { css }
-import ../helpers/patterns { front_hand }
-import ../helpers/pointers { hold }
+import ../helpers/patterns { front_hand, one_circuit }
+import ../helpers/pointers { click_at, hold, move_to, raise_by_keys }
+import ../helpers/screens { grass }
 import ../helpers/tabs {
-  caption, has_circuits, hold_key, marked, meter, named, open, open_figure, part,
+  caption, has_circuits, hold_key, marked, meter, named, notices, open, open_figure, part,
 }
+import ../keepsake { kept_text_of }
 import ../pattern { Pattern }
 import ../tools { Tool }
 
@@ -50,6 +52,52 @@ test "the keyboard alone can choose a length and a pair, and make 531" {
   expect meter(tab) == ["12", "1–2"]
   for _ in 0..2 { tab.press("shift+l") }
   expect meter(tab) == ["6", "1–2"] and tab.has_text(css(".toasts"), "doesn't repeat in 4 beats")
+}
+
+test "a click puts back a throw that the keys are holding" {
+  set_time_limit(10m)
+  tab = open_figure(:solo, length: 4)
+  raise_by_keys(tab)
+  click_at(tab, grass)
+  expect caption(tab) == ["Drag any trail to another hand."]
+  expect named(tab) == ["Solo"] and has_circuits(tab, 330)
+}
+
+test "letting go of the mouse on the field drops a throw that the keys are holding" {
+  set_time_limit(10m)
+  tab = open_figure(:solo, length: 4)
+  raise_by_keys(tab)
+  tab.hover("Mirror")
+  tab.pointer_down()
+  move_to(tab, grass)
+  tab.pointer_up()
+  expect part(tab) == ["5 3 1 3"] and has_circuits(tab, 331)
+  expect tab.attribute("Mirror", "aria-pressed") == "false"
+}
+
+test "keys for a pair or a length that isn't there do nothing, and leave a throw held" {
+  set_time_limit(10m)
+  tab = open_figure(:solo)
+  hold(tab, Pattern.cascade(), 210, 209)
+  for key in ["b", "shift+b", "shift+l"] { tab.press(key) }
+  expect tab.has_text(css(".caption"), "Join two circuits")
+  expect part(tab) == ["3p 3"] and notices(tab).is_empty()
+  tab.pointer_up()
+  expect has_circuits(tab, 329)
+
+  tab.click("Length 12")
+  expect has_circuits(tab, 990)
+  before = tab.screen()
+  tab.press("l")
+  expect tab.screen() == before and notices(tab).is_empty()
+}
+
+test "the keys find a circuit that goes through every hand" {
+  set_time_limit(10m)
+  tab = open(kept: kept_text_of(one_circuit()))
+  expect has_circuits(tab, 1)
+  tab.press("shift+right")
+  expect caption(tab) == ["A throw of 3 beats, on a circuit of 660 throws and 990 clubs."]
 }
 
 // A key repeats 200 times in about seven seconds.

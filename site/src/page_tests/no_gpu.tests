@@ -3,10 +3,15 @@ import test_tabs { BrowserTab, becomes_true, css, open_blank_tab, open_tab, wait
 import ../arc { Arc }
 import ../helpers/patterns { front_hand, passing }
 import ../helpers/pictures { dimmest_along, draw_after }
-import ../helpers/pointers { click_at, hold, open_four_count, pixel_on, point_at_throw }
-import ../helpers/screens { canvas, desk, small }
-import ../helpers/tabs { has_circuits, kept_text, meter, named, notices, open_figure, part }
+import ../helpers/pointers {
+  click_at, hold, move_to, open_four_count, pixel_on, raise_by_keys, point_at_throw, press_at,
+}
+import ../helpers/screens { canvas, desk, grass, small }
+import ../helpers/tabs {
+  caption, has_circuits, kept_text, meter, named, notices, open_figure, part,
+}
 import ../keepsake { kept_text_of }
+import ../pattern { Pattern }
 import ../show { storage_key }
 import ../world { World }
 
@@ -97,6 +102,51 @@ test "a throw that's held when the GPU goes is put back" {
   expect kept_text(tab) == kept
   wait(7s)
   expect has_circuits(tab, 329) and not tab.has_text(css(".caption"), "Join two circuits")
+}
+
+test "so is one that the keys are holding" {
+  set_time_limit(10m)
+  tab = open_figure(:solo, length: 4)
+  kept = kept_text(tab)
+  raise_by_keys(tab)
+  tab.lose_gpu(missing_for: 5s)
+  wait(3s)
+  wait_for_gpu(tab)
+  expect part(tab) == ["3 3 3 3"] and named(tab) == ["Solo"] and kept_text(tab) == kept
+}
+
+test "a step that was undone can still be redone once the GPU is back, and not before" {
+  set_time_limit(10m)
+  tab = open_four_count()
+  tab.click("Undo")
+  kept = kept_text(tab)
+  tab.lose_gpu(missing_for: 5s)
+  wait(3s)
+  for key in ["ctrl+shift+z", "t"] { tab.press(key) }
+  expect kept_text(tab) == kept
+  wait_for_gpu(tab)
+  expect has_circuits(tab, 330)
+  tab.click("Redo")
+  expect has_circuits(tab, 329)
+}
+
+test "the page still knows where the mouse is while the GPU is away" {
+  set_time_limit(10m)
+  tab = open_figure(:solo, length: 4)
+  is_pressed = each(false, true)
+  if is_pressed {
+    press_at(tab, pixel_on(tab, Pattern.cascade(4), 210))
+  } else {
+    move_to(tab, grass)
+  }
+
+  tab.lose_gpu(missing_for: 5s)
+  wait(3s)
+  if is_pressed { tab.pointer_up() } else { point_at_throw(tab, Pattern.cascade(4), 210) }
+  wait_for_gpu(tab)
+  expect caption(tab) == ["A throw of 3 beats, on a circuit of 4 throws and 3 clubs."]
+  wait(7s)
+  expect part(tab) == ["3 3 3 3"]
 }
 
 test "no key or gesture changes the view or a setting while the GPU is away" {

@@ -1,5 +1,4 @@
 // Which throw the viewer means: the one whose circuit is lit, whose part shows, and that G picks
-// up.
 import random
 import shading { vec2 }
 import test_tabs { css, wait }
@@ -7,13 +6,15 @@ import ../arc { Arc }
 import ../helpers/patterns { front_hand, passing, shuffled, solo_after }
 import ../helpers/pictures { brightness_at, draw_after }
 import ../helpers/pointers {
-  caption_at, click_at, move_to, open_four_count, point_at_throw, press_at, tap_at,
+  caption_at, click_at, move_to, open_four_count, parts_of, pixel_on, point_at_throw, press_at,
+  tap_at,
 }
 import ../helpers/screens { Pixel, opening_view, small }
-import ../helpers/tabs { caption, has_circuits, kept_throws, marked, open, open_figure, part }
+import ../helpers/tabs {
+  caption, has_circuits, kept_throws, marked, notices, open, open_figure, part, spread_to_60,
+}
 import ../keepsake { kept_text_of }
 import ../pattern { Pattern }
-import ../reach
 import ../world { World }
 
 with test_tabs
@@ -69,6 +70,49 @@ test "a part stays for as long as the mouse rests on its throw" {
   expect part(tab).is_empty()
 }
 
+test "a part goes when the mouse leaves the field, and five seconds after a tap" {
+  set_time_limit(10m)
+  tab = open_four_count()
+  point_at_throw(tab, passing(4, 4), 210)
+  expect part(tab) == ["3p 3 3 3"]
+  tab.hover("Mirror")
+  expect part(tab).is_empty() and caption(tab) == ["Drag any trail to another hand."]
+
+  tap_at(tab, pixel_on(tab, passing(4, 4), 210, by: :finger))
+  wait(4s)
+  expect part(tab) == ["3p 3 3 3"]
+  wait(2s)
+  expect part(tab).is_empty()
+}
+
+// Hand 211 is to the right of 210, and the keys begin at hand 0.
+test "the arrows go on from the lit throw, but from the keys' last hand once its light is out" {
+  set_time_limit(10m)
+  tab = open_four_count()
+  point_at_throw(tab, passing(4, 4), 210)
+  (rest, front_part, middle_part) = each((1s, "3p 5 3 1", "3 3 3 3"), (7s, "3p 3 3 3", "5 3 1 3"))
+  wait(rest)
+  for key in ["shift+right", "g", "up", "g"] { tab.press(key) }
+  expect has_circuits(tab, 330) and parts_of(tab, [210, 0]) == [front_part, middle_part]
+}
+
+// The pass is alone on its trail, and the same hand's other throw is to itself.
+test "after S, a new pair leaves the mouse on its trail, lit or not, and the keys at their hand" {
+  set_time_limit(10m)
+  tab = open_four_count()
+  point_at_throw(tab, passing(4, 4), 210)
+  (rest, by_keys, in_next_pair) = each((1s, false, "3p"), (7s, false, "3p"), (1s, true, "3"))
+  wait(rest)
+  if by_keys {
+    for key in ["shift+right", "shift+left"] { tab.press(key) }
+  }
+
+  tab.press("s")
+  expect notices(tab) == [spread_to_60] and marked(tab) == ["3p"]
+  tab.press("b")
+  expect marked(tab) == [in_next_pair]
+}
+
 test "G picks up the marked pass, however long the mouse has rested on it" {
   set_time_limit(10m)
   tab = open_four_count()
@@ -76,11 +120,7 @@ test "G picks up the marked pass, however long the mouse has rested on it" {
   wait(each(1s, 7s))
   for key in ["g", "up", "g"] { tab.press(key) }
   expect part(tab) == ["5p 3 3 3"] and has_circuits(tab, 330)
-  after = reach.pattern_of(kept_throws(tab), 4)
-  for (hand, its_part) in [(210, "5p 3 3 3"), (208, "3p 3 1 3"), (0, "3 3 3 3")] {
-    point_at_throw(tab, after, hand)
-    expect part(tab) == [its_part]
-  }
+  expect parts_of(tab, [210, 208, 0]) == ["5p 3 3 3", "3p 3 1 3", "3 3 3 3"]
 }
 
 test "after a rest, G picks up the chosen pair's throw on the trail that the mouse is on" {

@@ -5,10 +5,10 @@ import ../arc { Grip }
 import ../helpers/patterns { passing, solo_after }
 import ../helpers/pictures { draw_after }
 import ../helpers/pointers {
-  Pointer, click_at, hold, move_to, open_four_count, pixel_on, point_at_throw, swap_by_mouse,
-  tap_at,
+  Pointer, click_at, hold, move_to, open_four_count, parts_of, pixel_on, point_at_throw,
+  swap_by_mouse, tap_at,
 }
-import ../helpers/screens { Pixel, canvas, opening_view, phone }
+import ../helpers/screens { Pixel, canvas, grass, opening_view, phone }
 import ../helpers/tabs {
   caption, has_circuits, hold_key, kept_text, kept_throws, meter, named, notices, open, open_figure,
   part, reload, spread_to_60,
@@ -63,6 +63,15 @@ test "the keys can spread a cascade over a mirrored pass, and the pair stays" {
   tab.press("s")
   expect kept_throws(tab) == Pattern.cascade(6).throws
   expect has_circuits(tab, 990) and meter(tab) == ["6", "3–4"] and notices(tab) == [spread_to_60]
+}
+
+test "the innermost ring takes up 531 from one of its six jugglers" {
+  set_time_limit(10m)
+  tab = open(kept: kept_text_of(solo_after([(0, 1, 1, 5), (1, 4, 0, 5)], 6)))
+  for key in ["shift+right", "s"] { tab.press(key) }
+  expect notices(tab) == ["6 jugglers now have that part."]
+  expect caption(tab) == ["A throw of 5 beats, on a circuit of 2 throws and 1 club."]
+  expect parts_of(tab, [110, 2]) == ["5 3 1 5 3 1", "3 3 3 3 3 3"]
 }
 
 test "S does nothing with no part showing, or while a throw is held" {
@@ -130,11 +139,7 @@ test "a double click spreads 531 or 441 round the outer ring" {
   point_at_throw(tab, before, 210)
   tab.double_click(canvas)
   expect notices(tab) == [spread_to_60] and has_circuits(tab, circuit_count)
-  after = reach.pattern_of(kept_throws(tab), 6)
-  for (hand, its_part) in [(210, written), (200, written), (428, written), (190, "3 3 3 3 3 3")] {
-    point_at_throw(tab, after, hand)
-    expect part(tab) == [its_part]
-  }
+  expect parts_of(tab, [210, 200, 428, 190]) == [written, written, written, "3 3 3 3 3 3"]
 }
 
 test "a spread on Carousel reaches 24 jugglers, and Undo brings back the name" {
@@ -173,7 +178,7 @@ test "clicks that are slow, on the grass, on two trails or of another button spr
     wait(1s)
   }
 
-  for _ in 0..2 { click_at(tab, Pixel(100.0, 650.0)) }
+  for _ in 0..2 { click_at(tab, grass) }
   wait(1s)
   for aside in [0.0, 20.0] { click_at(tab, Pixel(pixel.x - aside, pixel.y)) }
   wait(1s)
