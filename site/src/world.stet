@@ -16,6 +16,8 @@ import ./repeats { is_filled_with }
 import ./spread
 import ./tour { Act, Tour }
 
+part proofs/world
+
 const beats_per_second = 2.0
 const seconds_per_lesson_step = 0.07
 
@@ -535,81 +537,4 @@ fn retrace(pattern: Pattern, edit circuits: Circuits, edit glow: Glow, is_learne
   before = replace(edit circuits, Circuits.of(pattern))
   hues = if is_learned { Hues.of(circuits) } else { glow.hues.carried_over(before, circuits) }
   glow.follow(pattern, circuits, hues)
-}
-
-// Nothing calls the rest of this file, which is here for its claims.
-
-// Undo takes back just the swap that was dropped, and Redo makes it again, to stay.
-pub fn drop_can_be_undone(take world: World) -> Bool {
-  claim result
-
-  before = copy world
-  :allowed(_, outcome) = world.drop() else return true
-  world.undo()
-  if not world.has_figure_of(before) { return false }
-  world.redo()
-  world.pattern == outcome and world.lesson is none
-}
-
-// Undo takes back a whole spread, with every color, and Redo makes it again.
-pub fn spread_can_be_undone(take world: World, thrower: Turn) -> Bool {
-  require thrower < world.pattern.throws.size
-  claim result
-
-  before = copy world
-  world.spread_part(thrower) catch _ { return true }
-  step_can_be_undone(before, world)
-}
-
-fn step_can_be_undone(before: World, take world: World) -> Bool {
-  proved require identical(world.history, with_step(before.history, before.snapshot()))
-  claim result
-
-  // The requirement is only of use if this call is known to return.
-  _ = with_step(before.history, before.snapshot())
-  after = copy world
-  world.undo()
-  if not world.has_figure_of(before) { return false }
-  world.redo()
-  world.has_figure_of(after)
-}
-
-// Undo brings back a figure that was replaced, even one that was still being learned.
-pub fn figure_can_be_undone(take world: World, act: Act) -> Bool {
-  claim result
-
-  before = copy world
-  world.learn(act)
-  world.undo()
-  world.has_figure_of(before)
-}
-
-// Undo takes back a change of length, and any figure that it finished goes on being learned.
-pub fn length_can_be_undone(take world: World, length: Length) -> Bool {
-  claim result
-
-  before = copy world
-  if length == world.pattern.length or not world.set_length(length) { return true }
-  world.undo()
-  world.has_figure_of(before)
-}
-
-// Whatever the field was doing, an Undo and then a Redo lose none of it.
-pub fn undo_can_be_redone(take world: World) -> Bool {
-  claim result
-
-  if not world.history.can_undo() { return true }
-  before = copy world
-  world.undo()
-  world.redo()
-  world.has_figure_of(before)
-}
-
-// The two are juggling the same pattern in the same hues, and will end on the same one, by the same
-// name.
-fn World.has_figure_of(self, other: World) -> Bool {
-  @pattern == other.pattern
-    and @glow.hues == other.glow.hues
-    and @lesson == other.lesson
-    and @figure == other.figure
 }

@@ -407,7 +407,7 @@ fn three_count() -> World {
 }
 
 fn is_unchanged(world: World, before: World) -> Bool {
-  world.has_figure_of(before) and world.drag == before.drag and world.pair == before.pair
+  world.has_snapshot_of(before) and world.drag == before.drag and world.pair == before.pair
 }
 
 fn drawn_clubs(world: World) -> List<Club> {
@@ -478,7 +478,7 @@ test "a figure fills the length, in its usual colors and time, and a change of l
   expect world.figure == :solo and world.lesson is none and world.circuits.loops.size == 990
 
   world.undo()
-  expect world.has_figure_of(learning) and world.is_learning()
+  expect world.has_snapshot_of(learning) and world.is_learning()
   run_for(edit world, 6)
   expect world.pattern == Pattern.cascade()
 }
@@ -537,10 +537,10 @@ test "a spread is one step, and Undo and Redo bring back every throw and color" 
   expect world.spread_part(90) fails Obstacle.already_spread
 
   world.undo()
-  expect world.has_figure_of(before) and world.circuits.loops.size == 329
+  expect world.has_snapshot_of(before) and world.circuits.loops.size == 329
   for turn, color in settled_colors(edit world) { expect is_same_ink(color, colors[turn]) }
   world.redo()
-  expect world.has_figure_of(spread_out)
+  expect world.has_snapshot_of(spread_out)
 }
 
 test "a spread on Carousel takes its name, and leaves the other rings their throws and colors" {
@@ -557,7 +557,7 @@ test "a spread on Carousel takes its name, and leaves the other rings their thro
   }
 
   world.undo()
-  expect world.figure == :carousel and world.has_figure_of(before)
+  expect world.figure == :carousel and world.has_snapshot_of(before)
 }
 
 test "a spread that parts two passers again gives them colors that can be told apart" {
@@ -572,7 +572,7 @@ test "a spread ends a lesson, which Undo takes up again, but one that's refused 
   world.learn(:named(:crown))
   learning = copy world
   expect world.spread_part(0) fails Obstacle.already_spread
-  expect world.has_figure_of(learning) and world.is_learning()
+  expect world.has_snapshot_of(learning) and world.is_learning()
 
   world.spread_part(210)
   run_for(edit world, 9)
@@ -582,7 +582,7 @@ test "a spread ends a lesson, which Undo takes up again, but one that's refused 
   }
 
   world.undo()
-  expect world.has_figure_of(learning)
+  expect world.has_snapshot_of(learning)
 }
 
 test "after a spread, a pointer is still on its trail, and the keys at their hand" {
