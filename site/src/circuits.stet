@@ -37,7 +37,7 @@ spec fn Circuits.has_no_repeats(self) -> Bool {
 }
 
 // The loops are closed, and no throw leads out of one.
-spec fn Circuits.follow(self, pattern: Pattern) -> Bool {
+spec fn Circuits.are_closed_in(self, pattern: Pattern) -> Bool {
   @numbers.size == pattern.throws.size
     and (every turns in @loops { is_circuit(pattern, turns) })
     and (every turn, throw in pattern.throws { @numbers[throw.catcher] == @numbers[turn] })
@@ -45,7 +45,7 @@ spec fn Circuits.follow(self, pattern: Pattern) -> Bool {
 
 // What's true after each circuit has been traced.
 spec fn Circuits.is_sound(self, pattern: Pattern) -> Bool {
-  @follow(pattern)
+  @are_closed_in(pattern)
     and @has_no_repeats()
     and (every turn, number in @numbers { number == untraced or @lists(turn) })
 }
@@ -57,7 +57,7 @@ pub spec fn Circuits.part_the_turns(self) -> Bool {
 
 // The loops are closed, follow the pattern's throws, and have each turn exactly once.
 pub spec fn Circuits.are_those_of(self, pattern: Pattern) -> Bool {
-  @follow(pattern) and @part_the_turns()
+  @are_closed_in(pattern) and @part_the_turns()
 }
 
 pub fn Circuits.of(pattern: Pattern) -> Circuits {

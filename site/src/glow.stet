@@ -73,7 +73,8 @@ pub fn Glow.set_mood(edit self, mood: F32) {
   for turn, edit strand in @strands { strand.wait = field.spot_of(hand_of(turn)).length() * 0.3 }
 }
 
-pub fn Glow.follow(edit self, pattern: Pattern, circuits: Circuits, take hues: Hues) {
+// From now on the trails ease toward this pattern's arcs, and these hues.
+pub fn Glow.set_goals(edit self, pattern: Pattern, circuits: Circuits, take hues: Hues) {
   proved require hues.suit(pattern)
   claim @shows(pattern) and identical(@hues, hues) and identical(@mood, old @mood)
 

@@ -7,7 +7,7 @@ test "after a swap, the trails settle to just what a fresh field would show" {
   var pattern = Pattern.cascade()
   var glow = Glow.new(pattern, own_hues(pattern))
   pattern.swap(Throw { thrower: 0, catcher: 41, beats: 5 })
-  glow.follow(pattern, Circuits.of(pattern), own_hues(pattern))
+  glow.set_goals(pattern, Circuits.of(pattern), own_hues(pattern))
   expect glow.trails().size == hand_count + 2
 
   for _ in 0..60 { glow.step(0.1) }
@@ -31,7 +31,7 @@ test "a new color gets all the way round both halves of a long circuit that's sp
   var glow = Glow.new(pattern, own_hues(pattern))
   pattern.swap(Throw { thrower: 200, catcher: each(3, 301, 659), beats: 3 })
   expect Circuits.of(pattern).loops.size == 2
-  glow.follow(pattern, Circuits.of(pattern), own_hues(pattern))
+  glow.set_goals(pattern, Circuits.of(pattern), own_hues(pattern))
   for _ in 0..60 { glow.step(0.1) }
   expect_as_fresh(glow, pattern, 0.0)
 }
@@ -48,7 +48,7 @@ test "changes that come before the last has spread settle too" (
       continue
     }
 
-    glow.follow(pattern, Circuits.of(pattern), own_hues(pattern))
+    glow.set_goals(pattern, Circuits.of(pattern), own_hues(pattern))
     glow.step(0.1)
   }
 
@@ -119,7 +119,7 @@ test "a trail leaves one afterimage, when the last of its throws has gone" {
   var glow = Glow.new(pattern, own_hues(pattern))
   for (beat, afterimages) in [(1, 0), (3, 2)] {
     pattern.swap(throw_of(pattern, 210, beat, 209, 3))
-    glow.follow(pattern, Circuits.of(pattern), own_hues(pattern))
+    glow.set_goals(pattern, Circuits.of(pattern), own_hues(pattern))
     expect glow.trails().size == pattern.throws.size + afterimages
   }
 }

@@ -85,9 +85,9 @@ pub fn Hues.carried_over(self, before: Circuits, after: Circuits) -> Hues {
   }))
 }
 
-// Where a circuit has come apart in two, the half that has its first turn leads, and the other is
-// set off against it.
-pub fn Hues.after_drop(self, before: Circuits, after: Circuits) -> Hues {
+// The hues after a drop or a spread. Where a circuit has come apart in two, the half that has its
+// first turn leads, and the other is set off against it.
+pub fn Hues.after_edit(self, before: Circuits, after: Circuits) -> Hues {
   proved require before.part_the_turns() and after.part_the_turns()
   proved require @by_turn.size == before.numbers.size == after.numbers.size
   claim result.by_turn.size == @by_turn.size

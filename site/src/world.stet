@@ -390,7 +390,7 @@ fn World.hues_for(self, outcome: Pattern) -> Hues {
 
   after = Circuits.of(outcome)
   proof hues.untouched_are_carried(@glow.hues, @pattern, @circuits, outcome, after)
-  @glow.hues.after_drop(@circuits, after)
+  @glow.hues.after_edit(@circuits, after)
 }
 
 // A claim can't edit a history, so it calls this.
@@ -427,7 +427,7 @@ fn World.hand_over(edit self, take snapshot: Snapshot) {
 
   (@pattern, @figure, @lesson, @tour, @drag) = (pattern, figure, lesson, none, none)
   @circuits = Circuits.of(@pattern)
-  @glow.follow(@pattern, @circuits, hues)
+  @glow.set_goals(@pattern, @circuits, hues)
 }
 
 // Neither a lesson nor the tour is going on.
@@ -536,5 +536,5 @@ fn retrace(pattern: Pattern, edit circuits: Circuits, edit glow: Glow, is_learne
 
   before = replace(edit circuits, Circuits.of(pattern))
   hues = if is_learned { Hues.of(circuits) } else { glow.hues.carried_over(before, circuits) }
-  glow.follow(pattern, circuits, hues)
+  glow.set_goals(pattern, circuits, hues)
 }
