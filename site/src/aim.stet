@@ -3,8 +3,8 @@
 import shading { Vec2, vec2 }
 import widgets/shortcuts { Command, Listener }
 import ./arc { Grip }
-import ./notation
-import ./pattern { Hand, Turn, hand_of, turn_at }
+import ./attention
+import ./pattern { hand_of }
 import ./picking
 import ./pointer
 import ./show
@@ -23,9 +23,6 @@ pub const commands: List<Command<Move>> =
 
 var listener = Listener()
 
-// A circuit is only followed for a while, so this is where the keys take up again.
-var last_hand: Hand = 0
-
 // Returns whether the key was one of these.
 pub fn press_key(event: KeyEvent) -> Bool {
   move = move_for(event) else return false
@@ -43,10 +40,6 @@ pub fn press_key(event: KeyEvent) -> Bool {
 
 fn move_for(event: KeyEvent) -> Move? { @listener.press(event, commands) }
 
-fn chosen_turn() -> Turn {
-  turn_at(@last_hand, 2 * show.world.pair, show.world.pattern.length)
-}
-
 fn step(way: Vec2) {
   if show.world.drag is some(drag) {
     place = Grip.of(picking.hand_toward(drag.place, way) else return).center
@@ -55,17 +48,12 @@ fn step(way: Vec2) {
     return
   }
 
-  if show.world.followed() is some(thrower) {
-    @last_hand = picking.hand_toward(Grip.of(hand_of(thrower)).center, way) else hand_of(thrower)
-  }
-
-  show.follow(chosen_turn())
-  pointer.bring_into_view(Grip.of(@last_hand).center)
+  pointer.bring_into_view(Grip.of(attention.step(way)).center)
 }
 
 fn spread_shown_part() {
   if show.world.drag is not none { return }
-  show.spread_part(notation.marked_throw(show.world, pointer.hovered) else return)
+  show.spread_part(attention.marked else return)
 }
 
 // A throw is picked up at its own catcher, so letting go at once changes nothing.
@@ -75,8 +63,7 @@ fn grab_or_drop() {
     return
   }
 
-  thrower = notation.marked_throw(show.world, pointer.hovered) else chosen_turn()
-  @last_hand = hand_of(thrower)
+  thrower = attention.take_up()
   place = Grip.of(hand_of(show.world.pattern.throws[thrower].catcher)).center
   show.grab(thrower, place)
   pointer.bring_into_view(place)

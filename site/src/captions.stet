@@ -7,7 +7,7 @@ import ./world { World }
 
 pub fn of(world: World, is_held_by_finger: Bool = false) -> Text {
   if world.drag is some(drag) { return of_drag(world, drag, is_held_by_finger) }
-  if world.followed() is some(thrower) { return of_circuit(world, thrower) }
+  if world.followed() is some(pick) { return of_circuit(world, pick.thrower) }
   "Drag any trail to another hand."
 }
 

@@ -1,6 +1,7 @@
 // The words and the buttons that lie over the picture.
 import icons { Icon }
 import page
+import ./attention
 import ./captions
 import ./figures { Figure }
 import ./notation
@@ -80,7 +81,11 @@ view MeterButton(children: view(), on.choose, ...button) {
 }
 
 pub view Part() {
-  live notes = notation.shown(show.world, hovered: pointer.hovered)
+  live notes = if attention.marked is some(pick) {
+    notation.shown(show.world, pick.thrower)
+  } else {
+    []
+  }
 
   if not @notes.is_empty() {
     <div class="part">

@@ -6,17 +6,12 @@ pub data Note { beats: Int, is_pass: Bool, is_marked: Bool }
 
 pub fn Note.text(self) -> Text { "{@beats}{if @is_pass { "p" } else { "" }}" }
 
-// The throw that's pointed at or held.
-pub fn marked_throw(world: World, hovered: Turn?) -> Turn? { world.followed() else hovered }
-
-// The part of the juggler whose throw is pointed at or held, as it would be after the swap that's
-// offered. It's empty if there's no such throw.
-pub fn shown(world: World, hovered: Turn? = none) -> List<Note> {
-  thrower = marked_throw(world, hovered) else return []
+// The part of the juggler who makes this throw, as it would be after any swap that's offered.
+pub fn shown(world: World, marked: Turn) -> List<Note> {
   if world.drag is some(drag) and drag.prospect is :allowed(_, outcome) {
-    part_of(outcome, thrower)
+    part_of(outcome, marked)
   } else {
-    part_of(world.pattern, thrower)
+    part_of(world.pattern, marked)
   }
 }
 

@@ -1,10 +1,14 @@
 import ./arc { Grip }
 import ./helpers/worlds { redirect, solo_at }
 import ./pattern { Hand, juggler_count }
+import ./picking { Pick }
 
-// The marked throw is in brackets.
+// The lit throw's part, with that throw in brackets.
 fn written(world: World) -> Text {
-  shown(world).map(note => if note.is_marked { "[{note.text()}]" } else { note.text() }).join(" ")
+  lit = world.followed() else return ""
+  shown(world, lit.thrower)
+    .map(note => if note.is_marked { "[{note.text()}]" } else { note.text() })
+    .join(" ")
 }
 
 fn part_with(world: World, hand: Hand) -> Text {
@@ -14,7 +18,7 @@ fn part_with(world: World, hand: Hand) -> Text {
 test "a part is shown while a throw is pointed at or held, as an allowed swap would leave it" {
   var world = solo_at(4)
   expect written(world) == ""
-  world.follow(871)
+  world.follow(Pick.at_hand(871))
   expect written(world) == "3 3 3 [3]"
   world.grab(210, Grip.of(209).center)
   expect written(world) == "[3p] 3 3 3"

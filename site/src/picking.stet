@@ -13,6 +13,25 @@ const hand_reach: F32 = 0.7
 
 pub const hand_places = List.filled_by(hand_count, hand => Grip.of(hand).center)
 
+// A throw that the viewer has picked out. A pointer picks it by its trail, and the keys by its
+// hand.
+pub data Pick { thrower: Turn, is_on_trail: Bool }
+
+pub fn Pick.on_trail(thrower: Turn) -> Pick { Pick { thrower, is_on_trail: true } }
+
+pub fn Pick.at_hand(thrower: Turn) -> Pick { Pick { thrower, is_on_trail: false } }
+
+// What the same trail or hand gives now, after a change of pair or of length.
+pub fn Pick.again(self, pattern: Pattern, pair: Pair) -> Pick {
+  claim result.thrower < pattern.throws.size
+
+  if @is_on_trail {
+    Pick.on_trail(first_on_trail(pattern, @thrower, pair))
+  } else {
+    Pick.at_hand(turn_at(hand_of(@thrower), 2 * pair, pattern.length))
+  }
+}
+
 pub fn hand_near(place: Vec2) -> Hand? {
   var nearest: Hand? = none, least = hand_reach
   for hand, center in hand_places {

@@ -6,8 +6,7 @@ import extra/gestures { Motion, Pointers }
 import ./arc
 import ./lens { Lens }
 import ./opening { Buttons }
-import ./pattern { Turn }
-import ./picking
+import ./picking { Pick }
 import ./show
 
 // One notch of a mouse's wheel is about this many pixels. A trackpad sends them a few at a time.
@@ -17,8 +16,8 @@ const wheel_notch = 50.0
 const double_tap_ms = 500.0
 const double_tap_pixels: F32 = 24.0
 
-// `thrower` is none for a tap on the grass.
-data Tap { thrower: Turn?, at: Vec2, time_stamp: F64 }
+// `pick` is none for a tap on the grass.
+data Tap { pick: Pick?, at: Vec2, time_stamp: F64 }
 
 pub var lens = Lens.new()
 var pointers = Pointers.new()
@@ -26,12 +25,12 @@ var unspent_wheel = 0.0
 
 // The throw that was pressed on. It's only picked up once the pointer moves, so a tap can't move
 // it.
-var pressed: Turn? = none
+var pressed: Pick? = none
 
 // The last tap, if it may be the first half of a double one.
 var tapped: Tap? = none
 
-// The pixel that a mouse is over. A circuit is only lit for a while, but a part stays to be read.
+// The pixel that a mouse is over, and the throw that's there. attention.stet says what that's for.
 var hover: Vec2? = none
 pub live hovered = if @hover is some(at) { throw_at(at, false) } else { none }
 
@@ -58,11 +57,12 @@ fn reach(is_finger: Bool) -> F32 {
   pixels * @lens.paces_per_pixel()
 }
 
-fn throw_at(at: Vec2, is_finger: Bool) -> Turn? {
+fn throw_at(at: Vec2, is_finger: Bool) -> Pick? {
   picking.throw_near(show.world.pattern, @lens.place_at(at), reach(is_finger), show.world.pair)
+    .map(thrower => Pick.on_trail(thrower))
 }
 
-fn throw_under(event: PointerEvent) -> Turn? { throw_at(pixel(event.x, event.y), event.touch) }
+fn throw_under(event: PointerEvent) -> Pick? { throw_at(pixel(event.x, event.y), event.touch) }
 
 pub fn press(event: PointerEvent) {
   if not show.is_seen() { return }
@@ -70,19 +70,19 @@ pub fn press(event: PointerEvent) {
   (@is_finger_down, @hover) = (event.touch, none)
   show.cancel_drag()
   @pressed = if @pointers.count() == 1 and event.button == 0 { throw_under(event) } else { none }
-  show.follow(@pressed, is_on_trail: true)
+  show.follow(@pressed)
 }
 
 pub fn move(event: PointerEvent) {
   if @pointers.count() == 0 {
     @hover = hover_of(event)
-    show.follow(throw_under(event), is_on_trail: true)
+    show.follow(throw_under(event))
   }
 
   motion = @pointers.move(event) else return
-  if @pressed.take() is some(thrower) {
+  if @pressed.take() is some(pick) {
     // A key may have changed the length or the pair since the press.
-    show.grab(picking.first_on_trail(show.world.pattern, thrower, show.world.pair), place_of(event))
+    show.grab(pick.again(show.world.pattern, show.world.pair).thrower, place_of(event))
   } else if show.world.drag is not none {
     show.drag_to(place_of(event))
   } else {
@@ -100,15 +100,15 @@ pub fn lift(event: PointerEvent) {
 // Trails lie close together and a second tap strays, so the first chooses the trail, and the second
 // only has to be in reach of it.
 fn tap(event: PointerEvent) {
-  second = Tap { thrower: @pressed, at: pixel(event.x, event.y), time_stamp: event.time_stamp }
+  second = Tap { pick: @pressed, at: pixel(event.x, event.y), time_stamp: event.time_stamp }
   first = replace(edit @tapped, second) else return
   if not second.doubles(first) { return }
   @tapped = none
   if event.button != 0 { return }
-  thrower = picking.first_on_trail(show.world.pattern, first.thrower else return, show.world.pair)
-  if picking.is_near(show.world.pattern.throws[thrower], place_of(event), reach(event.touch)) {
-    show.follow(thrower, is_on_trail: true)
-    show.spread_part(thrower)
+  pick = (first.pick else return).again(show.world.pattern, show.world.pair)
+  if picking.is_near(show.world.pattern.throws[pick.thrower], place_of(event), reach(event.touch)) {
+    show.follow(pick)
+    show.spread_part(pick)
   }
 }
 

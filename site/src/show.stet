@@ -6,6 +6,7 @@ import ./captions
 import ./field
 import ./keepsake
 import ./pattern { Length, Pair, Turn, hand_of }
+import ./picking { Pick }
 import ./tour { Act }
 import ./world { World }
 
@@ -72,9 +73,7 @@ pub fn choose_pair(pair: Pair) {
   if is_seen() { @world.choose_pair(pair) }
 }
 
-pub fn follow(thrower: Turn?, is_on_trail: Bool = false) {
-  @world.follow(thrower, is_on_trail: is_on_trail)
-}
+pub fn follow(pick: Pick?) { @world.follow(pick) }
 
 pub fn grab(thrower: Turn, place: Vec2) { @world.grab(thrower, place) }
 
@@ -96,14 +95,14 @@ pub fn drop() {
   }
 }
 
-pub fn spread_part(thrower: Turn) {
+pub fn spread_part(pick: Pick) {
   if not is_seen() { return }
-  @world.spread_part(thrower) catch obstacle {
+  @world.spread_part(pick) catch obstacle {
     toasts.show("That part wasn't spread. {captions.why_not_spread(obstacle)}", kind: :warning)
     return
   }
 
-  jugglers = field.jugglers_in(field.ring_of(hand_of(thrower)))
+  jugglers = field.jugglers_in(field.ring_of(hand_of(pick.thrower)))
   toasts.show("{jugglers} jugglers now have that part.", kind: :success)
   keep()
 }

@@ -9,8 +9,8 @@ import ./glow { Glow }
 import ./hues { Hues }
 import ./lesson { Lesson }
 import ./loom
-import ./pattern { Length, Pair, Pattern, Throw, Turn, hand_of, turn_at }
-import ./picking
+import ./pattern { Length, Pair, Pattern, Throw, Turn, hand_of }
+import ./picking { Pick }
 import ./reach
 import ./repeats { is_filled_with }
 import ./spread
@@ -24,19 +24,7 @@ const seconds_per_lesson_step = 0.07
 // A pointer that's been left lying on the field stops dimming it after this long.
 const following_seconds = 5.0
 
-// A pointer is on a trail, but the keys are at a hand.
-data Following { thrower: Turn, is_on_trail: Bool, seconds_left: F64 = following_seconds }
-
-// Moves to the throw that would be picked now, after a change of pair or of length.
-fn Following.pick_again(edit self, pattern: Pattern, pair: Pair) {
-  claim @thrower < pattern.throws.size
-
-  @thrower = if @is_on_trail {
-    picking.first_on_trail(pattern, @thrower, pair)
-  } else {
-    turn_at(hand_of(@thrower), 2 * pair, pattern.length)
-  }
-}
+data Following { pick: Pick, seconds_left: F64 = following_seconds }
 
 // `figure` is the one that the field is juggling or learning, if it has a name. A pause stops the
 // clubs, the lesson and the tour, but the viewer can still change the pattern.
@@ -70,7 +58,7 @@ pub type World {
   claim @history.max_steps > 0
   // The chosen pair and the throw that's followed are ones that the pattern has.
   claim 2 * @pair < @pattern.length
-  claim if @following is some(following) { following.thrower < @pattern.throws.size }
+  claim if @following is some(following) { following.pick.thrower < @pattern.throws.size }
   // Figures, the tour and swaps leave the length alone.
   claim every method except [set_length, write_out, undo, redo, hand_over] {
     @pattern.length == old @pattern.length
@@ -259,7 +247,7 @@ pub fn World.choose_pair(edit self, pair: Pair) {
   claim @pair == pair and @drag is none
 
   (@pair, @drag) = (pair, none)
-  if edit @following is some(following) { following.pick_again(@pattern, pair) }
+  if edit @following is some(following) { following.pick = following.pick.again(@pattern, pair) }
 }
 
 // A tour that the viewer starts has no rest before its first figure, and Undo brings back what they
@@ -285,15 +273,16 @@ pub fn World.toggle_mirror(edit self) {
   if @drag is some(drag) { @drag = drag.with_mirror(@pattern, @is_mirrored) }
 }
 
-// Follows the circuit that this throw is on, or stops following one.
-pub fn World.follow(edit self, thrower: Turn?, is_on_trail: Bool = false) {
-  require if thrower is some(turn) { turn < @pattern.throws.size }
+// Lights this throw's circuit for a while, or puts the light out.
+pub fn World.follow(edit self, picked: Pick?) {
+  require if picked is some(pick) { pick.thrower < @pattern.throws.size }
 
-  @following = thrower.map(turn => Following { thrower: turn, is_on_trail })
+  @following = picked.map(pick => Following { pick })
 }
 
-pub fn World.followed(self) -> Turn? {
-  if @drag is some(drag) { drag.thrower } else { @following?.thrower }
+// The throw whose circuit is lit. One that's held stays lit until it's let go.
+pub fn World.followed(self) -> Pick? {
+  if @drag is some(drag) { Pick.at_hand(drag.thrower) } else { @following?.pick }
 }
 
 pub fn World.grab(edit self, thrower: Turn, place: Vec2) {
@@ -343,7 +332,7 @@ pub fn World.drop(edit self) -> Prospect {
   drag = @drag.take() else return :nothing
   if drag.prospect is :allowed(wanted, outcome) {
     @history.record(@snapshot())
-    @follow(wanted.thrower)
+    @follow(Pick.at_hand(wanted.thrower))
     @hand_over(Snapshot { pattern: outcome, hues: @hues_for(outcome) })
   }
 
@@ -351,11 +340,11 @@ pub fn World.drop(edit self) -> Prospect {
 }
 
 // Gives the whole ring the part that has this throw, or fails with a spread.Obstacle.
-pub fn World.spread_part(edit self, thrower: Turn) {
-  require thrower < @pattern.throws.size
-  claim succeeds == spread.can_be_spread(old @pattern, hand_of(thrower))
+pub fn World.spread_part(edit self, pick: Pick) {
+  require pick.thrower < @pattern.throws.size
+  claim succeeds == spread.can_be_spread(old @pattern, hand_of(pick.thrower))
   claim if succeeds {
-    spread.is_spread(old @pattern, hand_of(thrower), @pattern)
+    spread.is_spread(old @pattern, hand_of(pick.thrower), @pattern)
       and @is_left_as_it_is()
       and @figure is none
       and identical(@history, with_step(old @history, (old self).snapshot()))
@@ -372,11 +361,9 @@ pub fn World.spread_part(edit self, thrower: Turn) {
 
   claim keeps_colors(old @pattern, old @circuits, old @glow, @pattern, @glow)
 
-  outcome = spread.after_spread(@pattern, hand_of(thrower))
+  outcome = spread.after_spread(@pattern, hand_of(pick.thrower))
   @history.record(@snapshot())
-
-  // If the throw's light has gone out, it's a mouse on its trail that's showing the part.
-  @follow(thrower, is_on_trail: @following?.is_on_trail else true)
+  @follow(pick)
   @hand_over(Snapshot { pattern: outcome, hues: @hues_for(outcome) })
 }
 
@@ -422,7 +409,7 @@ fn World.hand_over(edit self, take snapshot: Snapshot) {
   Snapshot { pattern, hues, figure, lesson } = take snapshot
   if pattern.length != @pattern.length {
     @pair = 0
-    if edit @following is some(following) { following.pick_again(pattern, 0) }
+    if edit @following is some(following) { following.pick = following.pick.again(pattern, 0) }
   }
 
   (@pattern, @figure, @lesson, @tour, @drag) = (pattern, figure, lesson, none, none)
@@ -456,7 +443,7 @@ pub fn World.step(edit self, seconds: F64) {
 
   @lose_interest(seconds)
   @glow.step(F32(seconds))
-  @glow.emphasize(@circuits, @followed(), F32(seconds))
+  @glow.emphasize(@circuits, @followed()?.thrower, F32(seconds))
 }
 
 // Each circuit none of whose throws has changed has the same hue, on a wheel that hasn't turned.

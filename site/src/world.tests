@@ -177,12 +177,14 @@ test "the tour waits while a circuit is followed or a throw is held" {
   var followed = World.new(:pavilions), held = World.new(:pavilions)
   hold(edit held, 210, 213)
   for _ in 0..20 {
-    followed.follow(210)
+    followed.follow(Pick.at_hand(210))
     run_for(edit followed, 1)
     run_for(edit held, 1)
   }
 
-  expect followed.figure == :pavilions and held.figure == :pavilions and held.followed() == 210
+  expect followed.figure == :pavilions
+    and held.figure == :pavilions
+    and held.followed()?.thrower == 210
 }
 
 // The rest is 13 seconds, and a lesson takes nearly 8.
@@ -517,13 +519,13 @@ test "with a new pair or length, a pointer stays on its trail, and the keys at t
   var world = four_count()
   expect world.set_length(12)
   (is_on_trail, on_beats_3_and_4, on_beats_7_and_8) = each((true, 1530, 2850), (false, 870, 2190))
-  world.follow(210, is_on_trail: is_on_trail)
+  world.follow(Pick { thrower: 210, is_on_trail })
   world.choose_pair(1)
-  expect world.followed() == on_beats_3_and_4
+  expect world.followed()?.thrower == on_beats_3_and_4
   world.choose_pair(3)
-  expect world.followed() == on_beats_7_and_8
+  expect world.followed()?.thrower == on_beats_7_and_8
   world.undo()
-  expect world.followed() == 210
+  expect world.followed()?.thrower == 210
 }
 
 test "a spread is one step, and Undo and Redo bring back every throw and color" {
@@ -531,10 +533,10 @@ test "a spread is one step, and Undo and Redo bring back every throw and color" 
   (before, colors) = (copy world, settled_colors(edit world))
   if each(false, true) { world.toggle_mirror() }
   world.choose_pair(1)
-  world.spread_part(210)
+  world.spread_part(Pick.on_trail(210))
   expect world.circuits.loops.size == 271 and world.pair == 1 and world.pattern.length == 4
   spread_out = copy world
-  expect world.spread_part(90) fails Obstacle.already_spread
+  expect world.spread_part(Pick.on_trail(90)) fails Obstacle.already_spread
 
   world.undo()
   expect world.has_snapshot_of(before) and world.circuits.loops.size == 329
@@ -547,7 +549,7 @@ test "a spread on Carousel takes its name, and leaves the other rings their thro
   var world = World.new(:carousel)
   before = copy world
   expect world.circuits.loops.size == 180 and world.pattern.throws[128].catcher == 123
-  world.spread_part(126)
+  world.spread_part(Pick.on_trail(126))
   expect world.pattern.throws[128] == Throw { thrower: 128, catcher: 237, beats: 5 }
   expect world.circuits.loops.size == 198 and world.figure is none and world.tour is none
   (colors, own) = (settled_colors(edit world), before.glow.trails())
@@ -562,7 +564,7 @@ test "a spread on Carousel takes its name, and leaves the other rings their thro
 
 test "a spread that parts two passers again gives them colors that can be told apart" {
   var world = four_count()
-  world.spread_part(212)
+  world.spread_part(Pick.on_trail(212))
   expect world.pattern == Pattern.cascade(4)
   expect_apart(edit world, [(208, 210)])
 }
@@ -571,10 +573,10 @@ test "a spread ends a lesson, which Undo takes up again, but one that's refused 
   var world = four_count()
   world.learn(:named(:crown))
   learning = copy world
-  expect world.spread_part(0) fails Obstacle.already_spread
+  expect world.spread_part(Pick.on_trail(0)) fails Obstacle.already_spread
   expect world.has_snapshot_of(learning) and world.is_learning()
 
-  world.spread_part(210)
+  world.spread_part(Pick.on_trail(210))
   run_for(edit world, 9)
   expect world.circuits.loops.size == 271 and world.figure is none
   for turn, throw in world.pattern.throws {
@@ -589,12 +591,13 @@ test "after a spread, a pointer is still on its trail, and the keys at their han
   var world = four_count()
   (is_on_trail, has_faded, on_beats_3_and_4) =
     each((true, false, 210), (true, true, 210), (false, false, 870))
-  world.follow(210, is_on_trail: is_on_trail)
+  pick = Pick { thrower: 210, is_on_trail }
+  world.follow(pick)
   run_for(edit world, if has_faded { 6 } else { 4 })
-  world.spread_part(210)
+  world.spread_part(pick)
   run_for(edit world, 4)
   world.choose_pair(1)
-  expect world.followed() == on_beats_3_and_4
+  expect world.followed()?.thrower == on_beats_3_and_4
 }
 
 type Step =
@@ -655,12 +658,12 @@ test "whatever the viewer does, in any order, the world agrees with a plain mode
       }
       :spread(hand) => {
         if spread_by_hand(expected, hand) is some(outcome) {
-          world.spread_part(hand)
+          world.spread_part(Pick.on_trail(hand))
           expect world.figure is none
           past.push(before)
           (expected, future, is_touring, is_learning) = (outcome, [], false, false)
         } else {
-          expect world.spread_part(hand) fails
+          expect world.spread_part(Pick.on_trail(hand)) fails
           expect world.figure == before.figure and world.lesson == before.lesson
         }
       }

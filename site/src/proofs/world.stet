@@ -10,12 +10,12 @@ pub fn drop_can_be_undone(take world: World) -> Bool {
   step_can_be_undone(before, world)
 }
 
-pub fn spread_can_be_undone(take world: World, thrower: Turn) -> Bool {
-  require thrower < world.pattern.throws.size
+pub fn spread_can_be_undone(take world: World, pick: Pick) -> Bool {
+  require pick.thrower < world.pattern.throws.size
   claim result
 
   before = copy world
-  world.spread_part(thrower) catch _ { return true }
+  world.spread_part(pick) catch _ { return true }
   step_can_be_undone(before, world)
 }
 
