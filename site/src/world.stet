@@ -75,6 +75,7 @@ pub type World {
     write_out,
     drop,
     spread_part,
+    adopt,
     undo,
     redo,
     hand_over,
@@ -82,7 +83,7 @@ pub type World {
     practice,
   ] { @pattern == old @pattern }
   // Nothing else can lose a step of the history.
-  claim every method except [learn, set_length, toggle_tour, drop, spread_part, undo, redo] {
+  claim every method except [learn, set_length, toggle_tour, drop, spread_part, adopt, undo, redo] {
     identical(@history, old @history)
   }
   // No lesson begins unless the viewer or the tour asks for one, or Undo or Redo brings one back.
@@ -316,26 +317,10 @@ pub fn World.drop(edit self) -> Prospect {
     else => identical(self, World { ..old self, drag: none })
   }
 
-  // The halves of a split can be told apart, and a circuit that isn't touched keeps its hue.
-  claim every a: Turn {
-    every b: Turn {
-      if hues.are_halves(old @circuits, @circuits, a, b) { @glow.hues.tell_apart(a, b) }
-    }
-  }
-
-  claim every turn: Turn {
-    if hues.is_untouched(old @pattern, old @circuits, @pattern, turn) {
-      @glow.hues.by_turn[turn] == (old @glow).hues.by_turn[turn]
-    }
-  }
+  claim @tells_halves_apart(old self) and @keeps_colors_of(old self)
 
   drag = @drag.take() else return :nothing
-  if drag.prospect is :allowed(wanted, outcome) {
-    @history.record(@snapshot())
-    @follow(Pick.at_hand(wanted.thrower))
-    @hand_over(Snapshot { pattern: outcome, hues: @hues_for(outcome) })
-  }
-
+  if drag.prospect is :allowed(wanted, outcome) { @adopt(outcome, Pick.at_hand(wanted.thrower)) }
   drag.prospect
 }
 
@@ -352,32 +337,43 @@ pub fn World.spread_part(edit self, pick: Pick) {
     identical(self, old self)
   }
 
-  // As after a drop, the halves of a split can be told apart, and other circuits keep their colors.
-  claim every a: Turn {
-    every b: Turn {
-      if hues.are_halves(old @circuits, @circuits, a, b) { @glow.hues.tell_apart(a, b) }
-    }
-  }
+  claim @tells_halves_apart(old self) and @keeps_colors_of(old self)
 
-  claim keeps_colors(old @pattern, old @circuits, old @glow, @pattern, @glow)
-
-  outcome = spread.after_spread(@pattern, hand_of(pick.thrower))
-  @history.record(@snapshot())
-  @follow(pick)
-  @hand_over(Snapshot { pattern: outcome, hues: @hues_for(outcome) })
+  @adopt(spread.after_spread(@pattern, hand_of(pick.thrower)), pick)
 }
 
-fn World.hues_for(self, outcome: Pattern) -> Hues {
+// Takes up the outcome of a drop or a spread, as one step of the history, and lights the throw
+// that led to it.
+fn World.adopt(edit self, take outcome: Pattern, pick: Pick) {
   proved require outcome.length == @pattern.length
-  claim every turn: Turn {
-    if hues.is_untouched(@pattern, @circuits, outcome, turn) {
-      result.by_turn[turn] == @glow.hues.by_turn[turn]
-    }
-  }
+  require pick.thrower < @pattern.throws.size
+  claim @pattern == old outcome and @figure is none and @drag is none and @is_left_as_it_is()
+  claim identical(@history, with_step(old @history, (old self).snapshot()))
+  claim @tells_halves_apart(old self) and @keeps_colors_of(old self)
 
   after = Circuits.of(outcome)
   proof hues.untouched_are_carried(@glow.hues, @pattern, @circuits, outcome, after)
-  @glow.hues.after_edit(@circuits, after)
+  @history.record(@snapshot())
+  @follow(pick)
+  @hand_over(Snapshot { pattern: outcome, hues: @glow.hues.after_edit(@circuits, after) })
+}
+
+// Where a circuit has come apart in two, the halves' hues can be told apart.
+spec fn World.tells_halves_apart(self, before: World) -> Bool {
+  every a: Turn {
+    every b: Turn {
+      if hues.are_halves(before.circuits, @circuits, a, b) { @glow.hues.tell_apart(a, b) }
+    }
+  }
+}
+
+// Each circuit none of whose throws has changed has the same hue, on a wheel that hasn't turned.
+spec fn World.keeps_colors_of(self, before: World) -> Bool {
+  identical(@glow.mood, before.glow.mood) and every turn: Turn {
+    if hues.is_untouched(before.pattern, before.circuits, @pattern, turn) {
+      @glow.hues.by_turn.get(turn) == before.glow.hues.by_turn.get(turn)
+    }
+  }
 }
 
 // A claim can't edit a history, so it calls this.
@@ -430,7 +426,7 @@ pub fn World.step(edit self, seconds: F64) {
 
   // Until a lesson's last step, a circuit that it doesn't touch keeps its color.
   claim if old @lesson is some(before) and @lesson is some(lesson) and lesson.goal == before.goal {
-    keeps_colors(old @pattern, old @circuits, old @glow, @pattern, @glow)
+    @keeps_colors_of(old self)
   }
 
   if not @is_paused {
@@ -444,21 +440,6 @@ pub fn World.step(edit self, seconds: F64) {
   @lose_interest(seconds)
   @glow.step(F32(seconds))
   @glow.emphasize(@circuits, @followed()?.thrower, F32(seconds))
-}
-
-// Each circuit none of whose throws has changed has the same hue, on a wheel that hasn't turned.
-spec fn keeps_colors(
-  pattern: Pattern,
-  circuits: Circuits,
-  glow: Glow,
-  outcome: Pattern,
-  after: Glow,
-) -> Bool {
-  identical(after.mood, glow.mood) and every turn: Turn {
-    if hues.is_untouched(pattern, circuits, outcome, turn) {
-      after.hues.by_turn.get(turn) == glow.hues.by_turn.get(turn)
-    }
-  }
 }
 
 fn World.rest(edit self, seconds: F64) {
@@ -488,9 +469,7 @@ fn World.lose_interest(edit self, seconds: F64) {
 
 fn World.practice(edit self, seconds: F64) {
   proved require @drag is none
-  claim if @lesson is not none {
-    keeps_colors(old @pattern, old @circuits, old @glow, @pattern, @glow)
-  }
+  claim if @lesson is not none { @keeps_colors_of(old self) }
 
   if edit @lesson is some(lesson) {
     @lesson_seconds += seconds
