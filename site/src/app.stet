@@ -1,14 +1,14 @@
-// The page: it finds a GPU, and moves and draws the world on each frame.
+// The page: it passes on what the viewer does, and moves and draws the world on each frame.
 import browser
-import gpu
 import graphics
 import widgets/toasts
 import widgets/tooltips
-import ./aim
 import ./controls { Caption, Heading, Meter, Part, Toolbar }
+import ./display
 import ./help { Help }
-import ./meter
+import ./lens { Lens }
 import ./pointer
+import ./requests
 import ./scene
 import ./show
 import ./tools
@@ -26,37 +26,32 @@ claim never uses Storage.set except [
 
 // Nothing is changed or stored unseen. World claims that only these methods can change the pattern
 // or its history, apart from the passing of time.
-claim before Storage.set { show.is_seen() returned true }
-claim before World.learn { show.is_seen() returned true }
-claim before World.toggle_tour { show.is_seen() returned true }
-claim before World.set_length { show.is_seen() returned true }
-claim before World.drop { show.is_seen() returned true }
-claim before World.spread_part { show.is_seen() returned true }
-claim before World.undo { show.is_seen() returned true }
-claim before World.redo { show.is_seen() returned true }
+claim before Storage.set { display.is_seen() returned true }
+claim before World.learn { display.is_seen() returned true }
+claim before World.toggle_tour { display.is_seen() returned true }
+claim before World.set_length { display.is_seen() returned true }
+claim before World.drop { display.is_seen() returned true }
+claim before World.spread_part { display.is_seen() returned true }
+claim before World.undo { display.is_seen() returned true }
+claim before World.redo { display.is_seen() returned true }
+
+// Nor is a throw picked up, the pair or Mirror changed, or the view moved.
+claim before World.grab { display.is_seen() returned true }
+claim before World.choose_pair { display.is_seen() returned true }
+claim before World.toggle_mirror { display.is_seen() returned true }
+claim before Lens.move { display.is_seen() returned true }
+claim before Lens.reset { display.is_seen() returned true }
+claim before Lens.bring_into_view { display.is_seen() returned true }
 
 var screen: HTMLCanvasElement? = none
 
-// A browser may take its GPU away, as after a long sleep, and then have none for a while.
-task find_gpu {
-  loop {
-    show.set_gpu(await gpu.start())
-    if show.has_gpu == true {
-      await gpu.lost()
-      show.set_gpu(none)
-      pointer.let_go()
-    }
-
-    await sleep(2s)
-  }
-}
-
+// This isn't a request, since it has to be done before there's a GPU.
 task respect_reduced_motion {
   if window.match_media("(prefers-reduced-motion: reduce)").matches { show.toggle_pause() }
 }
 
 task animate {
-  run while show.has_gpu == true and @screen is some(canvas)
+  run while display.state.shows_field and @screen is some(canvas)
 
   var last_frame = await Window.next_frame()
   loop {
@@ -75,10 +70,8 @@ view Page() {
   <main
     class="dark"
     on.keydown={
-      tools.press_key(event)
-      if not show.is_seen() { return }
-      meter.press_key(event)
-      if not aim.press_key(event) { pointer.press_key(event) }
+      if tools.asked_for(event) is some(tool) { requests.make(:tool(tool)) }
+      requests.make(:key(event))
     }
   >
     <canvas
@@ -87,24 +80,30 @@ view Page() {
       on.mount={@screen = element}
       class.dragging={show.world.drag is not none}
       class.on-trail={show.world.followed() is not none}
-      on.pointerdown={pointer.press(event)}
-      on.pointermove={pointer.move(event)}
-      on.pointerup={pointer.lift(event)}
+      on.pointerdown={requests.make(:press(event))}
+      on.pointermove={
+        pointer.point(event)
+        requests.make(:drag(event))
+      }
+      on.pointerup={
+        pointer.hover_at(event)
+        requests.make(:lift(event))
+      }
       on.pointercancel={pointer.cancel(event)}
       on.pointerleave={pointer.leave(event)}
       on.contextmenu={event.prevent_default()}
-      on.wheel.prevent={pointer.turn_wheel(event)}
+      on.wheel.prevent={requests.make(:wheel(event))}
     ></canvas>
     <header>
       <Heading/>
-      if show.has_gpu != false { <Meter/><Part/> }
+      if display.state.shows_controls { <Meter/><Part/> }
     </header>
-    if show.has_gpu == false {
-      <p class="no-gpu">"This page needs WebGPU."</p>
-    } else {
+    if display.state.shows_controls {
       <footer><Caption/><Toolbar/></footer>
+    } else {
+      <p class="no-gpu">"This page needs WebGPU."</p>
     }
-    if tools.shows_help { <Help on.close={tools.use(:help)}/> }
+    if tools.shows_help { <Help on.close={requests.make(:tool(:help))}/> }
     <tooltips.Tooltips/>
     <toasts.ToastList/>
   </main>

@@ -8,6 +8,7 @@ import ./notation
 import ./opening { Buttons, Panel }
 import ./pattern { juggler_count, lengths }
 import ./pointer
+import ./requests
 import ./show
 import ./tools { Tool }
 
@@ -47,7 +48,7 @@ pub view Meter() {
         <MeterButton
           aria-label="Length {length}"
           aria-pressed={length == @present}
-          on.choose={show.set_length(length)}
+          on.choose={requests.make(:length(length))}
         >
           "{length}"
         </MeterButton>
@@ -63,7 +64,7 @@ pub view Meter() {
           <MeterButton
             aria-label="Beats {beats}"
             aria-pressed={pair == @chosen}
-            on.choose={show.choose_pair(pair)}
+            on.choose={requests.make(:pair(pair))}
           >
             {beats}
           </MeterButton>
@@ -116,7 +117,7 @@ pub view Caption() {
 
 // A browser sends no click for a tap while another finger is down, so this acts on the press.
 view HeightButton(steps: Int, children: view()) {
-  <button on.pointerdown={show.raise(steps)}>children()</button>
+  <button on.pointerdown={requests.make(:height(steps))}>children()</button>
 }
 
 pub view Toolbar() {
@@ -125,7 +126,7 @@ pub view Toolbar() {
   <div class="toolbar">
     <div class="segmented" role="group" aria-label="Figures">
       for figure in Figure.all {
-        <button aria-pressed={@chosen == figure} on.click={show.learn(:named(figure))}>
+        <button aria-pressed={@chosen == figure} on.click={requests.make(:figure(figure))}>
           {figure.title}
         </button>
       }
@@ -155,7 +156,7 @@ pub view Toolbar() {
 }
 
 view ToolButton(tool: Tool, children: view(), ...button) {
-  <button aria-label={tool.label} data-tip={tool.tip} on.click={tools.use(tool)} ...>
+  <button aria-label={tool.label} data-tip={tool.tip} on.click={requests.make(:tool(tool))} ...>
     children()
   </button>
 }

@@ -41,10 +41,6 @@ fn pixel(x: F64, y: F64) -> Vec2 { vec2(F32(x), F32(y)) }
 
 fn place_of(event: PointerEvent) -> Vec2 { @lens.place_at(pixel(event.x, event.y)) }
 
-fn hover_of(event: PointerEvent) -> Vec2? {
-  if event.touch { none } else { pixel(event.x, event.y) }
-}
-
 pub fn resize(width: F64, height: F64, buttons: Buttons) {
   @lens.resize(pixel(width, height), buttons)
 }
@@ -65,7 +61,6 @@ fn throw_at(at: Vec2, is_finger: Bool) -> Pick? {
 fn throw_under(event: PointerEvent) -> Pick? { throw_at(pixel(event.x, event.y), event.touch) }
 
 pub fn press(event: PointerEvent) {
-  if not show.is_seen() { return }
   @pointers.press(event)
   (@is_finger_down, @hover) = (event.touch, none)
   show.cancel_drag()
@@ -73,12 +68,19 @@ pub fn press(event: PointerEvent) {
   show.follow(@pressed)
 }
 
-pub fn move(event: PointerEvent) {
-  if @pointers.count() == 0 {
-    @hover = hover_of(event)
-    show.follow(throw_under(event))
-  }
+pub fn hover_at(event: PointerEvent) {
+  @hover = if event.touch { none } else { pixel(event.x, event.y) }
+}
 
+// A pointer that moves while none is down lights the throw that it's over.
+pub fn point(event: PointerEvent) {
+  if @pointers.count() > 0 { return }
+  hover_at(event)
+  show.follow(throw_under(event))
+}
+
+// One that's down moves a throw, or the view.
+pub fn drag(event: PointerEvent) {
   motion = @pointers.move(event) else return
   if @pressed.take() is some(pick) {
     // A key may have changed the length or the pair since the press.
@@ -92,7 +94,7 @@ pub fn move(event: PointerEvent) {
 
 pub fn lift(event: PointerEvent) {
   is_tap = @pointers.lift(event)
-  (@is_finger_down, @hover) = (false, hover_of(event))
+  @is_finger_down = false
   show.drop()
   if is_tap { tap(event) } else { @tapped = none }
 }
@@ -135,7 +137,6 @@ pub fn leave(event: PointerEvent) {
 }
 
 pub fn turn_wheel(event: PointerEvent) {
-  if not show.is_seen() { return }
   if show.world.drag is none {
     move_view(gestures.wheel(event, always_zooms: true))
     return

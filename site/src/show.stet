@@ -1,5 +1,4 @@
-// The page's one world, and the changes that can be made to it. The browser keeps the viewer's,
-// and none of those is made while there's no GPU to show it.
+// The page's one world, and the changes that can be made to it. The browser keeps the viewer's.
 import shading { Vec2 }
 import widgets/toasts
 import ./captions
@@ -14,13 +13,6 @@ pub const storage_key = "pattern"
 
 pub var world = restored() else World.new(:pavilions, seed: new_seed())
 var has_failed_to_keep = false
-
-// This is none until the browser has answered, at first and after it takes a GPU away.
-pub var has_gpu: Bool? = none
-
-pub fn set_gpu(answer: Bool?) { @has_gpu = answer }
-
-pub fn is_seen() -> Bool { @has_gpu == true }
 
 fn new_seed() -> Int { Random.below(1_000_000) }
 
@@ -48,17 +40,14 @@ fn keep() {
 pub fn step(seconds: F64) { @world.step(seconds) }
 
 pub fn learn(act: Act) {
-  if not is_seen() { return }
   @world.learn(act)
   keep()
 }
 
-pub fn toggle_tour() {
-  if is_seen() { @world.toggle_tour() }
-}
+pub fn toggle_tour() { @world.toggle_tour() }
 
 pub fn set_length(length: Length) {
-  if not is_seen() or length == @world.pattern.length { return }
+  if length == @world.pattern.length { return }
   if @world.set_length(length) {
     keep()
   } else {
@@ -69,9 +58,7 @@ pub fn set_length(length: Length) {
   }
 }
 
-pub fn choose_pair(pair: Pair) {
-  if is_seen() { @world.choose_pair(pair) }
-}
+pub fn choose_pair(pair: Pair) { @world.choose_pair(pair) }
 
 pub fn follow(pick: Pick?) { @world.follow(pick) }
 
@@ -84,7 +71,6 @@ pub fn raise(steps: Int) { @world.raise(steps) }
 pub fn cancel_drag() { @world.cancel_drag() }
 
 pub fn drop() {
-  if not is_seen() { return }
   match @world.drop() {
     :allowed(_, _) => keep()
     :refused(wanted, refusal) => {
@@ -96,7 +82,6 @@ pub fn drop() {
 }
 
 pub fn spread_part(pick: Pick) {
-  if not is_seen() { return }
   @world.spread_part(pick) catch obstacle {
     toasts.show("That part wasn't spread. {captions.why_not_spread(obstacle)}", kind: :warning)
     return
@@ -109,13 +94,13 @@ pub fn spread_part(pick: Pick) {
 
 // With no step to take, the field may be showing the tour's pattern, which mustn't be kept.
 pub fn undo() {
-  if not is_seen() or not @world.history.can_undo() { return }
+  if not @world.history.can_undo() { return }
   @world.undo()
   keep()
 }
 
 pub fn redo() {
-  if not is_seen() or not @world.history.can_redo() { return }
+  if not @world.history.can_redo() { return }
   @world.redo()
   keep()
 }

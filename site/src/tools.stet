@@ -19,7 +19,6 @@ pub var shows_help = false
 var listener = Listener()
 
 pub fn use(tool: Tool) {
-  if tool is not :help and not show.is_seen() { return }
   match tool {
     :invent => show.learn(:invented)
     :tour => show.toggle_tour()
@@ -33,8 +32,8 @@ pub fn use(tool: Tool) {
 
 // A key that's held down repeats, which would soon fill the history and push the viewer's own work
 // out of it. Enter would click a button each time.
-pub fn press_key(event: KeyEvent) {
+pub fn asked_for(event: KeyEvent) -> Tool? {
   if event.repeat and event.key == "Enter" { event.prevent_default() }
-  tool = @listener.press(event, commands) else return
-  if not event.repeat or tool is :undo | :redo { use(tool) }
+  tool = try @listener.press(event, commands)
+  if not event.repeat or tool is :undo | :redo { tool } else { none }
 }
