@@ -1,3 +1,7 @@
+/* On every frame, measure_buttons in src/controls.stet finds .lengths, .pairs and .toolbar by name,
+   to keep the jugglers clear of them. It panics if one is renamed.
+
+   src/page_tests/layout.tests tries the sizes in this file, in windows of many shapes. */
 @import "stet/look";
 @palette { color: #e9a84c; gray: cool }
 
@@ -46,37 +50,54 @@ dialog p { color: inherit; }
 .shortcuts { columns: 2; }
 .no-gpu { position: fixed; inset: 45% 1rem auto; text-align: center; }
 
-/* Toasts pile up downward, so they go beside the part, or below where a part of two lines would end. */
+/* There are three layouts. Where a window fits two of them, the later one's rules win.
+
+   1. The usual one has the lengths, the pairs and the part down the left, and toasts at the top
+      right. A toast is 21rem wide, so the part's max-width above leaves it 24rem. */
 .toasts { --toasts-inset: 1rem 1rem auto auto; }
 
-/* With a touch screen's larger text, a long toast would reach Higher and Lower. */
+/* 2. A narrow window has the toasts below the part, if it's high enough. The lengths end at 347px,
+      so a toast would reach them in a window of 700px, and 760px leaves a gap. */
 @media (max-width: 760px) and (min-height: 500px) {
   .part { max-width: none; }
+
+  /* With a touch screen's larger buttons, a part of two lines ends at 218px. A toast begins 8px
+     below this inset, at 220px, and others pile up downward. */
   .toasts { --toasts-inset: 13.25rem 1rem auto auto; }
+
+  /* With a touch screen's larger text, a long toast would reach Higher and Lower. */
   .toast { font-size: 0.875rem; }
 }
 
-/* A small, wide window has no sky to spare, so these go in the corners beside the field. A touch screen's larger buttons need that sooner. */
+/* 3. A small, wide window has no sky to spare, so the lengths and the pairs go in the corners beside
+      the field, with the toasts between them. The two limits are round numbers on either side of
+      1280 by 800, whose view shouldn't have to move for the buttons. With a mouse it needn't, but a
+      touch screen's larger buttons only clear the jugglers there if they're in the corners. */
 @media (max-width: 1150px) and (min-aspect-ratio: 5 / 4), (pointer: coarse) and (max-width: 1400px) and (min-aspect-ratio: 5 / 4) {
   main { --columns: 3; --corner: calc(var(--columns) * 2.8rem + 0.35rem); }
   main > header { right: 1.4rem; grid-template: auto auto / var(--corner) 1fr var(--corner); }
   .meter { grid-template-columns: auto; align-content: start; }
   .meter .segmented { display: grid; grid-template-columns: repeat(var(--columns), auto); }
   .pairs { grid-area: 2 / 3; justify-content: end; }
+
+  /* The part leaves 17rem for the heading, and the toasts leave it room for two lines. */
   .part { grid-area: auto; position: absolute; top: 0; right: 0; max-width: calc(100% - 17rem); grid-template-columns: 2.4rem auto; }
   .toasts { --toasts-inset: 3.75rem calc(var(--corner) + 2rem) auto auto; }
+
+  /* Corners of three columns and a toast need 670px in all, so from a little above that the
+     corners have two. That makes them taller, so the heading shrinks, and Higher and Lower go side
+     by side. */
+  @media (max-width: 720px) {
+    main { --columns: 2; }
+    main > header { top: 0.4rem; }
+    h1 { font-size: 1.25rem; }
+    .meter > span { line-height: 1.1; }
+    .heights { grid-auto-flow: column; }
+  }
 }
 
-/* The narrowest of those needs its width for the field and the toasts. Higher and Lower go below the lengths. */
-@media (max-width: 720px) and (min-aspect-ratio: 5 / 4) {
-  main { --columns: 2; }
-  main > header { top: 0.4rem; }
-  h1 { font-size: 1.25rem; }
-  .meter > span { line-height: 1.1; }
-  .heights { grid-auto-flow: column; }
-}
-
-/* Here a toast lies over the field, so it lets the pointer through. A pile doesn't, since that may hide buttons. */
+/* This moves nothing, and covers every window of layouts 2 and 3. A toast may lie over the field
+   there, so it lets the pointer through. A pile doesn't, since that may hide buttons. */
 @media (max-width: 1150px), (pointer: coarse) {
   .toasts, .toasts:not(:has(.toast ~ .toast)) .toast { pointer-events: none; }
   .toast, .toast button { pointer-events: auto; }

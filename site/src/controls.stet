@@ -12,7 +12,8 @@ import ./requests
 import ./show
 import ./tools { Tool }
 
-// Where the buttons are now. They're drawn whenever there's a GPU.
+// Where the buttons are now. They're drawn whenever there's a GPU, so this only panics if one of
+// these classes has been renamed.
 pub fn measure_buttons() -> Buttons {
   panels = [box_of(".lengths"), box_of(".pairs")].map(box => {
     Panel { left: F32(box.x), right: F32(box.x + box.width), bottom: F32(box.y + box.height) }

@@ -7,6 +7,13 @@ const most_zoom: F32 = 7.0
 // Zooming out leaves a little sky over the highest trail.
 const headroom: F32 = 1.04
 
+// The keys keep their hand within this much of the way from the view's center to its edges.
+const comfortable_reach: F32 = 0.8
+
+// How many paces the view goes from its center: `back` to the left and up, and `front` to the right
+// and down to the floor.
+data Reach { back: Vec2, front: Vec2 }
+
 // `window` is in CSS pixels, and `center` is a place in the picture. `summit` is where the top of
 // the highest trail was at the last move, so the view doesn't shift by itself as throws change.
 pub type Lens {
@@ -27,22 +34,23 @@ pub fn Lens.resize(edit self, window: Vec2, buttons: Buttons) {
   @keep_field_in_view()
 }
 
-fn Lens.clear_size(self) -> Vec2 { vec2(@window.x, @opening.floor) }
+// The bottom right pixel of the part of the window that's above the toolbar.
+fn Lens.floor_corner(self) -> Vec2 { vec2(@window.x, @opening.floor) }
 
 pub fn Lens.paces_per_pixel(self) -> F32 { @opening.paces_per_pixel / @zoom }
 
-// How far the view goes to the left of its center and above it, and then to the right and down to
-// the floor.
-fn Lens.reach_at(self, zoom: F32) -> (Vec2, Vec2) {
+fn Lens.reach_at(self, zoom: F32) -> Reach {
   paces = @opening.paces_per_pixel / zoom
-  (@opening.middle * paces, (@clear_size() - @opening.middle) * paces)
+  Reach { back: @opening.middle * paces, front: (@floor_corner() - @opening.middle) * paces }
 }
 
 // If the opening view doesn't show the summit, this shows it with the whole of the field.
 fn Lens.least_zoom(self) -> F32 {
-  (back, front) = @reach_at(1.0)
+  Reach { back, front } = @reach_at(1.0)
   if @summit.x.abs() <= back.x and -@summit.y <= back.y { return 1.0 }
-  min(2.0 * back.x / field_size.x, (back.y + front.y) / (front.y - @summit.y * headroom))
+  to_fit_sides = 2.0 * back.x / field_size.x
+  to_fit_summit = (back.y + front.y) / (front.y - @summit.y * headroom)
+  min(to_fit_sides, to_fit_summit)
 }
 
 pub fn Lens.camera(self) -> Camera2d {
@@ -64,14 +72,14 @@ pub fn Lens.move(edit self, from: Vec2, to: Vec2, scale: F32, summit: Vec2) {
 
 // Pans just far enough that a place isn't near the window's edge.
 pub fn Lens.bring_into_view(edit self, place: Vec2) {
-  (back, front) = @reach_at(@zoom)
-  @center = @center.max(place - front * 0.8).min(place + back * 0.8)
+  Reach { back, front } = @reach_at(@zoom)
+  @center = @center.max(place - front * comfortable_reach).min(place + back * comfortable_reach)
   @keep_field_in_view()
 }
 
 fn Lens.keep_field_in_view(edit self) {
-  (back, front) = @reach_at(@zoom)
-  @center = @center.max(-@slack(back, back_edges)).min(@slack(front, front_edges))
+  Reach { back, front } = @reach_at(@zoom)
+  @center = @center.max(-@furthest_pan(back, back_edges)).min(@furthest_pan(front, front_edges))
 
   // Beyond the opening view, the room that's gained goes to the sky until the summit is in view.
   if @zoom < 1.0 {
@@ -79,14 +87,21 @@ fn Lens.keep_field_in_view(edit self) {
   }
 }
 
-// How far the center can go one way. That's to the edge of the field, though the opening view can't
-// be moved up or down. Zoomed in, it's always far enough to drag the outermost hands to where they
-// are in the opening view, which is clear of the buttons.
-fn Lens.slack(self, reach: Vec2, hand_edges: Vec2) -> Vec2 {
-  gained = 1.0 - 1.0 / @zoom
-  var to_edge = field_size / 2.0 - reach
-  to_edge.y = min(to_edge.y, field_size.y / 2.0 * gained)
-  to_edge.max(hand_edges * gained).max(Vec2.zero())
+// How far the center can go from the middle of the picture, either back or to the front. `reach`
+// and `hand_edges` are the view's and the hands' on that side.
+fn Lens.furthest_pan(self, reach: Vec2, hand_edges: Vec2) -> Vec2 {
+  // Zooming in pushes a place outward. Panning by this part of its distance from the middle brings
+  // it back to the pixel that it had in the opening view.
+  pushed_out = 1.0 - 1.0 / @zoom
+
+  // The view can go to the edge of the field. Up and down, it only makes up for a zoom, so the
+  // opening view stays clear of the buttons.
+  var to_field_edge = field_size / 2.0 - reach
+  to_field_edge.y = min(to_field_edge.y, field_size.y / 2.0 * pushed_out)
+
+  // It can always go far enough to put the outermost hands where they opened, clear of the buttons.
+  to_clear_hands = hand_edges * pushed_out
+  to_field_edge.max(to_clear_hands).max(Vec2.zero())
 }
 
 test "a zoom keeps the same place under the pointer" {
@@ -113,10 +128,10 @@ test "a place is brought into view at any zoom, and one that's in view already m
   lens.move(Vec2.zero(), Vec2.zero(), each(F32(1.0), 7.0), Vec2.zero())
   place = each(vec2(-10.9, 0.0), vec2(10.9, 1.0), vec2(0.0, -4.8), vec2(0.0, 6.6))
   lens.bring_into_view(place)
-  (top_left, bottom_right) = (lens.place_at(Vec2.zero()), lens.place_at(lens.clear_size()))
+  (top_left, bottom_right) = (lens.place_at(Vec2.zero()), lens.place_at(lens.floor_corner()))
   expect top_left.x < place.x < bottom_right.x and top_left.y < place.y < bottom_right.y
 
   before = copy lens
-  lens.bring_into_view(lens.place_at(lens.clear_size() * 0.3))
+  lens.bring_into_view(lens.place_at(lens.floor_corner() * 0.3))
   expect lens == before
 }

@@ -23,7 +23,7 @@ fn zoomed_out(take lens: Lens, pattern: Pattern) -> Lens {
 
 // Whether a place is in the window, and not under the controls.
 fn Lens.shows(self, place: Vec2) -> Bool {
-  (top_left, bottom_right) = (@place_at(Vec2.zero()), @place_at(@clear_size()))
+  (top_left, bottom_right) = (@place_at(Vec2.zero()), @place_at(@floor_corner()))
   top_left.x <= place.x <= bottom_right.x and top_left.y <= place.y <= bottom_right.y
 }
 

@@ -13,6 +13,10 @@ pub const front_edges = vec2(10.9, 6.95)
 // At least this many pixels at the bottom of the window are left to the caption and the toolbar.
 const footer_height: F32 = 80.0
 
+// A tall window shrinks the field by no more than this to get its sides in, and then loses them,
+// since the jugglers would be too small to touch.
+const most_shrinking_for_sides: F32 = 1.7
+
 // So many pixels are left round the buttons, or a finger could press one by mistake.
 const margin: F32 = 12.0
 
@@ -26,12 +30,13 @@ pub data Buttons { panels: List<Panel>, toolbar_top: F32 }
 // row `floor`.
 pub data Opening { middle: Vec2, floor: F32, paces_per_pixel: F32 }
 
-// A tall window loses the sides of the field, since the whole of it would be too small to touch.
+// The field's height fills the window above the footer, and it's shrunk if that shows more of its
+// sides.
 pub fn Opening.usual(window: Vec2) -> Opening {
-  clear_size = vec2(window.x, max(window.y - footer_height, window.y / 2.0))
-  to_fit = field_size / clear_size
-  paces_per_pixel = clamp(to_fit.x, to_fit.y, to_fit.y * 1.7)
-  Opening { middle: clear_size / 2.0, floor: clear_size.y, paces_per_pixel }
+  above_footer = vec2(window.x, max(window.y - footer_height, window.y / 2.0))
+  to_fit = field_size / above_footer
+  paces_per_pixel = clamp(to_fit.x, to_fit.y, to_fit.y * most_shrinking_for_sides)
+  Opening { middle: above_footer / 2.0, floor: above_footer.y, paces_per_pixel }
 }
 
 // Moves the usual view up or down, and if that isn't enough shrinks it, as little as will clear the
