@@ -93,6 +93,7 @@ pub fn World.drop(edit self) -> Prospect {
   claim match result {
     :allowed(wanted, outcome) => @pattern == outcome
       and @is_left_as_it_is()
+      and @figure is none
       and @pattern.throws[wanted.thrower] == wanted
       and identical(@history, with_step(old @history, (old self).snapshot()))
     else => identical(self, World { ..old self, drag: none })
